@@ -1,0 +1,152 @@
+// The engineer's mutes and overrides, and how they're laid onto the timeline's points. An edit
+// takes in the points on both sides of it, so it holds at every sample that it names.
+
+import ./curves { Point }
+import ./sharing { Control, Gain }
+import ./timeline { Timeline }
+
+// Silences a track from sample `from` up to `to`, or to the scene's end if `to` is none.
+pub data Mute { track: Size, from: Size = 0, to: Size? = none }
+
+// Draws a track's gain by hand, from the first of these points to the last.
+pub data Override { track: Size, points: List<Point> }
+
+// Holds a track at one gain between two samples.
+pub fn Override.steady(track: Size, from: Size, to: Size, gain: Gain) -> Override {
+  Override { track, points: [Point { at: from, gain }, Point { at: to, gain }] }
+}
+
+// A mute beats an override, and an override beats those before it in the list.
+pub data Edits { mutes: List<Mute> = [], overrides: List<Override> = [] }
+
+pub type EditError =
+  | no_such_track(Size)
+  | not_in_order(Size)   // An edit of this track is empty, or its positions don't increase.
+  | after_the_end(Size)  // An edit of this track starts after the scene has ended.
+  | over_total(Size)     // At this sample, the overrides add up to more than the total.
+
+EditError is Shown {
+  fn text(self) -> Text {
+    match self {
+      :no_such_track(track) => "there's no track {track}"
+      :not_in_order(track) => "an edit of track {track} is empty or out of order"
+      :after_the_end(track) => "an edit of track {track} starts after the scene's end"
+      :over_total(sample) => "the overrides add up to more than the total at sample {sample}"
+    }
+  }
+}
+
+// Says whether the gain at a point has any effect on the samples from `from` up to `to`, because
+// one of them is in a frame that starts or ends there.
+pub spec fn touches(timeline: Timeline, point: Int, from: Int, to: Int) -> Bool {
+  size = timeline.frame_size()
+  from < (point + 1) * size and (point - 1) * size < to
+}
+
+pub spec fn Mute.reaches(self, timeline: Timeline, point: Int) -> Bool {
+  touches(timeline, point, @from, @to else timeline.length)
+}
+
+pub spec fn Override.reaches(self, timeline: Timeline, point: Int) -> Bool {
+  @points.size > 0 and touches(timeline, point, @points[0].at, @points[@points.size - 1].at)
+}
+
+// Returns who controls each track, with a row for each of the timeline's points.
+pub fn Edits.controls(self, timeline: Timeline, track_count: Size) -> List<List<Control>>
+    fails EditError {
+  claim if succeeds {
+    result.size == timeline.point_count() and has_tracks(result, track_count)
+  }
+
+  claim if succeeds {
+    every mute in @mutes { is_muted(result, timeline, mute) }
+  }
+
+  claim if succeeds {
+    every override in @overrides { is_taken_over(result, timeline, override) }
+  }
+
+  var rows = List.filled(timeline.point_count(), List.filled(track_count, Control.automatic))
+  for i, override in @overrides {
+    invariant rows.size == timeline.point_count() and has_tracks(rows, track_count)
+    invariant every j in 0..i { is_taken_over(rows, timeline, @overrides[j]) }
+
+    if override.track >= track_count { fail :no_such_track(override.track) }
+    lay_override(edit rows, timeline, override)
+  }
+
+  for i, mute in @mutes {
+    invariant rows.size == timeline.point_count() and has_tracks(rows, track_count)
+    invariant every override in @overrides { is_taken_over(rows, timeline, override) }
+    invariant every j in 0..i { is_muted(rows, timeline, @mutes[j]) }
+
+    if mute.track >= track_count { fail :no_such_track(mute.track) }
+    lay_mute(edit rows, timeline, mute)
+  }
+
+  rows
+}
+
+pub spec fn has_tracks(rows: [List<Control>], track_count: Int) -> Bool {
+  every row in rows { row.size == track_count }
+}
+
+pub spec fn is_muted(rows: [List<Control>], timeline: Timeline, mute: Mute) -> Bool {
+  every point in 0..rows.size {
+    mute.track < rows[point].size
+      and if mute.reaches(timeline, point) { rows[point][mute.track] is :muted }
+  }
+}
+
+pub spec fn is_taken_over(rows: [List<Control>], timeline: Timeline, override: Override) -> Bool {
+  every point in 0..rows.size {
+    override.track < rows[point].size
+      and if override.reaches(timeline, point) { rows[point][override.track] is not :automatic }
+  }
+}
+
+fn lay_mute(edit rows: [List<Control>], timeline: Timeline, mute: Mute) fails EditError {
+  if mute.to is some(to) and to <= mute.from { fail :not_in_order(mute.track) }
+  (first, end) = points_around(timeline, mute.track, mute.from, mute.to else timeline.length)
+  for point in first..end { rows[point][mute.track] = :muted }
+}
+
+fn lay_override(edit rows: [List<Control>], timeline: Timeline, override: Override)
+    fails EditError {
+  Override { track, points } = override
+  if points.is_empty() or not is_increasing(points) { fail :not_in_order(track) }
+  (first, end) = points_around(timeline, track, points[0].at, points[points.size - 1].at)
+  for point in first..end {
+    rows[point][track] = :overridden(gain_along(points, point * timeline.frame_size()))
+  }
+}
+
+fn is_increasing(points: [Point]) -> Bool {
+  every i in 1..points.size { points[i - 1].at < points[i].at }
+}
+
+// Returns the first point that an edit takes in, and the one after its last.
+fn points_around(timeline: Timeline, track: Size, from: Size, to: Size) -> (Size, Size)
+    fails EditError {
+  claim if succeeds { result.1 <= timeline.point_count() }
+  claim if succeeds {
+    every point in 0..timeline.point_count() {
+      touches(timeline, point, from, to) == (result.0 <= point < result.1)
+    }
+  }
+
+  if from > timeline.length { fail :after_the_end(track) }
+  size = timeline.frame_size()
+  (from / size, min(to.ceil_div(size), timeline.frame_count()) + 1)
+}
+
+// Returns a drawn curve's gain at a sample. It's level beyond its ends. It rounds down, so that two
+// curves that keep within the total still do.
+fn gain_along(points: [Point], sample: Int) -> Gain {
+  next = points.partition_point(point => point.at <= sample)
+  if next == 0 { return points[0].gain }
+  if next == points.size { return points[next - 1].gain }
+
+  (a, b) = (points[next - 1], points[next])
+  Gain((i128(a.gain) * (b.at - sample) + i128(b.gain) * (sample - a.at)) / (b.at - a.at))
+}
