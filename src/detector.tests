@@ -1,0 +1,69 @@
+// The levels of a frame's three bands, in dB from full scale.
+data Levels { thump: F32 = -70.0, voice: F32 = -65.0, scratch: F32 = -68.0 }
+
+const room = Levels {}
+const vowel = Levels { thump: -40.0, voice: -25.0, scratch: -42.0 }
+const hiss = Levels { voice: -38.0, scratch: -30.0 }
+const knock = Levels { thump: -15.0, voice: -22.0 }
+const dropout = Levels { thump: -200.0, voice: -200.0, scratch: -200.0 }
+
+// Plays a sound to every lane, in frames of 8 ms, and returns the first lane's readings.
+fn Detector.hear(edit self, levels: Levels, ms: Int) -> List<Reading> {
+  measures = Measures {
+    thump: [64.0 * F32(10).pow(levels.thump / 10.0); lanes],
+    voice: [64.0 * F32(10).pow(levels.voice / 10.0); lanes],
+    scratch: [64.0 * F32(10).pow(levels.scratch / 10.0); lanes],
+    lowest: [0.0; lanes],
+    highest: [F32(10).pow(levels.voice / 20.0); lanes],
+    size: 64,
+  }
+
+  List.filled_by(ms / 8, _ => @read(measures)[0])
+}
+
+// Lists the phases that a detector goes through, once it has settled in a quiet room.
+fn phases(sounds: [(Levels, Int)]) -> List<Phase> {
+  var detector = Detector(8000), seen = List<Phase>()
+  _ = detector.hear(room, 1000)
+  for (levels, ms) in sounds {
+    seen.append(detector.hear(levels, ms).map(reading => reading.phase))
+  }
+
+  seen.dedup()
+  seen
+}
+
+test "a vowel is speech, and a hiss just after it is a consonant" {
+  expect phases([(vowel, 200), (room, 500)]) == [:onset, :speech, :trailing, :quiet]
+  expect phases([(vowel, 200), (hiss, 100), (vowel, 200)]) == [:onset, :speech, :trailing, :speech]
+}
+
+test "a hiss or a knock is rustle, however long or loud" {
+  expect phases([(each(hiss, knock), 1000), (room, 500)]) == [:rustle, :quiet]
+}
+
+test "a moment of vowel in a rustle isn't speech, but a syllable is" {
+  expect phases([(hiss, 200), (vowel, 40), (hiss, 200)]) == [:rustle]
+  expect phases([(hiss, 200), (vowel, 120)]) == [:rustle, :speech]
+}
+
+test "the room isn't speech when it comes back after a dropout" {
+  expect phases([(dropout, 3000), (room, 500)]) == [:dead, :quiet]
+}
+
+test "the noise estimate follows a room that slowly gets louder, and not an actor" {
+  var detector = Detector(8000)
+  _ = detector.hear(room, 1000)
+  for step in 0..20 {
+    louder = Levels { voice: -65.0 + F32(step), scratch: -68.0 + F32(step) }
+    expect detector.hear(louder, 400).all(reading => reading.phase is :quiet)
+  }
+
+  expect -46 <= detector.hear(vowel, 8)[0].noise <= -43
+  expect detector.hear(vowel, 400).all(reading => reading.noise <= -40)
+}
+
+test "decibels are right to within one" {
+  level = each(-120..70)
+  expect (Int(decibels(F32(10).pow(F32(level) / 10.0))) - level).abs() <= 1
+}
