@@ -1,0 +1,61 @@
+import ../demo/studio { Cue, Studio }
+import ./detector { Phase }
+
+// The part of the time between two moments that a track spends in a phase.
+fn Scene.time_in(self, phase: Phase, track: Size, from: F64, to: F64) -> F64 {
+  frames_a_second = F64(@timeline.sample_rate) / F64(@timeline.frame_size())
+  first = (from * frames_a_second).to_int_clamped()
+  frames = @readings[track][first..(to * frames_a_second).to_int_clamped()]
+  F64(frames.count(reading => reading.phase == phase)) / F64(frames.size)
+}
+
+test "speech and rustle are told apart at every common sample rate" {
+  sample_rate = each(8000, 22_050, 44_100, 48_000, 96_000, 192_000)
+  tracks = Studio { track_count: 1, seconds: 3.0, sample_rate }.record([
+    Cue { track: 0, action: :rustle, from: 0.5, to: 1.0 },
+    Cue { track: 0, action: :knock, from: 1.2, to: 1.5 },
+    Cue { track: 0, action: :speak, from: 1.9, to: 2.9 },
+  ])
+
+  scene = listen(tracks, sample_rate)
+  expect scene.time_in(:speech, 0, 0.0, 1.9) == 0.0
+  expect scene.time_in(:rustle, 0, 0.52, 1.0) == 1.0
+  expect scene.time_in(:speech, 0, 2.05, 2.9) + scene.time_in(:trailing, 0, 2.05, 2.9) > 0.99
+}
+
+// This is more tracks than one group has lanes, and it ends partway through a frame.
+fn crowd() -> List<List<F32>> {
+  Studio { track_count: 19, seconds: 0.301, sample_rate: 8000 }.record([
+    Cue { track: 2, action: :speak, from: 0.0, to: 0.3 },
+    Cue { track: 17, action: :rustle, from: 0.1, to: 0.2 },
+  ])
+}
+
+test "a track reads the same in any lane as it does alone" {
+  tracks = crowd()
+  scene = listen(tracks, 8000)
+  for i, track in tracks {
+    expect scene.readings[i].size == scene.timeline.frame_count()
+    expect scene.readings[i] == listen([track], 8000).readings[0]
+  }
+}
+
+test "the sizes of the blocks make no difference" (sizes: List<u8>) {
+  tracks = crowd()
+  var listener = Listener(tracks.size, 8000), start = 0
+  for size in sizes {
+    end = min(start + size, tracks[0].size)
+    listener.push(tracks.map(track => copy track[start..end]))
+    start = end
+  }
+
+  listener.push(tracks.map(track => copy track[start..]))
+  expect listener.finish() == listen(tracks, 8000)
+}
+
+test "a block of the wrong shape is refused" {
+  var listener = Listener(2, 48_000)
+  expect listener.push([[0.0]]) fails :wrong_track_count(2)
+  expect listener.push([[0.0], []]) fails :uneven_track(1)
+  expect listener.finish().timeline.length == 0
+}
