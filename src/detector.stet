@@ -12,8 +12,15 @@ pub type Phase =
   | trailing  // Speech has just stopped, so a hiss is taken for a consonant.
   | rustle
 
+// A way in which a microphone can fail.
+pub type FaultKind =
+  | damaged  // Some samples aren't numbers, or are absurdly large.
+  | silent   // There's no signal, as when a transmitter drops out.
+  | clipping
+  | noisy  // There's a loud, steady hum or hiss.
+
 // A frame of one track. The levels of its voice band and of its noise are in dB from full scale.
-pub data Reading { phase: Phase = :quiet, level: i8 = 0, noise: i8 = 0 }
+pub data Reading { phase: Phase = :quiet, level: i8 = 0, noise: i8 = 0, symptom: FaultKind? = none }
 
 // What one frame sounds like, taken alone.
 type Sound = nothing | background | vowel | friction
@@ -45,6 +52,9 @@ const above_noise: F32 = 8.0
 // A vowel has at least this many times more power in the voice band than above it.
 const voice_over_scratch: F32 = 3.0
 
+// A steady sound over this power (-40 dB) is too loud to be the room.
+const noisy_power: F32 = 1e-4
+
 // This is added to each power, to keep it clear of subnormal numbers and of log 0 (-120 dB).
 const least_power: F32 = 1e-12
 
@@ -52,13 +62,14 @@ const least_power: F32 = 1e-12
 const first_noise: F32 = 1e-5
 
 // How far each estimate moves in one frame.
-data Rates { frame_ms: F32, smoothing: F32, noise_fall: F32, noise_rise: F32 }
+data Rates { frame_ms: F32, smoothing: F32, averaging: F32, noise_fall: F32, noise_rise: F32 }
 
 fn Rates.new(sample_rate: SampleRate) -> Rates {
   frame_ms = 1000.0 * F32(frame_size_at(sample_rate)) / F32(sample_rate)
   Rates {
     frame_ms,
     smoothing: 1.0 - (-frame_ms / 15.0).exp(),
+    averaging: 1.0 - (-frame_ms / 100.0).exp(),
     noise_fall: 1.0 - (-frame_ms / 60.0).exp(),
     noise_rise: F32(10).pow(0.8 * frame_ms / 1000.0),  // 8 dB a second
   }
@@ -92,6 +103,7 @@ pub type Detector {
   thump: Band = Band {},
   voice: Band = Band {},
   scratch: Band = Band {},
+  average: Row = [least_power; lanes],  // This follows `power`, more slowly.
   phases: [Phase; lanes] = [:quiet; lanes],
   vowel_ms: Row = [0.0; lanes],
   since_vowel_ms: Row = [0.0; lanes],
@@ -120,14 +132,27 @@ pub simd fn Detector.read(edit self, measures: Measures) -> [Reading; lanes] {
   var readings = [Reading {}; lanes]
   for lane in 0..lanes {
     @advance(lane, if is_dead[lane] { :nothing } else { @sound(lane) })
+    @average[lane] += @rates.averaging * (@power(lane) - @average[lane])
     readings[lane] = Reading {
       phase: @phases[lane],
       level: decibels(@voice.power[lane]),
       noise: decibels(@voice.noise[lane] + @scratch.noise[lane]),
+      symptom: @symptom(lane, measures),
     }
   }
 
   readings
+}
+
+inline fn Detector.power(self, lane: Int) -> F32 { @voice.power[lane] + @scratch.power[lane] }
+
+inline fn Detector.symptom(self, lane: Int, measures: Measures) -> FaultKind? {
+  if measures.damaged[lane] > 0.0 { return :damaged }
+  if @phases[lane] is :dead { return :silent }
+  if measures.clipped[lane] >= 3.0 { return :clipping }
+
+  is_steady = 0.5 * @average[lane] < @power(lane) < 2.0 * @average[lane]
+  if is_steady and @power(lane) > noisy_power { :noisy } else { none }
 }
 
 inline fn Detector.sound(self, lane: Int) -> Sound {

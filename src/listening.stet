@@ -2,11 +2,17 @@
 
 import ./blocks { BlockError }
 import ./detector { Detector, Reading }
+import ./faults { Fault }
 import ./filters { Bank, lanes }
 import ./timeline { SampleRate, Timeline }
 
-// All that the mixer needs to know about a scene. `readings` has a list for each track.
-pub type Scene { pub readonly timeline: Timeline, pub readonly readings: List<List<Reading>> }
+// All that the mixer needs to know about a scene. `readings` has a list for each track, and
+// `faults` is in order of where they start.
+pub type Scene {
+  pub readonly timeline: Timeline,
+  pub readonly readings: List<List<Reading>>,
+  pub readonly faults: List<Fault>,
+}
 
 // Up to sixteen tracks that are processed side by side.
 type Group { bank: Bank, detector: Detector }
@@ -61,7 +67,19 @@ pub fn Listener.finish(take self) -> Scene {
     }
   }
 
-  Scene { timeline: @timeline, readings: take @readings }
+  var found = List<Fault>()
+  for track in 0..@readings.size {
+    for fault in faults.find(@readings[track], track, @timeline) {
+      if fault.kind is :noisy {
+        faults.discount_noise(edit @readings[track], fault, @timeline)
+      }
+
+      found.push(fault)
+    }
+  }
+
+  found.sort_by(fault => fault.from)
+  Scene { timeline: @timeline, readings: take @readings, faults: found }
 }
 
 // Returns a group's first track, and the one after its last.
