@@ -2,12 +2,12 @@
 // estimate of its own background noise, and a small state machine that tells speech from rustle.
 
 import ./filters { Measures, Row, lanes }
-import ./timeline { SampleRate, frame_size_at }
+import ./timeline { SampleRate, Timeline, frame_size_at }
 
 pub type Phase =
   | dead  // There's no signal, not even noise.
   | quiet
-  | onset  // This sounds like a vowel, but hasn't lasted long enough to be trusted.
+  | onset  // This may be the start of speech, but hasn't lasted long enough to be trusted.
   | speech
   | trailing  // Speech has just stopped, so a hiss is taken for a consonant.
   | rustle
@@ -186,4 +186,17 @@ inline fn Detector.advance(edit self, lane: Int, sound: Sound) {
 inline fn decibels(power: F32) -> i8 {
   octaves = F32(power.bits()) / F32(1 << 23) - 127.0
   i8((3.0103 * octaves).round().to_int_clamped(-128, 127))
+}
+
+// A line's first consonant sounds like a rustle until the vowel comes, so this goes back over a
+// finished track and marks it as the onset. Otherwise the actor's own microphone would seem to be
+// rustling just as the others began to hear speech, and they'd be opened in its place.
+pub fn mark_consonants(edit readings: [Reading], timeline: Timeline) {
+  longest = timeline.frames_in(180ms)
+  var frames_left = 0
+  for i in reverse 0..readings.size {
+    phase = readings[i].phase
+    if phase is :rustle and frames_left > 0 { readings[i].phase = :onset }
+    frames_left = if phase is :speech { longest } else { max(frames_left - 1, 0) }
+  }
 }

@@ -69,6 +69,7 @@ pub fn Listener.finish(take self) -> Scene {
 
   var found = List<Fault>()
   for track in 0..@readings.size {
+    detector.mark_consonants(edit @readings[track], @timeline)
     for fault in faults.find(@readings[track], track, @timeline) {
       if fault.kind is :noisy {
         faults.discount_noise(edit @readings[track], fault, @timeline)

@@ -1,0 +1,155 @@
+// The automatic choice of which microphones to open. The whole scene has been heard by now, so it
+// can look ahead, and open a microphone before its line begins without delaying any audio.
+
+import ./listening { Scene }
+import ./sharing { Control, Gain }
+
+// A microphone starts to open this long before a vowel is recognized. That covers the consonants
+// before it, and the fade out of the microphone that it takes over from.
+const lead = 280ms
+
+// It stays open this long after the last vowel.
+const hold = 250ms
+const fade_in = 40ms
+const fade_out = 100ms
+
+// Speech that's this many dB below the loudest recent voice is taken to be that actor's.
+const opening_margin: F32 = 6.0
+
+// An actor who has just spoken gets more benefit of the doubt, so as not to be cut off mid-line by
+// a louder one.
+const staying_margin: F32 = 12.0
+const just_spoken = 600ms
+
+// How fast the memory of a loud voice fades, in dB a second. It has to outlast the voice's echo.
+const peak_decay: F32 = 40.0
+
+// The frames here are the latest that have been looked at, so they can be ahead of the present.
+// `openness` runs from 0 to 1.
+type Microphone { last_speech: Int? = none, last_rustle: Int? = none, openness: F32 = 0.0 }
+
+pub type Chooser {
+  microphones: List<Microphone>,
+  solo_gain: Gain,
+  frames_judged: Size = 0,
+  peak: F32 = -F32.infinity(),  // The level of the loudest recent voice.
+  holder: Size? = none,  // The microphone that carries the room's noise when nobody is speaking.
+  room_noise: i8 = -128,  // The holder's noise. It starts low, so that the quietest goes first.
+}
+
+pub fn Chooser.new(track_count: Size, solo_gain: Gain) -> Chooser {
+  Chooser { microphones: List.filled(track_count, Microphone {}), solo_gain }
+}
+
+// Returns the gain that each automatic microphone should have at a point, if the total allows.
+// Call it for each point in turn.
+pub fn Chooser.wishes(
+  edit self,
+  scene: Scene,
+  controls: [List<Control>],
+  point: Size,
+) -> List<Gain> {
+  timeline = scene.timeline
+  while @frames_judged < min(point + timeline.frames_in(lead) + 1, timeline.frame_count()) {
+    @judge(scene, controls[@frames_judged], @frames_judged)
+    @frames_judged += 1
+  }
+
+  var free = List<Size>()
+  for track, control in controls[point] {
+    if control is :automatic and not is_dead_at(scene, track, point) { free.push(track) }
+  }
+
+  // An override lets noise through too, which leaves less for the others to carry.
+  solo = F32(max(@solo_gain, 1))
+  overridden_power = controls[point].sum(control => (F32(control.reserved()) / solo).powi(2))
+  @fade(scene, point, free, overridden_power)
+
+  // Separate noises add by their powers, so the noise is steady if the gains' squares have a fixed
+  // sum.
+  var weights = List.filled(@microphones.size, F32(0))
+  for track in free { weights[track] = @microphones[track].openness }
+  power = overridden_power + weights.sum(weight => weight * weight)
+  scale = if power > 0.0 { F32(@solo_gain) / power.sqrt() } else { 0.0 }
+  weights.map(weight => Gain((weight * scale).round().to_int() else panic("a gain is finite")))
+}
+
+// Finds who is speaking in a frame. Every microphone hears every actor, so speech only counts where
+// it's about the loudest. A muted track has no say.
+fn Chooser.judge(edit self, scene: Scene, controls: [Control], frame: Size) {
+  var loudest = -F32.infinity(), runner_up = -F32.infinity()
+  for track, readings in scene.readings {
+    if controls[track] is not :muted and readings[frame].phase is :onset | :speech | :trailing {
+      level = F32(readings[frame].level)
+      (loudest, runner_up) = (max(loudest, level), max(runner_up, min(loudest, level)))
+    }
+  }
+
+  frame_seconds = F32(scene.timeline.frame_size()) / F32(scene.timeline.sample_rate)
+  @peak = max(loudest, @peak - peak_decay * frame_seconds)
+
+  since = frame - scene.timeline.frames_in(just_spoken)
+  for track, readings in scene.readings {
+    if controls[track] is :muted { continue }
+    reading = readings[frame]
+    edit microphone = @microphones[track]
+    margin = if microphone.has_spoken(since) { staying_margin } else { opening_margin }
+
+    // An echo is alike in all the microphones, so a soft voice that's clearly in just one of them
+    // counts even straight after a shout.
+    is_own_voice = F32(reading.level) >= min(@peak - margin, runner_up + opening_margin)
+    if reading.phase is :speech and is_own_voice { microphone.last_speech = frame }
+    if reading.phase is :rustle { microphone.last_rustle = frame }
+  }
+}
+
+// Moves each microphone one step toward being open or closed. `free` lists those that are alive
+// and under automatic control.
+fn Chooser.fade(edit self, scene: Scene, point: Size, free: [Size], overridden_power: F32) {
+  timeline = scene.timeline
+  since = point - timeline.frames_in(hold)
+  var targets = @microphones.map(microphone => F32(Int(microphone.has_spoken(since))))
+  speakers = free.filter(track => targets[track] > 0.0)
+  if speakers.max_by(track => @microphones[track].last_speech else 0) is some(latest) {
+    @holder = latest
+  } else {
+    @choose_holder(scene, point, free)
+    if @holder is some(holder) { targets[holder] = max(1.0 - overridden_power, 0.0).sqrt() }
+  }
+
+  (up, down) = (1.0 / F32(timeline.frames_in(fade_in)), 1.0 / F32(timeline.frames_in(fade_out)))
+  for track in 0..targets.size {
+    edit microphone = @microphones[track]
+    microphone.openness = targets[track].clamp(microphone.openness - down, microphone.openness + up)
+  }
+}
+
+// The last speaker's microphone holds the room for as long as it can. If it's about to rustle, or
+// isn't free, the one whose noise is most alike takes over.
+fn Chooser.choose_holder(edit self, scene: Scene, point: Size, free: [Size]) {
+  if @frames_judged == 0 { return }  // The scene is empty.
+
+  frame = @frames_judged - 1
+  @holder = free.min_by(track => {
+    difference = (Int(scene.readings[track][frame].noise) - Int(@room_noise)).abs()
+    (@microphones[track].has_rustled(point), @holder != track, difference)
+  })
+
+  if @holder is some(holder) and not @microphones[holder].has_rustled(point) {
+    @room_noise = scene.readings[holder][min(point, frame)].noise
+  }
+}
+
+fn Microphone.has_spoken(self, since: Int) -> Bool {
+  @last_speech is some(frame) and frame >= since
+}
+
+fn Microphone.has_rustled(self, since: Int) -> Bool {
+  @last_rustle is some(frame) and frame >= since
+}
+
+// Says whether a track is dead in the frame on either side of a point.
+fn is_dead_at(scene: Scene, track: Size, point: Size) -> Bool {
+  readings = scene.readings[track]
+  readings[max(point - 1, 0)..min(point + 1, readings.size)].any(reading => reading.phase is :dead)
+}

@@ -1,0 +1,50 @@
+// Draws a scene's gain curves, from the automatic choice and the engineer's edits.
+
+import ./choosing { Chooser }
+import ./curves { Curves }
+import ./edits { EditError, Edits }
+import ./listening { Scene }
+import ./sharing { Gain, unity }
+
+// The gains never add up to more than `total_gain`. A lone speaker gets `solo_gain`, and n speakers
+// each get that over the square root of n, which keeps the noise steady for as long as the total
+// allows. With these defaults, that's up to four speakers.
+pub data Settings { total_gain: Gain = 2 * unity, solo_gain: Gain = unity }
+
+// Returns the gain curves for a scene. It needs no audio, so it's quick to run again after an edit.
+pub fn plan(scene: Scene, edits: Edits = Edits {}, settings: Settings = Settings {}) -> Curves
+    fails EditError {
+  claim if succeeds { result.total == settings.total_gain }
+  claim if succeeds {
+    result.timeline == scene.timeline and result.track_count == scene.readings.size
+  }
+
+  // A muted track has no gain at either end of any frame that holds one of its muted samples.
+  claim if succeeds {
+    every mute in edits.mutes {
+      every point in 0..result.rows.size {
+        if mute.reaches(scene.timeline, point) { result.rows[point][mute.track] == 0 }
+      }
+    }
+  }
+
+  (timeline, track_count) = (scene.timeline, scene.readings.size)
+  controls = edits.controls(timeline, track_count)
+  var chooser = Chooser(track_count, settings.solo_gain), rows = List<List<Gain>>()
+  for point, row in controls {
+    invariant rows.size == point
+    invariant every gains in rows {
+      gains.size == track_count and gains.sum() <= settings.total_gain
+    }
+
+    invariant every p in 0..point {
+      every track in 0..track_count { sharing.obeys(rows[p][track], controls[p][track]) }
+    }
+
+    gains = sharing.share(chooser.wishes(scene, controls, point), row, settings.total_gain)
+      else fail :over_total(point * timeline.frame_size())
+    rows.push(gains)
+  }
+
+  Curves(timeline, track_count, settings.total_gain, rows)
+}

@@ -1,0 +1,111 @@
+import ../demo/studio { Cue, Studio }
+import ./edits { Mute, Override }
+
+const rate = 8000
+
+fn speak(track: Size, from: F64, to: F64, decibels: F64 = 0.0) -> Cue {
+  Cue { track, action: :speak, from, to, decibels }
+}
+
+fn record(cues: [Cue], seed: Int = 1, track_count: Size = 4) -> List<List<F32>> {
+  Studio { track_count, seconds: 5.0, sample_rate: rate, seed }.record(cues)
+}
+
+fn curves_of(
+  tracks: [List<F32>],
+  edits: Edits = Edits {},
+  settings: Settings = Settings {},
+) -> Curves {
+  plan(listening.listen(tracks, rate), edits, settings)
+}
+
+// The gains of all the tracks at each point between two times.
+fn Curves.between(self, from: F64, to: F64) -> [List<Gain>] {
+  points_a_second = F64(rate) / F64(@timeline.frame_size())
+  @rows[(from * points_a_second).to_int_clamped()..(to * points_a_second).to_int_clamped()]
+}
+
+fn Curves.stays(self, track: Size, from: F64, to: F64, low: Int, high: Int) -> Bool {
+  @between(from, to).all(row => low <= row[track] <= high)
+}
+
+// Says whether the gains' squares add up to unity's throughout, to within 0.05 dB.
+fn Curves.has_steady_power(self) -> Bool {
+  @rows.all(row => (row.sum(gain => (F64(gain) / 1024.0).powi(2)) - 1.0).abs() < 0.01)
+}
+
+test "each line is open from its first sound to its last, and bleed and echo open nothing" {
+  curves =
+    curves_of(record([speak(1, 1.0, 2.0), speak(2, 2.8, 4.0, each(-10.0, 0.0, 12.0))], each(0..8)))
+  expect curves.between(1.0, 2.4).all(row => row == [0, 1024, 0, 0])
+  expect curves.between(2.8, 5.0).all(row => row == [0, 0, 1024, 0])
+  expect curves.has_steady_power()
+}
+
+test "a soft reply straight after a shout is heard" {
+  curves = curves_of(record([speak(0, 1.0, 2.0, 12.0), speak(3, 2.1, 3.0, -8.0)], each(0..8)))
+  expect curves.stays(3, 2.1, 3.0, 700, 1024)
+}
+
+test "two actors at once share the gain, even if one is softer" {
+  curves = curves_of(record([speak(0, 1.0, 4.0), speak(2, 1.0, 4.0, each(0.0, -6.0))], each(0..8)))
+  expect curves.between(1.2, 3.9).all(row => row == [724, 0, 724, 0])
+  expect curves.has_steady_power()
+}
+
+test "a crowd is held to the total" {
+  curves = curves_of(record(List.filled_by(8, track => speak(track, 1.0, 4.0)), 1, 8))
+  expect curves.between(1.3, 3.8).all(row => row == List.filled(8, 256))
+}
+
+test "with the solo gain at the total, all of the total is always handed out" {
+  tracks = record([speak(0, 1.0, 3.0), speak(2, 2.0, 4.0)])
+  curves = curves_of(tracks, settings: Settings { total_gain: unity, solo_gain: unity })
+  expect curves.rows.all(row => 1021 <= row.sum(gain => Int(gain)) <= 1024)
+}
+
+test "rustle stays out, and the room moves away from it, even on the last speaker's microphone" {
+  noise = Cue { track: each(1, 2), action: each(:rustle, :knock), from: 3.0, to: 3.5 }
+  curves = curves_of(record([speak(1, 1.0, 2.0), noise], each(0..4)))
+  expect curves.stays(noise.track, 3.0, 3.5, 0, 0)
+  expect curves.has_steady_power()
+}
+
+test "the room moves to the microphone whose noise is most alike" {
+  var tracks = record([speak(0, 1.0, 2.0), Cue { track: 0, action: :rustle, from: 3.5, to: 4.0 }])
+  for edit sample in tracks[1] { sample *= 0.3 }
+  for edit sample in tracks[2] { sample *= 3.0 }
+  expect curves_of(tracks).between(3.5, 5.0).all(row => row == [0, 0, 0, 1024])
+}
+
+test "when a microphone dies in the middle of a line, the others take over" {
+  var tracks = record([speak(0, 1.0, 4.0)])
+  tracks[0][2 * rate..3 * rate].fill(0.0)
+  curves = curves_of(tracks)
+  expect curves.stays(0, 2.0, 3.0, 0, 0) and curves.stays(0, 3.4, 4.0, 1024, 1024)
+  expect curves.has_steady_power()
+}
+
+test "a humming microphone is closed, and doesn't shut out a softer actor" {
+  curves = curves_of(record([
+    Cue { track: 0, action: :hum, from: 0.5, to: 5.0 },
+    speak(2, 2.0, 3.0, -10.0),
+  ]))
+  expect curves.stays(0, 1.1, 5.0, 0, 0) and curves.stays(2, 2.0, 3.0, 1024, 1024)
+}
+
+test "the room stays steady around a mute or an override" {
+  edits = each(
+    Edits { mutes: [Mute { track: 1, from: 3 * rate }] },
+    Edits { overrides: [Override.steady(3, rate / 2, 4 * rate, 600)] },
+  )
+
+  curves = curves_of(record([speak(1, 1.0, 2.0)]), edits)
+  expect curves.between(3.0, 3.9)
+    .all(row => (row.sum(gain => Int(gain) * Int(gain)).isqrt() - 1024).abs() <= 2)
+}
+
+test "overrides that come to more than the total are refused, with the place" {
+  overrides = [Override.steady(0, 0, 2000, 1500), Override.steady(1, 1280, 3000, 600)]
+  expect curves_of(record([]), Edits { overrides }) fails :over_total(1280)
+}
