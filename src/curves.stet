@@ -16,7 +16,7 @@ pub type Curves {
   claim @rows.size == @timeline.point_count()
   claim every row in @rows { row.size == @track_count and row.sum() <= @total }
 
-pub fn Curves.new(
+internal fn Curves.new(
   timeline: Timeline,
   track_count: Size,
   total: Gain,
@@ -37,7 +37,7 @@ pub fn Curves.gains_at(self, sample: Size) -> List<F32> {
 }
 
 // Returns each track's gain at a sample, times the frame size, which makes it a whole number.
-pub fn Curves.exact_gains_at(self, sample: Size) -> List<Int> {
+fn Curves.exact_gains_at(self, sample: Size) -> List<Int> {
   require sample < @timeline.length
 
   claim result.size == @track_count

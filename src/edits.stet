@@ -52,7 +52,7 @@ pub spec fn Override.reaches(self, timeline: Timeline, point: Int) -> Bool {
 }
 
 // Returns who controls each track, with a row for each of the timeline's points.
-pub fn Edits.controls(self, timeline: Timeline, track_count: Size) -> List<List<Control>>
+internal fn Edits.controls(self, timeline: Timeline, track_count: Size) -> List<List<Control>>
     fails EditError {
   claim if succeeds {
     result.size == timeline.point_count() and has_tracks(result, track_count)

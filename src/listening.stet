@@ -10,7 +10,7 @@ import ./timeline { SampleRate, Timeline }
 // `faults` is in order of where they start.
 pub type Scene {
   pub readonly timeline: Timeline,
-  pub readonly readings: List<List<Reading>>,
+  internal readonly readings: List<List<Reading>>,
   pub readonly faults: List<Fault>,
 }
 

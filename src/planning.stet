@@ -11,9 +11,7 @@ import ./sharing { Gain, unity }
 // allows. With these defaults, that's up to four speakers.
 pub data Settings { total_gain: Gain = 2 * unity, solo_gain: Gain = unity }
 
-// Returns the gain curves for a scene. It needs no audio, so it's quick to run again after an edit.
-pub fn plan(scene: Scene, edits: Edits = Edits {}, settings: Settings = Settings {}) -> Curves
-    fails EditError {
+pub fn plan(scene: Scene, edits: Edits, settings: Settings) -> Curves fails EditError {
   claim if succeeds { result.total == settings.total_gain }
   claim if succeeds {
     result.timeline == scene.timeline and result.track_count == scene.readings.size

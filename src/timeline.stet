@@ -30,6 +30,6 @@ pub fn Timeline.frame_count(self) -> Size { @length.ceil_div(@frame_size()) }
 pub fn Timeline.point_count(self) -> Size { @frame_count() + 1 }
 
 // Returns the fewest whole frames that last this long.
-pub fn Timeline.frames_in(self, time: Duration) -> Int {
+internal fn Timeline.frames_in(self, time: Duration) -> Int {
   (time.ms() * @sample_rate).ceil_div(1000 * @frame_size())
 }

@@ -1,0 +1,129 @@
+import random
+import ./demo/studio { Cue, Studio }
+
+const rate = 8000
+const length = 12_001
+
+// Two actors overlap, and a third one's clothes rustle.
+fn quarrel(seed: Int) -> List<List<F32>> {
+  Studio { track_count: 3, seconds: F64(length) / F64(rate), sample_rate: rate, seed }.record([
+    Cue { track: 0, action: :speak, from: 0.1, to: 0.9 },
+    Cue { track: 1, action: :speak, from: 0.7, to: 1.4 },
+    Cue { track: 2, action: :rustle, from: 0.3, to: 0.6 },
+  ])
+}
+
+data Passage { track: Size, from: Size, to: Size }
+
+fn any_passage(edit rng: random.Rng) -> Passage {
+  from = rng.below(length)
+  Passage { track: rng.below(3), from, to: from + 1 + rng.below(length - from) }
+}
+
+test "at every sample the gains keep within the total, and the edits hold" (
+  seed: u32,
+  total_gain: Gain,
+  solo_gain: Gain,
+) {
+  var rng = random.new(seed)
+  (muted, held) = (any_passage(edit rng), any_passage(edit rng))
+  gain = Gain(rng.below(Int(total_gain) + 1))
+  edits = Edits {
+    mutes: [Mute { track: muted.track, from: muted.from, to: muted.to }],
+    overrides: [Override.steady(held.track, held.from, held.to, gain)],
+  }
+
+  tracks = quarrel(seed)
+  Mix { samples, curves, .. } = mix(tracks, rate, edits, Settings { total_gain, solo_gain })
+  for at in 0..length {
+    gains = curves.gains_at(at)
+    expect gains.sum(each => F64(each)) <= F64(total_gain) / 1024.0
+    expect samples[at]
+      == gains[0] * tracks[0][at] + gains[1] * tracks[1][at] + gains[2] * tracks[2][at]
+    if muted.from <= at < muted.to { expect gains[muted.track] == 0.0 }
+
+    // A mute beats an override, and reaches up to two frames beyond its own samples as it fades.
+    is_near_mute = held.track == muted.track and muted.from - 128 < at < muted.to + 128
+    if held.from <= at < held.to and not is_near_mute {
+      expect gains[held.track] == F32(gain) / 1024.0
+    }
+  }
+}
+
+test "a track that's muted throughout might as well not be there" (seed: u32, junk: List<F32>) {
+  var tracks = quarrel(seed)
+  without = mix(tracks[1..], rate).samples
+  for i, sample in junk { tracks[0][i * 97 % length] = sample }
+  expect mix(tracks, rate, Edits { mutes: [Mute { track: 0 }] }).samples == without
+}
+
+test "with every track muted, the mix is silence" {
+  mutes = List.filled_by(3, track => Mute { track })
+  expect mix(quarrel(1), rate, Edits { mutes }).samples == List.filled(length, 0.0)
+}
+
+test "an override opens a rustling or dead microphone, and closes a speaking one" {
+  var tracks = quarrel(1)
+  tracks[2][6000..].fill(0.125)
+  overrides = [Override.steady(0, 0, length, 0), Override.steady(2, 0, length, 2 * unity)]
+  expect mix(tracks, rate, Edits { overrides }).samples == tracks[2].map(sample => 2.0 * sample)
+}
+
+test "curves that are handed back as overrides give the same mix" (seed: u32) {
+  tracks = quarrel(seed)
+  first = mix(tracks, rate)
+  overrides = List.filled_by(3, track => Override { track, points: first.curves.points(track) })
+  expect mix(tracks, rate, Edits { overrides }, Settings { solo_gain: 0 }).samples == first.samples
+}
+
+test "a lone track comes out as it went in, sample for sample" {
+  track = copy quarrel(1)[0][..each(0, 1, 63, 64, 65, length)]
+  expect mix([track], each(8000, 44_100, 192_000)).samples == track
+}
+
+test "any block size gives the same mix, curves and faults" {
+  var tracks = quarrel(1)
+  tracks[0][3000..5000].fill(0.0)
+  whole = mix(tracks, rate)
+
+  size = each(1, 63, 64, 1000, length + 1)
+  block_at = List.filled_by(length.ceil_div(size), i => {
+    tracks.map(track => copy track[i * size..min((i + 1) * size, length)])
+  })
+
+  var listener = Listener(3, rate), samples = List<F32>()
+  for block in block_at { listener.push(block) }
+  scene = listener.finish()
+  curves = plan(scene)
+  for block in block_at { samples.append(render(curves, block, samples.size)) }
+  expect samples == whole.samples and curves.rows == whole.curves.rows
+  expect scene.faults == whole.faults and scene.faults.size == 1
+}
+
+test "the noise in the mix is steady as the speakers change" {
+  stage = Studio { track_count: 12, seconds: 6.0, sample_rate: rate }
+  tracks = stage.record([
+    Cue { track: 1, action: :speak, from: 1.0, to: 4.0 },
+    Cue { track: 5, action: :speak, from: 2.0, to: 4.5 },
+    Cue { track: 9, action: :speak, from: 3.0, to: 4.0 },
+  ])
+
+  // The same curves are applied to the same room, with nobody speaking.
+  room = stage.record([])
+  one_microphone = room[0].sum(x => F64(x * x)) / F64(room[0].size)
+  for part in render(mix(tracks, rate).curves, room, 0).chunks(rate / 2) {
+    power = part.sum(x => F64(x * x)) / F64(part.size)
+    expect (10.0 * (power / one_microphone).log10()).abs() < 1.0
+  }
+}
+
+test "any samples at all give a finite mix" (samples: List<F32>, sample_rate: SampleRate) {
+  track =
+    samples.flat_map(sample => List.filled_by(50, i => if i % 2 == 0 { sample } else { -sample }))
+  expect mix([track, track.reversed()], sample_rate).samples.all(sample => sample.is_finite())
+}
+
+test "a scene with no tracks is empty, and uneven tracks are refused" {
+  expect mix([], rate).samples == []
+  expect mix([[0.0], []], rate) fails BlockError.uneven_track(1)
+}
