@@ -62,14 +62,12 @@ internal fn Edits.controls(self, timeline: Timeline, track_count: Size) -> List<
     every mute in @mutes { is_muted(result, timeline, mute) }
   }
 
-  claim if succeeds {
-    every override in @overrides { is_taken_over(result, timeline, override) }
-  }
+  claim if succeeds { follows(result, timeline, @overrides, @mutes) }
 
   var rows = List.filled(timeline.point_count(), List.filled(track_count, Control.automatic))
   for i, override in @overrides {
     invariant rows.size == timeline.point_count() and has_tracks(rows, track_count)
-    invariant every j in 0..i { is_taken_over(rows, timeline, @overrides[j]) }
+    invariant follows(rows, timeline, @overrides[..i], [])
 
     if override.track >= track_count { fail :no_such_track(override.track) }
     lay_override(edit rows, timeline, override)
@@ -77,7 +75,7 @@ internal fn Edits.controls(self, timeline: Timeline, track_count: Size) -> List<
 
   for i, mute in @mutes {
     invariant rows.size == timeline.point_count() and has_tracks(rows, track_count)
-    invariant every override in @overrides { is_taken_over(rows, timeline, override) }
+    invariant follows(rows, timeline, @overrides, @mutes[..i])
     invariant every j in 0..i { is_muted(rows, timeline, @mutes[j]) }
 
     if mute.track >= track_count { fail :no_such_track(mute.track) }
@@ -98,14 +96,66 @@ pub spec fn is_muted(rows: [List<Control>], timeline: Timeline, mute: Mute) -> B
   }
 }
 
-pub spec fn is_taken_over(rows: [List<Control>], timeline: Timeline, override: Override) -> Bool {
-  every point in 0..rows.size {
-    override.track < rows[point].size
-      and if override.reaches(timeline, point) { rows[point][override.track] is not :automatic }
+// Says whether override `i` has the last word at a point, among these edits.
+pub spec fn decides(
+  overrides: [Override],
+  mutes: [Mute],
+  i: Int,
+  timeline: Timeline,
+  point: Int,
+) -> Bool {
+  0 <= i < overrides.size
+    and overrides[i].reaches(timeline, point)
+    and every j in i + 1..overrides.size {
+      not (overrides[j].track == overrides[i].track and overrides[j].reaches(timeline, point))
+    }
+    and every mute in mutes {
+      not (mute.track == overrides[i].track and mute.reaches(timeline, point))
+    }
+}
+
+// Says whether a gain is on a drawn curve at a sample, to within rounding down.
+pub spec fn is_on_curve(gain: Int, points: [Point], sample: Int) -> Bool {
+  points.size > 0
+    and (if sample <= points[0].at { gain == points[0].gain })
+    and (if sample >= points[points.size - 1].at { gain == points[points.size - 1].gain })
+    and every i in 1..points.size {
+      (a, b) = (points[i - 1], points[i])
+      if a.at <= sample < b.at {
+        gain == (a.gain * (b.at - sample) + b.gain * (sample - a.at)) / (b.at - a.at)
+      }
+    }
+}
+
+pub spec fn follows(
+  rows: [List<Control>],
+  timeline: Timeline,
+  overrides: [Override],
+  mutes: [Mute],
+) -> Bool {
+  every i in 0..overrides.size {
+    every point in 0..rows.size {
+      overrides[i].track < rows[point].size
+        and if decides(overrides, mutes, i, timeline, point) {
+          rows[point][overrides[i].track] is :overridden(gain)
+            and is_on_curve(gain, overrides[i].points, point * timeline.frame_size())
+        }
+    }
   }
 }
 
 fn lay_mute(edit rows: [List<Control>], timeline: Timeline, mute: Mute) fails EditError {
+  claim rows.size == old rows.size
+    and every point in 0..rows.size { rows[point].size == (old rows)[point].size }
+  claim if succeeds {
+    every point in 0..min(rows.size, timeline.point_count()) {
+      every track in 0..rows[point].size {
+        is_reached = track == mute.track and mute.reaches(timeline, point)
+        rows[point][track] == if is_reached { Control.muted } else { (old rows)[point][track] }
+      }
+    }
+  }
+
   if mute.to is some(to) and to <= mute.from { fail :not_in_order(mute.track) }
   (first, end) = points_around(timeline, mute.track, mute.from, mute.to else timeline.length)
   for point in first..end { rows[point][mute.track] = :muted }
@@ -113,6 +163,21 @@ fn lay_mute(edit rows: [List<Control>], timeline: Timeline, mute: Mute) fails Ed
 
 fn lay_override(edit rows: [List<Control>], timeline: Timeline, override: Override)
     fails EditError {
+  claim rows.size == old rows.size
+    and every point in 0..rows.size { rows[point].size == (old rows)[point].size }
+  claim if succeeds {
+    every point in 0..min(rows.size, timeline.point_count()) {
+      every i in 0..rows[point].size {
+        if i == override.track and override.reaches(timeline, point) {
+          rows[point][i] is :overridden(gain)
+            and is_on_curve(gain, override.points, point * timeline.frame_size())
+        } else {
+          rows[point][i] == (old rows)[point][i]
+        }
+      }
+    }
+  }
+
   Override { track, points } = override
   if points.is_empty() or not is_increasing(points) { fail :not_in_order(track) }
   (first, end) = points_around(timeline, track, points[0].at, points[points.size - 1].at)
@@ -143,10 +208,18 @@ fn points_around(timeline: Timeline, track: Size, from: Size, to: Size) -> (Size
 // Returns a drawn curve's gain at a sample. It's level beyond its ends. It rounds down, so that two
 // curves that keep within the total still do.
 fn gain_along(points: [Point], sample: Int) -> Gain {
+  proved require points.size > 0 and is_increasing(points)
+
+  claim is_on_curve(result, points, sample)
+
   next = points.partition_point(point => point.at <= sample)
   if next == 0 { return points[0].gain }
   if next == points.size { return points[next - 1].gain }
 
   (a, b) = (points[next - 1], points[next])
+  prove every i in 1..points.size {
+    if points[i - 1].at <= sample < points[i].at { i == next }
+  }
+
   Gain((i128(a.gain) * (b.at - sample) + i128(b.gain) * (sample - a.at)) / (b.at - a.at))
 }

@@ -2,7 +2,7 @@
 
 import ./choosing { Chooser }
 import ./curves { Curves }
-import ./edits { EditError, Edits }
+import ./edits { EditError, Edits, decides, is_on_curve }
 import ./listening { Scene }
 import ./sharing { Gain, unity }
 
@@ -22,6 +22,21 @@ pub fn plan(scene: Scene, edits: Edits, settings: Settings) -> Curves fails Edit
     every mute in edits.mutes {
       every point in 0..result.rows.size {
         if mute.reaches(scene.timeline, point) { result.rows[point][mute.track] == 0 }
+      }
+    }
+  }
+
+  // An override sets the gain, wherever no mute or later override does.
+  claim if succeeds {
+    every i, override in edits.overrides {
+      every point in 0..result.rows.size {
+        if decides(edits.overrides, edits.mutes, i, scene.timeline, point) {
+          is_on_curve(
+            result.rows[point][override.track],
+            override.points,
+            point * scene.timeline.frame_size(),
+          )
+        }
       }
     }
   }
