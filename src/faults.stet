@@ -44,7 +44,16 @@ pub fn find(readings: [Reading], track: Size, timeline: Timeline) -> List<Fault>
 // fault, its frames are marked as rustle, so that only speech over it opens the microphone.
 pub fn discount_noise(edit readings: [Reading], fault: Fault, timeline: Timeline) {
   size = timeline.frame_size()
-  for edit reading in readings[fault.from / size..fault.to.ceil_div(size)] {
-    if reading.symptom == :noisy { reading.phase = :rustle }
+  (first, end) = (fault.from / size, fault.to.ceil_div(size))
+  settling = timeline.frames_in(200ms)
+  for i in max(first - settling, 0)..min(end + settling, readings.size) {
+    // A hum isn't steady as it starts and stops, so those frames have no symptom.
+    is_hum = if first <= i < end {
+      readings[i].symptom == :noisy
+    } else {
+      readings[i].phase is not :dead
+    }
+
+    if is_hum { readings[i].phase = :rustle }
   }
 }

@@ -88,10 +88,10 @@ test "when a microphone dies in the middle of a line, the others take over" {
 
 test "a humming microphone is closed, and doesn't shut out a softer actor" {
   curves = curves_of(record([
-    Cue { track: 0, action: :hum, from: 0.5, to: 5.0 },
+    Cue { track: 0, action: :hum, from: 0.5, to: each(4.0, 5.0) },
     speak(2, 2.0, 3.0, -10.0),
   ]))
-  expect curves.stays(0, 1.1, 5.0, 0, 0) and curves.stays(2, 2.0, 3.0, 1024, 1024)
+  expect curves.stays(0, 0.5, 5.0, 0, 0) and curves.stays(2, 2.0, 3.0, 1024, 1024)
 }
 
 test "the room stays steady around a mute or an override" {
