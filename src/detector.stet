@@ -22,25 +22,36 @@ pub type FaultKind =
 // A frame of one track. The levels of its voice band and of its noise are in dB from full scale.
 pub data Reading { phase: Phase = :quiet, level: i8 = 0, noise: i8 = 0, symptom: FaultKind? = none }
 
-// What one frame sounds like, taken alone.
-type Sound = nothing | background | vowel | friction
+// In a lane, a phase is its position in `Phase.all`, since a variant can't be kept in a vector.
+const dead = i32(Int(Phase.dead))
+const quiet = i32(Int(Phase.quiet))
+const onset = i32(Int(Phase.onset))
+const speech = i32(Int(Phase.speech))
+const trailing = i32(Int(Phase.trailing))
+const rustle = i32(Int(Phase.rustle))
 
-// `vowel_ms` is how long the current vowel has lasted, and the others are times since a sound.
-data Timers { vowel_ms: F32, since_vowel_ms: F32, since_friction_ms: F32 }
+// The state machine, for a frame that isn't dead. `vowel_ms` is how long the current vowel has
+// lasted, and the others are the times since a vowel and since a scratch or a thump.
+// It has no branches, so that all the lanes take a step at once.
+inline fn next_phase(
+  phase: i32,
+  vowel_ms: F32,
+  since_vowel_ms: F32,
+  since_friction_ms: F32,
+) -> i32 {
+  was_speaking = (phase == speech) | (phase == trailing)
+  was_rustling = phase == rustle
 
-inline fn next_phase(phase: Phase, sound: Sound, timers: Timers) -> Phase {
-  match (phase, sound) {
-    (_, :nothing) => :dead
-    (:speech | :trailing, :vowel) => :speech
-    (:speech | :trailing, _) if timers.since_vowel_ms < 120.0 => :trailing
+  // Cloth can sound like a vowel for a moment, so it takes longer to be believed in a rustle.
+  is_believed = was_speaking | (vowel_ms >= 50.0) | ((phase != rustle) & (vowel_ms >= 30.0))
+  in_doubt = if was_rustling { rustle } else { onset }
+  with_vowel = if is_believed { speech } else { in_doubt }
 
-    // Cloth can sound like a vowel for a moment, so it takes more to be believed in a rustle.
-    (:rustle, :vowel) => if timers.vowel_ms >= 50.0 { :speech } else { :rustle }
-    (:rustle, :background) if timers.since_friction_ms < 100.0 => :rustle
-    (_, :vowel) => if timers.vowel_ms >= 30.0 { :speech } else { :onset }
-    (_, :friction) => :rustle
-    (_, :background) => :quiet
-  }
+  is_rustling = (since_friction_ms == 0.0) | (was_rustling & (since_friction_ms < 100.0))
+  between_lines = if is_rustling { rustle } else { quiet }
+  without_vowel = if was_speaking & (since_vowel_ms < 120.0) { trailing } else { between_lines }
+
+  if vowel_ms > 0.0 { with_vowel } else { without_vowel }
 }
 
 // A frame whose samples span less than this is dead. It allows for a 16-bit recorder's dither.
@@ -80,7 +91,7 @@ type Band { power: Row = [least_power; lanes], noise: Row = [first_noise; lanes]
 
 // The noise estimate drops into each gap between syllables and only creeps up during them, so it
 // follows the room and not the actor.
-inline fn Band.update(edit self, energy: Row, size: F32, is_dead: [Bool; lanes], rates: Rates) {
+inline fn Band.update(edit self, energy: Row, size: F32, spans: Row, rates: Rates) {
   for lane in 0..lanes {
     power = @power[lane] + rates.smoothing * (energy[lane] / size + least_power - @power[lane])
     noise = @noise[lane]
@@ -91,7 +102,7 @@ inline fn Band.update(edit self, energy: Row, size: F32, is_dead: [Bool; lanes],
     }
 
     // If a dropout pulled the estimate down, the room would be taken for speech after it.
-    @noise[lane] = if is_dead[lane] { noise } else { drifted }
+    @noise[lane] = if spans[lane] < dead_span { noise } else { drifted }
     @power[lane] = power
   }
 }
@@ -104,7 +115,7 @@ pub type Detector {
   voice: Band = Band {},
   scratch: Band = Band {},
   average: Row = [least_power; lanes],  // This follows `power`, more slowly.
-  phases: [Phase; lanes] = [:quiet; lanes],
+  phases: [i32; lanes] = [quiet; lanes],
   vowel_ms: Row = [0.0; lanes],
   since_vowel_ms: Row = [0.0; lanes],
   since_friction_ms: Row = [0.0; lanes],
@@ -116,25 +127,27 @@ pub fn Detector.new(sample_rate: SampleRate) -> Detector { Detector { rates: Rat
 pub simd fn Detector.read(edit self, measures: Measures) -> [Reading; lanes] {
   require measures.size > 0
 
-  // A scene's last frame may be only a few samples, which can be alike by chance.
-  is_too_short = measures.size < 32
-  var is_dead = [false; lanes]
+  // A scene's last frame may be only a few samples, which can be alike by chance. So a live
+  // microphone can't die in one.
+  least_span: F32 = if measures.size < 32 { dead_span } else { 0.0 }
+  var spans = [F32(0); lanes]
   for lane in 0..lanes {
-    is_flat = measures.highest[lane] - measures.lowest[lane] < dead_span
-    is_dead[lane] = is_flat and (not is_too_short or @phases[lane] is :dead)
+    margin = if @phases[lane] == dead { 0.0 } else { least_span }
+    spans[lane] = measures.highest[lane] - measures.lowest[lane] + margin
   }
 
   size = F32(measures.size)
-  @thump.update(measures.thump, size, is_dead, @rates)
-  @voice.update(measures.voice, size, is_dead, @rates)
-  @scratch.update(measures.scratch, size, is_dead, @rates)
+  @thump.update(measures.thump, size, spans, @rates)
+  @voice.update(measures.voice, size, spans, @rates)
+  @scratch.update(measures.scratch, size, spans, @rates)
 
+  @advance(spans)
+
+  // The results leave their lanes here.
   var readings = [Reading {}; lanes]
   for lane in 0..lanes {
-    @advance(lane, if is_dead[lane] { :nothing } else { @sound(lane) })
-    @average[lane] += @rates.averaging * (@power(lane) - @average[lane])
     readings[lane] = Reading {
-      phase: @phases[lane],
+      phase: Phase.all[@phases[lane]],
       level: decibels(@voice.power[lane]),
       noise: decibels(@voice.noise[lane] + @scratch.noise[lane]),
       symptom: @symptom(lane, measures),
@@ -148,38 +161,35 @@ inline fn Detector.power(self, lane: Int) -> F32 { @voice.power[lane] + @scratch
 
 inline fn Detector.symptom(self, lane: Int, measures: Measures) -> FaultKind? {
   if measures.damaged[lane] > 0.0 { return :damaged }
-  if @phases[lane] is :dead { return :silent }
+  if @phases[lane] == dead { return :silent }
   if measures.clipped[lane] >= 3.0 { return :clipping }
 
   is_steady = 0.5 * @average[lane] < @power(lane) < 2.0 * @average[lane]
   if is_steady and @power(lane) > noisy_power { :noisy } else { none }
 }
 
-inline fn Detector.sound(self, lane: Int) -> Sound {
-  voice = @voice.power[lane]
-  is_scratch = @scratch.stands_out(lane) and voice_over_scratch * @scratch.power[lane] > voice
-  is_thump = @thump.stands_out(lane) and @thump.power[lane] > voice
-  if is_scratch or is_thump {
-    :friction
-  } else if @voice.stands_out(lane) {
-    :vowel
-  } else {
-    :background
-  }
-}
+// Moves each lane's state machine on by a frame.
+inline fn Detector.advance(edit self, spans: Row) {
+  (step, averaging) = (@rates.frame_ms, @rates.averaging)
+  for lane in 0..lanes {
+    voice = @voice.power[lane]
+    is_alive = spans[lane] >= dead_span
+    is_scratch = @scratch.stands_out(lane) & (voice_over_scratch * @scratch.power[lane] > voice)
+    is_thump = @thump.stands_out(lane) & (@thump.power[lane] > voice)
+    is_friction = is_scratch | is_thump
+    is_vowel = is_alive & @voice.stands_out(lane) & (not is_friction)
 
-inline fn Detector.advance(edit self, lane: Int, sound: Sound) {
-  step = @rates.frame_ms
-  timers = Timers {
-    vowel_ms: if sound is :vowel { @vowel_ms[lane] + step } else { 0.0 },
-    since_vowel_ms: if sound is :vowel { 0.0 } else { @since_vowel_ms[lane] + step },
-    since_friction_ms: if sound is :friction { 0.0 } else { @since_friction_ms[lane] + step },
-  }
+    vowel_ms = if is_vowel { @vowel_ms[lane] + step } else { 0.0 }
+    since_vowel_ms = if is_vowel { 0.0 } else { @since_vowel_ms[lane] + step }
+    since_friction_ms = if is_friction { 0.0 } else { @since_friction_ms[lane] + step }
+    next = next_phase(@phases[lane], vowel_ms, since_vowel_ms, since_friction_ms)
 
-  @phases[lane] = next_phase(@phases[lane], sound, timers)
-  @vowel_ms[lane] = timers.vowel_ms
-  @since_vowel_ms[lane] = timers.since_vowel_ms
-  @since_friction_ms[lane] = timers.since_friction_ms
+    @phases[lane] = if is_alive { next } else { dead }
+    @vowel_ms[lane] = vowel_ms
+    @since_vowel_ms[lane] = since_vowel_ms
+    @since_friction_ms[lane] = since_friction_ms
+    @average[lane] += averaging * (@power(lane) - @average[lane])
+  }
 }
 
 // Returns a power in whole decibels, to within one. A float's bits are nearly its logarithm.

@@ -67,3 +67,31 @@ test "decibels are right to within one" {
   level = each(-120..70)
   expect (Int(decibels(F32(10).pow(F32(level) / 10.0))) - level).abs() <= 1
 }
+
+type Sound = background | vowel | friction
+
+// The state machine in its plain form. `ms` is how long the vowel has lasted, or else how long ago
+// the last vowel and the last friction were.
+fn plain_next_phase(phase: Phase, sound: Sound, ms: F32) -> Phase {
+  match (phase, sound) {
+    (:speech | :trailing, :vowel) => :speech
+    (:speech | :trailing, _) if ms < 120.0 => :trailing
+    (:rustle, :vowel) => if ms >= 50.0 { :speech } else { :rustle }
+    (:rustle, :background) if ms < 100.0 => :rustle
+    (_, :vowel) => if ms >= 30.0 { :speech } else { :onset }
+    (_, :friction) => :rustle
+    (_, :background) => :quiet
+  }
+}
+
+test "the state machine in the lanes agrees with the plain one" {
+  (phase, sound, ms) = (each(Phase.all), each(Sound.all), 10.0 * F32(each(1..14)))
+  code = i32(Int(phase))
+  next = match sound {
+    :background => next_phase(code, 0.0, ms, ms)
+    :vowel => next_phase(code, ms, 0.0, ms)
+    :friction => next_phase(code, 0.0, ms, 0.0)
+  }
+
+  expect Phase.all[next] == plain_next_phase(phase, sound, ms)
+}
