@@ -109,3 +109,32 @@ test "overrides that come to more than the total are refused, with the place" {
   overrides = [Override.steady(0, 0, 2000, 1500), Override.steady(1, 1280, 3000, 600)]
   expect curves_of(record([]), Edits { overrides }) fails :over_total(1280)
 }
+
+test "a line is heard even if the scene starts in the middle of it" {
+  tracks = record([speak(2, 0.0, 3.0)], each(0..4)).map(track => copy track[rate / 2..])
+  expect curves_of(tracks).stays(2, 0.0, 2.5, 1024, 1024)
+}
+
+test "the recording's level doesn't change the choice" {
+  level = F32(each(0.1, 4.0))
+  tracks = record([speak(1, 1.0, 2.0), speak(3, 3.0, 4.0)], each(0..4))
+  curves = curves_of(tracks.map(track => track.map(sample => level * sample)))
+  expect curves.stays(1, 1.0, 2.0, 1024, 1024) and curves.stays(3, 3.0, 4.0, 1024, 1024)
+}
+
+test "an actor whose clothes rustle as they speak is still heard" {
+  rustle = Cue { track: 1, action: :rustle, from: 0.5, to: 4.0, decibels: -10.0 }
+  expect curves_of(record([speak(1, 1.0, 3.0), rustle], each(0..8))).stays(1, 1.0, 3.0, 500, 1024)
+}
+
+test "a bystander's rustle stays out while someone else speaks" {
+  rustle = Cue {
+    track: 2,
+    action: :rustle,
+    from: 1.5,
+    to: 3.0,
+    decibels: each(-20.0, -10.0, 0.0, 10.0),
+  }
+
+  expect curves_of(record([speak(1, 1.0, 4.0), rustle], each(0..8))).stays(2, 1.0, 4.0, 0, 0)
+}
