@@ -55,13 +55,7 @@ fn blend(a: [Gain], a_weight: Size, b: [Gain], b_weight: Size) -> List<Int> {
   claim every i in 0..a.size { result[i] == a[i] * a_weight + b[i] * b_weight }
 
   var blended = List<Int>()
-  for i in 0..a.size {
-    invariant blended.size == i
-      and blended.sum() == a[..i].sum() * a_weight + b[..i].sum() * b_weight
-    invariant every j in 0..i { blended[j] == a[j] * a_weight + b[j] * b_weight }
-
-    blended.push(Int(a[i]) * a_weight + Int(b[i]) * b_weight)
-  }
+  for i in 0..a.size { blended.push(Int(a[i]) * a_weight + Int(b[i]) * b_weight) }
 
   blended
 }

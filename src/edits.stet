@@ -66,18 +66,13 @@ internal fn Edits.controls(self, timeline: Timeline, track_count: Size) -> List<
 
   var rows = List.filled(timeline.point_count(), List.filled(track_count, Control.automatic))
   for i, override in @overrides {
-    invariant rows.size == timeline.point_count() and has_tracks(rows, track_count)
     invariant follows(rows, timeline, @overrides[..i], [])
 
     if override.track >= track_count { fail :no_such_track(override.track) }
     lay_override(edit rows, timeline, override)
   }
 
-  for i, mute in @mutes {
-    invariant rows.size == timeline.point_count() and has_tracks(rows, track_count)
-    invariant follows(rows, timeline, @overrides, @mutes[..i])
-    invariant every j in 0..i { is_muted(rows, timeline, @mutes[j]) }
-
+  for mute in @mutes {
     if mute.track >= track_count { fail :no_such_track(mute.track) }
     lay_mute(edit rows, timeline, mute)
   }

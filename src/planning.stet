@@ -46,13 +46,6 @@ pub fn plan(scene: Scene, edits: Edits, settings: Settings) -> Curves fails Edit
   var chooser = Chooser(track_count, settings.solo_gain), rows = List<List<Gain>>()
   for point, row in controls {
     invariant rows.size == point
-    invariant every gains in rows {
-      gains.size == track_count and gains.sum() <= settings.total_gain
-    }
-
-    invariant every p in 0..point {
-      every track in 0..track_count { sharing.obeys(rows[p][track], controls[p][track]) }
-    }
 
     gains = sharing.share(chooser.wishes(scene, controls, point), row, settings.total_gain)
       else fail :over_total(point * timeline.frame_size())

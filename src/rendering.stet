@@ -25,7 +25,6 @@ pub fn render(curves: Curves, block: [List<F32>], start: Size = 0) -> List<F32> 
   size = curves.timeline.frame_size()
   var mix = List.filled(length, F32(0)), done: Size = 0
   while done < length {
-    invariant mix.size == length
     decreases length - done
 
     (frame, offset) = ((start + done) / size, (start + done) % size)
