@@ -13,3 +13,16 @@
 5. An actor who speaks is heard from the first sound of the line, and rustle doesn't open a microphone.
 6. The background noise holds steady, through pauses and from one speaker to the next.
 7. A failed microphone is reported, and doesn't spoil the other tracks.
+
+## Other rules
+- A microphone starts to open 280 ms before its speech is recognized, and starts to close 250 ms after the last vowel. It fades in over 40 ms and out over 100 ms.
+- When nobody speaks, the last speaker's microphone stays open. If it rustles, dies or is edited, the one whose noise is most alike takes over. A scene starts on the quietest.
+- An overridden microphone counts as an open one, so the automatic ones are turned down to make room for its noise.
+- A muted track has no say in who is speaking, so its actor's bleed can open the microphones nearby. To keep those shut too, override the track to 0 instead.
+- A track that's muted throughout has no effect on the mix at all. Faults are still reported on muted tracks.
+- A rustle in the 180 ms before speech is taken for a consonant.
+- A note that's held loud and steady for 3 s is taken for a hum, so it's reported and its microphone is closed.
+- Faults of one kind on one track are listed as one passage if they're within 0.5 s of each other, or 5 s for `noisy`.
+- An edit may run past the scene's end, but one that starts after it is refused. So is one whose positions don't increase.
+- A block whose tracks differ in length is refused. A short track isn't padded.
+- No gain or total can be over 8 times unity (+18 dB).
