@@ -26,3 +26,4 @@
 - An edit may run past the scene's end, but one that starts after it is refused. So is one whose positions don't increase.
 - A block whose tracks differ in length is refused. A short track isn't padded.
 - No gain or total can be over 8 times unity (+18 dB).
+- While an actor speaks over a `noisy` fault, a neighbor's microphone may open as well as their own.

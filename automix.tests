@@ -127,3 +127,23 @@ test "a scene with no tracks is empty, and uneven tracks are refused" {
   expect mix([], rate).samples == []
   expect mix([[0.0], []], rate) fails BlockError.uneven_track(1)
 }
+
+test "a line over a hum is heard, and doesn't split the hum's passage" {
+  tracks = Studio { track_count: 2, seconds: 11.0, sample_rate: rate }.record([
+    Cue { track: 1, action: :hum, from: 0.5, to: 11.0, decibels: -6.0 },
+    Cue { track: 1, action: :speak, from: 5.0, to: 7.0, decibels: 6.0 },
+  ])
+
+  Mix { curves, faults, .. } = mix(tracks, rate)
+  expect faults.map(fault => (fault.track, fault.kind, fault.from / rate, fault.to / rate))
+    == [(1, FaultKind.noisy, 0, 11)]
+
+  // Soft syllables sink under the hum, so the neighbor's microphone may open too, and take a share.
+  for at in 5 * rate..7 * rate by 64 { expect curves.gains_at(at)[1] >= 0.7 }
+  expect curves.gains_at(9 * rate) == [1.0, 0.0]
+}
+
+test "a refusal says what's wrong" {
+  expect "{BlockError.wrong_track_count(3)}" == "the block should have 3 tracks"
+  expect "{EditError.over_total(64)}" == "the overrides add up to more than the total at sample 64"
+}

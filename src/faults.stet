@@ -45,15 +45,26 @@ pub fn find(readings: [Reading], track: Size, timeline: Timeline) -> List<Fault>
 pub fn discount_noise(edit readings: [Reading], fault: Fault, timeline: Timeline) {
   size = timeline.frame_size()
   (first, end) = (fault.from / size, fault.to.ceil_div(size))
-  settling = timeline.frames_in(200ms)
-  for i in max(first - settling, 0)..min(end + settling, readings.size) {
-    // A hum isn't steady as it starts and stops, so those frames have no symptom.
-    is_hum = if first <= i < end {
-      readings[i].symptom == :noisy
-    } else {
-      readings[i].phase is not :dead
+
+  // The middle of a vowel is steady too, but not for as long as this.
+  shortest_hum = timeline.frames_in(400ms)
+  var start = first
+  for length in readings[first..end].chunks_by(reading => reading.symptom).map(run => run.size) {
+    if readings[start].symptom == :noisy and length >= shortest_hum {
+      mark_as_rustle(edit readings[start..start + length])
     }
 
-    if is_hum { readings[i].phase = :rustle }
+    start += length
+  }
+
+  // A hum isn't steady as it starts and stops, so those frames have no symptom.
+  settling = timeline.frames_in(200ms)
+  mark_as_rustle(edit readings[max(first - settling, 0)..first])
+  mark_as_rustle(edit readings[end..min(end + settling, readings.size)])
+}
+
+fn mark_as_rustle(edit readings: [Reading]) {
+  for edit reading in readings {
+    if reading.phase is not :dead { reading.phase = :rustle }
   }
 }
