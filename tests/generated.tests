@@ -1,0 +1,72 @@
+// Made-up input for comparing the package with its plain form. It favors what a studio's recordings
+// lack: ties, levels at the thresholds, damage, and edits that overlap.
+
+import random { Rng }
+import ../src/curves { Point }
+import ../src/edits { Edits, Mute, Override }
+import ../src/sharing { Gain }
+import ../src/timeline { Timeline }
+
+pub fn one_of<T: Copy>(edit rng: Rng, choices: [T]) -> T { choices[rng.below(choices.size)] }
+
+// These have the fewest and the most frames in a second, and each size of frame.
+pub const sample_rates = [8000, 11_999, 12_000, 39_999, 40_000, 48_000, 96_000, 192_000]
+
+const odd_samples = [F32.nan(), F32.infinity(), F32.min_value(), 1000.0, -1000.1, 0.99, -0.0, 1e-40]
+
+// A track made of stretches of noise, tones, stuck values, flat tops and damage.
+pub fn any_track(edit rng: Rng, timeline: Timeline) -> List<F32> {
+  var track = List<F32>()
+  while track.size < timeline.length {
+    (kind, level) = (rng.below(8), one_of(edit rng, [0.0, 3.5e-5, 0.001, 0.05, 0.99, 3.0, 900.0]))
+    step = one_of(edit rng, [280.0, 2500.0, 25_000.0]) / F64(timeline.sample_rate)
+    for i in 0..1 + rng.below(timeline.frame_size() * one_of(edit rng, [1, 4, 30])) {
+      wave = (F64(i) * step).sin()
+      track.push(match kind {
+        0 => F32(level)
+        1 => F32((3.0 * wave).clamp(-1.0, 1.0))
+        2 => F32(level * rng.normal())
+        3 if rng.below(100) == 0 => one_of(edit rng, odd_samples)
+        4 | 5 => F32(level * wave)
+        else => F32(0.001 * rng.normal())
+      })
+    }
+  }
+
+  track.truncate(timeline.length)
+  track
+}
+
+// A position in a scene, which is often at or beside the start of a frame.
+fn any_position(edit rng: Rng, timeline: Timeline) -> Size {
+  at = rng.below(timeline.length + 1)
+  near = at - at % timeline.frame_size() + rng.below(3) - 1
+  one_of(edit rng, [at, at, near.clamp(0, timeline.length), 0, timeline.length])
+}
+
+fn any_length(edit rng: Rng, timeline: Timeline) -> Size {
+  1 + rng.below(timeline.frame_size() * one_of(edit rng, [1, 8, 100]))
+}
+
+// Edits that are valid, though their overrides may come to more than the total.
+pub fn any_edits(edit rng: Rng, timeline: Timeline, track_count: Size) -> Edits {
+  if track_count == 0 { return Edits {} }
+
+  mutes = List.filled_by(rng.below(5), _ => {
+    from = any_position(edit rng, timeline)
+    to = if rng.below(8) == 0 { none } else { from + any_length(edit rng, timeline) }
+    Mute { track: rng.below(track_count), from, to }
+  })
+
+  overrides = List.filled_by(rng.below(6), _ => {
+    var points = List<Point>(), at = any_position(edit rng, timeline)
+    for _ in 0..=rng.below(4) {
+      points.push(Point { at, gain: Gain(one_of(edit rng, [0, 300, 300, rng.below(1200)])) })
+      at += any_length(edit rng, timeline)
+    }
+
+    Override { track: rng.below(track_count), points }
+  })
+
+  Edits { mutes, overrides }
+}

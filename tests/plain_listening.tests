@@ -1,0 +1,210 @@
+// The first pass in its plain form, a track and a sample at a time. The package has to agree with
+// it to the last bit. It shares only types with the package, so that one slip can't change both.
+
+import math { pi }
+import ../src/detector { FaultKind, Phase }
+import ../src/faults { Fault }
+import ../src/timeline { Timeline }
+
+pub data Reading { phase: Phase, level: i8, noise: i8, symptom: FaultKind? }
+
+pub data Scene { timeline: Timeline, readings: List<List<Reading>>, faults: List<Fault> }
+
+pub fn frames_in(timeline: Timeline, ms: Int) -> Int {
+  (ms * timeline.sample_rate).ceil_div(1000 * timeline.frame_size())
+}
+
+type Crossover { a1: F32, a2: F32, a3: F32, band_state: F32 = 0.0, low_state: F32 = 0.0 }
+
+const damping: F32 = 1.4142135
+
+fn Crossover.new(hertz: F64, sample_rate: Int) -> Crossover {
+  g = (pi * hertz / F64(sample_rate)).tan()
+  a1 = 1.0 / (1.0 + g * (g + F64(damping)))
+  Crossover { a1: F32(a1), a2: F32(g * a1), a3: F32(g * g * a1) }
+}
+
+fn Crossover.split(edit self, sample: F32) -> (F32, F32, F32) {
+  drive = sample - @low_state
+  band = @a2.mul_add(drive, @a1 * @band_state)
+  low = @a3.mul_add(drive, @a2.mul_add(@band_state, @low_state))
+  @band_state = band.mul_add(2.0, -@band_state)
+  @low_state = low.mul_add(2.0, -@low_state)
+  (low, damping * band, sample - damping * band - low)
+}
+
+fn Crossover.flush(edit self) {
+  if @band_state.abs() < 1e-12 { @band_state = 0.0 }
+  if @low_state.abs() < 1e-12 { @low_state = 0.0 }
+}
+
+pub data Measures {
+  thump: F32 = 0.0,
+  voice: F32 = 0.0,
+  scratch: F32 = 0.0,
+  lowest: F32 = F32.infinity(),
+  highest: F32 = -F32.infinity(),
+  clipped: Int = 0,
+  damaged: Int = 0,
+  size: Int = 0,
+}
+
+// Returns the measures of each frame of a track.
+pub fn measure(track: [F32], timeline: Timeline) -> List<Measures> {
+  var lower = Crossover(70.0, timeline.sample_rate), upper = Crossover(2000.0, timeline.sample_rate)
+  var previous = F32(0), frames = List<Measures>()
+  for frame in track.chunks(timeline.frame_size()) {
+    var sums = Measures { size: frame.size }
+    for raw in frame {
+      is_sound = raw.abs() <= 1000.0
+      sample: F32 = if is_sound { raw } else { 0.0 }
+      (_, thump, rest) = lower.split(sample)
+      (voice, _, scratch) = upper.split(rest)
+      sums.thump = thump.mul_add(thump, sums.thump)
+      sums.voice = voice.mul_add(voice, sums.voice)
+      sums.scratch = scratch.mul_add(scratch, sums.scratch)
+      (sums.lowest, sums.highest) = (min(sums.lowest, sample), max(sums.highest, sample))
+      if sample == previous and sample.abs() >= 0.99 { sums.clipped += 1 }
+      if not is_sound { sums.damaged += 1 }
+      previous = sample
+    }
+
+    lower.flush()
+    upper.flush()
+    frames.push(sums)
+  }
+
+  frames
+}
+
+type Band { power: F32 = 1e-12, noise: F32 = 1e-5 }
+
+fn Band.update(edit self, power: F32, is_alive: Bool, frame_ms: F32) {
+  @power += (1.0 - (-frame_ms / 15.0).exp()) * (power + 1e-12 - @power)
+  if not is_alive { return }
+  @noise = if @power < @noise {
+    @noise + (1.0 - (-frame_ms / 60.0).exp()) * (@power - @noise)
+  } else {
+    min(@noise * F32(10).pow(0.8 * frame_ms / 1000.0), @power)
+  }
+}
+
+fn Band.stands_out(self) -> Bool { @power > 8.0 * @noise }
+
+pub fn decibels(power: F32) -> i8 {
+  octaves = F32(power.bits()) / F32(1 << 23) - 127.0
+  i8((3.0103 * octaves).round().to_int_clamped(-128, 127))
+}
+
+fn read(frames: [Measures], timeline: Timeline) -> List<Reading> {
+  step = 1000.0 * F32(timeline.frame_size()) / F32(timeline.sample_rate)
+  var thump = Band {}, voice = Band {}, scratch = Band {}, average: F32 = 1e-12
+  var phase = Phase.quiet, vowel_ms = F32(0), since_vowel_ms = F32(0), since_friction_ms = F32(0)
+  frames.map(frame => {
+    margin: F32 = if frame.size < 32 and phase is not :dead { 7e-5 } else { 0.0 }
+    is_alive = frame.highest - frame.lowest + margin >= 7e-5
+    thump.update(frame.thump / F32(frame.size), is_alive, step)
+    voice.update(frame.voice / F32(frame.size), is_alive, step)
+    scratch.update(frame.scratch / F32(frame.size), is_alive, step)
+
+    is_friction = (scratch.stands_out() and 3.0 * scratch.power > voice.power)
+      or (thump.stands_out() and thump.power > voice.power)
+    is_vowel = is_alive and voice.stands_out() and not is_friction
+    vowel_ms = if is_vowel { vowel_ms + step } else { 0.0 }
+    since_vowel_ms = if is_vowel { 0.0 } else { since_vowel_ms + step }
+    since_friction_ms = if is_friction { 0.0 } else { since_friction_ms + step }
+    phase = match phase {
+      _ if not is_alive => :dead
+      :speech | :trailing if is_vowel => :speech
+      :speech | :trailing if since_vowel_ms < 120.0 => :trailing
+      :rustle if is_vowel => if vowel_ms >= 50.0 { :speech } else { :rustle }
+      :rustle if since_friction_ms < 100.0 => :rustle
+      _ if is_vowel => if vowel_ms >= 30.0 { :speech } else { :onset }
+      else => if is_friction { :rustle } else { :quiet }
+    }
+
+    power = voice.power + scratch.power
+    average += (1.0 - (-step / 100.0).exp()) * (power - average)
+    symptom: FaultKind? = match phase {
+      _ if frame.damaged > 0 => :damaged
+      :dead => :silent
+      _ if frame.clipped >= 3 => :clipping
+      _ if 0.5 * average < power < 2.0 * average and power > 1e-4 => :noisy
+      else => none
+    }
+
+    (level, noise) = (decibels(voice.power), decibels(voice.noise + scratch.noise))
+    Reading { phase, level, noise, symptom }
+  })
+}
+
+fn mark_consonants(edit readings: [Reading], timeline: Timeline) {
+  var frames_left = 0
+  for i in reverse 0..readings.size {
+    phase = readings[i].phase
+    if phase is :rustle and frames_left > 0 { readings[i].phase = :onset }
+    frames_left = if phase is :speech { frames_in(timeline, 180) } else { max(frames_left - 1, 0) }
+  }
+}
+
+fn find_faults(readings: [Reading], track: Size, timeline: Timeline) -> List<Fault> {
+  size = timeline.frame_size()
+  var found = List<Fault>(), end: Size = 0
+  for run in readings.chunks_by(reading => reading.symptom) {
+    first = end
+    end += run.size
+    kind = run[0].symptom else continue
+    if kind is :noisy and run.size < frames_in(timeline, 3000) { continue }
+
+    (from, to) = (first * size, min(end * size, timeline.length))
+    longest_gap = frames_in(timeline, if kind is :noisy { 5000 } else { 500 }) * size
+    if found.find_last_where(fault => fault.kind == kind) is some(last)
+        and from - found[last].to <= longest_gap {
+      found[last].to = to
+    } else {
+      found.push(Fault { track, kind, from, to })
+    }
+  }
+
+  found
+}
+
+fn discount_noise(edit readings: [Reading], fault: Fault, timeline: Timeline) {
+  (first, end) = (fault.from / timeline.frame_size(), fault.to.ceil_div(timeline.frame_size()))
+  var start = first
+  for length in readings[first..end].chunks_by(reading => reading.symptom).map(run => run.size) {
+    if readings[start].symptom == :noisy and length >= frames_in(timeline, 400) {
+      mark_as_rustle(edit readings[start..start + length])
+    }
+
+    start += length
+  }
+
+  settling = frames_in(timeline, 200)
+  mark_as_rustle(edit readings[max(first - settling, 0)..first])
+  mark_as_rustle(edit readings[end..min(end + settling, readings.size)])
+}
+
+fn mark_as_rustle(edit readings: [Reading]) {
+  for edit reading in readings {
+    if reading.phase is not :dead { reading.phase = :rustle }
+  }
+}
+
+// Goes back over each track's readings, once they've all been made.
+pub fn finish(take readings: List<List<Reading>>, timeline: Timeline) -> Scene {
+  var faults = List<Fault>()
+  for track in 0..readings.size {
+    mark_consonants(edit readings[track], timeline)
+    for fault in find_faults(readings[track], track, timeline) {
+      if fault.kind is :noisy { discount_noise(edit readings[track], fault, timeline) }
+      faults.push(fault)
+    }
+  }
+
+  Scene { timeline, readings, faults: faults.sorted_by(fault => fault.from) }
+}
+
+pub fn listen(tracks: [List<F32>], timeline: Timeline) -> Scene {
+  finish(tracks.map(track => read(measure(track, timeline), timeline)), timeline)
+}

@@ -1,0 +1,184 @@
+// Planning in its plain form, which works out every track's gain afresh at every point. The package
+// has to agree with it exactly.
+
+import ../src/curves { Point }
+import ../src/edits { EditError, Edits }
+import ../src/planning { Settings }
+import ../src/sharing { Control, Gain }
+import ../src/timeline { Timeline }
+import ./plain_listening { Scene, frames_in }
+
+// Returns the points that an edit takes in.
+fn points_around(timeline: Timeline, track: Size, from: Size, to: Size) -> List<Int> {
+  if from > timeline.length { fail EditError.after_the_end(track) }
+  size = timeline.frame_size()
+  List
+    .filled_by(timeline.point_count(), point => point)
+    .filter(point => from < (point + 1) * size and (point - 1) * size < to)
+}
+
+fn gain_along(points: [Point], sample: Int) -> Gain {
+  next = points.count(point => point.at <= sample)
+  if next == 0 { return points[0].gain }
+  if next == points.size { return points[next - 1].gain }
+
+  (a, b) = (points[next - 1], points[next])
+  Gain((i128(a.gain) * (b.at - sample) + i128(b.gain) * (sample - a.at)) / (b.at - a.at))
+}
+
+// Returns who controls each track, with a row for each point.
+fn controls_of(edits: Edits, timeline: Timeline, track_count: Size) -> List<List<Control>> {
+  var rows = List.filled(timeline.point_count(), List.filled(track_count, Control.automatic))
+  for override in edits.overrides {
+    (track, points) = (override.track, override.points)
+    if track >= track_count { fail EditError.no_such_track(track) }
+    is_in_order = every i in 1..points.size { points[i - 1].at < points[i].at }
+    if points.is_empty() or not is_in_order { fail EditError.not_in_order(track) }
+    for point in points_around(timeline, track, points[0].at, points[points.size - 1].at) {
+      rows[point][track] = :overridden(gain_along(points, point * timeline.frame_size()))
+    }
+  }
+
+  for mute in edits.mutes {
+    if mute.track >= track_count { fail EditError.no_such_track(mute.track) }
+    if mute.to is some(to) and to <= mute.from { fail EditError.not_in_order(mute.track) }
+    for point in points_around(timeline, mute.track, mute.from, mute.to else timeline.length) {
+      rows[point][mute.track] = :muted
+    }
+  }
+
+  rows
+}
+
+fn reserved_by(control: Control) -> Int {
+  if control is :overridden(gain) { gain } else { 0 }
+}
+
+type Microphone { last_speech: Int = -1000, last_rustle: Int = -1000, openness: F32 = 0.0 }
+
+type Chooser {
+  microphones: List<Microphone>,
+  frames_judged: Size = 0,
+  peak: F32 = -F32.infinity(),
+  holder: Size? = none,
+  room_noise: i8 = -128,
+}
+
+fn Chooser.judge(edit self, scene: Scene, controls: [Control], frame: Size) {
+  var loudest = -F32.infinity(), runner_up = -F32.infinity()
+  for track, readings in scene.readings {
+    if controls[track] is not :muted and readings[frame].phase is :onset | :speech | :trailing {
+      level = F32(readings[frame].level)
+      (loudest, runner_up) = (max(loudest, level), max(runner_up, min(loudest, level)))
+    }
+  }
+
+  frame_seconds = F32(scene.timeline.frame_size()) / F32(scene.timeline.sample_rate)
+  @peak = max(loudest, @peak - 40.0 * frame_seconds)
+  for track, readings in scene.readings {
+    if controls[track] is :muted { continue }
+    reading = readings[frame]
+    edit microphone = @microphones[track]
+    has_just_spoken = microphone.last_speech >= frame - frames_in(scene.timeline, 600)
+    margin: F32 = if has_just_spoken { 12.0 } else { 6.0 }
+    is_own_voice = F32(reading.level) >= min(@peak - margin, runner_up + 6.0)
+    if reading.phase is :speech and is_own_voice { microphone.last_speech = frame }
+    if reading.phase is :rustle { microphone.last_rustle = frame }
+  }
+}
+
+fn Chooser.choose_holder(edit self, scene: Scene, point: Size, free: [Size]) {
+  if @frames_judged == 0 { return }
+
+  frame = @frames_judged - 1
+  @holder = free.min_by(track => {
+    difference = (Int(scene.readings[track][frame].noise) - Int(@room_noise)).abs()
+    (@microphones[track].last_rustle >= point, @holder != track, difference)
+  })
+
+  if @holder is some(holder) and @microphones[holder].last_rustle < point {
+    @room_noise = scene.readings[holder][min(point, frame)].noise
+  }
+}
+
+fn Chooser.fade(edit self, scene: Scene, point: Size, free: [Size], overridden_power: F32) {
+  timeline = scene.timeline
+  since = point - frames_in(timeline, 250)
+  var targets = @microphones.map(microphone => F32(Int(microphone.last_speech >= since)))
+  speakers = free.filter(track => targets[track] > 0.0)
+  if speakers.max_by(track => @microphones[track].last_speech) is some(latest) {
+    @holder = latest
+  } else {
+    @choose_holder(scene, point, free)
+    if @holder is some(holder) { targets[holder] = max(1.0 - overridden_power, 0.0).sqrt() }
+  }
+
+  (up, down) = (1.0 / F32(frames_in(timeline, 40)), 1.0 / F32(frames_in(timeline, 100)))
+  for track, target in targets {
+    edit microphone = @microphones[track]
+    microphone.openness = target.clamp(microphone.openness - down, microphone.openness + up)
+  }
+}
+
+fn Chooser.wishes(
+  edit self,
+  scene: Scene,
+  controls: [Control],
+  point: Size,
+  solo_gain: Gain,
+) -> List<Int> {
+  var free = List<Size>()
+  for track, readings in scene.readings {
+    around = readings[max(point - 1, 0)..min(point + 1, readings.size)]
+    if controls[track] is :automatic and around.all(reading => reading.phase is not :dead) {
+      free.push(track)
+    }
+  }
+
+  solo = F32(max(solo_gain, 1))
+  overridden_power = controls.sum(control => (F32(reserved_by(control)) / solo).powi(2))
+  @fade(scene, point, free, overridden_power)
+
+  var weights = List.filled(controls.size, F32(0))
+  for track in free { weights[track] = @microphones[track].openness }
+  power = overridden_power + weights.sum(weight => weight * weight)
+  scale = if power > 0.0 { F32(solo_gain) / power.sqrt() } else { 0.0 }
+  weights.map(weight => (weight * scale).round().to_int() else panic("a gain is finite"))
+}
+
+// Returns the gains of all the tracks at each point.
+pub fn plan(scene: Scene, edits: Edits, settings: Settings) -> List<List<Gain>> fails EditError {
+  timeline = scene.timeline
+  controls = controls_of(edits, timeline, scene.readings.size)
+  var chooser = Chooser { microphones: List.filled(scene.readings.size, Microphone {}) }
+  var rows = List<List<Gain>>()
+  for point, row in controls {
+    while chooser.frames_judged
+        < min(point + frames_in(timeline, 280) + 1, timeline.frame_count()) {
+      chooser.judge(scene, controls[chooser.frames_judged], chooser.frames_judged)
+      chooser.frames_judged += 1
+    }
+
+    wishes = chooser.wishes(scene, row, point, settings.solo_gain)
+    left = Int(settings.total_gain) - row.sum(reserved_by)
+    if left < 0 { fail :over_total(point * timeline.frame_size()) }
+
+    demand = max(wishes.sum(), max(left, 1))
+    rows.push(List.filled_by(row.size, i => Gain(wishes[i] * left / demand + reserved_by(row[i]))))
+  }
+
+  rows
+}
+
+pub fn corners(rows: [List<Gain>], track: Size, timeline: Timeline) -> List<Point> {
+  var points = List<Point>()
+  for i, row in rows {
+    is_straight = 0 < i < rows.size - 1
+      and Int(rows[i - 1][track]) + Int(rows[i + 1][track]) == 2 * Int(row[track])
+    if not is_straight {
+      points.push(Point { at: i * timeline.frame_size(), gain: row[track] })
+    }
+  }
+
+  points
+}
