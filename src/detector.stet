@@ -1,7 +1,8 @@
 // Decides from each frame's measures what a microphone is hearing. Each lane has a drifting
 // estimate of its own background noise, and a small state machine that tells speech from rustle.
 
-import ./filters { Measures, Row, lanes }
+import ./filters { Measures }
+import ./transposing { Row, lanes }
 import ./timeline { SampleRate, Timeline, frame_size_at }
 
 pub type Phase =

@@ -2,14 +2,11 @@
 // output needs the one before, so each track gets a SIMD lane instead. Lanes never affect each
 // other.
 
+import masks
 import math { pi }
 import ./blocks
 import ./timeline { SampleRate }
-
-pub const lanes = 16
-
-// One number for each lane.
-pub type Row = [F32; lanes]
+import ./transposing { Quad, Row, across_quarters, lanes, within_quarters }
 
 const thump_hertz = 70.0
 const scratch_hertz = 2000.0
@@ -62,17 +59,17 @@ inline fn Crossover.split(edit self, lane: Int, sample: F32) -> (F32, F32, F32) 
 }
 
 // On a dead track the state would decay into subnormal numbers, which are many times slower.
-fn Crossover.flush(edit self) {
+inline fn Crossover.flush(edit self) {
   for lane in 0..lanes {
-    if @band_state[lane].abs() < 1e-12 { @band_state[lane] = 0.0 }
-    if @low_state[lane].abs() < 1e-12 { @low_state[lane] = 0.0 }
+    @band_state[lane] = if @band_state[lane].abs() < 1e-12 { 0.0 } else { @band_state[lane] }
+    @low_state[lane] = if @low_state[lane].abs() < 1e-12 { 0.0 } else { @low_state[lane] }
   }
 }
 
 pub type Bank {
   lower: Crossover,
   upper: Crossover,
-  previous: Row = [0.0; lanes],
+  previous: Row = [0.0; lanes],  // The last sample, if it's loud enough to be clipped.
   measures: Measures = Measures {},
 }
 
@@ -80,50 +77,146 @@ pub fn Bank.new(sample_rate: SampleRate) -> Bank {
   Bank { lower: Crossover(thump_hertz, sample_rate), upper: Crossover(scratch_hertz, sample_rate) }
 }
 
-// Samples are moved into lanes this many at a time, which keeps them in the nearest cache.
-const tile_size = 64
-
-// Runs samples `from..to` of each track through its lane. Spare lanes hear silence.
+// Runs samples `from..to` of each track through its lane. Spare lanes repeat the last track.
 pub simd fn Bank.feed(edit self, tracks: [List<F32>], from: Size, to: Size) {
-  require tracks.size <= lanes, from <= to
+  require 0 < tracks.size <= lanes, from <= to
 
-  var tile = [[F32(0); lanes]; tile_size]
-  for start in from..to by tile_size {
-    size = min(tile_size, to - start)
+  if from == to { return }
+
+  // Damage and clipping are rare, so the filters don't look for them, but show where to look.
+  if not @try_to_run(tracks, from, to) {
     for lane, track in tracks {
-      for i, sample in track[start..start + size] { tile[i][lane] = sample }
+      @measures.damaged[lane] += F32(track[from..to].count(sample => not blocks.is_sound(sample)))
     }
 
-    @run(tile[..size])
+    cleaned = tracks.map(track => track[from..to].map(blocks.cleaned))
+    if not @try_to_run(cleaned, 0, to - from) { panic("cleaned samples are sound") }
+  }
+
+  previous = replace(edit @previous, [0.0; lanes])
+  loud = masks.bitmask_x16(lane => @measures.reaches(lane, clip_level))
+  if loud == 0 { return }
+
+  for lane, track in tracks {
+    if (loud >> lane) & 1 == 1 {
+      @measures.clipped[lane] += F32(count_clipped(previous[lane], track[from..to]))
+      @previous[lane] = track[to - 1]
+    }
   }
 }
 
-inline fn Bank.run(edit self, rows: [Row]) {
-  var lower = copy @lower, upper = copy @upper, previous = copy @previous, sums = copy @measures
-  for row in rows {
-    for lane in 0..lanes {
-      sample = blocks.cleaned(row[lane])
-      (_, thump, rest) = lower.split(lane, sample)
-      (voice, _, scratch) = upper.split(lane, rest)
-      sums.thump[lane] = thump.mul_add(thump, sums.thump[lane])
-      sums.voice[lane] = voice.mul_add(voice, sums.voice[lane])
-      sums.scratch[lane] = scratch.mul_add(scratch, sums.scratch[lane])
+inline fn Measures.reaches(self, lane: Int, level: F32) -> Bool {
+  (@lowest[lane] <= -level) | (@highest[lane] >= level)
+}
 
-      sums.lowest[lane] = if sample < sums.lowest[lane] { sample } else { sums.lowest[lane] }
-      sums.highest[lane] = if sample > sums.highest[lane] { sample } else { sums.highest[lane] }
-      is_clipped = (sample == previous[lane]) & (sample.abs() >= clip_level)
-      sums.clipped[lane] += if is_clipped { 1.0 } else { 0.0 }
-      sums.damaged[lane] += if blocks.is_sound(row[lane]) { 0.0 } else { 1.0 }
-      previous[lane] = sample
+inline fn count_clipped(previous: F32, samples: [F32]) -> Int {
+  var count = Int(is_clipped(previous, samples[0]))
+  for i in 1..samples.size { count += Int(is_clipped(samples[i - 1], samples[i])) }
+  count
+}
+
+inline fn is_clipped(previous: F32, sample: F32) -> Bool {
+  (sample == previous) & (sample.abs() >= clip_level) & blocks.is_sound(sample)
+}
+
+// Filters and measures the samples. If any is damaged, it changes nothing and returns false.
+//
+// Each sample has to wait about twelve cycles for the filter state of the one before, and that sets
+// the speed. So all the other work is fitted into the wait. Each step takes four samples through
+// the lower crossover, takes the four before them through the upper one, and loads a quarter of the
+// next square.
+simd fn Bank.try_to_run(edit self, tracks: [List<F32>], from: Size, to: Size) -> Bool {
+  require 0 < tracks.size <= lanes, from < to
+
+  var lower = copy @lower, upper = copy @upper, sums = copy @measures
+  squares = (to - from) / lanes
+  if squares > 0 {
+    last_square = from + (squares - 1) * lanes
+    var loaded = [[[F32(0); lanes]; 4]; 8], rests = [[F32(0); lanes]; 4]
+    for step in 0..4 { load(edit loaded, step, tracks, from) }
+    load(edit loaded, 4, tracks, min(from + lanes, last_square))
+    first = within_quarters(loaded[0])
+    for i in 0..4 { rests[i] = sums.add_lower(edit lower, first[i]) }
+
+    for step in 1..4 * squares {
+      load(edit loaded, step + 4, tracks, min(from + ((step >> 2) + 1) * lanes, last_square))
+      prefetch(tracks, from / 4 + step)
+      rows = within_quarters(loaded[step & 7])
+      for i in 0..4 {
+        rest = sums.add_lower(edit lower, rows[i])
+        sums.add_upper(edit upper, rests[i])
+        rests[i] = rest
+      }
     }
+
+    for i in 0..4 { sums.add_upper(edit upper, rests[i]) }
   }
 
-  sums.size += rows.size
-  (@lower, @upper, @previous, @measures) = (lower, upper, previous, sums)
+  for at in from + squares * lanes..to {
+    var row = [F32(0); lanes]
+    for lane in 0..lanes { row[lane] = tracks[min(lane, tracks.size - 1)][at] }
+    rest = sums.add_lower(edit lower, row)
+    sums.add_upper(edit upper, rest)
+  }
+
+  if masks.bitmask_x16(lane => sums.shows_damage(lane)) != 0 { return false }
+  sums.size += to - from
+  (@lower, @upper, @measures) = (lower, upper, sums)
+  true
+}
+
+// A NaN is neither the lowest nor the highest sample, but it spoils the sums.
+inline fn Measures.shows_damage(self, lane: Int) -> Bool {
+  is_in_range = blocks.is_sound(@lowest[lane]) & blocks.is_sound(@highest[lane])
+  (not is_in_range) | @thump[lane].is_nan()
+}
+
+// Loads sixteen samples of four tracks. `loaded` has two halves that take turns, and after four
+// steps each Quad in one half has four samples of all the lanes.
+inline fn load(edit loaded: [Quad; 8], step: Size, tracks: [List<F32>], at: Size) {
+  var rows = [[F32(0); lanes]; 4]
+  for i in 0..4 {
+    samples = tracks[min(4 * i + (step & 3), tracks.size - 1)][at..at + lanes]
+    for k in 0..lanes { rows[i][k] = samples[k] }
+  }
+
+  quarters = across_quarters(rows)
+  for i in 0..4 { loaded[(step & 4) + i][step & 3] = quarters[i] }
+}
+
+// Asks for samples before they're needed, since sixteen streams are more than the processor follows
+// well by itself. The tracks take turns, and a run of each is quicker to fetch than a line of all.
+inline fn prefetch(tracks: [List<F32>], step: Size) {
+  track = tracks[min((step >> 1) & 15, tracks.size - 1)]
+  start = (step >> 5) * 128 + (step & 1) * 64 + 160
+  for line in 0..4 { track.prefetch(start + 16 * line) }
+}
+
+// Measures one sample of each lane, and returns what's above the thump band.
+inline fn Measures.add_lower(edit self, edit lower: Crossover, row: Row) -> Row {
+  var rests = [F32(0); lanes]
+  for lane in 0..lanes {
+    sample = row[lane]
+    (_, thump, rest) = lower.split(lane, sample)
+    rests[lane] = rest
+    @thump[lane] = thump.mul_add(thump, @thump[lane])
+    @lowest[lane] = if sample < @lowest[lane] { sample } else { @lowest[lane] }
+    @highest[lane] = if sample > @highest[lane] { sample } else { @highest[lane] }
+  }
+
+  rests
+}
+
+inline fn Measures.add_upper(edit self, edit upper: Crossover, rests: Row) {
+  for lane in 0..lanes {
+    (voice, _, scratch) = upper.split(lane, rests[lane])
+    @voice[lane] = voice.mul_add(voice, @voice[lane])
+    @scratch[lane] = scratch.mul_add(scratch, @scratch[lane])
+  }
 }
 
 // Returns what's been measured since the last call, and starts again.
-pub fn Bank.end_frame(edit self) -> Measures {
+pub inline fn Bank.end_frame(edit self) -> Measures {
   @lower.flush()
   @upper.flush()
   replace(edit @measures, Measures {})

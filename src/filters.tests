@@ -1,4 +1,7 @@
 import random
+import ../tests/generated
+import ../tests/plain_listening
+import ./timeline { Timeline }
 
 type Band = low | middle | high
 
@@ -79,4 +82,23 @@ test "damaged samples are counted, and filtered as silence" {
   measures = measured([[0.5, F32.nan(), F32.max_value(), 0.5], [0.5, 0.0, 0.0, 0.5]])
   expect measures.damaged[..2] == [2.0, 0.0]
   expect measures.voice[0] == measures.voice[1]
+}
+
+test "each lane's measures are the plain version's, to the last bit" (seed: u32, count: u8) {
+  var rng = random.new(seed), bank = Bank(48_000)
+  timeline = Timeline { sample_rate: 48_000, length: 4 * 512 }
+  tracks = List.filled_by(Int(count) % lanes + 1, _ => generated.any_track(edit rng, timeline))
+  plain = tracks.map(track => plain_listening.measure(track, timeline))
+  for frame in 0..4 {
+    cut = 512 * frame + rng.below(513)
+    bank.feed(tracks, 512 * frame, cut)
+    bank.feed(tracks, cut, 512 * (frame + 1))
+    Measures { thump, voice, scratch, lowest, highest, clipped, damaged, size } = bank.end_frame()
+    for i, frames in plain {
+      expected = frames[frame]
+      expect (thump[i], voice[i], scratch[i]) == (expected.thump, expected.voice, expected.scratch)
+      expect (lowest[i], highest[i], size) == (expected.lowest, expected.highest, expected.size)
+      expect (clipped[i], damaged[i]) == (F32(expected.clipped), F32(expected.damaged))
+    }
+  }
 }

@@ -3,7 +3,8 @@
 import ./blocks { BlockError }
 import ./detector { Detector, Reading }
 import ./faults { Fault }
-import ./filters { Bank, lanes }
+import ./filters { Bank }
+import ./transposing { lanes }
 import ./timeline { SampleRate, Timeline }
 
 // All that the mixer needs to know about a scene. `readings` has a list for each track, and
