@@ -15,21 +15,27 @@ pub type Scene {
   pub readonly faults: List<Fault>,
 }
 
-// Up to sixteen tracks that are processed side by side.
-type Group { bank: Bank, detector: Detector }
+// Up to sixteen tracks that are processed side by side, starting with track `first`.
+type Group { first: Size, bank: Bank, detector: Detector, readings: List<List<Reading>> }
 
 // Takes a scene a block at a time, and keeps none of its audio. `timeline` covers what it has
 // heard.
-pub type Listener { timeline: Timeline, groups: List<Group>, readings: List<List<Reading>> }
+pub type Listener { timeline: Timeline, track_count: Size, groups: List<Group> }
 
 pub fn Listener.new(track_count: Size, sample_rate: SampleRate) -> Listener {
-  group = Group { bank: Bank(sample_rate), detector: Detector(sample_rate) }
-  Listener {
-    timeline: Timeline { sample_rate, length: 0 },
-    groups: List.filled(track_count.ceil_div(lanes), group),
-    readings: List.filled(track_count, List<Reading>()),
-  }
+  // The groups are about the same size, so that each has as much audio to fetch.
+  count = track_count.ceil_div(lanes)
+  groups = List.filled_by(count, i => {
+    (first, end) = (i * track_count / count, (i + 1) * track_count / count)
+    readings = List.filled(end - first, List<Reading>())
+    Group { first, bank: Bank(sample_rate), detector: Detector(sample_rate), readings }
+  })
+
+  Listener { timeline: Timeline { sample_rate, length: 0 }, track_count, groups }
 }
+
+// A shorter block takes less time to filter than to hand to other cores.
+const shortest_shared_block = 256
 
 // Takes the next block, which has one list of samples for each track. A block that's refused
 // changes nothing.
@@ -39,41 +45,52 @@ pub fn Listener.push(edit self, block: [List<F32>]) fails BlockError {
     every track in block { @timeline.length == old @timeline.length + track.size }
   }
 
-  length = blocks.length_of(block, @readings.size)
-  size = @timeline.frame_size()
-  for i in 0..@groups.size {
-    (first, end) = tracks_in(i, block.size)
-    var done: Size = 0
-    while done < length {
-      decreases length - done
-
-      frame_end = done + size - (@timeline.length + done) % size
-      @groups[i].bank.feed(block[first..end], done, min(frame_end, length))
-      if frame_end <= length { @groups[i].end_frame(edit @readings[first..end]) }
-      done = min(frame_end, length)
-    }
+  length = blocks.length_of(block, @track_count)
+  heard = @timeline
+  if @groups.size > 1 and length >= shortest_shared_block {
+    @groups.parallel_each((_, edit group) => group.push(block, length, heard))
+  } else {
+    for edit group in @groups { group.push(block, length, heard) }
   }
 
   @timeline.length += length
+}
+
+fn Group.push(edit self, block: [List<F32>], length: Size, heard: Timeline) {
+  tracks = block[@first..@first + @readings.size]
+  var done: Size = 0, frame_end = heard.frame_size() - heard.length % heard.frame_size()
+  while frame_end <= length {
+    decreases length - frame_end
+
+    @bank.feed(tracks, done, frame_end)
+    @end_frame()
+    (done, frame_end) = (frame_end, frame_end + heard.frame_size())
+  }
+
+  @bank.feed(tracks, done, length)
+}
+
+simd fn Group.end_frame(edit self) {
+  frame = @detector.read(@bank.end_frame())
+  for lane in 0..@readings.size { @readings[lane].push(frame[lane]) }
 }
 
 // Ends the scene.
 pub fn Listener.finish(take self) -> Scene {
   claim result.timeline == old @timeline
 
-  if @timeline.length % @timeline.frame_size() != 0 {
-    for i in 0..@groups.size {
-      (first, end) = tracks_in(i, @readings.size)
-      @groups[i].end_frame(edit @readings[first..end])
-    }
+  var readings = List<List<Reading>>()
+  for edit group in @groups {
+    if @timeline.length % @timeline.frame_size() != 0 { group.end_frame() }
+    readings.append(group.readings.take())
   }
 
   var found = List<Fault>()
-  for track in 0..@readings.size {
-    detector.mark_consonants(edit @readings[track], @timeline)
-    for fault in faults.find(@readings[track], track, @timeline) {
+  for track in 0..readings.size {
+    detector.mark_consonants(edit readings[track], @timeline)
+    for fault in faults.find(readings[track], track, @timeline) {
       if fault.kind is :noisy {
-        faults.discount_noise(edit @readings[track], fault, @timeline)
+        faults.discount_noise(edit readings[track], fault, @timeline)
       }
 
       found.push(fault)
@@ -81,19 +98,7 @@ pub fn Listener.finish(take self) -> Scene {
   }
 
   found.sort_by(fault => fault.from)
-  Scene { timeline: @timeline, readings: take @readings, faults: found }
-}
-
-// Returns a group's first track, and the one after its last.
-fn tracks_in(group: Size, track_count: Size) -> (Size, Size) {
-  (group * lanes, min((group + 1) * lanes, track_count))
-}
-
-fn Group.end_frame(edit self, edit readings: [List<Reading>]) {
-  require readings.size <= lanes
-
-  frame = @detector.read(@bank.end_frame())
-  for lane in 0..readings.size { readings[lane].push(frame[lane]) }
+  Scene { timeline: @timeline, readings, faults: found }
 }
 
 // Listens to a whole scene that's in memory.
