@@ -9,11 +9,11 @@ pub module
 
 import ./src/blocks
 import ./src/curves
-import ./src/detector
 import ./src/edits
 import ./src/faults
 import ./src/listening
 import ./src/planning
+import ./src/readings
 import ./src/rendering
 import ./src/sharing
 import ./src/timeline
@@ -26,7 +26,7 @@ pub type BlockError = blocks.BlockError
 pub type Listener = listening.Listener
 pub type Scene = listening.Scene
 pub type Fault = faults.Fault
-pub type FaultKind = detector.FaultKind
+pub type FaultKind = readings.FaultKind
 
 pub type Gain = sharing.Gain
 pub type Settings = planning.Settings

@@ -2,6 +2,7 @@
 // can look ahead, and open a microphone before its line begins without delaying any audio.
 
 import ./listening { Scene }
+import ./pages { has_slot, page_size }
 import ./sharing { Control, Gain }
 
 // A microphone starts to open this long before a vowel is recognized. That covers the consonants
@@ -34,7 +35,7 @@ pub type Chooser {
   frames_judged: Size = 0,
   peak: F32 = -F32.infinity(),  // The level of the loudest recent voice.
   holder: Size? = none,  // The microphone that carries the room's noise when nobody is speaking.
-  room_noise: i8 = -128,  // The holder's noise. It starts low, so that the quietest goes first.
+  room_noise: Int = -128,  // The holder's noise. It starts low, so that the quietest goes first.
 }
 
 pub fn Chooser.new(track_count: Size, solo_gain: Gain) -> Chooser {
@@ -78,9 +79,10 @@ pub fn Chooser.wishes(
 // it's about the loudest. A muted track has no say.
 fn Chooser.judge(edit self, scene: Scene, controls: [Control], frame: Size) {
   var loudest = -F32.infinity(), runner_up = -F32.infinity()
-  for track, readings in scene.readings {
-    if controls[track] is not :muted and readings[frame].phase is :onset | :speech | :trailing {
-      level = F32(readings[frame].level)
+  (index, slot) = (frame / page_size, frame % page_size)
+  for track, pages in scene.pages {
+    if controls[track] is not :muted and has_slot(pages[index].voiced, slot) {
+      level = F32(pages[index].levels[slot])
       (loudest, runner_up) = (max(loudest, level), max(runner_up, min(loudest, level)))
     }
   }
@@ -89,17 +91,17 @@ fn Chooser.judge(edit self, scene: Scene, controls: [Control], frame: Size) {
   @peak = max(loudest, @peak - peak_decay * frame_seconds)
 
   since = frame - scene.timeline.frames_in(just_spoken)
-  for track, readings in scene.readings {
+  for track, pages in scene.pages {
     if controls[track] is :muted { continue }
-    reading = readings[frame]
+    page = pages[index]
     edit microphone = @microphones[track]
     margin = if microphone.has_spoken(since) { staying_margin } else { opening_margin }
 
     // An echo is alike in all the microphones, so a soft voice that's clearly in just one of them
     // counts even straight after a shout.
-    is_own_voice = F32(reading.level) >= min(@peak - margin, runner_up + opening_margin)
-    if reading.phase is :speech and is_own_voice { microphone.last_speech = frame }
-    if reading.phase is :rustle { microphone.last_rustle = frame }
+    is_own_voice = F32(page.levels[slot]) >= min(@peak - margin, runner_up + opening_margin)
+    if has_slot(page.speech(), slot) and is_own_voice { microphone.last_speech = frame }
+    if has_slot(page.rustle(), slot) { microphone.last_rustle = frame }
   }
 }
 
@@ -131,12 +133,12 @@ fn Chooser.choose_holder(edit self, scene: Scene, point: Size, free: [Size]) {
 
   frame = @frames_judged - 1
   @holder = free.min_by(track => {
-    difference = (Int(scene.readings[track][frame].noise) - Int(@room_noise)).abs()
+    difference = (noise_at(scene, track, frame) - @room_noise).abs()
     (@microphones[track].has_rustled(point), @holder != track, difference)
   })
 
   if @holder is some(holder) and not @microphones[holder].has_rustled(point) {
-    @room_noise = scene.readings[holder][min(point, frame)].noise
+    @room_noise = noise_at(scene, holder, min(point, frame))
   }
 }
 
@@ -150,6 +152,11 @@ fn Microphone.has_rustled(self, since: Int) -> Bool {
 
 // Says whether a track is dead in the frame on either side of a point.
 fn is_dead_at(scene: Scene, track: Size, point: Size) -> Bool {
-  readings = scene.readings[track]
-  readings[max(point - 1, 0)..min(point + 1, readings.size)].any(reading => reading.phase is :dead)
+  any frame in max(point - 1, 0)..min(point + 1, scene.timeline.frame_count()) {
+    has_slot(scene.pages[track][frame / page_size].dead(), frame % page_size)
+  }
+}
+
+fn noise_at(scene: Scene, track: Size, frame: Size) -> Int {
+  scene.pages[track][frame / page_size].noise(frame % page_size)
 }

@@ -3,33 +3,15 @@
 
 import ./filters { Measures }
 import ./transposing { Row, lanes }
-import ./timeline { SampleRate, Timeline, frame_size_at }
+import ./readings { Reading, no_symptom, phase_code, reading_of, symptom_code }
+import ./timeline { SampleRate, frame_size_at }
 
-pub type Phase =
-  | dead  // There's no signal, not even noise.
-  | quiet
-  | onset  // This may be the start of speech, but hasn't lasted long enough to be trusted.
-  | speech
-  | trailing  // Speech has just stopped, so a hiss is taken for a consonant.
-  | rustle
-
-// A way in which a microphone can fail.
-pub type FaultKind =
-  | damaged  // Some samples aren't numbers, or are absurdly large.
-  | silent   // There's no signal, as when a transmitter drops out.
-  | clipping
-  | noisy  // There's a loud, steady hum or hiss.
-
-// A frame of one track. The levels of its voice band and of its noise are in dB from full scale.
-pub data Reading { phase: Phase = :quiet, level: i8 = 0, noise: i8 = 0, symptom: FaultKind? = none }
-
-// In a lane, a phase is its position in `Phase.all`, since a variant can't be kept in a vector.
-const dead = i32(Int(Phase.dead))
-const quiet = i32(Int(Phase.quiet))
-const onset = i32(Int(Phase.onset))
-const speech = i32(Int(Phase.speech))
-const trailing = i32(Int(Phase.trailing))
-const rustle = i32(Int(Phase.rustle))
+const dead = phase_code(:dead)
+const quiet = phase_code(:quiet)
+const onset = phase_code(:onset)
+const speech = phase_code(:speech)
+const trailing = phase_code(:trailing)
+const rustle = phase_code(:rustle)
 
 // The state machine, for a frame that isn't dead. `vowel_ms` is how long the current vowel has
 // lasted, and the others are the times since a vowel and since a scratch or a thump.
@@ -125,7 +107,7 @@ pub type Detector {
 pub fn Detector.new(sample_rate: SampleRate) -> Detector { Detector { rates: Rates(sample_rate) } }
 
 // Takes the next frame, and returns a reading for each lane.
-pub simd fn Detector.read(edit self, measures: Measures) -> [Reading; lanes] {
+pub inline fn Detector.read(edit self, measures: Measures) -> [Reading; lanes] {
   require measures.size > 0
 
   // A scene's last frame may be only a few samples, which can be alike by chance. So a live
@@ -144,15 +126,11 @@ pub simd fn Detector.read(edit self, measures: Measures) -> [Reading; lanes] {
 
   @advance(spans)
 
-  // The results leave their lanes here.
-  var readings = [Reading {}; lanes]
+  var readings = [Reading(0); lanes]
   for lane in 0..lanes {
-    readings[lane] = Reading {
-      phase: Phase.all[@phases[lane]],
-      level: decibels(@voice.power[lane]),
-      noise: decibels(@voice.noise[lane] + @scratch.noise[lane]),
-      symptom: @symptom(lane, measures),
-    }
+    level = decibels(@voice.power[lane])
+    noise = decibels(@voice.noise[lane] + @scratch.noise[lane])
+    readings[lane] = reading_of(@phases[lane], @symptom(lane, measures), level, noise)
   }
 
   readings
@@ -160,13 +138,15 @@ pub simd fn Detector.read(edit self, measures: Measures) -> [Reading; lanes] {
 
 inline fn Detector.power(self, lane: Int) -> F32 { @voice.power[lane] + @scratch.power[lane] }
 
-inline fn Detector.symptom(self, lane: Int, measures: Measures) -> FaultKind? {
-  if measures.damaged[lane] > 0.0 { return :damaged }
-  if @phases[lane] == dead { return :silent }
-  if measures.clipped[lane] >= 3.0 { return :clipping }
-
-  is_steady = 0.5 * @average[lane] < @power(lane) < 2.0 * @average[lane]
-  if is_steady and @power(lane) > noisy_power { :noisy } else { none }
+// Returns the code of a lane's worst symptom.
+inline fn Detector.symptom(self, lane: Int, measures: Measures) -> i32 {
+  (power, average) = (@power(lane), @average[lane])
+  is_noisy = (0.5 * average < power) & (power < 2.0 * average) & (power > noisy_power)
+  var code = if is_noisy { symptom_code(:noisy) } else { no_symptom }
+  if measures.clipped[lane] >= 3.0 { code = symptom_code(:clipping) }
+  if @phases[lane] == dead { code = symptom_code(:silent) }
+  if measures.damaged[lane] > 0.0 { code = symptom_code(:damaged) }
+  code
 }
 
 // Moves each lane's state machine on by a frame.
@@ -194,20 +174,7 @@ inline fn Detector.advance(edit self, spans: Row) {
 }
 
 // Returns a power in whole decibels, to within one. A float's bits are nearly its logarithm.
-inline fn decibels(power: F32) -> i8 {
-  octaves = F32(power.bits()) / F32(1 << 23) - 127.0
-  i8((3.0103 * octaves).round().to_int_clamped(-128, 127))
-}
-
-// A line's first consonant sounds like a rustle until the vowel comes, so this goes back over a
-// finished track and marks it as the onset. Otherwise the actor's own microphone would seem to be
-// rustling just as the others began to hear speech, and they'd be opened in its place.
-pub fn mark_consonants(edit readings: [Reading], timeline: Timeline) {
-  longest = timeline.frames_in(180ms)
-  var frames_left = 0
-  for i in reverse 0..readings.size {
-    phase = readings[i].phase
-    if phase is :rustle and frames_left > 0 { readings[i].phase = :onset }
-    frames_left = if phase is :speech { longest } else { max(frames_left - 1, 0) }
-  }
+inline fn decibels(power: F32) -> i32 {
+  octaves = F32(i32.wrap(power.bits())) / F32(1 << 23) - 127.0
+  i32((3.0103 * octaves).round().to_int_clamped(-128, 127))
 }

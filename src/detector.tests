@@ -1,3 +1,7 @@
+import ./readings { Phase, noise_of, phase_code_of }
+
+fn phase_of(reading: Reading) -> Phase { Phase.all[phase_code_of(reading)] }
+
 // The levels of a frame's three bands, in dB from full scale.
 data Levels { thump: F32 = -70.0, voice: F32 = -65.0, scratch: F32 = -68.0 }
 
@@ -26,7 +30,7 @@ fn phases(sounds: [(Levels, Int)]) -> List<Phase> {
   var detector = Detector(8000), seen = List<Phase>()
   _ = detector.hear(room, 1000)
   for (levels, ms) in sounds {
-    seen.append(detector.hear(levels, ms).map(reading => reading.phase))
+    seen.append(detector.hear(levels, ms).map(reading => phase_of(reading)))
   }
 
   seen.dedup()
@@ -56,11 +60,11 @@ test "the noise estimate follows a room that slowly gets louder, and not an acto
   _ = detector.hear(room, 1000)
   for step in 0..20 {
     louder = Levels { voice: -65.0 + F32(step), scratch: -68.0 + F32(step) }
-    expect detector.hear(louder, 400).all(reading => reading.phase is :quiet)
+    expect detector.hear(louder, 400).all(reading => phase_of(reading) is :quiet)
   }
 
-  expect -46 <= detector.hear(vowel, 8)[0].noise <= -43
-  expect detector.hear(vowel, 400).all(reading => reading.noise <= -40)
+  expect -46 <= noise_of(detector.hear(vowel, 8)[0]) <= -43
+  expect detector.hear(vowel, 400).all(reading => noise_of(reading) <= -40)
 }
 
 test "decibels are right to within one" {

@@ -1,6 +1,6 @@
 // Turns the symptoms of single frames into passages that an engineer can go and listen to.
 
-import ./detector { FaultKind, Reading }
+import ./readings { FaultKind }
 import ./timeline { Timeline }
 
 // A passage where a microphone seems to have failed, from sample `from` up to `to`.
@@ -18,53 +18,70 @@ table longest_gap(kind: FaultKind) -> Duration {
   :damaged or :silent or :clipping => 500ms
 }
 
-// Returns the faults in one track's readings.
-pub fn find(readings: [Reading], track: Size, timeline: Timeline) -> List<Fault> {
-  size = timeline.frame_size()
-  var found = List<Fault>(), end: Size = 0
-  for run in readings.chunks_by(reading => reading.symptom) {
-    first = end
-    end += run.size
-    kind = run[0].symptom else continue
-    if run.size < timeline.frames_in(shortest(kind)) { continue }
+// The middle of a vowel is steady too, but not for as long as this.
+const shortest_hum = 400ms
 
-    (from, to) = (first * size, min(end * size, timeline.length))
-    if found.find_last_where(fault => fault.kind == kind) is some(last)
-        and from - found[last].to <= timeline.frames_in(longest_gap(kind)) * size {
-      found[last].to = to
-    } else {
-      found.push(Fault { track, kind, from, to })
-    }
-  }
+// A hum isn't steady as it starts and stops, so it has no symptom for this long.
+const settling = 200ms
 
-  found
+// Follows one track's symptoms. The current one began at frame `since`. `steady` has the runs of
+// frames that were noisy for long enough to be part of a hum.
+pub type FaultFinder {
+  track: Size,
+  symptom: FaultKind? = none,
+  since: Size = 0,
+  found: List<Fault> = [],
+  steady: List<(Size, Size)> = [],
 }
 
-// A hum passes for a vowel until the noise estimate has caught up with it. Once it's known for a
-// fault, its frames are marked as rustle, so that only speech over it opens the microphone.
-pub fn discount_noise(edit readings: [Reading], fault: Fault, timeline: Timeline) {
-  size = timeline.frame_size()
-  (first, end) = (fault.from / size, fault.to.ceil_div(size))
+pub fn FaultFinder.new(track: Size) -> FaultFinder { FaultFinder { track } }
 
-  // The middle of a vowel is steady too, but not for as long as this.
-  shortest_hum = timeline.frames_in(400ms)
-  var start = first
-  for length in readings[first..end].chunks_by(reading => reading.symptom).map(run => run.size) {
-    if readings[start].symptom == :noisy and length >= shortest_hum {
-      mark_as_rustle(edit readings[start..start + length])
-    }
-
-    start += length
-  }
-
-  // A hum isn't steady as it starts and stops, so those frames have no symptom.
-  settling = timeline.frames_in(200ms)
-  mark_as_rustle(edit readings[max(first - settling, 0)..first])
-  mark_as_rustle(edit readings[end..min(end + settling, readings.size)])
+// Ends the current run of a symptom, and starts the next.
+pub fn FaultFinder.change_to(edit self, symptom: FaultKind?, frame: Size, timeline: Timeline) {
+  if @symptom is some(kind) { @add_run(kind, @since, frame, timeline) }
+  (@symptom, @since) = (symptom, frame)
 }
 
-fn mark_as_rustle(edit readings: [Reading]) {
-  for edit reading in readings {
-    if reading.phase is not :dead { reading.phase = :rustle }
+fn FaultFinder.add_run(edit self, kind: FaultKind, first: Size, end: Size, timeline: Timeline) {
+  if kind is :noisy and end - first >= timeline.frames_in(shortest_hum) {
+    @steady.push((first, end))
   }
+
+  if end - first < timeline.frames_in(shortest(kind)) { return }
+
+  size = timeline.frame_size()
+  (from, to) = (first * size, end * size)
+  if @found.find_last_where(fault => fault.kind == kind) is some(last)
+      and from - @found[last].to <= timeline.frames_in(longest_gap(kind)) * size {
+    @found[last].to = to
+  } else {
+    @found.push(Fault { track: @track, kind, from, to })
+  }
+}
+
+// Returns the faults of a finished scene, whose last frame may be short.
+pub fn FaultFinder.faults(self, timeline: Timeline) -> List<Fault> {
+  @found.map(fault => Fault { ..fault, to: min(fault.to, timeline.length) })
+}
+
+// A hum passes for a vowel until the noise estimate has caught up with it. This returns the runs of
+// frames that are known to be a fault's hum. They're to be marked as rustle, so that only speech
+// over it opens the microphone.
+pub fn FaultFinder.hums(self, timeline: Timeline) -> List<(Size, Size)> {
+  var runs = List<(Size, Size)>()
+  for fault in @found {
+    if fault.kind is not :noisy { continue }
+
+    (first, end) = (fault.from / timeline.frame_size(), fault.to / timeline.frame_size())
+    margin = timeline.frames_in(settling)
+    runs.push((max(first - margin, 0), first))
+    runs.extend(@steady[@steady_before(first)..@steady_before(end)])
+    runs.push((end, min(end + margin, timeline.frame_count())))
+  }
+
+  runs
+}
+
+fn FaultFinder.steady_before(self, frame: Size) -> Int {
+  @steady.partition_point(run => run.0 < frame)
 }

@@ -1,4 +1,5 @@
 import ../demo/studio { Cue, Studio }
+import ../tests/unpacking { unpack }
 import ./listening
 
 const set = Studio { track_count: 2, seconds: 8.0, sample_rate: 8000 }
@@ -43,7 +44,8 @@ test "a clipped shout is reported" {
 test "a long hum is reported and isn't speech, and a held note isn't reported" {
   hum = set.record([Cue { track: 1, action: :hum, from: 2.0, to: 7.0 }])
   expect report(hum) == ["1 noisy 2.1 7.0"]
-  expect listening.listen(hum, 8000).readings[1][270..870].all(reading => reading.phase is :rustle)
+  readings = unpack(listening.listen(hum, 8000).pages[1], 1000)
+  expect readings[270..870].all(reading => reading.phase is :rustle)
   expect report(set.record([Cue { track: 1, action: :hum, from: 2.0, to: 4.5 }])) == []
 }
 

@@ -1,22 +1,36 @@
 // The first pass over a scene, which boils each track down to a reading for each frame.
 
 import ./blocks { BlockError }
-import ./detector { Detector, Reading }
+import ./detector { Detector }
 import ./faults { Fault }
 import ./filters { Bank }
 import ./transposing { lanes }
+import ./logs { TrackLog }
+import ./pages { Page }
 import ./timeline { SampleRate, Timeline }
 
-// All that the mixer needs to know about a scene. `readings` has a list for each track, and
+// All that the mixer needs to know about a scene. `pages` has a list for each track, and
 // `faults` is in order of where they start.
 pub type Scene {
   pub readonly timeline: Timeline,
-  internal readonly readings: List<List<Reading>>,
+  internal readonly pages: List<List<Page>>,
   pub readonly faults: List<Fault>,
 }
 
+internal fn Scene.new(timeline: Timeline, take logs: List<TrackLog>) -> Scene {
+  var pages = List<List<Page>>(), faults = List<Fault>()
+  for log in take logs {
+    (its_pages, its_faults) = log.finish(timeline)
+    pages.push(its_pages)
+    faults.append(its_faults)
+  }
+
+  faults.sort_by(fault => fault.from)
+  Scene { timeline, pages, faults }
+}
+
 // Up to sixteen tracks that are processed side by side, starting with track `first`.
-type Group { first: Size, bank: Bank, detector: Detector, readings: List<List<Reading>> }
+type Group { first: Size, bank: Bank, detector: Detector, logs: List<TrackLog> }
 
 // Takes a scene a block at a time, and keeps none of its audio. `timeline` covers what it has
 // heard.
@@ -27,8 +41,8 @@ pub fn Listener.new(track_count: Size, sample_rate: SampleRate) -> Listener {
   count = track_count.ceil_div(lanes)
   groups = List.filled_by(count, i => {
     (first, end) = (i * track_count / count, (i + 1) * track_count / count)
-    readings = List.filled(end - first, List<Reading>())
-    Group { first, bank: Bank(sample_rate), detector: Detector(sample_rate), readings }
+    logs = List.filled_by(end - first, lane => TrackLog(first + lane))
+    Group { first, bank: Bank(sample_rate), detector: Detector(sample_rate), logs }
   })
 
   Listener { timeline: Timeline { sample_rate, length: 0 }, track_count, groups }
@@ -57,48 +71,35 @@ pub fn Listener.push(edit self, block: [List<F32>]) fails BlockError {
 }
 
 fn Group.push(edit self, block: [List<F32>], length: Size, heard: Timeline) {
-  tracks = block[@first..@first + @readings.size]
+  tracks = block[@first..@first + @logs.size]
   var done: Size = 0, frame_end = heard.frame_size() - heard.length % heard.frame_size()
   while frame_end <= length {
     decreases length - frame_end
 
     @bank.feed(tracks, done, frame_end)
-    @end_frame()
+    @end_frame(heard)
     (done, frame_end) = (frame_end, frame_end + heard.frame_size())
   }
 
   @bank.feed(tracks, done, length)
 }
 
-simd fn Group.end_frame(edit self) {
-  frame = @detector.read(@bank.end_frame())
-  for lane in 0..@readings.size { @readings[lane].push(frame[lane]) }
+simd fn Group.end_frame(edit self, timeline: Timeline) {
+  readings = @detector.read(@bank.end_frame())
+  for lane in 0..@logs.size { @logs[lane].push(readings[lane], timeline) }
 }
 
 // Ends the scene.
 pub fn Listener.finish(take self) -> Scene {
   claim result.timeline == old @timeline
 
-  var readings = List<List<Reading>>()
+  var logs = List<TrackLog>()
   for edit group in @groups {
-    if @timeline.length % @timeline.frame_size() != 0 { group.end_frame() }
-    readings.append(group.readings.take())
+    if @timeline.length % @timeline.frame_size() != 0 { group.end_frame(@timeline) }
+    logs.append(group.logs.take())
   }
 
-  var found = List<Fault>()
-  for track in 0..readings.size {
-    detector.mark_consonants(edit readings[track], @timeline)
-    for fault in faults.find(readings[track], track, @timeline) {
-      if fault.kind is :noisy {
-        faults.discount_noise(edit readings[track], fault, @timeline)
-      }
-
-      found.push(fault)
-    }
-  }
-
-  found.sort_by(fault => fault.from)
-  Scene { timeline: @timeline, readings, faults: found }
+  Scene(@timeline, logs)
 }
 
 // Listens to a whole scene that's in memory.

@@ -1,11 +1,15 @@
+import random
 import ../demo/studio { Cue, Studio }
-import ./detector { Phase }
+import ../tests/generated
+import ../tests/plain_listening
+import ../tests/unpacking { Unpacked, unpack }
+import ./readings { Phase }
 
 // The part of the time between two moments that a track spends in a phase.
 fn Scene.time_in(self, phase: Phase, track: Size, from: F64, to: F64) -> F64 {
   frames_a_second = F64(@timeline.sample_rate) / F64(@timeline.frame_size())
   first = (from * frames_a_second).to_int_clamped()
-  frames = @readings[track][first..(to * frames_a_second).to_int_clamped()]
+  frames = unpack(@pages[track], (to * frames_a_second).to_int_clamped()).split_off(first)
   F64(frames.count(reading => reading.phase == phase)) / F64(frames.size)
 }
 
@@ -35,8 +39,8 @@ test "a track reads the same in any lane as it does alone" {
   tracks = crowd()
   scene = listen(tracks, 8000)
   for i, track in tracks {
-    expect scene.readings[i].size == scene.timeline.frame_count()
-    expect scene.readings[i] == listen([track], 8000).readings[0]
+    expect scene.pages[i].size == scene.timeline.frame_count().ceil_div(64)
+    expect scene.pages[i] == listen([track], 8000).pages[0]
   }
 }
 
@@ -58,4 +62,26 @@ test "a block of the wrong shape is refused" {
   expect listener.push([[0.0]]) fails :wrong_track_count(2)
   expect listener.push([[0.0], []]) fails :uneven_track(1)
   expect listener.finish().timeline.length == 0
+}
+
+test "every reading and fault is the plain version's" (seed: u32) {
+  var rng = random.new(seed)
+  sample_rate = generated.one_of(edit rng, generated.sample_rates)
+  timeline = Timeline { sample_rate, length: rng.below(150_000) }
+  tracks = List.filled_by(2, _ => generated.any_track(edit rng, timeline))
+  (scene, plain) = (listen(tracks, sample_rate), plain_listening.listen(tracks, timeline))
+  expect scene.faults == plain.faults
+  for track, readings in plain.readings {
+    expect unpack(scene.pages[track], timeline.frame_count())
+      == readings.map(each => Unpacked { phase: each.phase, level: each.level, noise: each.noise })
+  }
+}
+
+test "a page can hold the noise estimate's fastest fall" {
+  timeline = Timeline { sample_rate: 40_000, length: 150 * 512 }
+  track = List.filled_by(timeline.length, i => F32(i % 2) * 1e-4)
+  noises = unpack(listen([track], 40_000).pages[0], 150).map(reading => reading.noise)
+  expect noises
+    == plain_listening.listen([track], timeline).readings[0].map(each => Int(each.noise))
+  expect any i in 1..150 { noises[i] == noises[i - 1] - 2 }
 }

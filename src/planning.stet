@@ -14,7 +14,7 @@ pub data Settings { total_gain: Gain = 2 * unity, solo_gain: Gain = unity }
 pub fn plan(scene: Scene, edits: Edits, settings: Settings) -> Curves fails EditError {
   claim if succeeds { result.total == settings.total_gain }
   claim if succeeds {
-    result.timeline == scene.timeline and result.track_count == scene.readings.size
+    result.timeline == scene.timeline and result.track_count == scene.pages.size
   }
 
   // A muted track has no gain at either end of any frame that holds one of its muted samples.
@@ -41,7 +41,7 @@ pub fn plan(scene: Scene, edits: Edits, settings: Settings) -> Curves fails Edit
     }
   }
 
-  (timeline, track_count) = (scene.timeline, scene.readings.size)
+  (timeline, track_count) = (scene.timeline, scene.pages.size)
   controls = edits.controls(timeline, track_count)
   var chooser = Chooser(track_count, settings.solo_gain), rows = List<List<Gain>>()
   for point, row in controls {

@@ -2,8 +2,8 @@
 // it to the last bit. It shares only types with the package, so that one slip can't change both.
 
 import math { pi }
-import ../src/detector { FaultKind, Phase }
 import ../src/faults { Fault }
+import ../src/readings { FaultKind, Phase }
 import ../src/timeline { Timeline }
 
 pub data Reading { phase: Phase, level: i8, noise: i8, symptom: FaultKind? }

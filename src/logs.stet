@@ -1,0 +1,67 @@
+// Collects one track's readings as they're made.
+
+import masks
+import ./faults { Fault, FaultFinder }
+import ./pages { Page, Slot, mask_of, page_size, with_frames_before }
+import ./readings { Reading, noise_of, phase_code, reading_of, symptom_code_of, symptom_of }
+import ./timeline { Timeline }
+
+// `latest` has the last reading of the last page, and then the `waiting` ones that came after it.
+pub type TrackLog {
+  latest: [Reading; page_size + 1] = [0; page_size + 1],
+  waiting: Slot = 0,
+  pages: List<Page> = [],
+  finder: FaultFinder,
+}
+
+pub fn TrackLog.new(track: Size) -> TrackLog { TrackLog { finder: FaultFinder(track) } }
+
+// Takes the next frame's reading. Only the timeline's rate is used.
+pub inline fn TrackLog.push(edit self, reading: Reading, timeline: Timeline) {
+  @latest[@waiting + 1] = reading
+  if @waiting + 1 < page_size { @waiting += 1 } else { @turn_page(timeline) }
+}
+
+simd fn TrackLog.turn_page(edit self, timeline: Timeline) {
+  var changes =
+    masks.bitmask_x64(i => symptom_code_of(@latest[i + 1]) != symptom_code_of(@latest[i]))
+  while changes != 0 {
+    slot = masks.first_set_bit(changes)
+    @finder.change_to(symptom_of(@latest[slot + 1]), @pages.size * page_size + slot, timeline)
+    changes = masks.clear_first_set_bit(changes)
+  }
+
+  // A line's first consonant sounds like a rustle until the vowel comes, so it's marked as the
+  // onset afterward. Otherwise the actor's own microphone would seem to be rustling just as the
+  // others began to hear speech, and they'd be opened in its place.
+  var page = Page(@latest)
+  if page.speech() != 0 {
+    longest = timeline.frames_in(180ms)
+    page.mark_as_onset(with_frames_before(page.speech(), 0, longest))
+    if edit @pages.last() is some(last) {
+      last.mark_as_onset(with_frames_before(0, page.speech(), longest))
+    }
+  }
+
+  @pages.push(page)
+  @latest[0] = @latest[page_size]
+  @waiting = 0
+}
+
+// Ends the track, and returns its pages and its faults. The last page is filled up with quiet.
+pub fn TrackLog.finish(take self, timeline: Timeline) -> (List<Page>, List<Fault>) {
+  if @waiting > 0 {
+    noise = noise_of(@latest[@waiting])
+    @latest[@waiting + 1..].fill(reading_of(phase_code(:quiet), readings.no_symptom, 0, noise))
+    @turn_page(timeline)
+  }
+
+  @finder.change_to(none, timeline.frame_count(), timeline)
+  for (first, end) in @finder.hums(timeline) {
+    for i in first / page_size..end.ceil_div(page_size) {
+      @pages[i].mark_as_rustle(mask_of(first - i * page_size, end - i * page_size))
+    }
+  }
+
+  (take @pages, @finder.faults(timeline))
+}

@@ -1,0 +1,39 @@
+// What the detector makes of one frame of one track.
+
+pub type Phase =
+  | dead  // There's no signal, not even noise.
+  | quiet
+  | onset  // This may be the start of speech, but hasn't lasted long enough to be trusted.
+  | speech
+  | trailing  // Speech has just stopped, so a hiss is taken for a consonant.
+  | rustle
+
+// A way in which a microphone can fail.
+pub type FaultKind =
+  | damaged  // Some samples aren't numbers, or are absurdly large.
+  | silent   // There's no signal, as when a transmitter drops out.
+  | clipping
+  | noisy  // There's a loud, steady hum or hiss.
+
+// A variant can't be kept in a vector, so in a lane these have codes.
+pub inline fn phase_code(phase: Phase) -> i32 { i32(Int(phase)) }
+pub inline fn symptom_code(kind: FaultKind) -> i32 { i32(Int(kind)) + 1 }
+pub const no_symptom: i32 = 0
+
+// A reading is four bytes in one number, so that it fits in a lane. They're the codes of its phase
+// and its symptom, and the levels of its voice band and of its noise, in dB from full scale.
+pub type Reading = i32
+
+pub inline fn reading_of(phase: i32, symptom: i32, level: i32, noise: i32) -> Reading {
+  phase | (symptom <<% 8) | ((level & 255) <<% 16) | (noise <<% 24)
+}
+
+pub inline fn phase_code_of(reading: Reading) -> i32 { reading & 255 }
+pub inline fn symptom_code_of(reading: Reading) -> i32 { (reading >> 8) & 255 }
+pub inline fn level_of(reading: Reading) -> i8 { i8.wrap(reading >> 16) }
+pub inline fn noise_of(reading: Reading) -> i8 { i8(reading >> 24) }
+
+pub fn symptom_of(reading: Reading) -> FaultKind? {
+  code = symptom_code_of(reading)
+  if code == no_symptom { none } else { FaultKind.all[code - 1] }
+}
