@@ -1,6 +1,8 @@
 // The automatic choice of which microphones to open. The whole scene has been heard by now, so it
 // can look ahead, and open a microphone before its line begins without delaying any audio.
 
+import masks
+import ./judging { Judge, Verdict }
 import ./listening { Scene }
 import ./pages { has_slot, page_size }
 import ./sharing { Control, Gain }
@@ -14,17 +16,6 @@ const hold = 250ms
 const fade_in = 40ms
 const fade_out = 100ms
 
-// Speech that's this many dB below the loudest recent voice is taken to be that actor's.
-const opening_margin: F32 = 6.0
-
-// An actor who has just spoken gets more benefit of the doubt, so as not to be cut off mid-line by
-// a louder one.
-const staying_margin: F32 = 12.0
-const just_spoken = 600ms
-
-// How fast the memory of a loud voice fades, in dB a second. It has to outlast the voice's echo.
-const peak_decay: F32 = 40.0
-
 // The frames here are the latest that have been looked at, so they can be ahead of the present.
 // `openness` runs from 0 to 1.
 type Microphone { last_speech: Int? = none, last_rustle: Int? = none, openness: F32 = 0.0 }
@@ -33,13 +24,19 @@ pub type Chooser {
   microphones: List<Microphone>,
   solo_gain: Gain,
   frames_judged: Size = 0,
-  peak: F32 = -F32.infinity(),  // The level of the loudest recent voice.
-  holder: Size? = none,  // The microphone that carries the room's noise when nobody is speaking.
+  judge: Judge,
+  verdicts: List<Verdict>,
+  holder: Size? = none,    // The microphone that carries the room's noise when nobody is speaking.
   room_noise: Int = -128,  // The holder's noise. It starts low, so that the quietest goes first.
 }
 
-pub fn Chooser.new(track_count: Size, solo_gain: Gain) -> Chooser {
-  Chooser { microphones: List.filled(track_count, Microphone {}), solo_gain }
+pub fn Chooser.new(scene: Scene, solo_gain: Gain) -> Chooser {
+  Chooser {
+    microphones: List.filled(scene.pages.size, Microphone {}),
+    solo_gain,
+    judge: Judge(scene),
+    verdicts: List.filled(scene.pages.size, Verdict {}),
+  }
 }
 
 // Returns the gain that each automatic microphone should have at a point, if the total allows.
@@ -52,7 +49,7 @@ pub fn Chooser.wishes(
 ) -> List<Gain> {
   timeline = scene.timeline
   while @frames_judged < min(point + timeline.frames_in(lead) + 1, timeline.frame_count()) {
-    @judge(scene, controls[@frames_judged], @frames_judged)
+    @look_at(scene, controls, @frames_judged)
     @frames_judged += 1
   }
 
@@ -75,33 +72,18 @@ pub fn Chooser.wishes(
   weights.map(weight => Gain((weight * scale).round().to_int() else panic("a gain is finite")))
 }
 
-// Finds who is speaking in a frame. Every microphone hears every actor, so speech only counts where
-// it's about the loudest. A muted track has no say.
-fn Chooser.judge(edit self, scene: Scene, controls: [Control], frame: Size) {
-  var loudest = -F32.infinity(), runner_up = -F32.infinity()
-  (index, slot) = (frame / page_size, frame % page_size)
-  for track, pages in scene.pages {
-    if controls[track] is not :muted and has_slot(pages[index].voiced, slot) {
-      level = F32(pages[index].levels[slot])
-      (loudest, runner_up) = (max(loudest, level), max(runner_up, min(loudest, level)))
-    }
+fn Chooser.look_at(edit self, scene: Scene, controls: [List<Control>], frame: Size) {
+  if frame % page_size == 0 {
+    muted = List.filled_by(scene.pages.size, track => {
+      masks.bitmask_x64(i => frame + i < controls.size and controls[frame + i][track] is :muted)
+    })
+
+    @judge.judge(scene, frame / page_size, muted, edit @verdicts)
   }
 
-  frame_seconds = F32(scene.timeline.frame_size()) / F32(scene.timeline.sample_rate)
-  @peak = max(loudest, @peak - peak_decay * frame_seconds)
-
-  since = frame - scene.timeline.frames_in(just_spoken)
-  for track, pages in scene.pages {
-    if controls[track] is :muted { continue }
-    page = pages[index]
-    edit microphone = @microphones[track]
-    margin = if microphone.has_spoken(since) { staying_margin } else { opening_margin }
-
-    // An echo is alike in all the microphones, so a soft voice that's clearly in just one of them
-    // counts even straight after a shout.
-    is_own_voice = F32(page.levels[slot]) >= min(@peak - margin, runner_up + opening_margin)
-    if has_slot(page.speech(), slot) and is_own_voice { microphone.last_speech = frame }
-    if has_slot(page.rustle(), slot) { microphone.last_rustle = frame }
+  for track, verdict in @verdicts {
+    if has_slot(verdict.speech, frame % page_size) { @microphones[track].last_speech = frame }
+    if has_slot(verdict.rustle, frame % page_size) { @microphones[track].last_rustle = frame }
   }
 }
 

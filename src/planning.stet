@@ -43,7 +43,7 @@ pub fn plan(scene: Scene, edits: Edits, settings: Settings) -> Curves fails Edit
 
   (timeline, track_count) = (scene.timeline, scene.pages.size)
   controls = edits.controls(timeline, track_count)
-  var chooser = Chooser(track_count, settings.solo_gain), rows = List<List<Gain>>()
+  var chooser = Chooser(scene, settings.solo_gain), rows = List<List<Gain>>()
   for point, row in controls {
     invariant rows.size == point
 

@@ -1,5 +1,12 @@
+import random
 import ../demo/studio { Cue, Studio }
+import ../tests/generated { any_edits, any_readings, one_of, sample_rates }
+import ../tests/plain_listening
+import ../tests/plain_planning
 import ./edits { Mute, Override }
+import ./logs { TrackLog }
+import ./readings { no_symptom, phase_code, reading_of, symptom_code }
+import ./timeline { Timeline, frame_size_at }
 
 const rate = 8000
 
@@ -137,4 +144,47 @@ test "a bystander's rustle stays out while someone else speaks" {
   }
 
   expect curves_of(record([speak(1, 1.0, 4.0), rustle], each(0..8))).stays(2, 1.0, 4.0, 0, 0)
+}
+
+fn scene_of(tracks: [List<plain_listening.Reading>], timeline: Timeline) -> Scene {
+  Scene(timeline, List.filled_by(tracks.size, track => {
+    var log = TrackLog(track)
+    for each in tracks[track] {
+      symptom = each.symptom.map(symptom_code) else no_symptom
+      log.push(reading_of(phase_code(each.phase), symptom, each.level, each.noise), timeline)
+    }
+
+    log
+  }))
+}
+
+fn refusal_of(scene: Scene, edits: Edits, settings: Settings) -> EditError? {
+  _ = plan(scene, edits, settings) catch refusal { return refusal }
+  none
+}
+
+test "any readings and edits give the plain version's faults and gains" (seed: u32) {
+  var rng = random.new(seed)
+  for _ in 0..4 {
+    sample_rate = one_of(edit rng, sample_rates)
+    frame_count = one_of(edit rng, [0, 1, 63, 64, 128, 500, 1000, 1500, rng.below(2000)])
+    length = max(frame_count * frame_size_at(sample_rate) - rng.below(2) * rng.below(64), 0)
+    timeline = Timeline { sample_rate, length }
+    tracks = List.filled_by(rng.below(7), _ => any_readings(edit rng, frame_count))
+    (scene, plain) = (scene_of(tracks, timeline), plain_listening.finish(tracks, timeline))
+    expect scene.faults == plain.faults
+
+    edits = any_edits(edit rng, timeline, tracks.size)
+    settings = Settings {
+      total_gain: Gain(one_of(edit rng, [0, 1024, 1024, 2048, 2048, 8192])),
+      solo_gain: Gain(one_of(edit rng, [0, 500, 1024, 1024, 1024, 8192])),
+    }
+
+    rows = plain_planning.plan(plain, edits, settings) catch refusal {
+      expect refusal_of(scene, edits, settings) == refusal
+      continue
+    }
+
+    expect plan(scene, edits, settings).rows == rows
+  }
 }

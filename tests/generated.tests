@@ -4,8 +4,10 @@
 import random { Rng }
 import ../src/curves { Point }
 import ../src/edits { Edits, Mute, Override }
+import ../src/readings { FaultKind, Phase }
 import ../src/sharing { Gain }
 import ../src/timeline { Timeline }
+import ./plain_listening { Reading }
 
 pub fn one_of<T: Copy>(edit rng: Rng, choices: [T]) -> T { choices[rng.below(choices.size)] }
 
@@ -35,6 +37,26 @@ pub fn any_track(edit rng: Rng, timeline: Timeline) -> List<F32> {
 
   track.truncate(timeline.length)
   track
+}
+
+// A track's readings, made without any audio, so that long scenes are cheap.
+pub fn any_readings(edit rng: Rng, frame_count: Size) -> List<Reading> {
+  var readings = List<Reading>(), noise = -64 + rng.below(3)
+  while readings.size < frame_count {
+    phase = if rng.below(2) == 0 { Phase.quiet } else { one_of(edit rng, Phase.all) }
+    symptom: FaultKind? = one_of(edit rng, [none, :noisy, :noisy, :clipping, :damaged, :silent])
+    level = one_of(edit rng, [-120, -42, -36, -30, -24, 60])
+    for _ in 0..=rng.below(one_of(edit rng, [2, 2, 30, 30, 130, 700])) {
+      if rng.below(16) == 0 {
+        noise = (noise + one_of(edit rng, [-2, -1, 1, 1, 1])).clamp(-70, -60)
+      }
+
+      readings.push(Reading { phase, level: i8(level + rng.below(2)), noise: i8(noise), symptom })
+    }
+  }
+
+  readings.truncate(frame_count)
+  readings
 }
 
 // A position in a scene, which is often at or beside the start of a frame.
