@@ -1,144 +1,280 @@
 // The automatic choice of which microphones to open. The whole scene has been heard by now, so it
 // can look ahead, and open a microphone before its line begins without delaying any audio.
+//
+// It takes the points a page at a time. Masks show where anything changes, so it only works out
+// gains there and during fades, and only for the few microphones that are in play.
 
-import masks
+import ./edits { Layout, Strip }
 import ./judging { Judge, Verdict }
 import ./listening { Scene }
-import ./pages { has_slot, page_size }
+import ./pages {
+  Slot, has_slot, mask_from, mask_of, page_size, with_frames_after, with_frames_before,
+}
 import ./sharing { Control, Gain }
 
 // A microphone starts to open this long before a vowel is recognized. That covers the consonants
 // before it, and the fade out of the microphone that it takes over from.
-const lead = 280ms
+const lead_time = 280ms
 
 // It stays open this long after the last vowel.
-const hold = 250ms
+const hold_time = 250ms
 const fade_in = 40ms
 const fade_out = 100ms
 
-// The frames here are the latest that have been looked at, so they can be ahead of the present.
-// `openness` runs from 0 to 1.
-type Microphone { last_speech: Int? = none, last_rustle: Int? = none, openness: F32 = 0.0 }
+// The masks are of the current page's points.
+type Microphone {
+  earlier_speech: u64 = 0,  // From the verdict on the last page.
+  verdict: Verdict = Verdict {},
+  was_dead: Bool = false,  // In the last page's last frame.
+  speaking: u64 = 0,       // Its actor is about to speak, or has only just stopped.
+  free: u64 = 0,           // It's alive, and under automatic control.
+  strip: Size? = none,     // Where its overrides are among the page's strips.
+  openness: F32 = 0.0,     // From 0 to 1.
+}
+
+// `tracks` lists those that may have a gain, in order. For each, `wishes` has the gain that it
+// should have if it's automatic and the total allows.
+pub data Choice { tracks: List<Size> = [], wishes: List<Gain> = [], controls: List<Control> = [] }
 
 pub type Chooser {
-  microphones: List<Microphone>,
   solo_gain: Gain,
-  frames_judged: Size = 0,
+  lead: Slot,
+  hold: Slot,
+  step_up: F32,
+  step_down: F32,
   judge: Judge,
-  verdicts: List<Verdict>,
+  microphones: List<Microphone>,
+  coming: List<Verdict>,  // The verdicts on the page after the current one.
+  muted: List<u64>,       // Scratch space for the judge.
+  page: Size = 0,
+  speaking: u64 = 0,       // The points where any free microphone's actor is speaking.
+  changes: u64 = 0,        // The points where a microphone's masks or its override change.
   holder: Size? = none,    // The microphone that carries the room's noise when nobody is speaking.
   room_noise: Int = -128,  // The holder's noise. It starts low, so that the quietest goes first.
+  pub readonly choice: Choice = Choice {},
 }
 
-pub fn Chooser.new(scene: Scene, solo_gain: Gain) -> Chooser {
-  Chooser {
-    microphones: List.filled(scene.pages.size, Microphone {}),
+pub fn Chooser.new(scene: Scene, layout: Layout, solo_gain: Gain) -> Chooser {
+  (timeline, track_count) = (scene.timeline, scene.pages.size)
+  var chooser = Chooser {
     solo_gain,
+    lead: timeline.frames_in(lead_time),
+    hold: timeline.frames_in(hold_time),
+    step_up: 1.0 / F32(timeline.frames_in(fade_in)),
+    step_down: 1.0 / F32(timeline.frames_in(fade_out)),
     judge: Judge(scene),
-    verdicts: List.filled(scene.pages.size, Verdict {}),
+    microphones: List.filled(track_count, Microphone {}),
+    coming: List.filled(track_count, Verdict {}),
+    muted: List.filled(track_count, 0),
   }
+
+  chooser.look_ahead(scene, layout, 0)
+  chooser
 }
 
-// Returns the gain that each automatic microphone should have at a point, if the total allows.
-// Call it for each point in turn.
-pub fn Chooser.wishes(
+fn Chooser.look_ahead(edit self, scene: Scene, layout: Layout, page: Size) {
+  if page * page_size >= scene.timeline.frame_count() {
+    @coming.fill(Verdict {})
+    return
+  }
+
+  for strip in layout.pages[page] { @muted[strip.track] = strip.muted }
+  @judge.judge(scene, page, @muted, edit @coming)
+  for strip in layout.pages[page] { @muted[strip.track] = 0 }
+}
+
+// Moves on to a page. Call it for each page in turn.
+pub fn Chooser.turn_to(edit self, scene: Scene, layout: Layout, page: Size) {
+  for track in 0..@microphones.size {
+    edit microphone = @microphones[track]
+    (microphone.earlier_speech, microphone.verdict) = (microphone.verdict.speech, @coming[track])
+
+    // A track isn't free if it's dead in the frame on either side of a point.
+    dead = scene.pages[track].get(page)?.dead() else 0
+    microphone.free = ~(dead | (dead <<% 1) | u64(Int(microphone.was_dead)))
+    microphone.was_dead = has_slot(dead, page_size - 1)
+    microphone.strip = none
+  }
+
+  @look_ahead(scene, layout, page + 1)
+  var speaking: u64 = 0, changes: u64 = 0
+  for i, strip in layout.pages[page] {
+    edit microphone = @microphones[strip.track]
+    microphone.free &= ~(strip.muted | strip.overridden)
+    if strip.overridden != 0 {
+      microphone.strip = i
+      changes |= strip.changes()
+    }
+  }
+
+  @choice.tracks.clear()
+  for track in 0..@microphones.size {
+    edit microphone = @microphones[track]
+    microphone.speaking = microphone.near_speech(@coming[track].speech, @lead, @hold)
+    speaking |= microphone.speaking & microphone.free
+    changes |= pages.edges(microphone.speaking) | pages.edges(microphone.free)
+    if (microphone.speaking != 0) | (microphone.openness > 0.0) | (microphone.strip is not none) {
+      @choice.tracks.push(track)
+    }
+  }
+
+  (@page, @speaking, @changes) = (page, speaking, changes)
+}
+
+// Returns the points from `lead` before the actor's speech to `hold` after it.
+inline fn Microphone.near_speech(self, coming: u64, lead: Slot, hold: Slot) -> u64 {
+  speech = @verdict.speech
+  if @earlier_speech | speech | coming == 0 { return 0 }
+  with_frames_before(speech, coming, lead) | with_frames_after(speech, @earlier_speech, hold)
+}
+
+// Sets `choice` for a point of the current page, and returns the first point that may need another.
+// Call it for that one next. `end` is the number of points in the page.
+pub simd fn Chooser.choose(
   edit self,
   scene: Scene,
-  controls: [List<Control>],
-  point: Size,
-) -> List<Gain> {
-  timeline = scene.timeline
-  while @frames_judged < min(point + timeline.frames_in(lead) + 1, timeline.frame_count()) {
-    @look_at(scene, controls, @frames_judged)
-    @frames_judged += 1
+  strips: [Strip],
+  slot: Slot,
+  end: Size,
+) -> Size {
+  require slot < end <= page_size
+
+  claim slot < result <= end
+
+  var changes = @changes
+  is_pause = not has_slot(@speaking, slot)
+  carrier = if is_pause { @choose_holder(scene, slot) } else { none }
+  is_rustling = carrier is some(holder) and has_slot(@near_rustle(holder), slot)
+  if carrier is some(holder) {
+    // A holder that rustles has to give way as soon as any other microphone is quiet.
+    changes |= if is_rustling { u64.max_value() } else { @near_rustle(holder) }
+    if not @choice.tracks.has(holder) {
+      @choice.tracks.insert(@choice.tracks.partition_point(track => track < holder), holder)
+    }
   }
 
-  var free = List<Size>()
-  for track, control in controls[point] {
-    if control is :automatic and not is_dead_at(scene, track, point) { free.push(track) }
-  }
+  overridden_power = @read_controls(strips, slot)
+  is_settled = @fade(slot, carrier, overridden_power)
+  @wish(slot, overridden_power)
 
-  // An override lets noise through too, which leaves less for the others to carry.
-  solo = F32(max(@solo_gain, 1))
-  overridden_power = controls[point].sum(control => (F32(control.reserved()) / solo).powi(2))
-  @fade(scene, point, free, overridden_power)
-
-  // Separate noises add by their powers, so the noise is steady if the gains' squares have a fixed
-  // sum.
-  var weights = List.filled(@microphones.size, F32(0))
-  for track in free { weights[track] = @microphones[track].openness }
-  power = overridden_power + weights.sum(weight => weight * weight)
-  scale = if power > 0.0 { F32(@solo_gain) / power.sqrt() } else { 0.0 }
-  weights.map(weight => Gain((weight * scale).round().to_int() else panic("a gain is finite")))
-}
-
-fn Chooser.look_at(edit self, scene: Scene, controls: [List<Control>], frame: Size) {
-  if frame % page_size == 0 {
-    muted = List.filled_by(scene.pages.size, track => {
-      masks.bitmask_x64(i => frame + i < controls.size and controls[frame + i][track] is :muted)
-    })
-
-    @judge.judge(scene, frame / page_size, muted, edit @verdicts)
-  }
-
-  for track, verdict in @verdicts {
-    if has_slot(verdict.speech, frame % page_size) { @microphones[track].last_speech = frame }
-    if has_slot(verdict.rustle, frame % page_size) { @microphones[track].last_rustle = frame }
-  }
-}
-
-// Moves each microphone one step toward being open or closed. `free` lists those that are alive
-// and under automatic control.
-fn Chooser.fade(edit self, scene: Scene, point: Size, free: [Size], overridden_power: F32) {
-  timeline = scene.timeline
-  since = point - timeline.frames_in(hold)
-  var targets = @microphones.map(microphone => F32(Int(microphone.has_spoken(since))))
-  speakers = free.filter(track => targets[track] > 0.0)
-  if speakers.max_by(track => @microphones[track].last_speech else 0) is some(latest) {
-    @holder = latest
+  next = if is_settled {
+    min((changes & mask_from(slot + 1)).trailing_zeros(), end)
   } else {
-    @choose_holder(scene, point, free)
-    if @holder is some(holder) { targets[holder] = max(1.0 - overridden_power, 0.0).sqrt() }
+    slot + 1
   }
 
-  (up, down) = (1.0 / F32(timeline.frames_in(fade_in)), 1.0 / F32(timeline.frames_in(fade_out)))
-  for track in 0..targets.size {
-    edit microphone = @microphones[track]
-    microphone.openness = targets[track].clamp(microphone.openness - down, microphone.openness + up)
+  last = next - 1
+  if not is_pause and mask_of(next, next + 1) & @speaking == 0 { @holder = @last_speaker(last) }
+  if carrier is some(holder) and not is_rustling { @room_noise = @noise_of(scene, holder, last) }
+  next
+}
+
+// Sets the choice's controls, and returns the power of the overrides. They let noise through too,
+// which leaves less for the others to carry.
+inline fn Chooser.read_controls(edit self, strips: [Strip], slot: Slot) -> F32 {
+  var power = F32(0)
+  @choice.controls.clear()
+  for track in @choice.tracks {
+    control = if @microphones[track].strip is some(i) {
+      strips[i].control(slot)
+    } else {
+      :automatic
+    }
+
+    if control is :overridden(gain) { power += (F32(gain) / F32(max(@solo_gain, 1))).powi(2) }
+    @choice.controls.push(control)
   }
+
+  power
+}
+
+// Moves each microphone one step toward being open or closed, and says whether all have got there.
+inline fn Chooser.fade(edit self, slot: Slot, carrier: Size?, overridden_power: F32) -> Bool {
+  var is_settled = true
+  for track in @choice.tracks {
+    edit microphone = @microphones[track]
+    target = if carrier == track {
+      max(1.0 - overridden_power, 0.0).sqrt()
+    } else {
+      F32(Int(has_slot(microphone.speaking, slot)))
+    }
+
+    openness = microphone.openness
+    microphone.openness = target.clamp(openness - @step_down, openness + @step_up)
+    is_settled &= microphone.openness == target
+  }
+
+  is_settled
+}
+
+// Separate noises add by their powers, so the noise is steady if the gains' squares have a fixed
+// sum.
+inline fn Chooser.wish(edit self, slot: Slot, overridden_power: F32) {
+  power = overridden_power + @choice.tracks.sum(track => @microphones[track].weight(slot).powi(2))
+  scale = if power > 0.0 { F32(@solo_gain) / power.sqrt() } else { 0.0 }
+  @choice.wishes.clear()
+  for track in @choice.tracks {
+    wish = (@microphones[track].weight(slot) * scale).round().to_int()
+    @choice.wishes.push(Gain(wish else panic("a gain is finite")))
+  }
+}
+
+inline fn Microphone.weight(self, slot: Slot) -> F32 {
+  if has_slot(@free, slot) { @openness } else { 0.0 }
+}
+
+// Of the free microphones whose actors are speaking at a point, returns the one with the latest
+// speech that the lead can see.
+fn Chooser.last_speaker(self, slot: Slot) -> Size? {
+  seen = slot + @lead + 1
+  var speaker: Size? = none, latest = 0
+  for track in @choice.tracks {
+    microphone = @microphones[track]
+    if not has_slot(microphone.speaking & microphone.free, slot) { continue }
+
+    current = microphone.verdict.speech & mask_of(0, seen)
+    coming = @coming[track].speech & mask_of(0, seen - page_size)
+    end = if coming != 0 {
+      2 * page_size + coming.bit_width()
+    } else if current != 0 {
+      page_size + current.bit_width()
+    } else {
+      microphone.earlier_speech.bit_width()
+    }
+
+    if end > latest { (speaker, latest) = (track, end) }
+  }
+
+  speaker
 }
 
 // The last speaker's microphone holds the room for as long as it can. If it's about to rustle, or
 // isn't free, the one whose noise is most alike takes over.
-fn Chooser.choose_holder(edit self, scene: Scene, point: Size, free: [Size]) {
-  if @frames_judged == 0 { return }  // The scene is empty.
-
-  frame = @frames_judged - 1
-  @holder = free.min_by(track => {
-    difference = (noise_at(scene, track, frame) - @room_noise).abs()
-    (@microphones[track].has_rustled(point), @holder != track, difference)
-  })
-
-  if @holder is some(holder) and not @microphones[holder].has_rustled(point) {
-    @room_noise = noise_at(scene, holder, min(point, frame))
+fn Chooser.choose_holder(edit self, scene: Scene, slot: Slot) -> Size? {
+  if scene.timeline.length == 0 { return none }
+  if @holder is some(holder) and has_slot(@microphones[holder].free & ~@near_rustle(holder), slot) {
+    return holder
   }
-}
 
-fn Microphone.has_spoken(self, since: Int) -> Bool {
-  @last_speech is some(frame) and frame >= since
-}
-
-fn Microphone.has_rustled(self, since: Int) -> Bool {
-  @last_rustle is some(frame) and frame >= since
-}
-
-// Says whether a track is dead in the frame on either side of a point.
-fn is_dead_at(scene: Scene, track: Size, point: Size) -> Bool {
-  any frame in max(point - 1, 0)..min(point + 1, scene.timeline.frame_count()) {
-    has_slot(scene.pages[track][frame / page_size].dead(), frame % page_size)
+  var best: (Bool, Bool, Int, Size)? = none
+  for track, microphone in @microphones {
+    if not has_slot(microphone.free, slot) { continue }
+    difference = (@noise_of(scene, track, slot + @lead) - @room_noise).abs()
+    rank = (has_slot(@near_rustle(track), slot), @holder != track, difference, track)
+    if best is not some(other) or rank < other { best = rank }
   }
+
+  @holder = best.map(rank => rank.3)
+  @holder
 }
 
-fn noise_at(scene: Scene, track: Size, frame: Size) -> Int {
+// Returns the points where a track is rustling, or will be within the lead.
+inline fn Chooser.near_rustle(self, track: Size) -> u64 {
+  with_frames_before(@microphones[track].verdict.rustle, @coming[track].rustle, @lead)
+}
+
+// Returns a track's noise this many frames into the page, or at the scene's end if that's sooner.
+inline fn Chooser.noise_of(self, scene: Scene, track: Size, offset: Size) -> Int {
+  frame = min(@page * page_size + offset, scene.timeline.frame_count() - 1)
   scene.pages[track][frame / page_size].noise(frame % page_size)
 }

@@ -1,7 +1,9 @@
 // The engineer's mutes and overrides, and how they're laid onto the timeline's points. An edit
 // takes in the points on both sides of it, so it holds at every sample that it names.
 
+import masks
 import ./curves { Point }
+import ./pages { Slot, edges, has_slot, mask_of, page_size }
 import ./sharing { Control, Gain }
 import ./timeline { Timeline }
 
@@ -51,43 +53,69 @@ pub spec fn Override.reaches(self, timeline: Timeline, point: Int) -> Bool {
   @points.size > 0 and touches(timeline, point, @points[0].at, @points[@points.size - 1].at)
 }
 
-// Returns who controls each track, with a row for each of the timeline's points.
-internal fn Edits.controls(self, timeline: Timeline, track_count: Size) -> List<List<Control>>
-    fails EditError {
-  claim if succeeds {
-    result.size == timeline.point_count() and has_tracks(result, track_count)
+// One track's edits in a page of points. `gains` only counts where it's `overridden`.
+pub data Strip {
+  track: Size,
+  muted: u64 = 0,
+  overridden: u64 = 0,
+  gains: [Gain; page_size] = [0; page_size],
+}
+
+pub inline fn Strip.control(self, slot: Slot) -> Control {
+  if has_slot(@muted, slot) { return :muted }
+  if has_slot(@overridden, slot) { :overridden(@gains[slot]) } else { :automatic }
+}
+
+// Returns the points whose control may differ from that of the point before.
+pub simd fn Strip.changes(self) -> u64 {
+  moves = masks.bitmask_x64(i => i > 0 and @gains[i] != @gains[i - 1])
+  edges(@muted) | edges(@overridden) | moves
+}
+
+// For each page of the timeline's points, the strips of the tracks that are edited there, in order.
+pub data Layout { pages: List<List<Strip>> }
+
+pub fn Layout.control(self, point: Size, track: Size) -> Control {
+  strip = @pages[point / page_size].first_where(each => each.track == track) else return :automatic
+  strip.control(point % page_size)
+}
+
+// Returns the position of a track's strip in a page, after adding it if there's none.
+fn find_or_add(edit strips: List<Strip>, track: Size) -> Size {
+  at = strips.partition_point(strip => strip.track < track)
+  if at == strips.size or strips[at].track != track {
+    if strips.is_empty() { strips.reserve_exact(1) }  // Few pages have a second.
+    strips.insert(at, Strip { track })
   }
 
-  claim if succeeds {
+  at
+}
+
+// Returns who controls each track at each of the timeline's points.
+internal fn Edits.layout(self, timeline: Timeline, track_count: Size) -> Layout fails EditError {
+  tested claim if succeeds {
     every mute in @mutes { is_muted(result, timeline, mute) }
   }
 
-  claim if succeeds { follows(result, timeline, @overrides, @mutes) }
+  tested claim if succeeds { follows(result, timeline, @overrides, @mutes) }
 
-  var rows = List.filled(timeline.point_count(), List.filled(track_count, Control.automatic))
-  for i, override in @overrides {
-    invariant follows(rows, timeline, @overrides[..i], [])
-
+  var layout = Layout { pages: List.filled(timeline.point_count().ceil_div(page_size), List()) }
+  for override in @overrides {
     if override.track >= track_count { fail :no_such_track(override.track) }
-    lay_override(edit rows, timeline, override)
+    layout.lay_override(timeline, override)
   }
 
   for mute in @mutes {
     if mute.track >= track_count { fail :no_such_track(mute.track) }
-    lay_mute(edit rows, timeline, mute)
+    layout.lay_mute(timeline, mute)
   }
 
-  rows
+  layout
 }
 
-pub spec fn has_tracks(rows: [List<Control>], track_count: Int) -> Bool {
-  every row in rows { row.size == track_count }
-}
-
-pub spec fn is_muted(rows: [List<Control>], timeline: Timeline, mute: Mute) -> Bool {
-  every point in 0..rows.size {
-    mute.track < rows[point].size
-      and if mute.reaches(timeline, point) { rows[point][mute.track] is :muted }
+pub spec fn is_muted(layout: Layout, timeline: Timeline, mute: Mute) -> Bool {
+  every point in 0..timeline.point_count() {
+    if mute.reaches(timeline, point) { layout.control(point, mute.track) is :muted }
   }
 }
 
@@ -123,61 +151,42 @@ pub spec fn is_on_curve(gain: Int, points: [Point], sample: Int) -> Bool {
 }
 
 pub spec fn follows(
-  rows: [List<Control>],
+  layout: Layout,
   timeline: Timeline,
   overrides: [Override],
   mutes: [Mute],
 ) -> Bool {
   every i in 0..overrides.size {
-    every point in 0..rows.size {
-      overrides[i].track < rows[point].size
-        and if decides(overrides, mutes, i, timeline, point) {
-          rows[point][overrides[i].track] is :overridden(gain)
-            and is_on_curve(gain, overrides[i].points, point * timeline.frame_size())
-        }
+    every point in 0..timeline.point_count() {
+      if decides(overrides, mutes, i, timeline, point) {
+        layout.control(point, overrides[i].track) is :overridden(gain)
+          and is_on_curve(gain, overrides[i].points, point * timeline.frame_size())
+      }
     }
   }
 }
 
-fn lay_mute(edit rows: [List<Control>], timeline: Timeline, mute: Mute) fails EditError {
-  claim rows.size == old rows.size
-    and every point in 0..rows.size { rows[point].size == (old rows)[point].size }
-  claim if succeeds {
-    every point in 0..min(rows.size, timeline.point_count()) {
-      every track in 0..rows[point].size {
-        is_reached = track == mute.track and mute.reaches(timeline, point)
-        rows[point][track] == if is_reached { Control.muted } else { (old rows)[point][track] }
-      }
-    }
-  }
-
+fn Layout.lay_mute(edit self, timeline: Timeline, mute: Mute) fails EditError {
   if mute.to is some(to) and to <= mute.from { fail :not_in_order(mute.track) }
   (first, end) = points_around(timeline, mute.track, mute.from, mute.to else timeline.length)
-  for point in first..end { rows[point][mute.track] = :muted }
+  for page in first / page_size..end.ceil_div(page_size) {
+    at = find_or_add(edit @pages[page], mute.track)
+    @pages[page][at].muted |= mask_of(first - page * page_size, end - page * page_size)
+  }
 }
 
-fn lay_override(edit rows: [List<Control>], timeline: Timeline, override: Override)
-    fails EditError {
-  claim rows.size == old rows.size
-    and every point in 0..rows.size { rows[point].size == (old rows)[point].size }
-  claim if succeeds {
-    every point in 0..min(rows.size, timeline.point_count()) {
-      every i in 0..rows[point].size {
-        if i == override.track and override.reaches(timeline, point) {
-          rows[point][i] is :overridden(gain)
-            and is_on_curve(gain, override.points, point * timeline.frame_size())
-        } else {
-          rows[point][i] == (old rows)[point][i]
-        }
-      }
-    }
-  }
-
+fn Layout.lay_override(edit self, timeline: Timeline, override: Override) fails EditError {
   Override { track, points } = override
   if points.is_empty() or not is_increasing(points) { fail :not_in_order(track) }
   (first, end) = points_around(timeline, track, points[0].at, points[points.size - 1].at)
-  for point in first..end {
-    rows[point][track] = :overridden(gain_along(points, point * timeline.frame_size()))
+  for page in first / page_size..end.ceil_div(page_size) {
+    at = find_or_add(edit @pages[page], track)
+    edit strip = @pages[page][at]
+    start = page * page_size
+    strip.overridden |= mask_of(first - start, end - start)
+    for point in max(first, start)..min(end, start + page_size) {
+      strip.gains[point - start] = gain_along(points, point * timeline.frame_size())
+    }
   }
 }
 
@@ -216,5 +225,6 @@ fn gain_along(points: [Point], sample: Int) -> Gain {
     if points[i - 1].at <= sample < points[i].at { i == next }
   }
 
+  if a.gain == b.gain { return a.gain }
   Gain((i128(a.gain) * (b.at - sample) + i128(b.gain) * (sample - a.at)) / (b.at - a.at))
 }

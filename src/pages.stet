@@ -35,6 +35,21 @@ pub fn with_frames_before(mask: u64, next: u64, distance: Slot) -> u64 {
   }
 }
 
+// The same for the frames that come after `mask`'s. `last` is the mask of the page before.
+pub fn with_frames_after(mask: u64, last: u64, distance: Slot) -> u64 {
+  var spread = mask, done: Size = 0
+  while done < distance {
+    step = min(done + 1, distance - done)
+    spread |= spread <<% step
+    done += step
+  }
+
+  if last == 0 { spread } else { spread | mask_of(0, distance - last.leading_zeros()) }
+}
+
+// Returns the frames that differ from the one before.
+pub inline fn edges(mask: u64) -> u64 { mask ^ (mask <<% 1) }
+
 // The six phases take three masks. A frame in none of them is quiet, and one that's only `voiced`
 // is an onset.
 //

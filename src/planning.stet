@@ -2,8 +2,10 @@
 
 import ./choosing { Chooser }
 import ./curves { Curves }
+import ./drafts { Draft }
 import ./edits { EditError, Edits, decides, is_on_curve }
 import ./listening { Scene }
+import ./pages { page_size }
 import ./sharing { Gain, unity }
 
 // The gains never add up to more than `total_gain`. A lone speaker gets `solo_gain`, and n speakers
@@ -18,7 +20,7 @@ pub fn plan(scene: Scene, edits: Edits, settings: Settings) -> Curves fails Edit
   }
 
   // A muted track has no gain at either end of any frame that holds one of its muted samples.
-  claim if succeeds {
+  tested claim if succeeds {
     every mute in edits.mutes {
       every point in 0..result.rows.size {
         if mute.reaches(scene.timeline, point) { result.rows[point][mute.track] == 0 }
@@ -27,7 +29,7 @@ pub fn plan(scene: Scene, edits: Edits, settings: Settings) -> Curves fails Edit
   }
 
   // An override sets the gain, wherever no mute or later override does.
-  claim if succeeds {
+  tested claim if succeeds {
     every i, override in edits.overrides {
       every point in 0..result.rows.size {
         if decides(edits.overrides, edits.mutes, i, scene.timeline, point) {
@@ -42,15 +44,24 @@ pub fn plan(scene: Scene, edits: Edits, settings: Settings) -> Curves fails Edit
   }
 
   (timeline, track_count) = (scene.timeline, scene.pages.size)
-  controls = edits.controls(timeline, track_count)
-  var chooser = Chooser(scene, settings.solo_gain), rows = List<List<Gain>>()
-  for point, row in controls {
-    invariant rows.size == point
+  layout = edits.layout(timeline, track_count)
+  var chooser = Chooser(scene, layout, settings.solo_gain)
+  var draft = Draft(track_count, settings.total_gain)
+  for page, strips in layout.pages {
+    chooser.turn_to(scene, layout, page)
+    end = min(timeline.point_count() - page * page_size, page_size)
+    var slot: Size = 0
+    while slot < end {
+      decreases end - slot
 
-    gains = sharing.share(chooser.wishes(scene, controls, point), row, settings.total_gain)
-      else fail :over_total(point * timeline.frame_size())
-    rows.push(gains)
+      next = chooser.choose(scene, strips, slot, end)
+      choice = chooser.choice
+      gains = sharing.share(choice.wishes, choice.controls, settings.total_gain)
+        else fail :over_total((page * page_size + slot) * timeline.frame_size())
+      draft.set(slot, choice.tracks, gains)
+      slot = next
+    }
   }
 
-  Curves(timeline, track_count, settings.total_gain, rows)
+  draft.curves(timeline)
 }
