@@ -1,5 +1,6 @@
 // Applies gain curves to the tracks, and adds them up.
 
+import masks
 import ./blocks { BlockError }
 import ./curves { Curves }
 import ./sharing { Gain, unity }
@@ -22,30 +23,83 @@ pub fn render(curves: Curves, block: [List<F32>], start: Size = 0) -> List<F32> 
   length = blocks.length_of(block, curves.track_count)
   if start + length > curves.timeline.length { fail :past_the_end }
 
-  size = curves.timeline.frame_size()
-  var mix = List.filled(length, F32(0)), done: Size = 0
-  while done < length {
-    decreases length - done
-
-    (frame, offset) = ((start + done) / size, (start + done) % size)
-    end = min(done + size - offset, length)
-    for track, samples in block {
-      (from, to) = (curves.rows[frame][track], curves.rows[frame + 1][track])
-
-      // Most microphones are closed most of the time, and their samples aren't even read.
-      if from != 0 or to != 0 {
-        add_faded(edit mix[done..end], samples[done..end], from, to, offset, size)
-      }
-    }
-
-    done = end
+  var mix = List.filled(length, F32(0))
+  if length <= part_size {
+    add_tracks(edit mix, curves, block, 0, start)
+  } else {
+    mix.parallel_chunks(
+      part_size,
+      (at, edit part) => add_tracks(edit part, curves, block, at, start),
+    )
   }
 
   mix
 }
 
+// A shorter part takes less time to mix than to hand to another core.
+const part_size = 8192
+
+// The time goes in waiting for memory, so samples are asked for this far ahead of their use.
+const lookahead = 512
+
+// The number of samples in a line of the cache.
+const line = 16
+
+// Adds the tracks' samples from `at` on, in a block that starts at sample `start` of the scene.
+simd fn add_tracks(edit mix: [F32], curves: Curves, block: [List<F32>], at: Size, start: Size) {
+  size = curves.timeline.frame_size()
+  (first_row, offset) = ((start + at) / size, (start + at) % size)
+  rows = curves.rows[first_row..=first_row + (offset + mix.size).ceil_div(size)]
+
+  // Most microphones are closed most of the time, and their samples aren't even read.
+  open = open_tracks(rows, block.size)
+  for track in open {
+    for i in 0..min(mix.size, lookahead) by line { block[track].prefetch(at + i) }
+    for i in lookahead..mix.size by 1024 { block[track].prefetch(at + i) }
+  }
+
+  // The next block usually follows this one.
+  for next in first_row + rows.size..min(first_row + 2 * rows.size, curves.rows.size) {
+    curves.rows[next].prefetch(0)
+    curves.rows[next].prefetch(block.size - 1)
+    curves.rows.prefetch(next + rows.size)
+  }
+
+  for frame in 0..rows.size - 1 {
+    frame_start = frame * size - offset
+    (first, end) = (max(frame_start, 0), min(frame_start + size, mix.size))
+    for track in open {
+      (from, to) = (rows[frame][track], rows[frame + 1][track])
+      if from != 0 or to != 0 {
+        samples = block[track][at + first..at + mix.size]
+        add_faded(edit mix[first..end], samples, from, to, first - frame_start, size)
+      }
+    }
+  }
+}
+
+// Lists the tracks that have a gain in any of these rows.
+inline fn open_tracks(rows: [List<Gain>], track_count: Size) -> List<Size> {
+  var open = List<Size>()
+  for first in 0..track_count by 64 {
+    var gains = [u16(0); 64]
+    for row in rows {
+      for i, gain in row[first..min(first + 64, track_count)] { gains[i] |= gain }
+    }
+
+    var rest = masks.bitmask_x64(i => gains[i] != 0)
+    while rest != 0 {
+      open.push(first + masks.first_set_bit(rest))
+      rest = masks.clear_first_set_bit(rest)
+    }
+  }
+
+  open
+}
+
 // Adds samples that start `offset` into a frame, across which the gain moves from `from` to `to`.
-simd fn add_faded(
+// Any samples beyond the mix's size are only fetched.
+inline fn add_faded(
   edit mix: [F32],
   samples: [F32],
   from: Gain,
@@ -53,12 +107,21 @@ simd fn add_faded(
   offset: Size,
   size: FrameSize,
 ) {
-  require samples.size == mix.size, offset + mix.size <= size
+  require samples.size >= mix.size, offset + mix.size <= size
 
   // Each gain is exact, so it's the same wherever in the frame a block begins.
   first = F32(from) / F32(unity)
   slope = (F32(to) - F32(from)) / F32(unity * size)
-  for i in 0..mix.size {
+  whole = mix.size / line * line
+  for at in 0..whole by line {
+    samples.prefetch(min(at + lookahead, samples.size - 1))
+    edit sums = mix[at..at + line]
+    for i, sample in samples[at..at + line] {
+      sums[i] += blocks.cleaned(sample) * (first + slope * F32(i32(offset + at) + i32(i)))
+    }
+  }
+
+  for i in whole..mix.size {
     mix[i] += blocks.cleaned(samples[i]) * (first + slope * F32(i32(offset + i)))
   }
 }

@@ -41,6 +41,26 @@ test "each sample is the tracks' sum at that sample's gains, whatever the block 
   expect mix == expected
 }
 
+test "a long block of many tracks is mixed in the same way" {
+  var rng = random.new(1)
+  timeline = Timeline { sample_rate: 48_000, length: 2 * part_size + 999 }
+  rows = List.filled_by(timeline.point_count(), _ => {
+    List.filled_by(70, _ => Gain(Int(rng.below(20) == 0) * rng.below(117)))
+  })
+
+  curves = Curves.new(timeline, 70, 8 * unity, rows)
+  tracks = List.filled_by(70, _ => List.filled_by(timeline.length, _ => F32(rng.float())))
+  expected = plain_render(curves, tracks)
+  expect render(curves, tracks.map(track => copy track[77..]), 77) == expected[77..]
+}
+
+test "an empty block at the scene's end is an empty mix" {
+  length = each(0, 1, 64)
+  var rng = random.new(1)
+  curves = random_curves(edit rng, Timeline { sample_rate: 8000, length })
+  expect render(curves, [[], [], []], length) == []
+}
+
 fn both_open() -> Curves {
   Curves.new(Timeline { sample_rate: 8000, length: 2 }, 2, 2048, [[1024, 1024], [1024, 1024]])
 }
