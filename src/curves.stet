@@ -1,5 +1,6 @@
 // The gain of every microphone throughout a scene.
 
+import parallel
 import ./sharing { Gain, unity }
 import ./timeline { Timeline }
 
@@ -65,13 +66,36 @@ fn blend(a: [Gain], a_weight: Size, b: [Gain], b_weight: Size) -> List<Int> {
 pub fn Curves.points(self, track: Size) -> List<Point> {
   require track < @track_count
 
+  count = @rows.size.ceil_div(rows_in_a_part)
+  if count == 1 { return @corners(track, 0) }
+  parallel.filled_by(count, part => @corners(track, part * rows_in_a_part)).flatten()
+}
+
+// Reading one gain from each row is slow enough to share among the cores.
+const rows_in_a_part = 8192
+
+// Returns a track's corners in the part that starts at row `first`.
+fn Curves.corners(self, track: Size, first: Size) -> List<Point> {
+  require first < @rows.size
+
+  size = @timeline.frame_size()
+  last = @rows.size - 1
   var points = List<Point>()
-  for i, row in @rows {
-    is_straight = 0 < i < @rows.size - 1
-      and Int(@rows[i - 1][track]) + Int(@rows[i + 1][track]) == 2 * Int(row[track])
-    if not is_straight {
-      points.push(Point { at: i * @timeline.frame_size(), gain: row[track] })
+  if first == 0 and last > 0 { points.push(Point { at: 0, gain: @rows[0][track] }) }
+
+  start = max(first, 1)
+  end = min(first + rows_in_a_part, last)
+  if start < end {
+    var before = @rows[start - 1][track], gain = @rows[start][track]
+    for i in start..end {
+      after = @rows[i + 1][track]
+      if Int(before) + Int(after) != 2 * Int(gain) { points.push(Point { at: i * size, gain }) }
+      (before, gain) = (gain, after)
     }
+  }
+
+  if last < first + rows_in_a_part {
+    points.push(Point { at: last * size, gain: @rows[last][track] })
   }
 
   points

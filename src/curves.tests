@@ -1,3 +1,5 @@
+import random
+import ../tests/plain_planning
 import ./timeline { SampleRate, frame_size_at }
 
 // Track 0 fades out over two frames of 64 samples, as track 1 fades in.
@@ -34,4 +36,19 @@ test "as floats, the gains still add up to the total exactly" (
   curves = Curves.new(Timeline { sample_rate, length }, 2, total, [[a, total - a], [b, total - b]])
   gains = curves.gains_at(Int(at) % length)
   expect F64(gains[0]) + F64(gains[1]) == 8.0
+}
+
+test "a long curve has the plain version's corners, wherever it's cut into parts" {
+  count = each(1, 2, 3, rows_in_a_part, rows_in_a_part + 1, rows_in_a_part + 2, 20_000)
+  timeline = Timeline { sample_rate: 8000, length: 64 * (count - 1) }
+  var rng = random.new(count)
+  rows = List.filled_by(count, i => {
+    row: List<Gain> = [Gain(rng.below(3)), Gain(i % 2), 7]
+    row
+  })
+
+  curves = Curves.new(timeline, 3, 1024, rows)
+  for track in 0..3 {
+    expect curves.points(track) == plain_planning.corners(rows, track, timeline)
+  }
 }
