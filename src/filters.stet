@@ -78,10 +78,11 @@ pub fn Bank.new(sample_rate: SampleRate) -> Bank {
 }
 
 // Runs samples `from..to` of each track through its lane. Spare lanes repeat the last track.
-pub simd fn Bank.feed(edit self, tracks: [List<F32>], from: Size, to: Size) {
+pub inline fn Bank.feed(edit self, tracks: [List<F32>], from: Size, to: Size) {
   require 0 < tracks.size <= lanes, from <= to
 
   if from == to { return }
+  if from == 0 { prefetch_start(tracks) }
 
   // Damage and clipping are rare, so the filters don't look for them, but show where to look.
   if not @try_to_run(tracks, from, to) {
@@ -184,12 +185,21 @@ inline fn load(edit loaded: [Quad; 8], step: Size, tracks: [List<F32>], at: Size
   for i in 0..4 { loaded[(step & 4) + i][step & 3] = quarters[i] }
 }
 
-// Asks for samples before they're needed, since sixteen streams are more than the processor follows
-// well by itself. The tracks take turns, and a run of each is quicker to fetch than a line of all.
+// Sixteen streams are more than the processor follows well by itself, so samples are asked for this
+// far ahead of their use.
+const lookahead = 128
+
+// The tracks take turns, since a run of each is quicker to fetch than a little of them all.
 inline fn prefetch(tracks: [List<F32>], step: Size) {
-  track = tracks[min((step >> 1) & 15, tracks.size - 1)]
-  start = (step >> 5) * 128 + (step & 1) * 64 + 160
-  for line in 0..4 { track.prefetch(start + 16 * line) }
+  track = tracks[min(step & 15, tracks.size - 1)]
+  start = min((step >> 4) * 64 + lookahead, track.size - 64)
+  for i in 0..4 { track.prefetch(start + lanes * i) }
+}
+
+inline fn prefetch_start(tracks: [List<F32>]) {
+  for at in 0..min(lookahead, tracks[0].size) by lanes {
+    for track in tracks { track.prefetch(at) }
+  }
 }
 
 // Measures one sample of each lane, and returns what's above the thump band.

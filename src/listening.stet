@@ -30,7 +30,16 @@ internal fn Scene.new(timeline: Timeline, take logs: List<TrackLog>) -> Scene {
 }
 
 // Up to sixteen tracks that are processed side by side, starting with track `first`.
-type Group { first: Size, bank: Bank, detector: Detector, logs: List<TrackLog> }
+//
+// Each group has its own core, and a core also fetches the memory after what it uses. So the groups
+// and their logs are kept a page apart, or the cores would keep taking each other's state.
+type Group {
+  first: Size,
+  bank: Bank,
+  detector: Detector,
+  logs: List<TrackLog>,
+  gap: [u8; 4096] = [0; 4096],
+}
 
 // Takes a scene a block at a time, and keeps none of its audio. `timeline` covers what it has
 // heard.
@@ -41,7 +50,8 @@ pub fn Listener.new(track_count: Size, sample_rate: SampleRate) -> Listener {
   count = track_count.ceil_div(lanes)
   groups = List.filled_by(count, i => {
     (first, end) = (i * track_count / count, (i + 1) * track_count / count)
-    logs = List.filled_by(end - first, lane => TrackLog(first + lane))
+    var logs = List.filled_by(end - first, lane => TrackLog(first + lane))
+    logs.reserve_exact(lanes)  // This is their gap.
     Group { first, bank: Bank(sample_rate), detector: Detector(sample_rate), logs }
   })
 
@@ -49,7 +59,7 @@ pub fn Listener.new(track_count: Size, sample_rate: SampleRate) -> Listener {
 }
 
 // A shorter block takes less time to filter than to hand to other cores.
-const shortest_shared_block = 256
+const shortest_shared_block = 512
 
 // Takes the next block, which has one list of samples for each track. A block that's refused
 // changes nothing.
@@ -70,7 +80,7 @@ pub fn Listener.push(edit self, block: [List<F32>]) fails BlockError {
   @timeline.length += length
 }
 
-fn Group.push(edit self, block: [List<F32>], length: Size, heard: Timeline) {
+simd fn Group.push(edit self, block: [List<F32>], length: Size, heard: Timeline) {
   tracks = block[@first..@first + @logs.size]
   var done: Size = 0, frame_end = heard.frame_size() - heard.length % heard.frame_size()
   while frame_end <= length {
@@ -84,7 +94,7 @@ fn Group.push(edit self, block: [List<F32>], length: Size, heard: Timeline) {
   @bank.feed(tracks, done, length)
 }
 
-simd fn Group.end_frame(edit self, timeline: Timeline) {
+inline fn Group.end_frame(edit self, timeline: Timeline) {
   readings = @detector.read(@bank.end_frame())
   for lane in 0..@logs.size { @logs[lane].push(readings[lane], timeline) }
 }
