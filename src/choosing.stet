@@ -25,11 +25,10 @@ const fade_out = 100ms
 type Microphone {
   earlier_speech: u64 = 0,  // From the verdict on the last page.
   verdict: Verdict = Verdict {},
-  was_dead: Bool = false,  // In the last page's last frame.
-  speaking: u64 = 0,       // Its actor is about to speak, or has only just stopped.
-  free: u64 = 0,           // It's alive, and under automatic control.
-  strip: Size? = none,     // Where its overrides are among the page's strips.
-  openness: F32 = 0.0,     // From 0 to 1.
+  speaking: u64 = 0,    // Its actor is about to speak, or has only just stopped.
+  free: u64 = 0,        // It's alive, and under automatic control.
+  strip: Size? = none,  // Where its overrides are among the page's strips.
+  openness: F32 = 0.0,  // From 0 to 1.
 }
 
 // `tracks` lists those that may have a gain, in order. For each, `wishes` has the gain that it
@@ -55,7 +54,7 @@ pub type Chooser {
 }
 
 pub fn Chooser.new(scene: Scene, layout: Layout, solo_gain: Gain) -> Chooser {
-  (timeline, track_count) = (scene.timeline, scene.pages.size)
+  (timeline, track_count) = (scene.timeline, scene.books.size)
   var chooser = Chooser {
     solo_gain,
     lead: timeline.frames_in(lead_time),
@@ -87,12 +86,12 @@ fn Chooser.look_ahead(edit self, scene: Scene, layout: Layout, page: Size) {
 pub fn Chooser.turn_to(edit self, scene: Scene, layout: Layout, page: Size) {
   for track in 0..@microphones.size {
     edit microphone = @microphones[track]
+    was_dead = microphone.verdict.dead >> (page_size - 1)
     (microphone.earlier_speech, microphone.verdict) = (microphone.verdict.speech, @coming[track])
 
     // A track isn't free if it's dead in the frame on either side of a point.
-    dead = scene.pages[track].get(page)?.dead() else 0
-    microphone.free = ~(dead | (dead <<% 1) | u64(Int(microphone.was_dead)))
-    microphone.was_dead = has_slot(dead, page_size - 1)
+    dead = microphone.verdict.dead
+    microphone.free = ~(dead | (dead <<% 1) | was_dead)
     microphone.strip = none
   }
 
@@ -276,5 +275,5 @@ inline fn Chooser.near_rustle(self, track: Size) -> u64 {
 // Returns a track's noise this many frames into the page, or at the scene's end if that's sooner.
 inline fn Chooser.noise_of(self, scene: Scene, track: Size, offset: Size) -> Int {
   frame = min(@page * page_size + offset, scene.timeline.frame_count() - 1)
-  scene.pages[track][frame / page_size].noise(frame % page_size)
+  scene.books[track].page(frame / page_size).noise(frame % page_size)
 }

@@ -68,7 +68,9 @@ pub inline fn Strip.control(self, slot: Slot) -> Control {
 
 // Returns the points whose control may differ from that of the point before.
 pub simd fn Strip.changes(self) -> u64 {
-  moves = masks.bitmask_x64(i => i > 0 and @gains[i] != @gains[i - 1])
+  var before = [Gain(0); page_size]
+  before[1..].copy_from(@gains[..page_size - 1])
+  moves = masks.bitmask_x64(i => @gains[i] != before[i])
   edges(@muted) | edges(@overridden) | moves
 }
 

@@ -44,7 +44,7 @@ test "a clipped shout is reported" {
 test "a long hum is reported and isn't speech, and a held note isn't reported" {
   hum = set.record([Cue { track: 1, action: :hum, from: 2.0, to: 7.0 }])
   expect report(hum) == ["1 noisy 2.1 7.0"]
-  readings = unpack(listening.listen(hum, 8000).pages[1], 1000)
+  readings = unpack(listening.listen(hum, 8000).books[1], 1000)
   expect readings[270..870].all(reading => reading.phase is :rustle)
   expect report(set.record([Cue { track: 1, action: :hum, from: 2.0, to: 4.5 }])) == []
 }

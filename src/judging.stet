@@ -3,7 +3,7 @@
 
 import masks { bitmask_x64 }
 import ./listening { Scene }
-import ./pages { has_slot, mask_from, page_size }
+import ./pages { Page, has_slot, mask_from, page_size }
 
 // Speech that's this many dB below the loudest recent voice is taken to be that actor's.
 const opening_margin: F32 = 6.0
@@ -21,15 +21,16 @@ const no_voice: i8 = -128
 
 type Levels = [i8; page_size]
 
-// What one track has in a page, leaving out the frames where it's muted. `speech` is only its own
-// actor's.
-pub data Verdict { speech: u64 = 0, rustle: u64 = 0 }
+// What one track has in a page. `speech` is only its own actor's, and neither that nor `rustle` has
+// the frames where it's muted.
+pub data Verdict { speech: u64 = 0, rustle: u64 = 0, dead: u64 = 0 }
 
 pub type Judge {
   decay: F32,
   patience: Int,              // For how many frames an actor has just spoken.
   peak: F32 = F32(no_voice),  // The level of the loudest recent voice.
   trusted_until: List<Size>,  // For each track, the first frame that's no longer just after speech.
+  pages: List<Page> = [],
 }
 
 pub fn Judge.new(scene: Scene) -> Judge {
@@ -37,7 +38,7 @@ pub fn Judge.new(scene: Scene) -> Judge {
   Judge {
     decay: peak_decay * (F32(timeline.frame_size()) / F32(timeline.sample_rate)),
     patience: timeline.frames_in(just_spoken),
-    trusted_until: List.filled(scene.pages.size, 0),
+    trusted_until: List.filled(scene.books.size, 0),
   }
 }
 
@@ -49,14 +50,20 @@ pub simd fn Judge.judge(
   muted: [u64],
   edit verdicts: [Verdict],
 ) {
-  require muted.size == scene.pages.size, verdicts.size == scene.pages.size
+  require muted.size == scene.books.size, verdicts.size == scene.books.size
+
+  // The books are aligned alike, so their pages would push each other out of the cache.
+  @pages.clear()
+  for book in scene.books {
+    book.prefetch(index + 2)
+    @pages.push(book.page(index))
+  }
 
   var loudest = [no_voice; page_size], runner_up = [no_voice; page_size]
-  for track, pages in scene.pages {
-    pages.prefetch(index + 2)
-    (levels, voiced) = (pages[index].levels, pages[index].voiced & ~muted[track])
+  for track, page in @pages {
+    voiced = page.voiced & ~muted[track]
     for i in 0..page_size {
-      level = if has_slot(voiced, i) { levels[i] } else { no_voice }
+      level = if has_slot(voiced, i) { page.levels[i] } else { no_voice }
       runner_up[i] = max(runner_up[i], min(loudest[i], level))
       loudest[i] = max(loudest[i], level)
     }
@@ -72,15 +79,14 @@ pub simd fn Judge.judge(
   @peak = peak
   opening = least_levels(peaks, runner_up, opening_margin)
   staying = least_levels(peaks, runner_up, staying_margin)
-  for track, pages in scene.pages {
-    page = pages[index]
+  for track, page in @pages {
     var speech = page.speech() & ~muted[track] & bitmask_x64(i => page.levels[i] >= staying[i])
     if speech != 0 {
       clear = speech & bitmask_x64(i => page.levels[i] >= opening[i])
-      speech = @believe(track, index * page_size, speech, clear)
+      speech = believe(edit @trusted_until[track], @patience, index * page_size, speech, clear)
     }
 
-    verdicts[track] = Verdict { speech, rustle: page.rustle() & ~muted[track] }
+    verdicts[track] = Verdict { speech, rustle: page.rustle() & ~muted[track], dead: page.dead() }
   }
 }
 
@@ -100,19 +106,25 @@ inline fn least_levels(peaks: [F32; page_size], runner_up: Levels, margin: F32) 
 
 // Returns the frames in which a track's actor speaks. The `clear` ones always count, and the other
 // `likely` ones do if the actor has just spoken.
-inline fn Judge.believe(edit self, track: Size, start: Size, likely: u64, clear: u64) -> u64 {
+inline fn believe(
+  edit trusted_until: Size,
+  patience: Int,
+  start: Size,
+  likely: u64,
+  clear: u64,
+) -> u64 {
   var believed: u64 = 0, rest = likely
   while rest != 0 {
-    if start + rest.trailing_zeros() >= @trusted_until[track] {
+    if start + rest.trailing_zeros() >= trusted_until {
       rest &= mask_from((rest & clear).trailing_zeros())
       if rest == 0 { break }
     }
 
     // Once a frame is believed, so are all the likely ones that come just after it.
-    later = mask_from(rest.trailing_zeros() + @patience + 1)
+    later = mask_from(rest.trailing_zeros() + patience + 1)
     believed |= rest & ~later
     rest &= later
-    @trusted_until[track] = start + believed.bit_width() + @patience
+    trusted_until = start + believed.bit_width() + patience
   }
 
   believed

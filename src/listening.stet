@@ -1,32 +1,32 @@
 // The first pass over a scene, which boils each track down to a reading for each frame.
 
 import ./blocks { BlockError }
+import ./books { Book }
 import ./detector { Detector }
 import ./faults { Fault }
 import ./filters { Bank }
 import ./transposing { lanes }
 import ./logs { TrackLog }
-import ./pages { Page }
 import ./timeline { SampleRate, Timeline }
 
-// All that the mixer needs to know about a scene. `pages` has a list for each track, and
+// All that the mixer needs to know about a scene. `books` has one for each track, and
 // `faults` is in order of where they start.
 pub type Scene {
   pub readonly timeline: Timeline,
-  internal readonly pages: List<List<Page>>,
+  internal readonly books: List<Book>,
   pub readonly faults: List<Fault>,
 }
 
 internal fn Scene.new(timeline: Timeline, take logs: List<TrackLog>) -> Scene {
-  var pages = List<List<Page>>(), faults = List<Fault>()
+  var books = List<Book>(), faults = List<Fault>()
   for log in take logs {
-    (its_pages, its_faults) = log.finish(timeline)
-    pages.push(its_pages)
-    faults.append(its_faults)
+    (book, found) = log.finish(timeline)
+    books.push(book)
+    faults.append(found)
   }
 
   faults.sort_by(fault => fault.from)
-  Scene { timeline, pages, faults }
+  Scene { timeline, books, faults }
 }
 
 // Up to sixteen tracks that are processed side by side, starting with track `first`.

@@ -9,7 +9,7 @@ import ./readings { Phase }
 fn Scene.time_in(self, phase: Phase, track: Size, from: F64, to: F64) -> F64 {
   frames_a_second = F64(@timeline.sample_rate) / F64(@timeline.frame_size())
   first = (from * frames_a_second).to_int_clamped()
-  frames = unpack(@pages[track], (to * frames_a_second).to_int_clamped()).split_off(first)
+  frames = unpack(@books[track], (to * frames_a_second).to_int_clamped()).split_off(first)
   F64(frames.count(reading => reading.phase == phase)) / F64(frames.size)
 }
 
@@ -39,8 +39,8 @@ test "a track reads the same in any lane as it does alone" {
   tracks = crowd()
   scene = listen(tracks, 8000)
   for i, track in tracks {
-    expect scene.pages[i].size == scene.timeline.frame_count().ceil_div(64)
-    expect scene.pages[i] == listen([track], 8000).pages[0]
+    expect scene.books[i].size == scene.timeline.frame_count().ceil_div(64)
+    expect scene.books[i] == listen([track], 8000).books[0]
   }
 }
 
@@ -72,7 +72,7 @@ test "every reading and fault is the plain version's" (seed: u32) {
   (scene, plain) = (listen(tracks, sample_rate), plain_listening.listen(tracks, timeline))
   expect scene.faults == plain.faults
   for track, readings in plain.readings {
-    expect unpack(scene.pages[track], timeline.frame_count())
+    expect unpack(scene.books[track], timeline.frame_count())
       == readings.map(each => Unpacked { phase: each.phase, level: each.level, noise: each.noise })
   }
 }
@@ -80,7 +80,7 @@ test "every reading and fault is the plain version's" (seed: u32) {
 test "a page can hold the noise estimate's fastest fall" {
   timeline = Timeline { sample_rate: 40_000, length: 150 * 512 }
   track = List.filled_by(timeline.length, i => F32(i % 2) * 1e-4)
-  noises = unpack(listen([track], 40_000).pages[0], 150).map(reading => reading.noise)
+  noises = unpack(listen([track], 40_000).books[0], 150).map(reading => reading.noise)
   expect noises
     == plain_listening.listen([track], timeline).readings[0].map(each => Int(each.noise))
   expect any i in 1..150 { noises[i] == noises[i - 1] - 2 }

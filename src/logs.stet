@@ -1,6 +1,7 @@
 // Collects one track's readings as they're made.
 
 import masks
+import ./books { Book }
 import ./faults { Fault, FaultFinder }
 import ./pages { Page, Slot, mask_of, page_size, with_frames_before }
 import ./readings { Reading, noise_of, phase_code, reading_of, symptom_code_of, symptom_of }
@@ -10,7 +11,7 @@ import ./timeline { Timeline }
 pub type TrackLog {
   latest: [Reading; page_size + 1] = [0; page_size + 1],
   waiting: Slot = 0,
-  pages: List<Page> = [],
+  book: Book = Book(),
   finder: FaultFinder,
 }
 
@@ -27,7 +28,7 @@ simd fn TrackLog.turn_page(edit self, timeline: Timeline) {
     masks.bitmask_x64(i => symptom_code_of(@latest[i + 1]) != symptom_code_of(@latest[i]))
   while changes != 0 {
     slot = masks.first_set_bit(changes)
-    @finder.change_to(symptom_of(@latest[slot + 1]), @pages.size * page_size + slot, timeline)
+    @finder.change_to(symptom_of(@latest[slot + 1]), @book.size * page_size + slot, timeline)
     changes = masks.clear_first_set_bit(changes)
   }
 
@@ -38,18 +39,18 @@ simd fn TrackLog.turn_page(edit self, timeline: Timeline) {
   if page.speech() != 0 {
     longest = timeline.frames_in(180ms)
     page.mark_as_onset(with_frames_before(page.speech(), 0, longest))
-    if edit @pages.last() is some(last) {
-      last.mark_as_onset(with_frames_before(0, page.speech(), longest))
+    if @book.size > 0 {
+      @book.page(@book.size - 1).mark_as_onset(with_frames_before(0, page.speech(), longest))
     }
   }
 
-  @pages.push(page)
+  @book.push(page)
   @latest[0] = @latest[page_size]
   @waiting = 0
 }
 
 // Ends the track, and returns its pages and its faults. The last page is filled up with quiet.
-pub fn TrackLog.finish(take self, timeline: Timeline) -> (List<Page>, List<Fault>) {
+pub fn TrackLog.finish(take self, timeline: Timeline) -> (Book, List<Fault>) {
   if @waiting > 0 {
     noise = noise_of(@latest[@waiting])
     @latest[@waiting + 1..].fill(reading_of(phase_code(:quiet), readings.no_symptom, 0, noise))
@@ -59,9 +60,9 @@ pub fn TrackLog.finish(take self, timeline: Timeline) -> (List<Page>, List<Fault
   @finder.change_to(none, timeline.frame_count(), timeline)
   for (first, end) in @finder.hums(timeline) {
     for i in first / page_size..end.ceil_div(page_size) {
-      @pages[i].mark_as_rustle(mask_of(first - i * page_size, end - i * page_size))
+      @book.page(i).mark_as_rustle(mask_of(first - i * page_size, end - i * page_size))
     }
   }
 
-  (take @pages, @finder.faults(timeline))
+  (take @book, @finder.faults(timeline))
 }

@@ -16,7 +16,7 @@ pub data Settings { total_gain: Gain = 2 * unity, solo_gain: Gain = unity }
 pub fn plan(scene: Scene, edits: Edits, settings: Settings) -> Curves fails EditError {
   claim if succeeds { result.total == settings.total_gain }
   claim if succeeds {
-    result.timeline == scene.timeline and result.track_count == scene.pages.size
+    result.timeline == scene.timeline and result.track_count == scene.books.size
   }
 
   // A muted track has no gain at either end of any frame that holds one of its muted samples.
@@ -43,7 +43,7 @@ pub fn plan(scene: Scene, edits: Edits, settings: Settings) -> Curves fails Edit
     }
   }
 
-  (timeline, track_count) = (scene.timeline, scene.pages.size)
+  (timeline, track_count) = (scene.timeline, scene.books.size)
   layout = edits.layout(timeline, track_count)
   var chooser = Chooser(scene, layout, settings.solo_gain)
   var draft = Draft(track_count, settings.total_gain)
