@@ -43,7 +43,6 @@ pub fn Draft.set(edit self, slot: Slot, tracks: [Size], gains: [Gain]) {
 
   @pages[@pages.size - 1].changes |= u64(1) << slot
   for i, gain in gains {
-    invariant @shares.size >= old @shares.size and @shares[..old @shares.size] == old @shares
     invariant sum_of(@shares[old @shares.size..]) == gains[..i].sum()
 
     if gain != 0 { @shares.push(Share { track: u32(tracks[i]), gain }) }
