@@ -3,7 +3,7 @@
 
 import masks { bitmask_x64 }
 import ./listening { Scene }
-import ./pages { Page, has_slot, mask_from, page_size }
+import ./pages { Page, has_slot, mask_of, page_size }
 
 // Speech that's this many dB below the loudest recent voice is taken to be that actor's.
 const opening_margin: F32 = 6.0
@@ -27,7 +27,7 @@ pub data Verdict { speech: u64 = 0, rustle: u64 = 0, dead: u64 = 0 }
 
 pub type Judge {
   decay: F32,
-  patience: Int,              // For how many frames an actor has just spoken.
+  patience: Size,             // For how many frames an actor has just spoken.
   peak: F32 = F32(no_voice),  // The level of the loudest recent voice.
   trusted_until: List<Size>,  // For each track, the first frame that's no longer just after speech.
   pages: List<Page> = [],
@@ -108,22 +108,22 @@ inline fn least_levels(peaks: [F32; page_size], runner_up: Levels, margin: F32) 
 // `likely` ones do if the actor has just spoken.
 inline fn believe(
   edit trusted_until: Size,
-  patience: Int,
+  patience: Size,
   start: Size,
   likely: u64,
   clear: u64,
 ) -> u64 {
-  var believed: u64 = 0, rest = likely
-  while rest != 0 {
-    if start + rest.trailing_zeros() >= trusted_until {
-      rest &= mask_from((rest & clear).trailing_zeros())
-      if rest == 0 { break }
-    }
+  var believed: u64 = 0, from: Size = 0
+  while from < page_size {
+    decreases page_size - from
+
+    is_trusted = start + from + (likely >> from).trailing_zeros() < trusted_until
+    first = from + ((if is_trusted { likely } else { clear }) >> from).trailing_zeros()
+    if first >= page_size { break }
 
     // Once a frame is believed, so are all the likely ones that come just after it.
-    later = mask_from(rest.trailing_zeros() + patience + 1)
-    believed |= rest & ~later
-    rest &= later
+    from = first + patience + 1
+    believed |= likely & mask_of(first, from)
     trusted_until = start + believed.bit_width() + patience
   }
 
