@@ -188,3 +188,13 @@ test "any readings and edits give the plain version's faults and gains" (seed: u
     expect plan(scene, edits, settings).rows == rows
   }
 }
+
+// This has enough points for its rows to be shared among the cores, and fills a volume of pages.
+test "a long scene's gains are the plain version's" {
+  var rng = random.new(1)
+  timeline = Timeline { sample_rate: 48_000, length: 17_000 * 512 }
+  tracks = List.filled_by(3, _ => any_readings(edit rng, 17_000))
+  (edits, settings) = (any_edits(edit rng, timeline, 3), Settings { total_gain: 8 * unity })
+  expect plan(scene_of(tracks, timeline), edits, settings).rows
+    == plain_planning.plan(plain_listening.finish(tracks, timeline), edits, settings)
+}

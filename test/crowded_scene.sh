@@ -1,0 +1,19 @@
+#!/bin/sh
+# Runs the benchmark's hour through an optimized build. Other tests have neither real threads nor
+# real vector instructions. The checksum is the one that the package gave before it was tuned.
+set -e
+
+expected="30 faults, checksum 12963830770644731152"
+folder=$(mktemp -d)
+trap 'rm -r "$folder"' EXIT
+
+check() {
+  found=$("$@")
+  [ "$found" = "$expected" ] || { echo "$*: expected $expected, but found $found"; exit 1; }
+}
+
+stet build bench/crowded_scene.stet -o "$folder/widest"
+stet build bench/crowded_scene.stet -o "$folder/narrower" --no-avx512
+check "$folder/widest"
+check env STET_CORES=1 "$folder/widest"
+check "$folder/narrower"
