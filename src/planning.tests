@@ -5,7 +5,7 @@ import ../tests/plain_listening
 import ../tests/plain_planning
 import ./edits { Mute, Override }
 import ./logs { TrackLog }
-import ./readings { no_symptom, phase_code, reading_of, symptom_code }
+import ./readings { Phase, no_symptom, phase_code, reading_of, symptom_code }
 import ./timeline { Timeline, frame_size_at }
 
 const rate = 8000
@@ -197,4 +197,45 @@ test "a long scene's gains are the plain version's" {
   (edits, settings) = (any_edits(edit rng, timeline, 3), Settings { total_gain: 8 * unity })
   expect plan(scene_of(tracks, timeline), edits, settings).rows
     == plain_planning.plan(plain_listening.finish(tracks, timeline), edits, settings)
+}
+
+// A quiet track of 200 frames, apart from single frames that each have a phase and a level.
+fn blips(noise: i8, frames: [(Int, Phase, Int)]) -> List<plain_listening.Reading> {
+  quiet = plain_listening.Reading { phase: :quiet, level: -70, noise, symptom: none }
+  var readings = List.filled(200, quiet)
+  for (frame, phase, level) in frames {
+    readings[frame] = plain_listening.Reading { ..quiet, phase, level: i8(level) }
+  }
+
+  readings
+}
+
+fn plans_plainly(tracks: List<List<plain_listening.Reading>>) -> Bool {
+  timeline = Timeline { sample_rate: 48_000, length: 200 * 512 }
+  plan(scene_of(tracks, timeline), Edits {}, Settings {}).rows
+    == plain_planning.plan(plain_listening.finish(tracks, timeline), Edits {}, Settings {})
+}
+
+test "an actor who has just spoken is trusted for exactly as long as in the plain version" {
+  first = each(0, 5, 6, 7, 40)
+  second = first + each(55..60)
+  expect plans_plainly([
+    blips(-60, [(first, :speech, -30), (second, :speech, -38)]),
+    blips(-60, [(second, :speech, -30)]),
+  ])
+}
+
+test "when two actors stop together, the room goes where it does in the plain version" {
+  (first, second) = (each(38..42), each(38..42))
+  expect plans_plainly([blips(-60, [(first, :speech, -30)]), blips(-61, [(second, :speech, -30)])])
+}
+
+test "the same goes when a microphone dies just as it opens, and the other actor stops" {
+  stop = each(39, 40, 60)
+  (death, speech) = (stop + each(24..27), stop + each(50..53))
+  expect plans_plainly([
+    blips(-60, [(stop, :speech, -30)]),
+    blips(-60, [(death, :dead, -120), (speech, :speech, -30)]),
+    blips(-65, []),
+  ])
 }
