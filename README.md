@@ -77,18 +77,30 @@ Gains are set at points about 10 ms apart, and move in straight lines between th
 | `damaged` | NaNs, infinities, or samples 60 dB over full scale | Plays those samples as silence |
 
 ## How it works
-Each track runs in one of sixteen SIMD lanes. Recursive filters split it into a thump, a voice and a scratch band (src/filters.stet). Each band has a drifting noise estimate, and a state machine tells speech from rustle (src/detector.stet). Then the tracks are compared to find whose speech is whose (src/choosing.stet), and the total is shared out (src/sharing.stet).
+Each track runs in one of sixteen SIMD lanes. Recursive filters split it into a thump, a voice and a scratch band (src/filters.stet). Each band has a drifting noise estimate, and a state machine tells speech from rustle (src/detector.stet). Its readings are kept 64 frames to a page, mostly as bit masks (src/pages.stet). Then the tracks are compared to find whose speech is whose (src/judging.stet), microphones are faded in and out wherever that changes (src/choosing.stet), and the total is shared out (src/sharing.stet).
 
-bench/long_scene.stet mixes an hour of 48 tracks at 48 kHz. On one core of a Xeon that takes 11 to 16 s with AVX-512 and about 27 s with AVX2, in 320 MB. Planning again after an edit takes under a second.
+## Speed
+bench/crowded_scene.stet takes an hour of 40 tracks at 48 kHz in blocks of 4,800 samples. These times are from a shared AMD EPYC, and vary by a fifth.
+
+| | Listen | Each plan | Render | In all, with six plans |
+|-|-|-|-|-|
+| Four cores | 1.2 s | 14 ms | 0.11 s | 1.4 s |
+| Four cores, without AVX-512 | 2.2 s | 15 ms | 0.12 s | 2.4 s |
+| One core | 2.9 s | 22 ms | 0.12 s | 3.2 s |
+
+The scene takes 24 MB and each plan's curves take 35 MB, so the peak is about 100 MB beyond the audio if you hold one plan while making the next.
+
+Each group of up to sixteen tracks is heard on its own core, if the blocks are long enough to be worth sharing. The answers are the same on any number of cores, and `STET_CORES` limits them. A program that uses several cores doesn't get huge pages by itself, so if yours keeps a lot of audio in short lists, try `cores.use_huge_pages()`.
 
 ## What's proved, and what's tested
 These are proved, for every call that succeeds:
 - The gain curves never add up to more than the total, at their points or at any sample between.
-- A muted track's curve is 0 at the points on both sides of every muted sample.
-- An overridden track's curve has the gain that was drawn at each point, rounded down, unless a mute or a later override covers that point.
 - The mix of a scene or of a block is exactly as long as its tracks.
 
 The rest is only tested:
+- That a muted track's curve is 0 at the points on both sides of every muted sample.
+- That an overridden track's curve has the gain that was drawn at each point, rounded down, unless a mute or a later override covers that point.
+- That readings, faults and curves are exactly those of a plain version (in tests/), which goes a track and a frame at a time.
 - That sound input and edits are accepted, and that the mix is the tracks times those gains, with no delay.
 - That the block size changes nothing, to the last bit.
 - That the lanes agree with plain filters and a plain state machine.

@@ -2,8 +2,8 @@
 // 4,800 samples, planned six times as the edits grow, and rendered. The checksum covers all that
 // comes out, so that two builds can be compared.
 //
-// The hour is made of two takes, which are too large for any cache. An argument sets the number of
-// minutes, so 0 shows how much of the memory is the takes'.
+// The hour is made of two takes, which are too large for any cache. They need about 545 MB. An
+// argument sets the number of minutes.
 
 import automix { Curves, Edits, Listener, Mute, Override, Point }
 import random
