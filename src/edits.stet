@@ -1,6 +1,8 @@
 // The engineer's mutes and overrides, and how they're laid onto the timeline's points. An edit
 // takes in the points on both sides of it, so it holds at every sample that it names.
 
+part proofs/edits
+
 import masks
 import ./curves { Point }
 import ./pages { Slot, edges, has_slot, mask_of, page_size }
@@ -53,6 +55,31 @@ pub spec fn Override.reaches(self, timeline: Timeline, point: Int) -> Bool {
   @points.size > 0 and touches(timeline, point, @points[0].at, @points[@points.size - 1].at)
 }
 
+// Says whether any of these mutes takes in a point of a track.
+pub spec fn mutes_point(mutes: [Mute], timeline: Timeline, point: Int, track: Int) -> Bool {
+  any mute in mutes { mute.track == track and mute.reaches(timeline, point) }
+}
+
+// Returns the gain that the last override to take in a point of a track draws there.
+pub spec fn last_drawn(overrides: [Override], timeline: Timeline, point: Int, track: Int) -> Int? {
+  last = overrides.last() else return none
+  if last.track == track and last.reaches(timeline, point) {
+    return curve_at(last.points, point * timeline.frame_size())
+  }
+
+  last_drawn(overrides[..overrides.size - 1], timeline, point, track)
+}
+
+// Returns a drawn curve's gain at a sample, rounded down.
+pub spec fn curve_at(points: [Point], sample: Int) -> Int {
+  b = points.last() else return 0
+  if points.size == 1 or sample >= b.at { return b.gain }
+
+  a = points[points.size - 2]
+  if sample < a.at { return curve_at(points[..points.size - 1], sample) }
+  (a.gain * (b.at - sample) + b.gain * (sample - a.at)) / (b.at - a.at)
+}
+
 // One track's edits in a page of points. `gains` only counts where it's `overridden`.
 pub data Strip {
   track: Size,
@@ -75,15 +102,47 @@ pub simd fn Strip.changes(self) -> u64 {
 }
 
 // For each page of the timeline's points, the strips of the tracks that are edited there, in order.
-pub data Layout { pages: List<List<Strip>> }
+pub type Layout { pub readonly pages: List<List<Strip>> }
+  claim every strips in @pages { is_in_order(strips) }
+
+pub spec fn is_in_order(strips: [Strip]) -> Bool {
+  every j in 0..strips.size {
+    every i in 0..j { strips[i].track < strips[j].track }
+  }
+}
+
+// Returns a track's strip, or a blank one if it has none.
+pub spec fn strip_of(strips: [Strip], track: Size) -> Strip {
+  opaque
+
+  claim result.track == track
+  claim (any strip in strips { strip == result }) or result == Strip { track }
+  claim if is_in_order(strips) {
+    every strip in strips {
+      if strip.track == track { result == strip }
+    }
+  }
+
+  strips.first_where(strip => strip.track == track) else Strip { track }
+}
 
 pub fn Layout.control(self, point: Size, track: Size) -> Control {
+  require point < @pages.size * page_size
+
+  claim never panics
+  claim result == strip_of(@pages[point / page_size], track).control(point % page_size)
+
   strip = @pages[point / page_size].first_where(each => each.track == track) else return :automatic
   strip.control(point % page_size)
 }
 
 // Returns the position of a track's strip in a page, after adding it if there's none.
 fn find_or_add(edit strips: List<Strip>, track: Size) -> Size {
+  proved require is_in_order(strips)
+
+  claim is_in_order(strips) and result < strips.size and strips[result].track == track
+  claim every other: Size { strip_of(strips, other) == strip_of(old strips, other) }
+
   at = strips.partition_point(strip => strip.track < track)
   if at == strips.size or strips[at].track != track {
     if strips.is_empty() { strips.reserve_exact(1) }  // Few pages have a second.
@@ -95,24 +154,41 @@ fn find_or_add(edit strips: List<Strip>, track: Size) -> Size {
 
 // Returns who controls each track at each of the timeline's points.
 internal fn Edits.layout(self, timeline: Timeline, track_count: Size) -> Layout fails EditError {
-  tested claim if succeeds {
+  claim if succeeds { result.shows(timeline, @overrides, @mutes) }
+  claim if succeeds {
     every mute in @mutes { is_muted(result, timeline, mute) }
   }
 
-  tested claim if succeeds { follows(result, timeline, @overrides, @mutes) }
+  claim if succeeds { follows(result, timeline, @overrides, @mutes) }
 
   var layout = Layout { pages: List.filled(timeline.point_count().ceil_div(page_size), List()) }
-  for override in @overrides {
+  for i, override in @overrides {
+    invariant layout.shows(timeline, @overrides[..i], [])
+    invariant every j in 0..i { is_drawable(@overrides[j].points) }
+
     if override.track >= track_count { fail :no_such_track(override.track) }
     layout.lay_override(timeline, override)
   }
 
-  for mute in @mutes {
+  for i, mute in @mutes {
+    invariant layout.shows(timeline, @overrides, @mutes[..i])
+
     if mute.track >= track_count { fail :no_such_track(mute.track) }
     layout.lay_mute(timeline, mute)
   }
 
+  proof shown_overrides_are_followed(layout, timeline, @overrides, @mutes)
   layout
+}
+
+// Says whether a layout has these edits, and no others.
+pub spec fn Layout.shows(self, timeline: Timeline, overrides: [Override], mutes: [Mute]) -> Bool {
+  @covers(timeline) and every point in 0..timeline.point_count() {
+    every track: Size {
+      @mutes(point, track) == mutes_point(mutes, timeline, point, track)
+        and @drawn(point, track) == last_drawn(overrides, timeline, point, track)
+    }
+  }
 }
 
 pub spec fn is_muted(layout: Layout, timeline: Timeline, mute: Mute) -> Bool {
@@ -169,27 +245,77 @@ pub spec fn follows(
 }
 
 fn Layout.lay_mute(edit self, timeline: Timeline, mute: Mute) fails EditError {
+  proved require @covers(timeline)
+
+  claim if succeeds { @adds_mute(old self, timeline, mute, @pages.size) }
+
   if mute.to is some(to) and to <= mute.from { fail :not_in_order(mute.track) }
   (first, end) = points_around(timeline, mute.track, mute.from, mute.to else timeline.length)
   for page in first / page_size..end.ceil_div(page_size) {
+    invariant every strips in @pages { is_in_order(strips) }
+    invariant @adds_mute(old self, timeline, mute, page)
+
     at = find_or_add(edit @pages[page], mute.track)
     @pages[page][at].muted |= mask_of(first - page * page_size, end - page * page_size)
   }
 }
 
 fn Layout.lay_override(edit self, timeline: Timeline, override: Override) fails EditError {
+  proved require @covers(timeline)
+
+  claim if succeeds { is_drawable(override.points) }
+  claim if succeeds { @adds_override(old self, timeline, override, @pages.size) }
+
   Override { track, points } = override
   if points.is_empty() or not is_increasing(points) { fail :not_in_order(track) }
   (first, end) = points_around(timeline, track, points[0].at, points[points.size - 1].at)
   for page in first / page_size..end.ceil_div(page_size) {
+    invariant every strips in @pages { is_in_order(strips) }
+    invariant @adds_override(old self, timeline, override, page)
+
     at = find_or_add(edit @pages[page], track)
-    edit strip = @pages[page][at]
-    start = page * page_size
-    strip.overridden |= mask_of(first - start, end - start)
-    for point in max(first, start)..min(end, start + page_size) {
-      strip.gains[point - start] = gain_along(points, point * timeline.frame_size())
-    }
+    @pages[page][at].draw(points, timeline, page * page_size, first, end)
   }
+}
+
+// Draws a curve at the points `first..end`, in a strip that starts at point `start`.
+inline fn Strip.draw(
+  edit self,
+  points: [Point],
+  timeline: Timeline,
+  start: Size,
+  first: Size,
+  end: Size,
+) {
+  proved require is_drawable(points)
+
+  claim @track == old @track and @muted == old @muted
+  claim every slot in 0..page_size {
+    @drawn(slot)
+      == if first <= start + slot < end {
+        some(curve_at(points, (start + slot) * timeline.frame_size()))
+      } else {
+        (old self).drawn(slot)
+      }
+  }
+
+  @overridden |= mask_of(first - start, end - start)
+  for point in max(first, start)..min(end, start + page_size) {
+    invariant every slot in 0..page_size {
+      @gains[slot]
+        == if first <= start + slot < min(point, end) {
+          curve_at(points, (start + slot) * timeline.frame_size())
+        } else {
+          Int((old @gains)[slot])
+        }
+    }
+
+    @gains[point - start] = gain_along(points, point * timeline.frame_size())
+  }
+}
+
+pub spec fn is_drawable(points: [Point]) -> Bool {
+  points.size > 0 and every i in 1..points.size { points[i - 1].at < points[i].at }
 }
 
 fn is_increasing(points: [Point]) -> Bool {
@@ -217,6 +343,7 @@ fn gain_along(points: [Point], sample: Int) -> Gain {
   proved require points.size > 0 and is_increasing(points)
 
   claim is_on_curve(result, points, sample)
+  claim result == curve_at(points, sample) by { one_gain_is_on_a_curve(result, points, sample) }
 
   next = points.partition_point(point => point.at <= sample)
   if next == 0 { return points[0].gain }

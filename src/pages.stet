@@ -10,9 +10,15 @@ pub const page_size = 64
 pub type Slot = Int where 0 <= it < page_size
 
 // The mask of the frames `from..to`, which may reach outside the page.
-pub inline fn mask_of(from: Int, to: Int) -> u64 { mask_from(from) & ~mask_from(to) }
+pub inline fn mask_of(from: Int, to: Int) -> u64 {
+  claim every slot in 0..page_size { has_slot(result, slot) == (from <= slot < to) }
+
+  mask_from(from) & ~mask_from(to)
+}
 
 pub inline fn mask_from(from: Int) -> u64 {
+  claim every slot in 0..page_size { has_slot(result, slot) == (from <= slot) }
+
   if from >= page_size { 0 } else { u64.max_value() <<% max(from, 0) }
 }
 
