@@ -4,7 +4,10 @@
 // It takes the points a page at a time. Masks show where anything changes, so it only works out
 // gains there and during fades, and only for the few microphones that are in play.
 
-import ./edits { Layout, Strip }
+part proofs/choosing
+
+import ./drafts { is_rising }
+import ./edits { Layout, Strip, is_in_order, strip_of }
 import ./judging { Judge, Verdict }
 import ./listening { Scene }
 import ./pages {
@@ -27,13 +30,21 @@ type Microphone {
   verdict: Verdict = Verdict {},
   speaking: u64 = 0,    // Its actor is about to speak, or has only just stopped.
   free: u64 = 0,        // It's alive, and under automatic control.
-  strip: Size? = none,  // Where its overrides are among the page's strips.
+  strip: Size? = none,  // Where its edits are among the page's strips.
   openness: F32 = 0.0,  // From 0 to 1.
 }
 
 // `tracks` lists those that may have a gain, in order. For each, `wishes` has the gain that it
 // should have if it's automatic and the total allows.
 pub data Choice { tracks: List<Size> = [], wishes: List<Gain> = [], controls: List<Control> = [] }
+
+// Says whether a choice has the engineer's controls at a point, and leaves out no override.
+pub spec fn Choice.has_controls(self, strips: [Strip], slot: Slot) -> Bool {
+  is_rising(@tracks)
+    and @controls.size == @tracks.size
+    and (every i, track in @tracks { @controls[i] == strip_of(strips, track).control(slot) })
+    and every strip in strips { strip.overridden == 0 or @tracks.has(strip.track) }
+}
 
 pub type Chooser {
   solo_gain: Gain,
@@ -72,6 +83,8 @@ pub fn Chooser.new(scene: Scene, layout: Layout, solo_gain: Gain) -> Chooser {
 }
 
 fn Chooser.look_ahead(edit self, scene: Scene, layout: Layout, page: Size) {
+  claim identical(@microphones, old @microphones)
+
   if page * page_size >= scene.timeline.frame_count() {
     @coming.fill(Verdict {})
     return
@@ -82,9 +95,24 @@ fn Chooser.look_ahead(edit self, scene: Scene, layout: Layout, page: Size) {
   for strip in layout.pages[page] { @muted[strip.track] = 0 }
 }
 
+// Says whether it has been turned to the page that has these strips.
+pub spec fn Chooser.follows(self, strips: [Strip]) -> Bool {
+  is_in_order(strips)
+    and are_linked(@microphones, strips)
+    and is_rising(@choice.tracks)
+    and every strip in strips {
+      strip.only_changes_at(@changes) and (strip.overridden == 0 or @choice.tracks.has(strip.track))
+    }
+}
+
 // Moves on to a page. Call it for each page in turn.
 pub fn Chooser.turn_to(edit self, scene: Scene, layout: Layout, page: Size) {
+  claim page < layout.pages.size and @follows(layout.pages[page])
+
   for track in 0..@microphones.size {
+    invariant @microphones.size == old @microphones.size
+    invariant every earlier in 0..track { @microphones[earlier].strip is none }
+
     edit microphone = @microphones[track]
     was_dead = microphone.verdict.dead >> (page_size - 1)
     (microphone.earlier_speech, microphone.verdict) = (microphone.verdict.speech, @coming[track])
@@ -97,22 +125,32 @@ pub fn Chooser.turn_to(edit self, scene: Scene, layout: Layout, page: Size) {
 
   @look_ahead(scene, layout, page + 1)
   var speaking: u64 = 0, changes: u64 = 0
-  for i, strip in layout.pages[page] {
+  strips = layout.pages[page]
+  for i, strip in strips {
+    invariant are_linked(@microphones, strips[..i])
+    invariant every earlier in strips[..i] { earlier.only_changes_at(changes) }
+
     edit microphone = @microphones[strip.track]
     microphone.free &= ~(strip.muted | strip.overridden)
-    if strip.overridden != 0 {
-      microphone.strip = i
-      changes |= strip.changes()
-    }
+    microphone.strip = i
+    changes |= strip.changes()
   }
 
   @choice.tracks.clear()
   for track in 0..@microphones.size {
+    invariant are_linked(@microphones, strips)
+    invariant every strip in strips { strip.only_changes_at(changes) }
+    invariant is_rising(@choice.tracks) and every listed in @choice.tracks { listed < track }
+    invariant every strip in strips {
+      if strip.track < track and strip.overridden != 0 { @choice.tracks.has(strip.track) }
+    }
+
     edit microphone = @microphones[track]
     microphone.speaking = microphone.near_speech(@coming[track].speech, @lead, @hold)
     speaking |= microphone.speaking & microphone.free
     changes |= pages.edges(microphone.speaking) | pages.edges(microphone.free)
-    if (microphone.speaking != 0) | (microphone.openness > 0.0) | (microphone.strip is not none) {
+    is_overridden = microphone.strip is some(i) and strips[i].overridden != 0
+    if (microphone.speaking != 0) | (microphone.openness > 0.0) | is_overridden {
       @choice.tracks.push(track)
     }
   }
@@ -137,8 +175,13 @@ pub simd fn Chooser.choose(
   end: Size,
 ) -> Size {
   require slot < end <= page_size
+  proved require @follows(strips)
 
-  claim slot < result <= end
+  claim slot < result <= end and @follows(strips)
+  claim @choice.has_controls(strips, slot)
+  claim every strip in strips {
+    every later in slot..result { strip.control(later) == strip.control(slot) }
+  }
 
   var changes = @changes
   is_pause = not has_slot(@speaking, slot)
@@ -147,9 +190,7 @@ pub simd fn Chooser.choose(
   if carrier is some(holder) {
     // A holder that rustles has to give way as soon as any other microphone is quiet.
     changes |= if is_rustling { u64.max_value() } else { @near_rustle(holder) }
-    if not @choice.tracks.has(holder) {
-      @choice.tracks.insert(@choice.tracks.partition_point(track => track < holder), holder)
-    }
+    add_track(edit @choice.tracks, holder)
   }
 
   overridden_power = @read_controls(strips, slot)
@@ -162,18 +203,48 @@ pub simd fn Chooser.choose(
     slot + 1
   }
 
+  proof none_before_the_next(changes, slot)
+  prove every later in slot + 1..next { not has_slot(@changes, later) }
+  prove every strip in strips {
+    every later in slot..next { strip.control(later) == strip.control(slot) }
+  } by {
+    control_holds_between_changes(strip, @changes, slot, next)
+  }
+
   last = next - 1
   if not is_pause and mask_of(next, next + 1) & @speaking == 0 { @holder = @last_speaker(last) }
   if carrier is some(holder) and not is_rustling { @room_noise = @noise_of(scene, holder, last) }
   next
 }
 
+inline fn add_track(edit tracks: List<Size>, track: Size) {
+  proved require is_rising(tracks)
+
+  claim is_rising(tracks) and every listed in old tracks { tracks.has(listed) }
+
+  if not tracks.has(track) {
+    tracks.insert(tracks.partition_point(each => each < track), track)
+  }
+}
+
 // Sets the choice's controls, and returns the power of the overrides. They let noise through too,
 // which leaves less for the others to carry.
 inline fn Chooser.read_controls(edit self, strips: [Strip], slot: Slot) -> F32 {
+  proved require is_in_order(strips), are_linked(@microphones, strips)
+
+  claim @choice.tracks == old @choice.tracks and @choice.controls.size == @choice.tracks.size
+  claim every i, track in @choice.tracks {
+    @choice.controls[i] == strip_of(strips, track).control(slot)
+  }
+
   var power = F32(0)
   @choice.controls.clear()
-  for track in @choice.tracks {
+  for done, track in @choice.tracks {
+    invariant @choice.controls.size == done
+    invariant every i in 0..done {
+      @choice.controls[i] == strip_of(strips, @choice.tracks[i]).control(slot)
+    }
+
     control = if @microphones[track].strip is some(i) {
       strips[i].control(slot)
     } else {
@@ -189,8 +260,12 @@ inline fn Chooser.read_controls(edit self, strips: [Strip], slot: Slot) -> F32 {
 
 // Moves each microphone one step toward being open or closed, and says whether all have got there.
 inline fn Chooser.fade(edit self, slot: Slot, carrier: Size?, overridden_power: F32) -> Bool {
+  claim have_same_strips(@microphones, old @microphones)
+
   var is_settled = true
   for track in @choice.tracks {
+    invariant have_same_strips(@microphones, old @microphones)
+
     edit microphone = @microphones[track]
     target = if carrier == track {
       max(1.0 - overridden_power, 0.0).sqrt()

@@ -95,10 +95,19 @@ pub inline fn Strip.control(self, slot: Slot) -> Control {
 
 // Returns the points whose control may differ from that of the point before.
 pub simd fn Strip.changes(self) -> u64 {
+  claim @only_changes_at(result)
+
+  if @overridden == 0 { return edges(@muted) }
   var before = [Gain(0); page_size]
   before[1..].copy_from(@gains[..page_size - 1])
   moves = masks.bitmask_x64(i => @gains[i] != before[i])
   edges(@muted) | edges(@overridden) | moves
+}
+
+pub spec fn Strip.only_changes_at(self, changes: u64) -> Bool {
+  every slot in 1..page_size {
+    has_slot(changes, slot) or @control(slot) == @control(slot - 1)
+  }
 }
 
 // For each page of the timeline's points, the strips of the tracks that are edited there, in order.

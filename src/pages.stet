@@ -54,7 +54,13 @@ pub fn with_frames_after(mask: u64, last: u64, distance: Slot) -> u64 {
 }
 
 // Returns the frames that differ from the one before.
-pub inline fn edges(mask: u64) -> u64 { mask ^ (mask <<% 1) }
+pub inline fn edges(mask: u64) -> u64 {
+  claim every slot in 1..page_size {
+    has_slot(result, slot) == (has_slot(mask, slot) != has_slot(mask, slot - 1))
+  }
+
+  mask ^ (mask <<% 1)
+}
 
 // The six phases take three masks. A frame in none of them is quiet, and one that's only `voiced`
 // is an onset.
