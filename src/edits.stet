@@ -163,6 +163,11 @@ fn find_or_add(edit strips: List<Strip>, track: Size) -> Size {
 
 // Returns who controls each track at each of the timeline's points.
 internal fn Edits.layout(self, timeline: Timeline, track_count: Size) -> Layout fails EditError {
+  claim if succeeds {
+    (every mute in @mutes { mute.track < track_count })
+      and every override in @overrides { override.track < track_count }
+  }
+
   claim if succeeds { result.shows(timeline, @overrides, @mutes) }
   claim if succeeds {
     every mute in @mutes { is_muted(result, timeline, mute) }

@@ -1,12 +1,14 @@
 // Draws a scene's gain curves, from the automatic choice and the engineer's edits.
 
-import ./choosing { Chooser }
+part proofs/planning
+
+import ./choosing { Choice, Chooser }
 import ./curves { Curves }
-import ./drafts { Draft }
-import ./edits { EditError, Edits, decides, is_on_curve }
+import ./drafts { Draft, listed_gain }
+import ./edits { EditError, Edits, Layout, Strip, decides, is_in_order, is_on_curve, strip_of }
 import ./listening { Scene }
-import ./pages { page_size }
-import ./sharing { Gain, unity }
+import ./pages { Slot, page_size }
+import ./sharing { Gain, obeys, unity }
 
 // The gains never add up to more than `total_gain`. A lone speaker gets `solo_gain`, and n speakers
 // each get that over the square root of n, which keeps the noise steady for as long as the total
@@ -20,7 +22,7 @@ pub fn plan(scene: Scene, edits: Edits, settings: Settings) -> Curves fails Edit
   }
 
   // A muted track has no gain at either end of any frame that holds one of its muted samples.
-  tested claim if succeeds {
+  claim if succeeds {
     every mute in edits.mutes {
       every point in 0..result.rows.size {
         if mute.reaches(scene.timeline, point) { result.rows[point][mute.track] == 0 }
@@ -29,7 +31,7 @@ pub fn plan(scene: Scene, edits: Edits, settings: Settings) -> Curves fails Edit
   }
 
   // An override sets the gain, wherever no mute or later override does.
-  tested claim if succeeds {
+  claim if succeeds {
     every i, override in edits.overrides {
       every point in 0..result.rows.size {
         if decides(edits.overrides, edits.mutes, i, scene.timeline, point) {
@@ -48,17 +50,31 @@ pub fn plan(scene: Scene, edits: Edits, settings: Settings) -> Curves fails Edit
   var chooser = Chooser(scene, layout, settings.solo_gain)
   var draft = Draft(track_count, settings.total_gain)
   for page, strips in layout.pages {
+    invariant draft.page_count() == page
+      and draft.total == settings.total_gain
+      and draft.track_count == track_count
+    invariant obeys_up_to(draft, layout, min(page * page_size, timeline.point_count()))
+
     chooser.turn_to(scene, layout, page)
     end = min(timeline.point_count() - page * page_size, page_size)
     var slot: Size = 0
     while slot < end {
       decreases end - slot
+      invariant slot <= end
+        and draft.page_count() == page + Int(slot > 0)
+        and draft.total == settings.total_gain
+        and draft.track_count == track_count
+      invariant chooser.follows(strips) and (slot == end or draft.can_set(slot))
+      invariant obeys_up_to(draft, layout, page * page_size + slot)
 
       next = chooser.choose(scene, strips, slot, end)
       choice = chooser.choice
       gains = sharing.share(choice.wishes, choice.controls, settings.total_gain)
         else fail :over_total((page * page_size + slot) * timeline.frame_size())
+      proof shared_gains_obey(choice, gains, strips, slot, next)
+      spec before = draft
       draft.set(slot, choice.tracks, gains)
+      proof set_gains_obey(before, draft, layout, page, slot, next, choice.tracks, gains)
       slot = next
     }
   }
