@@ -80,6 +80,59 @@ pub spec fn curve_at(points: [Point], sample: Int) -> Int {
   (a.gain * (b.at - sample) + b.gain * (sample - a.at)) / (b.at - a.at)
 }
 
+// Returns the gain that the engineer has set at a point, or none if that's left to the mixer.
+pub spec fn Edits.gain_at(self, timeline: Timeline, point: Int, track: Int) -> Int? {
+  if mutes_point(@mutes, timeline, point, track) { return 0 }
+  last_drawn(@overrides, timeline, point, track)
+}
+
+// Returns how much of the total the overrides take at a point.
+pub spec fn Edits.reserved_at(self, timeline: Timeline, track_count: Size, point: Int) -> Int {
+  range_list(0, track_count).sum(track => @gain_at(timeline, point, track) else 0)
+}
+
+// Says whether each edit names a track of the scene, starts by its end, and runs forward.
+pub spec fn Edits.make_sense(self, timeline: Timeline, track_count: Size) -> Bool {
+  (every mute in @mutes { mute.track < track_count and mute.makes_sense(timeline) })
+    and every override in @overrides {
+      override.track < track_count and override.makes_sense(timeline)
+    }
+}
+
+pub spec fn Mute.makes_sense(self, timeline: Timeline) -> Bool {
+  @from <= timeline.length and if @to is some(to) { @from < to }
+}
+
+pub spec fn Override.makes_sense(self, timeline: Timeline) -> Bool {
+  is_drawable(@points) and @points[0].at <= timeline.length
+}
+
+pub spec fn is_drawable(points: [Point]) -> Bool {
+  points.size > 0 and every i in 1..points.size { points[i - 1].at < points[i].at }
+}
+
+// Says whether the edits make sense, and ask for no more than the total at any point.
+pub spec fn Edits.are_sound(self, timeline: Timeline, track_count: Size, total: Gain) -> Bool {
+  @make_sense(timeline, track_count) and every point in 0..timeline.point_count() {
+    @reserved_at(timeline, track_count, point) <= total
+  }
+}
+
+// Says whether a sample is at the first point where the edits ask for more than the total.
+pub spec fn Edits.first_overrun_at(
+  self,
+  timeline: Timeline,
+  track_count: Size,
+  total: Gain,
+  sample: Int,
+) -> Bool {
+  point = sample / timeline.frame_size()
+  sample == point * timeline.frame_size()
+    and 0 <= point < timeline.point_count()
+    and @reserved_at(timeline, track_count, point) > total
+    and every earlier in 0..point { @reserved_at(timeline, track_count, earlier) <= total }
+}
+
 // One track's edits in a page of points. `gains` only counts where it's `overridden`.
 pub data Strip {
   track: Size,
@@ -163,11 +216,8 @@ fn find_or_add(edit strips: List<Strip>, track: Size) -> Size {
 
 // Returns who controls each track at each of the timeline's points.
 internal fn Edits.layout(self, timeline: Timeline, track_count: Size) -> Layout fails EditError {
-  claim if succeeds {
-    (every mute in @mutes { mute.track < track_count })
-      and every override in @overrides { override.track < track_count }
-  }
-
+  claim succeeds == @make_sense(timeline, track_count)
+  claim never fails :over_total(_)
   claim if succeeds { result.shows(timeline, @overrides, @mutes) }
   claim if succeeds {
     every mute in @mutes { is_muted(result, timeline, mute) }
@@ -178,7 +228,9 @@ internal fn Edits.layout(self, timeline: Timeline, track_count: Size) -> Layout 
   var layout = Layout { pages: List.filled(timeline.point_count().ceil_div(page_size), List()) }
   for i, override in @overrides {
     invariant layout.shows(timeline, @overrides[..i], [])
-    invariant every j in 0..i { is_drawable(@overrides[j].points) }
+    invariant every j in 0..i {
+      @overrides[j].track < track_count and @overrides[j].makes_sense(timeline)
+    }
 
     if override.track >= track_count { fail :no_such_track(override.track) }
     layout.lay_override(timeline, override)
@@ -186,6 +238,9 @@ internal fn Edits.layout(self, timeline: Timeline, track_count: Size) -> Layout 
 
   for i, mute in @mutes {
     invariant layout.shows(timeline, @overrides, @mutes[..i])
+    invariant every j in 0..i {
+      @mutes[j].track < track_count and @mutes[j].makes_sense(timeline)
+    }
 
     if mute.track >= track_count { fail :no_such_track(mute.track) }
     layout.lay_mute(timeline, mute)
@@ -261,6 +316,7 @@ pub spec fn follows(
 fn Layout.lay_mute(edit self, timeline: Timeline, mute: Mute) fails EditError {
   proved require @covers(timeline)
 
+  claim succeeds == mute.makes_sense(timeline) and not fails :over_total(_)
   claim if succeeds { @adds_mute(old self, timeline, mute, @pages.size) }
 
   if mute.to is some(to) and to <= mute.from { fail :not_in_order(mute.track) }
@@ -277,7 +333,7 @@ fn Layout.lay_mute(edit self, timeline: Timeline, mute: Mute) fails EditError {
 fn Layout.lay_override(edit self, timeline: Timeline, override: Override) fails EditError {
   proved require @covers(timeline)
 
-  claim if succeeds { is_drawable(override.points) }
+  claim succeeds == override.makes_sense(timeline) and not fails :over_total(_)
   claim if succeeds { @adds_override(old self, timeline, override, @pages.size) }
 
   Override { track, points } = override
@@ -326,10 +382,6 @@ inline fn Strip.draw(
 
     @gains[point - start] = gain_along(points, point * timeline.frame_size())
   }
-}
-
-pub spec fn is_drawable(points: [Point]) -> Bool {
-  points.size > 0 and every i in 1..points.size { points[i - 1].at < points[i].at }
 }
 
 fn is_increasing(points: [Point]) -> Bool {

@@ -4,11 +4,15 @@ part proofs/planning
 
 import ./choosing { Choice, Chooser }
 import ./curves { Curves }
-import ./drafts { Draft, listed_gain }
-import ./edits { EditError, Edits, Layout, Strip, decides, is_in_order, is_on_curve, strip_of }
+import ./drafts { Draft, is_rising, listed_gain }
+import ./edits {
+  EditError, Edits, Layout, Override, Strip, decides, is_in_order, is_on_curve, last_drawn,
+  strip_of,
+}
 import ./listening { Scene }
 import ./pages { Slot, page_size }
-import ./sharing { Gain, obeys, unity }
+import ./sharing { Control, Gain, obeys, unity }
+import ./timeline { Timeline }
 
 // The gains never add up to more than `total_gain`. A lone speaker gets `solo_gain`, and n speakers
 // each get that over the square root of n, which keeps the noise steady for as long as the total
@@ -16,6 +20,12 @@ import ./sharing { Gain, obeys, unity }
 pub data Settings { total_gain: Gain = 2 * unity, solo_gain: Gain = unity }
 
 pub fn plan(scene: Scene, edits: Edits, settings: Settings) -> Curves fails EditError {
+  // Sound edits are accepted, and no others.
+  claim succeeds == edits.are_sound(scene.timeline, scene.books.size, settings.total_gain)
+  claim if fails :over_total(sample) {
+    edits.first_overrun_at(scene.timeline, scene.books.size, settings.total_gain, sample)
+  }
+
   claim if succeeds { result.total == settings.total_gain }
   claim if succeeds {
     result.timeline == scene.timeline and result.track_count == scene.books.size
@@ -54,6 +64,9 @@ pub fn plan(scene: Scene, edits: Edits, settings: Settings) -> Curves fails Edit
       and draft.total == settings.total_gain
       and draft.track_count == track_count
     invariant obeys_up_to(draft, layout, min(page * page_size, timeline.point_count()))
+    invariant every point in 0..min(page * page_size, timeline.point_count()) {
+      edits.reserved_at(timeline, track_count, point) <= settings.total_gain
+    }
 
     chooser.turn_to(scene, layout, page)
     end = min(timeline.point_count() - page * page_size, page_size)
@@ -66,9 +79,20 @@ pub fn plan(scene: Scene, edits: Edits, settings: Settings) -> Curves fails Edit
         and draft.track_count == track_count
       invariant chooser.follows(strips) and (slot == end or draft.can_set(slot))
       invariant obeys_up_to(draft, layout, page * page_size + slot)
+      invariant every point in 0..page * page_size + slot {
+        edits.reserved_at(timeline, track_count, point) <= settings.total_gain
+      }
 
       next = chooser.choose(scene, strips, slot, end)
       choice = chooser.choice
+      prove every point in page * page_size + slot..page * page_size + next {
+        edits.reserved_at(timeline, track_count, point) == reserved_by(choice.controls)
+      } by {
+        choice_reserves_as_the_edits_do(choice, edits, layout, timeline, track_count, slot, point)
+      }
+
+      prove edits.reserved_at(timeline, track_count, page * page_size + slot)
+        == reserved_by(choice.controls)
       gains = sharing.share(choice.wishes, choice.controls, settings.total_gain)
         else fail :over_total((page * page_size + slot) * timeline.frame_size())
       proof shared_gains_obey(choice, gains, strips, slot, next)
