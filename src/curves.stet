@@ -2,7 +2,7 @@
 
 import parallel
 import ./sharing { Gain, unity }
-import ./timeline { Timeline }
+import ./timeline { FrameSize, Timeline }
 
 // A corner of a gain curve, at a position in samples. The curve is straight between corners.
 pub data Point { at: Size, gain: Gain }
@@ -29,19 +29,39 @@ internal fn Curves.new(
   Curves { timeline, track_count, total, rows }
 }
 
+// Returns a track's gain at a sample, on the straight line between two points. It's multiplied by
+// the frame size, which makes it a whole number.
+pub spec fn Curves.exact_gain(self, track: Int, sample: Int) -> Int {
+  if not (0 <= track < @track_count and 0 <= sample < @timeline.length) { return 0 }
+
+  size = @timeline.frame_size()
+  (frame, offset) = (sample / size, sample % size)
+  @rows[frame][track] * (size - offset) + @rows[frame + 1][track] * offset
+}
+
+// Returns the factor that a track is multiplied by at a sample.
+pub spec fn Curves.factor(self, track: Int, sample: Int) -> F32 {
+  factor_of(i32(@exact_gain(track, sample)), @timeline.frame_size())
+}
+
+// Nothing is rounded here, since the gain has at most 24 bits and the divisor is a power of two.
+pub inline fn factor_of(gain: i32, size: FrameSize) -> F32 { F32(gain) * (1.0 / F32(unity * size)) }
+
 // Returns the factor that each track is multiplied by at a sample. 1.0 is unity.
 pub fn Curves.gains_at(self, sample: Size) -> List<F32> {
   require sample < @timeline.length
 
-  scale = F32(unity * @timeline.frame_size())
-  @exact_gains_at(sample).map(gain => F32(gain) / scale)
+  claim result.size == @track_count
+  claim every track, factor in result { identical(factor, @factor(track, sample)) }
+
+  @exact_gains_at(sample).map(gain => factor_of(i32(gain), @timeline.frame_size()))
 }
 
-// Returns each track's gain at a sample, times the frame size, which makes it a whole number.
 fn Curves.exact_gains_at(self, sample: Size) -> List<Int> {
   require sample < @timeline.length
 
   claim result.size == @track_count
+  claim every track, gain in result { gain == @exact_gain(track, sample) }
   claim result.sum() <= @total * @timeline.frame_size()
 
   size = @timeline.frame_size()

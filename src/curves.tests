@@ -52,3 +52,11 @@ test "a long curve has the plain version's corners, wherever it's cut into parts
     expect curves.points(track) == plain_planning.corners(rows, track, timeline)
   }
 }
+
+test "a gain becomes a factor with no rounding" (sample_rate: SampleRate, pick: u32) {
+  size = frame_size_at(sample_rate)
+  most = 8 * unity * size
+  for gain in [0, 1, most - 1, most, Int(pick) % most, most - Int(pick) % most] {
+    expect F64(factor_of(i32(gain), size)) * F64(unity * size) == F64(gain)
+  }
+}

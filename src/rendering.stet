@@ -2,8 +2,8 @@
 
 import masks
 import ./blocks { BlockError }
-import ./curves { Curves }
-import ./sharing { Gain, unity }
+import ./curves { Curves, factor_of }
+import ./sharing { Gain }
 import ./timeline { FrameSize }
 
 // Returns the mix of a block that starts at sample `start` of the scene. It keeps no state, so
@@ -110,18 +110,18 @@ inline fn add_faded(
   require samples.size >= mix.size, offset + mix.size <= size
 
   // Each gain is exact, so it's the same wherever in the frame a block begins.
-  first = F32(from) / F32(unity)
-  slope = (F32(to) - F32(from)) / F32(unity * size)
+  (first, slope) = (i32(from) * i32(size), i32(to) - i32(from))
   whole = mix.size / line * line
   for at in 0..whole by line {
     samples.prefetch(min(at + lookahead, samples.size - 1))
     edit sums = mix[at..at + line]
     for i, sample in samples[at..at + line] {
-      sums[i] += blocks.cleaned(sample) * (first + slope * F32(i32(offset + at) + i32(i)))
+      sums[i] += blocks.cleaned(sample)
+        * factor_of(first + slope * (i32(offset + at) + i32(i)), size)
     }
   }
 
   for i in whole..mix.size {
-    mix[i] += blocks.cleaned(samples[i]) * (first + slope * F32(i32(offset + i)))
+    mix[i] += blocks.cleaned(samples[i]) * factor_of(first + slope * i32(offset + i), size)
   }
 }

@@ -1,4 +1,5 @@
 import random
+import ./sharing { unity }
 import ./timeline { SampleRate, Timeline }
 
 // Three tracks whose gains jump about, and are often 0.
