@@ -6,14 +6,13 @@
 
 part proofs/choosing
 
-import ./drafts { is_rising }
 import ./edits { Layout, Strip, is_in_order, strip_of }
 import ./judging { Judge, Verdict }
 import ./listening { Scene }
 import ./pages {
   Slot, has_slot, mask_from, mask_of, page_size, with_frames_after, with_frames_before,
 }
-import ./sharing { Control, Gain }
+import ./sharing { Control, Gain, is_rising }
 
 // A microphone starts to open this long before a vowel is recognized. That covers the consonants
 // before it, and the fade out of the microphone that it takes over from.

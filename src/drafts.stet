@@ -6,7 +6,7 @@ part proofs/drafts
 import parallel
 import ./curves { Curves }
 import ./pages { Slot, mask_from, mask_of, page_size }
-import ./sharing { Gain }
+import ./sharing { Gain, is_rising }
 import ./timeline { Timeline }
 
 data Share { track: u32, gain: Gain }
@@ -64,12 +64,6 @@ pub spec fn Draft.can_set(self, slot: Slot) -> Bool {
 // Returns the gain that's listed beside a track, or 0 if the track isn't listed.
 pub spec fn listed_gain(tracks: [Size], gains: [Gain], track: Int) -> Int {
   if tracks.find_where(each => each == track) is some(i) and i < gains.size { gains[i] } else { 0 }
-}
-
-pub spec fn is_rising(tracks: [Size]) -> Bool {
-  every j in 0..tracks.size {
-    every i in 0..j { tracks[i] < tracks[j] }
-  }
 }
 
 pub fn Draft.new(track_count: Size, total: Gain) -> Draft {

@@ -4,14 +4,14 @@ part proofs/planning
 
 import ./choosing { Choice, Chooser }
 import ./curves { Curves }
-import ./drafts { Draft, is_rising, listed_gain }
+import ./drafts { Draft, listed_gain }
 import ./edits {
   EditError, Edits, Layout, Override, Strip, decides, is_in_order, is_on_curve, last_drawn,
   strip_of,
 }
 import ./listening { Scene }
 import ./pages { Slot, page_size }
-import ./sharing { Control, Gain, obeys, unity }
+import ./sharing { Control, Gain, is_rising, obeys, unity }
 import ./timeline { Timeline }
 
 // The gains never add up to more than `total_gain`. A lone speaker gets `solo_gain`, and n speakers

@@ -1,18 +1,42 @@
 // Applies gain curves to the tracks, and adds them up.
 
+part proofs/rendering
+
 import masks
 import ./blocks { BlockError }
 import ./curves { Curves, factor_of }
-import ./sharing { Gain }
+import ./sharing { Gain, is_rising }
 import ./timeline { FrameSize }
+
+// Adds up item `i` of a block's first `count` tracks, each times its gain at `sample` of the scene.
+pub spec fn mixed(curves: Curves, block: [List<F32>], i: Int, sample: Int, count: Int) -> F32 {
+  opaque
+
+  claim result.bits() != 0x8000_0000  // It's never -0, so adding 0 leaves it as it is.
+
+  if not (0 < count <= block.size and 0 <= i < block[count - 1].size) { return 0.0 }
+  track = count - 1
+  mixed(curves, block, i, sample, track) + heard(block[track][i]) * curves.factor(track, sample)
+}
+
+// A damaged sample is heard as silence.
+pub spec fn heard(sample: F32) -> F32 {
+  if sample.abs() <= 1000.0 { sample } else { 0.0 }
+}
+
+// Says whether these samples are the mix of a block that starts at sample `start` of the scene.
+pub spec fn is_mix_of(samples: [F32], curves: Curves, block: [List<F32>], start: Int) -> Bool {
+  (if block.size == 0 { samples.size == 0 })
+    and (every track in block { samples.size == track.size })
+    and every i, sample in samples {
+      identical(sample, mixed(curves, block, i, start + i, block.size))
+    }
+}
 
 // Returns the mix of a block that starts at sample `start` of the scene. It keeps no state, so
 // blocks can have any size and come in any order.
 pub fn render(curves: Curves, block: [List<F32>], start: Size = 0) -> List<F32> fails BlockError {
-  claim if succeeds {
-    every track in block { result.size == track.size }
-  }
-
+  claim if succeeds { is_mix_of(result, curves, block, start) }
   claim succeeds
     == (block.size == curves.track_count
       and start <= curves.timeline.length
@@ -27,10 +51,11 @@ pub fn render(curves: Curves, block: [List<F32>], start: Size = 0) -> List<F32> 
   if length <= part_size {
     add_tracks(edit mix, curves, block, 0, start)
   } else {
-    mix.parallel_chunks(
-      part_size,
-      (at, edit part) => add_tracks(edit part, curves, block, at, start),
-    )
+    mix.parallel_chunks(part_size, (at, edit part) => {
+      invariant mix.size == length and is_mixed_up_to(mix, min(at, length), curves, block, 0, start)
+
+      add_tracks(edit part, curves, block, at, start)
+    })
   }
 
   mix
@@ -47,6 +72,11 @@ const line = 16
 
 // Adds the tracks' samples from `at` on, in a block that starts at sample `start` of the scene.
 simd fn add_tracks(edit mix: [F32], curves: Curves, block: [List<F32>], at: Size, start: Size) {
+  proved require lies_in(curves, block, at + mix.size, start)
+  proved require is_mixed_up_to(mix, 0, curves, block, at, start)
+
+  claim is_mixed_up_to(mix, mix.size, curves, block, at, start)
+
   size = curves.timeline.frame_size()
   (first_row, offset) = ((start + at) / size, (start + at) % size)
   rows = curves.rows[first_row..=first_row + (offset + mix.size).ceil_div(size)]
@@ -66,35 +96,144 @@ simd fn add_tracks(edit mix: [F32], curves: Curves, block: [List<F32>], at: Size
   }
 
   for frame in 0..rows.size - 1 {
+    invariant is_mixed_up_to(mix, frame * size - offset, curves, block, at, start)
+
     frame_start = frame * size - offset
     (first, end) = (max(frame_start, 0), min(frame_start + size, mix.size))
-    for track in open {
-      (from, to) = (rows[frame][track], rows[frame + 1][track])
-      if from != 0 or to != 0 {
-        samples = block[track][at + first..at + mix.size]
-        add_faded(edit mix[first..end], samples, from, to, first - frame_start, size)
-      }
+    prove start + at + first == (first_row + frame) * size + (first - frame_start)
+    add_frame(
+      edit mix[first..end],
+      curves,
+      block,
+      open,
+      at + first,
+      at + mix.size,
+      first_row + frame,
+      first - frame_start,
+      start,
+    )
+  }
+}
+
+// Adds the open tracks' samples from `at` on, which start `offset` into a frame.
+inline fn add_frame(
+  edit mix: [F32],
+  curves: Curves,
+  block: [List<F32>],
+  open: [Size],
+  at: Size,
+  fetch_to: Size,
+  frame: Size,
+  offset: Size,
+  start: Size,
+) {
+  proved require lies_in(curves, block, at + mix.size, start), frame + 1 < curves.rows.size
+  proved require start + at == frame * curves.timeline.frame_size() + offset,
+    offset + mix.size <= curves.timeline.frame_size()
+  proved require lists_open(open, curves.rows[frame], block.size),
+    lists_open(open, curves.rows[frame + 1], block.size)
+  proved require is_mixed_up_to(mix, 0, curves, block, at, start)
+
+  claim is_mixed_up_to(mix, mix.size, curves, block, at, start)
+
+  size = curves.timeline.frame_size()
+  spec var count = 0
+  for k, track in open {
+    invariant 0 <= count <= block.size
+    invariant has_tracks(mix, count, curves, block, at, start)
+    invariant (k == open.size or count <= open[k])
+      and every j in 0..k { open[j] < count or is_closed(curves, frame, open[j]) }
+
+    (from, to) = (curves.rows[frame][track], curves.rows[frame + 1][track])
+    if from != 0 or to != 0 {
+      proof closed_tracks_are_skipped(mix, count, track, curves, block, at, start, frame, offset)
+      spec before = mix
+      add_faded(edit mix, block[track][at..fetch_to], from, to, offset, size)
+      proof faded_track_is_added(before, mix, track, curves, block, at, start, frame, offset)
+      spec count = track + 1
     }
   }
+
+  proof closed_tracks_are_skipped(mix, count, block.size, curves, block, at, start, frame, offset)
 }
 
 // Lists the tracks that have a gain in any of these rows.
 inline fn open_tracks(rows: [List<Gain>], track_count: Size) -> List<Size> {
-  var open = List<Size>()
-  for first in 0..track_count by 64 {
-    var gains = [u16(0); 64]
-    for row in rows {
-      for i, gain in row[first..min(first + 64, track_count)] { gains[i] |= gain }
-    }
+  proved require every row in rows { row.size == track_count }
 
-    var rest = masks.bitmask_x64(i => gains[i] != 0)
-    while rest != 0 {
-      open.push(first + masks.first_set_bit(rest))
-      rest = masks.clear_first_set_bit(rest)
-    }
+  claim every row in rows { lists_open(result, row, track_count) }
+
+  var open = List<Size>()
+  for batch in 0..track_count.ceil_div(64) {
+    invariant every row in rows { lists_open(open, row, min(64 * batch, track_count)) }
+    invariant is_rising(open) and every track in open { track < 64 * batch }
+
+    first = 64 * batch
+    list_bits(edit open, first, open_among(rows, first, min(first + 64, track_count)))
   }
 
   open
+}
+
+// Returns a mask of the tracks `first..end` that have a gain in any of these rows.
+inline fn open_among(rows: [List<Gain>], first: Size, end: Size) -> u64 {
+  proved require first <= end <= first + 64, every row in rows { end <= row.size }
+
+  claim every i in end - first..64 { not has_bit(result, i) }
+  claim every row in rows {
+    every track in first..end { row[track] == 0 or has_bit(result, track - first) }
+  }
+
+  var gains = [u16(0); 64]
+  for done, row in rows {
+    invariant every i in end - first..64 { gains[i] == 0 }
+    invariant every earlier in 0..done {
+      every track in first..end { rows[earlier][track] == 0 or gains[track - first] != 0 }
+    }
+
+    spec before = gains
+    for i, gain in row[first..end] {
+      invariant every j in 0..64 {
+        gains[j] == if j < i { before[j] | row[first + j] } else { before[j] }
+      }
+
+      gains[i] |= gain
+    }
+  }
+
+  masks.bitmask_x64(i => gains[i] != 0)
+}
+
+// Adds `first` plus the position of each of a mask's bits to a list, in order.
+inline fn list_bits(edit tracks: List<Size>, first: Size, mask: u64) {
+  proved require is_rising(tracks), every track in tracks { track < first }
+
+  claim is_rising(tracks)
+  claim every track: Size {
+    tracks.has(track) == ((old tracks).has(track) or has_bit(mask, track - first))
+  }
+
+  var rest = mask
+  while rest != 0 {
+    invariant is_rising(tracks)
+    invariant every track in tracks {
+      every i in 0..64 {
+        if has_bit(rest, i) { track < first + i }
+      }
+    }
+
+    invariant every i in 0..64 {
+      if has_bit(rest, i) { has_bit(mask, i) }
+    }
+
+    invariant every track: Size {
+      (tracks.has(track) or has_bit(rest, track - first))
+        == ((old tracks).has(track) or has_bit(mask, track - first))
+    }
+
+    tracks.push(first + masks.first_set_bit(rest))
+    rest = masks.clear_first_set_bit(rest)
+  }
 }
 
 // Adds samples that start `offset` into a frame, across which the gain moves from `from` to `to`.
@@ -108,6 +247,10 @@ inline fn add_faded(
   size: FrameSize,
 ) {
   require samples.size >= mix.size, offset + mix.size <= size
+
+  claim every i in 0..mix.size {
+    identical(mix[i], (old mix)[i] + faded(samples[i], from, to, offset + i, size))
+  }
 
   // Each gain is exact, so it's the same wherever in the frame a block begins.
   (first, slope) = (i32(from) * i32(size), i32(to) - i32(from))

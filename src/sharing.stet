@@ -7,6 +7,13 @@ pub const unity = 1024
 // A gain in 1024ths. Up to this limit (+18 dB), an F32 holds every gain along a fade exactly.
 pub type Gain = u16 where it <= 8 * unity
 
+// Says whether a list of tracks is in order, and has none twice.
+pub spec fn is_rising(tracks: [Size]) -> Bool {
+  every j in 0..tracks.size {
+    every i in 0..j { tracks[i] < tracks[j] }
+  }
+}
+
 // Who decides a microphone's gain.
 pub type Control = automatic | overridden(Gain) | muted
 
