@@ -17,7 +17,11 @@ pub type Scene {
   pub readonly faults: List<Fault>,
 }
 
+pub spec fn Scene.track_count(self) -> Size { @books.size }
+
 internal fn Scene.new(timeline: Timeline, take logs: List<TrackLog>) -> Scene {
+  claim result.timeline == timeline and result.track_count() == old logs.size
+
   var books = List<Book>(), faults = List<Fault>()
   for log in take logs {
     (book, found) = log.finish(timeline)
@@ -44,8 +48,13 @@ type Group {
 // Takes a scene a block at a time, and keeps none of its audio. `timeline` covers what it has
 // heard.
 pub type Listener { timeline: Timeline, track_count: Size, groups: List<Group> }
+  claim tracks_in(@groups) == @track_count
+
+spec fn tracks_in(groups: [Group]) -> Int { groups.sum(group => group.logs.size) }
 
 pub fn Listener.new(track_count: Size, sample_rate: SampleRate) -> Listener {
+  claim result.track_count == track_count and result.timeline == Timeline { sample_rate, length: 0 }
+
   // The groups are about the same size, so that each has as much audio to fetch.
   count = track_count.ceil_div(lanes)
   groups = List.filled_by(count, i => {
@@ -54,6 +63,10 @@ pub fn Listener.new(track_count: Size, sample_rate: SampleRate) -> Listener {
     logs.reserve_exact(lanes)  // This is their gap.
     Group { first, bank: Bank(sample_rate), detector: Detector(sample_rate), logs }
   })
+
+  prove every i in 0..count + 1 {
+    count == 0 or tracks_in(groups[..i]) == i * track_count / count
+  }
 
   Listener { timeline: Timeline { sample_rate, length: 0 }, track_count, groups }
 }
@@ -64,7 +77,9 @@ const shortest_shared_block = 512
 // Takes the next block, which has one list of samples for each track. A block that's refused
 // changes nothing.
 pub fn Listener.push(edit self, block: [List<F32>]) fails BlockError {
+  claim succeeds == (block.size == @track_count and block.all(track => track.size == block[0].size))
   claim if fails { identical(self, old self) }
+  claim @track_count == old @track_count and @timeline.sample_rate == old @timeline.sample_rate
   claim if succeeds {
     every track in block { @timeline.length == old @timeline.length + track.size }
   }
@@ -81,6 +96,8 @@ pub fn Listener.push(edit self, block: [List<F32>]) fails BlockError {
 }
 
 simd fn Group.push(edit self, block: [List<F32>], length: Size, heard: Timeline) {
+  claim @logs.size == old @logs.size
+
   tracks = block[@first..@first + @logs.size]
   var done: Size = 0, frame_end = heard.frame_size() - heard.length % heard.frame_size()
   while frame_end <= length {
@@ -95,16 +112,21 @@ simd fn Group.push(edit self, block: [List<F32>], length: Size, heard: Timeline)
 }
 
 inline fn Group.end_frame(edit self, timeline: Timeline) {
+  claim @logs.size == old @logs.size
+
   readings = @detector.read(@bank.end_frame())
   for lane in 0..@logs.size { @logs[lane].push(readings[lane], timeline) }
 }
 
 // Ends the scene.
 pub fn Listener.finish(take self) -> Scene {
-  claim result.timeline == old @timeline
+  claim result.timeline == old @timeline and result.track_count() == old @track_count
 
   var logs = List<TrackLog>()
-  for edit group in @groups {
+  for i, edit group in @groups {
+    invariant @groups.size == old @groups.size and logs.size == tracks_in((old @groups)[..i])
+    invariant every j in i..@groups.size { @groups[j].logs.size == (old @groups)[j].logs.size }
+
     if @timeline.length % @timeline.frame_size() != 0 { group.end_frame(@timeline) }
     logs.append(group.logs.take())
   }
@@ -114,6 +136,12 @@ pub fn Listener.finish(take self) -> Scene {
 
 // Listens to a whole scene that's in memory.
 pub fn listen(tracks: [List<F32>], sample_rate: SampleRate) -> Scene fails BlockError {
+  claim succeeds == tracks.all(track => track.size == tracks[0].size)
+  claim if succeeds {
+    result.track_count() == tracks.size
+      and result.timeline == Timeline { sample_rate, length: tracks.first()?.size else 0 }
+  }
+
   claim if succeeds {
     every track in tracks { result.timeline.length == track.size }
   }
