@@ -15,6 +15,7 @@ import ./src/listening
 import ./src/planning
 import ./src/readings
 import ./src/rendering
+import ./src/rules
 import ./src/sharing
 import ./src/timeline
 
@@ -51,11 +52,26 @@ pub fn mix(
   edits: Edits = Edits {},
   settings: Settings = Settings {},
 ) -> Mix fails BlockError | EditError {
+  spec timeline = Timeline { sample_rate, length: tracks.first()?.size else 0 }
+
+  claim succeeds
+    == (tracks.all(track => track.size == timeline.length)
+      and edits.are_sound(timeline, tracks.size, settings.total_gain))
   claim if succeeds {
     every track in tracks { result.samples.size == track.size }
   }
 
+  claim if succeeds {
+    result.curves.timeline == timeline and result.curves.track_count == tracks.size
+  }
+
   claim if succeeds { result.curves.total == settings.total_gain }
+  claim if succeeds { rules.keep_within(result.curves, settings.total_gain) }
+  claim if succeeds { rules.silence_mutes(result.curves, edits) }
+  claim if succeeds { rules.follow_overrides(result.curves, edits) }
+  claim if succeeds {
+    rendering.is_mix_of(result.samples, result.curves, tracks, 0)
+  }
 
   scene = listening.listen(tracks, sample_rate)
   curves = plan(scene, edits, settings)
@@ -65,11 +81,32 @@ pub fn mix(
 // Returns a scene's gain curves. It needs no audio, so it's quick to run again after an edit.
 pub fn plan(scene: Scene, edits: Edits = Edits {}, settings: Settings = Settings {}) -> Curves
     fails EditError {
-  planning.plan(scene, edits, settings)
+  claim succeeds == edits.are_sound(scene.timeline, scene.track_count(), settings.total_gain)
+  claim if fails :over_total(sample) {
+    edits.first_overrun_at(scene.timeline, scene.track_count(), settings.total_gain, sample)
+  }
+
+  claim if succeeds {
+    result.timeline == scene.timeline and result.track_count == scene.track_count()
+  }
+
+  claim if succeeds { result.total == settings.total_gain }
+  claim if succeeds { rules.keep_within(result, settings.total_gain) }
+  claim if succeeds { rules.silence_mutes(result, edits) }
+  claim if succeeds { rules.follow_overrides(result, edits) }
+  claim if succeeds { rules.have_set_gains(result, edits) }
+
+  curves = planning.plan(scene, edits, settings)
+  proof rules.curves_keep_within_their_total(curves)
+  proof rules.set_gains_silence_mutes(curves, edits)
+  curves
 }
 
 // Returns the mix of a block that starts at sample `start` of the scene. Blocks can have any size,
 // and come in any order.
 pub fn render(curves: Curves, block: [List<F32>], start: Size) -> List<F32> fails BlockError {
+  claim succeeds == rendering.fits(curves, block, start)
+  claim if succeeds { rendering.is_mix_of(result, curves, block, start) }
+
   rendering.render(curves, block, start)
 }

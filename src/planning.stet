@@ -11,6 +11,7 @@ import ./edits {
 }
 import ./listening { Scene }
 import ./pages { Slot, page_size }
+import ./rules
 import ./sharing { Control, Gain, is_rising, obeys, unity }
 import ./timeline { Timeline }
 
@@ -30,6 +31,8 @@ pub fn plan(scene: Scene, edits: Edits, settings: Settings) -> Curves fails Edit
   claim if succeeds {
     result.timeline == scene.timeline and result.track_count == scene.books.size
   }
+
+  claim if succeeds { rules.have_set_gains(result, edits) }
 
   // A muted track has no gain at either end of any frame that holds one of its muted samples.
   claim if succeeds {

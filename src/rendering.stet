@@ -33,16 +33,20 @@ pub spec fn is_mix_of(samples: [F32], curves: Curves, block: [List<F32>], start:
     }
 }
 
+// Says whether a block has all of the scene's tracks, at one length, and ends by the scene's end.
+pub spec fn fits(curves: Curves, block: [List<F32>], start: Int) -> Bool {
+  block.size == curves.track_count
+    and start <= curves.timeline.length
+    and block.all(
+      track => track.size == block[0].size and start + track.size <= curves.timeline.length
+    )
+}
+
 // Returns the mix of a block that starts at sample `start` of the scene. It keeps no state, so
 // blocks can have any size and come in any order.
 pub fn render(curves: Curves, block: [List<F32>], start: Size = 0) -> List<F32> fails BlockError {
   claim if succeeds { is_mix_of(result, curves, block, start) }
-  claim succeeds
-    == (block.size == curves.track_count
-      and start <= curves.timeline.length
-      and block.all(
-        track => track.size == block[0].size and start + track.size <= curves.timeline.length
-      ))
+  claim succeeds == fits(curves, block, start)
 
   length = blocks.length_of(block, curves.track_count)
   if start + length > curves.timeline.length { fail :past_the_end }
