@@ -175,3 +175,33 @@ proof fn faded_track_is_added(
     gain_in_a_frame(curves, track, frame, offset + i, start + at + i)
   }
 }
+
+// Two blocks mix alike at a sample if they agree in every track that has a gain there.
+pub proof fn only_open_tracks_count(
+  curves: Curves,
+  a: [List<F32>],
+  i: Int,
+  b: [List<F32>],
+  j: Int,
+  sample: Int,
+  count: Int,
+) {
+  require 0 <= count <= a.size, a.size == b.size
+  require every track in 0..a.size {
+    0 <= i < a[track].size
+      and 0 <= j < b[track].size
+      and (curves.exact_gain(track, sample) == 0 or identical(a[track][i], b[track][j]))
+  }
+
+  decreases count
+
+  claim identical(mixed(curves, a, i, sample, count), mixed(curves, b, j, sample, count))
+
+  if count > 0 {
+    only_open_tracks_count(curves, a, i, b, j, sample, count - 1)
+    if curves.exact_gain(count - 1, sample) == 0 {
+      closed_tracks_add_nothing(curves, a, i, sample, count - 1, count)
+      closed_tracks_add_nothing(curves, b, j, sample, count - 1, count)
+    }
+  }
+}
