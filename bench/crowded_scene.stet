@@ -2,8 +2,9 @@
 // 4,800 samples, planned six times as the edits grow, and rendered. The checksum covers all that
 // comes out, so that two builds can be compared.
 //
-// The hour is made of two takes, which are too large for any cache. They need about 545 MB. An
-// argument sets the number of minutes.
+// The hour is made of two takes, which are too large for any cache. They need about 545 MB. The
+// first argument sets the number of minutes. The second sets another size of block, which has to
+// divide six seconds evenly, and leaves the checksum as it is.
 
 import automix { Curves, Edits, Listener, Mute, Override, Point }
 import random
@@ -11,8 +12,7 @@ import ../demo/studio { Cue, Studio }
 
 const track_count = 40
 const sample_rate = 48_000
-const block_size = 4800
-const blocks_a_minute = 60 * sample_rate / block_size
+const usual_block_size = 4800
 
 type Block = List<List<F32>>
 
@@ -39,7 +39,7 @@ fn script(edit rng: random.Rng, seconds: F64) -> List<Cue> {
 }
 
 // Records six seconds. A troubled take also has a hum, a clipped shout and a dropout.
-fn record(seed: Int, is_troubled: Bool) -> List<Block> {
+fn record(seed: Int, is_troubled: Bool, block_size: Size) -> List<Block> {
   stage = Studio { track_count, seconds: 6.0, sample_rate, seed }
   var rng = random.new(seed), cues = script(edit rng, stage.seconds)
   if is_troubled {
@@ -62,8 +62,8 @@ type Takes { minute: List<Block>, trouble: List<Block> }
 
 // The same minute plays over and over, except that every sixth one starts with the troubled take.
 fn Takes.block(self, i: Size) -> [List<F32>] {
-  offset = i % (6 * blocks_a_minute)
-  if offset < @trouble.size { @trouble[offset] } else { @minute[i % blocks_a_minute] }
+  offset = i % (6 * @minute.size)
+  if offset < @trouble.size { @trouble[offset] } else { @minute[i % @minute.size] }
 }
 
 // Adds 20 mutes and 40 overrides, of which half are drawn fades. The overrides never overlap.
@@ -89,7 +89,8 @@ fn add_edits(edit edits: Edits, edit rng: random.Rng, length: Size) {
   }
 }
 
-type Checksum { value: u64 = 0 }
+// The mix is summed in runs of the usual block size. The current run has `run_size` samples so far.
+type Checksum { value: u64 = 0, run_sum: u32 = 0, run_size: Size = 0 }
 
 fn Checksum.add(edit self, n: Int) { @value = (@value +% u64.wrap(n)) *% 0x100_0000_01b3 }
 
@@ -97,6 +98,21 @@ simd fn sum_of_bits(samples: [F32]) -> u32 {
   var sum: u32 = 0
   for sample in samples { sum = sum +% sample.bits() }
   sum
+}
+
+fn Checksum.add_samples(edit self, samples: [F32]) {
+  var at: Size = 0
+  while at < samples.size {
+    end = min(at + usual_block_size - @run_size, samples.size)
+    @run_sum = @run_sum +% sum_of_bits(samples[at..end])
+    @run_size += end - at
+    if @run_size == usual_block_size {
+      @add(@run_sum)
+      (@run_sum, @run_size) = (0, 0)
+    }
+
+    at = end
+  }
 }
 
 fn Checksum.add_curves(edit self, curves: Curves) {
@@ -107,11 +123,16 @@ fn Checksum.add_curves(edit self, curves: Curves) {
 
 fn main() {
   minutes = Env.args().first()?.to_int() else 60
-  var takes = Takes { minute: [], trouble: record(10, true) }
-  for seed in 0..10 { takes.minute.append(record(seed, false)) }
+  block_size = Env.args().get(1)?.to_int() else usual_block_size
+  if block_size <= 0 or 6 * sample_rate % block_size != 0 {
+    panic("the block size has to divide six seconds evenly")
+  }
+
+  var takes = Takes { minute: [], trouble: record(10, true, block_size) }
+  for seed in 0..10 { takes.minute.append(record(seed, false, block_size)) }
   if minutes <= 0 { return }
 
-  block_count = minutes * blocks_a_minute
+  block_count = minutes * takes.minute.size
   var checksum = Checksum {}
 
   started = Clock.monotonic()
@@ -129,7 +150,7 @@ fn main() {
 
   planned = Clock.monotonic()
   for i in 0..block_count {
-    checksum.add(sum_of_bits(automix.render(curves, takes.block(i), i * block_size)))
+    checksum.add_samples(automix.render(curves, takes.block(i), i * block_size))
   }
 
   rendered = Clock.monotonic()

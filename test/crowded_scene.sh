@@ -17,3 +17,10 @@ stet build bench/crowded_scene.stet -o "$folder/narrower" --no-avx512
 check "$folder/widest"
 check env STET_CORES=1 "$folder/widest"
 check "$folder/narrower"
+
+# Blocks that are shorter than a frame and heard on one core, blocks that end partway through a
+# vector and are rendered on several cores or on one, and blocks of six seconds.
+check "$folder/widest" 60 375
+check "$folder/widest" 60 9000
+check "$folder/narrower" 60 1125
+check "$folder/widest" 60 288000
