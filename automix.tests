@@ -147,3 +147,48 @@ test "a refusal says what's wrong" {
   expect "{BlockError.wrong_track_count(3)}" == "the block should have 3 tracks"
   expect "{EditError.over_total(64)}" == "the overrides add up to more than the total at sample 64"
 }
+
+test "edits that run to the last possible sample are accepted" {
+  last: Size = 1 << 56
+  fade = [Point { at: 0, gain: 8 * unity }, Point { at: last, gain: 0 }]
+  edits = Edits {
+    mutes: [Mute { track: 0, to: last }],
+    overrides: [Override { track: 1, points: fade }, Override.steady(2, length, last, 0)],
+  }
+
+  curves = mix(quarrel(1), rate, edits, Settings { total_gain: 8 * unity }).curves
+  expect curves.rows[0] == [0, 8192, 0] and curves.rows[curves.rows.size - 1][..2] == [0, 8191]
+}
+
+test "overrides may use the whole total, and a mute frees what its override would take" {
+  tracks = quarrel(1)
+  halves = [Override.steady(0, 0, length, unity), Override.steady(1, 0, length, unity)]
+  expect mix(tracks, rate, Edits { overrides: halves }).curves.rows
+    .all(row => row == [1024, 1024, 0])
+
+  overrides = halves[..] + [Override.steady(2, 640, length, 2 * unity)]
+  expect mix(tracks, rate, Edits { overrides }) fails EditError.over_total(640)
+  expect mix(tracks, rate, Edits { overrides, mutes: [Mute { track: 2 }] }) succeeds
+}
+
+test "overrides that hand the whole total from one track to another need a frame between them" {
+  first = Override.steady(0, 0, 640, 2 * unity)
+  expect mix(quarrel(1), rate, Edits {
+    overrides: [first, Override.steady(1, 703, length, 2 * unity)],
+  }) fails EditError.over_total(640)
+
+  overrides = [first, Override.steady(1, 704, length, 2 * unity)]
+  curves = mix(quarrel(1), rate, Edits { overrides }).curves
+  expect curves.gains_at(672) == [1.0, 1.0, 0.0] and curves.gains_at(704) == [0.0, 2.0, 0.0]
+}
+
+test "a microphone that has failed throughout is reported, and leaves the mix as it was" {
+  (sample, kind) =
+    each<(F32, FaultKind)>((0.0, :silent), (0.5, :silent), (F32.nan(), :damaged), (1e30, :damaged))
+  var tracks = quarrel(1)
+  without = mix(tracks, rate).samples
+  track = each(0..4)
+  tracks.insert(track, List.filled(length, sample))
+  Mix { samples, faults, .. } = mix(tracks, rate)
+  expect samples == without and faults == [Fault { track, kind, from: 0, to: length }]
+}

@@ -239,3 +239,33 @@ test "the same goes when a microphone dies just as it opens, and the other actor
     blips(-65, []),
   ])
 }
+
+// The proofs only cover calls that return, so this looks for a panic with edits of any kind.
+test "any edits at all are taken or refused as in the plain version" (
+  edits: Edits,
+  settings: Settings,
+) {
+  timeline = Timeline { sample_rate: 8000, length: 200 * 64 - 1 }
+  tracks = [blips(-60, [(40, :speech, -30)]), blips(-61, [(50, :speech, -30)]), blips(-65, [])]
+  (scene, plain) = (scene_of(tracks, timeline), plain_listening.finish(tracks, timeline))
+
+  // One edit that makes no sense has them all refused, so each is tried alone too.
+  var tries = List.filled(1, edits)
+  for mute in edits.mutes {
+    tries.push(Edits { mutes: [Mute { ..mute, track: mute.track % 3 }] })
+  }
+
+  for override in edits.overrides {
+    points = override.points.sorted_by(point => point.at)
+    tries.push(Edits { overrides: [Override { track: override.track % 3, points }] })
+  }
+
+  for tried in tries {
+    rows = plain_planning.plan(plain, tried, settings) catch refusal {
+      expect refusal_of(scene, tried, settings) == refusal
+      continue
+    }
+
+    expect plan(scene, tried, settings).rows == rows
+  }
+}
