@@ -147,6 +147,21 @@ pub proof fn a_steady_override_is_exact(
       curves.exact_gain(track, sample) == gain * scene.timeline.frame_size()
     }
   }
+
+  if plan(scene, edits, settings) returns curves {
+    // Without these steps, the proof takes a long search.
+    prove every point, row in curves.rows {
+      if edits.overrides[0].reaches(scene.timeline, point) { row[track] == gain }
+    } by {
+      prove edits.gain_at(scene.timeline, point, track) == Int(gain)
+    }
+
+    prove every sample in from..min(to, scene.timeline.length) {
+      curves.exact_gain(track, sample) == gain * scene.timeline.frame_size()
+    } by {
+      rules.frame_is_touched(curves, sample, from, to)
+    }
+  }
 }
 
 // Mutes are sound however many there are, so `plan` accepts them even if the total is 0.
