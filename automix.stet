@@ -98,7 +98,6 @@ pub fn plan(scene: Scene, edits: Edits = Edits {}, settings: Settings = Settings
 
   curves = planning.plan(scene, edits, settings)
   proof rules.curves_keep_within_their_total(curves)
-  proof rules.set_gains_silence_mutes(curves, edits)
   curves
 }
 

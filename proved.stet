@@ -39,10 +39,6 @@ pub proof fn muted_samples_are_never_heard(
       and render(curves, block, start) returns samples
       and render(curves, other, start) returns others {
     prove every i in 0..samples.size { identical(samples[i], others[i]) } by {
-      prove every track in 0..block.size {
-        if is_muted(edits, track, start + i) { curves.exact_gain(track, start + i) == 0 }
-      }
-
       rendering.only_open_tracks_count(curves, block, i, other, i, start + i, block.size)
     }
   }

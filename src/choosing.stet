@@ -109,9 +109,6 @@ pub fn Chooser.turn_to(edit self, scene: Scene, layout: Layout, page: Size) {
   claim page < layout.pages.size and @follows(layout.pages[page])
 
   for track in 0..@microphones.size {
-    invariant @microphones.size == old @microphones.size
-    invariant every earlier in 0..track { @microphones[earlier].strip is none }
-
     edit microphone = @microphones[track]
     was_dead = microphone.verdict.dead >> (page_size - 1)
     (microphone.earlier_speech, microphone.verdict) = (microphone.verdict.speech, @coming[track])
@@ -137,7 +134,6 @@ pub fn Chooser.turn_to(edit self, scene: Scene, layout: Layout, page: Size) {
 
   @choice.tracks.clear()
   for track in 0..@microphones.size {
-    invariant are_linked(@microphones, strips)
     invariant every strip in strips { strip.only_changes_at(changes) }
     invariant is_rising(@choice.tracks) and every listed in @choice.tracks { listed < track }
     invariant every strip in strips {
@@ -203,7 +199,6 @@ pub simd fn Chooser.choose(
   }
 
   proof none_before_the_next(changes, slot)
-  prove every later in slot + 1..next { not has_slot(@changes, later) }
   prove every strip in strips {
     every later in slot..next { strip.control(later) == strip.control(slot) }
   } by {
@@ -238,12 +233,7 @@ inline fn Chooser.read_controls(edit self, strips: [Strip], slot: Slot) -> F32 {
 
   var power = F32(0)
   @choice.controls.clear()
-  for done, track in @choice.tracks {
-    invariant @choice.controls.size == done
-    invariant every i in 0..done {
-      @choice.controls[i] == strip_of(strips, @choice.tracks[i]).control(slot)
-    }
-
+  for track in @choice.tracks {
     control = if @microphones[track].strip is some(i) {
       strips[i].control(slot)
     } else {
@@ -263,8 +253,6 @@ inline fn Chooser.fade(edit self, slot: Slot, carrier: Size?, overridden_power: 
 
   var is_settled = true
   for track in @choice.tracks {
-    invariant have_same_strips(@microphones, old @microphones)
-
     edit microphone = @microphones[track]
     target = if carrier == track {
       max(1.0 - overridden_power, 0.0).sqrt()

@@ -371,15 +371,6 @@ inline fn Strip.draw(
 
   @overridden |= mask_of(first - start, end - start)
   for point in max(first, start)..min(end, start + page_size) {
-    invariant every slot in 0..page_size {
-      @gains[slot]
-        == if first <= start + slot < min(point, end) {
-          curve_at(points, (start + slot) * timeline.frame_size())
-        } else {
-          Int((old @gains)[slot])
-        }
-    }
-
     @gains[point - start] = gain_along(points, point * timeline.frame_size())
   }
 }

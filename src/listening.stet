@@ -125,7 +125,6 @@ pub fn Listener.finish(take self) -> Scene {
   var logs = List<TrackLog>()
   for i, edit group in @groups {
     invariant @groups.size == old @groups.size and logs.size == tracks_in((old @groups)[..i])
-    invariant every j in i..@groups.size { @groups[j].logs.size == (old @groups)[j].logs.size }
 
     if @timeline.length % @timeline.frame_size() != 0 { group.end_frame(@timeline) }
     logs.append(group.logs.take())

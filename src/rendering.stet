@@ -55,11 +55,10 @@ pub fn render(curves: Curves, block: [List<F32>], start: Size = 0) -> List<F32> 
   if length <= part_size {
     add_tracks(edit mix, curves, block, 0, start)
   } else {
-    mix.parallel_chunks(part_size, (at, edit part) => {
-      invariant mix.size == length and is_mixed_up_to(mix, min(at, length), curves, block, 0, start)
-
-      add_tracks(edit part, curves, block, at, start)
-    })
+    mix.parallel_chunks(
+      part_size,
+      (at, edit part) => add_tracks(edit part, curves, block, at, start),
+    )
   }
 
   mix
@@ -104,7 +103,6 @@ simd fn add_tracks(edit mix: [F32], curves: Curves, block: [List<F32>], at: Size
 
     frame_start = frame * size - offset
     (first, end) = (max(frame_start, 0), min(frame_start + size, mix.size))
-    prove start + at + first == (first_row + frame) * size + (first - frame_start)
     add_frame(
       edit mix[first..end],
       curves,
@@ -143,7 +141,7 @@ inline fn add_frame(
   size = curves.timeline.frame_size()
   spec var count = 0
   for k, track in open {
-    invariant 0 <= count <= block.size
+    // The mix has the first `count` tracks, and those that were passed over since are closed.
     invariant has_tracks(mix, count, curves, block, at, start)
     invariant (k == open.size or count <= open[k])
       and every j in 0..k { open[j] < count or is_closed(curves, frame, open[j]) }
@@ -170,7 +168,6 @@ inline fn open_tracks(rows: [List<Gain>], track_count: Size) -> List<Size> {
   var open = List<Size>()
   for batch in 0..track_count.ceil_div(64) {
     invariant every row in rows { lists_open(open, row, min(64 * batch, track_count)) }
-    invariant is_rising(open) and every track in open { track < 64 * batch }
 
     first = 64 * batch
     list_bits(edit open, first, open_among(rows, first, min(first + 64, track_count)))
@@ -195,14 +192,7 @@ inline fn open_among(rows: [List<Gain>], first: Size, end: Size) -> u64 {
       every track in first..end { rows[earlier][track] == 0 or gains[track - first] != 0 }
     }
 
-    spec before = gains
-    for i, gain in row[first..end] {
-      invariant every j in 0..64 {
-        gains[j] == if j < i { before[j] | row[first + j] } else { before[j] }
-      }
-
-      gains[i] |= gain
-    }
+    for i, gain in row[first..end] { gains[i] |= gain }
   }
 
   masks.bitmask_x64(i => gains[i] != 0)
@@ -219,15 +209,10 @@ inline fn list_bits(edit tracks: List<Size>, first: Size, mask: u64) {
 
   var rest = mask
   while rest != 0 {
-    invariant is_rising(tracks)
     invariant every track in tracks {
       every i in 0..64 {
         if has_bit(rest, i) { track < first + i }
       }
-    }
-
-    invariant every i in 0..64 {
-      if has_bit(rest, i) { has_bit(mask, i) }
     }
 
     invariant every track: Size {

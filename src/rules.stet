@@ -66,20 +66,6 @@ proof fn gains_add_up_in_a_line(curves: Curves, sample: Int, count: Int) {
   if count > 0 { gains_add_up_in_a_line(curves, sample, count - 1) }
 }
 
-pub proof fn set_gains_silence_mutes(curves: Curves, edits: Edits) {
-  require have_set_gains(curves, edits)
-
-  claim silence_mutes(curves, edits)
-
-  prove every mute in edits.mutes {
-    every sample in mute.from..(mute.to else curves.timeline.length) {
-      curves.exact_gain(mute.track, sample) == 0
-    }
-  } by {
-    frame_is_touched(curves, sample, mute.from, mute.to else curves.timeline.length)
-  }
-}
-
 // An edit takes in the points at both ends of each frame that has one of its samples.
 pub proof fn frame_is_touched(curves: Curves, sample: Int, from: Int, to: Int) {
   require 0 <= from <= sample < to

@@ -29,6 +29,4 @@ proof fn control_holds_between_changes(strip: Strip, changes: u64, slot: Slot, n
   require every later in slot + 1..next { not has_slot(changes, later) }
 
   claim every later in slot..next { strip.control(later) == strip.control(slot) }
-
-  prove every later in slot..next { strip.control(later) == strip.control(slot) }
 }

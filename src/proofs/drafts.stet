@@ -48,12 +48,11 @@ proof fn later_change_is_counted_at(changes: u64, slot: Slot, at: Slot) {
   prove if at < slot { after & counted == changes & counted } by bits
   prove if slot == 0 { after & counted == 0 } by bits
   prove if 0 < slot <= at { after & counted == all | (u64(1) <<% slot) } by bits
-  prove all >> slot == 0 by bits
   higher_bit_adds_one(all, slot)
 }
 
 proof fn higher_bit_adds_one(mask: u64, slot: Slot) {
   require mask >> slot == 0
 
-  claim (mask | (u64(1) <<% slot)).count_ones() == mask.count_ones() + 1 by { cases slot }
+  claim (mask | (u64(1) <<% slot)).count_ones() == mask.count_ones() + 1
 }

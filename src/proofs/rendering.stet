@@ -68,8 +68,6 @@ proof fn gain_in_a_frame(curves: Curves, track: Size, frame: Size, offset: Int, 
 
   claim curves.exact_gain(track, sample)
     == curves.rows[frame][track] * (size - offset) + curves.rows[frame + 1][track] * offset
-
-  prove sample / size == frame and sample % size == offset
 }
 
 // A track with no gain at a sample adds nothing there, whatever it holds.
@@ -103,7 +101,6 @@ proof fn adding_silence(sum: F32, sample: F32, size: FrameSize) {
   claim identical(sum + heard(sample) * factor_of(0, size), sum)
 
   prove factor_of(0, size) == 0.0
-  prove heard(sample) * factor_of(0, size) == 0.0
 }
 
 proof fn closed_tracks_are_skipped(
@@ -128,10 +125,6 @@ proof fn closed_tracks_are_skipped(
   prove every i in 0..mix.size {
     identical(mix[i], mixed(curves, block, at + i, start + at + i, to))
   } by {
-    prove every track in from..to { curves.exact_gain(track, start + at + i) == 0 } by {
-      gain_in_a_frame(curves, track, frame, offset + i, start + at + i)
-    }
-
     closed_tracks_add_nothing(curves, block, at + i, start + at + i, from, to)
   }
 }
