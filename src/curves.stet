@@ -45,7 +45,14 @@ pub spec fn Curves.factor(self, track: Int, sample: Int) -> F32 {
 }
 
 // Nothing is rounded here, since the gain has at most 24 bits and the divisor is a power of two.
-pub inline fn factor_of(gain: i32, size: FrameSize) -> F32 { F32(gain) * (1.0 / F32(unity * size)) }
+pub inline fn factor_of(gain: i32, size: FrameSize) -> F32 {
+  // The prover has to allow for some rounding. That there's none is only tested.
+  claim if gain >= 0 {
+    (F64(result) * F64(unity * size) - F64(gain)).abs() <= F64(gain) * 1e-6
+  }
+
+  F32(gain) * (1.0 / F32(unity * size))
+}
 
 // Returns the factor that each track is multiplied by at a sample. 1.0 is unity.
 pub fn Curves.gains_at(self, sample: Size) -> List<F32> {
