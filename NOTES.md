@@ -2,6 +2,8 @@
 
 ## Open questions
 - **Is the total a sum of plain gains, or of powers?** The spec wants gains that never add up to more than the total, and steady background noise. Always handing out the whole total can't give both, since two microphones at half gain each carry 3 dB less noise than one at full gain. So the total caps the plain sum, and under that cap the open microphones share a fixed *power*. By default a lone speaker gets 1 of a total of 2, which keeps the noise steady for up to four speakers. Setting `solo_gain` to the total hands out all of it, all the time.
+- **Should the noise be steady across microphones whose noise differs?** Today it isn't, so rule 6 only holds in full for matched microphones. Every lone speaker gets the same gain, and the noise steps to their microphone's level and stays there through the pause. To level it, the mixer would have to turn a noisy microphone's voice down, or add other microphones' noise under a quiet one.
+- **How large a crowd has to be heard in full?** When many actors talk on with no pause, rule 5 fails for parts of their lines, and a working microphone can be reported as `noisy`. README.md's Limits has the figures. A cure would change the detector, and so the mixes.
 - **What if overrides add up to more than the total?** Both rules can't hold, so the edits are refused, and the failure says where.
 - **What if a track is both muted and overridden?** The mute wins.
 
@@ -24,6 +26,7 @@
 - A note that's held loud and steady for 3 s is taken for a hum, so it's reported and its microphone is closed.
 - Faults of one kind on one track are listed as one passage if they're within 0.5 s of each other, or 5 s for `noisy`.
 - An edit may run past the scene's end, but one that starts after it is refused. So is one whose positions don't increase.
+- Overrides on different tracks count toward the total together at any point that both take in, even if they share no sample. One that's hidden by a mute or a later override doesn't count there.
 - A block whose tracks differ in length is refused. A short track isn't padded.
 - No gain or total can be over 8 times unity (+18 dB).
 - While an actor speaks over a `noisy` fault, a neighbor's microphone may open as well as their own.

@@ -66,7 +66,7 @@ A `Gain` is a whole number, and `unity` (1024) leaves a signal as it is. Positio
 | Read every track's gain at a sample | `curves.gains_at(sample)` |
 | Change the total, or a lone speaker's gain | `Settings { total_gain, solo_gain }`, which start at 2 and 1 times unity |
 
-Gains are set at points about 10 ms apart, and move in straight lines between them. An edit takes in the points on both sides of it, and a drawn curve is read at those points. A mute beats an override, and a later override beats an earlier one. Overrides that add up to more than the total are refused.
+Gains are set at points about 10 ms apart, and move in straight lines between them. An edit takes in the points on both sides of it, and a drawn curve is read at those points. A mute beats an override, and a later override beats an earlier one. Overrides that add up to more than the total at any point are refused. So to hand the whole total from one track to another, leave two frames between their overrides.
 
 ## Faults
 | Kind | What was found | What the mixer does |
@@ -93,22 +93,31 @@ The scene takes 24 MB and each plan's curves take 35 MB, so the peak is about 10
 Each group of up to sixteen tracks is heard on its own core, if the blocks are long enough to be worth sharing. The answers are the same on any number of cores, and `STET_CORES` limits them. A program that uses several cores doesn't get huge pages by itself, so if yours keeps a lot of audio in short lists, try `cores.use_huge_pages()`.
 
 ## What's proved, and what's tested
-These are proved, for every call that succeeds:
-- The gain curves never add up to more than the total, at their points or at any sample between.
-- The mix of a scene or of a block is exactly as long as its tracks.
+These are proved of `mix`, `plan` and `render` themselves. The claims are in automix.stet, src/rules.stet and proved.stet.
+- **The total.** At every sample, the curves' gains add up to no more than the total.
+- **Mutes.** A track's gain is 0 at every muted sample. With those curves, putting anything else in place of the muted samples leaves the mix the same to the last bit.
+- **Overrides.** An overridden track has the gain that was drawn at each point, rounded down, unless a mute or a later override takes in that point. At every overridden sample, its gain is the same whatever was heard and whatever the settings are.
+- **The mix.** It's exactly as long as its tracks. Each sample is the sum of the tracks' samples at that same position, times what `gains_at` gives there, with damaged samples as silence. So with the same curves, the size and order of the rendered blocks change nothing.
+- **What's accepted.** Edits are refused only if one names no track, is empty or out of order, or starts after the end, or if the overrides in force at some point come to more than the total. `plan` then names the first such point. A block is refused only if it has the wrong shape, or runs past the end. All of those are always refused.
+
+Where the proofs stop:
+- They're about calls that return or fail. That no call panics is only tested. Indexes and sums that aren't proved safe are checked as the code runs, and so are the arguments of `gains_at` and `points`.
+- The total and the overrides are proved in whole numbers. Turning one into an `F32` is proved right to one part in a million, and that it's exact is only tested. The mix's sums round as any `F32` does.
+- They hold whatever the automatic choice is, and say nothing of whether it's a good one. Of listening, they only cover which blocks are accepted, the scene's length and its number of tracks.
 
 The rest is only tested:
-- That a muted track's curve is 0 at the points on both sides of every muted sample.
-- That an overridden track's curve has the gain that was drawn at each point, rounded down, unless a mute or a later override covers that point.
-- That readings, faults and curves are exactly those of a plain version (in tests/), which goes a track and a frame at a time.
-- That sound input and edits are accepted, and that the mix is the tracks times those gains, with no delay.
-- That the block size changes nothing, to the last bit.
+- That listening in blocks of any size gives the same faults and curves, and so the same mix. The tests have up to 70 tracks with edits, and an optimized hour in five sizes of block.
+- That a track which is muted or dead throughout has no effect on the other tracks' gains.
+- That readings, faults, curves and their corners are exactly those of a plain version (in tests/), which goes a track and a frame at a time.
 - That the lanes agree with plain filters and a plain state machine.
-- Opening for speech, keeping out rustle, holding the noise steady and finding faults.
+- Opening for speech, keeping out rustle and finding faults.
+- Holding the noise steady, within the limits below. The tests have noise floors up to 22 dB apart, and up to sixteen speakers.
 
 ## Limits
 - **It has only been tried on synthetic voices** (demo/studio.stet), so listen to the first real scenes.
 - Speech is recognized by its vowels. A whisper, or a line under a rustle as loud as itself, may not open its microphone, and a dull rubbing sound may.
 - An actor who speaks 6 dB or more below another at the same time may be opened late or cut. At 12 dB below, that's about a fifth of the time.
-- The noise dips when more than four actors speak at once, and it changes with the speaker if their microphones' noise differs.
+- The noise dips when more than four actors speak at once: by 3 dB for eight, and 6 dB for sixteen. A total of 4 times unity holds it for sixteen.
+- If the microphones' noise differs, the mix's noise changes with the speaker by just that difference.
+- A crowd that talks on with no pause loses parts of its lines. Over 8 s, the worst-served actor's microphone was shut for up to 5% of the time with three to six speakers, 18% with eight and nearly half with sixteen. From eight on, a bystander's microphone may also be reported as `noisy`.
 - The mix isn't limited, so it can pass full scale when several actors shout.
