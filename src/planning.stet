@@ -106,5 +106,12 @@ pub fn plan(scene: Scene, edits: Edits, settings: Settings) -> Curves fails Edit
     }
   }
 
-  draft.curves(timeline)
+  curves = draft.curves(timeline)
+
+  // The claims on mutes and overrides follow from this.
+  prove every point, row in curves.rows {
+    every track, gain in row { obeys(gain, layout.control(point, track)) }
+  }
+
+  curves
 }

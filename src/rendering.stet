@@ -237,23 +237,30 @@ inline fn add_faded(
 ) {
   require samples.size >= mix.size, offset + mix.size <= size
 
-  claim every i in 0..mix.size {
-    identical(mix[i], (old mix)[i] + faded(samples[i], from, to, offset + i, size))
-  }
+  claim is_added_up_to(mix, old mix, mix.size, samples, from, to, offset, size)
 
   // Each gain is exact, so it's the same wherever in the frame a block begins.
   (first, slope) = (i32(from) * i32(size), i32(to) - i32(from))
-  whole = mix.size / line * line
-  for at in 0..whole by line {
+  lines = mix.size / line
+  for n in 0..lines {
+    // Without this function's invariants, its proof is a long search that doesn't always succeed.
+    invariant is_added_up_to(mix, old mix, n * line, samples, from, to, offset, size)
+
+    at = n * line
     samples.prefetch(min(at + lookahead, samples.size - 1))
-    edit sums = mix[at..at + line]
     for i, sample in samples[at..at + line] {
-      sums[i] += blocks.cleaned(sample)
+      // The line is done up to `i`.
+      invariant is_added_up_to(mix, old mix, at + i, samples, from, to, offset, size)
+
+      mix[at + i] += blocks.cleaned(sample)
         * factor_of(first + slope * (i32(offset + at) + i32(i)), size)
     }
   }
 
-  for i in whole..mix.size {
+  for i in lines * line..mix.size {
+    // The samples after the last whole line follow in the same way.
+    invariant is_added_up_to(mix, old mix, i, samples, from, to, offset, size)
+
     mix[i] += blocks.cleaned(samples[i]) * factor_of(first + slope * i32(offset + i), size)
   }
 }

@@ -60,6 +60,25 @@ spec fn faded(sample: F32, from: Gain, to: Gain, offset: Int, size: FrameSize) -
   heard(sample) * factor_of(i32(from * (size - offset) + to * offset), size)
 }
 
+// Says whether `mix` is `before` with faded samples added up to `end`.
+spec fn is_added_up_to(
+  mix: [F32],
+  before: [F32],
+  end: Int,
+  samples: [F32],
+  from: Gain,
+  to: Gain,
+  offset: Size,
+  size: FrameSize,
+) -> Bool {
+  mix.size == before.size <= samples.size and every i in 0..mix.size {
+    identical(
+      mix[i],
+      if i < end { before[i] + faded(samples[i], from, to, offset + i, size) } else { before[i] },
+    )
+  }
+}
+
 proof fn gain_in_a_frame(curves: Curves, track: Size, frame: Size, offset: Int, sample: Int) {
   spec size = curves.timeline.frame_size()
 
