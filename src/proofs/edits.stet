@@ -57,16 +57,11 @@ proof fn one_gain_is_on_a_curve(gain: Int, points: [Point], sample: Int) {
   claim is_on_curve(gain, points, sample) == (gain == curve_at(points, sample))
 
   if points.size == 1 { return }
-  (earlier, a, b) = (points[..points.size - 1], points[points.size - 2], points[points.size - 1])
+  (earlier, a) = (points[..points.size - 1], points[points.size - 2])
 
   // Only the last stretch of the curve matters from `a` on, and only the others do before it.
   prove every i in 0..earlier.size { points[i].at <= a.at }
-  if sample < a.at {
-    prove is_on_curve(gain, points, sample) == is_on_curve(gain, earlier, sample)
-    one_gain_is_on_a_curve(gain, earlier, sample)
-  } else if sample < b.at {
-    prove is_on_curve(gain, points, sample) == (gain == curve_at(points, sample))
-  }
+  if sample < a.at { one_gain_is_on_a_curve(gain, earlier, sample) }
 }
 
 // The override that decides a point is the last one drawn there.

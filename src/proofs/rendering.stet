@@ -118,8 +118,6 @@ proof fn adding_silence(sum: F32, sample: F32, size: FrameSize) {
   require sum.bits() != 0x8000_0000
 
   claim identical(sum + heard(sample) * factor_of(0, size), sum)
-
-  prove factor_of(0, size) == 0.0
 }
 
 proof fn closed_tracks_are_skipped(
