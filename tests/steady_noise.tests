@@ -97,3 +97,12 @@ test "a crowd never swells the noise, and only dips it by what the total forces"
   expect noise.stays_at(dip, 2.0, 3.0)
   expect noise.levels(0.0, 5.0).all(level => dip - 1.0 < level < 1.0)
 }
+
+test "a scene starts on the quietest microphone, even when they're all very quiet" {
+  expect noise_in([-12.0, -14.0, -22.0], [], 2.0, 1).stays_at(-22.0, 0.0, 2.0)
+}
+
+test "a rustle in a scene's first moments doesn't hand the room to the noisiest microphone" {
+  cues = [Cue { track: 0, action: :rustle, from: 0.35, to: 0.6 }]
+  expect noise_in([-3.0, 10.0, 0.0], cues, 3.0, 1).stays_at(0.0, 0.5, 3.0)
+}
