@@ -1,6 +1,7 @@
 // The background noise in the mix, when the microphones' noise differs and when crowds speak.
 
 import automix { Gain, Settings, unity }
+import random
 import ../demo/studio { Cue, Studio }
 
 const rate = 8000
@@ -105,4 +106,18 @@ test "a scene starts on the quietest microphone, even when they're all very quie
 test "a rustle in a scene's first moments doesn't hand the room to the noisiest microphone" {
   cues = [Cue { track: 0, action: :rustle, from: 0.35, to: 0.6 }]
   expect noise_in([-3.0, 10.0, 0.0], cues, 3.0, 1).stays_at(0.0, 0.5, 3.0)
+}
+
+test "at any level, a rustle at any time leaves the room on the quietest of the others" (
+  seed: u32,
+) {
+  var rng = random.new(seed)
+  quietest = 34.0 * rng.float() - 24.0
+  var floors = List.filled_by(4, i => quietest + 4.0 * F64(i))
+  rng.shuffle(edit floors)
+
+  (track, from) = (rng.below(4), 1.5 * rng.float())
+  noise = noise_in(floors, [Cue { track, action: :rustle, from, to: from + 0.3 }], 3.0, seed)
+  level = if floors[track] == quietest { quietest + 4.0 } else { quietest }
+  expect noise.stays_at(level, 2.0, 3.0)
 }
