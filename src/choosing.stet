@@ -6,6 +6,7 @@
 
 part proofs/choosing
 
+import ./detector { warm_up }
 import ./edits { Layout, Strip, is_in_order, strip_of }
 import ./judging { Judge, Verdict }
 import ./listening { Scene }
@@ -49,6 +50,7 @@ pub type Chooser {
   solo_gain: Gain,
   lead: Slot,
   hold: Slot,
+  first_known_noise: Size,
   step_up: F32,
   step_down: F32,
   judge: Judge,
@@ -69,6 +71,7 @@ pub fn Chooser.new(scene: Scene, layout: Layout, solo_gain: Gain) -> Chooser {
     solo_gain,
     lead: timeline.frames_in(lead_time),
     hold: timeline.frames_in(hold_time),
+    first_known_noise: timeline.frames_in(warm_up),
     step_up: 1.0 / F32(timeline.frames_in(fade_in)),
     step_down: 1.0 / F32(timeline.frames_in(fade_out)),
     judge: Judge(scene),
@@ -335,7 +338,9 @@ inline fn Chooser.near_rustle(self, track: Size) -> u64 {
 }
 
 // Returns a track's noise this many frames into the page, or at the scene's end if that's sooner.
+// Until the estimates have warmed up they say little about the microphones, so it looks past that.
 inline fn Chooser.noise_of(self, scene: Scene, track: Size, offset: Size) -> Int {
-  frame = min(@page * page_size + offset, scene.timeline.frame_count() - 1)
+  wanted = max(@page * page_size + offset, @first_known_noise)
+  frame = min(wanted, scene.timeline.frame_count() - 1)
   scene.books[track].page(frame / page_size).noise(frame % page_size)
 }

@@ -55,6 +55,9 @@ const least_power: F32 = 1e-12
 // The noise estimate starts high (-50 dB), since it falls much faster than it rises.
 const first_noise: F32 = 1e-5
 
+// By this time it has fallen to the quietest room that isn't dead.
+pub const warm_up = 800ms
+
 // How far each estimate moves in one frame.
 data Rates { frame_ms: F32, smoothing: F32, averaging: F32, noise_fall: F32, noise_rise: F32 }
 

@@ -87,17 +87,22 @@ fn Chooser.judge(edit self, scene: Scene, controls: [Control], frame: Size) {
   }
 }
 
+fn noise_at(scene: Scene, track: Size, frame: Size) -> i8 {
+  readings = scene.readings[track]
+  readings[min(max(frame, frames_in(scene.timeline, 800)), readings.size - 1)].noise
+}
+
 fn Chooser.choose_holder(edit self, scene: Scene, point: Size, free: [Size]) {
   if @frames_judged == 0 { return }
 
   frame = @frames_judged - 1
   @holder = free.min_by(track => {
-    difference = (Int(scene.readings[track][frame].noise) - Int(@room_noise)).abs()
+    difference = (Int(noise_at(scene, track, frame)) - Int(@room_noise)).abs()
     (@microphones[track].last_rustle >= point, @holder != track, difference)
   })
 
   if @holder is some(holder) and @microphones[holder].last_rustle < point {
-    @room_noise = scene.readings[holder][min(point, frame)].noise
+    @room_noise = noise_at(scene, holder, point)
   }
 }
 
