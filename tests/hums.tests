@@ -1,7 +1,10 @@
 // A microphone that hums is reported and kept out of the mix, and its actor is still heard.
 
 import automix { Mix }
+import math { tau }
+import random { Rng }
 import ../demo/studio { Cue, Studio }
+import ./generated { one_of }
 
 const stage = Studio { track_count: 3, seconds: 9.0, sample_rate: 8000 }
 
@@ -53,4 +56,41 @@ test "a damaged sample now and then doesn't hide a hum" {
   mix = automix.mix(tracks, stage.sample_rate)
   expect mix.stays(0, 1.0, 9.0, 0.0, 0.0) and mix.stays(1, 3.0, 5.0, 1.0, 1.0)
   expect mix.reports_hum(1.0, 9.0) and mix.faults.count(fault => fault.kind is :damaged) == 5
+}
+
+// A sound to add to a track. It's a hiss if it has no pitch, and `level` is its RMS.
+data Drone { hertz: F64?, level: F64 }
+
+fn any_drone(edit rng: Rng, least_decibels: F64, most_decibels: F64) -> Drone {
+  decibels = least_decibels + (most_decibels - least_decibels) * rng.float()
+  hertz: F64? = one_of(edit rng, [none, 60.0, 120.0, 450.0, 1000.0, 3000.0])
+  Drone { hertz, level: 10.0.pow(decibels / 20.0) }
+}
+
+fn Drone.add_to(self, edit rng: Rng, edit track: [F32], set: Studio, from: F64, to: F64) {
+  step = tau * (@hertz else 0.0) / F64(set.sample_rate)
+  for i, edit sample in track[set.sample_at(from)..set.sample_at(to)] {
+    wave = if @hertz is none { rng.normal() } else { 2.0.sqrt() * (step * F64(i)).sin() }
+    sample += F32(@level * wave)
+  }
+}
+
+fn any_stage(edit rng: Rng, seconds: F64) -> Studio {
+  sample_rate = one_of(edit rng, [8000, 11_025, 12_000])
+  Studio { track_count: 3, seconds, sample_rate, seed: rng.below(1000) }
+}
+
+test "any hum or hiss is reported and kept out, however much it's clipped or damaged" (seed: u32) {
+  var rng = random.new(seed)
+  set = any_stage(edit rng, 6.0)
+  var tracks = set.record([speak(1, 2.0, 4.0, -6.0)])
+  any_drone(edit rng, -30.0, 12.0).add_to(edit rng, edit tracks[0], set, 1.0, 5.5)
+  clip(edit tracks[0])
+  for _ in 0..one_of(edit rng, [0, 1, 10, 1000]) {
+    tracks[0][rng.below(tracks[0].size)] = one_of(edit rng, [F32.nan(), F32.infinity(), -1e9])
+  }
+
+  mix = automix.mix(tracks, set.sample_rate)
+  expect mix.reports_hum(1.0, 5.5)
+  expect mix.stays(0, 1.0, 5.5, 0.0, 0.0) and mix.stays(1, 2.0, 4.0, 1.0, 1.0)
 }
