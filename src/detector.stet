@@ -133,7 +133,8 @@ pub inline fn Detector.read(edit self, measures: Measures) -> [Reading; lanes] {
   for lane in 0..lanes {
     level = decibels(@voice.power[lane])
     noise = decibels(@voice.noise[lane] + @scratch.noise[lane])
-    readings[lane] = reading_of(@phases[lane], @symptom(lane, measures), level, noise)
+    symptom = @symptom(lane, measures)
+    readings[lane] = reading_of(@phases[lane], symptom, @is_steady(lane), level, noise)
   }
 
   readings
@@ -141,11 +142,15 @@ pub inline fn Detector.read(edit self, measures: Measures) -> [Reading; lanes] {
 
 inline fn Detector.power(self, lane: Int) -> F32 { @voice.power[lane] + @scratch.power[lane] }
 
+// Says whether a lane has a loud, steady sound, such as a hum.
+inline fn Detector.is_steady(self, lane: Int) -> Bool {
+  (power, average) = (@power(lane), @average[lane])
+  (0.5 * average < power) & (power < 2.0 * average) & (power > noisy_power)
+}
+
 // Returns the code of a lane's worst symptom.
 inline fn Detector.symptom(self, lane: Int, measures: Measures) -> i32 {
-  (power, average) = (@power(lane), @average[lane])
-  is_noisy = (0.5 * average < power) & (power < 2.0 * average) & (power > noisy_power)
-  var code = if is_noisy { symptom_code(:noisy) } else { no_symptom }
+  var code = no_symptom
   if measures.clipped[lane] >= 3.0 { code = symptom_code(:clipping) }
   if @phases[lane] == dead { code = symptom_code(:silent) }
   if measures.damaged[lane] > 0.0 { code = symptom_code(:damaged) }

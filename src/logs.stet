@@ -3,8 +3,11 @@
 import masks
 import ./books { Book }
 import ./faults { Fault, FaultFinder }
-import ./pages { Page, Slot, mask_of, page_size, with_frames_before }
-import ./readings { Reading, noise_of, phase_code, reading_of, symptom_code_of, symptom_of }
+import ./hums { HumFinder }
+import ./pages { Page, Slot, page_size, with_frames_before }
+import ./readings {
+  Reading, noise_of, phase_code, reading_of, shows_steady, symptom_code_of, symptom_of,
+}
 import ./timeline { Timeline }
 
 // `latest` has the last reading of the last page, and then the `waiting` ones that came after it.
@@ -13,9 +16,12 @@ pub type TrackLog {
   waiting: Slot = 0,
   book: Book = Book(),
   finder: FaultFinder,
+  hums: HumFinder,
 }
 
-pub fn TrackLog.new(track: Size) -> TrackLog { TrackLog { finder: FaultFinder(track) } }
+pub fn TrackLog.new(track: Size) -> TrackLog {
+  TrackLog { finder: FaultFinder(track), hums: HumFinder(track) }
+}
 
 // Takes the next frame's reading. Only the timeline's rate is used.
 pub inline fn TrackLog.push(edit self, reading: Reading, timeline: Timeline) {
@@ -29,6 +35,13 @@ simd fn TrackLog.turn_page(edit self, timeline: Timeline) {
   while changes != 0 {
     slot = masks.first_set_bit(changes)
     @finder.change_to(symptom_of(@latest[slot + 1]), @book.size * page_size + slot, timeline)
+    changes = masks.clear_first_set_bit(changes)
+  }
+
+  changes = masks.bitmask_x64(i => shows_steady(@latest[i + 1]) != shows_steady(@latest[i]))
+  while changes != 0 {
+    slot = masks.first_set_bit(changes)
+    @hums.change_to(shows_steady(@latest[slot + 1]), @book.size * page_size + slot, timeline)
     changes = masks.clear_first_set_bit(changes)
   }
 
@@ -53,16 +66,13 @@ simd fn TrackLog.turn_page(edit self, timeline: Timeline) {
 pub fn TrackLog.finish(take self, timeline: Timeline) -> (Book, List<Fault>) {
   if @waiting > 0 {
     noise = noise_of(@latest[@waiting])
-    @latest[@waiting + 1..].fill(reading_of(phase_code(:quiet), readings.no_symptom, 0, noise))
+    quiet = reading_of(phase_code(:quiet), readings.no_symptom, false, 0, noise)
+    @latest[@waiting + 1..].fill(quiet)
     @turn_page(timeline)
   }
 
   @finder.change_to(none, timeline.frame_count(), timeline)
-  for (first, end) in @finder.hums(timeline) {
-    for i in first / page_size..end.ceil_div(page_size) {
-      @book.page(i).mark_as_rustle(mask_of(first - i * page_size, end - i * page_size))
-    }
-  }
-
-  (take @book, @finder.faults(timeline))
+  @hums.change_to(false, timeline.frame_count(), timeline)
+  @hums.mark(edit @book, timeline)
+  (take @book, @finder.faults(timeline) + @hums.faults(timeline))
 }

@@ -151,7 +151,10 @@ fn scene_of(tracks: [List<plain_listening.Reading>], timeline: Timeline) -> Scen
     var log = TrackLog(track)
     for each in tracks[track] {
       symptom = each.symptom.map(symptom_code) else no_symptom
-      log.push(reading_of(phase_code(each.phase), symptom, each.level, each.noise), timeline)
+      log.push(
+        reading_of(phase_code(each.phase), symptom, each.is_steady, each.level, each.noise),
+        timeline,
+      )
     }
 
     log
@@ -201,7 +204,14 @@ test "a long scene's gains are the plain version's" {
 
 // A quiet track of 200 frames, apart from single frames that each have a phase and a level.
 fn blips(noise: i8, frames: [(Int, Phase, Int)]) -> List<plain_listening.Reading> {
-  quiet = plain_listening.Reading { phase: :quiet, level: -70, noise, symptom: none }
+  quiet = plain_listening.Reading {
+    phase: :quiet,
+    level: -70,
+    noise,
+    symptom: none,
+    is_steady: false,
+  }
+
   var readings = List.filled(200, quiet)
   for (frame, phase, level) in frames {
     readings[frame] = plain_listening.Reading { ..quiet, phase, level: i8(level) }

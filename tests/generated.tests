@@ -44,14 +44,21 @@ pub fn any_readings(edit rng: Rng, frame_count: Size) -> List<Reading> {
   var readings = List<Reading>(), noise = -64 + rng.below(3)
   while readings.size < frame_count {
     phase = if rng.below(2) == 0 { Phase.quiet } else { one_of(edit rng, Phase.all) }
-    symptom: FaultKind? = one_of(edit rng, [none, :noisy, :noisy, :clipping, :damaged, :silent])
+    symptom: FaultKind? = one_of(edit rng, [none, none, none, :clipping, :damaged, :silent])
+    is_steady = rng.below(3) == 0
     level = one_of(edit rng, [-120, -42, -36, -30, -24, 60])
     for _ in 0..=rng.below(one_of(edit rng, [2, 2, 30, 30, 130, 700])) {
       if rng.below(16) == 0 {
         noise = (noise + one_of(edit rng, [-2, -1, 1, 1, 1])).clamp(-70, -60)
       }
 
-      readings.push(Reading { phase, level: i8(level + rng.below(2)), noise: i8(noise), symptom })
+      readings.push(Reading {
+        phase,
+        level: i8(level + rng.below(2)),
+        noise: i8(noise),
+        symptom,
+        is_steady,
+      })
     }
   }
 

@@ -6,7 +6,7 @@ import ../src/faults { Fault }
 import ../src/readings { FaultKind, Phase }
 import ../src/timeline { Timeline }
 
-pub data Reading { phase: Phase, level: i8, noise: i8, symptom: FaultKind? }
+pub data Reading { phase: Phase, level: i8, noise: i8, symptom: FaultKind?, is_steady: Bool }
 
 pub data Scene { timeline: Timeline, readings: List<List<Reading>>, faults: List<Fault> }
 
@@ -129,12 +129,12 @@ fn read(frames: [Measures], timeline: Timeline) -> List<Reading> {
       _ if frame.damaged > 0 => :damaged
       :dead => :silent
       _ if frame.clipped >= 3 => :clipping
-      _ if 0.5 * average < power < 2.0 * average and power > 1e-4 => :noisy
       else => none
     }
 
     (level, noise) = (decibels(voice.power), decibels(voice.noise + scratch.noise))
-    Reading { phase, level, noise, symptom }
+    is_steady = 0.5 * average < power < 2.0 * average and power > 1e-4
+    Reading { phase, level, noise, symptom, is_steady }
   })
 }
 
@@ -147,13 +147,13 @@ fn mark_consonants(edit readings: [Reading], timeline: Timeline) {
   }
 }
 
-fn find_faults(readings: [Reading], track: Size, timeline: Timeline) -> List<Fault> {
+fn find_faults(symptoms: [FaultKind?], track: Size, timeline: Timeline) -> List<Fault> {
   size = timeline.frame_size()
   var found = List<Fault>(), end: Size = 0
-  for run in readings.chunks_by(reading => reading.symptom) {
+  for run in symptoms.chunks_by(symptom => symptom) {
     first = end
     end += run.size
-    kind = run[0].symptom else continue
+    kind = run[0] else continue
     if kind is :noisy and run.size < frames_in(timeline, 3000) { continue }
 
     (from, to) = (first * size, min(end * size, timeline.length))
@@ -172,8 +172,8 @@ fn find_faults(readings: [Reading], track: Size, timeline: Timeline) -> List<Fau
 fn discount_noise(edit readings: [Reading], fault: Fault, timeline: Timeline) {
   (first, end) = (fault.from / timeline.frame_size(), fault.to.ceil_div(timeline.frame_size()))
   var start = first
-  for length in readings[first..end].chunks_by(reading => reading.symptom).map(run => run.size) {
-    if readings[start].symptom == :noisy and length >= frames_in(timeline, 400) {
+  for length in readings[first..end].chunks_by(each => each.is_steady).map(run => run.size) {
+    if readings[start].is_steady and length >= frames_in(timeline, 400) {
       mark_as_rustle(edit readings[start..start + length])
     }
 
@@ -196,8 +196,10 @@ pub fn finish(take readings: List<List<Reading>>, timeline: Timeline) -> Scene {
   var faults = List<Fault>()
   for track in 0..readings.size {
     mark_consonants(edit readings[track], timeline)
-    for fault in find_faults(readings[track], track, timeline) {
-      if fault.kind is :noisy { discount_noise(edit readings[track], fault, timeline) }
+    faults.append(find_faults(readings[track].map(each => each.symptom), track, timeline))
+    steady = readings[track].map(each => if each.is_steady { FaultKind.noisy } else { none })
+    for fault in find_faults(steady, track, timeline) {
+      discount_noise(edit readings[track], fault, timeline)
       faults.push(fault)
     }
   }
