@@ -94,3 +94,14 @@ test "any hum or hiss is reported and kept out, however much it's clipped or dam
   expect mix.reports_hum(1.0, 5.5)
   expect mix.stays(0, 1.0, 5.5, 0.0, 0.0) and mix.stays(1, 2.0, 4.0, 1.0, 1.0)
 }
+
+test "a short word over a hum is heard, even at the end of the hum's passage" {
+  mix = automix.mix(stage.record([hum(0.0, 9.0, -6.0), speak(0, 7.0, 7.25, 8.0)]), 8000)
+  expect mix.stays(0, 7.0, 7.25, 0.5, 1.0)
+}
+
+test "a drawn-out cry over a hum is heard to its end" {
+  var tracks = stage.record([hum(0.0, 9.0, -6.0)]), rng = random.new(1)
+  Drone { hertz: 450.0, level: 0.3 }.add_to(edit rng, edit tracks[0], stage, 3.5, 4.7)
+  expect automix.mix(tracks, 8000).stays(0, 3.5, 4.7, 1.0, 1.0)
+}
