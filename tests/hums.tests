@@ -105,3 +105,19 @@ test "a drawn-out cry over a hum is heard to its end" {
   Drone { hertz: 450.0, level: 0.3 }.add_to(edit rng, edit tracks[0], stage, 3.5, 4.7)
   expect automix.mix(tracks, 8000).stays(0, 3.5, 4.7, 1.0, 1.0)
 }
+
+test "whatever an actor says well above a hum or hiss is heard, whenever it comes" (seed: u32) {
+  var rng = random.new(seed)
+  set = any_stage(edit rng, 9.0)
+  from = 7.5 * rng.float()
+  (to, is_cry) = (from + one_of(edit rng, [0.25, 0.6, 1.2]), rng.below(2) == 0)
+  var tracks = set.record(if is_cry { [] } else { [speak(0, from, to, 12.0)] })
+  if is_cry {
+    Drone { hertz: 450.0, level: 0.4 }.add_to(edit rng, edit tracks[0], set, from, to)
+  }
+
+  any_drone(edit rng, -36.0, -32.0).add_to(edit rng, edit tracks[0], set, 0.0, 9.0)
+
+  // The neighbors' microphones may open too, and take a share.
+  expect automix.mix(tracks, set.sample_rate).stays(0, from, to, 0.5, 1.0)
+}
