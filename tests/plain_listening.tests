@@ -171,23 +171,32 @@ fn find_faults(symptoms: [FaultKind?], track: Size, timeline: Timeline) -> List<
 
 fn discount_noise(edit readings: [Reading], fault: Fault, timeline: Timeline) {
   (first, end) = (fault.from / timeline.frame_size(), fault.to.ceil_div(timeline.frame_size()))
+  (settling, edge) = (frames_in(timeline, 200), frames_in(timeline, 400))
+  var ceiling = lowest_level(readings[first..first + edge]) + 6
+  mark_as_rustle(edit readings[max(first - settling, 0)..first], ceiling)
+
   var start = first
   for length in readings[first..end].chunks_by(each => each.is_steady).map(run => run.size) {
-    if readings[start].is_steady and length >= frames_in(timeline, 400) {
-      mark_as_rustle(edit readings[start..start + length])
+    if readings[start].is_steady and length >= frames_in(timeline, 3000) {
+      mark_as_rustle(edit readings[start..start + length], 127)
+      ceiling = lowest_level(readings[start + length - edge..start + length]) + 6
+    } else if readings[start].is_steady and length >= edge {
+      mark_as_rustle(edit readings[start..start + length], ceiling)
     }
 
     start += length
   }
 
-  settling = frames_in(timeline, 200)
-  mark_as_rustle(edit readings[max(first - settling, 0)..first])
-  mark_as_rustle(edit readings[end..min(end + settling, readings.size)])
+  mark_as_rustle(edit readings[end..min(end + settling, readings.size)], ceiling)
 }
 
-fn mark_as_rustle(edit readings: [Reading]) {
+fn lowest_level(readings: [Reading]) -> Int {
+  readings.map(reading => Int(reading.level)).min() else panic("there are readings")
+}
+
+fn mark_as_rustle(edit readings: [Reading], ceiling: Int) {
   for edit reading in readings {
-    if reading.phase is not :dead { reading.phase = :rustle }
+    if reading.phase is not :dead and reading.level <= ceiling { reading.phase = :rustle }
   }
 }
 
