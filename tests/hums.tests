@@ -121,3 +121,19 @@ test "whatever an actor says well above a hum or hiss is heard, whenever it come
   // The neighbors' microphones may open too, and take a share.
   expect automix.mix(tracks, set.sample_rate).stays(0, from, to, 0.5, 1.0)
 }
+
+test "a hum is reported and kept out of the pauses, though none of them lasts three seconds" {
+  lines = List.filled_by(3, i => speak(0, 1.0 + 3.0 * F64(i), 2.0 + 3.0 * F64(i), 8.0))
+  mix = automix.mix(stage.record(lines + [hum(0.0, 9.0, -6.0)]), 8000)
+  expect mix.reports_hum(0.0, 9.0)
+  expect lines.all(line => mix.stays(0, line.from, line.to, 0.5, 1.0))
+  expect mix.stays(0, 2.5, 3.6, 0.0, 0.0) and mix.stays(0, 5.5, 6.6, 0.0, 0.0)
+}
+
+test "a hum that keeps dropping out is kept out, and doesn't shut out a line" {
+  var tracks = stage.record([hum(1.0, 9.0, 20.0), speak(1, 3.0, 5.0)])
+  for at in 0..tracks[0].size by stage.sample_at(2.0) { tracks[0][at..at + 300].fill(0.0) }
+  mix = automix.mix(tracks, 8000)
+  expect mix.stays(0, 1.0, 9.0, 0.0, 0.0) and mix.stays(1, 3.0, 5.0, 1.0, 1.0)
+  expect mix.reports_hum(1.0, 9.0)
+}
