@@ -137,3 +137,55 @@ test "a hum that keeps dropping out is kept out, and doesn't shut out a line" {
   expect mix.stays(0, 1.0, 9.0, 0.0, 0.0) and mix.stays(1, 3.0, 5.0, 1.0, 1.0)
   expect mix.reports_hum(1.0, 9.0)
 }
+
+// About one seed in 10,000 has a voice that cancels the hum midway, which README's Limits covers.
+test "any hum or hiss is reported whole and kept out, whatever keeps interrupting it" (seed: u32) {
+  var rng = random.new(seed)
+  set = any_stage(edit rng, 10.0)
+  var cues = List<Cue>(), dropouts = List<F64>()
+  for i in 0..4 {
+    from = 1.4 + 2.0 * F64(i) + 0.2 * rng.float()
+    match rng.below(4) {
+      0 => cues.push(speak(0, from, from + 0.6, 12.0))
+      1 => cues.push(speak(1, from, from + 0.6, 12.0))
+      2 => cues.push(Cue { track: 0, action: :rustle, from, to: from + 0.6 })
+      else => dropouts.push(from)
+    }
+  }
+
+  var tracks = set.record(cues)
+  any_drone(edit rng, -34.0, -20.0).add_to(edit rng, edit tracks[0], set, 0.5, 9.5)
+  for from in dropouts {
+    tracks[0][set.sample_at(from)..set.sample_at(from + 0.03 + 0.3 * rng.float())].fill(0.0)
+  }
+
+  mix = automix.mix(tracks, set.sample_rate)
+  expect mix.reports_hum(0.5, 9.5)
+  for i in 0..4 {
+    expect mix.stays(0, 2.7 + 2.0 * F64(i), 3.0 + 2.0 * F64(i), 0.0, 0.0)
+  }
+
+  for cue in cues {
+    if cue.track == 1 { expect mix.stays(1, cue.from, cue.to, 0.7, 1.0) }
+  }
+}
+
+// These two keep a cure for the one above from going too far.
+test "a song's long notes don't add up to a hum, whether they're joined or not" {
+  (breath, step) = each((0.1, 0.0), (0.0, 6.0), (0.1, 6.0))
+  var tracks = stage.record([]), rng = random.new(1)
+  for i in 0..6 {
+    (from, decibels) = (1.0 + 1.2 * F64(i), -20.0 + step * F64(i % 3))
+    note = Drone { hertz: 300.0 + 50.0 * F64(i), level: 10.0.pow(decibels / 20.0) }
+    note.add_to(edit rng, edit tracks[0], stage, from, from + 1.2 - breath)
+  }
+
+  expect automix.mix(tracks, 8000).faults == []
+}
+
+test "nor does the babble of a crowd that never pauses" {
+  (count, decibels) = each((3, 10.0), (6, 0.0), (8, 0.0))
+  cues = List.filled_by(count, i => speak(i * 24 / count, 0.0, 20.0, decibels))
+  tracks = Studio { track_count: 24, seconds: 20.0, sample_rate: 8000 }.record(cues)
+  expect automix.mix(tracks, 8000).faults == []
+}
