@@ -2,7 +2,7 @@ import ./pages { page_size }
 import ./readings { reading_of }
 
 fn page_at_level(level: Int) -> Page {
-  Page([reading_of(0, 0, false, i32(level), 0); page_size + 1])
+  Page([reading_of(0, 0, false, 0, i32(level), 0); page_size + 1])
 }
 
 test "a book keeps its pages in order, from one volume to the next" {

@@ -131,10 +131,10 @@ pub inline fn Detector.read(edit self, measures: Measures) -> [Reading; lanes] {
 
   var readings = [Reading(0); lanes]
   for lane in 0..lanes {
-    level = decibels(@voice.power[lane])
+    (loudness, level) = (decibels(@power(lane)), decibels(@voice.power[lane]))
     noise = decibels(@voice.noise[lane] + @scratch.noise[lane])
     symptom = @symptom(lane, measures)
-    readings[lane] = reading_of(@phases[lane], symptom, @is_steady(lane), level, noise)
+    readings[lane] = reading_of(@phases[lane], symptom, @is_steady(lane), loudness, level, noise)
   }
 
   readings

@@ -1,95 +1,194 @@
 // Finds where a microphone has a loud, steady hum or hiss, whatever else is wrong with it.
+//
+// A line or a dropout breaks a hum's steadiness, so it's put together from stretches. They belong
+// to one sound if they're at one level, and the track never gets softer than that between them.
 
 import masks { bitmask_x64 }
 import ./books { Book }
 import ./faults { Fault }
 import ./pages { mask_of, page_size }
+import ./readings {
+  Reading, loudness_of, no_symptom, phase_code, phase_code_of, reading_of, shows_steady,
+}
 import ./timeline { Timeline }
 
-// An actor can hold a note for a while.
+// A hum's stretches add up to at least this. An actor can hold a note for a while.
 const shortest_hum = 3s
 
 // The middle of a vowel is steady too, but not for as long as this.
 const shortest_stretch = 400ms
 
-// Hums that are no further apart than this are listed as one passage. A line can hide a hum.
+// Hums that are no further apart than this are listed as one passage.
 const longest_gap = 5s
 
 // A hum isn't steady for this long as it starts and stops.
 const settling = 200ms
 
+// A hum is taken to go on through a dropout, if it's back within this time.
+const longest_dropout = 500ms
+
+// A sound takes in stretches that are up to `rise` dB louder than its first, and it ends when the
+// track is over `sag` dB softer.
+data Tolerance { rise: F64, sag: F64 }
+
+// This tells whether there's a hum. A crowd's babble can be steady too, but it keeps sagging.
+const strict = Tolerance { rise: 1.0, sag: 2.0 }
+
+// This tells how long a hum goes on. A voice at the same pitch can cancel it for a moment.
+const loose = Tolerance { rise: 2.0, sag: 9.0 }
+
 // A voice that's over this many dB louder than a hum is never taken for it.
 const voice_margin = 6
 
-// A run of frames.
-data Stretch { first: Size, end: Size }
-
-fn Stretch.is_hum(self, timeline: Timeline) -> Bool {
-  @end - @first >= timeline.frames_in(shortest_hum)
+// A run of steady frames.
+data Stretch {
+  first: Size,
+  end: Size,
+  loudness_sum: Int,
+  // The track's least loudness from the start of the stretch before to the start of this.
+  dip: Int,
+  is_hum: Bool = false,
+  resumes: Size? = none,  // Where the next stretch of its hum starts.
 }
 
-// Collects one track's steady stretches. If it's in one, that began at frame `since`.
-pub type HumFinder { track: Size, since: Size? = none, stretches: List<Stretch> = [] }
+fn Stretch.size(self) -> Int { @end - @first }
+fn Stretch.loudness(self) -> F64 { F64(@loudness_sum) / F64(@size()) }
+
+// Collects one track's stretches. `run` is the one that the last frame is in, however short.
+pub type HumFinder {
+  track: Size,
+  stretches: List<Stretch> = [],
+  run: Stretch? = none,
+  dip: Int = Int.max_value(),
+  previous: Reading = reading_of(phase_code(:quiet), no_symptom, false, 0, 0, 0),
+  dropout_end: Size = 0,
+}
 
 pub fn HumFinder.new(track: Size) -> HumFinder { HumFinder { track } }
 
-// Starts or ends a run of steady frames.
-pub fn HumFinder.change_to(edit self, is_steady: Bool, frame: Size, timeline: Timeline) {
-  if @since is some(first) and frame - first >= timeline.frames_in(shortest_stretch) {
-    @stretches.push(Stretch { first, end: frame })
+inline fn is_dead(reading: Reading) -> Bool { phase_code_of(reading) == phase_code(:dead) }
+
+// Takes the next frame's reading. Only the timeline's rate is used.
+pub inline fn HumFinder.read(edit self, reading: Reading, frame: Size, timeline: Timeline) {
+  // A dropout isn't a dip. It starts partway through the frame before the first dead one.
+  previous = replace(edit @previous, reading)
+  if is_dead(reading) and not is_dead(previous) {
+    @dropout_end = frame + timeline.frames_in(longest_dropout)
   }
 
-  @since = if is_steady { frame } else { none }
+  if frame >= @dropout_end { @dip = min(@dip, loudness_of(previous)) }
+
+  if not shows_steady(reading) {
+    @end_run(timeline)
+  } else if edit @run is some(run) {
+    run.end = frame + 1
+    run.loudness_sum += loudness_of(reading)
+  } else {
+    dip = replace(edit @dip, Int.max_value())
+    @run = Stretch { first: frame, end: frame + 1, loudness_sum: loudness_of(reading), dip }
+  }
 }
 
-fn HumFinder.passages(self, timeline: Timeline) -> List<Stretch> {
-  var passages = List<Stretch>()
-  for stretch in @stretches {
-    if not stretch.is_hum(timeline) { continue }
-    if edit passages.last() is some(last)
-        and stretch.first - last.end <= timeline.frames_in(longest_gap) {
-      last.end = stretch.end
+inline fn HumFinder.end_run(edit self, timeline: Timeline) {
+  run = @run.take() else return
+  if run.size() >= timeline.frames_in(shortest_stretch) {
+    @stretches.push(run)
+  } else {
+    @dip = min(@dip, run.dip)
+  }
+}
+
+// The positions of the stretches that make up one sound, and the loudness of the first.
+data Sound { loudness: F64, members: List<Size> }
+
+fn sounds_of(stretches: [Stretch], tolerance: Tolerance) -> List<Sound> {
+  Tolerance { rise, sag } = tolerance
+
+  // A note can be held over a hum, so several sounds may be going on. The loudest is last.
+  var going = List<Sound>(), ended = List<Sound>()
+  for i, stretch in stretches {
+    // A stretch belongs to the softest sound that it fits, and shows that the louder ones are over.
+    fit = going.partition_point(sound => sound.loudness + rise < stretch.loudness())
+    lasting = going.partition_point(sound => sound.loudness <= F64(stretch.dip) + sag)
+    ended.append(going.split_off(min(fit + 1, lasting)))
+    if edit going.get(fit) is some(sound) {
+      sound.members.push(i)
     } else {
-      passages.push(stretch)
+      going.push(Sound { loudness: stretch.loudness(), members: [i] })
+    }
+  }
+
+  ended + going
+}
+
+// Ends the track, marks its hums in its book, and returns their passages.
+pub fn HumFinder.finish(take self, edit book: Book, timeline: Timeline) -> List<Fault> {
+  @end_run(timeline)
+  for sound in sounds_of(@stretches, strict) {
+    if sound.members.sum(i => @stretches[i].size()) >= timeline.frames_in(shortest_hum) {
+      for i in sound.members { @stretches[i].is_hum = true }
+    }
+  }
+
+  for sound in sounds_of(@stretches, loose) {
+    if not sound.members.any(i => @stretches[i].is_hum) { continue }
+    for k, i in sound.members {
+      @stretches[i].is_hum = true
+      if sound.members.get(k + 1) is some(next) { @stretches[i].resumes = @stretches[next].first }
+    }
+  }
+
+  var faults = List<Fault>()
+  for (first, end) in @passages(timeline) {
+    mark_passage(edit book, @stretches[@count_before(first)..@count_before(end)], timeline)
+    (from, to) = (first * timeline.frame_size(), min(end * timeline.frame_size(), timeline.length))
+    faults.push(Fault { track: @track, kind: :noisy, from, to })
+  }
+
+  faults
+}
+
+// Returns the frames where each passage starts and ends.
+fn HumFinder.passages(self, timeline: Timeline) -> List<(Size, Size)> {
+  var passages = List<(Size, Size)>()
+  for stretch in @stretches {
+    if not stretch.is_hum { continue }
+    end = stretch.resumes else stretch.end
+    if edit passages.last() is some(last)
+        and stretch.first - last.1 <= timeline.frames_in(longest_gap) {
+      last.1 = max(last.1, end)
+    } else {
+      passages.push((stretch.first, end))
     }
   }
 
   passages
 }
 
-// Returns the faults of a finished scene, whose last frame may be short.
-pub fn HumFinder.faults(self, timeline: Timeline) -> List<Fault> {
-  size = timeline.frame_size()
-  @passages(timeline).map(passage => {
-    (from, to) = (passage.first * size, min(passage.end * size, timeline.length))
-    Fault { track: @track, kind: :noisy, from, to }
-  })
+fn HumFinder.count_before(self, frame: Size) -> Int {
+  @stretches.partition_point(stretch => stretch.first < frame)
 }
 
 // A hum passes for a vowel until the noise estimate has caught up with it. This marks it as rustle,
-// so that only speech over it opens the microphone.
-pub fn HumFinder.mark(self, edit book: Book, timeline: Timeline) {
+// so that only speech over it opens the microphone. A passage starts with a stretch of a hum.
+fn mark_passage(edit book: Book, stretches: [Stretch], timeline: Timeline) {
   (margin, edge) = (timeline.frames_in(settling), timeline.frames_in(shortest_stretch))
-  for passage in @passages(timeline) {
-    // A hum can swell or fade, so what's beside it is compared with its nearest end.
-    var ceiling = ceiling_of(book, passage.first, passage.first + edge)
-    mark_as_rustle(edit book, max(passage.first - margin, 0), passage.first, ceiling)
-    for stretch in @stretches[@count_before(passage.first)..@count_before(passage.end)] {
-      if stretch.is_hum(timeline) {
-        mark_as_rustle(edit book, stretch.first, stretch.end)
-        ceiling = ceiling_of(book, stretch.end - edge, stretch.end)
-      } else {
-        mark_as_rustle(edit book, stretch.first, stretch.end, ceiling)
-      }
+  var ceiling = 0
+  for stretch in stretches {
+    Stretch { first, end, .. } = stretch
+    if not stretch.is_hum {
+      mark_as_rustle(edit book, first, end, ceiling)
+      continue
     }
 
-    end = min(passage.end + margin, timeline.frame_count())
-    mark_as_rustle(edit book, passage.end, end, ceiling)
+    // A hum can swell or fade, so what's beside it is compared with its nearest end.
+    ceiling = ceiling_of(book, first, first + edge)
+    mark_as_rustle(edit book, max(first - margin, 0), first, ceiling)
+    mark_as_rustle(edit book, first, end)
+    ceiling = ceiling_of(book, end - edge, end)
+    until = stretch.resumes else min(end + margin, timeline.frame_count())
+    mark_as_rustle(edit book, end, until, ceiling)
   }
-}
-
-fn HumFinder.count_before(self, frame: Size) -> Int {
-  @stretches.partition_point(stretch => stretch.first < frame)
 }
 
 // Returns the highest level of the voice band that may only be the hum in these frames.

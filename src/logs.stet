@@ -5,9 +5,7 @@ import ./books { Book }
 import ./faults { Fault, FaultFinder }
 import ./hums { HumFinder }
 import ./pages { Page, Slot, page_size, with_frames_before }
-import ./readings {
-  Reading, noise_of, phase_code, reading_of, shows_steady, symptom_code_of, symptom_of,
-}
+import ./readings { Reading, noise_of, phase_code, reading_of, symptom_code_of, symptom_of }
 import ./timeline { Timeline }
 
 // `latest` has the last reading of the last page, and then the `waiting` ones that came after it.
@@ -38,11 +36,8 @@ simd fn TrackLog.turn_page(edit self, timeline: Timeline) {
     changes = masks.clear_first_set_bit(changes)
   }
 
-  changes = masks.bitmask_x64(i => shows_steady(@latest[i + 1]) != shows_steady(@latest[i]))
-  while changes != 0 {
-    slot = masks.first_set_bit(changes)
-    @hums.change_to(shows_steady(@latest[slot + 1]), @book.size * page_size + slot, timeline)
-    changes = masks.clear_first_set_bit(changes)
+  for slot in 0..page_size {
+    @hums.read(@latest[slot + 1], @book.size * page_size + slot, timeline)
   }
 
   // A line's first consonant sounds like a rustle until the vowel comes, so it's marked as the
@@ -66,13 +61,12 @@ simd fn TrackLog.turn_page(edit self, timeline: Timeline) {
 pub fn TrackLog.finish(take self, timeline: Timeline) -> (Book, List<Fault>) {
   if @waiting > 0 {
     noise = noise_of(@latest[@waiting])
-    quiet = reading_of(phase_code(:quiet), readings.no_symptom, false, 0, noise)
+    quiet = reading_of(phase_code(:quiet), readings.no_symptom, false, 0, 0, noise)
     @latest[@waiting + 1..].fill(quiet)
     @turn_page(timeline)
   }
 
   @finder.change_to(none, timeline.frame_count(), timeline)
-  @hums.change_to(false, timeline.frame_count(), timeline)
-  @hums.mark(edit @book, timeline)
-  (take @book, @finder.faults(timeline) + @hums.faults(timeline))
+  hums = (take @hums).finish(edit @book, timeline)
+  (take @book, @finder.faults(timeline) + hums)
 }

@@ -152,7 +152,14 @@ fn scene_of(tracks: [List<plain_listening.Reading>], timeline: Timeline) -> Scen
     for each in tracks[track] {
       symptom = each.symptom.map(symptom_code) else no_symptom
       log.push(
-        reading_of(phase_code(each.phase), symptom, each.is_steady, each.level, each.noise),
+        reading_of(
+          phase_code(each.phase),
+          symptom,
+          each.is_steady,
+          each.loudness,
+          each.level,
+          each.noise,
+        ),
         timeline,
       )
     }
@@ -206,6 +213,7 @@ test "a long scene's gains are the plain version's" {
 fn blips(noise: i8, frames: [(Int, Phase, Int)]) -> List<plain_listening.Reading> {
   quiet = plain_listening.Reading {
     phase: :quiet,
+    loudness: -70,
     level: -70,
     noise,
     symptom: none,

@@ -21,24 +21,28 @@ pub inline fn symptom_code(kind: FaultKind) -> i32 { i32(Int(kind)) + 1 }
 pub const no_symptom: i32 = 0
 
 // A reading is packed into one number, so that it fits in a lane. It has the codes of its phase and
-// its symptom, whether it's loud and steady, and the levels of its voice band and of its noise, in
-// dB from full scale. No one frame is `noisy`, so that's never its symptom.
+// its symptom, whether it's loud and steady, and three levels in dB from full scale: of all that's
+// above the thump band, of the voice band, and of the noise. No one frame is `noisy`, so that's
+// never its symptom.
 pub type Reading = i32
 
 pub inline fn reading_of(
   phase: i32,
   symptom: i32,
   is_steady: Bool,
+  loudness: i32,
   level: i32,
   noise: i32,
 ) -> Reading {
   steadiness: i32 = if is_steady { 128 } else { 0 }
-  phase | (symptom <<% 4) | steadiness | ((level & 255) <<% 16) | (noise <<% 24)
+  levels = ((loudness & 255) <<% 8) | ((level & 255) <<% 16) | (noise <<% 24)
+  phase | (symptom <<% 4) | steadiness | levels
 }
 
 pub inline fn phase_code_of(reading: Reading) -> i32 { reading & 15 }
 pub inline fn symptom_code_of(reading: Reading) -> i32 { (reading >> 4) & 7 }
 pub inline fn shows_steady(reading: Reading) -> Bool { reading & 128 != 0 }
+pub inline fn loudness_of(reading: Reading) -> i8 { i8.wrap(reading >> 8) }
 pub inline fn level_of(reading: Reading) -> i8 { i8.wrap(reading >> 16) }
 pub inline fn noise_of(reading: Reading) -> i8 { i8(reading >> 24) }
 

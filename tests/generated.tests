@@ -46,6 +46,7 @@ pub fn any_readings(edit rng: Rng, frame_count: Size) -> List<Reading> {
     phase = if rng.below(2) == 0 { Phase.quiet } else { one_of(edit rng, Phase.all) }
     symptom: FaultKind? = one_of(edit rng, [none, none, none, :clipping, :damaged, :silent])
     is_steady = rng.below(3) == 0
+    loudness = one_of(edit rng, [-33, -31, -30, -30, -30, -29, -20])
     level = one_of(edit rng, [-120, -42, -36, -30, -24, 60])
     for _ in 0..=rng.below(one_of(edit rng, [2, 2, 30, 30, 130, 700])) {
       if rng.below(16) == 0 {
@@ -54,6 +55,7 @@ pub fn any_readings(edit rng: Rng, frame_count: Size) -> List<Reading> {
 
       readings.push(Reading {
         phase,
+        loudness: i8(loudness + rng.below(2)),
         level: i8(level + rng.below(2)),
         noise: i8(noise),
         symptom,

@@ -6,7 +6,14 @@ import ../src/faults { Fault }
 import ../src/readings { FaultKind, Phase }
 import ../src/timeline { Timeline }
 
-pub data Reading { phase: Phase, level: i8, noise: i8, symptom: FaultKind?, is_steady: Bool }
+pub data Reading {
+  phase: Phase,
+  loudness: i8,
+  level: i8,
+  noise: i8,
+  symptom: FaultKind?,
+  is_steady: Bool,
+}
 
 pub data Scene { timeline: Timeline, readings: List<List<Reading>>, faults: List<Fault> }
 
@@ -134,7 +141,7 @@ fn read(frames: [Measures], timeline: Timeline) -> List<Reading> {
 
     (level, noise) = (decibels(voice.power), decibels(voice.noise + scratch.noise))
     is_steady = 0.5 * average < power < 2.0 * average and power > 1e-4
-    Reading { phase, level, noise, symptom, is_steady }
+    Reading { phase, loudness: decibels(power), level, noise, symptom, is_steady }
   })
 }
 
@@ -147,17 +154,16 @@ fn mark_consonants(edit readings: [Reading], timeline: Timeline) {
   }
 }
 
-fn find_faults(symptoms: [FaultKind?], track: Size, timeline: Timeline) -> List<Fault> {
+fn find_faults(readings: [Reading], track: Size, timeline: Timeline) -> List<Fault> {
   size = timeline.frame_size()
   var found = List<Fault>(), end: Size = 0
-  for run in symptoms.chunks_by(symptom => symptom) {
+  for run in readings.chunks_by(reading => reading.symptom) {
     first = end
     end += run.size
-    kind = run[0] else continue
-    if kind is :noisy and run.size < frames_in(timeline, 3000) { continue }
+    kind = run[0].symptom else continue
 
     (from, to) = (first * size, min(end * size, timeline.length))
-    longest_gap = frames_in(timeline, if kind is :noisy { 5000 } else { 500 }) * size
+    longest_gap = frames_in(timeline, 500) * size
     if found.find_last_where(fault => fault.kind == kind) is some(last)
         and from - found[last].to <= longest_gap {
       found[last].to = to
@@ -169,25 +175,82 @@ fn find_faults(symptoms: [FaultKind?], track: Size, timeline: Timeline) -> List<
   found
 }
 
-fn discount_noise(edit readings: [Reading], fault: Fault, timeline: Timeline) {
-  (first, end) = (fault.from / timeline.frame_size(), fault.to.ceil_div(timeline.frame_size()))
-  (settling, edge) = (frames_in(timeline, 200), frames_in(timeline, 400))
-  var ceiling = lowest_level(readings[first..first + edge]) + 6
-  mark_as_rustle(edit readings[max(first - settling, 0)..first], ceiling)
+// A run of steady frames. `sound` is the position of the first stretch of the same sound.
+data Stretch { first: Size, end: Size, loudness: F64, sound: Size }
 
-  var start = first
-  for length in readings[first..end].chunks_by(each => each.is_steady).map(run => run.size) {
-    if readings[start].is_steady and length >= frames_in(timeline, 3000) {
-      mark_as_rustle(edit readings[start..start + length], 127)
-      ceiling = lowest_level(readings[start + length - edge..start + length]) + 6
-    } else if readings[start].is_steady and length >= edge {
-      mark_as_rustle(edit readings[start..start + length], ceiling)
+fn find_stretches(readings: [Reading], timeline: Timeline, rise: F64, sag: F64) -> List<Stretch> {
+  // Each frame's loudness, unless it's near the start of a dropout.
+  var levels = readings.map(reading => F64(reading.loudness))
+  for i, reading in readings {
+    if reading.phase is :dead and (i == 0 or readings[i - 1].phase is not :dead) {
+      levels[max(i - 1, 0)..min(i - 1 + frames_in(timeline, 500), levels.size)].fill(1000.0)
     }
-
-    start += length
   }
 
-  mark_as_rustle(edit readings[end..min(end + settling, readings.size)], ceiling)
+  var stretches = List<Stretch>(), end: Size = 0
+  for run in readings.chunks_by(reading => reading.is_steady) {
+    first = end
+    end += run.size
+    if not run[0].is_steady or run.size < frames_in(timeline, 400) { continue }
+
+    loudness = run.sum(reading => F64(reading.loudness)) / F64(run.size)
+    var sound = stretches.size
+    for i, earlier in reverse stretches {
+      is_going = earlier.sound == i
+        and stretches[i..].all(later => later.sound >= i)
+        and levels[earlier.first..first].all(level => earlier.loudness <= level + sag)
+      if is_going and loudness <= earlier.loudness + rise { sound = i }
+    }
+
+    stretches.push(Stretch { first, end, loudness, sound })
+  }
+
+  stretches
+}
+
+// Marks a track's hums as rustle, and returns their passages.
+fn discount_hums(edit readings: [Reading], track: Size, timeline: Timeline) -> List<Fault> {
+  (settling, edge) = (frames_in(timeline, 200), frames_in(timeline, 400))
+  strictly = find_stretches(readings, timeline, 1.0, 2.0)
+  stretches = find_stretches(readings, timeline, 2.0, 9.0)
+  var hum_sounds = Set<Size>()
+  for i, stretch in strictly {
+    same = strictly.filter(other => other.sound == stretch.sound)
+    if same.sum(other => other.end - other.first) >= frames_in(timeline, 3000) {
+      hum_sounds.add(stretches[i].sound)
+    }
+  }
+
+  hums = stretches.filter(stretch => hum_sounds.has(stretch.sound))
+  var passages = List<(Size, Size)>()
+  for i, hum in hums {
+    (first, end) = (hum.first, hum.end)
+    next = hums[i + 1..].first_where(other => other.sound == hum.sound)?.first
+    before = lowest_level(readings[first..first + edge]) + 6
+    after = lowest_level(readings[end - edge..end]) + 6
+    mark_as_rustle(edit readings[max(first - settling, 0)..first], before)
+    mark_as_rustle(edit readings[first..end], 127)
+    mark_as_rustle(edit readings[end..next else min(end + settling, readings.size)], after)
+
+    if passages.is_empty() or first - passages[passages.size - 1].1 > frames_in(timeline, 5000) {
+      passages.push((first, end))
+    }
+
+    passages[passages.size - 1].1 = max(passages[passages.size - 1].1, next else end)
+  }
+
+  for stretch in stretches {
+    if passages.any(passage => passage.0 <= stretch.first < passage.1)
+        and hums.last_where(hum => hum.end <= stretch.first) is some(hum) {
+      ceiling = lowest_level(readings[hum.end - edge..hum.end]) + 6
+      mark_as_rustle(edit readings[stretch.first..stretch.end], ceiling)
+    }
+  }
+
+  size = timeline.frame_size()
+  passages.map(((first, end)) => {
+    Fault { track, kind: :noisy, from: first * size, to: min(end * size, timeline.length) }
+  })
 }
 
 fn lowest_level(readings: [Reading]) -> Int {
@@ -205,12 +268,8 @@ pub fn finish(take readings: List<List<Reading>>, timeline: Timeline) -> Scene {
   var faults = List<Fault>()
   for track in 0..readings.size {
     mark_consonants(edit readings[track], timeline)
-    faults.append(find_faults(readings[track].map(each => each.symptom), track, timeline))
-    steady = readings[track].map(each => if each.is_steady { FaultKind.noisy } else { none })
-    for fault in find_faults(steady, track, timeline) {
-      discount_noise(edit readings[track], fault, timeline)
-      faults.push(fault)
-    }
+    faults.append(find_faults(readings[track], track, timeline))
+    faults.append(discount_hums(edit readings[track], track, timeline))
   }
 
   Scene { timeline, readings, faults: faults.sorted_by(fault => fault.from) }
