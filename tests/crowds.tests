@@ -1,6 +1,7 @@
 // Actors who talk over each other with no pause are still heard.
 
 import automix
+import random
 import ../demo/studio { Cue, Studio }
 
 const rate = 8000
@@ -22,4 +23,11 @@ test "eight actors who are spread around the set lose nothing of a long quarrel"
 
 test "sixteen lose under a tenth of it" {
   expect worst_loss(List.filled_by(16, i => 3 * i / 2), 24, 15.0, 1) < 0.1
+}
+
+// Side by side, each microphone has the most of the others' voices in it.
+test "up to four actors who stand anywhere in a huddle each lose under a tenth" (seed: u32) {
+  var rng = random.new(seed), seats = List.filled_by(5, i => Size(i))
+  rng.shuffle(edit seats)
+  expect worst_loss(seats[..2 + rng.below(3)], seats.size, 7.0, seed) < 0.1
 }
