@@ -43,6 +43,11 @@ const dead_span: F32 = 7e-5
 // A band stands out when its power is this many times its noise (9 dB).
 const above_noise: F32 = 8.0
 
+// In a crowd the noise is the other actors' voices, which a syllable's peak may pass by only this
+// much (6 dB). That's enough for a vowel if there has been another within `line_gap_ms`.
+const above_babble: F32 = 4.0
+const line_gap_ms: F32 = 2000.0
+
 // A vowel has at least this many times more power in the voice band than above it.
 const voice_over_scratch: F32 = 3.0
 
@@ -103,7 +108,7 @@ pub type Detector {
   average: Row = [least_power; lanes],  // This follows `power`, more slowly.
   phases: [i32; lanes] = [quiet; lanes],
   vowel_ms: Row = [0.0; lanes],
-  since_vowel_ms: Row = [0.0; lanes],
+  since_vowel_ms: Row = [line_gap_ms; lanes],
   since_friction_ms: Row = [0.0; lanes],
 }
 
@@ -157,6 +162,13 @@ inline fn Detector.symptom(self, lane: Int, measures: Measures) -> i32 {
   code
 }
 
+// The sound has to be swelling, so that an echo doesn't draw a line out.
+inline fn Detector.is_next_syllable(self, lane: Int) -> Bool {
+  (@since_vowel_ms[lane] < line_gap_ms)
+    & (@power(lane) > @average[lane])
+    & (@voice.power[lane] > above_babble * @voice.noise[lane])
+}
+
 // Moves each lane's state machine on by a frame.
 inline fn Detector.advance(edit self, spans: Row) {
   (step, averaging) = (@rates.frame_ms, @rates.averaging)
@@ -166,7 +178,7 @@ inline fn Detector.advance(edit self, spans: Row) {
     is_scratch = @scratch.stands_out(lane) & (voice_over_scratch * @scratch.power[lane] > voice)
     is_thump = @thump.stands_out(lane) & (@thump.power[lane] > voice)
     is_friction = is_scratch | is_thump
-    is_vowel = is_alive & @voice.stands_out(lane) & (not is_friction)
+    is_vowel = is_alive & (@voice.stands_out(lane) | @is_next_syllable(lane)) & (not is_friction)
 
     vowel_ms = if is_vowel { @vowel_ms[lane] + step } else { 0.0 }
     since_vowel_ms = if is_vowel { 0.0 } else { @since_vowel_ms[lane] + step }

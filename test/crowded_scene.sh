@@ -3,7 +3,7 @@
 # real vector instructions. The checksum should only change along with the mixer's rules.
 set -e
 
-expected="30 faults, checksum 12769021393181616229"
+expected="30 faults, checksum 8782400919618017697"
 folder=$(mktemp -d)
 trap 'rm -r "$folder"' EXIT
 

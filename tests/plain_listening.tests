@@ -106,7 +106,7 @@ pub fn decibels(power: F32) -> i8 {
 fn read(frames: [Measures], timeline: Timeline) -> List<Reading> {
   step = 1000.0 * F32(timeline.frame_size()) / F32(timeline.sample_rate)
   var thump = Band {}, voice = Band {}, scratch = Band {}, average: F32 = 1e-12
-  var phase = Phase.quiet, vowel_ms = F32(0), since_vowel_ms = F32(0), since_friction_ms = F32(0)
+  var phase = Phase.quiet, vowel_ms = F32(0), since_vowel_ms = F32(2000), since_friction_ms = F32(0)
   frames.map(frame => {
     margin: F32 = if frame.size < 32 and phase is not :dead { 7e-5 } else { 0.0 }
     is_alive = frame.highest - frame.lowest + margin >= 7e-5
@@ -116,7 +116,9 @@ fn read(frames: [Measures], timeline: Timeline) -> List<Reading> {
 
     is_friction = (scratch.stands_out() and 3.0 * scratch.power > voice.power)
       or (thump.stands_out() and thump.power > voice.power)
-    is_vowel = is_alive and voice.stands_out() and not is_friction
+    is_mid_line = since_vowel_ms < 2000.0 and voice.power + scratch.power > average
+    is_loud = voice.power > (if is_mid_line { 4.0 } else { 8.0 }) * voice.noise
+    is_vowel = is_alive and is_loud and not is_friction
     vowel_ms = if is_vowel { vowel_ms + step } else { 0.0 }
     since_vowel_ms = if is_vowel { 0.0 } else { since_vowel_ms + step }
     since_friction_ms = if is_friction { 0.0 } else { since_friction_ms + step }
