@@ -3,7 +3,10 @@
 ## Open questions
 - **Is the total a sum of plain gains, or of powers?** The spec wants gains that never add up to more than the total, and steady background noise. Always handing out the whole total can't give both, since two microphones at half gain each carry 3 dB less noise than one at full gain. So the total caps the plain sum, and under that cap the open microphones share a fixed *power*. By default a lone speaker gets 1 of a total of 2, which keeps the noise steady for up to four speakers. Setting `solo_gain` to the total hands out all of it, all the time.
 - **Should the noise be steady across microphones whose noise differs?** Today it isn't, so rule 6 only holds in full for matched microphones. Every lone speaker gets the same gain, and the noise steps to their microphone's level and stays there through the pause. To level it, the mixer would have to turn a noisy microphone's voice down, or add other microphones' noise under a quiet one.
-- **How large a crowd has to be heard in full?** When many actors talk on with no pause, rule 5 fails for parts of their lines, and a working microphone can be reported as `noisy`. README.md's Limits has the figures. A cure would change the detector, and so the mixes.
+- **How large a crowd has to be heard in full?** When many actors talk on side by side with no pause, rule 5 still fails for parts of their lines, and a bystander's working microphone can be reported as `noisy`. README.md's Limits has the figures. A slower noise estimate loses less, but takes a change in the room for speech for longer. Telling babble from a hum by comparing the tracks would miss a hum that's on all of them.
+- **Is a microphone `silent` if it still has its recorder's own noise?** Today only dither or a stuck value counts, so rule 7 fails for a receiver that drops out behind an analog input. A rule such as "20 dB under its usual noise" would find it, but would also report a microphone whose actor steps into a quiet room.
+- **Will the microphones' levels be matched?** The mixer assumes so, and opens one that's 6 dB too loud for its neighbor's lines. A trim for each track in `Settings` would cure that, if the engineer can supply it.
+- **Does an engineer need to draw finer than 10 ms?** A drawn curve is only read at the points, so a dip that falls between two is lost with no warning. It could be refused or widened instead. A mute or a steady override of any length does hold.
 - **What if overrides add up to more than the total?** Both rules can't hold, so the edits are refused, and the failure says where.
 - **What if a track is both muted and overridden?** The mute wins.
 
@@ -23,10 +26,13 @@
 - A muted track has no say in who is speaking, so its actor's bleed can open the microphones nearby. To keep those shut too, override the track to 0 instead.
 - A track that's muted throughout has no effect on the mix at all. Faults are still reported on muted tracks.
 - A rustle in the 180 ms before speech is taken for a consonant.
-- A note that's held loud and steady for 3 s is taken for a hum, so it's reported and its microphone is closed.
+- A voice has to be 9 dB over its microphone's noise to start a line, and 6 dB to go on with it within 2 s.
+- A hum's 3 s may be made of stretches of 0.4 s or more, if they're at one level and the track never gets softer between them. A dropout of under 0.5 s doesn't count as softer.
+- A note that's held loud and steady for 3 s is taken for a hum, so it's reported and its microphone is closed. So are notes at about its level that are joined to it.
+- A `noisy` passage can overlap one of another kind.
 - Faults of one kind on one track are listed as one passage if they're within 0.5 s of each other, or 5 s for `noisy`.
-- An edit may run past the scene's end, but one that starts after it is refused. So is one whose positions don't increase.
+- An edit may run past the scene's end, but one that starts after it is refused. So is one whose positions don't increase. One that starts just at the end still takes in the last frame.
 - Overrides on different tracks count toward the total together at any point that both take in, even if they share no sample. One that's hidden by a mute or a later override doesn't count there.
 - A block whose tracks differ in length is refused. A short track isn't padded.
 - No gain or total can be over 8 times unity (+18 dB).
-- While an actor speaks over a `noisy` fault, a neighbor's microphone may open as well as their own.
+- While an actor speaks over a `noisy` fault, a neighbor's microphone may open as well as their own, or instead of it if the voice is under about 9 dB louder than the hum.

@@ -72,12 +72,12 @@ Gains are set at points about 10 ms apart, and move in straight lines between th
 | Kind | What was found | What the mixer does |
 |-|-|-|
 | `silent` | No signal, or a stuck value | Closes the microphone |
-| `noisy` | A steady hum or hiss over -40 dB, for 3 s or more | Opens it only for speech |
-| `clipping` | Flat tops at full scale | Leaves it in use |
+| `noisy` | A steady hum or hiss over -40 dB, for 3 s or more, not counting the lines and dropouts that interrupt it | Opens it only for speech, or if no quieter one is left to carry the room |
+| `clipping` | Flat tops at full scale | Leaves it in use, unless it's also `noisy` |
 | `damaged` | NaNs, infinities, or samples 60 dB over full scale | Plays those samples as silence |
 
 ## How it works
-Each track runs in one of sixteen SIMD lanes. Recursive filters split it into a thump, a voice and a scratch band (src/filters.stet). Each band has a drifting noise estimate, and a state machine tells speech from rustle (src/detector.stet). Its readings are kept 64 frames to a page, mostly as bit masks (src/pages.stet). Then the tracks are compared to find whose speech is whose (src/judging.stet), microphones are faded in and out wherever that changes (src/choosing.stet), and the total is shared out (src/sharing.stet).
+Each track runs in one of sixteen SIMD lanes. Recursive filters split it into a thump, a voice and a scratch band (src/filters.stet). Each band has a drifting noise estimate, and a state machine tells speech from rustle (src/detector.stet). Its readings are kept 64 frames to a page, mostly as bit masks (src/pages.stet), and hums are picked out of them (src/hums.stet). Then the tracks are compared to find whose speech is whose (src/judging.stet), microphones are faded in and out wherever that changes (src/choosing.stet), and the total is shared out (src/sharing.stet).
 
 ## Speed
 bench/crowded_scene.stet takes an hour of 40 tracks at 48 kHz in blocks of 4,800 samples. These times are from a shared AMD EPYC, and vary by a fifth.
@@ -98,7 +98,7 @@ These are proved of `mix`, `plan` and `render` themselves. The claims are in aut
 - **Mutes.** A track's gain is 0 at every muted sample. With those curves, putting anything else in place of the muted samples leaves the mix the same to the last bit.
 - **Overrides.** An overridden track has the gain that was drawn at each point, rounded down, unless a mute or a later override takes in that point. At every overridden sample, its gain is the same whatever was heard and whatever the settings are.
 - **The mix.** It's exactly as long as its tracks. Each sample is the sum of the tracks' samples at that same position, times what `gains_at` gives there, with damaged samples as silence. So with the same curves, the size and order of the rendered blocks change nothing.
-- **What's accepted.** Edits are refused only if one names no track, is empty or out of order, or starts after the end, or if the overrides in force at some point come to more than the total. `plan` then names the first such point. A block is refused only if it has the wrong shape, or runs past the end. All of those are always refused.
+- **What's accepted.** Edits are refused only if one names no track, has no points, has positions that don't increase, or starts after the end, or if the overrides in force at some point come to more than the total. `plan` then names the first such point. A block is refused only if it has the wrong shape, or runs past the end. All of those are always refused.
 
 Where the proofs stop:
 - They're about calls that return or fail. That no call panics is only tested. Indexes and sums that aren't proved safe are checked as the code runs, and so are the arguments of `gains_at` and `points`.
@@ -110,14 +110,20 @@ The rest is only tested:
 - That a track which is muted or dead throughout has no effect on the other tracks' gains.
 - That readings, faults, curves and their corners are exactly those of a plain version (in tests/), which goes a track and a frame at a time.
 - That the lanes agree with plain filters and a plain state machine.
-- Opening for speech, keeping out rustle and finding faults.
+- Opening for speech, keeping out rustle and finding faults. The tests have crowds of up to sixteen, and hums that are clipped, damaged or interrupted.
 - Holding the noise steady, within the limits below. The tests have noise floors up to 22 dB apart, and up to sixteen speakers.
 
 ## Limits
 - **It has only been tried on synthetic voices** (demo/studio.stet), so listen to the first real scenes.
 - Speech is recognized by its vowels. A whisper, or a line under a rustle as loud as itself, may not open its microphone, and a dull rubbing sound may.
-- An actor who speaks 6 dB or more below another at the same time may be opened late or cut. At 12 dB below, that's about a fifth of the time.
+- An actor who speaks 6 dB or more below another at the same time may be opened late or cut. At 12 dB below, that's a tenth to a fifth of the time.
 - The noise dips when more than four actors speak at once: by 3 dB for eight, and 6 dB for sixteen. A total of 4 times unity holds it for sixteen.
 - If the microphones' noise differs, the mix's noise changes with the speaker by just that difference.
-- A crowd that talks on with no pause loses parts of its lines. Over 8 s, the worst-served actor's microphone was shut for up to 5% of the time with three to six speakers, 18% with eight and nearly half with sixteen. From eight on, a bystander's microphone may also be reported as `noisy`.
+- A crowd that talks on with no pause can lose parts of its lines. Spread over 24 microphones, eight actors lost nothing in 30 s, and the worst-served of sixteen lost 7%. Side by side, the worst in 1,000 short scenes lost 6% among four, 17% among eight and a quarter among twelve or more.
+- A bystander's microphone in such a crowd may be reported as `noisy`. That starts at about eight ordinary voices, or four raised ones.
+- The microphones' levels have to be matched to within about 3 dB. One that's 6 dB too loud opens for most of its neighbor's lines.
+- A dropout that leaves any more than dither, such as a recorder's own noise at -94 dB, isn't reported. That microphone can go on carrying the room, and is opened for two seconds when it comes back.
+- A hum is missed unless it's heard alone for 3 s in all, in pauses of about a second or more. A voice at the hum's own pitch can start that count again. The -40 dB leaves out the lowest pitches, so a pure mains hum has to be about 5 to 7 dB louder.
+- A long speech that's clipped almost flat is shut out, and heard only through its neighbors' microphones.
+- A drawn curve loses any detail that falls between two points.
 - The mix isn't limited, so it can pass full scale when several actors shout.
