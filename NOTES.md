@@ -1,25 +1,25 @@
 # Notes
 
 ## Open questions
-- **Is the total a sum of plain gains, or of powers?** The spec wants gains that never add up to more than the total, and steady background noise. Always handing out the whole total can't give both, since two microphones at half gain each carry 3 dB less noise than one at full gain. So the total caps the plain sum, and under that cap the open microphones share a fixed *power*. By default a lone speaker gets 1 of a total of 2, which keeps the noise steady for up to four speakers. Setting `solo_gain` to the total hands out all of it, all the time.
-- **Should the noise be steady across microphones whose noise differs?** Today it isn't, so rule 6 only holds in full for matched microphones. Every lone speaker gets the same gain, and the noise steps to their microphone's level and stays there through the pause. To level it, the mixer would have to turn a noisy microphone's voice down, or add other microphones' noise under a quiet one.
-- **How large a crowd has to be heard in full?** When many actors talk on side by side with no pause, rule 5 still fails for parts of their lines, and a bystander's working microphone can be reported as `noisy`. README.md's Limits has the figures. A slower noise estimate loses less, but takes a change in the room for speech for longer. Telling babble from a hum by comparing the tracks would miss a hum that's on all of them.
+- **Should the noise be steady across microphones whose noise differs?** Today it isn't, so rule 6 only holds in full for matched microphones. Every lone speaker gets the same gain, and the noise steps to their microphone's level and stays there through the pause. To level it, the mixer would have to turn a noisy microphone's voice down, or add other microphones' noise under a quiet one. The owner wants it steady, and has left that for a later ticket.
 - **Is a microphone `silent` if it still has its recorder's own noise?** Today only dither or a stuck value counts, so rule 7 fails for a receiver that drops out behind an analog input. A rule such as "20 dB under its usual noise" would find it, but would also report a microphone whose actor steps into a quiet room.
-- **Will the microphones' levels be matched?** The mixer assumes so, and opens one that's 6 dB too loud for its neighbor's lines. A trim for each track in `Settings` would cure that, if the engineer can supply it.
-- **Does an engineer need to draw finer than 10 ms?** A drawn curve is only read at the points, so a dip that falls between two is lost with no warning. It could be refused or widened instead. A mute or a steady override of any length does hold.
-- **What if overrides add up to more than the total?** Both rules can't hold, so the edits are refused, and the failure says where.
-- **What if a track is both muted and overridden?** The mute wins.
+- **Will the microphones' levels be matched?** The mixer assumes so, and opens one that's 6 dB too loud for its neighbor's lines. A trim for each track in `Settings` would cure that, if the engineer can supply it. The owner says that they won't always be, and has left that for a later ticket.
 
 ## Rules that must always hold
-1. The microphones' gains never add up to more than the total, at any sample.
+1. The microphones' gains never add up to more than the total, at any sample. That's their plain sum.
 2. A muted track contributes nothing.
 3. An engineer's override always beats the automatic choice.
 4. The mix has exactly the input's length and timing, whatever block size is used.
-5. An actor who speaks is heard from the first sound of the line, and rustle doesn't open a microphone.
+5. An actor who speaks is heard from the first sound of the line, and rustle doesn't open a microphone. The limit is a tight crowd that talks on with no pause: its actors may lose as much as README.md's Limits says, and a bystander there may be reported as `noisy`.
 6. The background noise holds steady, through pauses and from one speaker to the next.
 7. A failed microphone is reported, and doesn't spoil the other tracks.
 
 ## Other rules
+- Under the total, the open microphones share a fixed power. By default a lone speaker gets 1 of a total of 2, which keeps the noise steady for up to four speakers. Setting `solo_gain` to the total hands out all of it, all the time.
+- Overrides that come to more than the total are refused, and the failure says where.
+- A mute beats an override.
+- A drawn curve is read only at the points, so a dip that falls between two is lost. A mute or a steady override of any length holds.
+- `Curves.rows` is public, with a row of gains for each point.
 - A microphone starts to open 280 ms before its speech is recognized, and starts to close 250 ms after the last vowel. It fades in over 40 ms and out over 100 ms.
 - When nobody speaks, the last speaker's microphone stays open. If it rustles, dies or is edited, the one whose noise is most alike takes over. A scene starts on the quietest.
 - An overridden microphone counts as an open one, so the automatic ones are turned down to make room for its noise.

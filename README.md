@@ -66,7 +66,7 @@ A `Gain` is a whole number, and `unity` (1024) leaves a signal as it is. Positio
 | Read every track's gain at a sample | `curves.gains_at(sample)` |
 | Change the total, or a lone speaker's gain | `Settings { total_gain, solo_gain }`, which start at 2 and 1 times unity |
 
-Gains are set at points about 10 ms apart, and move in straight lines between them. An edit takes in the points on both sides of it, and a drawn curve is read at those points. A mute beats an override, and a later override beats an earlier one. Overrides that add up to more than the total at any point are refused. So to hand the whole total from one track to another, leave two frames between their overrides.
+Gains are set at points about 10 ms apart, and move in straight lines between them. An edit takes in the points on both sides of it, and a drawn curve is read only at the points. So for anything shorter, such as a click, use a mute or a steady override. A mute beats an override, and a later override beats an earlier one. Overrides that add up to more than the total at any point are refused. So to hand the whole total from one track to another, leave two frames between their overrides.
 
 ## Faults
 | Kind | What was found | What the mixer does |
