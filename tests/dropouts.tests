@@ -1,0 +1,160 @@
+// A microphone that drops out is reported and closed, even if it leaves the recorder's hiss.
+
+import automix { Fault, Listener, Mix }
+import math { tau }
+import random
+import ../demo/studio { Cue, Studio }
+
+const rate = 16_000
+
+fn stage(seconds: F64, seed: Int) -> Studio {
+  Studio { track_count: 6, seconds, sample_rate: rate, seed }
+}
+
+fn speak(track: Size, from: F64, to: F64) -> Cue { Cue { track, action: :speak, from, to } }
+
+fn amplitude(decibels: F64) -> F64 { 10.0.pow(decibels / 20.0) }
+
+// Records a scene whose room and voices have these levels in dB. A studio's own are -63.1 and -26.
+fn record(set: Studio, cues: [Cue], room: F64 = -62.0, voices: F64 = -24.0) -> List<List<F32>> {
+  raise = room + 63.1
+  tracks = set.record(cues.map(cue => Cue { ..cue, decibels: voices + 26.0 - raise }))
+  factor = F32(amplitude(raise))
+  tracks.map(track => track.map(sample => factor * sample))
+}
+
+// White noise that takes the place of a track's samples. `level` is in dB.
+data Dropout { from: F64, to: F64, level: F64 = -94.0, offset: F64 = 0.0 }
+
+fn Dropout.put_in(self, edit track: [F32], set: Studio) {
+  var rng = random.new(set.seed + set.sample_at(@from))
+  level = amplitude(@level)
+  for edit sample in track[set.sample_at(@from)..set.sample_at(@to)] {
+    sample = F32(@offset + level * rng.normal())
+  }
+}
+
+fn Mix.sample_at(self, seconds: F64) -> Int {
+  (seconds * F64(@curves.timeline.sample_rate)).to_int_clamped()
+}
+
+// Says whether a track's gain keeps between two factors.
+fn Mix.stays(self, track: Size, from: F64, to: F64, low: F32, high: F32) -> Bool {
+  for at in @sample_at(from)..@sample_at(to) by @curves.timeline.frame_size() {
+    if not low <= @curves.gains_at(at)[track] <= high { return false }
+  }
+
+  true
+}
+
+// Says whether a fault is this silent passage, with its ends right to within 50 ms.
+fn Mix.is_silence(self, fault: Fault, track: Size, from: F64, to: F64) -> Bool {
+  fault.track == track
+    and fault.kind is :silent
+    and (fault.from - @sample_at(from)).abs() <= @sample_at(0.05)
+    and (fault.to - @sample_at(to)).abs() <= @sample_at(0.05)
+}
+
+fn Mix.only_reports_silence(self, track: Size, from: F64, to: F64) -> Bool {
+  [fault] = @faults else return false
+  @is_silence(fault, track, from, to)
+}
+
+// Says whether every half second of the mix between two times is within 1 dB of a level.
+fn Mix.holds_noise(self, from: F64, to: F64, level: F64) -> Bool {
+  for start in @sample_at(from)..=@sample_at(to - 0.5) by @sample_at(0.1) {
+    part = @samples[start..start + @sample_at(0.5)]
+    power = part.sum(x => F64(x * x)) / F64(part.size)
+    if (10.0 * power.log10() - level).abs() >= 1.0 { return false }
+  }
+
+  true
+}
+
+// The last speaker's microphone drops out while it carries the room.
+fn lost_room(seed: Int, dropout: Dropout = Dropout { from: 4.0, to: 8.0 }) -> List<List<F32>> {
+  set = stage(14.0, seed)
+  var tracks = record(set, [speak(1, 1.0, 3.0), speak(2, 11.0, 13.0)])
+  dropout.put_in(edit tracks[1], set)
+  tracks
+}
+
+test "a dropout that leaves hiss is reported, and another microphone carries the room" {
+  (level, offset) = each((-94.0, 0.0), (-89.0, 0.0), (-94.0, 0.01))
+  mix = automix.mix(lost_room(1, Dropout { from: 4.0, to: 8.0, level, offset }), rate)
+  expect mix.only_reports_silence(1, 4.0, 8.0)
+  expect mix.stays(1, 4.3, 8.0, 0.0, 0.0) and mix.holds_noise(4.3, 10.0, -62.0)
+}
+
+test "a scene doesn't start on a microphone that has dropped out throughout" {
+  set = stage(14.0, 1)
+  var tracks = record(set, [speak(1, 6.0, 8.0)])
+  Dropout { from: 0.0, to: 14.0 }.put_in(edit tracks[3], set)
+  mix = automix.mix(tracks, rate)
+  expect mix.only_reports_silence(3, 0.0, 14.0)
+  expect mix.stays(3, 0.3, 14.0, 0.0, 0.0) and mix.holds_noise(1.0, 5.0, -62.0)
+}
+
+test "a bystander's microphone doesn't open when it comes back" {
+  set = stage(14.0, each(0..4))
+  var tracks = record(set, [speak(1, 1.0, 13.0)])
+  Dropout { from: 4.0, to: 8.0 }.put_in(edit tracks[3], set)
+  mix = automix.mix(tracks, rate)
+  expect mix.only_reports_silence(3, 4.0, 8.0) and mix.stays(3, 2.0, 13.0, 0.0, 0.0)
+}
+
+const hum_dropouts = [3.0, 5.0, 7.0]
+
+// Track 3 hums, and keeps dropping out. With a factor under 1, it's the one that carries the room.
+fn broken_hum(room_factor: F32) -> List<List<F32>> {
+  set = stage(10.0, 1)
+  var tracks = record(set, [])
+  for edit sample in tracks[3] { sample *= room_factor }
+  for i in rate..9 * rate {
+    tracks[3][i] += F32(0.07 * (tau * 120.0 * F64(i) / F64(rate)).sin())
+  }
+
+  for from in hum_dropouts { Dropout { from, to: from + 0.2 }.put_in(edit tracks[3], set) }
+  tracks
+}
+
+test "a hum is found and kept out, though its dropouts leave hiss" {
+  mix = automix.mix(broken_hum(each(1.0, 0.7)), rate)
+  expect mix.faults.size == 4
+  hum = mix.faults[0]
+  expect hum.track == 3 and hum.kind is :noisy
+  expect (hum.from - rate).abs() <= rate / 5 and (hum.to - 9 * rate).abs() <= rate / 5
+  for i, from in hum_dropouts {
+    expect mix.is_silence(mix.faults[i + 1], 3, from, from + 0.2)
+  }
+
+  expect mix.stays(3, 1.3, 9.0, 0.0, 0.0)
+}
+
+test "a short dropout in a line is reported, and the rest of the line is heard" {
+  set = stage(10.0, each(0..4))
+  var tracks = record(set, [speak(1, 1.0, 9.0)])
+  Dropout { from: 4.0, to: 4.15 }.put_in(edit tracks[1], set)
+  mix = automix.mix(tracks, rate)
+  expect mix.only_reports_silence(1, 4.0, 4.15) and mix.stays(1, 4.4, 9.0, 0.7, 1.0)
+}
+
+test "dropouts give the same faults and the same mix in blocks of any size" {
+  tracks = if each(true, false) { lost_room(1) } else { broken_hum(0.7) }
+  (size, length) = (each(1, 127, 4800), tracks[0].size)
+  var listener = Listener(tracks.size, rate), samples = List<F32>()
+  for start in 0..length by size {
+    listener.push(tracks.map(track => copy track[start..min(start + size, length)]))
+  }
+
+  scene = listener.finish()
+  curves = automix.plan(scene)
+  for start in 0..length by size {
+    block = tracks.map(track => copy track[start..min(start + size, length)])
+    samples.append(automix.render(curves, block, start))
+  }
+
+  whole = automix.mix(tracks, rate)
+  expect scene.faults == whole.faults and scene.faults.any(fault => fault.kind is :silent)
+  expect samples.map(sample => sample.bits()) == whole.samples.map(sample => sample.bits())
+}
