@@ -1,9 +1,10 @@
 // A microphone that drops out is reported and closed, even if it leaves the recorder's hiss.
 
-import automix { Fault, Listener, Mix }
+import automix { Fault, Listener, Mix, Timeline }
 import math { tau }
-import random
+import random { Rng }
 import ../demo/studio { Cue, Studio }
+import ./generated { one_of, sample_rates }
 
 const rate = 16_000
 
@@ -157,4 +158,102 @@ test "dropouts give the same faults and the same mix in blocks of any size" {
   whole = automix.mix(tracks, rate)
   expect scene.faults == whole.faults and scene.faults.any(fault => fault.kind is :silent)
   expect samples.map(sample => sample.bits()) == whole.samples.map(sample => sample.bits())
+}
+
+fn between(edit rng: Rng, low: F64, high: F64) -> F64 { low + (high - low) * rng.float() }
+
+// Either end of a range, or anywhere in it.
+fn near_ends(edit rng: Rng, low: F64, high: F64) -> F64 {
+  inside = between(edit rng, low, high)
+  one_of(edit rng, [low, high, inside])
+}
+
+fn any_offset(edit rng: Rng) -> F64 { one_of(edit rng, [0.0, 0.0, 1e-4, 0.01, -0.5]) }
+
+// Noise at a level in dB. It may be white, or dull like a room's, or a mains hum.
+fn any_noise(edit rng: Rng, set: Studio, size: Size, level: F64) -> List<F64> {
+  (kind, phase) = (rng.below(3), tau * rng.float())
+  step = tau / F64(set.sample_rate)
+  (pole, rms) = (if kind == 0 { 0.0 } else { (-500.0 * step).exp() }, amplitude(level))
+  var last = rng.normal()
+  List.filled_by(size, i => {
+    last = pole * last + (1.0 - pole * pole).sqrt() * rng.normal()
+    rms * if kind == 2 { 2.0.sqrt() * (phase + 50.0 * step * F64(i)).sin() } else { last }
+  })
+}
+
+// Replaces a passage of a track with any noise at a level, and returns the offset that it's on.
+fn fill(edit rng: Rng, edit track: [F32], set: Studio, from: F64, to: F64, level: F64) -> F64 {
+  (start, offset) = (set.sample_at(from), any_offset(edit rng))
+  for i, x in any_noise(edit rng, set, set.sample_at(to) - start, level) {
+    track[start + i] = F32(offset + x)
+  }
+
+  offset
+}
+
+// Any noise that's 3 dB or more over a level. None of its frames is as flat as dither, since that
+// would be silent at any level.
+fn working_track(edit rng: Rng, set: Studio, level: F64) -> List<F32> {
+  timeline = Timeline { sample_rate: set.sample_rate, length: set.sample_at(set.seconds) }
+  var track = List.filled(timeline.length, F32(0))
+  while track.chunks(timeline.frame_size())
+      .any(frame => frame.max() is some(top) and frame.all(x => top - x < 7e-5)) {
+    _ = fill(edit rng, edit track, set, 0.0, set.seconds, level + near_ends(edit rng, 3.0, 30.0))
+  }
+
+  track
+}
+
+test "any track that's 3 dB under the level for 0.1 s is silent there, and none that's 3 dB over" (
+  seed: u32,
+) {
+  var rng = random.new(seed)
+  set = Studio { track_count: 4, seconds: 0.6, sample_rate: one_of(edit rng, sample_rates) }
+  level = -85.0
+  var tracks = List.filled_by(set.track_count, _ => working_track(edit rng, set, level))
+  (track, length) = (rng.below(set.track_count), near_ends(edit rng, 0.1, set.seconds))
+  from = near_ends(edit rng, 0.0, set.seconds - length)
+  hiss = level - near_ends(edit rng, 3.0, 30.0)
+  _ = fill(edit rng, edit tracks[track], set, from, from + length, hiss)
+  expect automix.mix(tracks, set.sample_rate).only_reports_silence(track, from, from + length)
+}
+
+test "whenever a microphone drops out, it's closed, stays closed and leaves the room as it was" (
+  seed: u32,
+) {
+  var rng = random.new(seed)
+  sample_rate = one_of(edit rng, [8000, 11_025, 12_000])
+  set = Studio { track_count: 3, seconds: 4.0, sample_rate, seed }
+  room = between(edit rng, -78.0, -50.0)
+  var tracks = record(set, [], room)
+
+  // This one is the quietest, so it carries the room until it drops out.
+  for edit sample in tracks[0] { sample *= 0.8 }
+  from = near_ends(edit rng, 0.0, 1.5)
+  to = from + near_ends(edit rng, 0.1, 1.5)
+  _ = fill(edit rng, edit tracks[0], set, from, to, near_ends(edit rng, -110.0, -88.0))
+
+  mix = automix.mix(tracks, sample_rate)
+  expect mix.only_reports_silence(0, from, to)
+  expect mix.stays(0, from + 0.05, 4.0, 0.0, 0.0) and mix.holds_noise(from + 0.05, 4.0, room)
+}
+
+test "a hum's count goes on across any short dropouts, whatever they leave" (seed: u32) {
+  var rng = random.new(seed)
+  sample_rate = one_of(edit rng, [8000, 11_025, 12_000])
+  set = Studio { track_count: 2, seconds: 7.0, sample_rate, seed }
+  var tracks = record(set, [Cue { track: 0, action: :hum, from: 0.0, to: 7.0 }])
+  offsets = [2.0, 4.0].map(second => {
+    from = second + 0.2 * rng.float()
+    to = from + near_ends(edit rng, 0.1, 0.4)
+    fill(edit rng, edit tracks[0], set, from, to, near_ends(edit rng, -110.0, -88.0))
+  })
+
+  mix = automix.mix(tracks, sample_rate)
+  expect mix.faults.map(fault => fault.kind) == [:noisy, :silent, :silent]
+  expect mix.faults[0].from < mix.sample_at(0.2) and mix.faults[0].to > mix.sample_at(6.8)
+
+  // The jump to a large offset is a pop, which can open the microphone like any burst over a hum.
+  if offsets.all(offset => offset.abs() <= 0.01) { expect mix.stays(0, 0.3, 7.0, 0.0, 0.0) }
 }
