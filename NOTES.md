@@ -2,7 +2,6 @@
 
 ## Open questions
 - **Should the noise be steady across microphones whose noise differs?** Today it isn't, so rule 6 only holds in full for matched microphones. Every lone speaker gets the same gain, and the noise steps to their microphone's level and stays there through the pause. To level it, the mixer would have to turn a noisy microphone's voice down, or add other microphones' noise under a quiet one. The owner wants it steady, and has left that for a later ticket.
-- **Is a microphone `silent` if it still has its recorder's own noise?** Today only dither or a stuck value counts, so rule 7 fails for a receiver that drops out behind an analog input. A rule such as "20 dB under its usual noise" would find it, but would also report a microphone whose actor steps into a quiet room.
 - **Will the microphones' levels be matched?** The mixer assumes so, and opens one that's 6 dB too loud for its neighbor's lines. A trim for each track in `Settings` would cure that, if the engineer can supply it. The owner says that they won't always be, and has left that for a later ticket.
 
 ## Rules that must always hold
@@ -13,6 +12,9 @@
 5. An actor who speaks is heard from the first sound of the line, and rustle doesn't open a microphone. The limit is a tight crowd that talks on with no pause: its actors may lose as much as README.md's Limits says, and a bystander there may be reported as `noisy`.
 6. The background noise holds steady, through pauses and from one speaker to the next.
 7. A failed microphone is reported, and doesn't spoil the other tracks.
+8. A microphone that falls under the silence level is reported, and doesn't take the room's sound with it.
+9. A working microphone whose noise is 3 dB or more over the silence level is never reported as `silent` because of that level.
+10. The faults and the mix are the same whatever the block size, and a track that's muted throughout has no effect on the mix.
 
 ## Other rules
 - Under the total, the open microphones share a fixed power. By default a lone speaker gets 1 of a total of 2, which keeps the noise steady for up to four speakers. Setting `solo_gain` to the total hands out all of it, all the time.
@@ -24,7 +26,7 @@
 - When nobody speaks, the last speaker's microphone stays open. If it rustles, dies or is edited, the one whose noise is most alike takes over. A scene starts on the quietest.
 - An overridden microphone counts as an open one, so the automatic ones are turned down to make room for its noise.
 - A muted track has no say in who is speaking, so its actor's bleed can open the microphones nearby. To keep those shut too, override the track to 0 instead.
-- A track that's muted throughout has no effect on the mix at all. Faults are still reported on muted tracks.
+- Faults are still reported on muted tracks.
 - A rustle in the 180 ms before speech is taken for a consonant.
 - A voice has to be 9 dB over its microphone's noise to start a line, and 6 dB to go on with it within 2 s.
 - A hum's 3 s may be made of stretches of 0.4 s or more, if they're at one level and the track never gets softer between them. A dropout of under 0.5 s doesn't count as softer.

@@ -71,13 +71,25 @@ Gains are set at points about 10 ms apart, and move in straight lines between th
 ## Faults
 | Kind | What was found | What the mixer does |
 |-|-|-|
-| `silent` | No signal, or a stuck value | Closes the microphone |
+| `silent` | No signal, a stuck value, or 0.1 s under the silence level | Closes the microphone, and has another carry the room |
 | `noisy` | A steady hum or hiss over -40 dB, for 3 s or more, not counting the lines and dropouts that interrupt it | Opens it only for speech, or if no quieter one is left to carry the room |
 | `clipping` | Flat tops at full scale | Leaves it in use, unless it's also `noisy` |
 | `damaged` | NaNs, infinities, or samples 60 dB over full scale | Plays those samples as silence |
 
+### The silence level
+A microphone that drops out behind an analog input leaves the recorder's faint hiss. So a track that stays under the silence level for 0.1 s or more is `silent` there, and is treated just as if it were zeros. The level is -85 dB RMS, leaving out any constant offset. Within 3 dB of it, or for under 0.1 s, you may get either answer. A passage's ends are right to within 50 ms, and each track is judged by itself.
+
+The sound alone can't tell a dropout from a very quiet room. **A set that's quieter than the level has its pauses reported and closed, unless you lower it.** Both `mix` and `Listener` take another:
+
+| Argument | What's `silent` |
+|-|-|
+| `silence: :under(-95.0)` | Anything under that level, which can be from -100 to -60 dB |
+| `silence: :no_level` | Only zeros, 16-bit dither or a stuck value, which are `silent` at any level too |
+
+The level is a `SilenceLevel`, so one that's out of range doesn't compile, or panics if it's computed. Check a number from a user with `SilenceLevel.of`.
+
 ## How it works
-Each track runs in one of sixteen SIMD lanes. Recursive filters split it into a thump, a voice and a scratch band (src/filters.stet). Each band has a drifting noise estimate, and a state machine tells speech from rustle (src/detector.stet). Its readings are kept 64 frames to a page, mostly as bit masks (src/pages.stet), and hums are picked out of them (src/hums.stet). Then the tracks are compared to find whose speech is whose (src/judging.stet), microphones are faded in and out wherever that changes (src/choosing.stet), and the total is shared out (src/sharing.stet).
+Each track runs in one of sixteen SIMD lanes. Recursive filters split it into a thump, a voice and a scratch band (src/filters.stet), and each frame is held back until it's known whether it's under the silence level (src/silence.stet). Each band has a drifting noise estimate, and a state machine tells speech from rustle (src/detector.stet). Its readings are kept 64 frames to a page, mostly as bit masks (src/pages.stet), and hums are picked out of them (src/hums.stet). Then the tracks are compared to find whose speech is whose (src/judging.stet), microphones are faded in and out wherever that changes (src/choosing.stet), and the total is shared out (src/sharing.stet).
 
 ## Speed
 bench/crowded_scene.stet takes an hour of 40 tracks at 48 kHz in blocks of 4,800 samples. These times are from a shared AMD EPYC, and vary by a fifth.
@@ -122,7 +134,7 @@ The rest is only tested:
 - A crowd that talks on with no pause can lose parts of its lines. Spread over 24 microphones, eight actors lost nothing in 30 s, and the worst-served of sixteen lost 7%. Side by side, the worst in 1,000 short scenes lost 6% among four, 17% among eight and a quarter among twelve or more.
 - A bystander's microphone in such a crowd may be reported as `noisy`. That starts at about eight ordinary voices, or four raised ones.
 - The microphones' levels have to be matched to within about 3 dB. One that's 6 dB too loud opens for most of its neighbor's lines.
-- A dropout that leaves any more than dither, such as a recorder's own noise at -94 dB, isn't reported. That microphone can go on carrying the room, and is opened for two seconds when it comes back.
+- A dropout that's over the silence level, or leaves hiss for under 0.1 s, may not be reported. That microphone can go on carrying the room, and may open when it comes back.
 - A hum is missed unless it's heard alone for 3 s in all, in pauses of about a second or more. A voice at the hum's own pitch can start that count again. The -40 dB leaves out the lowest pitches, so a pure mains hum has to be about 5 to 7 dB louder.
 - A long speech that's clipped almost flat is shut out, and heard only through its neighbors' microphones.
 - A drawn curve loses any detail that falls between two points.

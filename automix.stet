@@ -17,6 +17,7 @@ import ./src/readings
 import ./src/rendering
 import ./src/rules
 import ./src/sharing
+import ./src/silence { usual_silence }
 import ./src/timeline
 
 pub type SampleRate = timeline.SampleRate
@@ -25,6 +26,8 @@ pub type Timeline = timeline.Timeline
 pub type BlockError = blocks.BlockError
 
 pub type Listener = listening.Listener
+pub type Silence = silence.Silence
+pub type SilenceLevel = silence.SilenceLevel
 pub type Scene = listening.Scene
 pub type Fault = faults.Fault
 pub type FaultKind = readings.FaultKind
@@ -51,6 +54,7 @@ pub fn mix(
   sample_rate: SampleRate,
   edits: Edits = Edits {},
   settings: Settings = Settings {},
+  silence: Silence = usual_silence,
 ) -> Mix fails BlockError | EditError {
   spec timeline = Timeline { sample_rate, length: tracks.first()?.size else 0 }
 
@@ -73,7 +77,7 @@ pub fn mix(
     rendering.is_mix_of(result.samples, result.curves, tracks, 0)
   }
 
-  scene = listening.listen(tracks, sample_rate)
+  scene = listening.listen(tracks, sample_rate, silence)
   curves = plan(scene, edits, settings)
   Mix { samples: render(curves, tracks, 0), curves, faults: scene.faults }
 }

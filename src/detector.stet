@@ -114,8 +114,13 @@ pub type Detector {
 
 pub fn Detector.new(sample_rate: SampleRate) -> Detector { Detector { rates: Rates(sample_rate) } }
 
-// Takes the next frame, and returns a reading for each lane.
-pub inline fn Detector.read(edit self, measures: Measures) -> [Reading; lanes] {
+// Takes the next frame, and returns a reading for each lane. The lanes that are under the silence
+// level are dead, as if they had no span at all.
+pub inline fn Detector.read(
+  edit self,
+  measures: Measures,
+  is_silent: [Bool; lanes],
+) -> [Reading; lanes] {
   require measures.size > 0
 
   // A scene's last frame may be only a few samples, which can be alike by chance. So a live
@@ -124,7 +129,8 @@ pub inline fn Detector.read(edit self, measures: Measures) -> [Reading; lanes] {
   var spans = [F32(0); lanes]
   for lane in 0..lanes {
     margin = if @phases[lane] == dead { 0.0 } else { least_span }
-    spans[lane] = measures.highest[lane] - measures.lowest[lane] + margin
+    span = measures.highest[lane] - measures.lowest[lane] + margin
+    spans[lane] = if is_silent[lane] { 0.0 } else { span }
   }
 
   size = F32(measures.size)

@@ -15,12 +15,18 @@ const scratch_hertz = 2000.0
 const clip_level: F32 = 0.99
 
 // What each lane has carried since the last frame ended. The three bands are sums of squares.
+//
+// `sum` and `squares` are of each sample's distance from the `first`. An F32 that summed the
+// samples themselves would lose a faint hiss in a constant offset.
 pub data Measures {
   thump: Row = [0.0; lanes],    // Around 70 Hz, where a knock on the microphone is.
   voice: Row = [0.0; lanes],    // From there to 2 kHz, where most of a vowel is.
   scratch: Row = [0.0; lanes],  // Above that, where most of a rustle is.
   lowest: Row = [F32.infinity(); lanes],
   highest: Row = [-F32.infinity(); lanes],
+  first: Row = [0.0; lanes],
+  sum: Row = [0.0; lanes],
+  squares: Row = [0.0; lanes],
   clipped: Row = [0.0; lanes],  // This and `damaged` count samples.
   damaged: Row = [0.0; lanes],
   size: Size = 0,
@@ -130,6 +136,7 @@ simd fn Bank.try_to_run(edit self, tracks: [List<F32>], from: Size, to: Size) ->
   require 0 < tracks.size <= lanes, from < to
 
   var lower = copy @lower, upper = copy @upper, sums = copy @measures
+  if sums.size == 0 { sums.first = row_at(tracks, from) }
   squares = (to - from) / lanes
   if squares > 0 {
     last_square = from + (squares - 1) * lanes
@@ -154,9 +161,7 @@ simd fn Bank.try_to_run(edit self, tracks: [List<F32>], from: Size, to: Size) ->
   }
 
   for at in from + squares * lanes..to {
-    var row = [F32(0); lanes]
-    for lane in 0..lanes { row[lane] = tracks[min(lane, tracks.size - 1)][at] }
-    rest = sums.add_lower(edit lower, row)
+    rest = sums.add_lower(edit lower, row_at(tracks, at))
     sums.add_upper(edit upper, rest)
   }
 
@@ -164,6 +169,12 @@ simd fn Bank.try_to_run(edit self, tracks: [List<F32>], from: Size, to: Size) ->
   sums.size += to - from
   (@lower, @upper, @measures) = (lower, upper, sums)
   true
+}
+
+inline fn row_at(tracks: [List<F32>], at: Size) -> Row {
+  var row = [F32(0); lanes]
+  for lane in 0..lanes { row[lane] = tracks[min(lane, tracks.size - 1)][at] }
+  row
 }
 
 // A NaN is neither the lowest nor the highest sample, but it spoils the sums.
@@ -212,6 +223,9 @@ inline fn Measures.add_lower(edit self, edit lower: Crossover, row: Row) -> Row 
     @thump[lane] = thump.mul_add(thump, @thump[lane])
     @lowest[lane] = if sample < @lowest[lane] { sample } else { @lowest[lane] }
     @highest[lane] = if sample > @highest[lane] { sample } else { @highest[lane] }
+    distance = sample - @first[lane]
+    @sum[lane] += distance
+    @squares[lane] = distance.mul_add(distance, @squares[lane])
   }
 
   rests

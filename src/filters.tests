@@ -93,11 +93,25 @@ test "each lane's measures are the plain version's, to the last bit" (seed: u32,
     cut = 512 * frame + rng.below(513)
     bank.feed(tracks, 512 * frame, cut)
     bank.feed(tracks, cut, 512 * (frame + 1))
-    Measures { thump, voice, scratch, lowest, highest, clipped, damaged, size } = bank.end_frame()
+    Measures {
+      thump,
+      voice,
+      scratch,
+      lowest,
+      highest,
+      first,
+      sum,
+      squares,
+      clipped,
+      damaged,
+      size,
+    } = bank.end_frame()
+
     for i, frames in plain {
       expected = frames[frame]
       expect (thump[i], voice[i], scratch[i]) == (expected.thump, expected.voice, expected.scratch)
       expect (lowest[i], highest[i], size) == (expected.lowest, expected.highest, expected.size)
+      expect (first[i], sum[i], squares[i]) == (expected.first, expected.sum, expected.squares)
       expect (clipped[i], damaged[i]) == (F32(expected.clipped), F32(expected.damaged))
     }
   }

@@ -7,6 +7,7 @@ import ./faults { Fault }
 import ./filters { Bank }
 import ./transposing { lanes }
 import ./logs { TrackLog }
+import ./silence { Silence, SilenceFinder, usual_silence }
 import ./timeline { SampleRate, Timeline }
 
 // All that the mixer needs to know about a scene. `books` has one for each track, and
@@ -40,6 +41,7 @@ internal fn Scene.new(timeline: Timeline, take logs: List<TrackLog>) -> Scene {
 type Group {
   first: Size,
   bank: Bank,
+  silences: SilenceFinder,
   detector: Detector,
   logs: List<TrackLog>,
   gap: [u8; 4096] = [0; 4096],
@@ -52,7 +54,11 @@ pub type Listener { timeline: Timeline, track_count: Size, groups: List<Group> }
 
 spec fn tracks_in(groups: [Group]) -> Int { groups.sum(group => group.logs.size) }
 
-pub fn Listener.new(track_count: Size, sample_rate: SampleRate) -> Listener {
+pub fn Listener.new(
+  track_count: Size,
+  sample_rate: SampleRate,
+  silence: Silence = usual_silence,
+) -> Listener {
   claim result.track_count == track_count and result.timeline == Timeline { sample_rate, length: 0 }
 
   // The groups are about the same size, so that each has as much audio to fetch.
@@ -61,7 +67,8 @@ pub fn Listener.new(track_count: Size, sample_rate: SampleRate) -> Listener {
     (first, end) = (i * track_count / count, (i + 1) * track_count / count)
     var logs = List.filled_by(end - first, lane => TrackLog(first + lane))
     logs.reserve_exact(lanes)  // This is their gap.
-    Group { first, bank: Bank(sample_rate), detector: Detector(sample_rate), logs }
+    silences = SilenceFinder(sample_rate, silence)
+    Group { first, bank: Bank(sample_rate), silences, detector: Detector(sample_rate), logs }
   })
 
   prove every i in 0..count + 1 {
@@ -114,8 +121,24 @@ simd fn Group.push(edit self, block: [List<F32>], length: Size, heard: Timeline)
 inline fn Group.end_frame(edit self, timeline: Timeline) {
   claim @logs.size == old @logs.size
 
-  readings = @detector.read(@bank.end_frame())
+  @silences.push(@bank.end_frame())
+  if @silences.is_full() { @read_frame(timeline) }
+}
+
+// Reads the oldest frame that has been held back.
+inline fn Group.read_frame(edit self, timeline: Timeline) {
+  claim @logs.size == old @logs.size
+
+  (measures, is_silent) = @silences.pop()
+  readings = @detector.read(measures, is_silent)
   for lane in 0..@logs.size { @logs[lane].push(readings[lane], timeline) }
+}
+
+fn Group.finish(edit self, timeline: Timeline) {
+  claim @logs.size == old @logs.size
+
+  if timeline.length % timeline.frame_size() != 0 { @end_frame(timeline) }
+  while not @silences.is_empty() { @read_frame(timeline) }
 }
 
 // Ends the scene.
@@ -126,7 +149,7 @@ pub fn Listener.finish(take self) -> Scene {
   for i, edit group in @groups {
     invariant @groups.size == old @groups.size and logs.size == tracks_in((old @groups)[..i])
 
-    if @timeline.length % @timeline.frame_size() != 0 { group.end_frame(@timeline) }
+    group.finish(@timeline)
     logs.append(group.logs.take())
   }
 
@@ -134,7 +157,11 @@ pub fn Listener.finish(take self) -> Scene {
 }
 
 // Listens to a whole scene that's in memory.
-pub fn listen(tracks: [List<F32>], sample_rate: SampleRate) -> Scene fails BlockError {
+pub fn listen(
+  tracks: [List<F32>],
+  sample_rate: SampleRate,
+  silence: Silence = usual_silence,
+) -> Scene fails BlockError {
   claim succeeds == tracks.all(track => track.size == tracks[0].size)
   claim if succeeds {
     result.track_count() == tracks.size
@@ -145,7 +172,7 @@ pub fn listen(tracks: [List<F32>], sample_rate: SampleRate) -> Scene fails Block
     every track in tracks { result.timeline.length == track.size }
   }
 
-  var listener = Listener(tracks.size, sample_rate)
+  var listener = Listener(tracks.size, sample_rate, silence)
   listener.push(tracks)
   listener.finish()
 }

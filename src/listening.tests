@@ -80,8 +80,9 @@ test "every reading and fault is the plain version's" (seed: u32) {
 test "a page can hold the noise estimate's fastest fall" {
   timeline = Timeline { sample_rate: 40_000, length: 150 * 512 }
   track = List.filled_by(timeline.length, i => F32(i % 2) * 1e-4)
-  noises = unpack(listen([track], 40_000).books[0], 150).map(reading => reading.noise)
+  silence = Silence.under(-100.0)
+  noises = unpack(listen([track], 40_000, silence).books[0], 150).map(reading => reading.noise)
   expect noises
-    == plain_listening.listen([track], timeline).readings[0].map(each => Int(each.noise))
+    == plain_listening.listen([track], timeline, silence).readings[0].map(each => Int(each.noise))
   expect any i in 1..150 { noises[i] == noises[i - 1] - 2 }
 }

@@ -137,7 +137,12 @@ test "a short dropout in a line is reported, and the rest of the line is heard" 
   var tracks = record(set, [speak(1, 1.0, 9.0)])
   Dropout { from: 4.0, to: 4.15 }.put_in(edit tracks[1], set)
   mix = automix.mix(tracks, rate)
-  expect mix.only_reports_silence(1, 4.0, 4.15) and mix.stays(1, 4.4, 9.0, 0.7, 1.0)
+  expect mix.only_reports_silence(1, 4.0, 4.15)
+
+  // Both neighbors may open to cover the gap, and take a share for a while, as they do for zeros.
+  expect mix.stays(1, 4.4, 9.0, 0.5, 1.0) and mix.stays(1, 5.0, 9.0, 1.0, 1.0)
+  tracks[1][set.sample_at(4.0)..set.sample_at(4.15)].fill(0.0)
+  expect mix.curves.rows == automix.mix(tracks, rate).curves.rows
 }
 
 test "dropouts give the same faults and the same mix in blocks of any size" {

@@ -4,6 +4,7 @@
 import math { pi }
 import ../src/faults { Fault }
 import ../src/readings { FaultKind, Phase }
+import ../src/silence { Silence }
 import ../src/timeline { Timeline }
 
 pub data Reading {
@@ -51,6 +52,9 @@ pub data Measures {
   scratch: F32 = 0.0,
   lowest: F32 = F32.infinity(),
   highest: F32 = -F32.infinity(),
+  first: F32 = 0.0,
+  sum: F32 = 0.0,
+  squares: F32 = 0.0,
   clipped: Int = 0,
   damaged: Int = 0,
   size: Int = 0,
@@ -62,7 +66,7 @@ pub fn measure(track: [F32], timeline: Timeline) -> List<Measures> {
   var previous = F32(0), frames = List<Measures>()
   for frame in track.chunks(timeline.frame_size()) {
     var sums = Measures { size: frame.size }
-    for raw in frame {
+    for i, raw in frame {
       is_sound = raw.abs() <= 1000.0
       sample: F32 = if is_sound { raw } else { 0.0 }
       (_, thump, rest) = lower.split(sample)
@@ -71,6 +75,9 @@ pub fn measure(track: [F32], timeline: Timeline) -> List<Measures> {
       sums.voice = voice.mul_add(voice, sums.voice)
       sums.scratch = scratch.mul_add(scratch, sums.scratch)
       (sums.lowest, sums.highest) = (min(sums.lowest, sample), max(sums.highest, sample))
+      if i == 0 { sums.first = sample }
+      sums.sum += sample - sums.first
+      sums.squares = (sample - sums.first).mul_add(sample - sums.first, sums.squares)
       if sample == previous and sample.abs() >= 0.99 { sums.clipped += 1 }
       if not is_sound { sums.damaged += 1 }
       previous = sample
@@ -82,6 +89,33 @@ pub fn measure(track: [F32], timeline: Timeline) -> List<Measures> {
   }
 
   frames
+}
+
+// Says whether both halves of these frames are under a level in dB, leaving out their mean.
+fn stays_under(frames: [Measures], level: F64) -> Bool {
+  origin = frames[0].first
+  total = frames.sum(frame => frame.sum + F32(frame.size) * (frame.first - origin))
+  mean = total / F32(frames.sum(frame => frame.size))
+  [frames[..frames.size / 2], frames[frames.size / 2..]].all(half => {
+    energy = half.sum(frame => {
+      shift = frame.first - origin - mean
+      frame.squares + shift * (2.0 * frame.sum + F32(frame.size) * shift)
+    })
+
+    energy / F32(half.sum(frame => frame.size)) < F32(10.0.pow(level / 10.0))
+  })
+}
+
+// Says of each frame whether it's in 0.1 s that stays under the level, less a frame at each end.
+fn find_silence(frames: [Measures], timeline: Timeline, silence: Silence) -> List<Bool> {
+  var is_silent = List.filled(frames.size, false)
+  :under(level) = silence else return is_silent
+  count = timeline.sample_rate / (10 * timeline.frame_size()) - 1
+  for end in count..=frames.size {
+    if stays_under(frames[end - count..end], level) { is_silent[end - count..end].fill(true) }
+  }
+
+  is_silent
 }
 
 type Band { power: F32 = 1e-12, noise: F32 = 1e-5 }
@@ -103,13 +137,15 @@ pub fn decibels(power: F32) -> i8 {
   i8((3.0103 * octaves).round().to_int_clamped(-128, 127))
 }
 
-fn read(frames: [Measures], timeline: Timeline) -> List<Reading> {
+fn read(frames: [Measures], timeline: Timeline, silence: Silence) -> List<Reading> {
+  is_silent = find_silence(frames, timeline, silence)
   step = 1000.0 * F32(timeline.frame_size()) / F32(timeline.sample_rate)
   var thump = Band {}, voice = Band {}, scratch = Band {}, average: F32 = 1e-12
   var phase = Phase.quiet, vowel_ms = F32(0), since_vowel_ms = F32(2000), since_friction_ms = F32(0)
-  frames.map(frame => {
+  List.filled_by(frames.size, i => {
+    frame = frames[i]
     margin: F32 = if frame.size < 32 and phase is not :dead { 7e-5 } else { 0.0 }
-    is_alive = frame.highest - frame.lowest + margin >= 7e-5
+    is_alive = frame.highest - frame.lowest + margin >= 7e-5 and not is_silent[i]
     thump.update(frame.thump / F32(frame.size), is_alive, step)
     voice.update(frame.voice / F32(frame.size), is_alive, step)
     scratch.update(frame.scratch / F32(frame.size), is_alive, step)
@@ -277,6 +313,6 @@ pub fn finish(take readings: List<List<Reading>>, timeline: Timeline) -> Scene {
   Scene { timeline, readings, faults: faults.sorted_by(fault => fault.from) }
 }
 
-pub fn listen(tracks: [List<F32>], timeline: Timeline) -> Scene {
-  finish(tracks.map(track => read(measure(track, timeline), timeline)), timeline)
+pub fn listen(tracks: [List<F32>], timeline: Timeline, silence: Silence = :under(-85.0)) -> Scene {
+  finish(tracks.map(track => read(measure(track, timeline), timeline, silence)), timeline)
 }

@@ -1,6 +1,6 @@
 // The background noise in the mix, when the microphones' noise differs and when crowds speak.
 
-import automix { Gain, Settings, unity }
+import automix { Gain, Settings, Silence, unity }
 import random
 import ../demo/studio { Cue, Studio }
 
@@ -22,6 +22,7 @@ fn noise_in(
   seconds: F64,
   seed: Int,
   settings: Settings = Settings {},
+  silence: Silence = :under(-85.0),
 ) -> Noise {
   stage = Studio { track_count: floors.size, seconds, sample_rate: rate, seed }
   var tracks = stage.record(cues), room = stage.record([])
@@ -34,7 +35,7 @@ fn noise_in(
     }
   }
 
-  curves = automix.mix(tracks, rate, settings: settings).curves
+  curves = automix.mix(tracks, rate, settings: settings, silence: silence).curves
   Noise { samples: automix.render(curves, room, 0), usual }
 }
 
@@ -100,7 +101,8 @@ test "a crowd never swells the noise, and only dips it by what the total forces"
 }
 
 test "a scene starts on the quietest microphone, even when they're all very quiet" {
-  expect noise_in([-12.0, -14.0, -22.0], [], 2.0, 1).stays_at(-22.0, 0.0, 2.0)
+  noise = noise_in([-12.0, -14.0, -22.0], [], 2.0, 1, silence: :under(-100.0))
+  expect noise.stays_at(-22.0, 0.0, 2.0)
 }
 
 test "a rustle in a scene's first moments doesn't hand the room to the noisiest microphone" {
@@ -117,7 +119,8 @@ test "at any level, a rustle at any time leaves the room on the quietest of the 
   rng.shuffle(edit floors)
 
   (track, from) = (rng.below(4), 1.5 * rng.float())
-  noise = noise_in(floors, [Cue { track, action: :rustle, from, to: from + 0.3 }], 3.0, seed)
+  cues = [Cue { track, action: :rustle, from, to: from + 0.3 }]
+  noise = noise_in(floors, cues, 3.0, seed, silence: :under(-100.0))
   level = if floors[track] == quietest { quietest + 4.0 } else { quietest }
   expect noise.stays_at(level, 2.0, 3.0)
 }
