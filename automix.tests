@@ -57,6 +57,15 @@ test "a track that's muted throughout might as well not be there" (seed: u32, ju
   expect mix(tracks, rate, Edits { mutes: [Mute { track: 0 }] }).samples == without
 }
 
+test "nor does it matter if a muted track is under the silence level" {
+  var tracks = quarrel(1)
+  without = mix(tracks[1..], rate).samples
+  for edit sample in tracks[0][each(0, 4000)..] { sample *= 1e-4 }
+  Mix { samples, faults, .. } = mix(tracks, rate, Edits { mutes: [Mute { track: 0 }] })
+  expect samples == without
+    and faults.map(fault => (fault.track, fault.kind)) == [(0, FaultKind.silent)]
+}
+
 test "with every track muted, the mix is silence" {
   mutes = List.filled_by(3, track => Mute { track })
   expect mix(quarrel(1), rate, Edits { mutes }).samples == List.filled(length, 0.0)

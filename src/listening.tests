@@ -69,7 +69,9 @@ test "every reading and fault is the plain version's" (seed: u32) {
   sample_rate = generated.one_of(edit rng, generated.sample_rates)
   timeline = Timeline { sample_rate, length: rng.below(150_000) }
   tracks = List.filled_by(2, _ => generated.any_track(edit rng, timeline))
-  (scene, plain) = (listen(tracks, sample_rate), plain_listening.listen(tracks, timeline))
+  silence = generated.any_silence(edit rng)
+  scene = listen(tracks, sample_rate, silence)
+  plain = plain_listening.listen(tracks, timeline, silence)
   expect scene.faults == plain.faults
   for track, readings in plain.readings {
     expect unpack(scene.books[track], timeline.frame_count())

@@ -1,9 +1,9 @@
 // A crowded, edited scene comes out the same to the last bit, however it's cut into blocks.
 
-import automix { Edits, Listener, Mix, Mute, Override, Point, Settings, Timeline, unity }
+import automix { Edits, Listener, Mix, Mute, Override, Point, Settings, Silence, Timeline, unity }
 import random { Rng }
 import ../demo/studio { Cue, Studio }
-import ./generated { any_edits, any_track, one_of, sample_rates }
+import ./generated { any_edits, any_silence, any_track, one_of, sample_rates }
 
 // No generated edits come to more than this.
 const roomy = Settings { total_gain: 8 * unity }
@@ -32,8 +32,14 @@ fn any_cuts(edit rng: Rng, timeline: Timeline) -> List<(Size, Size)> {
 }
 
 // Listens in one set of blocks, and renders in another and out of order.
-fn mix_in_blocks(edit rng: Rng, tracks: [List<F32>], timeline: Timeline, edits: Edits) -> Mix {
-  var listener = Listener(tracks.size, timeline.sample_rate)
+fn mix_in_blocks(
+  edit rng: Rng,
+  tracks: [List<F32>],
+  timeline: Timeline,
+  edits: Edits,
+  silence: Silence = :under(-85.0),
+) -> Mix {
+  var listener = Listener(tracks.size, timeline.sample_rate, silence)
   for (start, end) in any_cuts(edit rng, timeline) {
     listener.push(tracks.map(track => copy track[start..end]))
   }
@@ -94,9 +100,10 @@ test "generated tracks and edits are the same in any blocks" (seed: u32) {
 
   tracks = List.filled_by(track_count, _ => any_track(edit rng, timeline))
   edits = any_edits(edit rng, timeline, track_count)
+  silence = any_silence(edit rng)
 
-  whole = automix.mix(tracks, timeline.sample_rate, edits, roomy)
-  cut = mix_in_blocks(edit rng, tracks, timeline, edits)
+  whole = automix.mix(tracks, timeline.sample_rate, edits, roomy, silence)
+  cut = mix_in_blocks(edit rng, tracks, timeline, edits, silence)
   expect cut.faults == whole.faults and cut.curves.rows == whole.curves.rows
   expect bits_of(cut) == bits_of(whole)
 }

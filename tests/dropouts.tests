@@ -1,10 +1,10 @@
 // A microphone that drops out is reported and closed, even if it leaves the recorder's hiss.
 
-import automix { Fault, Listener, Mix, Timeline }
+import automix { Fault, Listener, Mix, Silence, SilenceLevel, Timeline }
 import math { tau }
 import random { Rng }
 import ../demo/studio { Cue, Studio }
-import ./generated { one_of, sample_rates }
+import ./generated { any_silence, any_track, one_of, sample_rates }
 
 const rate = 16_000
 
@@ -165,6 +165,39 @@ test "dropouts give the same faults and the same mix in blocks of any size" {
   expect samples.map(sample => sample.bits()) == whole.samples.map(sample => sample.bits())
 }
 
+test "a quiet set isn't silent, unless the caller raises the level over it" {
+  tracks = record(stage(10.0, 1), [speak(1, 5.0, 7.0)], room: -78.0)
+  expect automix.mix(tracks, rate).faults == []
+
+  mix = automix.mix(tracks, rate, silence: :under(-70.0))
+  for track in 0..6 {
+    expect mix.faults.any(fault => mix.is_silence(fault, track, 0.0, 5.0))
+  }
+
+  expect mix.stays(1, 5.1, 6.9, 1.0, 1.0)
+}
+
+test "a set that's under the level has its pauses reported, unless the caller lowers it" {
+  tracks = record(stage(10.0, 1), [speak(1, 5.0, 7.0)], room: -90.0, voices: -50.0)
+  mix = automix.mix(tracks, rate)
+  expect mix.faults.any(fault => mix.is_silence(fault, 1, 0.0, 5.0))
+
+  silence = each<Silence>(:under(-100.0), :no_level)
+  var listener = Listener(tracks.size, rate, silence)
+  listener.push(tracks)
+  expect listener.finish().faults == [] and automix.mix(tracks, rate, silence: silence).faults == []
+}
+
+test "a level has to be from -100 to -60 dB" {
+  expect SilenceLevel.of(each(-100.0, -72.5, -60.0)) is not none
+  expect SilenceLevel.of(each(-101.0, -100.01, -59.99, -59.0, 85.0, F64.nan())) is none
+}
+
+test "with no level, a dropout that leaves hiss is left alone" {
+  mix = automix.mix(lost_room(1), rate, silence: :no_level)
+  expect mix.faults == [] and mix.holds_noise(4.3, 8.0, -94.0)
+}
+
 fn between(edit rng: Rng, low: F64, high: F64) -> F64 { low + (high - low) * rng.float() }
 
 // Either end of a range, or anywhere in it.
@@ -215,13 +248,39 @@ test "any track that's 3 dB under the level for 0.1 s is silent there, and none 
 ) {
   var rng = random.new(seed)
   set = Studio { track_count: 4, seconds: 0.6, sample_rate: one_of(edit rng, sample_rates) }
-  level = -85.0
+  level = near_ends(edit rng, -100.0, -60.0)
   var tracks = List.filled_by(set.track_count, _ => working_track(edit rng, set, level))
   (track, length) = (rng.below(set.track_count), near_ends(edit rng, 0.1, set.seconds))
   from = near_ends(edit rng, 0.0, set.seconds - length)
   hiss = level - near_ends(edit rng, 3.0, 30.0)
   _ = fill(edit rng, edit tracks[track], set, from, from + length, hiss)
-  expect automix.mix(tracks, set.sample_rate).only_reports_silence(track, from, from + length)
+  mix = automix.mix(tracks, set.sample_rate, silence: :under(level))
+  expect mix.only_reports_silence(track, from, from + length)
+}
+
+test "a level changes nothing for noise that's 3 dB over it, even if that's as flat as dither" (
+  seed: u32,
+) {
+  var rng = random.new(seed)
+  set = Studio { track_count: 1, seconds: 1.0, sample_rate: one_of(edit rng, sample_rates) }
+  level = near_ends(edit rng, -100.0, -60.0)
+  var track = List.filled(set.sample_at(set.seconds), F32(0))
+  _ = fill(edit rng, edit track, set, 0.0, set.seconds, level + near_ends(edit rng, 3.0, 6.0))
+  faults = automix.mix([track], set.sample_rate, silence: :under(level)).faults
+  expect faults == automix.mix([track], set.sample_rate, silence: :no_level).faults
+}
+
+test "what's silent with no level is silent at any" (seed: u32) {
+  var rng = random.new(seed)
+  timeline = Timeline { sample_rate: one_of(edit rng, sample_rates), length: rng.below(50_000) }
+  track = any_track(edit rng, timeline)
+  faults = automix.mix([track], timeline.sample_rate, silence: any_silence(edit rng)).faults
+  for before in automix.mix([track], timeline.sample_rate, silence: :no_level).faults {
+    if before.kind is not :silent { continue }
+    expect faults.any(
+      now => now.kind is :silent and now.from <= before.from and before.to <= now.to
+    )
+  }
 }
 
 test "whenever a microphone drops out, it's closed, stays closed and leaves the room as it was" (

@@ -6,6 +6,7 @@ import ../src/curves { Point }
 import ../src/edits { Edits, Mute, Override }
 import ../src/readings { FaultKind, Phase }
 import ../src/sharing { Gain }
+import ../src/silence { Silence }
 import ../src/timeline { Timeline }
 import ./plain_listening { Reading }
 
@@ -37,6 +38,17 @@ pub fn any_track(edit rng: Rng, timeline: Timeline) -> List<F32> {
 
   track.truncate(timeline.length)
   track
+}
+
+// Two of these are just at the level of a noise that `any_track` makes, so they keep being crossed.
+pub fn any_silence(edit rng: Rng) -> Silence {
+  one_of<Silence>(edit rng, [
+    :no_level,
+    :under(-100.0),
+    :under(-89.0),
+    :under(-85.0),
+    :under(-60.0),
+  ])
 }
 
 // A track's readings, made without any audio, so that long scenes are cheap.
