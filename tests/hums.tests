@@ -1,10 +1,11 @@
 // A microphone that hums is reported and kept out of the mix, and its actor is still heard.
 
-import automix { Mix }
+import automix { Mix, Timeline }
 import math { tau }
 import random { Rng }
 import ../demo/studio { Cue, Studio }
 import ./generated { one_of }
+import ./plain_listening
 
 const stage = Studio { track_count: 3, seconds: 9.0, sample_rate: 8000 }
 
@@ -138,8 +139,10 @@ test "a hum that keeps dropping out is kept out, and doesn't shut out a line" {
   expect mix.reports_hum(1.0, 9.0)
 }
 
-// About one seed in 10,000 has a voice that cancels the hum midway, which README's Limits covers.
-test "any hum or hiss is reported whole and kept out, whatever keeps interrupting it" (seed: u32) {
+// A scene in which track 0 has a hum or hiss from 0.5 to 9.5 s, which is interrupted four times.
+data Interrupted { set: Studio, cues: List<Cue>, drone: Drone, tracks: List<List<F32>> }
+
+fn any_interrupted(seed: u32) -> Interrupted {
   var rng = random.new(seed)
   set = any_stage(edit rng, 10.0)
   var cues = List<Cue>(), dropouts = List<F64>()
@@ -154,20 +157,69 @@ test "any hum or hiss is reported whole and kept out, whatever keeps interruptin
   }
 
   var tracks = set.record(cues)
-  any_drone(edit rng, -34.0, -20.0).add_to(edit rng, edit tracks[0], set, 0.5, 9.5)
+  drone = any_drone(edit rng, -34.0, -20.0)
+  drone.add_to(edit rng, edit tracks[0], set, 0.5, 9.5)
   for from in dropouts {
     tracks[0][set.sample_at(from)..set.sample_at(from + 0.03 + 0.3 * rng.float())].fill(0.0)
   }
 
-  mix = automix.mix(tracks, set.sample_rate)
+  Interrupted { set, cues, drone, tracks }
+}
+
+// Returns each frame's power above the thump band, smoothed over 15 ms.
+fn powers_of(track: [F32], timeline: Timeline) -> List<F64> {
+  smoothing = 1.0 - (-F64(timeline.frame_size()) / F64(timeline.sample_rate) / 0.015).exp()
+  var power = 0.0
+  plain_listening.measure(track, timeline).map(frame => {
+    power += smoothing * (F64(frame.voice + frame.scratch) / F64(frame.size) - power)
+    power
+  })
+}
+
+// Returns the lines that have a voice at the hum's own pitch. Only that can cancel a hum, and leave
+// its track 1 dB softer than the hum alone. A hiss has no pitch.
+fn Interrupted.canceling_lines(self) -> List<Cue> {
+  if @drone.hertz is none { return [] }
+
+  timeline = Timeline { sample_rate: @set.sample_rate, length: @tracks[0].size }
+  var alone = List.filled(timeline.length, F32(0)), rng = random.new(0)
+  @drone.add_to(edit rng, edit alone, @set, 0.5, 9.5)
+  (heard, hummed) = (powers_of(@tracks[0], timeline), powers_of(alone, timeline))
+  @cues.filter(cue => {
+    (first, end) = (@set.sample_at(cue.from), @set.sample_at(cue.to + 0.2))  // This has its echo.
+    cue.action is :speak and any i in first / timeline.frame_size()..end / timeline.frame_size() {
+      10.0 * (heard[i] / hummed[i]).log10() < -1.0
+    }
+  })
+}
+
+// Says whether a scene meets the limit that README.md names: a voice at the hum's own pitch starts
+// the count again, and it never gets to 3 s. The first or last line can't do that by itself.
+fn Interrupted.meets_the_limit(self, mix: Mix) -> Bool {
+  if mix.faults.any(fault => fault.kind is :noisy) { return false }
+  lines = @canceling_lines()
+  lines.size > 1 or lines.any(line => 3.0 < line.from < 7.0)
+}
+
+test "any hum or hiss is reported whole and kept out, whatever keeps interrupting it" (seed: u32) {
+  scene = any_interrupted(seed)
+  mix = automix.mix(scene.tracks, scene.set.sample_rate)
+  for cue in scene.cues {
+    if cue.track == 1 { expect mix.stays(1, cue.from, cue.to, 0.7, 1.0) }
+  }
+
+  if scene.meets_the_limit(mix) { return }
   expect mix.reports_hum(0.5, 9.5)
   for i in 0..4 {
     expect mix.stays(0, 2.7 + 2.0 * F64(i), 3.0 + 2.0 * F64(i), 0.0, 0.0)
   }
+}
 
-  for cue in cues {
-    if cue.track == 1 { expect mix.stays(1, cue.from, cue.to, 0.7, 1.0) }
-  }
+test "the limit excuses a missed hum only if a voice cancels it" {
+  (seed, is_excused) = each<(u32, Bool)>((7231, true), (114_872, true), (13_542, false), (0, false))
+  scene = any_interrupted(seed)
+  missed = Mix { ..automix.mix(scene.tracks, scene.set.sample_rate), faults: [] }
+  expect scene.meets_the_limit(missed) == is_excused
 }
 
 // These two keep a cure for the one above from going too far.
