@@ -222,7 +222,13 @@ test "the limit excuses a missed hum only if a voice cancels it" {
   expect scene.meets_the_limit(missed) == is_excused
 }
 
-// These two keep a cure for the one above from going too far.
+test "a hiss is found, though it happens to be a little softer for a moment" {
+  scene = any_interrupted(each<u32>(13_542, 38_573, 174_759, 186_127, 203_432))
+  mix = automix.mix(scene.tracks, scene.set.sample_rate)
+  expect mix.reports_hum(0.5, 9.5) and mix.stays(0, 8.7, 9.0, 0.0, 0.0)
+}
+
+// These two keep a cure for the ones above from going too far.
 test "a song's long notes don't add up to a hum, whether they're joined or not" {
   (breath, step) = each((0.1, 0.0), (0.0, 6.0), (0.1, 6.0))
   var tracks = stage.record([]), rng = random.new(1)
