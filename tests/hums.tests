@@ -228,6 +228,25 @@ test "a hiss is found, though it happens to be a little softer for a moment" {
   expect mix.reports_hum(0.5, 9.5) and mix.stays(0, 8.7, 9.0, 0.0, 0.0)
 }
 
+// Chance seldom takes a hiss 2 dB under its level. So that the dips are just those that are drawn,
+// every sample of this one has the same size, and only its sign is random.
+test "any hiss is found, whenever it wavers, and by as much as chance could make it" (seed: u32) {
+  var rng = random.new(seed)
+  set = Studio { ..any_stage(edit rng, 4.5), track_count: 1 }
+  level = 10.0.pow((-34.0 + 20.0 * rng.float()) / 20.0)
+  var track = List.filled_by(set.sample_at(4.5), _ => F32(one_of(edit rng, [level, -level])))
+  for _ in 0..3 {
+    (from, factor) = (4.4 * rng.float(), F32(10.0.pow(-2.4 * rng.float() / 20.0)))
+    for edit sample in track[set.sample_at(from)..set.sample_at(from + 0.05)] {
+      sample = F32(level) * factor * sample / sample.abs()
+    }
+  }
+
+  // With this, neither part lasts three seconds.
+  track[set.sample_at(2.2)..set.sample_at(2.3)].fill(0.0)
+  expect automix.mix([track], set.sample_rate).reports_hum(0.0, 4.5)
+}
+
 // These two keep a cure for the ones above from going too far.
 test "a song's long notes don't add up to a hum, whether they're joined or not" {
   (breath, step) = each((0.1, 0.0), (0.0, 6.0), (0.1, 6.0))
