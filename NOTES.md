@@ -1,6 +1,7 @@
 # Notes
 
 ## Open questions
+- **May a hiss be found more often than before, even with no silence level?** The owner asked that no level change no answer. But about one interrupted hiss in 5,000 was missed, only because it wavered, and rule 7 outranks that. So a hiss may now sag by 3 dB and not 2, with any level or none. Setting `hiss_sag` to 2 in src/hums.stet would undo it.
 - **Should the noise be steady across microphones whose noise differs?** Today it isn't, so rule 6 only holds in full for matched microphones. Every lone speaker gets the same gain, and the noise steps to their microphone's level and stays there through the pause. To level it, the mixer would have to turn a noisy microphone's voice down, or add other microphones' noise under a quiet one. The owner wants it steady, and has left that for a later ticket.
 - **Will the microphones' levels be matched?** The mixer assumes so, and opens one that's 6 dB too loud for its neighbor's lines. A trim for each track in `Settings` would cure that, if the engineer can supply it. The owner says that they won't always be, and has left that for a later ticket.
 
@@ -29,7 +30,7 @@
 - Faults are still reported on muted tracks.
 - A rustle in the 180 ms before speech is taken for a consonant.
 - A voice has to be 9 dB over its microphone's noise to start a line, and 6 dB to go on with it within 2 s.
-- A hum's 3 s may be made of stretches of 0.4 s or more, if they're at one level and the track never gets softer between them. A dropout of under 0.5 s doesn't count as softer.
+- A hum's 3 s may be made of stretches of 0.4 s or more, if they're at one level and the track never gets over 2 dB softer between them, or 3 dB for a hiss. A dropout of under 0.5 s doesn't count as softer.
 - A note that's held loud and steady for 3 s is taken for a hum, so it's reported and its microphone is closed. So are notes at about its level that are joined to it.
 - A `noisy` passage can overlap one of another kind.
 - Faults of one kind on one track are listed as one passage if they're within 0.5 s of each other, or 5 s for `noisy`.

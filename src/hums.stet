@@ -8,7 +8,7 @@ import ./books { Book }
 import ./faults { Fault }
 import ./pages { mask_of, page_size }
 import ./readings {
-  Reading, loudness_of, no_symptom, phase_code, phase_code_of, reading_of, shows_steady,
+  Reading, level_of, loudness_of, no_symptom, phase_code, phase_code_of, reading_of, shows_steady,
 }
 import ./timeline { Timeline }
 
@@ -28,23 +28,28 @@ const settling = 200ms
 const longest_dropout = 500ms
 
 // A sound takes in stretches that are up to `rise` dB louder than its first, and it ends when the
-// track is over `sag` dB softer.
-data Tolerance { rise: F64, sag: F64 }
+// track is over `sag` dB softer. A hiss wavers by chance, so it has `hiss_sag` instead. That's at
+// most `rise` more, so that a louder sound always ends before a softer one.
+data Tolerance { rise: F64, sag: F64, hiss_sag: F64 } where sag <= hiss_sag <= sag + rise
 
 // This tells whether there's a hum. A crowd's babble can be steady too, but it keeps sagging.
-const strict = Tolerance { rise: 1.0, sag: 2.0 }
+const strict = Tolerance { rise: 1.0, sag: 2.0, hiss_sag: 3.0 }
 
 // This tells how long a hum goes on. A voice at the same pitch can cancel it for a moment.
-const loose = Tolerance { rise: 2.0, sag: 9.0 }
+const loose = Tolerance { rise: 2.0, sag: 9.0, hiss_sag: 9.0 }
 
 // A voice that's over this many dB louder than a hum is never taken for it.
 const voice_margin = 6
+
+// A hiss is at least this many dB louder than its voice band alone, and a voice isn't.
+const hiss_margin = 2
 
 // A run of steady frames.
 data Stretch {
   first: Size,
   end: Size,
   loudness_sum: Int,
+  level_sum: Int,
   // The track's least loudness from the start of the stretch before to the start of this.
   dip: Int,
   is_hum: Bool = false,
@@ -53,6 +58,7 @@ data Stretch {
 
 fn Stretch.size(self) -> Int { @end - @first }
 fn Stretch.loudness(self) -> F64 { F64(@loudness_sum) / F64(@size()) }
+fn Stretch.is_hiss(self) -> Bool { @loudness_sum - @level_sum >= hiss_margin * @size() }
 
 // Collects one track's stretches. `run` is the one that the last frame is in, however short.
 pub type HumFinder {
@@ -83,9 +89,11 @@ pub inline fn HumFinder.read(edit self, reading: Reading, frame: Size, timeline:
   } else if edit @run is some(run) {
     run.end = frame + 1
     run.loudness_sum += loudness_of(reading)
+    run.level_sum += level_of(reading)
   } else {
     dip = replace(edit @dip, Int.max_value())
-    @run = Stretch { first: frame, end: frame + 1, loudness_sum: loudness_of(reading), dip }
+    (loudness_sum, level_sum) = (loudness_of(reading), level_of(reading))
+    @run = Stretch { first: frame, end: frame + 1, loudness_sum, level_sum, dip }
   }
 }
 
@@ -98,23 +106,22 @@ inline fn HumFinder.end_run(edit self, timeline: Timeline) {
   }
 }
 
-// The positions of the stretches that make up one sound, and the loudness of the first.
-data Sound { loudness: F64, members: List<Size> }
+// The positions of the stretches that make up one sound, and the loudness and sag of the first.
+data Sound { loudness: F64, sag: F64, members: List<Size> }
 
 fn sounds_of(stretches: [Stretch], tolerance: Tolerance) -> List<Sound> {
-  Tolerance { rise, sag } = tolerance
-
   // A note can be held over a hum, so several sounds may be going on. The loudest is last.
   var going = List<Sound>(), ended = List<Sound>()
   for i, stretch in stretches {
     // A stretch belongs to the softest sound that it fits, and shows that the louder ones are over.
-    fit = going.partition_point(sound => sound.loudness + rise < stretch.loudness())
-    lasting = going.partition_point(sound => sound.loudness <= F64(stretch.dip) + sag)
+    fit = going.partition_point(sound => sound.loudness + tolerance.rise < stretch.loudness())
+    lasting = going.partition_point(sound => sound.loudness <= F64(stretch.dip) + sound.sag)
     ended.append(going.split_off(min(fit + 1, lasting)))
     if edit going.get(fit) is some(sound) {
       sound.members.push(i)
     } else {
-      going.push(Sound { loudness: stretch.loudness(), members: [i] })
+      sag = if stretch.is_hiss() { tolerance.hiss_sag } else { tolerance.sag }
+      going.push(Sound { loudness: stretch.loudness(), sag, members: [i] })
     }
   }
 

@@ -214,9 +214,15 @@ fn find_faults(readings: [Reading], track: Size, timeline: Timeline) -> List<Fau
 }
 
 // A run of steady frames. `sound` is the position of the first stretch of the same sound.
-data Stretch { first: Size, end: Size, loudness: F64, sound: Size }
+data Stretch { first: Size, end: Size, loudness: F64, is_hiss: Bool, sound: Size }
 
-fn find_stretches(readings: [Reading], timeline: Timeline, rise: F64, sag: F64) -> List<Stretch> {
+fn find_stretches(
+  readings: [Reading],
+  timeline: Timeline,
+  rise: F64,
+  sag: F64,
+  hiss_sag: F64,
+) -> List<Stretch> {
   // Each frame's loudness, unless it's near the start of a dropout.
   var levels = readings.map(reading => F64(reading.loudness))
   for i, reading in readings {
@@ -232,15 +238,17 @@ fn find_stretches(readings: [Reading], timeline: Timeline, rise: F64, sag: F64) 
     if not run[0].is_steady or run.size < frames_in(timeline, 400) { continue }
 
     loudness = run.sum(reading => F64(reading.loudness)) / F64(run.size)
+    is_hiss = run.sum(reading => Int(reading.loudness) - Int(reading.level)) >= 2 * run.size
     var sound = stretches.size
     for i, earlier in reverse stretches {
+      allowed = if earlier.is_hiss { hiss_sag } else { sag }
       is_going = earlier.sound == i
         and stretches[i..].all(later => later.sound >= i)
-        and levels[earlier.first..first].all(level => earlier.loudness <= level + sag)
+        and levels[earlier.first..first].all(level => earlier.loudness <= level + allowed)
       if is_going and loudness <= earlier.loudness + rise { sound = i }
     }
 
-    stretches.push(Stretch { first, end, loudness, sound })
+    stretches.push(Stretch { first, end, loudness, is_hiss, sound })
   }
 
   stretches
@@ -249,8 +257,8 @@ fn find_stretches(readings: [Reading], timeline: Timeline, rise: F64, sag: F64) 
 // Marks a track's hums as rustle, and returns their passages.
 fn discount_hums(edit readings: [Reading], track: Size, timeline: Timeline) -> List<Fault> {
   (settling, edge) = (frames_in(timeline, 200), frames_in(timeline, 400))
-  strictly = find_stretches(readings, timeline, 1.0, 2.0)
-  stretches = find_stretches(readings, timeline, 2.0, 9.0)
+  strictly = find_stretches(readings, timeline, 1.0, 2.0, 3.0)
+  stretches = find_stretches(readings, timeline, 2.0, 9.0, 9.0)
   var hum_sounds = Set<Size>()
   for i, stretch in strictly {
     same = strictly.filter(other => other.sound == stretch.sound)
