@@ -135,6 +135,7 @@ The rest is only tested:
 - A bystander's microphone in such a crowd may be reported as `noisy`. That starts at about eight ordinary voices, or four raised ones.
 - The microphones' levels have to be matched to within about 3 dB. One that's 6 dB too loud opens for most of its neighbor's lines.
 - A dropout that's over the silence level, or leaves hiss for under 0.1 s, may not be reported. That microphone can go on carrying the room, and may open when it comes back.
+- Noise that's nearly all rumble wavers, so moments of it can be `silent` though its average is over the level. Pink noise and noise that falls off from 200 Hz were never reported at 3 dB over. Noise that falls off from 100 Hz needed 4 dB, from 50 Hz 5 dB, and from 20 Hz about 9 dB.
 - A hum is missed unless it's heard alone for 3 s in all, in pauses of about a second or more. A voice at the hum's own pitch can start that count again. The -40 dB leaves out the lowest pitches, so a pure mains hum has to be about 5 to 7 dB louder.
 - A long speech that's clipped almost flat is shut out, and heard only through its neighbors' microphones.
 - A drawn curve loses any detail that falls between two points.

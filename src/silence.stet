@@ -18,6 +18,10 @@ pub type Silence = under(SilenceLevel) | no_level
 
 pub const usual_silence = Silence.under(-85.0)
 
+// The rule allows 3 dB either way. A room's noise wavers more than a recorder's hiss does, so a
+// whole window has to be under this part of the level's power (-1 dB).
+const allowance: F32 = 0.8
+
 // A window has the whole frames that any 0.1 s holds, wherever it starts.
 type WindowSize = Int where 6 <= it <= longest_window
 const longest_window = 17
@@ -60,7 +64,9 @@ pub inline fn SilenceFinder.push(edit self, measures: Measures) {
   (offsets, middle) = (@offsets(), @window / 2)
   (early, late) = (@powers(0, middle, offsets), @powers(middle, @window, offsets))
   for lane in 0..lanes {
-    is_silent = (early[lane] < @least_power) & (late[lane] < @least_power)
+    is_silent = (early[lane] < @least_power)
+      & (late[lane] < @least_power)
+      & ((early[lane] + late[lane]) / 2.0 < allowance * @least_power)
     @silent_frames[lane] = if is_silent { i32(@window) } else { @silent_frames[lane] }
   }
 }

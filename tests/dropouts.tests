@@ -270,6 +270,17 @@ test "a level changes nothing for noise that's 3 dB over it, even if that's as f
   expect faults == automix.mix([track], set.sample_rate, silence: :no_level).faults
 }
 
+test "nor is a rumble that's 3 dB over it silent, though it wavers far more than a hiss" {
+  var rng = random.new(1), last = 0.0
+  (pole, rms) = ((-tau * 100.0 / 12_000.0).exp(), amplitude(-82.0))
+  track = List.filled_by(120 * 12_000, _ => {
+    last = pole * last + (1.0 - pole * pole).sqrt() * rng.normal()
+    F32(rms * last)
+  })
+
+  expect automix.mix([track], 12_000).faults == []
+}
+
 test "what's silent with no level is silent at any" (seed: u32) {
   var rng = random.new(seed)
   timeline = Timeline { sample_rate: one_of(edit rng, sample_rates), length: rng.below(50_000) }

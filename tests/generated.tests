@@ -40,12 +40,12 @@ pub fn any_track(edit rng: Rng, timeline: Timeline) -> List<F32> {
   track
 }
 
-// Two of these are just at the level of a noise that `any_track` makes, so they keep being crossed.
+// At -88 and -60 dB, some of the noise that `any_track` makes is just on the edge of being silent.
 pub fn any_silence(edit rng: Rng) -> Silence {
   one_of<Silence>(edit rng, [
     :no_level,
     :under(-100.0),
-    :under(-89.0),
+    :under(-88.0),
     :under(-85.0),
     :under(-60.0),
   ])

@@ -91,19 +91,23 @@ pub fn measure(track: [F32], timeline: Timeline) -> List<Measures> {
   frames
 }
 
-// Says whether both halves of these frames are under a level in dB, leaving out their mean.
+// Says whether both halves of these frames are under a level in dB, and 1 dB under it on average,
+// leaving out their mean.
 fn stays_under(frames: [Measures], level: F64) -> Bool {
   origin = frames[0].first
   total = frames.sum(frame => frame.sum + F32(frame.size) * (frame.first - origin))
   mean = total / F32(frames.sum(frame => frame.size))
-  [frames[..frames.size / 2], frames[frames.size / 2..]].all(half => {
+  powers = [frames[..frames.size / 2], frames[frames.size / 2..]].map(half => {
     energy = half.sum(frame => {
       shift = frame.first - origin - mean
       frame.squares + shift * (2.0 * frame.sum + F32(frame.size) * shift)
     })
 
-    energy / F32(half.sum(frame => frame.size)) < F32(10.0.pow(level / 10.0))
+    energy / F32(half.sum(frame => frame.size))
   })
+
+  least = F32(10.0.pow(level / 10.0))
+  powers.all(power => power < least) and powers.sum() / 2.0 < 0.8 * least
 }
 
 // Says of each frame whether it's in 0.1 s that stays under the level, less a frame at each end.
