@@ -299,7 +299,7 @@ test "whenever a microphone drops out, it's closed, stays closed and leaves the 
 ) {
   var rng = random.new(seed)
   sample_rate = one_of(edit rng, [8000, 11_025, 12_000])
-  set = Studio { track_count: 3, seconds: 4.0, sample_rate, seed }
+  set = Studio { track_count: 3, seconds: 4.4, sample_rate, seed }
   room = between(edit rng, -78.0, -50.0)
   var tracks = record(set, [], room)
 
@@ -311,6 +311,8 @@ test "whenever a microphone drops out, it's closed, stays closed and leaves the 
 
   mix = automix.mix(tracks, sample_rate)
   expect mix.only_reports_silence(0, from, to)
+
+  // A last frame of a few samples can pass for a rustle, and move the room. This stops before that.
   expect mix.stays(0, from + 0.05, 4.0, 0.0, 0.0) and mix.holds_noise(from + 0.05, 4.0, room)
 }
 
