@@ -1,7 +1,7 @@
 # Notes
 
 ## Open questions
-- **May a hiss be found more often than before, even with no silence level?** The owner asked that no level change no answer. But about one interrupted hiss in 5,000 was missed, only because it wavered, and rule 7 outranks that. So a hiss may now sag by 3 dB and not 2, with any level or none. Setting `hiss_sag` to 2 in src/hums.stet would undo it.
+- **May a hiss be found more often than before, even with no silence level?** The owner asked that with none, every answer stay as it was. But about one interrupted hiss in 5,000 was missed, only because it wavered, and rule 7 outranks that. So a hiss may now sag by 3 dB and not 2, with any level or none. Of 1,500 made-up scenes that changed two, which each gained the report of a real hiss. Setting `hiss_sag` to 2 in src/hums.stet would undo it.
 - **What if a working microphone's noise is nearly all deep rumble?** That wavers so much that a tenth of a second of it can be under the silence level, though its average is 3 dB over. Rules 8 and 9 then clash, and the moment is reported. README.md's Limits has the figures.
 - **Should the noise be steady across microphones whose noise differs?** Today it isn't, so rule 6 only holds in full for matched microphones. Every lone speaker gets the same gain, and the noise steps to their microphone's level and stays there through the pause. To level it, the mixer would have to turn a noisy microphone's voice down, or add other microphones' noise under a quiet one. The owner wants it steady, and has left that for a later ticket.
 - **Will the microphones' levels be matched?** The mixer assumes so, and opens one that's 6 dB too loud for its neighbor's lines. A trim for each track in `Settings` would cure that, if the engineer can supply it. The owner says that they won't always be, and has left that for a later ticket.

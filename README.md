@@ -123,6 +123,7 @@ The rest is only tested:
 - That readings, faults, curves and their corners are exactly those of a plain version (in tests/), which goes a track and a frame at a time.
 - That the lanes agree with plain filters and a plain state machine.
 - Opening for speech, keeping out rustle and finding faults. The tests have crowds of up to sixteen, and hums that are clipped, damaged or interrupted.
+- The silence level, at any setting and offset, with hiss, room noise and mains hum at 3 dB on each side of it.
 - Holding the noise steady, within the limits below. The tests have noise floors up to 22 dB apart, and up to sixteen speakers.
 
 ## Limits
@@ -137,6 +138,7 @@ The rest is only tested:
 - A dropout that's over the silence level, or leaves hiss for under 0.1 s, may not be reported. That microphone can go on carrying the room, and may open when it comes back.
 - Noise that's nearly all rumble wavers, so moments of it can be `silent` though its average is over the level. Pink noise and noise that falls off from 200 Hz were never reported at 3 dB over. Noise that falls off from 100 Hz needed 4 dB, from 50 Hz 5 dB, and from 20 Hz about 9 dB.
 - A hum is missed unless it's heard alone for 3 s in all, in pauses of about a second or more. A voice at the hum's own pitch can start that count again. The -40 dB leaves out the lowest pitches, so a pure mains hum has to be about 5 to 7 dB louder.
+- A dropout that jumps to a large offset makes a pop, which can open a humming microphone for a moment.
 - A long speech that's clipped almost flat is shut out, and heard only through its neighbors' microphones.
 - A drawn curve loses any detail that falls between two points.
 - The mix isn't limited, so it can pass full scale when several actors shout.

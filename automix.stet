@@ -48,7 +48,8 @@ pub const unity = sharing.unity
 pub data Mix { samples: List<F32>, curves: Curves, faults: List<Fault> }
 
 // Mixes a whole scene. It takes one track for each actor, all of the same length, with 1.0 as full
-// scale.
+// scale. A track that stays under -85 dB is taken to have dropped out, unless `silence` says
+// otherwise.
 pub fn mix(
   tracks: [List<F32>],
   sample_rate: SampleRate,

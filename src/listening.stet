@@ -54,6 +54,7 @@ pub type Listener { timeline: Timeline, track_count: Size, groups: List<Group> }
 
 spec fn tracks_in(groups: [Group]) -> Int { groups.sum(group => group.logs.size) }
 
+// A track that stays under -85 dB is taken to have dropped out, unless `silence` says otherwise.
 pub fn Listener.new(
   track_count: Size,
   sample_rate: SampleRate,
