@@ -1,22 +1,20 @@
 # Notes
 
 ## Open questions
-- **May a hiss be found more often than before, even with no silence level?** The owner asked that with none, every answer stay as it was. But about one interrupted hiss in 5,000 was missed, only because it wavered, and rule 7 outranks that. So a hiss may now sag by 3 dB and not 2, with any level or none. Of 1,500 made-up scenes that changed two, which each gained the report of a real hiss. Setting `hiss_sag` to 2 in src/hums.stet would undo it.
-- **What if a working microphone's noise is nearly all deep rumble?** That wavers so much that a tenth of a second of it can be under the silence level, though its average is 3 dB over. Rules 8 and 9 then clash, and the moment is reported. README.md's Limits has the figures.
-- **Should the noise be steady across microphones whose noise differs?** Today it isn't, so rule 6 only holds in full for matched microphones. Every lone speaker gets the same gain, and the noise steps to their microphone's level and stays there through the pause. To level it, the mixer would have to turn a noisy microphone's voice down, or add other microphones' noise under a quiet one. The owner wants it steady, and has left that for a later ticket.
-- **Will the microphones' levels be matched?** The mixer assumes so, and opens one that's 6 dB too loud for its neighbor's lines. A trim for each track in `Settings` would cure that, if the engineer can supply it. The owner says that they won't always be, and has left that for a later ticket.
+None.
 
 ## Rules that must always hold
-1. The microphones' gains never add up to more than the total, at any sample. That's their plain sum.
+1. The microphones' gains never add up to more than the total, at any sample, with any trims and evening. That's their plain sum.
 2. A muted track contributes nothing.
-3. An engineer's override always beats the automatic choice.
+3. An engineer's override always beats the automatic choice. It's the whole gain, and neither a trim nor evening changes it.
 4. The mix has exactly the input's length and timing, whatever block size is used.
 5. An actor who speaks is heard from the first sound of the line, and rustle doesn't open a microphone. The limit is a tight crowd that talks on with no pause: its actors may lose as much as README.md's Limits says, and a bystander there may be reported as `noisy`.
-6. The background noise holds steady, through pauses and from one speaker to the next.
+6. The background noise holds within 2 dB of the room level, in lines and pauses alike. The exceptions are from 0.5 s before a noisier microphone's line to 1 s after it, under an override that brings more, and where too little is left to fill it. With evening off, it only holds for microphones whose noise is alike.
 7. A failed microphone is reported, and doesn't spoil the other tracks.
 8. A microphone that falls under the silence level is reported, and doesn't take the room's sound with it.
-9. A working microphone whose noise is 3 dB or more over the silence level is never reported as `silent` because of that level.
-10. The faults and the mix are the same whatever the block size, and a track that's muted throughout has no effect on the mix.
+9. A working microphone whose noise is 3 dB or more over the silence level is never reported as `silent` because of that level. Deep rumble needs more: 4 dB if it falls off from 100 Hz, 5 dB from 50 Hz, and about 9 dB from 20 Hz.
+10. The faults, the suggested trims and the mix are the same whatever the block size. A track that's muted throughout has no effect on the mix, with any trims and evening.
+11. Evening the noise never takes gain from an actor during their line.
 
 ## Other rules
 - Under the total, the open microphones share a fixed power. By default a lone speaker gets 1 of a total of 2, which keeps the noise steady for up to four speakers. Setting `solo_gain` to the total hands out all of it, all the time.
@@ -40,3 +38,10 @@
 - A block whose tracks differ in length is refused. A short track isn't padded.
 - No gain or total can be over 8 times unity (+18 dB).
 - While an actor speaks over a `noisy` fault, a neighbor's microphone may open as well as their own, or instead of it if the voice is under about 9 dB louder than the hum.
+- A trim is from -18 to +18 dB, and the later of two for one track wins. One that's out of range, or names no track, is refused. Trims change no fault.
+- Tracks are compared after their trims. A speaker's automatic gain is multiplied by the trim, and speakers are turned down in proportion if the total can't cover that.
+- A suggested trim brings a track's voice level to the median, as far as the range allows, and is never applied unasked. A track with under 1 s of speech as the loudest track gets none.
+- Each microphone has one noise figure, which leaves out speech, rustle and faults. One that can't be measured counts as being at the room level.
+- The room level is the median of the figures, or the noisiest if the caller asks, without tracks that are muted throughout. A median takes the lower of two middles.
+- Fill only uses what the speakers and overrides leave of the total. It fades in and out, has no more gain than its microphone's actor would get alone, and never comes from a microphone that's rustling, `silent`, `noisy`, muted or overridden.
+- With no trims, evening changes nothing if the microphones' noises are within 1 dB of one another.
