@@ -19,6 +19,7 @@ import ./src/rules
 import ./src/sharing
 import ./src/silence { usual_silence }
 import ./src/timeline
+import ./src/trims { all_name_tracks }
 
 pub type SampleRate = timeline.SampleRate
 pub type FrameSize = timeline.FrameSize
@@ -36,6 +37,10 @@ pub type Gain = sharing.Gain
 pub type Settings = planning.Settings
 pub type Curves = curves.Curves
 pub type Point = curves.Point
+
+pub type Balance = planning.Balance
+pub type Trim = trims.Trim
+pub type TrimLevel = trims.TrimLevel
 
 pub type Edits = edits.Edits
 pub type Mute = edits.Mute
@@ -56,12 +61,14 @@ pub fn mix(
   edits: Edits = Edits {},
   settings: Settings = Settings {},
   silence: Silence = usual_silence,
+  balance: Balance = Balance {},
 ) -> Mix fails BlockError | EditError {
   spec timeline = Timeline { sample_rate, length: tracks.first()?.size else 0 }
 
   claim succeeds
     == (tracks.all(track => track.size == timeline.length)
-      and edits.are_sound(timeline, tracks.size, settings.total_gain))
+      and edits.are_sound(timeline, tracks.size, settings.total_gain)
+      and all_name_tracks(balance.trims, tracks.size))
   claim if succeeds {
     every track in tracks { result.samples.size == track.size }
   }
@@ -79,14 +86,20 @@ pub fn mix(
   }
 
   scene = listening.listen(tracks, sample_rate, silence)
-  curves = plan(scene, edits, settings)
+  curves = plan(scene, edits, settings, balance)
   Mix { samples: render(curves, tracks, 0), curves, faults: scene.faults }
 }
 
 // Returns a scene's gain curves. It needs no audio, so it's quick to run again after an edit.
-pub fn plan(scene: Scene, edits: Edits = Edits {}, settings: Settings = Settings {}) -> Curves
-    fails EditError {
-  claim succeeds == edits.are_sound(scene.timeline, scene.track_count(), settings.total_gain)
+pub fn plan(
+  scene: Scene,
+  edits: Edits = Edits {},
+  settings: Settings = Settings {},
+  balance: Balance = Balance {},
+) -> Curves fails EditError {
+  claim succeeds
+    == (edits.are_sound(scene.timeline, scene.track_count(), settings.total_gain)
+      and all_name_tracks(balance.trims, scene.track_count()))
   claim if fails :over_total(sample) {
     edits.first_overrun_at(scene.timeline, scene.track_count(), settings.total_gain, sample)
   }
@@ -101,7 +114,7 @@ pub fn plan(scene: Scene, edits: Edits = Edits {}, settings: Settings = Settings
   claim if succeeds { rules.follow_overrides(result, edits) }
   claim if succeeds { rules.have_set_gains(result, edits) }
 
-  curves = planning.plan(scene, edits, settings)
+  curves = planning.plan(scene, edits, settings, balance)
   proof rules.curves_keep_within_their_total(curves)
   curves
 }

@@ -27,14 +27,7 @@ pub fn Studio.record(self, cues: [Cue]) -> List<List<F32>> {
   length = @sample_at(@seconds)
   var tracks = List.filled_by(@track_count, _ => @room_tone(edit rng, length))
   for cue in cues {
-    size = @sample_at(cue.to - cue.from)
-    sound = match cue.action {
-      :speak => @line(edit rng, size, 95.0 + 37.0 * F64(cue.track % 5))
-      :rustle => @rustle(edit rng, size)
-      :knock => @wave(size, t => 0.4 * (tau * 45.0 * t).sin() * (-25.0 * t).exp())
-      :hum => @wave(size, t => 0.04 * (tau * 120.0 * t).sin() + 0.03 * (tau * 300.0 * t).sin())
-    }
-
+    sound = @sound(edit rng, cue)
     (start, level) = (@sample_at(cue.from), 10.0.pow(cue.decibels / 20.0))
     add(edit tracks[cue.track], sound, start, level)
     if cue.action is not :speak { continue }
@@ -53,7 +46,18 @@ pub fn Studio.record(self, cues: [Cue]) -> List<List<F32>> {
   tracks
 }
 
-fn add(edit track: [F32], sound: [F64], start: Size, level: F64) {
+// Returns a cue's sound at its usual level, with no echo.
+pub fn Studio.sound(self, edit rng: random.Rng, cue: Cue) -> List<F64> {
+  size = @sample_at(cue.to - cue.from)
+  match cue.action {
+    :speak => @line(edit rng, size, 95.0 + 37.0 * F64(cue.track % 5))
+    :rustle => @rustle(edit rng, size)
+    :knock => @wave(size, t => 0.4 * (tau * 45.0 * t).sin() * (-25.0 * t).exp())
+    :hum => @wave(size, t => 0.04 * (tau * 120.0 * t).sin() + 0.03 * (tau * 300.0 * t).sin())
+  }
+}
+
+pub fn add(edit track: [F32], sound: [F64], start: Size, level: F64) {
   for i in 0..min(sound.size, track.size - start) { track[start + i] += F32(level * sound[i]) }
 }
 

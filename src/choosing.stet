@@ -13,7 +13,8 @@ import ./listening { Scene }
 import ./pages {
   Slot, has_slot, mask_from, mask_of, page_size, with_frames_after, with_frames_before,
 }
-import ./sharing { Control, Gain, is_rising }
+import ./sharing { Control, Gain, Wish, is_rising }
+import ./trims { Scale }
 
 // A microphone starts to open this long before a vowel is recognized. That covers the consonants
 // before it, and the fade out of the microphone that it takes over from.
@@ -36,7 +37,7 @@ type Microphone {
 
 // `tracks` lists those that may have a gain, in order. For each, `wishes` has the gain that it
 // should have if it's automatic and the total allows.
-pub data Choice { tracks: List<Size> = [], wishes: List<Gain> = [], controls: List<Control> = [] }
+pub data Choice { tracks: List<Size> = [], wishes: List<Wish> = [], controls: List<Control> = [] }
 
 // Says whether a choice has the engineer's controls at a point, and leaves out no override.
 pub spec fn Choice.has_controls(self, strips: [Strip], slot: Slot) -> Bool {
@@ -48,6 +49,7 @@ pub spec fn Choice.has_controls(self, strips: [Strip], slot: Slot) -> Bool {
 
 pub type Chooser {
   solo_gain: Gain,
+  scales: List<Scale>,  // Each track's trim.
   lead: Slot,
   hold: Slot,
   first_known_noise: Size,
@@ -61,14 +63,20 @@ pub type Chooser {
   speaking: u64 = 0,       // The points where any free microphone's actor is speaking.
   changes: u64 = 0,        // The points where a microphone's masks or its override change.
   holder: Size? = none,    // The microphone that carries the room's noise when nobody is speaking.
-  room_noise: Int = -128,  // The holder's noise. It starts low, so that the quietest goes first.
+  room_noise: Int = -256,  // The holder's noise. It starts low, so that the quietest goes first.
   pub readonly choice: Choice = Choice {},
 }
 
-pub fn Chooser.new(scene: Scene, layout: Layout, solo_gain: Gain) -> Chooser {
+pub fn Chooser.new(
+  scene: Scene,
+  layout: Layout,
+  solo_gain: Gain,
+  take scales: List<Scale>,
+) -> Chooser {
   (timeline, track_count) = (scene.timeline, scene.books.size)
   var chooser = Chooser {
     solo_gain,
+    scales,
     lead: timeline.frames_in(lead_time),
     hold: timeline.frames_in(hold_time),
     first_known_noise: timeline.frames_in(warm_up),
@@ -93,7 +101,7 @@ fn Chooser.look_ahead(edit self, scene: Scene, layout: Layout, page: Size) {
   }
 
   for strip in layout.pages[page] { @muted[strip.track] = strip.muted }
-  @judge.judge(scene, page, @muted, edit @coming)
+  @judge.judge(scene, page, @scales, @muted, edit @coming)
   for strip in layout.pages[page] { @muted[strip.track] = 0 }
 }
 
@@ -225,7 +233,7 @@ inline fn add_track(edit tracks: List<Size>, track: Size) {
 }
 
 // Sets the choice's controls, and returns the power of the overrides. They let noise through too,
-// which leaves less for the others to carry.
+// which leaves less for the others to carry. Each is measured against its actor's trimmed gain.
 inline fn Chooser.read_controls(edit self, strips: [Strip], slot: Slot) -> F32 {
   proved require is_in_order(strips), are_linked(@microphones, strips)
 
@@ -243,7 +251,10 @@ inline fn Chooser.read_controls(edit self, strips: [Strip], slot: Slot) -> F32 {
       :automatic
     }
 
-    if control is :overridden(gain) { power += (F32(gain) / F32(max(@solo_gain, 1))).powi(2) }
+    if control is :overridden(gain) {
+      power += (F32(gain) / (F32(max(@solo_gain, 1)) * @scales[track].factor)).powi(2)
+    }
+
     @choice.controls.push(control)
   }
 
@@ -279,7 +290,7 @@ inline fn Chooser.wish(edit self, slot: Slot, overridden_power: F32) {
   @choice.wishes.clear()
   for track in @choice.tracks {
     wish = (@microphones[track].weight(slot) * scale).round().to_int()
-    @choice.wishes.push(Gain(wish else panic("a gain is finite")))
+    @choice.wishes.push(@scales[track].times(Gain(wish else panic("a gain is finite"))))
   }
 }
 
@@ -337,10 +348,11 @@ inline fn Chooser.near_rustle(self, track: Size) -> u64 {
   with_frames_before(@microphones[track].verdict.rustle, @coming[track].rustle, @lead)
 }
 
-// Returns a track's noise this many frames into the page, or at the scene's end if that's sooner.
-// Until the estimates have warmed up they say little about the microphones, so it looks past that.
+// Returns a track's trimmed noise this many frames into the page, or at the scene's end if that's
+// sooner. Until the estimates have warmed up they say little about the microphones, so it looks
+// past that.
 inline fn Chooser.noise_of(self, scene: Scene, track: Size, offset: Size) -> Int {
   wanted = max(@page * page_size + offset, @first_known_noise)
   frame = min(wanted, scene.timeline.frame_count() - 1)
-  scene.books[track].page(frame / page_size).noise(frame % page_size)
+  scene.books[track].page(frame / page_size).noise(frame % page_size) + @scales[track].steps
 }

@@ -1,9 +1,10 @@
 // Finds whose speech is whose, a page at a time. Every microphone hears every actor, so speech only
-// counts where it's about the loudest. A muted track has no say.
+// counts where it's about the loudest, after the trims. A muted track has no say.
 
 import masks { bitmask_x64 }
 import ./listening { Scene }
 import ./pages { Page, has_slot, mask_of, page_size }
+import ./trims { Scale }
 
 // Speech that's this many dB below the loudest recent voice is taken to be that actor's.
 const opening_margin: F32 = 6.0
@@ -47,6 +48,7 @@ pub simd fn Judge.judge(
   edit self,
   scene: Scene,
   index: Size,
+  scales: [Scale],
   muted: [u64],
   edit verdicts: [Verdict],
 ) {
@@ -54,9 +56,10 @@ pub simd fn Judge.judge(
 
   // The books are aligned alike, so their pages would push each other out of the cache.
   @pages.clear()
-  for book in scene.books {
+  for track, book in scene.books {
     book.prefetch(index + 2)
     @pages.push(book.page(index))
+    if scales[track].steps != 0 { @pages[track].trim(scales[track].steps) }
   }
 
   var loudest = [no_voice; page_size], runner_up = [no_voice; page_size]

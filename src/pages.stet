@@ -124,6 +124,16 @@ pub inline fn Page.noise(self, slot: Slot) -> Int {
   @first_noise + (@noise_up_one & steps).count_ones() - 2 * (@noise_down_two & steps).count_ones()
 }
 
+// No level is ever under this, since the detector adds as much to every power.
+const least_level = -120
+
+// Moves each level by a trim's whole dB.
+pub inline fn Page.trim(edit self, steps: i8) {
+  for i in 0..page_size {
+    @levels[i] = max(@levels[i], least_level - min(steps, 0)) + steps
+  }
+}
+
 // Turns any rustle among these frames into an onset.
 pub fn Page.mark_as_onset(edit self, frames: u64) {
   marked = frames & @rustle()

@@ -14,15 +14,22 @@ import ./pages { Slot, page_size }
 import ./rules
 import ./sharing { Control, Gain, is_rising, obeys, unity }
 import ./timeline { Timeline }
+import ./trims { Scale, Trim, all_name_tracks }
 
 // The gains never add up to more than `total_gain`. A lone speaker gets `solo_gain`, and n speakers
 // each get that over the square root of n, which keeps the noise steady for as long as the total
 // allows. With these defaults, that's up to four speakers.
 pub data Settings { total_gain: Gain = 2 * unity, solo_gain: Gain = unity }
 
-pub fn plan(scene: Scene, edits: Edits, settings: Settings) -> Curves fails EditError {
-  // Sound edits are accepted, and no others.
-  claim succeeds == edits.are_sound(scene.timeline, scene.books.size, settings.total_gain)
+// What's done about microphones that aren't matched. Of two trims for one track, the later wins.
+pub data Balance { trims: List<Trim> = [] }
+
+pub fn plan(scene: Scene, edits: Edits, settings: Settings, balance: Balance = Balance {}) -> Curves
+    fails EditError {
+  // Sound edits and trims are accepted, and no others.
+  claim succeeds
+    == (edits.are_sound(scene.timeline, scene.books.size, settings.total_gain)
+      and all_name_tracks(balance.trims, scene.books.size))
   claim if fails :over_total(sample) {
     edits.first_overrun_at(scene.timeline, scene.books.size, settings.total_gain, sample)
   }
@@ -60,7 +67,8 @@ pub fn plan(scene: Scene, edits: Edits, settings: Settings) -> Curves fails Edit
 
   (timeline, track_count) = (scene.timeline, scene.books.size)
   layout = edits.layout(timeline, track_count)
-  var chooser = Chooser(scene, layout, settings.solo_gain)
+  scales = trims.levels_of(balance.trims, track_count).map(level => Scale(level))
+  var chooser = Chooser(scene, layout, settings.solo_gain, scales)
   var draft = Draft(track_count, settings.total_gain)
   for page, strips in layout.pages {
     invariant draft.page_count() == page

@@ -1,6 +1,6 @@
 import random
 import ../demo/studio { Cue, Studio }
-import ../tests/generated { any_edits, any_readings, one_of, sample_rates }
+import ../tests/generated { any_balance, any_edits, any_readings, one_of, sample_rates }
 import ../tests/plain_listening
 import ../tests/plain_planning
 import ./edits { Mute, Override }
@@ -168,8 +168,8 @@ fn scene_of(tracks: [List<plain_listening.Reading>], timeline: Timeline) -> Scen
   }))
 }
 
-fn refusal_of(scene: Scene, edits: Edits, settings: Settings) -> EditError? {
-  _ = plan(scene, edits, settings) catch refusal { return refusal }
+fn refusal_of(scene: Scene, edits: Edits, settings: Settings, balance: Balance) -> EditError? {
+  _ = plan(scene, edits, settings, balance) catch refusal { return refusal }
   none
 }
 
@@ -190,12 +190,13 @@ test "any readings and edits give the plain version's faults and gains" (seed: u
       solo_gain: Gain(one_of(edit rng, [0, 500, 1024, 1024, 1024, 8192])),
     }
 
-    rows = plain_planning.plan(plain, edits, settings) catch refusal {
-      expect refusal_of(scene, edits, settings) == refusal
+    balance = any_balance(edit rng, tracks.size)
+    rows = plain_planning.plan(plain, edits, settings, balance) catch refusal {
+      expect refusal_of(scene, edits, settings, balance) == refusal
       continue
     }
 
-    expect plan(scene, edits, settings).rows == rows
+    expect plan(scene, edits, settings, balance).rows == rows
   }
 }
 
@@ -259,9 +260,10 @@ test "the same goes when a microphone dies just as it opens, and the other actor
 }
 
 // The proofs only cover calls that return, so this looks for a panic with edits of any kind.
-test "any edits at all are taken or refused as in the plain version" (
+test "any edits and trims at all are taken or refused as in the plain version" (
   edits: Edits,
   settings: Settings,
+  balance: Balance,
 ) {
   timeline = Timeline { sample_rate: 8000, length: 200 * 64 - 1 }
   tracks = [blips(-60, [(40, :speech, -30)]), blips(-61, [(50, :speech, -30)]), blips(-65, [])]
@@ -278,12 +280,15 @@ test "any edits at all are taken or refused as in the plain version" (
     tries.push(Edits { overrides: [Override { track: override.track % 3, points }] })
   }
 
+  trims = balance.trims.map(trim => Trim { ..trim, track: trim.track % 3 })
   for tried in tries {
-    rows = plain_planning.plan(plain, tried, settings) catch refusal {
-      expect refusal_of(scene, tried, settings) == refusal
-      continue
-    }
+    for balanced in [Balance {}, balance, Balance { ..balance, trims }] {
+      rows = plain_planning.plan(plain, tried, settings, balanced) catch refusal {
+        expect refusal_of(scene, tried, settings, balanced) == refusal
+        continue
+      }
 
-    expect plan(scene, tried, settings).rows == rows
+      expect plan(scene, tried, settings, balanced).rows == rows
+    }
   }
 }

@@ -7,6 +7,9 @@ pub const unity = 1024
 // A gain in 1024ths. Up to this limit (+18 dB), an F32 holds every gain along a fade exactly.
 pub type Gain = u16 where it <= 8 * unity
 
+// The gain that a microphone would have if the total allowed. A trim can take it past any `Gain`.
+pub type Wish = u16
+
 // Says whether a list of tracks is in order, and has none twice.
 pub spec fn is_rising(tracks: [Size]) -> Bool {
   every j in 0..tracks.size {
@@ -37,7 +40,7 @@ pub spec fn obeys(gain: Int, control: Control) -> Bool {
 // Returns each microphone's gain. Overrides are served first. The automatic microphones get what
 // they wish for if there's enough left, and are otherwise all turned down in proportion. Returns
 // none if the overrides alone come to more than the total.
-pub fn share(wishes: [Gain], controls: [Control], total: Gain) -> List<Gain>? {
+pub fn share(wishes: [Wish], controls: [Control], total: Gain) -> List<Gain>? {
   require wishes.size == controls.size
 
   claim (result is none) == (controls.sum(control => Int(control.reserved())) > total)
@@ -74,7 +77,7 @@ pub fn share(wishes: [Gain], controls: [Control], total: Gain) -> List<Gain>? {
 }
 
 // The sum of the automatic wishes among the first `count` microphones.
-spec fn wished_by(wishes: [Gain], controls: [Control], count: Int) -> Int {
+spec fn wished_by(wishes: [Wish], controls: [Control], count: Int) -> Int {
   claim result >= 0
 
   if not 0 < count <= min(wishes.size, controls.size) { return 0 }

@@ -12,7 +12,7 @@ test "overrides that come to more than the total are refused" {
   expect share([0, 0], [:overridden(1024), :overridden(1025)], 2048) is none
 }
 
-test "nothing is held back but rounding" (wishes: List<Gain>, total: Gain) {
+test "nothing is held back but rounding" (wishes: List<Wish>, total: Gain) {
   gains = share(wishes, wishes.map(_ => Control.automatic), total) else panic("nothing's reserved")
   due = min(wishes.sum(wish => Int(wish)), Int(total))
   expect due - wishes.size <= gains.sum(gain => Int(gain)) <= due

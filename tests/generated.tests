@@ -4,10 +4,12 @@
 import random { Rng }
 import ../src/curves { Point }
 import ../src/edits { Edits, Mute, Override }
+import ../src/planning { Balance }
 import ../src/readings { FaultKind, Phase }
 import ../src/sharing { Gain }
 import ../src/silence { Silence }
 import ../src/timeline { Timeline }
+import ../src/trims { Trim }
 import ./plain_listening { Reading }
 
 pub fn one_of<T: Copy>(edit rng: Rng, choices: [T]) -> T { choices[rng.below(choices.size)] }
@@ -112,4 +114,14 @@ pub fn any_edits(edit rng: Rng, timeline: Timeline, track_count: Size) -> Edits 
   })
 
   Edits { mutes, overrides }
+}
+
+// A balance that's valid. It often has no trims, or two for one track.
+pub fn any_balance(edit rng: Rng, track_count: Size) -> Balance {
+  trims = List.filled_by(rng.below(2) * rng.below(track_count + 1), _ => {
+    decibels = one_of(edit rng, [-18.0, -6.0, 0.0, 0.5, 6.0, 18.0, 36.0 * rng.float() - 18.0])
+    Trim { track: rng.below(track_count), decibels }
+  })
+
+  Balance { trims }
 }

@@ -3,7 +3,7 @@
 
 import ../src/curves { Point }
 import ../src/edits { EditError, Edits }
-import ../src/planning { Settings }
+import ../src/planning { Balance, Settings }
 import ../src/sharing { Control, Gain }
 import ../src/timeline { Timeline }
 import ./plain_listening { Scene, frames_in }
@@ -54,21 +54,44 @@ fn reserved_by(control: Control) -> Int {
   if control is :overridden(gain) { gain } else { 0 }
 }
 
+// Returns each track's trim in dB.
+fn trims_of(balance: Balance, track_count: Size) -> List<F64> {
+  if balance.trims.first_where(trim => trim.track >= track_count) is some(trim) {
+    fail EditError.no_such_track(trim.track)
+  }
+
+  List.filled_by(track_count, track => {
+    balance.trims.last_where(trim => trim.track == track)?.decibels else 0.0
+  })
+}
+
+fn factor_of(trim: F64) -> F32 { F32(10.0.pow(trim / 20.0)) }
+fn rounded(gain: F32) -> Int { gain.round().to_int() else panic("a gain is finite") }
+
 type Microphone { last_speech: Int = -1000, last_rustle: Int = -1000, openness: F32 = 0.0 }
 
 type Chooser {
   microphones: List<Microphone>,
+  trims: List<F64>,
   frames_judged: Size = 0,
   peak: F32 = -F32.infinity(),
   holder: Size? = none,
-  room_noise: i8 = -128,
+  room_noise: Int = -1000,
+}
+
+fn Chooser.trimmed(self, track: Size, decibels: i8) -> Int {
+  Int(decibels) + rounded(F32(@trims[track].round()))
+}
+
+fn Chooser.level_at(self, scene: Scene, track: Size, frame: Size) -> F32 {
+  F32(max(@trimmed(track, scene.readings[track][frame].level), -120))
 }
 
 fn Chooser.judge(edit self, scene: Scene, controls: [Control], frame: Size) {
   var loudest = -F32.infinity(), runner_up = -F32.infinity()
   for track, readings in scene.readings {
     if controls[track] is not :muted and readings[frame].phase is :onset | :speech | :trailing {
-      level = F32(readings[frame].level)
+      level = @level_at(scene, track, frame)
       (loudest, runner_up) = (max(loudest, level), max(runner_up, min(loudest, level)))
     }
   }
@@ -78,18 +101,22 @@ fn Chooser.judge(edit self, scene: Scene, controls: [Control], frame: Size) {
   for track, readings in scene.readings {
     if controls[track] is :muted { continue }
     reading = readings[frame]
+    level = @level_at(scene, track, frame)
     edit microphone = @microphones[track]
     has_just_spoken = microphone.last_speech >= frame - frames_in(scene.timeline, 600)
     margin: F32 = if has_just_spoken { 12.0 } else { 6.0 }
-    is_own_voice = F32(reading.level) >= min(@peak - margin, runner_up + 6.0)
+    is_own_voice = level >= min(@peak - margin, runner_up + 6.0)
     if reading.phase is :speech and is_own_voice { microphone.last_speech = frame }
     if reading.phase is :rustle { microphone.last_rustle = frame }
   }
 }
 
-fn noise_at(scene: Scene, track: Size, frame: Size) -> i8 {
+fn Chooser.noise_at(self, scene: Scene, track: Size, frame: Size) -> Int {
   readings = scene.readings[track]
-  readings[min(max(frame, frames_in(scene.timeline, 800)), readings.size - 1)].noise
+  @trimmed(
+    track,
+    readings[min(max(frame, frames_in(scene.timeline, 800)), readings.size - 1)].noise,
+  )
 }
 
 fn Chooser.choose_holder(edit self, scene: Scene, point: Size, free: [Size]) {
@@ -97,12 +124,12 @@ fn Chooser.choose_holder(edit self, scene: Scene, point: Size, free: [Size]) {
 
   frame = @frames_judged - 1
   @holder = free.min_by(track => {
-    difference = (Int(noise_at(scene, track, frame)) - Int(@room_noise)).abs()
+    difference = (@noise_at(scene, track, frame) - @room_noise).abs()
     (@microphones[track].last_rustle >= point, @holder != track, difference)
   })
 
   if @holder is some(holder) and @microphones[holder].last_rustle < point {
-    @room_noise = noise_at(scene, holder, point)
+    @room_noise = @noise_at(scene, holder, point)
   }
 }
 
@@ -141,21 +168,33 @@ fn Chooser.wishes(
   }
 
   solo = F32(max(solo_gain, 1))
-  overridden_power = controls.sum(control => (F32(reserved_by(control)) / solo).powi(2))
+  var overridden_power = F32(0)
+  for track, control in controls {
+    overridden_power += (F32(reserved_by(control)) / (solo * factor_of(@trims[track]))).powi(2)
+  }
+
   @fade(scene, point, free, overridden_power)
 
   var weights = List.filled(controls.size, F32(0))
   for track in free { weights[track] = @microphones[track].openness }
   power = overridden_power + weights.sum(weight => weight * weight)
   scale = if power > 0.0 { F32(solo_gain) / power.sqrt() } else { 0.0 }
-  weights.map(weight => (weight * scale).round().to_int() else panic("a gain is finite"))
+  List.filled_by(weights.size, track => {
+    rounded(F32(rounded(weights[track] * scale)) * factor_of(@trims[track]))
+  })
 }
 
 // Returns the gains of all the tracks at each point.
-pub fn plan(scene: Scene, edits: Edits, settings: Settings) -> List<List<Gain>> fails EditError {
+pub fn plan(
+  scene: Scene,
+  edits: Edits,
+  settings: Settings,
+  balance: Balance = Balance {},
+) -> List<List<Gain>> fails EditError {
   timeline = scene.timeline
   controls = controls_of(edits, timeline, scene.readings.size)
-  var chooser = Chooser { microphones: List.filled(scene.readings.size, Microphone {}) }
+  trims = trims_of(balance, scene.readings.size)
+  var chooser = Chooser { microphones: List.filled(scene.readings.size, Microphone {}), trims }
   var rows = List<List<Gain>>()
   for point, row in controls {
     while chooser.frames_judged

@@ -1,0 +1,104 @@
+// Recordings from microphones that aren't matched, each with its room noise kept apart.
+
+import automix { Balance, Curves, Edits, Gain, Settings }
+import random
+import ../demo/studio { Cue, Studio }
+
+pub fn speak(track: Size, from: F64, to: F64) -> Cue { Cue { track, action: :speak, from, to } }
+pub fn rustle(track: Size, from: F64, to: F64) -> Cue { Cue { track, action: :rustle, from, to } }
+
+pub fn amplitude(decibels: F64) -> F64 { 10.0.pow(decibels / 20.0) }
+
+pub fn level_of(samples: [F32]) -> F64 {
+  10.0 * (samples.sum(x => F64(x * x)) / F64(samples.size)).log10()
+}
+
+// `noises` has each track's room noise in dB. Voices are at about -24 dB, and reach the other
+// microphones 15 dB down and 2 to 8 ms late. With an echo, they spread as in the demo's studio.
+pub data Stage {
+  seconds: F64,
+  noises: List<F64> = List.filled(6, -62.0),
+  sample_rate: Int = 16_000,
+  seed: Int = 1,
+  is_white: Bool = false,
+  has_echo: Bool = false,
+}
+
+// `room` is just the noise that's in `tracks`.
+pub data Take { set: Studio, tracks: List<List<F32>>, room: List<List<F32>> }
+
+pub fn Stage.record(self, cues: [Cue]) -> Take {
+  set = Studio {
+    track_count: @noises.size,
+    seconds: @seconds,
+    sample_rate: @sample_rate,
+    seed: @seed,
+  }
+
+  var rng = random.new(@seed + 1), tracks = set.record(if @has_echo { cues } else { [] })
+  var room = set.record([])
+  for track, edit noise in room {
+    for i, edit sample in noise {
+      tracks[track][i] -= sample
+      if @is_white { sample = F32(rng.normal()) }
+    }
+
+    factor = F32(amplitude(@noises[track] - level_of(noise)))
+    for i, edit sample in noise {
+      sample *= factor
+      tracks[track][i] += sample
+    }
+  }
+
+  if not @has_echo {
+    for cue in cues { add_dry(edit rng, edit tracks, set, cue) }
+  }
+
+  Take { set, tracks, room }
+}
+
+fn add_dry(edit rng: random.Rng, edit tracks: [List<F32>], set: Studio, cue: Cue) {
+  (sound, level) = (set.sound(edit rng, cue), amplitude(cue.decibels + 2.0))
+  for track in 0..tracks.size {
+    if track == cue.track {
+      studio.add(edit tracks[track], sound, set.sample_at(cue.from), level)
+    } else if cue.action is :speak {
+      start = set.sample_at(cue.from + 0.002 + 0.006 * rng.float())
+      studio.add(edit tracks[track], sound, start, level * amplitude(-15.0))
+    }
+  }
+}
+
+// Makes a track hot or low, with its noise and its bleed.
+pub fn Take.scale(edit self, track: Size, decibels: F64) {
+  factor = F32(amplitude(decibels))
+  for edit sample in @tracks[track] { sample *= factor }
+  for edit sample in @room[track] { sample *= factor }
+}
+
+pub fn Take.curves(
+  self,
+  balance: Balance = Balance {},
+  edits: Edits = Edits {},
+  settings: Settings = Settings {},
+) -> Curves {
+  automix.mix(@tracks, @set.sample_rate, edits, settings, balance: balance).curves
+}
+
+// Returns the gains of all the tracks at each point that has a say between two times.
+pub fn rows_in(curves: Curves, from: F64, to: F64) -> [List<Gain>] {
+  points_a_second = F64(curves.timeline.sample_rate) / F64(curves.timeline.frame_size())
+  last = (to * points_a_second).ceil().to_int_clamped()
+  curves.rows[(from * points_a_second).to_int_clamped()..=last]
+}
+
+// Returns the level of the noise that the curves let through, in each half second between two
+// times.
+pub fn Take.noise(self, curves: Curves, from: F64, to: F64) -> List<F64> {
+  noise = automix.render(curves, @room, 0)
+  noise[@set.sample_at(from)..@set.sample_at(to)].chunks(@set.sample_at(0.5)).map(level_of)
+}
+
+pub fn Take.holds_noise(self, curves: Curves, from: F64, to: F64, level: F64) -> Bool {
+  @noise(curves, from, to).all(each => (each - level).abs() <= 2.0)
+}
