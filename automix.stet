@@ -90,6 +90,22 @@ pub fn mix(
   Mix { samples: render(curves, tracks, 0), curves, faults: scene.faults }
 }
 
+// Listens to a whole scene that's in memory, as a `Listener` does to its blocks. The scene has the
+// faults and the suggested trims, and can be planned any number of times.
+pub fn listen(
+  tracks: [List<F32>],
+  sample_rate: SampleRate,
+  silence: Silence = usual_silence,
+) -> Scene fails BlockError {
+  claim succeeds == tracks.all(track => track.size == tracks[0].size)
+  claim if succeeds {
+    result.track_count() == tracks.size
+      and result.timeline == Timeline { sample_rate, length: tracks.first()?.size else 0 }
+  }
+
+  listening.listen(tracks, sample_rate, silence)
+}
+
 // Returns a scene's gain curves. It needs no audio, so it's quick to run again after an edit.
 pub fn plan(
   scene: Scene,

@@ -1,5 +1,6 @@
 // Turns the symptoms of single frames into passages that an engineer can go and listen to.
 
+import ./pages { mask_of, page_size }
 import ./readings { FaultKind }
 import ./timeline { Timeline }
 
@@ -39,4 +40,17 @@ fn FaultFinder.add_run(edit self, kind: FaultKind, first: Size, end: Size, timel
 // Returns the faults of a finished scene, whose last frame may be short.
 pub fn FaultFinder.faults(self, timeline: Timeline) -> List<Fault> {
   @found.map(fault => Fault { ..fault, to: min(fault.to, timeline.length) })
+}
+
+// Returns the frames that are in any of these passages, with a mask for each page.
+pub fn frames_of(faults: [Fault], timeline: Timeline) -> List<u64> {
+  var frames = List.filled(timeline.frame_count().ceil_div(page_size), u64(0))
+  for fault in faults {
+    (first, end) = (fault.from / timeline.frame_size(), fault.to.ceil_div(timeline.frame_size()))
+    for page in first / page_size..end.ceil_div(page_size) {
+      frames[page] |= mask_of(first - page * page_size, end - page * page_size)
+    }
+  }
+
+  frames
 }

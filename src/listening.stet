@@ -3,19 +3,23 @@
 import ./blocks { BlockError }
 import ./books { Book }
 import ./detector { Detector }
-import ./faults { Fault }
+import ./faults { Fault, frames_of }
 import ./filters { Bank }
 import ./transposing { lanes }
 import ./logs { TrackLog }
 import ./silence { Silence, SilenceFinder, usual_silence }
+import ./suggesting { suggest }
 import ./timeline { SampleRate, Timeline }
+import ./trims { Trim }
 
 // All that the mixer needs to know about a scene. `books` has one for each track, and
-// `faults` is in order of where they start.
+// `faults` is in order of where they start. `suggested_trims` is in order of the tracks, and leaves
+// out those with too little speech.
 pub type Scene {
   pub readonly timeline: Timeline,
   internal readonly books: List<Book>,
   pub readonly faults: List<Fault>,
+  pub readonly suggested_trims: List<Trim>,
 }
 
 pub spec fn Scene.track_count(self) -> Size { @books.size }
@@ -23,15 +27,17 @@ pub spec fn Scene.track_count(self) -> Size { @books.size }
 internal fn Scene.new(timeline: Timeline, take logs: List<TrackLog>) -> Scene {
   claim result.timeline == timeline and result.track_count() == old logs.size
 
-  var books = List<Book>(), faults = List<Fault>()
+  var books = List<Book>(), faults = List<Fault>(), hums = List<List<u64>>()
   for log in take logs {
     (book, found) = log.finish(timeline)
     books.push(book)
+    hums.push(frames_of(found.filter(fault => fault.kind is :noisy), timeline))
     faults.append(found)
   }
 
   faults.sort_by(fault => fault.from)
-  Scene { timeline, books, faults }
+  suggested_trims = suggest(books, hums, timeline)
+  Scene { timeline, books, faults, suggested_trims }
 }
 
 // Up to sixteen tracks that are processed side by side, starting with track `first`.

@@ -1,6 +1,7 @@
 import random
 import ../demo/studio { Cue, Studio }
 import ../tests/generated { any_balance, any_edits, any_readings, one_of, sample_rates }
+import ../tests/plain_levels
 import ../tests/plain_listening
 import ../tests/plain_planning
 import ./edits { Mute, Override }
@@ -173,7 +174,7 @@ fn refusal_of(scene: Scene, edits: Edits, settings: Settings, balance: Balance) 
   none
 }
 
-test "any readings and edits give the plain version's faults and gains" (seed: u32) {
+test "any readings and edits give the plain version's faults, suggestions and gains" (seed: u32) {
   var rng = random.new(seed)
   for _ in 0..4 {
     sample_rate = one_of(edit rng, sample_rates)
@@ -183,6 +184,7 @@ test "any readings and edits give the plain version's faults and gains" (seed: u
     tracks = List.filled_by(rng.below(7), _ => any_readings(edit rng, frame_count))
     (scene, plain) = (scene_of(tracks, timeline), plain_listening.finish(tracks, timeline))
     expect scene.faults == plain.faults
+    expect scene.suggested_trims == plain_levels.suggested_trims(plain)
 
     edits = any_edits(edit rng, timeline, tracks.size)
     settings = Settings {

@@ -18,6 +18,15 @@ pub data Reading {
 
 pub data Scene { timeline: Timeline, readings: List<List<Reading>>, faults: List<Fault> }
 
+// Says whether a frame of a track is in a passage of one of these kinds.
+pub fn Scene.has_fault(self, track: Size, frame: Size, kinds: [FaultKind]) -> Bool {
+  @faults.any(fault => {
+    fault.track == track
+      and kinds.has(fault.kind)
+      and fault.from <= frame * @timeline.frame_size() < fault.to
+  })
+}
+
 pub fn frames_in(timeline: Timeline, ms: Int) -> Int {
   (ms * timeline.sample_rate).ceil_div(1000 * timeline.frame_size())
 }

@@ -51,14 +51,17 @@ pub fn Stage.record(self, cues: [Cue]) -> Take {
   }
 
   if not @has_echo {
-    for cue in cues { add_dry(edit rng, edit tracks, set, cue) }
+    for cue in cues {
+      sound = set.sound(edit rng, cue)
+      add_dry(edit rng, edit tracks, set, cue, sound)
+    }
   }
 
   Take { set, tracks, room }
 }
 
-fn add_dry(edit rng: random.Rng, edit tracks: [List<F32>], set: Studio, cue: Cue) {
-  (sound, level) = (set.sound(edit rng, cue), amplitude(cue.decibels + 2.0))
+fn add_dry(edit rng: random.Rng, edit tracks: [List<F32>], set: Studio, cue: Cue, sound: [F64]) {
+  level = amplitude(cue.decibels + 2.0)
   for track in 0..tracks.size {
     if track == cue.track {
       studio.add(edit tracks[track], sound, set.sample_at(cue.from), level)
@@ -101,4 +104,19 @@ pub fn Take.noise(self, curves: Curves, from: F64, to: F64) -> List<F64> {
 
 pub fn Take.holds_noise(self, curves: Curves, from: F64, to: F64, level: F64) -> Bool {
   @noise(curves, from, to).all(each => (each - level).abs() <= 2.0)
+}
+
+// Five actors say the same line in turn. Track 1 is 6 dB hot, and track 2 is 6 dB low.
+pub fn five_actors() -> Take {
+  var scene = Stage { seconds: 21.0 }.record([])
+  for actor in 0..5 {
+    var rng = random.new(1)
+    from = 1.0 + 4.0 * F64(actor)
+    sound = scene.set.sound(edit rng, speak(0, 0.0, 3.0))
+    add_dry(edit rng, edit scene.tracks, scene.set, speak(actor, from, from + 3.0), sound)
+  }
+
+  scene.scale(1, 6.0)
+  scene.scale(2, -6.0)
+  scene
 }
