@@ -17,7 +17,7 @@ fn passages_of(parts: [(Part, Int)]) -> List<(Int, Int)> {
     for _ in 0..ms / 10 { log.push(reading, timeline) }
   }
 
-  log.finish(timeline).1.map(fault => (fault.from * 10 / 128, fault.to * 10 / 128))
+  log.finish(timeline).2.map(fault => (fault.from * 10 / 128, fault.to * 10 / 128))
 }
 
 const hum = Part.steady(-30)

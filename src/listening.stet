@@ -1,23 +1,26 @@
 // The first pass over a scene, which boils each track down to a reading for each frame.
 
+import ./backgrounds { Background }
 import ./blocks { BlockError }
 import ./books { Book }
 import ./detector { Detector }
-import ./faults { Fault, frames_of }
+import ./faults { Fault }
 import ./filters { Bank }
 import ./transposing { lanes }
 import ./logs { TrackLog }
+import ./metering { Meter }
 import ./silence { Silence, SilenceFinder, usual_silence }
 import ./suggesting { suggest }
 import ./timeline { SampleRate, Timeline }
 import ./trims { Trim }
 
-// All that the mixer needs to know about a scene. `books` has one for each track, and
-// `faults` is in order of where they start. `suggested_trims` is in order of the tracks, and leaves
-// out those with too little speech.
+// All that the mixer needs to know about a scene. `books` and `backgrounds` have one for each
+// track, and `faults` is in order of where they start. `suggested_trims` is in order of the tracks,
+// and leaves out those with too little speech.
 pub type Scene {
   pub readonly timeline: Timeline,
   internal readonly books: List<Book>,
+  internal readonly backgrounds: List<Background>,
   pub readonly faults: List<Fault>,
   pub readonly suggested_trims: List<Trim>,
 }
@@ -27,17 +30,17 @@ pub spec fn Scene.track_count(self) -> Size { @books.size }
 internal fn Scene.new(timeline: Timeline, take logs: List<TrackLog>) -> Scene {
   claim result.timeline == timeline and result.track_count() == old logs.size
 
-  var books = List<Book>(), faults = List<Fault>(), hums = List<List<u64>>()
+  var books = List<Book>(), backgrounds = List<Background>(), faults = List<Fault>()
   for log in take logs {
-    (book, found) = log.finish(timeline)
+    (book, background, found) = log.finish(timeline)
     books.push(book)
-    hums.push(frames_of(found.filter(fault => fault.kind is :noisy), timeline))
+    backgrounds.push(background)
     faults.append(found)
   }
 
   faults.sort_by(fault => fault.from)
-  suggested_trims = suggest(books, hums, timeline)
-  Scene { timeline, books, faults, suggested_trims }
+  suggested_trims = suggest(books, backgrounds, timeline)
+  Scene { timeline, books, backgrounds, faults, suggested_trims }
 }
 
 // Up to sixteen tracks that are processed side by side, starting with track `first`.
@@ -49,6 +52,7 @@ type Group {
   bank: Bank,
   silences: SilenceFinder,
   detector: Detector,
+  meter: Meter = Meter(),
   logs: List<TrackLog>,
   gap: [u8; 4096] = [0; 4096],
 }
@@ -139,6 +143,12 @@ inline fn Group.read_frame(edit self, timeline: Timeline) {
   (measures, is_silent) = @silences.pop()
   readings = @detector.read(measures, is_silent)
   for lane in 0..@logs.size { @logs[lane].push(readings[lane], timeline) }
+
+  @meter.push(measures)
+  if @meter.is_full() {
+    for lane in 0..@logs.size { @logs[lane].push_spell(@meter.level(lane)) }
+    @meter = Meter()
+  }
 }
 
 fn Group.finish(edit self, timeline: Timeline) {

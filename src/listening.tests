@@ -76,6 +76,9 @@ test "every reading and fault is the plain version's" (seed: u32) {
   for track, readings in plain.readings {
     expect unpack(scene.books[track], timeline.frame_count())
       == readings.map(each => Unpacked { phase: each.phase, level: each.level, noise: each.noise })
+    for spell, level in scene.backgrounds[track].levels {
+      expect level is none or level == readings[8 * spell + 7].spell_level
+    }
   }
 }
 

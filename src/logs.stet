@@ -1,11 +1,14 @@
 // Collects one track's readings as they're made.
 
 import masks
+import ./backgrounds { Background }
 import ./books { Book }
 import ./faults { Fault, FaultFinder }
 import ./hums { HumFinder }
+import ./metering { FineLevel }
 import ./pages { Page, Slot, page_size, with_frames_before }
 import ./readings { Reading, noise_of, phase_code, reading_of, symptom_code_of, symptom_of }
+import ./rustles { RustleFinder }
 import ./timeline { Timeline }
 
 // `latest` has the last reading of the last page, and then the `waiting` ones that came after it.
@@ -13,6 +16,9 @@ pub type TrackLog {
   latest: [Reading; page_size + 1] = [0; page_size + 1],
   waiting: Slot = 0,
   book: Book = Book(),
+  spells: List<FineLevel> = [],
+  hidden_rustle: List<u64> = [],
+  rustles: RustleFinder = RustleFinder(),
   finder: FaultFinder,
   hums: HumFinder,
 }
@@ -27,6 +33,8 @@ pub inline fn TrackLog.push(edit self, reading: Reading, timeline: Timeline) {
   if @waiting + 1 < page_size { @waiting += 1 } else { @turn_page(timeline) }
 }
 
+pub fn TrackLog.push_spell(edit self, level: FineLevel) { @spells.push(level) }
+
 simd fn TrackLog.turn_page(edit self, timeline: Timeline) {
   var changes =
     masks.bitmask_x64(i => symptom_code_of(@latest[i + 1]) != symptom_code_of(@latest[i]))
@@ -36,9 +44,13 @@ simd fn TrackLog.turn_page(edit self, timeline: Timeline) {
     changes = masks.clear_first_set_bit(changes)
   }
 
+  var hidden: u64 = 0
   for slot in 0..page_size {
     @hums.read(@latest[slot + 1], @book.size * page_size + slot, timeline)
+    if @rustles.read(@latest[slot + 1]) { hidden |= u64(1) << slot }
   }
+
+  @hidden_rustle.push(hidden)
 
   // A line's first consonant sounds like a rustle until the vowel comes, so it's marked as the
   // onset afterward. Otherwise the actor's own microphone would seem to be rustling just as the
@@ -57,8 +69,9 @@ simd fn TrackLog.turn_page(edit self, timeline: Timeline) {
   @waiting = 0
 }
 
-// Ends the track, and returns its pages and its faults. The last page is filled up with quiet.
-pub fn TrackLog.finish(take self, timeline: Timeline) -> (Book, List<Fault>) {
+// Ends the track, and returns its pages, its background and its faults. The last page is filled up
+// with quiet.
+pub fn TrackLog.finish(take self, timeline: Timeline) -> (Book, Background, List<Fault>) {
   if @waiting > 0 {
     noise = noise_of(@latest[@waiting])
     quiet = reading_of(phase_code(:quiet), readings.no_symptom, false, 0, 0, noise)
@@ -68,5 +81,7 @@ pub fn TrackLog.finish(take self, timeline: Timeline) -> (Book, List<Fault>) {
 
   @finder.change_to(none, timeline.frame_count(), timeline)
   hums = (take @hums).finish(edit @book, timeline)
-  (take @book, @finder.faults(timeline) + hums)
+  faults = @finder.faults(timeline) + hums
+  background = Background(@spells, @hidden_rustle, @book, faults, timeline)
+  (take @book, background, faults)
 }

@@ -5,6 +5,7 @@ import ../tests/plain_levels
 import ../tests/plain_listening
 import ../tests/plain_planning
 import ./edits { Mute, Override }
+import ./figures
 import ./logs { TrackLog }
 import ./readings { Phase, no_symptom, phase_code, reading_of, symptom_code }
 import ./timeline { Timeline, frame_size_at }
@@ -150,7 +151,8 @@ test "a bystander's rustle stays out while someone else speaks" {
 fn scene_of(tracks: [List<plain_listening.Reading>], timeline: Timeline) -> Scene {
   Scene(timeline, List.filled_by(tracks.size, track => {
     var log = TrackLog(track)
-    for each in tracks[track] {
+    for frame, each in tracks[track] {
+      if frame % 8 == 7 { log.push_spell(each.spell_level) }
       symptom = each.symptom.map(symptom_code) else no_symptom
       log.push(
         reading_of(
@@ -174,7 +176,9 @@ fn refusal_of(scene: Scene, edits: Edits, settings: Settings, balance: Balance) 
   none
 }
 
-test "any readings and edits give the plain version's faults, suggestions and gains" (seed: u32) {
+test "any readings and edits give the plain version's faults, suggestions, figures and gains" (
+  seed: u32,
+) {
   var rng = random.new(seed)
   for _ in 0..4 {
     sample_rate = one_of(edit rng, sample_rates)
@@ -185,6 +189,8 @@ test "any readings and edits give the plain version's faults, suggestions and ga
     (scene, plain) = (scene_of(tracks, timeline), plain_listening.finish(tracks, timeline))
     expect scene.faults == plain.faults
     expect scene.suggested_trims == plain_levels.suggested_trims(plain)
+    all = List.filled_by(tracks.size, track => Size(track))
+    expect figures.figures_of(scene, all) == plain_levels.figures(plain, all)
 
     edits = any_edits(edit rng, timeline, tracks.size)
     settings = Settings {

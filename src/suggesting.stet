@@ -1,6 +1,7 @@
 // Suggests the trims that would bring every actor's voice to one level.
 
 import masks { bitmask_x64 }
+import ./backgrounds { Background }
 import ./books { Book }
 import ./medians { median }
 import ./pages { has_slot, page_size }
@@ -17,11 +18,10 @@ const powers: List<F64> = List.filled_by(256, i => 10.0.pow(F64(i - 128) / 10.0)
 // decibels, since a hot neighbor is the loudest for a soft moment at the end of each syllable.
 data Voice { frames: Size = 0, power: F64 = 0.0 }
 
-// `hums` has each track's `noisy` frames, with a mask for each page.
-pub fn suggest(books: [Book], hums: [List<u64>], timeline: Timeline) -> List<Trim> {
+pub fn suggest(books: [Book], backgrounds: [Background], timeline: Timeline) -> List<Trim> {
   var voices = List.filled(books.size, Voice {})
   for page in 0..timeline.frame_count().ceil_div(page_size) {
-    add_page(edit voices, books, hums, page)
+    add_page(edit voices, books, backgrounds, page)
   }
 
   var levels = List<(Size, F64)>()
@@ -35,14 +35,14 @@ pub fn suggest(books: [Book], hums: [List<u64>], timeline: Timeline) -> List<Tri
   levels.map(((track, level)) => Trim { track, decibels: (middle - level).clamp(-18.0, 18.0) })
 }
 
-simd fn add_page(edit voices: [Voice], books: [Book], hums: [List<u64>], index: Size) {
+simd fn add_page(edit voices: [Voice], books: [Book], backgrounds: [Background], index: Size) {
   var loudest = [i8.min_value(); page_size]
   for track, book in books {
     book.prefetch(index + 2)
     page = book.page(index)
 
     // A hum is no rival, or one failed microphone would leave all the others with no suggestion.
-    hum = hums[track][index] & page.rustle()
+    hum = backgrounds[track].noisy[index] & page.rustle()
     for i in 0..page_size {
       loudest[i] = max(loudest[i], if has_slot(hum, i) { i8.min_value() } else { page.levels[i] })
     }

@@ -56,14 +56,20 @@ pub fn any_silence(edit rng: Rng) -> Silence {
 // A track's readings, made without any audio, so that long scenes are cheap.
 pub fn any_readings(edit rng: Rng, frame_count: Size) -> List<Reading> {
   var readings = List<Reading>(), noise = -64 + rng.below(3)
+  floor = one_of(edit rng, [-7000, -6400, -6200, -6200, -6200, -6130, -6000, -5000])
   while readings.size < frame_count {
     phase = if rng.below(2) == 0 { Phase.quiet } else { one_of(edit rng, Phase.all) }
     symptom: FaultKind? = one_of(edit rng, [none, none, none, :clipping, :damaged, :silent])
     is_steady = rng.below(3) == 0
+    is_climbing = rng.below(if phase is :rustle { 2 } else { 8 }) == 0
     loudness = one_of(edit rng, [-33, -31, -30, -30, -30, -29, -20])
     level = one_of(edit rng, [-120, -42, -36, -30, -24, 60])
     for _ in 0..=rng.below(one_of(edit rng, [2, 2, 30, 30, 130, 700])) {
-      if rng.below(16) == 0 {
+      if is_climbing {
+        noise = min(noise + rng.below(2), -38)
+      } else if noise > -60 {
+        noise -= rng.below(3)
+      } else if rng.below(16) == 0 {
         noise = (noise + one_of(edit rng, [-2, -1, 1, 1, 1])).clamp(-70, -60)
       }
 
@@ -74,6 +80,7 @@ pub fn any_readings(edit rng: Rng, frame_count: Size) -> List<Reading> {
         noise: i8(noise),
         symptom,
         is_steady,
+        spell_level: i16(floor + rng.below(40)),
       })
     }
   }

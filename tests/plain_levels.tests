@@ -1,7 +1,9 @@
 // The microphones' levels in their plain form, a frame at a time.
 
+import ../src/figures { Figure }
+import ../src/readings { FaultKind }
 import ../src/trims { Trim }
-import ./plain_listening { Scene }
+import ./plain_listening { Scene, frames_in }
 
 fn median<T: Copy + Ordered>(values: [T]) -> T { values.sorted()[(values.size - 1) / 2] }
 
@@ -29,5 +31,50 @@ pub fn suggested_trims(scene: Scene) -> List<Trim> {
 
   levels.map(((track, level)) => {
     Trim { track, decibels: (median(levels.map(each => each.1)) - level).clamp(-18.0, 18.0) }
+  })
+}
+
+// Says whether any of these tracks has speech within 150 ms of a spell of eight frames.
+fn is_near_speech(scene: Scene, tracks: [Size], spell: Size) -> Bool {
+  margin = frames_in(scene.timeline, 150)
+  (first, end) =
+    (max(8 * spell - margin, 0), min(8 * spell + 8 + margin, scene.timeline.frame_count()))
+  tracks.any(track => scene.readings[track][first..end].any(reading => reading.phase is :speech))
+}
+
+fn level_in(scene: Scene, track: Size, spell: Size) -> Int? {
+  is_spoiled = any frame in 8 * spell..8 * spell + 8 {
+    reading = scene.readings[track][frame]
+    reading.hides_rustle
+      or reading.phase is :rustle | :dead
+      or scene.has_fault(track, frame, FaultKind.all)
+  }
+
+  if is_spoiled { none } else { Int(scene.readings[track][8 * spell + 7].spell_level) }
+}
+
+// Returns the noise figure of each of these tracks.
+pub fn figures(scene: Scene, tracks: [Size]) -> List<Figure?> {
+  var pauses = List<List<Int?>>()
+  for spell in 0..scene.timeline.frame_count() / 8 {
+    if is_near_speech(scene, tracks, spell) { continue }
+    pauses.push(tracks.map(track => level_in(scene, track, spell)))
+  }
+
+  means = List.filled_by(tracks.size, k => {
+    levels = pauses.filter_map(pause => pause[k])
+    levels.sum() / max(levels.size, 1)
+  })
+
+  List.filled_by(tracks.size, k => {
+    levels = pauses.filter_map(pause => {
+      rises = List
+        .filled_by(tracks.size, i => pause[i].map(level => level - means[i]))
+        .filter_map(rise => rise)
+      if rises.size < 2 { none } else { pause[k].map(level => level - median(rises)) }
+    })
+
+    if 8 * levels.size < frames_in(scene.timeline, 250) { return none }
+    Figure { decibels: F64(median(levels)) / 100.0, doubt: 1.2 / F64(levels.size).sqrt() }
   })
 }

@@ -14,6 +14,8 @@ pub data Reading {
   noise: i8,
   symptom: FaultKind?,
   is_steady: Bool,
+  hides_rustle: Bool = false,
+  spell_level: i16 = 0,  // This only counts in the last frame of each eight.
 }
 
 pub data Scene { timeline: Timeline, readings: List<List<Reading>>, faults: List<Fault> }
@@ -150,6 +152,19 @@ pub fn decibels(power: F32) -> i8 {
   i8((3.0103 * octaves).round().to_int_clamped(-128, 127))
 }
 
+// Returns the RMS level of these frames in hundredths of a dB, leaving out their mean.
+fn fine_level(frames: [Measures]) -> i16 {
+  (origin, size) = (frames[0].first, F32(frames.sum(frame => frame.size)))
+  total = frames.sum(frame => frame.sum + F32(frame.size) * (frame.first - origin))
+  energy = frames.sum(frame => {
+    shift = frame.first - origin
+    frame.squares + shift * (2.0 * frame.sum + F32(frame.size) * shift)
+  })
+
+  power = max(energy / size - (total / size).powi(2), 1e-12)
+  i16((1000.0 * power.log10()).round().to_int() else panic("a level is finite"))
+}
+
 fn read(frames: [Measures], timeline: Timeline, silence: Silence) -> List<Reading> {
   is_silent = find_silence(frames, timeline, silence)
   step = 1000.0 * F32(timeline.frame_size()) / F32(timeline.sample_rate)
@@ -192,8 +207,23 @@ fn read(frames: [Measures], timeline: Timeline, silence: Silence) -> List<Readin
 
     (level, noise) = (decibels(voice.power), decibels(voice.noise + scratch.noise))
     is_steady = 0.5 * average < power < 2.0 * average and power > 1e-4
-    Reading { phase, loudness: decibels(power), level, noise, symptom, is_steady }
+    spell_level: i16 = if i % 8 == 7 { fine_level(frames[i - 7..=i]) } else { 0 }
+    Reading { phase, loudness: decibels(power), level, noise, symptom, is_steady, spell_level }
   })
+}
+
+// A rustle goes on while it keeps the noise estimate 12 dB over where it began, or over -40 dB.
+fn find_hidden_rustle(edit readings: [Reading]) {
+  var first: Size? = none
+  for i in 0..readings.size {
+    reading = copy readings[i]
+    if first is some(at) {
+      readings[i].hides_rustle = reading.noise > min(readings[at].noise + 12, -40)
+      if reading.phase is not :rustle and not readings[i].hides_rustle { first = none }
+    } else if reading.phase is :rustle {
+      first = i
+    }
+  }
 }
 
 fn mark_consonants(edit readings: [Reading], timeline: Timeline) {
@@ -326,6 +356,7 @@ fn mark_as_rustle(edit readings: [Reading], ceiling: Int) {
 pub fn finish(take readings: List<List<Reading>>, timeline: Timeline) -> Scene {
   var faults = List<Fault>()
   for track in 0..readings.size {
+    find_hidden_rustle(edit readings[track])
     mark_consonants(edit readings[track], timeline)
     faults.append(find_faults(readings[track], track, timeline))
     faults.append(discount_hums(edit readings[track], track, timeline))

@@ -1,0 +1,71 @@
+// Gives each microphone one noise figure for the scene.
+//
+// Bleed that's too faint to pass for speech would still raise a figure, so only the pauses count.
+// And the room may get louder while one microphone is rustling or dead, so each is compared with
+// the others at the same moment. Only the differences between the figures mean anything.
+
+import ./backgrounds { touches_spell }
+import ./listening { Scene }
+import ./medians { median }
+import ./metering { frames_in_a_spell }
+import ./pages { page_size, with_frames_after, with_frames_before }
+
+// A pause leaves out this much on each side of any speech, for its consonants and its echo.
+const margin = 150ms
+
+// A microphone that's heard for less time in the pauses has no figure.
+const least_time = 250ms
+
+// By chance, one spell of a steady noise can be about this many dB from its true level.
+const wavering = 1.2
+
+// The true figure is seldom more than `doubt` dB from this one.
+pub data Figure { decibels: F64, doubt: F64 }
+
+// Returns the figure of each of these tracks. The other tracks have no say.
+pub fn figures_of(scene: Scene, tracks: [Size]) -> List<Figure?> {
+  spells = pauses_of(scene, tracks)
+  var levels = tracks.map(track => spells.map(spell => scene.backgrounds[track].levels[spell]))
+  means = levels.map(each => {
+    each.sum(level => Int(level else 0)) / max(each.count(level => level is not none), 1)
+  })
+
+  var steadied = List.filled(tracks.size, List<i32>())
+  for i in 0..spells.size {
+    var rises = List<Int>()
+    for k, mean in means {
+      if levels[k][i] is some(level) { rises.push(level - mean) }
+    }
+
+    if rises.size < 2 { continue }
+    room_rise = median(rises) else panic("there are rises")
+    for k, edit each in steadied {
+      if levels[k][i] is some(level) { each.push(i32(level - room_rise)) }
+    }
+  }
+
+  steadied.map(each => {
+    if each.size * frames_in_a_spell < scene.timeline.frames_in(least_time) { return none }
+    Figure { decibels: F64(try median(each)) / 100.0, doubt: wavering / F64(each.size).sqrt() }
+  })
+}
+
+// Returns the spells in which none of these tracks has speech.
+fn pauses_of(scene: Scene, tracks: [Size]) -> List<Size> {
+  frame_count = scene.timeline.frame_count()
+  var speech = List.filled(frame_count.ceil_div(page_size), u64(0))
+  for track in tracks {
+    for page, edit mask in speech { mask |= scene.books[track].page(page).speech() }
+  }
+
+  distance = scene.timeline.frames_in(margin)
+  var spells = List<Size>()
+  for spell in 0..frame_count / frames_in_a_spell {
+    page = spell * frames_in_a_spell / page_size
+    near = with_frames_before(speech[page], speech.get(page + 1) else 0, distance)
+      | with_frames_after(speech[page], speech.get(page - 1) else 0, distance)
+    if not touches_spell(near, spell) { spells.push(spell) }
+  }
+
+  spells
+}
