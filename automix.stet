@@ -15,6 +15,7 @@ import ./src/listening
 import ./src/planning
 import ./src/readings
 import ./src/rendering
+import ./src/rooms
 import ./src/rules
 import ./src/sharing
 import ./src/silence { usual_silence }
@@ -39,6 +40,7 @@ pub type Curves = curves.Curves
 pub type Point = curves.Point
 
 pub type Balance = planning.Balance
+pub type Evening = rooms.Evening
 pub type Trim = trims.Trim
 pub type TrimLevel = trims.TrimLevel
 

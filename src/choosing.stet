@@ -8,6 +8,7 @@ part proofs/choosing
 
 import ./detector { warm_up }
 import ./edits { Layout, Strip, is_in_order, strip_of }
+import ./filling { Filler, Part }
 import ./judging { Judge, Verdict }
 import ./listening { Scene }
 import ./pages {
@@ -22,8 +23,8 @@ const lead_time = 280ms
 
 // It stays open this long after the last vowel.
 const hold_time = 250ms
-const fade_in = 40ms
-const fade_out = 100ms
+pub const fade_in = 40ms
+pub const fade_out = 100ms
 
 // The masks are of the current page's points.
 type Microphone {
@@ -56,6 +57,7 @@ pub type Chooser {
   step_up: F32,
   step_down: F32,
   judge: Judge,
+  filler: Filler?,  // This is none if the noise needs no evening.
   microphones: List<Microphone>,
   coming: List<Verdict>,  // The verdicts on the page after the current one.
   muted: List<u64>,       // Scratch space for the judge.
@@ -72,6 +74,7 @@ pub fn Chooser.new(
   layout: Layout,
   solo_gain: Gain,
   take scales: List<Scale>,
+  take filler: Filler?,
 ) -> Chooser {
   (timeline, track_count) = (scene.timeline, scene.books.size)
   var chooser = Chooser {
@@ -83,6 +86,7 @@ pub fn Chooser.new(
     step_up: 1.0 / F32(timeline.frames_in(fade_in)),
     step_down: 1.0 / F32(timeline.frames_in(fade_out)),
     judge: Judge(scene),
+    filler,
     microphones: List.filled(track_count, Microphone {}),
     coming: List.filled(track_count, Verdict {}),
     muted: List.filled(track_count, 0),
@@ -162,6 +166,21 @@ pub fn Chooser.turn_to(edit self, scene: Scene, layout: Layout, page: Size) {
   }
 
   (@page, @speaking, @changes) = (page, speaking, changes)
+  if edit @filler is some(filler) {
+    // A crossfade is over this long before the speech.
+    settled = @lead - scene.timeline.frames_in(fade_out)
+    parts = List.filled_by(@microphones.size, track => {
+      microphone = @microphones[track]
+      in_line = microphone.near_speech(@coming[track].speech, settled, @hold)
+      Part {
+        speaking: microphone.speaking,
+        fixed: in_line | ~microphone.free,
+        dead: microphone.verdict.dead,
+      }
+    })
+
+    filler.turn_to(scene, layout, page, parts)
+  }
 }
 
 // Returns the points from `lead` before the actor's speech to `hold` after it.
@@ -200,8 +219,12 @@ pub simd fn Chooser.choose(
   }
 
   overridden_power = @read_controls(strips, slot)
-  is_settled = @fade(slot, carrier, overridden_power)
+  var is_settled = @fade(slot, carrier, overridden_power)
   @wish(slot, overridden_power)
+  if @filler is some(filler) {
+    changes |= filler.changes
+    is_settled &= @even(strips, slot, carrier)
+  }
 
   next = if is_settled {
     min((changes & mask_from(slot + 1)).trailing_zeros(), end)
@@ -292,6 +315,27 @@ inline fn Chooser.wish(edit self, slot: Slot, overridden_power: F32) {
     wish = (@microphones[track].weight(slot) * scale).round().to_int()
     @choice.wishes.push(@scales[track].times(Gain(wish else panic("a gain is finite"))))
   }
+}
+
+// Replaces the wishes with ones that even out the noise, and says whether those have settled. They
+// fit in the total, so they're granted in full.
+fn Chooser.even(edit self, strips: [Strip], slot: Slot, carrier: Size?) -> Bool {
+  proved require is_in_order(strips), are_linked(@microphones, strips), is_rising(@choice.tracks)
+  proved require @choice.has_controls(strips, slot)
+
+  claim @choice.has_controls(strips, slot)
+  claim every listed in old @choice.tracks { @choice.tracks.has(listed) }
+
+  edit filler = @filler else return true
+
+  // If the overrides come to more than the total, the plan is about to be refused.
+  gains = sharing.share(@choice.wishes, @choice.controls, filler.total) else return true
+  is_settled = filler.step(slot, @choice.tracks, gains, @choice.controls, carrier)
+  for track in filler.open { add_track(edit @choice.tracks, track) }
+  @choice.wishes.clear()
+  for track in @choice.tracks { @choice.wishes.push(filler.gain(track)) }
+  _ = @read_controls(strips, slot)
+  is_settled
 }
 
 inline fn Microphone.weight(self, slot: Slot) -> F32 {

@@ -198,6 +198,15 @@ pub fn Layout.control(self, point: Size, track: Size) -> Control {
   strip.control(point % page_size)
 }
 
+pub fn Layout.mutes_throughout(self, track: Size, timeline: Timeline) -> Bool {
+  for page, strips in @pages {
+    strip = strips.first_where(each => each.track == track) else return false
+    if ~strip.muted & mask_of(0, timeline.point_count() - page * page_size) != 0 { return false }
+  }
+
+  true
+}
+
 // Returns the position of a track's strip in a page, after adding it if there's none.
 fn find_or_add(edit strips: List<Strip>, track: Size) -> Size {
   proved require is_in_order(strips)

@@ -8,7 +8,7 @@ import ./backgrounds { touches_spell }
 import ./listening { Scene }
 import ./medians { median }
 import ./metering { frames_in_a_spell }
-import ./pages { page_size, with_frames_after, with_frames_before }
+import ./pages { page_size, with_frames_around }
 
 // A pause leaves out this much on each side of any speech, for its consonants and its echo.
 const margin = 150ms
@@ -61,9 +61,7 @@ fn pauses_of(scene: Scene, tracks: [Size]) -> List<Size> {
   distance = scene.timeline.frames_in(margin)
   var spells = List<Size>()
   for spell in 0..frame_count / frames_in_a_spell {
-    page = spell * frames_in_a_spell / page_size
-    near = with_frames_before(speech[page], speech.get(page + 1) else 0, distance)
-      | with_frames_after(speech[page], speech.get(page - 1) else 0, distance)
+    near = with_frames_around(speech, spell * frames_in_a_spell / page_size, distance, distance)
     if not touches_spell(near, spell) { spells.push(spell) }
   }
 

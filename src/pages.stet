@@ -53,6 +53,13 @@ pub fn with_frames_after(mask: u64, last: u64, distance: Slot) -> u64 {
   if last == 0 { spread } else { spread | mask_of(0, distance - last.leading_zeros()) }
 }
 
+// Returns a page's frames that are near any in a list of masks, which has one for each page.
+pub fn with_frames_around(frames: [u64], page: Size, before: Slot, after: Slot) -> u64 {
+  mask = frames.get(page) else 0
+  with_frames_before(mask, frames.get(page + 1) else 0, before)
+    | with_frames_after(mask, frames.get(page - 1) else 0, after)
+}
+
 // Returns the frames that differ from the one before.
 pub inline fn edges(mask: u64) -> u64 {
   claim every slot in 1..page_size {

@@ -9,12 +9,14 @@ import ./edits {
   EditError, Edits, Layout, Override, Strip, decides, is_in_order, is_on_curve, last_drawn,
   strip_of,
 }
+import ./filling { Filler }
 import ./listening { Scene }
 import ./pages { Slot, page_size }
+import ./rooms { Evening, excesses_of }
 import ./rules
 import ./sharing { Control, Gain, is_rising, obeys, unity }
 import ./timeline { Timeline }
-import ./trims { Scale, Trim, all_name_tracks }
+import ./trims { Scale, Trim, TrimLevel, all_name_tracks }
 
 // The gains never add up to more than `total_gain`. A lone speaker gets `solo_gain`, and n speakers
 // each get that over the square root of n, which keeps the noise steady for as long as the total
@@ -22,7 +24,7 @@ import ./trims { Scale, Trim, all_name_tracks }
 pub data Settings { total_gain: Gain = 2 * unity, solo_gain: Gain = unity }
 
 // What's done about microphones that aren't matched. Of two trims for one track, the later wins.
-pub data Balance { trims: List<Trim> = [] }
+pub data Balance { trims: List<Trim> = [], evening: Evening = :to_median }
 
 pub fn plan(scene: Scene, edits: Edits, settings: Settings, balance: Balance = Balance {}) -> Curves
     fails EditError {
@@ -67,8 +69,13 @@ pub fn plan(scene: Scene, edits: Edits, settings: Settings, balance: Balance = B
 
   (timeline, track_count) = (scene.timeline, scene.books.size)
   layout = edits.layout(timeline, track_count)
-  scales = trims.levels_of(balance.trims, track_count).map(level => Scale(level))
-  var chooser = Chooser(scene, layout, settings.solo_gain, scales)
+  var chooser = chooser_for(
+    scene,
+    layout,
+    settings,
+    trims.levels_of(balance.trims, track_count),
+    balance.evening,
+  )
   var draft = Draft(track_count, settings.total_gain)
   for page, strips in layout.pages {
     invariant draft.page_count() == page
@@ -122,4 +129,21 @@ pub fn plan(scene: Scene, edits: Edits, settings: Settings, balance: Balance = B
   }
 
   curves
+}
+
+fn chooser_for(
+  scene: Scene,
+  layout: Layout,
+  settings: Settings,
+  levels: [TrimLevel],
+  evening: Evening,
+) -> Chooser {
+  Settings { total_gain, solo_gain } = settings
+  scales = levels.map(level => Scale(level))
+  heard = List
+    .filled_by(levels.size, track => Size(track))
+    .filter(track => not layout.mutes_throughout(track, scene.timeline))
+  filler = excesses_of(scene, heard, levels, evening)
+    .map(excesses => Filler(excesses, scales, solo_gain, total_gain, scene.timeline))
+  Chooser(scene, layout, solo_gain, scales, filler)
 }

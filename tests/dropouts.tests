@@ -1,6 +1,6 @@
 // A microphone that drops out is reported and closed, even if it leaves the recorder's hiss.
 
-import automix { Fault, Listener, Mix, Silence, SilenceLevel, Timeline }
+import automix { Balance, Fault, Listener, Mix, Silence, SilenceLevel, Timeline }
 import math { tau }
 import random { Rng }
 import ../demo/studio { Cue, Studio }
@@ -194,7 +194,7 @@ test "a level has to be from -100 to -60 dB" {
 }
 
 test "with no level, a dropout that leaves hiss is left alone" {
-  mix = automix.mix(lost_room(1), rate, silence: :no_level)
+  mix = automix.mix(lost_room(1), rate, silence: :no_level, balance: Balance { evening: :off })
   expect mix.faults == [] and mix.holds_noise(4.3, 8.0, -94.0)
 }
 

@@ -6,6 +6,7 @@ import ../src/curves { Point }
 import ../src/edits { Edits, Mute, Override }
 import ../src/planning { Balance }
 import ../src/readings { FaultKind, Phase }
+import ../src/rooms { Evening }
 import ../src/sharing { Gain }
 import ../src/silence { Silence }
 import ../src/timeline { Timeline }
@@ -130,5 +131,5 @@ pub fn any_balance(edit rng: Rng, track_count: Size) -> Balance {
     Trim { track: rng.below(track_count), decibels }
   })
 
-  Balance { trims }
+  Balance { trims, evening: one_of(edit rng, Evening.all) }
 }

@@ -6,6 +6,7 @@ import ../src/edits { EditError, Edits }
 import ../src/planning { Balance, Settings }
 import ../src/sharing { Control, Gain }
 import ../src/timeline { Timeline }
+import ./plain_filling { Part }
 import ./plain_listening { Scene, frames_in }
 
 // Returns the points that an edit takes in.
@@ -68,7 +69,13 @@ fn trims_of(balance: Balance, track_count: Size) -> List<F64> {
 fn factor_of(trim: F64) -> F32 { F32(10.0.pow(trim / 20.0)) }
 fn rounded(gain: F32) -> Int { gain.round().to_int() else panic("a gain is finite") }
 
-type Microphone { last_speech: Int = -1000, last_rustle: Int = -1000, openness: F32 = 0.0 }
+type Microphone {
+  last_speech: Int = -1000,
+  last_rustle: Int = -1000,
+  openness: F32 = 0.0,
+  speech: List<Size> = [],
+  last_speaking: Int = -1000,
+}
 
 type Chooser {
   microphones: List<Microphone>,
@@ -76,6 +83,7 @@ type Chooser {
   frames_judged: Size = 0,
   peak: F32 = -F32.infinity(),
   holder: Size? = none,
+  carrier: Size? = none,
   room_noise: Int = -1000,
 }
 
@@ -106,7 +114,11 @@ fn Chooser.judge(edit self, scene: Scene, controls: [Control], frame: Size) {
     has_just_spoken = microphone.last_speech >= frame - frames_in(scene.timeline, 600)
     margin: F32 = if has_just_spoken { 12.0 } else { 6.0 }
     is_own_voice = level >= min(@peak - margin, runner_up + 6.0)
-    if reading.phase is :speech and is_own_voice { microphone.last_speech = frame }
+    if reading.phase is :speech and is_own_voice {
+      microphone.last_speech = frame
+      microphone.speech.push(frame)
+    }
+
     if reading.phase is :rustle { microphone.last_rustle = frame }
   }
 }
@@ -139,17 +151,49 @@ fn Chooser.fade(edit self, scene: Scene, point: Size, free: [Size], overridden_p
   var targets = @microphones.map(microphone => F32(Int(microphone.last_speech >= since)))
   speakers = free.filter(track => targets[track] > 0.0)
   if speakers.max_by(track => @microphones[track].last_speech) is some(latest) {
-    @holder = latest
+    (@holder, @carrier) = (latest, none)
   } else {
     @choose_holder(scene, point, free)
+    @carrier = @holder
     if @holder is some(holder) { targets[holder] = max(1.0 - overridden_power, 0.0).sqrt() }
   }
 
   (up, down) = (1.0 / F32(frames_in(timeline, 40)), 1.0 / F32(frames_in(timeline, 100)))
   for track, target in targets {
     edit microphone = @microphones[track]
+    if microphone.last_speech >= since { microphone.last_speaking = point }
     microphone.openness = target.clamp(microphone.openness - down, microphone.openness + up)
   }
+}
+
+fn free_tracks(scene: Scene, controls: [Control], point: Size) -> List<Size> {
+  var free = List<Size>()
+  for track, readings in scene.readings {
+    around = readings[max(point - 1, 0)..min(point + 1, readings.size)]
+    if controls[track] is :automatic and around.all(reading => reading.phase is not :dead) {
+      free.push(track)
+    }
+  }
+
+  free
+}
+
+fn Chooser.parts(self, scene: Scene, controls: [Control], point: Size, gains: [Int]) -> List<Part> {
+  (timeline, free) = (scene.timeline, free_tracks(scene, controls, point))
+  ahead = point + frames_in(timeline, 280) - frames_in(timeline, 100)
+  List.filled_by(gains.size, track => {
+    microphone = @microphones[track]
+    latest = microphone.speech.last_where(frame => frame <= ahead) else -1000
+    Part {
+      gain: gains[track],
+      control: controls[track],
+      is_free: free.has(track),
+      is_dead: scene.readings[track].get(point) is some(reading) and reading.phase is :dead,
+      is_in_line: latest >= point - frames_in(timeline, 250),
+      is_near_line: microphone.last_speaking >= point - frames_in(timeline, 300),
+      is_carrier: @carrier == track,
+    }
+  })
 }
 
 fn Chooser.wishes(
@@ -159,14 +203,7 @@ fn Chooser.wishes(
   point: Size,
   solo_gain: Gain,
 ) -> List<Int> {
-  var free = List<Size>()
-  for track, readings in scene.readings {
-    around = readings[max(point - 1, 0)..min(point + 1, readings.size)]
-    if controls[track] is :automatic and around.all(reading => reading.phase is not :dead) {
-      free.push(track)
-    }
-  }
-
+  free = free_tracks(scene, controls, point)
   solo = F32(max(solo_gain, 1))
   var overridden_power = F32(0)
   for track, control in controls {
@@ -195,6 +232,7 @@ pub fn plan(
   controls = controls_of(edits, timeline, scene.readings.size)
   trims = trims_of(balance, scene.readings.size)
   var chooser = Chooser { microphones: List.filled(scene.readings.size, Microphone {}), trims }
+  var filler = plain_filling.filler_for(scene, controls, settings, trims, balance.evening)
   var rows = List<List<Gain>>()
   for point, row in controls {
     while chooser.frames_judged
@@ -208,7 +246,12 @@ pub fn plan(
     if left < 0 { fail :over_total(point * timeline.frame_size()) }
 
     demand = max(wishes.sum(), max(left, 1))
-    rows.push(List.filled_by(row.size, i => Gain(wishes[i] * left / demand + reserved_by(row[i]))))
+    var gains = List.filled_by(row.size, i => wishes[i] * left / demand + reserved_by(row[i]))
+    if edit filler is some(evener) {
+      gains = evener.step(point, chooser.parts(scene, row, point, gains))
+    }
+
+    rows.push(gains.map(gain => Gain(gain)))
   }
 
   rows

@@ -1,6 +1,6 @@
 // The background noise in the mix, when the microphones' noise differs and when crowds speak.
 
-import automix { Gain, Settings, Silence, unity }
+import automix { Balance, Gain, Settings, Silence, unity }
 import random
 import ../demo/studio { Cue, Studio }
 
@@ -23,6 +23,7 @@ fn noise_in(
   seed: Int,
   settings: Settings = Settings {},
   silence: Silence = :under(-85.0),
+  balance: Balance = Balance {},
 ) -> Noise {
   stage = Studio { track_count: floors.size, seconds, sample_rate: rate, seed }
   var tracks = stage.record(cues), room = stage.record([])
@@ -35,7 +36,7 @@ fn noise_in(
     }
   }
 
-  curves = automix.mix(tracks, rate, settings: settings, silence: silence).curves
+  curves = automix.mix(tracks, rate, settings: settings, silence: silence, balance: balance).curves
   Noise { samples: automix.render(curves, room, 0), usual }
 }
 
@@ -53,11 +54,12 @@ fn mean_of(floors: [F64]) -> F64 {
   decibels(floors.sum(floor => 10.0.pow(floor / 10.0)) / F64(floors.size))
 }
 
+const off = Balance { evening: :off }
 const uneven = [0.0, -6.0, 6.0, 3.0, -3.0, 9.0]
 
-test "with uneven microphones, each speaker's noise holds through the pause after the line" {
+test "with evening off, each speaker's noise holds through the pause after the line" {
   cues = [speak(0, 1.5, 2.5), speak(2, 4.5, 5.5), speak(4, 7.5, 8.5)]
-  noise = noise_in(uneven, cues, 10.0, each(0..4))
+  noise = noise_in(uneven, cues, 10.0, each(0..4), balance: off)
   expect noise.stays_at(-6.0, 0.0, 1.0)  // The scene starts on the quietest.
   expect noise.stays_at(0.0, 1.5, 4.0)
   expect noise.stays_at(6.0, 4.5, 7.0)
@@ -72,7 +74,7 @@ test "with uneven microphones, each speaker's noise holds through the pause afte
 test "when the last speaker rustles, the noise moves by the least that the others allow" {
   cues = [speak(1, 0.5, 1.5), Cue { track: 1, action: :rustle, from: 3.0, to: 3.5 }]
   floor = each(-6.0, 6.0)
-  noise = noise_in([0.0, floor, -10.0, 5.0, 12.0, -5.0], cues, 5.0, each(0..4))
+  noise = noise_in([0.0, floor, -10.0, 5.0, 12.0, -5.0], cues, 5.0, each(0..4), balance: off)
   expect noise.stays_at(floor, 0.5, 2.5) and noise.stays_at(floor * 5.0 / 6.0, 3.0, 5.0)
 }
 
@@ -101,7 +103,7 @@ test "a crowd never swells the noise, and only dips it by what the total forces"
 }
 
 test "a scene starts on the quietest microphone, even when they're all very quiet" {
-  noise = noise_in([-12.0, -14.0, -22.0], [], 2.0, 1, silence: :under(-100.0))
+  noise = noise_in([-12.0, -14.0, -22.0], [], 2.0, 1, silence: :under(-100.0), balance: off)
   expect noise.stays_at(-22.0, 0.0, 2.0)
 }
 
@@ -120,7 +122,7 @@ test "at any level, a rustle at any time leaves the room on the quietest of the 
 
   (track, from) = (rng.below(4), 1.5 * rng.float())
   cues = [Cue { track, action: :rustle, from, to: from + 0.3 }]
-  noise = noise_in(floors, cues, 3.0, seed, silence: :under(-100.0))
+  noise = noise_in(floors, cues, 3.0, seed, silence: :under(-100.0), balance: off)
   level = if floors[track] == quietest { quietest + 4.0 } else { quietest }
   expect noise.stays_at(level, 2.0, 3.0)
 }

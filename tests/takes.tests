@@ -1,6 +1,6 @@
 // Recordings from microphones that aren't matched, each with its room noise kept apart.
 
-import automix { Balance, Curves, Edits, Gain, Settings }
+import automix { Balance, Curves, Edits, Gain, Mute, Settings }
 import random
 import ../demo/studio { Cue, Studio }
 
@@ -119,4 +119,18 @@ pub fn five_actors() -> Take {
   scene.scale(1, 6.0)
   scene.scale(2, -6.0)
   scene
+}
+
+// While the quietest microphone's actor speaks, one of the others rustles, one drops out and one is
+// muted.
+pub fn three_troubles(seed: Int) -> (Take, Edits) {
+  var scene = Stage {
+    seconds: 12.0,
+    noises: [-68.0, -62.0, -52.0, -62.0, -60.0, -64.0],
+    seed,
+  }.record([speak(0, 1.0, 9.0), rustle(1, 3.0, 4.0)])
+
+  scene.tracks[3][80_000..96_000].fill(0.0)
+  scene.room[3][80_000..96_000].fill(0.0)
+  (scene, Edits { mutes: [Mute { track: 4, from: 112_000, to: 128_000 }] })
 }

@@ -1,0 +1,229 @@
+// Holds the mix's noise at the room level. It starts from the gains that the microphones would have
+// without evening. Actors keep theirs, and the rest of the total goes to whichever microphones can
+// best fill in the noise that's missing. In a pause, that's all of it.
+
+import ./choosing { fade_in, fade_out }
+import ./edits { Layout }
+import ./listening { Scene }
+import ./pages { Slot, edges, has_slot, with_frames_after, with_frames_before }
+import ./sharing { Control, Gain }
+import ./timeline { Timeline }
+import ./trims { Scale }
+
+// An actor keeps their gain this much longer than their microphone is held open, in case the line
+// ends too softly to be recognized.
+const lingering = 300ms
+
+// Noise is counted in parts of the room level's power. This much (0.5 dB) may go unfilled.
+const slack: F32 = 0.1
+
+// It isn't worth opening a microphone for less.
+const least_fill: F32 = 0.01
+
+// Fill comes from a microphone near the room level if it can, since that sounds most like the room
+// and follows it best. Their noise is compared in bands of this many dB, so that fill seldom moves.
+const band = 3.0
+
+// A microphone's part in a page of points, without evening. It's opened for its actor where it's
+// `speaking`. Where it's `fixed`, it has to have just that gain: in a line, or if it isn't free.
+pub data Part { speaking: u64 = 0, fixed: u64 = 0, dead: u64 = 0 }
+
+// The masks are of the current page's points.
+type Source {
+  noise: F32,     // What it brings, for each unit of its gain's square.
+  distance: F32,  // From the room level, in bands.
+  most: Int,      // What its actor gets alone.
+  usual: Int,     // What it takes to carry the room by itself, up to `most`.
+  part: Part = Part {},
+  near_line: u64 = 0,  // It's speaking, or lingering.
+  fit: u64 = 0,        // It may fill.
+  kept: Int = 0,       // The gain that its actor keeps at this point.
+  goal: Int = 0,       // That and its fill, once any fade is over.
+  gain: Int = 0,
+}
+
+fn Source.new(excess: F64?, scale: Scale, solo_gain: Gain, total: Gain) -> Source {
+  lone_gain = F32(max(min(solo_gain, total), 1)) * scale.factor
+  noise = F32(10.0.pow((excess else 0.0) / 10.0)) / (lone_gain * lone_gain)
+  most = min(Int(scale.times(solo_gain)), total)
+
+  // One that couldn't be measured is the last choice, since it may not really be at the room level.
+  distance = excess.map(each => F32((each.abs() / band).floor())) else F32.infinity()
+  Source { noise, distance, most, usual: min(whole((1.0 / noise).sqrt()), most) }
+}
+
+inline fn whole(x: F32) -> Int { x.round().to_int() else panic("a gain is finite") }
+
+inline fn Source.noise_at(self, gain: Int) -> F32 { F32(gain * gain) * @noise }
+
+pub type Filler {
+  pub readonly total: Gain,
+  rise_time: Slot = 1,  // The scene's first point has no fade.
+  fade_in_time: Slot,
+  fall_time: Slot,
+  linger: Slot,
+  sources: List<Source>,
+  any_fit: u64 = 0,
+  pub readonly changes: u64 = 0,       // The points of the page where any mask changes.
+  pub readonly open: List<Size> = [],  // The tracks that have a gain, or are about to.
+}
+
+// `excesses` has how many dB each track's noise is over the room level, if that's known.
+pub fn Filler.new(
+  excesses: [F64?],
+  scales: [Scale],
+  solo_gain: Gain,
+  total: Gain,
+  timeline: Timeline,
+) -> Filler {
+  Filler {
+    total,
+    fade_in_time: timeline.frames_in(fade_in),
+    fall_time: timeline.frames_in(fade_out),
+    linger: timeline.frames_in(lingering),
+    sources: List.filled_by(scales.size, i => Source(excesses[i], scales[i], solo_gain, total)),
+  }
+}
+
+pub fn Filler.gain(self, track: Size) -> Gain { Gain(@sources[track].gain) }
+
+// Moves on to a page, given each track's part in it. Call it for each page in turn.
+pub fn Filler.turn_to(edit self, scene: Scene, layout: Layout, page: Size, parts: [Part]) {
+  for track, edit source in @sources {
+    part = parts[track]
+    source.near_line = with_frames_after(part.speaking, source.part.speaking, @linger)
+    (source.part, source.fit) = (part, ~scene.backgrounds[track].unfit[page])
+  }
+
+  // Fill has to be gone by the time that an edit starts.
+  for strip in layout.pages[page] {
+    @sources[strip.track].fit &= ~with_frames_before(strip.muted | strip.overridden, 0, @fall_time)
+  }
+
+  if page + 1 < layout.pages.size {
+    for strip in layout.pages[page + 1] {
+      @sources[strip.track].fit &= ~with_frames_before(
+        0,
+        strip.muted | strip.overridden,
+        @fall_time,
+      )
+    }
+  }
+
+  (@changes, @any_fit) = (0, 0)
+  for source in @sources {
+    @changes |= edges(source.part.fixed)
+      | edges(source.part.dead)
+      | edges(source.near_line)
+      | edges(source.fit)
+    @any_fit |= source.fit
+  }
+}
+
+// Moves on to a point, and says whether the gains are the same as at the last. `gains` has what
+// these tracks would have without evening, and `carrier` is the one that would carry a pause.
+pub fn Filler.step(
+  edit self,
+  slot: Slot,
+  tracks: [Size],
+  gains: [Gain],
+  controls: [Control],
+  carrier: Size?,
+) -> Bool {
+  for track in @open { (@sources[track].kept, @sources[track].goal) = (0, 0) }
+
+  var missing = F32(1), left = Int(@total)
+  for i, track in tracks {
+    edit source = @sources[track]
+    if controls[i] is :overridden(gain) {
+      if not has_slot(source.part.dead, slot) { missing -= source.noise_at(gain) }
+      left -= gain
+      continue
+    }
+
+    source.kept = source.keeps(gains[i], slot, @rise_time)
+    missing -= source.noise_at(source.kept)
+    left -= source.kept
+
+    // With no microphone fit to fill, the pause is carried as it would be without evening.
+    is_last_resort = carrier == track and not has_slot(@any_fit, slot)
+    source.goal =
+      max(source.kept, if is_last_resort { min(Int(gains[i]), source.usual) } else { 0 })
+    if source.goal > 0 { @open.push_unique(track) }
+  }
+
+  @choose_fill(slot, missing, left)
+  is_settled = @fade(slot, left)
+  @rise_time = @fade_in_time
+  is_settled
+}
+
+// Returns how much an actor keeps of the gain that their microphone would have without evening.
+// If it would have been carrying the pause before the line, it has to fade in first.
+inline fn Source.keeps(self, gain: Gain, slot: Slot, rise_time: Int) -> Int {
+  if has_slot(@part.fixed, slot) { return gain }
+  if has_slot(@near_line, slot) { min(Int(gain), @gain + @most.ceil_div(rise_time)) } else { 0 }
+}
+
+// Raises goals until no noise is missing, or nothing is left to fill it with.
+fn Filler.choose_fill(edit self, slot: Slot, all_missing: F32, all_left: Int) {
+  var missing = all_missing, left = all_left
+  while missing > slack and left > 0 {
+    decreases left
+
+    track = @best_source(slot, missing, left) else return
+    edit source = @sources[track]
+    enough = whole(((source.noise_at(source.goal) + missing) / source.noise).sqrt())
+    goal = min(max(enough, source.goal + 1), source.reach(left))
+    missing -= source.noise_at(goal) - source.noise_at(source.goal)
+    left -= goal - source.goal
+    source.goal = goal
+    @open.push_unique(track)
+  }
+}
+
+inline fn Source.reach(self, left: Int) -> Int { min(@goal + left, @most) }
+
+// Of the microphones that can fill in all that's missing, returns the nearest to the room level. If
+// none can, returns the one that brings the most for its gain. Any that's open already wins a tie.
+fn Filler.best_source(self, slot: Slot, missing: F32, left: Int) -> Size? {
+  var best: (Bool, F32, Int, Size)? = none
+  for track, source in @sources {
+    if not has_slot(source.fit & ~source.part.fixed, slot) { continue }
+    reach = source.reach(left)
+    brings = source.noise_at(reach) - source.noise_at(source.goal)
+    if brings < least_fill { continue }
+
+    is_short = brings < missing - slack
+    cost = if is_short { F32(reach - source.goal) / brings } else { source.distance }
+    rank = (is_short, cost, -source.gain, track)
+    if best is not some(other) or rank < other { best = rank }
+  }
+
+  best.map(rank => rank.3)
+}
+
+// Moves each gain one step toward its goal, and says whether none has changed. While one fill
+// gives way to another, they may have to share what's left.
+fn Filler.fade(edit self, slot: Slot, left: Int) -> Bool {
+  demand = max(@open.sum(track => @next_fill(@sources[track], slot)), max(left, 1))
+  var is_settled = true
+  for track in @open {
+    gain = @sources[track].kept + @next_fill(@sources[track], slot) * left / demand
+    is_settled &= gain == @sources[track].gain
+    @sources[track].gain = gain
+  }
+
+  @open.retain(track => @sources[track].gain > 0 or @sources[track].goal > 0)
+  is_settled
+}
+
+// Returns how much a microphone wants at this point, beyond what its actor keeps.
+inline fn Filler.next_fill(self, source: Source, slot: Slot) -> Int {
+  if has_slot(source.part.fixed, slot) { return 0 }
+
+  // A noisy microphone has further to fall after its actor's line, so it starts faster.
+  fall = (if source.gain > source.usual { source.most } else { source.usual }).ceil_div(@fall_time)
+  rise = source.goal.ceil_div(@rise_time)
+  max(source.goal.clamp(source.gain - fall, source.gain + rise) - source.kept, 0)
+}
