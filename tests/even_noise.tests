@@ -1,7 +1,9 @@
 // The mix's noise holds at the room level, though the microphones' own noise differs.
 
 import automix { Balance, Curves, Edits, Mute, Override, Settings, Trim, unity }
+import random
 import ../demo/studio { Cue }
+import ./generated { one_of }
 import ./takes { Stage, Take, amplitude, rows_in, rustle, speak }
 
 const uneven = [-68.0, -62.0, -52.0, -62.0, -60.0, -64.0]
@@ -53,4 +55,23 @@ test "a low microphone that would need more than the total doesn't carry the pau
   scene.scale(2, -12.0)
   curves = scene.curves(Balance { trims: [Trim { track: 2, decibels: 12.0 }] })
   expect scene.holds_noise(curves, 0.0, 1.5, -62.0) and scene.holds_noise(curves, 6.0, 10.0, -62.0)
+}
+
+// Track 1 is the only one that can fill.
+test "fill keeps clear of a rustle, however short or long, in a line or a pause" (seed: u32) {
+  var rng = random.new(seed)
+  (from, length) = (1.5 + 2.0 * rng.float(), one_of(edit rng, [0.15, 0.25, 0.5, 6.0]))
+  noise = Cue { ..rustle(1, from, from + length), decibels: -10.0 * rng.float() }
+  stage = Stage { seconds: noise.to + 2.0, noises: [-70.0, -62.0], sample_rate: 8000, seed }
+  curves = stage.record([speak(0, 1.0, 2.5), noise]).curves(noisiest)
+  expect stays(curves, 1, noise.from, noise.to, 0)
+  expect rows_in(curves, 1.0, 1.1).all(row => row[1] > 0)
+  expect rows_in(curves, noise.to + 1.0, noise.to + 2.0).all(row => row[1] > 0)
+}
+
+test "where every microphone that could fill is rustling, the noise dips" {
+  decibels = each(0.0, -10.0)
+  rustles = List.filled_by(5, i => Cue { ..rustle(i + 1, 2.0, 3.0), decibels })
+  scene = Stage { seconds: 6.0, noises: uneven }.record(rustles + [speak(0, 1.0, each(1.2, 4.0))])
+  expect rows_in(scene.curves(), 2.0, 3.0).all(row => row == [1024, 0, 0, 0, 0, 0])
 }

@@ -226,6 +226,19 @@ fn find_hidden_rustle(edit readings: [Reading]) {
   }
 }
 
+// What trails speech is a rustle if it's 3 dB over every vowel, less 1 dB for each 12 frames since.
+fn find_masked_rustle(edit readings: [Reading]) {
+  var vowels = List<(Size, Int)>()
+  for i, edit reading in readings {
+    loudness = Int(reading.loudness)
+    if reading.phase is :speech { vowels.push((i, loudness)) }
+    if reading.phase is not :trailing { continue }
+    if vowels.all(((at, level)) => 12 * (loudness - level - 3) + (i - at) > 0) {
+      reading.hides_rustle = true
+    }
+  }
+}
+
 fn mark_consonants(edit readings: [Reading], timeline: Timeline) {
   var frames_left = 0
   for i in reverse 0..readings.size {
@@ -357,6 +370,7 @@ pub fn finish(take readings: List<List<Reading>>, timeline: Timeline) -> Scene {
   var faults = List<Fault>()
   for track in 0..readings.size {
     find_hidden_rustle(edit readings[track])
+    find_masked_rustle(edit readings[track])
     mark_consonants(edit readings[track], timeline)
     faults.append(find_faults(readings[track], track, timeline))
     faults.append(discount_hums(edit readings[track], track, timeline))
