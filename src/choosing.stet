@@ -179,7 +179,7 @@ pub fn Chooser.turn_to(edit self, scene: Scene, layout: Layout, page: Size) {
       }
     })
 
-    filler.turn_to(scene, layout, page, parts)
+    filler.turn_to(layout, page, parts)
   }
 }
 

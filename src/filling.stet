@@ -2,12 +2,12 @@
 // without evening. Actors keep theirs, and the rest of the total goes to whichever microphones can
 // best fill in the noise that's missing. In a pause, that's all of it.
 
+import ./backgrounds { room_sounds }
 import ./choosing { fade_in, fade_out }
 import ./edits { Layout }
 import ./listening { Scene }
 import ./pages { Slot, edges, has_slot, with_frames_after, with_frames_before }
 import ./sharing { Control, Gain }
-import ./timeline { Timeline }
 import ./trims { Scale }
 
 // An actor keeps their gain this much longer than their microphone is held open, in case the line
@@ -63,6 +63,7 @@ pub type Filler {
   fall_time: Slot,
   linger: Slot,
   sources: List<Source>,
+  unfit: List<List<u64>>,  // For each track and page, the points where it can't fill.
   any_fit: u64 = 0,
   pub readonly changes: u64 = 0,       // The points of the page where any mask changes.
   pub readonly open: List<Size> = [],  // The tracks that have a gain, or are about to.
@@ -70,29 +71,34 @@ pub type Filler {
 
 // `excesses` has how many dB each track's noise is over the room level, if that's known.
 pub fn Filler.new(
+  scene: Scene,
   excesses: [F64?],
   scales: [Scale],
   solo_gain: Gain,
   total: Gain,
-  timeline: Timeline,
 ) -> Filler {
+  timeline = scene.timeline
+  measured =
+    List.filled_by(scales.size, track => Size(track)).filter(track => excesses[track] is not none)
+  sounds = room_sounds(scene.backgrounds, measured, timeline)
   Filler {
     total,
     fade_in_time: timeline.frames_in(fade_in),
     fall_time: timeline.frames_in(fade_out),
     linger: timeline.frames_in(lingering),
     sources: List.filled_by(scales.size, i => Source(excesses[i], scales[i], solo_gain, total)),
+    unfit: scene.backgrounds.map(background => background.unfit_points(sounds, timeline)),
   }
 }
 
 pub fn Filler.gain(self, track: Size) -> Gain { Gain(@sources[track].gain) }
 
 // Moves on to a page, given each track's part in it. Call it for each page in turn.
-pub fn Filler.turn_to(edit self, scene: Scene, layout: Layout, page: Size, parts: [Part]) {
+pub fn Filler.turn_to(edit self, layout: Layout, page: Size, parts: [Part]) {
   for track, edit source in @sources {
     part = parts[track]
     source.near_line = with_frames_after(part.speaking, source.part.speaking, @linger)
-    (source.part, source.fit) = (part, ~scene.backgrounds[track].unfit[page])
+    (source.part, source.fit) = (part, ~@unfit[track][page])
   }
 
   // Fill has to be gone by the time that an edit starts.

@@ -7,8 +7,10 @@ import ./faults { Fault, FaultFinder }
 import ./hums { HumFinder }
 import ./metering { FineLevel }
 import ./pages { Page, Slot, page_size, with_frames_before }
-import ./readings { Reading, noise_of, phase_code, reading_of, symptom_code_of, symptom_of }
-import ./rustles { RustleFinder }
+import ./readings {
+  Reading, loudness_of, noise_of, phase_code, reading_of, symptom_code_of, symptom_of,
+}
+import ./rustles { RustleFinder, loudest_room }
 import ./timeline { Timeline }
 
 // `latest` has the last reading of the last page, and then the `waiting` ones that came after it.
@@ -18,6 +20,7 @@ pub type TrackLog {
   book: Book = Book(),
   spells: List<FineLevel> = [],
   hidden_rustle: List<u64> = [],
+  loud: List<u64> = [],
   rustles: RustleFinder = RustleFinder(),
   finder: FaultFinder,
   hums: HumFinder,
@@ -51,6 +54,7 @@ simd fn TrackLog.turn_page(edit self, timeline: Timeline) {
   }
 
   @hidden_rustle.push(hidden)
+  @loud.push(masks.bitmask_x64(i => loudness_of(@latest[i + 1]) > loudest_room))
 
   // A line's first consonant sounds like a rustle until the vowel comes, so it's marked as the
   // onset afterward. Otherwise the actor's own microphone would seem to be rustling just as the
@@ -82,6 +86,6 @@ pub fn TrackLog.finish(take self, timeline: Timeline) -> (Book, Background, List
   @finder.change_to(none, timeline.frame_count(), timeline)
   hums = (take @hums).finish(edit @book, timeline)
   faults = @finder.faults(timeline) + hums
-  background = Background(@spells, @hidden_rustle, @book, faults, timeline)
+  background = Background(@spells, @hidden_rustle, @loud, @book, faults, timeline)
   (take @book, background, faults)
 }

@@ -144,6 +144,6 @@ fn chooser_for(
     .filled_by(levels.size, track => Size(track))
     .filter(track => not layout.mutes_throughout(track, scene.timeline))
   filler = excesses_of(scene, heard, levels, evening)
-    .map(excesses => Filler(excesses, scales, solo_gain, total_gain, scene.timeline))
+    .map(excesses => Filler(scene, excesses, scales, solo_gain, total_gain))
   Chooser(scene, layout, solo_gain, scales, filler)
 }

@@ -6,7 +6,7 @@ import ./readings { Reading, loudness_of, noise_of, phase_code, phase_code_of }
 // A long rustle draws the noise estimate up, until it no longer stands out. So it's taken to go on
 // while the estimate is this many dB over where it started, or too loud to be the room.
 const climb = 12
-const loudest_room = -40
+pub const loudest_room = -40
 
 // A short rustle amid speech is taken for a consonant, even if the speech is only bleed. But a
 // consonant isn't this many dB louder than the vowels before it.

@@ -75,3 +75,49 @@ test "where every microphone that could fill is rustling, the noise dips" {
   scene = Stage { seconds: 6.0, noises: uneven }.record(rustles + [speak(0, 1.0, each(1.2, 4.0))])
   expect rows_in(scene.curves(), 2.0, 3.0).all(row => row == [1024, 0, 0, 0, 0, 0])
 }
+
+// Makes all the room noise louder from one time on, over this many seconds.
+fn swell(edit scene: Take, from: F64, seconds: F64, decibels: F64) {
+  for track, edit noise in scene.room {
+    for i in scene.set.sample_at(from)..noise.size {
+      part = min((F64(i) / F64(scene.set.sample_rate) - from) / seconds, 1.0)
+      louder = noise[i] * F32(amplitude(part * decibels))
+      scene.tracks[track][i] += louder - noise[i]
+      noise[i] = louder
+    }
+  }
+}
+
+// A sudden hiss sounds like a rustle, but it's in all the microphones at once.
+test "if the whole room gets louder, the mix follows it, in a line or a pause" {
+  var scene = Stage { seconds: 9.0, noises: uneven, sample_rate: 8000, is_white: true }.record([
+    speak(0, 1.0, 4.0),
+  ])
+  (from, seconds) = each((2.0, 0.001), (6.0, 0.001), (3.0, 3.0))
+  decibels = each(6.0, 10.0)
+  swell(edit scene, from, seconds, decibels)
+  curves = scene.curves(each(Balance {}, noisiest))
+  noise = scene.noise(curves, 0.0, 9.0)
+  rises = scene.room[1].chunks(4000).map(part => takes.level_of(part) + 62.0)
+  expect noise[0] > -64.0 and every i, level in noise { level - noise[0] - rises[i] >= -2.0 }
+
+  // With evening or without, the detector takes such a jump in a pause for a line on track 2.
+  is_misheard = from == 6.0 and decibels == 10.0
+  expect is_misheard == (rows_in(scene.curves(Balance { evening: :off }), 6.1, 6.1)[0][2] > 0)
+  for i, level in noise {
+    expect level - noise[0] - rises[i] <= 2.0 or (is_misheard and 11 <= i < 15)
+  }
+}
+
+test "a hiss that ends a line doesn't stop the fill, though every microphone hears it" {
+  var scene = Stage { seconds: 5.0, noises: uneven }.record([speak(0, 1.0, 3.0)])
+  var rng = random.new(1)
+  level = each(0.01, 0.04)
+  hiss = List.filled_by(4800, _ => level * rng.normal())
+  for track, edit samples in scene.tracks {
+    studio.add(edit samples, hiss, 48_000, if track == 0 { 1.0 } else { amplitude(-15.0) })
+  }
+
+  expect scene.holds_noise(scene.curves(), 0.0, 5.0, -62.0)
+  expect scene.holds_noise(scene.curves(noisiest), 0.0, 5.0, -52.0)
+}

@@ -64,6 +64,7 @@ pub fn any_readings(edit rng: Rng, frame_count: Size) -> List<Reading> {
     is_steady = rng.below(3) == 0
     is_climbing = rng.below(if phase is :rustle { 2 } else { 8 }) == 0
     loudness = one_of(edit rng, [-33, -31, -30, -30, -30, -29, -20])
+    is_soft = phase is :rustle and not is_steady and rng.below(2) == 0
     level = one_of(edit rng, [-120, -42, -36, -30, -24, 60])
     for _ in 0..=rng.below(one_of(edit rng, [2, 2, 30, 30, 130, 700])) {
       if is_climbing {
@@ -76,7 +77,7 @@ pub fn any_readings(edit rng: Rng, frame_count: Size) -> List<Reading> {
 
       readings.push(Reading {
         phase,
-        loudness: i8(loudness + rng.below(2)),
+        loudness: i8((if is_soft { loudness - 10 } else { loudness }) + rng.below(2)),
         level: i8(level + rng.below(2)),
         noise: i8(noise),
         symptom,

@@ -4,7 +4,7 @@ import ../src/planning { Settings }
 import ../src/rooms { Evening }
 import ../src/sharing { Control }
 import ./plain_levels
-import ./plain_listening { Scene, frames_in }
+import ./plain_listening { Reading, Scene, frames_in }
 
 fn rounded(gain: F32) -> Int { gain.round().to_int() else panic("a gain is finite") }
 
@@ -13,12 +13,30 @@ type Source { excess: F64?, noise: F32, most: Int, usual: Int, is_fit: List<Bool
 
 fn Source.noise_at(self, gain: Int) -> F32 { F32(gain * gain) * @noise }
 
+fn is_soft_rustle(reading: Reading) -> Bool {
+  reading.phase is :rustle and reading.loudness <= -40 and not reading.hides_rustle
+}
+
+// Says of each frame whether it's near a soft rustle that's in most of these tracks.
+fn room_sounds(scene: Scene, tracks: [Size]) -> List<Bool> {
+  (count, margin) = (scene.timeline.frame_count(), frames_in(scene.timeline, 280))
+  var is_room = List.filled(count, false)
+  for i in 0..count {
+    if 2 * tracks.count(track => is_soft_rustle(scene.readings[track][i])) > tracks.size {
+      is_room[max(i - margin, 0)..min(i + margin + 1, count)].fill(true)
+    }
+  }
+
+  is_room
+}
+
 // Says of each point whether a track may fill there.
-fn fit_points(scene: Scene, controls: [List<Control>], track: Size) -> List<Bool> {
+fn fit_points(scene: Scene, controls: [List<Control>], track: Size, is_room: [Bool]) -> List<Bool> {
   (margin, fade) = (frames_in(scene.timeline, 280), frames_in(scene.timeline, 100))
   var is_fit = List.filled(controls.size, true)
   for i, reading in scene.readings[track] {
-    if reading.phase is :rustle or reading.hides_rustle {
+    is_own = not (is_soft_rustle(reading) and is_room[i])
+    if is_own and (reading.phase is :rustle or reading.hides_rustle) {
       is_fit[max(i - margin, 0)..min(i + margin + 1, controls.size)].fill(false)
     }
 
@@ -62,6 +80,7 @@ pub fn filler_for(
 
   known = levels.filter_map(level => level).sorted()
   room = if evening is :to_median { (known.size - 1) / 2 } else { known.size - 1 }
+  is_room = room_sounds(scene, heard.filter(track => levels[track] is not none))
   (solo, total) = (Int(settings.solo_gain), Int(settings.total_gain))
   sources = List.filled_by(trims.size, track => {
     excess = levels[track].map(level => {
@@ -73,7 +92,7 @@ pub fn filler_for(
       F32(10.0.pow((excess else 0.0) / 10.0)) / (F32(max(min(solo, total), 1)) * factor).powi(2)
     most = min(rounded(F32(solo) * factor), total)
     usual = min(rounded((1.0 / noise).sqrt()), most)
-    Source { excess, noise, most, usual, is_fit: fit_points(scene, controls, track) }
+    Source { excess, noise, most, usual, is_fit: fit_points(scene, controls, track, is_room) }
   })
 
   Filler {
