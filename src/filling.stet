@@ -36,6 +36,7 @@ type Source {
   usual: Int,     // What it takes to carry the room by itself, up to `most`.
   part: Part = Part {},
   near_line: u64 = 0,  // It's speaking, or lingering.
+  opening: u64 = 0,    // It has only just started to speak.
   fit: u64 = 0,        // It may fill.
   kept: Int = 0,       // The gain that its actor keeps at this point.
   goal: Int = 0,       // That and its fill, once any fade is over.
@@ -97,7 +98,9 @@ pub fn Filler.gain(self, track: Size) -> Gain { Gain(@sources[track].gain) }
 pub fn Filler.turn_to(edit self, layout: Layout, page: Size, parts: [Part]) {
   for track, edit source in @sources {
     part = parts[track]
-    source.near_line = with_frames_after(part.speaking, source.part.speaking, @linger)
+    near_line = with_frames_after(part.speaking, source.part.speaking, @linger)
+    source.opening = near_line & with_frames_after(~near_line, ~source.near_line, @fade_in_time)
+    source.near_line = near_line
     (source.part, source.fit) = (part, ~@unfit[track][page])
   }
 
@@ -121,6 +124,7 @@ pub fn Filler.turn_to(edit self, layout: Layout, page: Size, parts: [Part]) {
     @changes |= edges(source.part.fixed)
       | edges(source.part.dead)
       | edges(source.near_line)
+      | edges(source.opening)
       | edges(source.fit)
     @any_fit |= source.fit
   }
@@ -168,7 +172,8 @@ pub fn Filler.step(
 // If it would have been carrying the pause before the line, it has to fade in first.
 inline fn Source.keeps(self, gain: Gain, slot: Slot, rise_time: Int) -> Int {
   if has_slot(@part.fixed, slot) { return gain }
-  if has_slot(@near_line, slot) { min(Int(gain), @gain + @most.ceil_div(rise_time)) } else { 0 }
+  if has_slot(@opening, slot) { return min(Int(gain), @gain + @most.ceil_div(rise_time)) }
+  if has_slot(@near_line, slot) { gain } else { 0 }
 }
 
 // Raises goals until no noise is missing, or nothing is left to fill it with.

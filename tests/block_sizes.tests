@@ -1,9 +1,12 @@
 // A crowded, edited scene comes out the same to the last bit, however it's cut into blocks.
 
-import automix { Edits, Listener, Mix, Mute, Override, Point, Settings, Silence, Timeline, unity }
+import automix {
+  Balance, Edits, Listener, Mix, Mute, Override, Point, Settings, Silence, Timeline, Trim, unity,
+}
 import random { Rng }
 import ../demo/studio { Cue, Studio }
-import ./generated { any_edits, any_silence, any_track, one_of, sample_rates }
+import ./generated { any_balance, any_edits, any_silence, any_track, one_of, sample_rates }
+import ./takes { Take }
 
 // No generated edits come to more than this.
 const roomy = Settings { total_gain: 8 * unity }
@@ -38,6 +41,7 @@ fn mix_in_blocks(
   timeline: Timeline,
   edits: Edits,
   silence: Silence = :under(-85.0),
+  balance: Balance = Balance {},
 ) -> Mix {
   var listener = Listener(tracks.size, timeline.sample_rate, silence)
   for (start, end) in any_cuts(edit rng, timeline) {
@@ -45,7 +49,7 @@ fn mix_in_blocks(
   }
 
   scene = listener.finish()
-  curves = automix.plan(scene, edits, roomy)
+  curves = automix.plan(scene, edits, roomy, balance)
   var samples = List.filled(timeline.length, F32.nan()), cuts = any_cuts(edit rng, timeline)
   rng.shuffle(edit cuts)
   for (start, end) in cuts {
@@ -101,9 +105,37 @@ test "generated tracks and edits are the same in any blocks" (seed: u32) {
   tracks = List.filled_by(track_count, _ => any_track(edit rng, timeline))
   edits = any_edits(edit rng, timeline, track_count)
   silence = any_silence(edit rng)
+  balance = any_balance(edit rng, track_count)
 
-  whole = automix.mix(tracks, timeline.sample_rate, edits, roomy, silence)
-  cut = mix_in_blocks(edit rng, tracks, timeline, edits, silence)
+  whole = automix.mix(tracks, timeline.sample_rate, edits, roomy, silence, balance)
+  cut = mix_in_blocks(edit rng, tracks, timeline, edits, silence, balance)
   expect cut.faults == whole.faults and cut.curves.rows == whole.curves.rows
   expect bits_of(cut) == bits_of(whole)
+}
+
+test "unmatched microphones give the same suggestions, faults and mix in any blocks" {
+  (scene, edits, trims): (Take, Edits, List<Trim>) = match each(0..3) {
+    0 => (takes.hot_track(), Edits {}, [Trim { track: 4, decibels: -12.0 }])
+    1 => {
+      (troubled, mutes) = takes.three_troubles(1)
+      (troubled, mutes, [])
+    }
+    else => (takes.five_actors(), Edits {}, [Trim { track: 1, decibels: -6.0 }])
+  }
+
+  (size, length) = (each(1, 127, 4800), scene.tracks[0].size)
+  blocks = List.filled_by(length.ceil_div(size), i => {
+    scene.tracks.map(track => copy track[i * size..min((i + 1) * size, length)])
+  })
+
+  var listener = Listener(6, 16_000), samples = List<F32>()
+  for block in blocks { listener.push(block) }
+  heard = listener.finish()
+  curves = automix.plan(heard, edits, balance: Balance { trims })
+  for block in blocks { samples.append(automix.render(curves, block, samples.size)) }
+
+  whole = automix.mix(scene.tracks, 16_000, edits, balance: Balance { trims })
+  expect heard.suggested_trims == automix.listen(scene.tracks, 16_000).suggested_trims
+  expect heard.suggested_trims.size > 0 and heard.faults == whole.faults
+  expect samples.map(sample => sample.bits()) == bits_of(whole)
 }

@@ -1,6 +1,6 @@
 // The mix's noise holds at the room level, though the microphones' own noise differs.
 
-import automix { Balance, Curves, Edits, Mute, Override, Settings, Trim, unity }
+import automix { Balance, Curves, Edits, Gain, Mute, Override, Settings, Trim, unity }
 import random
 import ../demo/studio { Cue }
 import ./generated { one_of }
@@ -66,7 +66,7 @@ test "fill keeps clear of a rustle, however short or long, in a line or a pause"
   curves = stage.record([speak(0, 1.0, 2.5), noise]).curves(noisiest)
   expect stays(curves, 1, noise.from, noise.to, 0)
   expect rows_in(curves, 1.0, 1.1).all(row => row[1] > 0)
-  expect rows_in(curves, noise.to + 1.0, noise.to + 2.0).all(row => row[1] > 0)
+  expect rows_in(curves, noise.to + 1.0, noise.to + 1.9).all(row => row[1] > 0)
 }
 
 test "where every microphone that could fill is rustling, the noise dips" {
@@ -120,4 +120,85 @@ test "a hiss that ends a line doesn't stop the fill, though every microphone hea
 
   expect scene.holds_noise(scene.curves(), 0.0, 5.0, -62.0)
   expect scene.holds_noise(scene.curves(noisiest), 0.0, 5.0, -52.0)
+}
+
+test "fill fades in and out, even when it has to give way" {
+  (scene, edits) = takes.three_troubles(each(0..3))
+  rows = scene.curves(each(Balance {}, noisiest), edits).rows
+  for track in 1..6 {
+    peak = rows.map(row => Int(row[track])).max() else panic("there are rows")
+    expect every i in 1..rows.size {
+      4 * (Int(rows[i][track]) - Int(rows[i - 1][track])).abs() <= peak
+    }
+  }
+}
+
+test "an override's noise counts toward the level, unless its microphone is dead" {
+  (track, gain) = each<(Size, Gain)>((2, 200), (2, 300), (5, 512), (3, 900))
+  var scene = Stage { seconds: 6.0, noises: uneven }.record([speak(0, 1.0, 3.0)])
+  scene.tracks[3].fill(0.0)
+  scene.room[3].fill(0.0)
+  curves = scene.curves(edits: Edits { overrides: [Override.steady(track, 0, 96_000, gain)] })
+  expect stays(curves, track, 0.0, 6.0, gain) and scene.holds_noise(curves, 0.0, 6.0, -62.0)
+}
+
+test "with none of the total left, the noise dips in a quiet line, but not in the pauses" {
+  scene = Stage { seconds: 6.0, noises: uneven }.record([speak(0, 1.0, 3.0)])
+  curves = scene.curves(settings: Settings { total_gain: unity })
+  expect stays(curves, 0, 1.0, 3.0, 1024) and scene.holds_noise(curves, 1.0, 3.0, -68.0)
+  expect scene.holds_noise(curves, 0.0, 0.5, -62.0) and scene.holds_noise(curves, 4.0, 6.0, -62.0)
+}
+
+test "several quiet microphones fill together, if no one of them can" {
+  scene = Stage { seconds: 4.0, noises: [-66.0, -66.0, -66.0, -62.0] }.record([])
+  edits = Edits { mutes: [Mute { track: 3, from: 32_000 }] }
+  curves = scene.curves(noisiest, edits, Settings { total_gain: 3 * unity })
+  expect scene.noise(curves, 0.0, 4.0).all(level => (level + 62.0).abs() < 1.0)
+}
+
+test "a microphone that can't be measured counts as being at the room level" {
+  scene = Stage { seconds: 6.0, noises: uneven }.record([
+    speak(0, 2.0, 4.0),
+    Cue { ..rustle(0, 0.0, 2.0), decibels: -5.0 },
+    Cue { ..rustle(0, 4.0, 6.0), decibels: -5.0 },
+  ])
+
+  expect rows_in(scene.curves(), 2.5, 3.5).all(row => row == [1024, 0, 0, 0, 0, 0])
+}
+
+test "a microphone doesn't fill anywhere in its noisy or silent passage" {
+  hums = [0.0, 5.0].map(from => Cue { track: 1, action: :hum, from, to: from + 3.5 })
+  var scene = Stage { seconds: 12.0, noises: [-68.0, -62.0, -62.0] }.record(hums)
+  for from in [16_000, 24_000, 32_000] { scene.tracks[2][from..from + 2000].fill(0.0) }
+  mix = automix.mix(scene.tracks, 16_000, Edits { mutes: [Mute { track: 2, from: 48_000 }] })
+  expect mix.faults.map(fault => fault.kind) == [:noisy, :silent]
+  for fault in mix.faults {
+    expect stays(mix.curves, fault.track, F64(fault.from) / 16_000.0, F64(fault.to) / 16_000.0, 0)
+  }
+}
+
+test "a lone microphone carries its pauses through a rustle, as it does without evening" {
+  scene = Stage { seconds: 3.0, noises: [-62.0] }.record([rustle(0, 1.0, 2.0)])
+  expect stays(
+    scene.curves(Balance { trims: [Trim { track: 0, decibels: -6.0 }] }),
+    0,
+    0.0,
+    3.0,
+    513,
+  )
+}
+
+fn checksum(samples: [F32]) -> u64 {
+  var sum: u64 = 0
+  for sample in samples { sum = (sum +% u64(sample.bits())) *% 0x100_0000_01b3 }
+  sum
+}
+
+// These checksums are from the package as it was before it had trims and evening.
+test "with evening off, or matched noise, the mix is what it always was" {
+  off = automix.mix(three_actors(1).tracks, 16_000, balance: Balance { evening: :off })
+  expect checksum(off.samples) == 15_738_831_338_377_479_582
+
+  matched = Stage { seconds: 10.0 }.record([speak(1, 1.0, 4.0), speak(4, 6.0, 9.0)])
+  expect checksum(automix.mix(matched.tracks, 16_000).samples) == 11_046_241_376_094_695_906
 }

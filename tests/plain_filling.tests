@@ -111,6 +111,7 @@ pub data Part {
   is_dead: Bool,
   is_in_line: Bool,
   is_near_line: Bool,
+  is_opening: Bool,
   is_carrier: Bool,
 }
 
@@ -123,9 +124,12 @@ pub fn Filler.step(edit self, point: Size, parts: [Part]) -> List<Int> {
   for track, part in parts {
     source = @sources[track]
     faded_in = min(part.gain, source.gain + source.most.ceil_div(rise_time))
-    kept.push(
-      if not part.may_change() { part.gain } else if part.is_near_line { faded_in } else { 0 }
-    )
+    kept.push(match part {
+      _ if not part.may_change() => part.gain
+      _ if not part.is_near_line => 0
+      else => if part.is_opening { faded_in } else { part.gain }
+    })
+
     if not part.is_dead { missing -= source.noise_at(kept[track]) }
   }
 

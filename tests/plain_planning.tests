@@ -75,6 +75,7 @@ type Microphone {
   openness: F32 = 0.0,
   speech: List<Size> = [],
   last_speaking: Int = -1000,
+  opened: Int = -1000,  // Where it last started to speak, after any lingering was over.
 }
 
 type Chooser {
@@ -161,7 +162,14 @@ fn Chooser.fade(edit self, scene: Scene, point: Size, free: [Size], overridden_p
   (up, down) = (1.0 / F32(frames_in(timeline, 40)), 1.0 / F32(frames_in(timeline, 100)))
   for track, target in targets {
     edit microphone = @microphones[track]
-    if microphone.last_speech >= since { microphone.last_speaking = point }
+    if microphone.last_speech >= since {
+      if microphone.last_speaking < point - 1 - frames_in(timeline, 300) {
+        microphone.opened = point
+      }
+
+      microphone.last_speaking = point
+    }
+
     microphone.openness = target.clamp(microphone.openness - down, microphone.openness + up)
   }
 }
@@ -191,6 +199,7 @@ fn Chooser.parts(self, scene: Scene, controls: [Control], point: Size, gains: [I
       is_dead: scene.readings[track].get(point) is some(reading) and reading.phase is :dead,
       is_in_line: latest >= point - frames_in(timeline, 250),
       is_near_line: microphone.last_speaking >= point - frames_in(timeline, 300),
+      is_opening: point < microphone.opened + frames_in(timeline, 40),
       is_carrier: @carrier == track,
     }
   })

@@ -134,3 +134,10 @@ pub fn three_troubles(seed: Int) -> (Take, Edits) {
   scene.room[3][80_000..96_000].fill(0.0)
   (scene, Edits { mutes: [Mute { track: 4, from: 112_000, to: 128_000 }] })
 }
+
+// Two actors speak in turn, and the second one's track is 12 dB hot.
+pub fn hot_track() -> Take {
+  var scene = Stage { seconds: 10.0 }.record([speak(1, 1.0, 4.0), speak(4, 6.0, 9.0)])
+  scene.scale(4, 12.0)
+  scene
+}

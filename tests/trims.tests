@@ -3,16 +3,10 @@
 import automix { Balance, EditError, Edits, Gain, Override, Settings, Trim, TrimLevel, unity }
 import random
 import ../demo/studio { Cue }
-import ./takes { Stage, Take, amplitude, rows_in, speak }
+import ./takes { Stage, Take, amplitude, hot_track, rows_in, speak }
 
 fn trimmed(track: Size, decibels: TrimLevel) -> Balance {
   Balance { trims: [Trim { track, decibels }] }
-}
-
-fn hot_track() -> Take {
-  var scene = Stage { seconds: 10.0 }.record([speak(1, 1.0, 4.0), speak(4, 6.0, 9.0)])
-  scene.scale(4, 12.0)
-  scene
 }
 
 fn low_track() -> Take {
