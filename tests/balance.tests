@@ -96,12 +96,15 @@ fn takes_no_gain(seed: u32) -> Bool {
   for line in lines {
     // A mute can keep the start of a line from being recognized, with evening or without. Until it
     // is, that's a pause, which another microphone may carry.
-    is_hidden = edits.mutes.any(mute => {
-      mute.from < scene.set.sample_at(line.from + 0.2)
-        and mute.to.map(to => to > scene.set.sample_at(line.from)) != false
-    })
+    var from = line.from
+    for mute in edits.mutes.sorted_by(mute => mute.from) {
+      end = F64(mute.to else scene.tracks[0].size) / F64(stage.sample_rate)
+      if mute.from < scene.set.sample_at(from + 0.2) and end > line.from {
+        from = max(from, (if mute.track == line.track { end } else { line.from }) + 0.2)
+      }
+    }
 
-    from = if is_hidden { line.from + 0.2 } else { line.from }
+    if from >= line.to { continue }
     for i, row in rows_in(plain, from, line.to) {
       if rows_in(evened, from, line.to)[i][line.track] < row[line.track] { return false }
     }
