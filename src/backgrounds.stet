@@ -11,6 +11,11 @@ import ./timeline { Timeline }
 // A rustle may start and end this long before it shows, so fill keeps well clear of it.
 const rustle_margin = 280ms
 
+pub const spells_in_a_page = page_size / frames_in_a_spell
+
+// What a background is made from. The `loud` frames are too loud to be the room.
+pub data PageNotes { spells: [FineLevel; spells_in_a_page], hidden_rustle: u64, loud: u64 }
+
 // `levels` has one for each spell, unless the track has a rustle or a fault there. The others have
 // a mask for each page.
 pub type Background {
@@ -21,15 +26,15 @@ pub type Background {
 }
 
 pub fn Background.new(
-  levels: [FineLevel],
-  hidden_rustle: [u64],
-  loud: [u64],
+  notes: [PageNotes],
   book: Book,
   faults: [Fault],
   timeline: Timeline,
 ) -> Background {
-  rustle =
-    List.filled_by(book.size, page => (book.page(page).rustle() & loud[page]) | hidden_rustle[page])
+  rustle = List.filled_by(book.size, page => {
+    (book.page(page).rustle() & notes[page].loud) | notes[page].hidden_rustle
+  })
+
   soft_rustle = List.filled_by(book.size, page => book.page(page).rustle() & ~rustle[page])
   noisy = frames_of(faults.filter(fault => fault.kind is :noisy), timeline)
   var failed = frames_of(faults.filter(fault => fault.kind is :silent), timeline)
@@ -38,11 +43,11 @@ pub fn Background.new(
   faulty = frames_of(faults, timeline)
   (margin, fade) = (timeline.frames_in(rustle_margin), timeline.frames_in(fade_out))
   Background {
-    levels: List.filled_by(levels.size, spell => {
-      page = spell * frames_in_a_spell / page_size
+    levels: List.filled_by(timeline.frame_count() / frames_in_a_spell, spell => {
+      page = spell / spells_in_a_page
       is_spoiled =
         touches_spell(faulty[page] | failed[page] | rustle[page] | soft_rustle[page], spell)
-      if is_spoiled { none } else { some(levels[spell]) }
+      if is_spoiled { none } else { some(notes[page].spells[spell % spells_in_a_page]) }
     }),
     noisy,
     soft_rustle,

@@ -4,7 +4,7 @@
 // And the room may get louder while one microphone is rustling or dead, so each is compared with
 // the others at the same moment. Only the differences between the figures mean anything.
 
-import ./backgrounds { touches_spell }
+import ./backgrounds { spells_in_a_page, touches_spell }
 import ./listening { Scene }
 import ./medians { median }
 import ./metering { frames_in_a_spell }
@@ -61,7 +61,7 @@ fn pauses_of(scene: Scene, tracks: [Size]) -> List<Size> {
   distance = scene.timeline.frames_in(margin)
   var spells = List<Size>()
   for spell in 0..frame_count / frames_in_a_spell {
-    near = with_frames_around(speech, spell * frames_in_a_spell / page_size, distance, distance)
+    near = with_frames_around(speech, spell / spells_in_a_page, distance, distance)
     if not touches_spell(near, spell) { spells.push(spell) }
   }
 

@@ -6,8 +6,7 @@ import ../tests/takes { Stage, Take, amplitude, rustle, speak }
 const uneven = [-68.0, -62.0, -52.0, -62.0, -60.0, -64.0]
 
 fn figures_in(scene: Take) -> List<Figure?> {
-  tracks = List.filled_by(scene.tracks.size, track => Size(track))
-  figures_of(listening.listen(scene.tracks, scene.set.sample_rate), tracks)
+  listening.listen(scene.tracks, scene.set.sample_rate).figures
 }
 
 // Says whether every track has a figure, and they differ as these noises do, to within 0.5 dB.

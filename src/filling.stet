@@ -99,7 +99,12 @@ pub fn Filler.turn_to(edit self, layout: Layout, page: Size, parts: [Part]) {
   for track, edit source in @sources {
     part = parts[track]
     near_line = with_frames_after(part.speaking, source.part.speaking, @linger)
-    source.opening = near_line & with_frames_after(~near_line, ~source.near_line, @fade_in_time)
+    source.opening = if near_line == 0 {
+      0
+    } else {
+      near_line & with_frames_after(~near_line, ~source.near_line, @fade_in_time)
+    }
+
     source.near_line = near_line
     (source.part, source.fit) = (part, ~@unfit[track][page])
   }

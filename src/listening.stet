@@ -5,6 +5,7 @@ import ./blocks { BlockError }
 import ./books { Book }
 import ./detector { Detector }
 import ./faults { Fault }
+import ./figures { Figure, figures_of }
 import ./filters { Bank }
 import ./transposing { lanes }
 import ./logs { TrackLog }
@@ -21,6 +22,7 @@ pub type Scene {
   pub readonly timeline: Timeline,
   internal readonly books: List<Book>,
   internal readonly backgrounds: List<Background>,
+  internal readonly figures: List<Figure?> = [],  // These are for when every track has a say.
   pub readonly faults: List<Fault>,
   pub readonly suggested_trims: List<Trim>,
 }
@@ -40,7 +42,9 @@ internal fn Scene.new(timeline: Timeline, take logs: List<TrackLog>) -> Scene {
 
   faults.sort_by(fault => fault.from)
   suggested_trims = suggest(books, backgrounds, timeline)
-  Scene { timeline, books, backgrounds, faults, suggested_trims }
+  var scene = Scene { timeline, books, backgrounds, faults, suggested_trims }
+  scene.figures = figures_of(scene, List.filled_by(scene.books.size, track => track))
+  scene
 }
 
 // Up to sixteen tracks that are processed side by side, starting with track `first`.
@@ -141,14 +145,14 @@ inline fn Group.read_frame(edit self, timeline: Timeline) {
   claim @logs.size == old @logs.size
 
   (measures, is_silent) = @silences.pop()
-  readings = @detector.read(measures, is_silent)
-  for lane in 0..@logs.size { @logs[lane].push(readings[lane], timeline) }
-
   @meter.push(measures)
   if @meter.is_full() {
     for lane in 0..@logs.size { @logs[lane].push_spell(@meter.level(lane)) }
     @meter = Meter()
   }
+
+  readings = @detector.read(measures, is_silent)
+  for lane in 0..@logs.size { @logs[lane].push(readings[lane], timeline) }
 }
 
 fn Group.finish(edit self, timeline: Timeline) {

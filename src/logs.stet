@@ -1,11 +1,11 @@
 // Collects one track's readings as they're made.
 
 import masks
-import ./backgrounds { Background }
+import ./backgrounds { Background, PageNotes, spells_in_a_page }
 import ./books { Book }
 import ./faults { Fault, FaultFinder }
 import ./hums { HumFinder }
-import ./metering { FineLevel }
+import ./metering { FineLevel, frames_in_a_spell }
 import ./pages { Page, Slot, page_size, with_frames_before }
 import ./readings {
   Reading, loudness_of, noise_of, phase_code, reading_of, symptom_code_of, symptom_of,
@@ -17,10 +17,9 @@ import ./timeline { Timeline }
 pub type TrackLog {
   latest: [Reading; page_size + 1] = [0; page_size + 1],
   waiting: Slot = 0,
+  spells: [FineLevel; spells_in_a_page] = [0; spells_in_a_page],
   book: Book = Book(),
-  spells: List<FineLevel> = [],
-  hidden_rustle: List<u64> = [],
-  loud: List<u64> = [],
+  notes: List<PageNotes> = [],
   rustles: RustleFinder = RustleFinder(),
   finder: FaultFinder,
   hums: HumFinder,
@@ -36,7 +35,10 @@ pub inline fn TrackLog.push(edit self, reading: Reading, timeline: Timeline) {
   if @waiting + 1 < page_size { @waiting += 1 } else { @turn_page(timeline) }
 }
 
-pub fn TrackLog.push_spell(edit self, level: FineLevel) { @spells.push(level) }
+// Takes a spell's level, just before the reading of its last frame.
+pub inline fn TrackLog.push_spell(edit self, level: FineLevel) {
+  @spells[@waiting / frames_in_a_spell] = level
+}
 
 simd fn TrackLog.turn_page(edit self, timeline: Timeline) {
   var changes =
@@ -47,14 +49,15 @@ simd fn TrackLog.turn_page(edit self, timeline: Timeline) {
     changes = masks.clear_first_set_bit(changes)
   }
 
-  var hidden: u64 = 0
   for slot in 0..page_size {
     @hums.read(@latest[slot + 1], @book.size * page_size + slot, timeline)
-    if @rustles.read(@latest[slot + 1]) { hidden |= u64(1) << slot }
   }
 
-  @hidden_rustle.push(hidden)
-  @loud.push(masks.bitmask_x64(i => loudness_of(@latest[i + 1]) > loudest_room))
+  @notes.push(PageNotes {
+    spells: @spells,
+    hidden_rustle: @rustles.read(@latest[1..]),
+    loud: masks.bitmask_x64(i => loudness_of(@latest[i + 1]) > loudest_room),
+  })
 
   // A line's first consonant sounds like a rustle until the vowel comes, so it's marked as the
   // onset afterward. Otherwise the actor's own microphone would seem to be rustling just as the
@@ -86,6 +89,6 @@ pub fn TrackLog.finish(take self, timeline: Timeline) -> (Book, Background, List
   @finder.change_to(none, timeline.frame_count(), timeline)
   hums = (take @hums).finish(edit @book, timeline)
   faults = @finder.faults(timeline) + hums
-  background = Background(@spells, @hidden_rustle, @loud, @book, faults, timeline)
+  background = Background(@notes, @book, faults, timeline)
   (take @book, background, faults)
 }

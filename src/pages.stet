@@ -28,7 +28,7 @@ pub inline fn has_slot(mask: u64, slot: Slot) -> Bool { (mask >> slot) & 1 == 1 
 // themselves. `next` is the mask of the next page.
 pub fn with_frames_before(mask: u64, next: u64, distance: Slot) -> u64 {
   var spread = mask, done: Size = 0
-  while done < distance {
+  while mask != 0 and done < distance {
     step = min(done + 1, distance - done)
     spread |= spread >> step
     done += step
@@ -44,7 +44,7 @@ pub fn with_frames_before(mask: u64, next: u64, distance: Slot) -> u64 {
 // The same for the frames that come after `mask`'s. `last` is the mask of the page before.
 pub fn with_frames_after(mask: u64, last: u64, distance: Slot) -> u64 {
   var spread = mask, done: Size = 0
-  while done < distance {
+  while mask != 0 and done < distance {
     step = min(done + 1, distance - done)
     spread |= spread <<% step
     done += step

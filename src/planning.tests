@@ -5,7 +5,6 @@ import ../tests/plain_levels
 import ../tests/plain_listening
 import ../tests/plain_planning
 import ./edits { Mute, Override }
-import ./figures
 import ./logs { TrackLog }
 import ./readings { Phase, no_symptom, phase_code, reading_of, symptom_code }
 import ./timeline { Timeline, frame_size_at }
@@ -190,7 +189,7 @@ test "any readings and edits give the plain version's faults, suggestions, figur
     expect scene.faults == plain.faults
     expect scene.suggested_trims == plain_levels.suggested_trims(plain)
     all = List.filled_by(tracks.size, track => Size(track))
-    expect figures.figures_of(scene, all) == plain_levels.figures(plain, all)
+    expect scene.figures == plain_levels.figures(plain, all)
 
     edits = any_edits(edit rng, timeline, tracks.size)
     settings = Settings {

@@ -24,8 +24,9 @@ pub fn excesses_of(
 ) -> List<F64?>? {
   if evening is :off { return none }
 
+  measured = if heard.size == trims.size { scene.figures } else { figures_of(scene, heard) }
   var figures = List<(Size, Figure)>()
-  for i, figure in figures_of(scene, heard) {
+  for i, figure in measured {
     if figure is some(found) {
       figures.push((heard[i], Figure { ..found, decibels: found.decibels + trims[heard[i]] }))
     }
