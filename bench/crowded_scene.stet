@@ -4,7 +4,8 @@
 //
 // The hour is made of two takes, which are too large for any cache. They need about 545 MB. The
 // first argument sets the number of minutes. The second sets another size of block, which has to
-// divide six seconds evenly, and leaves the checksum as it is.
+// divide six seconds evenly, and leaves the checksum as it is. The third sets the microphones up
+// to that many dB too hot or too low, so that their noise has to be evened.
 
 import automix { Curves, Edits, Listener, Mute, Override, Point }
 import random
@@ -39,7 +40,7 @@ fn script(edit rng: random.Rng, seconds: F64) -> List<Cue> {
 }
 
 // Records six seconds. A troubled take also has a hum, a clipped shout and a dropout.
-fn record(seed: Int, is_troubled: Bool, block_size: Size) -> List<Block> {
+fn record(seed: Int, is_troubled: Bool, block_size: Size, mismatch: F64) -> List<Block> {
   stage = Studio { track_count, seconds: 6.0, sample_rate, seed }
   var rng = random.new(seed), cues = script(edit rng, stage.seconds)
   if is_troubled {
@@ -48,6 +49,11 @@ fn record(seed: Int, is_troubled: Bool, block_size: Size) -> List<Block> {
   }
 
   var tracks = stage.record(cues)
+  for track, edit samples in tracks {
+    factor = F32(10.0.pow(mismatch * F64(track * 3 % 7 - 3) / 60.0))
+    for edit sample in samples { sample *= factor }
+  }
+
   if is_troubled {
     for edit sample in tracks[21] { sample = sample.clamp(-1.0, 1.0) }
     tracks[33][stage.sample_at(1.0)..stage.sample_at(2.5)].fill(0.0)
@@ -124,12 +130,16 @@ fn Checksum.add_curves(edit self, curves: Curves) {
 fn main() {
   minutes = Env.args().first()?.to_int() else 60
   block_size = Env.args().get(1)?.to_int() else usual_block_size
+  mismatch = Env.args().get(2)?.to_float() else 0.0
   if block_size <= 0 or 6 * sample_rate % block_size != 0 {
     panic("the block size has to divide six seconds evenly")
   }
 
-  var takes = Takes { minute: [], trouble: record(10, true, block_size) }
-  for seed in 0..10 { takes.minute.append(record(seed, false, block_size)) }
+  var takes = Takes { minute: [], trouble: record(10, true, block_size, mismatch) }
+  for seed in 0..10 {
+    takes.minute.append(record(seed, false, block_size, mismatch))
+  }
+
   if minutes <= 0 { return }
 
   block_count = minutes * takes.minute.size

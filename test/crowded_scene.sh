@@ -24,3 +24,8 @@ check "$folder/widest" 60 375
 check "$folder/widest" 60 9000
 check "$folder/narrower" 60 1125
 check "$folder/widest" 60 288000
+
+# The same hour with microphones up to 4 dB off, so that its noise is evened.
+expected="30 faults, checksum 11338791465985962155"
+check "$folder/widest" 60 4800 4
+check env STET_CORES=1 "$folder/narrower" 60 1125 4
