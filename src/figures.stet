@@ -59,10 +59,10 @@ fn pauses_of(scene: Scene, tracks: [Size]) -> List<Size> {
   }
 
   distance = scene.timeline.frames_in(margin)
+  near = List.filled_by(speech.size, page => with_frames_around(speech, page, distance, distance))
   var spells = List<Size>()
   for spell in 0..frame_count / frames_in_a_spell {
-    near = with_frames_around(speech, spell / spells_in_a_page, distance, distance)
-    if not touches_spell(near, spell) { spells.push(spell) }
+    if not touches_spell(near[spell / spells_in_a_page], spell) { spells.push(spell) }
   }
 
   spells

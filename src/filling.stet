@@ -95,7 +95,7 @@ pub fn Filler.new(
 pub fn Filler.gain(self, track: Size) -> Gain { Gain(@sources[track].gain) }
 
 // Moves on to a page, given each track's part in it. Call it for each page in turn.
-pub fn Filler.turn_to(edit self, layout: Layout, page: Size, parts: [Part]) {
+pub simd fn Filler.turn_to(edit self, layout: Layout, page: Size, parts: [Part]) {
   for track, edit source in @sources {
     part = parts[track]
     near_line = with_frames_after(part.speaking, source.part.speaking, @linger)
@@ -137,7 +137,7 @@ pub fn Filler.turn_to(edit self, layout: Layout, page: Size, parts: [Part]) {
 
 // Moves on to a point, and says whether the gains are the same as at the last. `gains` has what
 // these tracks would have without evening, and `carrier` is the one that would carry a pause.
-pub fn Filler.step(
+pub simd fn Filler.step(
   edit self,
   slot: Slot,
   tracks: [Size],
@@ -182,7 +182,7 @@ inline fn Source.keeps(self, gain: Gain, slot: Slot, rise_time: Int) -> Int {
 }
 
 // Raises goals until no noise is missing, or nothing is left to fill it with.
-fn Filler.choose_fill(edit self, slot: Slot, all_missing: F32, all_left: Int) {
+inline fn Filler.choose_fill(edit self, slot: Slot, all_missing: F32, all_left: Int) {
   var missing = all_missing, left = all_left
   while missing > slack and left > 0 {
     decreases left
@@ -202,10 +202,17 @@ inline fn Source.reach(self, left: Int) -> Int { min(@goal + left, @most) }
 
 // Of the microphones that can fill in all that's missing, returns the nearest to the room level. If
 // none can, returns the one that brings the most for its gain. Any that's open already wins a tie.
-fn Filler.best_source(self, slot: Slot, missing: F32, left: Int) -> Size? {
+inline fn Filler.best_source(self, slot: Slot, missing: F32, left: Int) -> Size? {
   var best: (Bool, F32, Int, Size)? = none
   for track, source in @sources {
     if not has_slot(source.fit & ~source.part.fixed, slot) { continue }
+
+    // Once one can fill in everything, most of the others are ruled out without any arithmetic.
+    if best is some((false, distance, gain, _))
+        and (source.distance, -source.gain) >= (distance, gain) {
+      continue
+    }
+
     reach = source.reach(left)
     brings = source.noise_at(reach) - source.noise_at(source.goal)
     if brings < least_fill { continue }
@@ -221,7 +228,7 @@ fn Filler.best_source(self, slot: Slot, missing: F32, left: Int) -> Size? {
 
 // Moves each gain one step toward its goal, and says whether none has changed. While one fill
 // gives way to another, they may have to share what's left.
-fn Filler.fade(edit self, slot: Slot, left: Int) -> Bool {
+inline fn Filler.fade(edit self, slot: Slot, left: Int) -> Bool {
   demand = max(@open.sum(track => @next_fill(@sources[track], slot)), max(left, 1))
   var is_settled = true
   for track in @open {

@@ -35,5 +35,6 @@ pub fn Scale.new(level: TrimLevel) -> Scale {
 }
 
 pub inline fn Scale.times(self, gain: Gain) -> Wish {
+  if @factor == 1.0 { return gain }
   Wish((F32(gain) * @factor).round().to_int() else panic("a gain is finite"))
 }
