@@ -140,8 +140,8 @@ inline fn Group.end_frame(edit self, timeline: Timeline) {
   if @silences.is_full() { @read_frame(timeline) }
 }
 
-// Reads the oldest frame that has been held back.
-inline fn Group.read_frame(edit self, timeline: Timeline) {
+// Reads the oldest frame that has been held back. Inlining this makes listening a tenth slower.
+simd fn Group.read_frame(edit self, timeline: Timeline) {
   claim @logs.size == old @logs.size
 
   (measures, is_silent) = @silences.pop()
