@@ -1,7 +1,8 @@
 # Notes
 
 ## Open questions
-None.
+- **What should a pause do when no microphone is fit to fill it?** Fill never comes from one that's rustling or `noisy`, which would leave dead silence around a door slam, or a lone microphone's rustle. So the pause is then carried as it would be without evening, though no louder than the room level. In a line, the noise dips.
+- **How much room should a speaker make for an override on a trimmed track?** The override's gain is measured against that track's trimmed gain, so 257 on a track trimmed by -12 dB counts as a fully open microphone. Counting its plain gain would let the noise rise by 3 dB, against rule 6.
 
 ## Rules that must always hold
 1. The microphones' gains never add up to more than the total, at any sample, with any trims and evening. That's their plain sum.
@@ -23,7 +24,7 @@ None.
 - A drawn curve is read only at the points, so a dip that falls between two is lost. A mute or a steady override of any length holds.
 - `Curves.rows` is public, with a row of gains for each point.
 - A microphone starts to open 280 ms before its speech is recognized, and starts to close 250 ms after the last vowel. It fades in over 40 ms and out over 100 ms.
-- When nobody speaks, the last speaker's microphone stays open. If it rustles, dies or is edited, the one whose noise is most alike takes over. A scene starts on the quietest.
+- With evening off or nothing to even, when nobody speaks, the last speaker's microphone stays open. If it rustles, dies or is edited, the one whose noise is most alike takes over. A scene starts on the quietest.
 - An overridden microphone counts as an open one, so the automatic ones are turned down to make room for its noise.
 - A muted track has no say in who is speaking, so its actor's bleed can open the microphones nearby. To keep those shut too, override the track to 0 instead.
 - Faults are still reported on muted tracks.
@@ -44,4 +45,9 @@ None.
 - Each microphone has one noise figure, which leaves out speech, rustle and faults. One that can't be measured counts as being at the room level.
 - The room level is the median of the figures, or the noisiest if the caller asks, without tracks that are muted throughout. A median takes the lower of two middles.
 - Fill only uses what the speakers and overrides leave of the total. It fades in and out, has no more gain than its microphone's actor would get alone, and never comes from a microphone that's rustling, `silent`, `noisy`, muted or overridden.
-- With no trims, evening changes nothing if the microphones' noises are within 1 dB of one another.
+- With no trims, evening changes nothing if the microphones' noises are within 1 dB of one another. It allows for the error of measuring them: about 1.4 dB in all with 5 s of pauses, and 2 dB with half a second.
+- Fill, and any pause, comes from a microphone near the room level if one can carry it, and stays there while it can. One that couldn't be measured is the last choice.
+- Fill keeps 280 ms clear of a rustle. A soft one that's in most of the microphones at once is taken for a sound of the room, and doesn't stop it.
+- With evening, the last speaker keeps their gain until 550 ms after the last vowel.
+- Tracks are compared for speech with their trims rounded to whole dB. Gains use the exact trims.
+- Suggestions take no account of edits, and a hum doesn't count as the loudest track.

@@ -1,5 +1,5 @@
 # automix
-A package that makes a rough dialogue mix from dozens of body microphones. It opens the ones whose actors are speaking, keeps out rustle and the other actors' bleed, and holds the background noise steady. You get the mix, gain curves that you can edit, and a list of passages where a microphone seems to have failed.
+A package that makes a rough dialogue mix from dozens of body microphones. It opens the ones whose actors are speaking, keeps out rustle and the other actors' bleed, and holds the background noise steady. You get the mix, gain curves that you can edit, a list of passages where a microphone seems to have failed, and suggested trims for microphones that aren't matched.
 
 Add it with `stet add PATH_TO_THIS_FOLDER studio/automix`. It takes and returns samples, and reads no files. A track is a `List<F32>` with 1.0 as full scale, at 8 to 192 kHz.
 
@@ -29,7 +29,7 @@ import studio/automix { Listener }
 fn long_mix(blocks: [List<List<F32>>], track_count: Size) -> List<F32> {
   var listener = Listener(track_count, 48_000)
   for block in blocks { listener.push(block) }
-  scene = listener.finish()  // This has the faults.
+  scene = listener.finish()  // This has the faults and the suggested trims.
   curves = automix.plan(scene)  // After an edit, start again from here.
 
   var samples = List<F32>()
@@ -68,6 +68,40 @@ A `Gain` is a whole number, and `unity` (1024) leaves a signal as it is. Positio
 
 Gains are set at points about 10 ms apart, and move in straight lines between them. An edit takes in the points on both sides of it, and a drawn curve is read only at the points. So for anything shorter, such as a click, use a mute or a steady override. A mute beats an override, and a later override beats an earlier one. Overrides that add up to more than the total at any point are refused. So to hand the whole total from one track to another, leave two frames between their overrides.
 
+## Microphones that aren't matched
+`mix` and `plan` take a `Balance`, which has the trims and says how to even the noise. Changing it needs no second listen.
+
+```stet
+import studio/automix { Balance, Trim }
+
+fn balanced_mix(tracks: [List<F32>]) -> List<F32> {
+  scene = automix.listen(tracks, 48_000)  // Or use a Listener.
+  trims = scene.suggested_trims + [Trim { track: 4, decibels: -12.0 }]
+  curves = automix.plan(scene, balance: Balance { trims, evening: :to_noisiest })
+  automix.render(curves, tracks, 0)
+}
+```
+
+### Trims
+A trim is from -18 to +18 dB, and the later of two for one track wins. Tracks are compared after their trims, and a speaker's automatic gain is multiplied by theirs, which the curves show. If the total can't cover that, the speakers are turned down in proportion, so a trim of over +6 dB needs a larger `total_gain`. An override is the whole gain, and isn't trimmed. Trims change no fault.
+
+A trim that names no track fails with `no_such_track`. Its level is a `TrimLevel`, so one that's out of range doesn't compile, or panics if it's computed. Check a number from a user with `TrimLevel.of`.
+
+A scene's `suggested_trims` are never applied unasked. A track's voice level is its average power where it has speech and is the loudest track. The suggestion brings that to the median of those levels, as far as the range allows. A track with under 1 s of such speech isn't listed. **This can't tell a soft actor from a weak microphone,** so it would raise a part that's meant to be played softly.
+
+### Even noise
+Each microphone has one noise figure for the scene. It's measured in the pauses, leaving out rustle and faults, and one that can't be measured counts as being at the room level. The mix's noise is held within 2 dB of what a lone speaker at that level would bring. If the whole room gets louder, the mix follows it.
+
+| `evening` | The room level |
+|-|-|
+| `:to_median`, unless you choose another | The median of the trimmed figures, or the lower of two middles. Tracks that are muted throughout don't count |
+| `:to_noisiest` | The noisiest of them, so that no line brings more |
+| `:off` | There's none. The last speaker's microphone carries each pause, and the noise steps with the speaker |
+
+Where the open microphones are too quiet, others fade in to fill, with what the speakers and overrides leave of the total. An override's noise counts toward the level. Fill never has more gain than its microphone's actor would get alone, and never comes from one that's rustling, `silent`, `noisy`, muted or overridden. Where too little is left, the noise dips. A noisier microphone keeps its full gain for its actor's line, so the noise rises from about 0.3 s before it, and is back about 0.8 s after.
+
+With no trims, and noises within 1 dB of one another, evening changes nothing.
+
 ## Faults
 | Kind | What was found | What the mixer does |
 |-|-|-|
@@ -91,6 +125,8 @@ The level is a `SilenceLevel`, so one that's out of range doesn't compile, or pa
 ## How it works
 Each track runs in one of sixteen SIMD lanes. Recursive filters split it into a thump, a voice and a scratch band (src/filters.stet), and each frame is held back until it's known whether it's under the silence level (src/silence.stet). Each band has a drifting noise estimate, and a state machine tells speech from rustle (src/detector.stet). Its readings are kept 64 frames to a page, mostly as bit masks (src/pages.stet), and hums are picked out of them (src/hums.stet). Then the tracks are compared to find whose speech is whose (src/judging.stet), microphones are faded in and out wherever that changes (src/choosing.stet), and the total is shared out (src/sharing.stet).
 
+Listening also meters each track's whole sound (src/metering.stet), and notes where it couldn't fill (src/backgrounds.stet). That gives the noise figures (src/figures.stet) and the room level (src/rooms.stet). Evening starts from the gains that there would be without it, leaves the speakers' alone, and spends the rest of the total on fill (src/filling.stet).
+
 ## Speed
 bench/crowded_scene.stet takes an hour of 40 tracks at 48 kHz in blocks of 4,800 samples. These times are from a shared AMD EPYC, and vary by a fifth.
 
@@ -100,17 +136,19 @@ bench/crowded_scene.stet takes an hour of 40 tracks at 48 kHz in blocks of 4,800
 | Four cores, without AVX-512 | 2.2 s | 15 ms | 0.12 s | 2.4 s |
 | One core | 2.9 s | 22 ms | 0.12 s | 3.2 s |
 
-The scene takes 24 MB and each plan's curves take 35 MB, so the peak is about 100 MB beyond the audio if you hold one plan while making the next.
+If the noise has to be evened, each plan takes about 12 ms more.
+
+The scene takes 36 MB and each plan's curves take 35 MB, so the peak is about 110 MB beyond the audio if you hold one plan while making the next.
 
 Each group of up to sixteen tracks is heard on its own core, if the blocks are long enough to be worth sharing. The answers are the same on any number of cores, and `STET_CORES` limits them. A program that uses several cores doesn't get huge pages by itself, so if yours keeps a lot of audio in short lists, try `cores.use_huge_pages()`.
 
 ## What's proved, and what's tested
-These are proved of `mix`, `plan` and `render` themselves. The claims are in automix.stet, src/rules.stet and proved.stet.
+These are proved of `mix`, `plan` and `render` themselves, with any trims and evening. The claims are in automix.stet, src/rules.stet and proved.stet.
 - **The total.** At every sample, the curves' gains add up to no more than the total.
 - **Mutes.** A track's gain is 0 at every muted sample. With those curves, putting anything else in place of the muted samples leaves the mix the same to the last bit.
-- **Overrides.** An overridden track has the gain that was drawn at each point, rounded down, unless a mute or a later override takes in that point. At every overridden sample, its gain is the same whatever was heard and whatever the settings are.
+- **Overrides.** An overridden track has the gain that was drawn at each point, rounded down, unless a mute or a later override takes in that point. At every overridden sample, its gain is the same whatever was heard and whatever the settings and the balance are.
 - **The mix.** It's exactly as long as its tracks. Each sample is the sum of the tracks' samples at that same position, times what `gains_at` gives there, with damaged samples as silence. So with the same curves, the size and order of the rendered blocks change nothing.
-- **What's accepted.** Edits are refused only if one names no track, has no points, has positions that don't increase, or starts after the end, or if the overrides in force at some point come to more than the total. `plan` then names the first such point. A block is refused only if it has the wrong shape, or runs past the end. All of those are always refused.
+- **What's accepted.** Edits are refused only if one names no track, has no points, has positions that don't increase, or starts after the end, or if the overrides in force at some point come to more than the total. `plan` then names the first such point. Trims are refused only if one names no track. A block is refused only if it has the wrong shape, or runs past the end. All of those are always refused.
 
 Where the proofs stop:
 - They're about calls that return or fail. That no call panics is only tested. Indexes and sums that aren't proved safe are checked as the code runs, and so are the arguments of `gains_at` and `points`.
@@ -118,23 +156,30 @@ Where the proofs stop:
 - They hold whatever the automatic choice is, and say nothing of whether it's a good one. Of listening, they only cover which blocks are accepted, the scene's length and its number of tracks.
 
 The rest is only tested:
-- That listening in blocks of any size gives the same faults and curves, and so the same mix. The tests have up to 70 tracks with edits, and an optimized hour in five sizes of block.
-- That a track which is muted or dead throughout has no effect on the other tracks' gains.
-- That readings, faults, curves and their corners are exactly those of a plain version (in tests/), which goes a track and a frame at a time.
+- That listening in blocks of any size gives the same faults, suggestions and curves, and so the same mix. The tests have up to 70 tracks with edits, and an optimized hour in five sizes of block.
+- That a track which is muted throughout has no effect on the other tracks' gains, with any trims and evening. Nor does an untrimmed one that's dead throughout.
+- That readings, faults, suggestions, noise figures, curves and their corners are exactly those of a plain version (in tests/), which goes a track and a frame at a time.
 - That the lanes agree with plain filters and a plain state machine.
 - Opening for speech, keeping out rustle and finding faults. The tests have crowds of up to sixteen, and hums that are clipped, damaged or interrupted.
 - The silence level, at any setting and offset, with hiss, room noise and mains hum at 3 dB on each side of it.
-- Holding the noise steady, within the limits below. The tests have noise floors up to 22 dB apart, and up to sixteen speakers.
+- What trims do to the gains, and how near the suggestions come.
+- Holding the noise at the room level, within the limits below. The tests have noise floors up to 20 dB apart, and up to sixteen speakers.
+- That evening takes no gain from an actor's line, keeps fill off rustling and failed microphones, and changes nothing for matched ones.
 
 ## Limits
 - **It has only been tried on synthetic voices** (demo/studio.stet), so listen to the first real scenes.
 - Speech is recognized by its vowels. A whisper, or a line under a rustle as loud as itself, may not open its microphone, and a dull rubbing sound may.
 - An actor who speaks 6 dB or more below another at the same time may be opened late or cut. At 12 dB below, that's a tenth to a fifth of the time.
 - The noise dips when more than four actors speak at once: by 3 dB for eight, and 6 dB for sixteen. A total of 4 times unity holds it for sixteen.
-- If the microphones' noise differs, the mix's noise changes with the speaker by just that difference.
+- Noise figures need a quarter of a second of pause in all, not counting 0.15 s on each side of any speech. With less, every microphone counts as being at the room level.
+- One figure can't follow a microphone whose own noise changes, so a new hiss that's too soft to be `noisy` may be heard in fill. Noise that the room adds to all the microphones alike can come out up to 3 dB too loud under a quiet microphone's line, or more with `:to_noisiest`.
+- Evening only protects a line that's recognized as speech. A whisper is a pause, which the actor's own microphone may no longer carry.
+- If the room jumps by 8 dB or more in a pause, that can pass for a line, and open a noisier microphone for about a second and a half.
+- Fill brings a little of the speaker's bleed with it. It can also bring a rustle that's no louder than that bleed.
 - A crowd that talks on with no pause can lose parts of its lines. Spread over 24 microphones, eight actors lost nothing in 30 s, and the worst-served of sixteen lost 7%. Side by side, the worst in 1,000 short scenes lost 6% among four, 17% among eight and a quarter among twelve or more.
 - A bystander's microphone in such a crowd may be reported as `noisy`. That starts at about eight ordinary voices, or four raised ones.
-- The microphones' levels have to be matched to within about 3 dB. One that's 6 dB too loud opens for most of its neighbor's lines.
+- The microphones' levels have to be matched to within about 3 dB, after their trims. One that's 6 dB too loud opens for most of its neighbor's lines.
+- Where two microphones are about 15 dB apart or more, the hot one is the loudest for both actors, so the low one gets no suggestion or a poor one.
 - A dropout that's over the silence level, or leaves hiss for under 0.1 s, may not be reported. That microphone can go on carrying the room, and may open when it comes back.
 - Noise that's nearly all rumble wavers, so moments of it can be `silent` though its average is over the level. Pink noise and noise that falls off from 200 Hz were never reported at 3 dB over. Noise that falls off from 100 Hz needed 4 dB, from 50 Hz 5 dB, and from 20 Hz about 9 dB.
 - A hum is missed unless it's heard alone for 3 s in all, in pauses of about a second or more. A voice at the hum's own pitch can start that count again. The -40 dB leaves out the lowest pitches, so a pure mains hum has to be about 5 to 7 dB louder.

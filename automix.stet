@@ -56,7 +56,7 @@ pub data Mix { samples: List<F32>, curves: Curves, faults: List<Fault> }
 
 // Mixes a whole scene. It takes one track for each actor, all of the same length, with 1.0 as full
 // scale. A track that stays under -85 dB is taken to have dropped out, unless `silence` says
-// otherwise.
+// otherwise. `balance` has any trims, and says how the noise is evened.
 pub fn mix(
   tracks: [List<F32>],
   sample_rate: SampleRate,
@@ -108,7 +108,8 @@ pub fn listen(
   listening.listen(tracks, sample_rate, silence)
 }
 
-// Returns a scene's gain curves. It needs no audio, so it's quick to run again after an edit.
+// Returns a scene's gain curves. It needs no audio, so it's quick to run again after an edit,
+// or with another balance.
 pub fn plan(
   scene: Scene,
   edits: Edits = Edits {},
