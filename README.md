@@ -172,7 +172,7 @@ The rest is only tested:
 - An actor who speaks 6 dB or more below another at the same time may be opened late or cut. At 12 dB below, that's a tenth to a fifth of the time.
 - The noise dips when more than four actors speak at once: by 3 dB for eight, and 6 dB for sixteen. A total of 4 times unity holds it for sixteen.
 - Noise figures need a quarter of a second of pause in all, not counting 0.15 s on each side of any speech. With less, every microphone counts as being at the room level.
-- One figure can't follow a microphone whose own noise changes, so a new hiss that's too soft to be `noisy` may be heard in fill. Noise that the room adds to all the microphones alike can come out up to 3 dB too loud under a quiet microphone's line, or more with `:to_noisiest`.
+- One figure can't follow a microphone whose own noise changes, so a new hiss that's too soft to be `noisy` may be heard in fill. A new sound that's equally loud in all the microphones narrows their differences, and fill can then leave it about 3 dB too loud in a quiet microphone's line.
 - Evening only protects a line that's recognized as speech. A whisper is a pause, which the actor's own microphone may no longer carry.
 - If the room jumps by 8 dB or more in a pause, that can pass for a line, and open a noisier microphone for about a second and a half.
 - Fill brings a little of the speaker's bleed with it. It can also bring a rustle that's no louder than that bleed.
