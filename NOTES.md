@@ -1,21 +1,22 @@
 # Notes
 
 ## Open questions
-- **What should a pause do when no microphone is fit to fill it?** Fill never comes from one that's rustling or `noisy`, which would leave dead silence around a door slam, or a lone microphone's rustle. So the pause is then carried as it would be without evening, though no louder than the room level. In a line, the noise dips.
-- **How much room should a speaker make for an override on a trimmed track?** The override's gain is measured against that track's trimmed gain, so 257 on a track trimmed by -12 dB counts as a fully open microphone. Counting its plain gain would let the noise rise by 3 dB, against rule 6.
+- **What should give way when the resting gains don't fit?** A large cast's would pass the total (rule 1), and a noisy microphone's, or many together, would raise the noise (rule 6). Actors keep their gains, so fill gives way as far as rule 6 allows, and then the microphones rest lower than the depth says. With the usual total, 40 tracks rest at 26 (-32 dB) beside one speaker, and at 0 beside four.
+- **Should a failed microphone rest?** It isn't closed just because its actor isn't speaking, and its hum would spoil the mix (rules 6 and 7). So one that's `silent` or `noisy` is still turned right off, and a whisper there is lost, though the passage is reported.
 
 ## Rules that must always hold
-1. The microphones' gains never add up to more than the total, at any sample, with any trims and evening. That's their plain sum.
+1. The microphones' gains never add up to more than the total, at any sample, with any trims, evening and depth. That's their plain sum, with the resting gains.
 2. A muted track contributes nothing.
-3. An engineer's override always beats the automatic choice. It's the whole gain, and neither a trim nor evening changes it.
+3. An engineer's override always beats the automatic choice. It's the whole gain, and no trim, evening or depth changes it.
 4. The mix has exactly the input's length and timing, whatever block size is used.
-5. An actor who speaks is heard from the first sound of the line, and rustle doesn't open a microphone. The limit is a tight crowd that talks on with no pause: its actors may lose as much as README.md's Limits says, and a bystander there may be reported as `noisy`.
-6. The background noise holds within 2 dB of the room level, in lines and pauses alike. The exceptions are from 0.5 s before a noisier microphone's line to 1 s after it, under an override that brings more, and where too little is left to fill it. With evening off, it only holds for microphones whose noise is alike.
+5. An actor who speaks is heard from the first sound of the line, and rustle doesn't open a microphone, or move one from its rest. The limit is a tight crowd that talks on with no pause: its actors may lose as much as README.md's Limits says, and a bystander there may be reported as `noisy`.
+6. The background noise holds within 2 dB of the room level, in lines and pauses alike, at any depth. The exceptions are from 0.5 s before a noisier microphone's line to 1 s after it, under an override that brings more, and where too little is left to fill it. With evening off, it only holds for microphones whose noise is alike.
 7. A failed microphone is reported, and doesn't spoil the other tracks.
 8. A microphone that falls under the silence level is reported, and doesn't take the room's sound with it.
 9. A working microphone whose noise is 3 dB or more over the silence level is never reported as `silent` because of that level. Deep rumble needs more: 4 dB if it falls off from 100 Hz, 5 dB from 50 Hz, and about 9 dB from 20 Hz.
-10. The faults, the suggested trims and the mix are the same whatever the block size. A track that's muted throughout has no effect on the mix, with any trims and evening.
+10. The faults, the suggested trims and the mix are the same whatever the block size. A track that's muted throughout has no effect on the mix, with any trims, evening and depth.
 11. Evening the noise never takes gain from an actor during their line.
+12. A depth never takes gain from an actor during their line.
 
 ## Other rules
 - Under the total, the open microphones share a fixed power. By default a lone speaker gets 1 of a total of 2, which keeps the noise steady for up to four speakers. Setting `solo_gain` to the total hands out all of it, all the time.
@@ -25,7 +26,7 @@
 - `Curves.rows` is public, with a row of gains for each point.
 - A microphone starts to open 280 ms before its speech is recognized, and starts to close 250 ms after the last vowel. It fades in over 40 ms and out over 100 ms.
 - With evening off or nothing to even, when nobody speaks, the last speaker's microphone stays open. If it rustles, dies or is edited, the one whose noise is most alike takes over. A scene starts on the quietest.
-- An overridden microphone counts as an open one, so the automatic ones are turned down to make room for its noise.
+- An overridden microphone counts as an open one, so the automatic ones are turned down to make room for its noise. Its gain is measured against its track's trimmed gain, so 257 on a track trimmed by -12 dB counts as fully open.
 - A muted track has no say in who is speaking, so its actor's bleed can open the microphones nearby. To keep those shut too, override the track to 0 instead.
 - Faults are still reported on muted tracks.
 - A rustle in the 180 ms before speech is taken for a consonant.
@@ -47,7 +48,14 @@
 - Fill only uses what the speakers and overrides leave of the total. It fades in and out, has no more gain than its microphone's actor would get alone, and never comes from a microphone that's rustling, `silent`, `noisy`, muted or overridden.
 - With no trims, evening changes nothing if the microphones' noises are within 1 dB of one another. It allows for the error of measuring them: about 1.4 dB in all with 5 s of pauses, and 2 dB with half a second.
 - Fill, and any pause, comes from a microphone near the room level if one can carry it, and stays there while it can. One that couldn't be measured is the last choice.
+- If no microphone is fit to fill a pause, it's carried as it would be without evening, though no louder than the room level. In a line, the noise dips.
 - Fill keeps 280 ms clear of a rustle. A soft one that's in most of the microphones at once is taken for a sound of the room, and doesn't stop it.
 - With evening, the last speaker keeps their gain until 550 ms after the last vowel.
 - Tracks are compared for speech with their trims rounded to whole dB. Gains use the exact trims.
 - Suggestions take no account of edits, and a hum doesn't count as the loudest track.
+- A depth is from 12 to 48 dB, and one that's out of range is refused. It changes no fault or suggested trim.
+- With a depth, a microphone whose actor isn't speaking rests that far under what its actor would get alone, after the trim and within the total, to the nearest whole gain. It fades up from rest and back down to it, with no dip, for a line, a pause or fill.
+- A microphone has no rest where it's muted or overridden, in a `silent` passage, or within 200 ms of a `noisy` one. It leaves and regains its rest in one frame.
+- Resting microphones share what the others leave of the total, in proportion. So they may dip while two others cross-fade.
+- They may move the noise 1.5 dB from the room level, less the most that a microphone which counts as being at that level is off it. Within that, fill gives way to them. Past it, those that bring the most noise are turned down first.
+- With evening off, every resting microphone counts as being at the room level.
