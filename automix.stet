@@ -15,6 +15,7 @@ import ./src/listening
 import ./src/planning
 import ./src/readings
 import ./src/rendering
+import ./src/resting
 import ./src/rooms
 import ./src/rules
 import ./src/sharing
@@ -36,6 +37,7 @@ pub type FaultKind = readings.FaultKind
 
 pub type Gain = sharing.Gain
 pub type Settings = planning.Settings
+pub type Depth = resting.Depth
 pub type Curves = curves.Curves
 pub type Point = curves.Point
 
@@ -56,7 +58,8 @@ pub data Mix { samples: List<F32>, curves: Curves, faults: List<Fault> }
 
 // Mixes a whole scene. It takes one track for each actor, all of the same length, with 1.0 as full
 // scale. A track that stays under -85 dB is taken to have dropped out, unless `silence` says
-// otherwise. `balance` has any trims, and says how the noise is evened.
+// otherwise. `balance` has any trims, and says how the noise is evened. With a `depth`, closed
+// microphones are turned down by that many dB, and not off.
 pub fn mix(
   tracks: [List<F32>],
   sample_rate: SampleRate,
@@ -64,6 +67,7 @@ pub fn mix(
   settings: Settings = Settings {},
   silence: Silence = usual_silence,
   balance: Balance = Balance {},
+  depth: Depth? = none,
 ) -> Mix fails BlockError | EditError {
   spec timeline = Timeline { sample_rate, length: tracks.first()?.size else 0 }
 
@@ -88,7 +92,7 @@ pub fn mix(
   }
 
   scene = listening.listen(tracks, sample_rate, silence)
-  curves = plan(scene, edits, settings, balance)
+  curves = plan(scene, edits, settings, balance, depth)
   Mix { samples: render(curves, tracks, 0), curves, faults: scene.faults }
 }
 
@@ -109,12 +113,13 @@ pub fn listen(
 }
 
 // Returns a scene's gain curves. It needs no audio, so it's quick to run again after an edit,
-// or with another balance.
+// or with another balance or depth.
 pub fn plan(
   scene: Scene,
   edits: Edits = Edits {},
   settings: Settings = Settings {},
   balance: Balance = Balance {},
+  depth: Depth? = none,
 ) -> Curves fails EditError {
   claim succeeds
     == (edits.are_sound(scene.timeline, scene.track_count(), settings.total_gain)
@@ -133,7 +138,7 @@ pub fn plan(
   claim if succeeds { rules.follow_overrides(result, edits) }
   claim if succeeds { rules.have_set_gains(result, edits) }
 
-  curves = planning.plan(scene, edits, settings, balance)
+  curves = planning.plan(scene, edits, settings, balance, depth)
   proof rules.curves_keep_within_their_total(curves)
   curves
 }

@@ -2,7 +2,7 @@
 // about samples and not points, so they'd show a mistake that the code and its own claims share.
 
 import ./automix {
-  Balance, Curves, Edits, Gain, Mute, Override, Scene, Settings, Timeline, plan, render,
+  Balance, Curves, Depth, Edits, Gain, Mute, Override, Scene, Settings, Timeline, plan, render,
 }
 import ./src/edits { last_drawn }
 import ./src/rendering
@@ -21,6 +21,7 @@ pub proof fn muted_samples_are_never_heard(
   edits: Edits,
   settings: Settings,
   balance: Balance,
+  depth: Depth?,
   block: [List<F32>],
   other: [List<F32>],
   start: Size,
@@ -32,13 +33,13 @@ pub proof fn muted_samples_are_never_heard(
       }
     }
 
-  claim if plan(scene, edits, settings, balance) returns curves
+  claim if plan(scene, edits, settings, balance, depth) returns curves
       and render(curves, block, start) returns samples
       and render(curves, other, start) returns others {
     identical(samples, others)
   }
 
-  if plan(scene, edits, settings, balance) returns curves
+  if plan(scene, edits, settings, balance, depth) returns curves
       and render(curves, block, start) returns samples
       and render(curves, other, start) returns others {
     prove every i in 0..samples.size { identical(samples[i], others[i]) } by {
@@ -74,14 +75,16 @@ pub proof fn blocks_leave_no_seams(
 }
 
 // The mixer never takes back a gain that the engineer has drawn. At an overridden sample, it's the
-// same whatever was heard, and whatever the settings and the balance are.
+// same whatever was heard, and whatever the settings, the balance and the depth are.
 pub proof fn overridden_gains_ignore_the_audio(
   scene: Scene,
   settings: Settings,
   balance: Balance,
+  depth: Depth?,
   other_scene: Scene,
   other_settings: Settings,
   other_balance: Balance,
+  other_depth: Depth?,
   edits: Edits,
   n: Size,
   sample: Size,
@@ -95,12 +98,12 @@ pub proof fn overridden_gains_ignore_the_audio(
     and override.points.last() is some(last)
     and first.at <= sample < last.at
 
-  claim if plan(scene, edits, settings, balance) returns curves
-      and plan(other_scene, edits, other_settings, other_balance) returns others {
+  claim if plan(scene, edits, settings, balance, depth) returns curves
+      and plan(other_scene, edits, other_settings, other_balance, other_depth) returns others {
     identical(curves.gains_at(sample)[override.track], others.gains_at(sample)[override.track])
   }
 
-  if plan(scene, edits, settings, balance) returns curves {
+  if plan(scene, edits, settings, balance, depth) returns curves {
     frame = sample / scene.timeline.frame_size()
     rules.frame_is_touched(
       curves,
@@ -129,6 +132,7 @@ pub proof fn a_steady_override_is_exact(
   scene: Scene,
   settings: Settings,
   balance: Balance,
+  depth: Depth?,
   edits: Edits,
   track: Size,
   from: Size,
@@ -144,13 +148,13 @@ pub proof fn a_steady_override_is_exact(
     edits.overrides[0] == Override.steady(track, from, to, gain)
 
   claim edits.are_sound(scene.timeline, scene.track_count(), settings.total_gain)
-  claim if plan(scene, edits, settings, balance) returns curves {
+  claim if plan(scene, edits, settings, balance, depth) returns curves {
     every sample in from..min(to, scene.timeline.length) {
       curves.exact_gain(track, sample) == gain * scene.timeline.frame_size()
     }
   }
 
-  if plan(scene, edits, settings, balance) returns curves {
+  if plan(scene, edits, settings, balance, depth) returns curves {
     // Without these steps, the proof takes a long search.
     prove every point, row in curves.rows {
       if edits.overrides[0].reaches(scene.timeline, point) { row[track] == gain }

@@ -14,6 +14,7 @@ import ./listening { Scene }
 import ./pages {
   Slot, has_slot, mask_from, mask_of, page_size, with_frames_after, with_frames_before,
 }
+import ./resting { Rester }
 import ./sharing { Control, Gain, Wish, is_rising }
 import ./trims { Scale }
 
@@ -58,6 +59,7 @@ pub type Chooser {
   step_down: F32,
   judge: Judge,
   filler: Filler?,  // This is none if the noise needs no evening.
+  rester: Rester?,  // This is none if there's no depth.
   microphones: List<Microphone>,
   coming: List<Verdict>,  // The verdicts on the page after the current one.
   muted: List<u64>,       // Scratch space for the judge.
@@ -75,6 +77,7 @@ pub fn Chooser.new(
   solo_gain: Gain,
   take scales: List<Scale>,
   take filler: Filler?,
+  take rester: Rester?,
 ) -> Chooser {
   (timeline, track_count) = (scene.timeline, scene.books.size)
   var chooser = Chooser {
@@ -87,6 +90,7 @@ pub fn Chooser.new(
     step_down: 1.0 / F32(timeline.frames_in(fade_out)),
     judge: Judge(scene),
     filler,
+    rester,
     microphones: List.filled(track_count, Microphone {}),
     coming: List.filled(track_count, Verdict {}),
     muted: List.filled(track_count, 0),
@@ -147,6 +151,7 @@ pub fn Chooser.turn_to(edit self, scene: Scene, layout: Layout, page: Size) {
     changes |= strip.changes()
   }
 
+  is_resting = @rester is not none  // Then every microphone is in play.
   @choice.tracks.clear()
   for track in 0..@microphones.size {
     invariant every strip in strips { strip.only_changes_at(changes) }
@@ -160,12 +165,13 @@ pub fn Chooser.turn_to(edit self, scene: Scene, layout: Layout, page: Size) {
     speaking |= microphone.speaking & microphone.free
     changes |= pages.edges(microphone.speaking) | pages.edges(microphone.free)
     is_overridden = microphone.strip is some(i) and strips[i].overridden != 0
-    if (microphone.speaking != 0) | (microphone.openness > 0.0) | is_overridden {
+    if (microphone.speaking != 0) | (microphone.openness > 0.0) | is_overridden | is_resting {
       @choice.tracks.push(track)
     }
   }
 
   (@page, @speaking, @changes) = (page, speaking, changes)
+  if edit @rester is some(rester) { rester.turn_to(@microphones.map(each => each.free)) }
   if edit @filler is some(filler) {
     // A crossfade is over this long before the speech.
     settled = @lead - scene.timeline.frames_in(fade_out)
@@ -225,6 +231,8 @@ pub simd fn Chooser.choose(
     changes |= filler.changes
     is_settled &= @even(strips, slot, carrier)
   }
+
+  if @rester is not none { @rest(slot) }
 
   next = if is_settled {
     min((changes & mask_from(slot + 1)).trailing_zeros(), end)
@@ -336,6 +344,16 @@ fn Chooser.even(edit self, strips: [Strip], slot: Slot, carrier: Size?) -> Bool 
   for track in @choice.tracks { @choice.wishes.push(filler.gain(track)) }
   _ = @read_controls(strips, slot)
   is_settled
+}
+
+// Replaces the wishes with ones that have the closed microphones at rest. They fit in the total, so
+// they're granted in full.
+fn Chooser.rest(edit self, slot: Slot) {
+  rester = @rester else return
+
+  // If the overrides come to more than the total, the plan is about to be refused.
+  gains = sharing.share(@choice.wishes, @choice.controls, rester.total) else return
+  @choice.wishes = rester.raise(slot, gains).map(gain => Wish(gain))
 }
 
 inline fn Microphone.weight(self, slot: Slot) -> F32 {

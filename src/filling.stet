@@ -46,7 +46,7 @@ type Source {
 fn Source.new(excess: F64?, scale: Scale, solo_gain: Gain, total: Gain) -> Source {
   lone_gain = F32(max(min(solo_gain, total), 1)) * scale.factor
   noise = F32(10.0.pow((excess else 0.0) / 10.0)) / (lone_gain * lone_gain)
-  most = min(Int(scale.times(solo_gain)), total)
+  most = Int(scale.alone(solo_gain, total))
 
   // One that couldn't be measured is the last choice, since it may not really be at the room level.
   distance = excess.map(each => F32((each.abs() / band).floor())) else F32.infinity()

@@ -12,6 +12,7 @@ import ./edits {
 import ./filling { Filler }
 import ./listening { Scene }
 import ./pages { Slot, page_size }
+import ./resting { Depth, Rester }
 import ./rooms { Evening, excesses_of }
 import ./rules
 import ./sharing { Control, Gain, is_rising, obeys, unity }
@@ -26,8 +27,13 @@ pub data Settings { total_gain: Gain = 2 * unity, solo_gain: Gain = unity }
 // What's done about microphones that aren't matched. Of two trims for one track, the later wins.
 pub data Balance { trims: List<Trim> = [], evening: Evening = :to_median }
 
-pub fn plan(scene: Scene, edits: Edits, settings: Settings, balance: Balance = Balance {}) -> Curves
-    fails EditError {
+pub fn plan(
+  scene: Scene,
+  edits: Edits,
+  settings: Settings,
+  balance: Balance = Balance {},
+  depth: Depth? = none,
+) -> Curves fails EditError {
   // Sound edits and trims are accepted, and no others.
   claim succeeds
     == (edits.are_sound(scene.timeline, scene.books.size, settings.total_gain)
@@ -75,6 +81,7 @@ pub fn plan(scene: Scene, edits: Edits, settings: Settings, balance: Balance = B
     settings,
     trims.levels_of(balance.trims, track_count),
     balance.evening,
+    depth,
   )
   var draft = Draft(track_count, settings.total_gain)
   for page, strips in layout.pages {
@@ -137,6 +144,7 @@ fn chooser_for(
   settings: Settings,
   levels: [TrimLevel],
   evening: Evening,
+  depth: Depth?,
 ) -> Chooser {
   Settings { total_gain, solo_gain } = settings
   scales = levels.map(level => Scale(level))
@@ -145,5 +153,6 @@ fn chooser_for(
     .filter(track => not layout.mutes_throughout(track, scene.timeline))
   filler = excesses_of(scene, heard, levels, evening)
     .map(excesses => Filler(scene, excesses, scales, solo_gain, total_gain))
-  Chooser(scene, layout, solo_gain, scales, filler)
+  rester = depth.map(decibels => Rester(decibels, scales, solo_gain, total_gain))
+  Chooser(scene, layout, solo_gain, scales, filler, rester)
 }

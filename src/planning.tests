@@ -1,6 +1,6 @@
 import random
 import ../demo/studio { Cue, Studio }
-import ../tests/generated { any_balance, any_edits, any_readings, one_of, sample_rates }
+import ../tests/generated { any_balance, any_depth, any_edits, any_readings, one_of, sample_rates }
 import ../tests/plain_levels
 import ../tests/plain_listening
 import ../tests/plain_planning
@@ -170,8 +170,14 @@ fn scene_of(tracks: [List<plain_listening.Reading>], timeline: Timeline) -> Scen
   }))
 }
 
-fn refusal_of(scene: Scene, edits: Edits, settings: Settings, balance: Balance) -> EditError? {
-  _ = plan(scene, edits, settings, balance) catch refusal { return refusal }
+fn refusal_of(
+  scene: Scene,
+  edits: Edits,
+  settings: Settings,
+  balance: Balance,
+  depth: Depth?,
+) -> EditError? {
+  _ = plan(scene, edits, settings, balance, depth) catch refusal { return refusal }
   none
 }
 
@@ -198,12 +204,14 @@ test "any readings and edits give the plain version's faults, suggestions, figur
     }
 
     balance = any_balance(edit rng, tracks.size)
-    rows = plain_planning.plan(plain, edits, settings, balance) catch refusal {
-      expect refusal_of(scene, edits, settings, balance) == refusal
-      continue
-    }
+    for depth in [none, some(any_depth(edit rng))] {
+      rows = plain_planning.plan(plain, edits, settings, balance, depth) catch refusal {
+        expect refusal_of(scene, edits, settings, balance, depth) == refusal
+        continue
+      }
 
-    expect plan(scene, edits, settings, balance).rows == rows
+      expect plan(scene, edits, settings, balance, depth).rows == rows
+    }
   }
 }
 
@@ -271,6 +279,7 @@ test "any edits and trims at all are taken or refused as in the plain version" (
   edits: Edits,
   settings: Settings,
   balance: Balance,
+  depth: Depth?,
 ) {
   timeline = Timeline { sample_rate: 8000, length: 200 * 64 - 1 }
   tracks = [blips(-60, [(40, :speech, -30)]), blips(-61, [(50, :speech, -30)]), blips(-65, [])]
@@ -290,12 +299,12 @@ test "any edits and trims at all are taken or refused as in the plain version" (
   trims = balance.trims.map(trim => Trim { ..trim, track: trim.track % 3 })
   for tried in tries {
     for balanced in [Balance {}, balance, Balance { ..balance, trims }] {
-      rows = plain_planning.plan(plain, tried, settings, balanced) catch refusal {
-        expect refusal_of(scene, tried, settings, balanced) == refusal
+      rows = plain_planning.plan(plain, tried, settings, balanced, depth) catch refusal {
+        expect refusal_of(scene, tried, settings, balanced, depth) == refusal
         continue
       }
 
-      expect plan(scene, tried, settings, balanced).rows == rows
+      expect plan(scene, tried, settings, balanced, depth).rows == rows
     }
   }
 }

@@ -4,7 +4,7 @@ import automix { Balance, Curves, Edits, Gain, Mute, Override, Settings, Trim, u
 import random
 import ../demo/studio { Cue }
 import ./generated { one_of }
-import ./takes { Stage, Take, amplitude, rows_in, rustle, speak }
+import ./takes { Stage, Take, amplitude, checksum, rows_in, rustle, speak }
 
 const uneven = [-68.0, -62.0, -52.0, -62.0, -60.0, -64.0]
 const three_lines = [speak(0, 1.0, 3.0), speak(5, 5.0, 7.0), speak(2, 9.0, 11.0)]
@@ -186,12 +186,6 @@ test "a lone microphone carries its pauses through a rustle, as it does without 
     3.0,
     513,
   )
-}
-
-fn checksum(samples: [F32]) -> u64 {
-  var sum: u64 = 0
-  for sample in samples { sum = (sum +% u64(sample.bits())) *% 0x100_0000_01b3 }
-  sum
 }
 
 // These checksums are from the package as it was before it had trims and evening.

@@ -6,6 +6,7 @@ import ../src/curves { Point }
 import ../src/edits { Edits, Mute, Override }
 import ../src/planning { Balance }
 import ../src/readings { FaultKind, Phase }
+import ../src/resting { Depth }
 import ../src/rooms { Evening }
 import ../src/sharing { Gain }
 import ../src/silence { Silence }
@@ -133,4 +134,8 @@ pub fn any_balance(edit rng: Rng, track_count: Size) -> Balance {
   })
 
   Balance { trims, evening: one_of(edit rng, Evening.all) }
+}
+
+pub fn any_depth(edit rng: Rng) -> Depth {
+  Depth(one_of(edit rng, [12.0, 12.0, 20.0, 48.0, 12.0 + 36.0 * rng.float()]))
 }

@@ -4,10 +4,12 @@
 import ../src/curves { Point }
 import ../src/edits { EditError, Edits }
 import ../src/planning { Balance, Settings }
+import ../src/resting { Depth }
 import ../src/sharing { Control, Gain }
 import ../src/timeline { Timeline }
 import ./plain_filling { Part }
 import ./plain_listening { Scene, frames_in }
+import ./plain_resting
 
 // Returns the points that an edit takes in.
 fn points_around(timeline: Timeline, track: Size, from: Size, to: Size) -> List<Int> {
@@ -236,6 +238,7 @@ pub fn plan(
   edits: Edits,
   settings: Settings,
   balance: Balance = Balance {},
+  depth: Depth? = none,
 ) -> List<List<Gain>> fails EditError {
   timeline = scene.timeline
   controls = controls_of(edits, timeline, scene.readings.size)
@@ -258,6 +261,11 @@ pub fn plan(
     var gains = List.filled_by(row.size, i => wishes[i] * left / demand + reserved_by(row[i]))
     if edit filler is some(evener) {
       gains = evener.step(point, chooser.parts(scene, row, point, gains))
+    }
+
+    if depth is some(decibels) {
+      rests = plain_resting.rests(free_tracks(scene, row, point), settings, trims, decibels)
+      gains = plain_resting.raised(gains, rests, settings.total_gain)
     }
 
     rows.push(gains.map(gain => Gain(gain)))

@@ -1,6 +1,6 @@
 // Recordings from microphones that aren't matched, each with its room noise kept apart.
 
-import automix { Balance, Curves, Edits, Gain, Mute, Settings }
+import automix { Balance, Curves, Depth, Edits, Gain, Mute, Settings }
 import random
 import ../demo/studio { Cue, Studio }
 
@@ -11,6 +11,12 @@ pub fn amplitude(decibels: F64) -> F64 { 10.0.pow(decibels / 20.0) }
 
 pub fn level_of(samples: [F32]) -> F64 {
   10.0 * (samples.sum(x => F64(x * x)) / F64(samples.size)).log10()
+}
+
+pub fn checksum(samples: [F32]) -> u64 {
+  var sum: u64 = 0
+  for sample in samples { sum = (sum +% u64(sample.bits())) *% 0x100_0000_01b3 }
+  sum
 }
 
 // `noises` has each track's room noise in dB. Voices are at about -24 dB, and reach the other
@@ -84,8 +90,9 @@ pub fn Take.curves(
   balance: Balance = Balance {},
   edits: Edits = Edits {},
   settings: Settings = Settings {},
+  depth: Depth? = none,
 ) -> Curves {
-  automix.mix(@tracks, @set.sample_rate, edits, settings, balance: balance).curves
+  automix.mix(@tracks, @set.sample_rate, edits, settings, balance: balance, depth: depth).curves
 }
 
 // Returns the gains of all the tracks at each point that has a say between two times.

@@ -1,0 +1,126 @@
+// With a depth, a closed microphone is turned down and not off.
+
+import automix { Balance, Curves, Depth, Edits, Gain, Listener, Mute, Override, Settings, Trim }
+import random
+import ../demo/studio
+import ./takes { Stage, Take, amplitude, checksum, hot_track, level_of, rows_in, rustle, speak }
+
+fn has_gains(curves: Curves, from: F64, to: F64, gains: List<Gain>) -> Bool {
+  rows_in(curves, from, to).all(row => row == gains)
+}
+
+fn two_lines(track_count: Size = 6) -> Take {
+  lines = [speak(1, 1.0, 4.0), speak(4, 6.0, 9.0)].filter(line => line.track < track_count)
+  Stage { seconds: 10.0, noises: List.filled(track_count, -62.0) }.record(lines)
+}
+
+fn quiet_speaker() -> Take {
+  Stage { seconds: 10.0, noises: [-65.0, -62.0, -62.0, -62.0, -60.0, -64.0] }.record([
+    speak(0, 1.0, 4.0),
+  ])
+}
+
+const cooled = Balance { trims: [Trim { track: 4, decibels: -12.0 }] }
+
+test "closed microphones rest through lines and pauses, and no fade dips under the rest" {
+  curves = two_lines().curves(depth: 20.0)
+  expect has_gains(curves, 1.0, 5.5, [102, 1024, 102, 102, 102, 102])
+  expect has_gains(curves, 6.0, 9.0, [102, 102, 102, 102, 1024, 102])
+  expect curves.rows.all(row => row.all(gain => gain >= 102))
+  expect curves.points(4).first()?.gain == 102 and curves.gains_at(32_000)[4] == 102.0 / 1024.0
+}
+
+test "a breathy hiss and a rustle leave their microphones at rest, and are heard that far down" {
+  stage = Stage { seconds: 10.0 }
+  var scene = stage.record([speak(1, 1.0, 9.0), rustle(5, 6.0, 7.0)]), rng = random.new(1)
+  hiss = List.filled_by(16_000, _ => rng.normal())
+  studio.add(edit scene.tracks[3], hiss, 64_000, amplitude(-36.0))
+  curves = scene.curves(depth: 20.0)
+  expect has_gains(curves, 1.0, 9.0, [102, 1024, 102, 102, 102, 102])
+  expect has_gains(scene.curves(), 1.0, 9.0, [0, 1024, 0, 0, 0, 0])
+
+  (track, from) = each((3, 64_000), (5, 96_000))
+  var alone = List.filled(6, List.filled(16_000, F32(0)))
+  alone[track] = copy scene.tracks[track][from..from + 16_000]
+  expect (level_of(automix.render(curves, alone, from)) - level_of(alone[track]) + 20.0).abs() < 0.1
+}
+
+test "two speakers keep their gains, and the others rest under a lone speaker's" {
+  scene = Stage { seconds: 10.0 }.record([speak(0, 2.0, 7.0), speak(5, 2.0, 7.0)])
+  expect has_gains(scene.curves(depth: 30.0), 2.2, 6.8, [724, 32, 32, 32, 32, 724])
+}
+
+test "a rest takes in the trim" {
+  curves = hot_track().curves(cooled, depth: 20.0)
+  expect has_gains(curves, 1.0, 4.0, [102, 1024, 102, 102, 26, 102])
+  expect has_gains(curves, 6.0, 9.0, [102, 102, 102, 102, 257, 102])
+}
+
+test "where the total holds a trimmed actor back, the rest is under what they'd really get" {
+  var scene = two_lines()
+  scene.scale(2, -12.0)
+  curves = scene.curves(Balance { trims: [Trim { track: 2, decibels: 12.0 }] }, depth: 20.0)
+  expect has_gains(curves, 1.0, 4.0, [102, 1024, 205, 102, 102, 102])
+}
+
+test "one microphone fills in while the others rest" {
+  for row in rows_in(quiet_speaker().curves(depth: 40.0), 1.0, 4.0) {
+    expect row[0] == 1024 and row.count(gain => gain == 10) == 4
+    expect row.count(gain => 550 <= gain <= 800) == 1
+  }
+}
+
+test "a depth can be from 12 to 48 dB, and is under whatever a lone speaker gets" {
+  expect has_gains(two_lines().curves(depth: 48.0), 1.0, 4.0, [4, 1024, 4, 4, 4, 4])
+  halved = two_lines().curves(settings: Settings { solo_gain: 512 }, depth: 30.0)
+  expect has_gains(halved, 1.0, 4.0, [16, 512, 16, 16, 16, 16])
+  expect has_gains(two_lines(3).curves(depth: 12.0), 1.0, 4.0, [257, 1024, 257])
+  expect Depth.of(each(11.5, 48.5, -20.0, F64.nan())) is none
+}
+
+test "a mute or an override beats a rest, for just as long as it lasts" {
+  edits = Edits {
+    mutes: [Mute { track: 0, from: 32_000, to: 48_000 }],
+    overrides: [Override.steady(2, 32_000, 48_000, 0), Override.steady(3, 32_000, 48_000, 20)],
+  }
+
+  curves = two_lines().curves(edits: edits, depth: 20.0)
+  expect has_gains(curves, 2.0, 3.0, [0, 1024, 0, 20, 102, 102])
+  for (from, to) in [(1.0, 1.99), (3.01, 4.0)] {
+    expect has_gains(curves, from, to, [102, 1024, 102, 102, 102, 102])
+  }
+}
+
+test "a large cast rests on what the speakers leave of the total" {
+  (count, gain, rest) = each<(Int, Gain, Gain)>((1, 1024, 26), (2, 724, 15), (4, 512, 0))
+  stage = Stage { seconds: 3.0, noises: List.filled(40, -62.0), sample_rate: 8000 }
+  scene = stage.record(List.filled_by(count, track => speak(track, 1.0, 2.0)))
+  gains = List.filled(count, gain) + List.filled(40 - count, rest)
+  expect has_gains(scene.curves(Balance { evening: :off }, depth: 20.0), 1.2, 1.9, gains)
+}
+
+// The checksums are from the package as it was before it had a depth.
+test "no depth gives the old mix, and a depth gives the same faults and the same mix in any blocks" {
+  (scene, balance, depth, old_mix): (Take, Balance, Depth, u64) = match each(0..3) {
+    0 => (two_lines(), Balance {}, 20.0, 11_046_241_376_094_695_906)
+    1 => (hot_track(), cooled, 20.0, 10_880_247_860_336_145_105)
+    else => (quiet_speaker(), Balance {}, 40.0, 11_878_439_927_328_608_491)
+  }
+
+  plain = automix.mix(scene.tracks, 16_000, balance: balance)
+  whole = automix.mix(scene.tracks, 16_000, balance: balance, depth: depth)
+  expect checksum(plain.samples) == old_mix and whole.faults == plain.faults
+
+  (size, length) = (each(1, 127, 4800), scene.tracks[0].size)
+  blocks = List.filled_by(length.ceil_div(size), i => {
+    scene.tracks.map(track => copy track[i * size..min((i + 1) * size, length)])
+  })
+
+  var listener = Listener(6, 16_000), samples = List<F32>()
+  for block in blocks { listener.push(block) }
+  heard = listener.finish()
+  curves = automix.plan(heard, balance: balance, depth: depth)
+  for block in blocks { samples.append(automix.render(curves, block, samples.size)) }
+  expect heard.suggested_trims == automix.listen(scene.tracks, 16_000).suggested_trims
+  expect samples.map(sample => sample.bits()) == whole.samples.map(sample => sample.bits())
+}
