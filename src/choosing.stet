@@ -171,7 +171,7 @@ pub fn Chooser.turn_to(edit self, scene: Scene, layout: Layout, page: Size) {
   }
 
   (@page, @speaking, @changes) = (page, speaking, changes)
-  if edit @rester is some(rester) { rester.turn_to(@microphones.map(each => each.free)) }
+  if edit @rester is some(rester) { rester.turn_to(page, @microphones.map(each => each.free)) }
   if edit @filler is some(filler) {
     // A crossfade is over this long before the speech.
     settled = @lead - scene.timeline.frames_in(fade_out)
@@ -232,7 +232,10 @@ pub simd fn Chooser.choose(
     is_settled &= @even(strips, slot, carrier)
   }
 
-  if @rester is not none { @rest(slot) }
+  if @rester is some(rester) {
+    changes |= rester.changes
+    @rest(slot)
+  }
 
   next = if is_settled {
     min((changes & mask_from(slot + 1)).trailing_zeros(), end)

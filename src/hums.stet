@@ -22,7 +22,7 @@ const shortest_stretch = 400ms
 const longest_gap = 5s
 
 // A hum isn't steady for this long as it starts and stops.
-const settling = 200ms
+pub const settling = 200ms
 
 // A hum is taken to go on through a dropout, if it's back within this time.
 const longest_dropout = 500ms

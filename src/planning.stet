@@ -153,6 +153,6 @@ fn chooser_for(
     .filter(track => not layout.mutes_throughout(track, scene.timeline))
   filler = excesses_of(scene, heard, levels, evening)
     .map(excesses => Filler(scene, excesses, scales, solo_gain, total_gain))
-  rester = depth.map(decibels => Rester(decibels, scales, solo_gain, total_gain))
+  rester = depth.map(decibels => Rester(scene, decibels, scales, solo_gain, total_gain))
   Chooser(scene, layout, solo_gain, scales, filler, rester)
 }

@@ -1,7 +1,10 @@
 // Turns closed microphones down instead of off. It starts from the gains that the others leave, and
 // only ever raises them, so a fade runs from rest and back to it with no dip.
 
-import ./pages { Slot, has_slot }
+import ./faults { frames_of }
+import ./hums { settling }
+import ./listening { Scene }
+import ./pages { Slot, edges, has_slot, page_size, with_frames_around }
 import ./sharing { Gain }
 import ./trims { Scale }
 
@@ -10,23 +13,49 @@ pub type Depth = F64 where 12.0 <= it <= 48.0
 
 type Rest {
   gain: Gain,
-  allowed: u64 = 0,  // The points of the current page where the microphone may rest.
+  failed: List<u64>,  // For each page, the points where a fault keeps the microphone off.
+  allowed: u64 = 0,   // The points of the current page where the microphone may rest.
 }
 
-pub type Rester { pub readonly total: Gain, rests: List<Rest> }
+pub type Rester {
+  pub readonly total: Gain,
+  rests: List<Rest>,
+  pub readonly changes: u64 = 0,  // The points of the page where any rest starts or ends.
+}
 
-pub fn Rester.new(depth: Depth, scales: [Scale], solo_gain: Gain, total: Gain) -> Rester {
-  rests = scales.map(scale => {
-    gain = F64(scale.alone(solo_gain, total)) * 10.0.pow(-depth / 20.0)
-    Rest { gain: Gain(gain.round().to_int() else panic("a gain is finite")) }
+pub fn Rester.new(
+  scene: Scene,
+  depth: Depth,
+  scales: [Scale],
+  solo_gain: Gain,
+  total: Gain,
+) -> Rester {
+  rests = List.filled_by(scales.size, track => {
+    exact = F64(scales[track].alone(solo_gain, total)) * 10.0.pow(-depth / 20.0)
+    gain = Gain(exact.round().to_int() else panic("a gain is finite"))
+    Rest { gain, failed: failed_points(scene, track) }
   })
 
   Rester { total, rests }
 }
 
+// Returns the points of a track's `silent` and `noisy` passages, with a mask for each page. A hum
+// is heard a little before its passage starts, and after it ends.
+fn failed_points(scene: Scene, track: Size) -> List<u64> {
+  (timeline, faults) = (scene.timeline, scene.faults.filter(fault => fault.track == track))
+  silent = frames_of(faults.filter(fault => fault.kind is :silent), timeline)
+  margin = timeline.frames_in(settling)
+  List.filled_by(timeline.point_count().ceil_div(page_size), page => {
+    with_frames_around(silent, page, 0, 1)
+      | with_frames_around(scene.backgrounds[track].noisy, page, margin, margin + 1)
+  })
+}
+
 // Moves on to a page, given the points where each track is alive and under automatic control.
-pub fn Rester.turn_to(edit self, free: [u64]) {
-  for track, edit rest in @rests { rest.allowed = free[track] }
+pub fn Rester.turn_to(edit self, page: Size, free: [u64]) {
+  for track, edit rest in @rests { rest.allowed = free[track] & ~rest.failed[page] }
+  @changes = 0
+  for rest in @rests { @changes |= edges(rest.allowed) }
 }
 
 // Takes every track's gain at a point, and raises those that are under their rests.

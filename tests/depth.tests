@@ -2,7 +2,7 @@
 
 import automix { Balance, Curves, Depth, Edits, Gain, Listener, Mute, Override, Settings, Trim }
 import random
-import ../demo/studio
+import ../demo/studio { Cue }
 import ./takes { Stage, Take, amplitude, checksum, hot_track, level_of, rows_in, rustle, speak }
 
 fn has_gains(curves: Curves, from: F64, to: F64, gains: List<Gain>) -> Bool {
@@ -89,6 +89,33 @@ test "a mute or an override beats a rest, for just as long as it lasts" {
   for (from, to) in [(1.0, 1.99), (3.01, 4.0)] {
     expect has_gains(curves, from, to, [102, 1024, 102, 102, 102, 102])
   }
+}
+
+test "a hum is kept right out, but its microphone rests before and after it" {
+  hum = Cue { track: 3, action: :hum, from: 2.0, to: 7.0, decibels: each(0.0, 12.0) }
+  curves = Stage { seconds: 10.0 }.record([speak(1, 1.0, 9.0), hum]).curves(depth: 20.0)
+  expect has_gains(curves, 2.0, 7.0, [102, 1024, 102, 0, 102, 102])
+  for (from, to) in [(1.0, 1.7), (7.4, 9.0)] {
+    expect has_gains(curves, from, to, [102, 1024, 102, 102, 102, 102])
+  }
+}
+
+test "a microphone that keeps dropping out is off for its whole passage" {
+  var scene = two_lines()
+  for from in [32_000, 38_000, 44_000] { scene.tracks[2][from..from + 4000].fill(0.0) }
+  curves = scene.curves(depth: 20.0)
+  expect has_gains(curves, 2.0, 3.0, [102, 1024, 0, 102, 102, 102])
+  expect has_gains(curves, 3.05, 4.0, [102, 1024, 102, 102, 102, 102])
+}
+
+test "a microphone that clips or has damaged samples still rests" {
+  var scene = two_lines()
+  scene.tracks[2][32_000] = F32.nan()
+  scene.tracks[3][40_000..40_008].fill(1.0)
+  mix = automix.mix(scene.tracks, 16_000, depth: 20.0)
+  expect mix.faults.map(fault => fault.kind) == [:damaged, :clipping]
+  expect mix.curves.rows.all(row => row.all(gain => gain >= 102))
+  expect mix.samples.all(sample => sample.is_finite())
 }
 
 test "a large cast rests on what the speakers leave of the total" {

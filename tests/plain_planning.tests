@@ -9,7 +9,7 @@ import ../src/sharing { Control, Gain }
 import ../src/timeline { Timeline }
 import ./plain_filling { Part }
 import ./plain_listening { Scene, frames_in }
-import ./plain_resting
+import ./plain_resting { has_failed }
 
 // Returns the points that an edit takes in.
 fn points_around(timeline: Timeline, track: Size, from: Size, to: Size) -> List<Int> {
@@ -264,7 +264,8 @@ pub fn plan(
     }
 
     if depth is some(decibels) {
-      rests = plain_resting.rests(free_tracks(scene, row, point), settings, trims, decibels)
+      working = free_tracks(scene, row, point).filter(track => not has_failed(scene, track, point))
+      rests = plain_resting.rests(working, settings, trims, decibels)
       gains = plain_resting.raised(gains, rests, settings.total_gain)
     }
 

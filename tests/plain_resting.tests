@@ -1,13 +1,25 @@
 // Resting the closed microphones in its plain form, which looks at every track at every point.
 
 import ../src/planning { Settings }
+import ./plain_listening { Scene, frames_in }
 
 fn rounded(gain: F64) -> Int { gain.round().to_int() else panic("a gain is finite") }
 
-// Returns each track's resting gain at a point, where just the `free` ones may rest.
-pub fn rests(free: [Size], settings: Settings, trims: [F64], depth: F64) -> List<Int> {
+// Says whether a point is in one of a track's `silent` passages, or near a `noisy` one.
+pub fn has_failed(scene: Scene, track: Size, point: Size) -> Bool {
+  size = scene.timeline.frame_size()
+  scene.faults.any(fault => {
+    margin = if fault.kind is :noisy { frames_in(scene.timeline, 200) } else { 0 }
+    fault.track == track
+      and fault.kind is :silent | :noisy
+      and fault.from / size - margin <= point <= fault.to.ceil_div(size) + margin
+  })
+}
+
+// Returns each track's resting gain at a point, where just the `working` ones may rest.
+pub fn rests(working: [Size], settings: Settings, trims: [F64], depth: F64) -> List<Int> {
   List.filled_by(trims.size, track => {
-    if not free.has(track) { return 0 }
+    if not working.has(track) { return 0 }
     trimmed = rounded(F64(F32(settings.solo_gain) * F32(10.0.pow(trims[track] / 20.0))))
     rounded(F64(min(trimmed, settings.total_gain)) * 10.0.pow(-depth / 20.0))
   })
