@@ -356,7 +356,13 @@ fn Chooser.rest(edit self, slot: Slot) {
 
   // If the overrides come to more than the total, the plan is about to be refused.
   gains = sharing.share(@choice.wishes, @choice.controls, rester.total) else return
-  @choice.wishes = rester.raise(slot, gains).map(gain => Wish(gain))
+  noise = if @filler is some(filler) {
+    filler.noise()
+  } else {
+    rester.noise(gains, @choice.controls)
+  }
+
+  @choice.wishes = rester.raise(slot, gains, noise).map(gain => Wish(gain))
 }
 
 inline fn Microphone.weight(self, slot: Slot) -> F32 {

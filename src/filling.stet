@@ -7,6 +7,7 @@ import ./choosing { fade_in, fade_out }
 import ./edits { Layout }
 import ./listening { Scene }
 import ./pages { Slot, edges, has_slot, with_frames_after, with_frames_before }
+import ./rooms { Noise, unit_noise }
 import ./sharing { Control, Gain }
 import ./trims { Scale }
 
@@ -44,8 +45,7 @@ type Source {
 }
 
 fn Source.new(excess: F64?, scale: Scale, solo_gain: Gain, total: Gain) -> Source {
-  lone_gain = F32(max(min(solo_gain, total), 1)) * scale.factor
-  noise = F32(10.0.pow((excess else 0.0) / 10.0)) / (lone_gain * lone_gain)
+  noise = unit_noise(excess, scale, solo_gain, total)
   most = Int(scale.alone(solo_gain, total))
 
   // One that couldn't be measured is the last choice, since it may not really be at the room level.
@@ -66,6 +66,7 @@ pub type Filler {
   sources: List<Source>,
   unfit: List<List<u64>>,  // For each track and page, the points where it can't fill.
   any_fit: u64 = 0,
+  overridden_noise: F32 = 0.0,
   pub readonly changes: u64 = 0,       // The points of the page where any mask changes.
   pub readonly open: List<Size> = [],  // The tracks that have a gain, or are about to.
 }
@@ -93,6 +94,17 @@ pub fn Filler.new(
 }
 
 pub fn Filler.gain(self, track: Size) -> Gain { Gain(@sources[track].gain) }
+
+// Returns the noise that there will be once any fade is over.
+pub fn Filler.noise(self) -> Noise {
+  var noise = Noise { overrides: @overridden_noise }
+  for source in @sources {
+    noise.speakers += source.noise_at(source.kept)
+    noise.fill += source.noise_at(source.goal) - source.noise_at(source.kept)
+  }
+
+  noise
+}
 
 // Moves on to a page, given each track's part in it. Call it for each page in turn.
 pub simd fn Filler.turn_to(edit self, layout: Layout, page: Size, parts: [Part]) {
@@ -148,10 +160,13 @@ pub simd fn Filler.step(
   for track in @open { (@sources[track].kept, @sources[track].goal) = (0, 0) }
 
   var missing = F32(1), left = Int(@total)
+  @overridden_noise = 0.0
   for i, track in tracks {
     edit source = @sources[track]
     if controls[i] is :overridden(gain) {
-      if not has_slot(source.part.dead, slot) { missing -= source.noise_at(gain) }
+      noise = if has_slot(source.part.dead, slot) { 0.0 } else { source.noise_at(gain) }
+      missing -= noise
+      @overridden_noise += noise
       left -= gain
       continue
     }

@@ -13,7 +13,7 @@ import ./filling { Filler }
 import ./listening { Scene }
 import ./pages { Slot, page_size }
 import ./resting { Depth, Rester }
-import ./rooms { Evening, excesses_of }
+import ./rooms { Evening, errors_of, excesses_of }
 import ./rules
 import ./sharing { Control, Gain, is_rising, obeys, unity }
 import ./timeline { Timeline }
@@ -151,8 +151,12 @@ fn chooser_for(
   heard = List
     .filled_by(levels.size, track => Size(track))
     .filter(track => not layout.mutes_throughout(track, scene.timeline))
-  filler = excesses_of(scene, heard, levels, evening)
-    .map(excesses => Filler(scene, excesses, scales, solo_gain, total_gain))
-  rester = depth.map(decibels => Rester(scene, decibels, scales, solo_gain, total_gain))
+  excesses = excesses_of(scene, heard, levels, evening)
+  filler = excesses.map(each => Filler(scene, each, scales, solo_gain, total_gain))
+  rester = depth.map(decibels => {
+    errors = errors_of(scene, heard, levels, evening)
+    Rester(scene, decibels, excesses, errors, scales, solo_gain, total_gain)
+  })
+
   Chooser(scene, layout, solo_gain, scales, filler, rester)
 }

@@ -5,38 +5,63 @@ import ./faults { frames_of }
 import ./hums { settling }
 import ./listening { Scene }
 import ./pages { Slot, edges, has_slot, page_size, with_frames_around }
-import ./sharing { Gain }
+import ./rooms { Noise, power_of, unit_noise }
+import ./sharing { Control, Gain }
 import ./trims { Scale }
 
 // How many dB a closed microphone rests under the gain that its actor would get alone.
 pub type Depth = F64 where 12.0 <= it <= 48.0
 
+// Rests may move the noise this many dB from the room level. It has to stay within 2 dB, and the
+// difference is for its own wavering and for the error in measuring it.
+const leeway = 1.5
+
+// A speaker beside a fully open override brings 1.8 dB, which still leaves about this much.
+const least_headroom: F32 = 0.06
+
 type Rest {
   gain: Gain,
+  noise: F32,         // What the microphone brings, for each unit of its gain's square.
   failed: List<u64>,  // For each page, the points where a fault keeps the microphone off.
   allowed: u64 = 0,   // The points of the current page where the microphone may rest.
 }
 
+fn Rest.added_noise(self, from: Int, to: Int) -> F32 { F32(to * to - from * from) * @noise }
+
+// Returns the highest gain that adds no more than this noise to what `from` brings.
+fn Rest.gain_adding(self, from: Int, noise: F32) -> Gain {
+  Gain((F32(from * from) + noise / @noise).sqrt().to_int() else panic("a gain is finite"))
+}
+
 pub type Rester {
   pub readonly total: Gain,
+  most_noise: F32,
   rests: List<Rest>,
   pub readonly changes: u64 = 0,  // The points of the page where any rest starts or ends.
 }
 
+// `excesses` is none if the noise isn't evened, and then every microphone counts as being at the
+// room level. `errors` has how many dB off that is, for each that does.
 pub fn Rester.new(
   scene: Scene,
   depth: Depth,
+  excesses: List<F64?>?,
+  errors: [F64],
   scales: [Scale],
   solo_gain: Gain,
   total: Gain,
 ) -> Rester {
   rests = List.filled_by(scales.size, track => {
-    exact = F64(scales[track].alone(solo_gain, total)) * 10.0.pow(-depth / 20.0)
-    gain = Gain(exact.round().to_int() else panic("a gain is finite"))
-    Rest { gain, failed: failed_points(scene, track) }
+    gain = F64(scales[track].alone(solo_gain, total)) * 10.0.pow(-depth / 20.0)
+    excess = if excesses is some(known) { known[track] } else { none }
+    Rest {
+      gain: Gain(gain.round().to_int() else panic("a gain is finite")),
+      noise: unit_noise(excess, scales[track], solo_gain, total),
+      failed: failed_points(scene, track),
+    }
   })
 
-  Rester { total, rests }
+  Rester { total, most_noise: power_of(leeway - (errors.max() else 0.0)), rests }
 }
 
 // Returns the points of a track's `silent` and `noisy` passages, with a mask for each page. A hum
@@ -58,10 +83,57 @@ pub fn Rester.turn_to(edit self, page: Size, free: [u64]) {
   for rest in @rests { @changes |= edges(rest.allowed) }
 }
 
-// Takes every track's gain at a point, and raises those that are under their rests.
-pub fn Rester.raise(self, slot: Slot, gains: [Gain]) -> List<Gain> {
+// Takes every track's gain, where there's no fill.
+pub fn Rester.noise(self, gains: [Gain], controls: [Control]) -> Noise {
+  var noise = Noise {}
+  for track, gain in gains {
+    brought = @rests[track].added_noise(0, gain)
+    if controls[track] is :automatic {
+      noise.speakers += brought
+    } else {
+      noise.overrides += brought
+    }
+  }
+
+  noise
+}
+
+// Returns how much noise the rests may add. A noisier microphone's line or a loud override takes
+// the noise off the room level anyway, so then it's measured against that.
+fn Rester.headroom(self, noise: Noise) -> F32 {
+  level = max(max(noise.speakers, noise.overrides), 1.0)
+  max(@most_noise * level - noise.sum(), least_headroom)
+}
+
+// Takes every track's gain at a point, and raises those that are under their rests, as far as the
+// total and the noise allow.
+pub fn Rester.raise(self, slot: Slot, gains: [Gain], noise: Noise) -> List<Gain> {
   rests = @rests.map(rest => if has_slot(rest.allowed, slot) { rest.gain } else { Gain(0) })
-  raised_toward(gains, rests, @total)
+  var raised = raised_toward(gains, rests, @total)
+  added = List.filled_by(gains.size, i => @rests[i].added_noise(gains[i], raised[i]))
+  cap = cap_for(added, @headroom(noise)) else return raised
+  for track, edit gain in raised {
+    if added[track] > cap {
+      gain = min(gain, @rests[track].gain_adding(gains[track], cap))
+    }
+  }
+
+  raised
+}
+
+// Returns the most that each of these noises may be for their sum to fit, or none if it fits as it
+// is.
+fn cap_for(noises: [F32], headroom: F32) -> F32? {
+  if noises.sum() <= headroom { return none }
+
+  var left = headroom
+  for i, noise in noises.sorted_by(each => each) {
+    even_share = left / F32(noises.size - i)
+    if noise > even_share { return even_share }
+    left -= noise
+  }
+
+  none
 }
 
 // If there's too little of the total left, each gain goes the same part of the way to its rest.

@@ -1,6 +1,8 @@
 // With a depth, a closed microphone is turned down and not off.
 
-import automix { Balance, Curves, Depth, Edits, Gain, Listener, Mute, Override, Settings, Trim }
+import automix {
+  Balance, Curves, Depth, Edits, Evening, Gain, Listener, Mute, Override, Settings, Trim,
+}
 import random
 import ../demo/studio { Cue }
 import ./takes { Stage, Take, amplitude, checksum, hot_track, level_of, rows_in, rustle, speak }
@@ -124,6 +126,50 @@ test "a large cast rests on what the speakers leave of the total" {
   scene = stage.record(List.filled_by(count, track => speak(track, 1.0, 2.0)))
   gains = List.filled(count, gain) + List.filled(40 - count, rest)
   expect has_gains(scene.curves(Balance { evening: :off }, depth: 20.0), 1.2, 1.9, gains)
+}
+
+const roomy = Settings { total_gain: 8 * automix.unity }
+
+test "many microphones rest lower than the depth, if their noise would be too much" {
+  (count, evening) = (each(6, 24), each(Evening.all))
+  scene = two_lines(count)
+  curves = scene.curves(Balance { evening }, settings: roomy, depth: 12.0)
+  expect scene.holds_noise(curves, 0.0, 10.0, -62.0)
+  for row in rows_in(curves, 1.0, 4.0) {
+    expect row[1] == 1024 and row.count(gain => gain == row[0]) == count - 1
+    expect if count == 6 { row[0] == 257 } else { 110 <= row[0] <= 140 }
+  }
+}
+
+test "a noisy microphone rests lower than the depth, and the others are left as they are" {
+  scene = Stage { seconds: 6.0, noises: [-70.0, -70.0, -50.0, -70.0] }.record([speak(1, 1.0, 4.0)])
+  curves = scene.curves(depth: 20.0)
+  expect scene.holds_noise(curves, 0.0, 6.0, -70.0)
+  for row in rows_in(curves, 1.0, 4.0) {
+    expect row == [102, 1024, row[2], 102] and 55 <= row[2] <= 65
+  }
+
+  // With evening off, there's no level for such a set to keep to.
+  off = scene.curves(Balance { evening: :off }, depth: 20.0)
+  expect has_gains(off, 1.0, 4.0, [102, 1024, 102, 102])
+}
+
+test "in a noisier microphone's line, the others rest in full" {
+  scene = Stage { seconds: 6.0, noises: [-62.0, each(-60.5, -52.0), -62.0, -62.0] }.record([
+    speak(1, 1.0, 4.0),
+  ])
+  expect has_gains(scene.curves(depth: 12.0), 1.0, 4.0, [257, 1024, 257, 257])
+}
+
+test "rests count an override's noise, but a fully open one doesn't shut them" {
+  scene = two_lines(12)
+  half = Edits { overrides: [Override.steady(0, 0, 160_000, 724)] }
+  balance = each(Balance {}, Balance { trims: [Trim { track: 2, decibels: 0.1 }] })
+  expect scene.holds_noise(scene.curves(balance, half, roomy, 12.0), 0.0, 10.0, -62.0)
+
+  open = Edits { overrides: [Override.steady(0, 0, 160_000, 1024)] }
+  curves = two_lines().curves(balance, open, roomy, 20.0)
+  expect rows_in(curves, 1.0, 4.0).all(row => row[..2] == [1024, 724] and row[3..] == [102; 3])
 }
 
 // The checksums are from the package as it was before it had a depth.

@@ -9,7 +9,14 @@ import ./plain_listening { Reading, Scene, frames_in }
 fn rounded(gain: F32) -> Int { gain.round().to_int() else panic("a gain is finite") }
 
 // `noise` is the part of the room level that a gain of 1 brings.
-type Source { excess: F64?, noise: F32, most: Int, usual: Int, is_fit: List<Bool>, gain: Int = 0 }
+pub type Source {
+  pub excess: F64?,
+  noise: F32,
+  most: Int,
+  usual: Int,
+  is_fit: List<Bool>,
+  gain: Int = 0,
+}
 
 fn Source.noise_at(self, gain: Int) -> F32 { F32(gain * gain) * @noise }
 
@@ -52,7 +59,16 @@ fn fit_points(scene: Scene, controls: [List<Control>], track: Size, is_room: [Bo
   is_fit
 }
 
-pub type Filler { sources: List<Source>, total: Int, rise_time: Int, fall_time: Int }
+// The parts of the room level that the open microphones bring, once any fade is over.
+pub data Noise { speakers: F32 = 0.0, overrides: F32 = 0.0, fill: F32 = 0.0 }
+
+pub type Filler {
+  pub sources: List<Source>,
+  total: Int,
+  rise_time: Int,
+  fall_time: Int,
+  pub noise: Noise = Noise {},
+}
 
 // Returns none if evening leaves the mix as it is.
 pub fn filler_for(
@@ -135,6 +151,7 @@ pub fn Filler.step(edit self, point: Size, parts: [Part]) -> List<Int> {
 
   left = @total - kept.sum()
   goals = @goals(point, parts, kept, missing)
+  @noise = @noise_of(parts, kept, goals)
   fills = List.filled_by(parts.size, track => {
     if not parts[track].may_change() { return 0 }
     Source { gain, most, usual, .. } = @sources[track]
@@ -150,6 +167,20 @@ pub fn Filler.step(edit self, point: Size, parts: [Part]) -> List<Int> {
   }
 
   gains
+}
+
+fn Filler.noise_of(self, parts: [Part], kept: [Int], goals: [Int]) -> Noise {
+  var noise = Noise {}
+  for track, source in @sources {
+    if parts[track].control is :automatic {
+      noise.speakers += source.noise_at(kept[track])
+      noise.fill += source.noise_at(goals[track]) - source.noise_at(kept[track])
+    } else if not parts[track].is_dead {
+      noise.overrides += source.noise_at(kept[track])
+    }
+  }
+
+  noise
 }
 
 // Returns the gains that would bring the noise up to the room level.

@@ -245,6 +245,10 @@ pub fn plan(
   trims = trims_of(balance, scene.readings.size)
   var chooser = Chooser { microphones: List.filled(scene.readings.size, Microphone {}), trims }
   var filler = plain_filling.filler_for(scene, controls, settings, trims, balance.evening)
+  rester = depth.map(decibels => {
+    plain_resting.rester_for(scene, controls, settings, trims, balance.evening, filler, decibels)
+  })
+
   var rows = List<List<Gain>>()
   for point, row in controls {
     while chooser.frames_judged
@@ -263,10 +267,10 @@ pub fn plan(
       gains = evener.step(point, chooser.parts(scene, row, point, gains))
     }
 
-    if depth is some(decibels) {
+    if rester is some(resting) {
       working = free_tracks(scene, row, point).filter(track => not has_failed(scene, track, point))
-      rests = plain_resting.rests(working, settings, trims, decibels)
-      gains = plain_resting.raised(gains, rests, settings.total_gain)
+      noise = filler?.noise else resting.noise_without_fill(gains, row)
+      gains = resting.raised(gains, working, noise)
     }
 
     rows.push(gains.map(gain => Gain(gain)))
