@@ -341,7 +341,7 @@ fn Chooser.even(edit self, strips: [Strip], slot: Slot, carrier: Size?) -> Bool 
 
   // If the overrides come to more than the total, the plan is about to be refused.
   gains = sharing.share(@choice.wishes, @choice.controls, filler.total) else return true
-  is_settled = filler.step(slot, @choice.tracks, gains, @choice.controls, carrier)
+  is_settled = filler.step(slot, @choice.tracks, gains, @choice.controls, carrier, @rester)
   for track in filler.open { add_track(edit @choice.tracks, track) }
   @choice.wishes.clear()
   for track in @choice.tracks { @choice.wishes.push(filler.gain(track)) }

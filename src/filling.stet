@@ -7,6 +7,7 @@ import ./choosing { fade_in, fade_out }
 import ./edits { Layout }
 import ./listening { Scene }
 import ./pages { Slot, edges, has_slot, with_frames_after, with_frames_before }
+import ./resting { Need, Rester }
 import ./rooms { Noise, unit_noise }
 import ./sharing { Control, Gain }
 import ./trims { Scale }
@@ -24,6 +25,9 @@ const least_fill: F32 = 0.01
 // Fill comes from a microphone near the room level if it can, since that sounds most like the room
 // and follows it best. Their noise is compared in bands of this many dB, so that fill seldom moves.
 const band = 3.0
+
+// Fill gives way to the resting microphones in this many steps.
+const steps_down = 64
 
 // A microphone's part in a page of points, without evening. It's opened for its actor where it's
 // `speaking`. Where it's `fixed`, it has to have just that gain: in a line, or if it isn't free.
@@ -156,6 +160,7 @@ pub simd fn Filler.step(
   gains: [Gain],
   controls: [Control],
   carrier: Size?,
+  rester: Rester?,
 ) -> Bool {
   for track in @open { (@sources[track].kept, @sources[track].goal) = (0, 0) }
 
@@ -183,6 +188,7 @@ pub simd fn Filler.step(
   }
 
   @choose_fill(slot, missing, left)
+  if rester is some(resting) { left -= @make_room(resting, slot, left) }
   is_settled = @fade(slot, left)
   @rise_time = @fade_in_time
   is_settled
@@ -239,6 +245,56 @@ inline fn Filler.best_source(self, slot: Slot, missing: F32, left: Int) -> Size?
   }
 
   best.map(rank => rank.3)
+}
+
+// Lowers the fill's goals until the closed microphones can rest in full, or the noise would dip too
+// far. Returns how much of what's `left` they get, which fill has to leave them even as it fades.
+fn Filler.make_room(edit self, rester: Rester, slot: Slot, left: Int) -> Int {
+  var need = Need {}, spare = left, fills = List<Fill>()
+  for track, rest in rester.gains_at(slot) {
+    source = @sources[track]
+    least = max(source.kept, rest)
+    spare -= source.goal - source.kept
+    if source.goal > least {
+      fills.push(Fill { track, range: source.goal - least })
+    } else {
+      need.gain += least - source.goal
+      need.noise += source.noise_at(least) - source.noise_at(source.goal)
+    }
+  }
+
+  full = @noise()
+  var given = 0
+  while given < steps_down and not fills.is_empty() {
+    (noise, freed) = @after_giving(fills, full, given)
+    if rester.can_meet(need, noise, spare + freed) { break }
+
+    (less_noise, more_freed) = @after_giving(fills, full, given + 1)
+    if rester.is_too_quiet(need, less_noise, spare + more_freed) { break }
+    given += 1
+  }
+
+  for fill in fills {
+    @sources[fill.track].goal -= fill.given_up(given)
+    spare += fill.given_up(given)
+  }
+
+  min(need.gain, spare)
+}
+
+// A microphone whose goal can come down by as much as `range`.
+data Fill { track: Size, range: Int }
+
+inline fn Fill.given_up(self, steps: Int) -> Int { @range * steps / steps_down }
+
+// Returns the noise and how much of the total is freed, if the fills come down this many steps.
+inline fn Filler.after_giving(self, fills: [Fill], full: Noise, steps: Int) -> (Noise, Int) {
+  lost = fills.sum(fill => {
+    source = @sources[fill.track]
+    source.noise_at(source.goal) - source.noise_at(source.goal - fill.given_up(steps))
+  })
+
+  (Noise { ..full, fill: full.fill - lost }, fills.sum(fill => fill.given_up(steps)))
 }
 
 // Moves each gain one step toward its goal, and says whether none has changed. While one fill

@@ -35,6 +35,7 @@ fn Rest.gain_adding(self, from: Int, noise: F32) -> Gain {
 
 pub type Rester {
   pub readonly total: Gain,
+  least_noise: F32,
   most_noise: F32,
   rests: List<Rest>,
   pub readonly changes: u64 = 0,  // The points of the page where any rest starts or ends.
@@ -61,7 +62,12 @@ pub fn Rester.new(
     }
   })
 
-  Rester { total, most_noise: power_of(leeway - (errors.max() else 0.0)), rests }
+  Rester {
+    total,
+    least_noise: power_of(-leeway - (errors.min() else 0.0)),
+    most_noise: power_of(leeway - (errors.max() else 0.0)),
+    rests,
+  }
 }
 
 // Returns the points of a track's `silent` and `noisy` passages, with a mask for each page. A hum
@@ -81,6 +87,25 @@ pub fn Rester.turn_to(edit self, page: Size, free: [u64]) {
   for track, edit rest in @rests { rest.allowed = free[track] & ~rest.failed[page] }
   @changes = 0
   for rest in @rests { @changes |= edges(rest.allowed) }
+}
+
+// Returns each track's resting gain at a point, which is 0 if it may not rest.
+pub fn Rester.gains_at(self, slot: Slot) -> List<Gain> {
+  @rests.map(rest => if has_slot(rest.allowed, slot) { rest.gain } else { Gain(0) })
+}
+
+// What it would take of the total, and add to the noise, for every microphone to rest in full.
+pub data Need { gain: Int = 0, noise: F32 = 0.0 }
+
+// Says whether a need can be met, beside this noise and with this much left of the total.
+pub fn Rester.can_meet(self, need: Need, noise: Noise, left: Int) -> Bool {
+  need.gain <= left and need.noise <= @headroom(noise)
+}
+
+// Says whether the noise would be too low, even with as much of the need as can be met.
+pub fn Rester.is_too_quiet(self, need: Need, noise: Noise, left: Int) -> Bool {
+  part = if need.gain <= left { 1.0 } else { F32(left) / F32(need.gain) }
+  noise.sum() + part * part * need.noise < @least_noise
 }
 
 // Takes every track's gain, where there's no fill.
@@ -108,8 +133,7 @@ fn Rester.headroom(self, noise: Noise) -> F32 {
 // Takes every track's gain at a point, and raises those that are under their rests, as far as the
 // total and the noise allow.
 pub fn Rester.raise(self, slot: Slot, gains: [Gain], noise: Noise) -> List<Gain> {
-  rests = @rests.map(rest => if has_slot(rest.allowed, slot) { rest.gain } else { Gain(0) })
-  var raised = raised_toward(gains, rests, @total)
+  var raised = raised_toward(gains, @gains_at(slot), @total)
   added = List.filled_by(gains.size, i => @rests[i].added_noise(gains[i], raised[i]))
   cap = cap_for(added, @headroom(noise)) else return raised
   for track, edit gain in raised {

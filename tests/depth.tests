@@ -172,6 +172,41 @@ test "rests count an override's noise, but a fully open one doesn't shut them" {
   expect rows_in(curves, 1.0, 4.0).all(row => row[..2] == [1024, 724] and row[3..] == [102; 3])
 }
 
+test "fill gives up some of the total, so that the others can rest in full" {
+  scene = quiet_speaker()
+  curves = scene.curves(depth: 20.0)
+  for row in rows_in(curves, 1.0, 4.0) {
+    expect row[0] == 1024 and row.count(gain => gain == 102) == 4
+  }
+
+  expect curves.rows.all(row => row.all(gain => gain >= 102))
+  expect scene.holds_noise(curves, 0.0, 10.0, -62.0)
+}
+
+test "but the rests can't take so much that the noise dips" {
+  noises = [-68.0, -56.0] + List.filled(22, -62.0)
+  scene = Stage { seconds: 6.0, noises }.record([speak(0, 1.0, 4.0)])
+  curves = scene.curves(depth: each(12.0, 20.0, 30.0))
+  expect rows_in(curves, 1.0, 4.0).all(row => row[0] == 1024 and row.all(gain => gain >= 10))
+  expect scene.holds_noise(curves, 0.0, 6.0, -62.0)
+}
+
+test "fill makes room for a noisy microphone's rest" {
+  scene = Stage { seconds: 6.0, noises: [-68.0, -62.0, -52.0, -62.0] }.record([speak(0, 1.0, 4.0)])
+  curves = scene.curves(settings: roomy, depth: 12.0)
+  for (from, to) in [(1.0, 4.0), (5.0, 6.0)] {
+    expect rows_in(curves, from, to).all(row => row[2] == 257 and row.all(gain => gain >= 257))
+  }
+
+  expect scene.holds_noise(curves, 0.0, 6.0, -62.0)
+}
+
+test "no rest dips as fill moves from one microphone to another" {
+  (scene, edits) = takes.three_troubles(each(0..3))
+  curves = scene.curves(edits: edits, depth: 30.0)
+  expect curves.rows.all(row => [0, 1, 2, 5].all(track => row[track] >= 32))
+}
+
 // The checksums are from the package as it was before it had a depth.
 test "no depth gives the old mix, and a depth gives the same faults and the same mix in any blocks" {
   (scene, balance, depth, old_mix): (Take, Balance, Depth, u64) = match each(0..3) {

@@ -5,6 +5,7 @@ import ../src/rooms { Evening }
 import ../src/sharing { Control }
 import ./plain_levels
 import ./plain_listening { Reading, Scene, frames_in }
+import ./plain_resting { Rester }
 
 fn rounded(gain: F32) -> Int { gain.round().to_int() else panic("a gain is finite") }
 
@@ -133,8 +134,14 @@ pub data Part {
 
 fn Part.may_change(self) -> Bool { @is_free and not @is_in_line }
 
-// Returns each track's gain at the next point.
-pub fn Filler.step(edit self, point: Size, parts: [Part]) -> List<Int> {
+// Returns each track's gain at the next point. Just the `working` tracks may rest there.
+pub fn Filler.step(
+  edit self,
+  point: Size,
+  parts: [Part],
+  rester: Rester?,
+  working: [Size],
+) -> List<Int> {
   rise_time = if point == 0 { 1 } else { @rise_time }
   var kept = List<Int>(), missing = F32(1)
   for track, part in parts {
@@ -149,8 +156,12 @@ pub fn Filler.step(edit self, point: Size, parts: [Part]) -> List<Int> {
     if not part.is_dead { missing -= source.noise_at(kept[track]) }
   }
 
-  left = @total - kept.sum()
-  goals = @goals(point, parts, kept, missing)
+  var left = @total - kept.sum(), goals = @goals(point, parts, kept, missing)
+  if rester is some(resting) {
+    (lowered, set_aside) = resting.make_room(kept, goals, working, @noise_of(parts, kept, goals))
+    (goals, left) = (lowered, left - set_aside)
+  }
+
   @noise = @noise_of(parts, kept, goals)
   fills = List.filled_by(parts.size, track => {
     if not parts[track].may_change() { return 0 }

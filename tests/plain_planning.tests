@@ -263,12 +263,12 @@ pub fn plan(
 
     demand = max(wishes.sum(), max(left, 1))
     var gains = List.filled_by(row.size, i => wishes[i] * left / demand + reserved_by(row[i]))
+    working = free_tracks(scene, row, point).filter(track => not has_failed(scene, track, point))
     if edit filler is some(evener) {
-      gains = evener.step(point, chooser.parts(scene, row, point, gains))
+      gains = evener.step(point, chooser.parts(scene, row, point, gains), rester, working)
     }
 
     if rester is some(resting) {
-      working = free_tracks(scene, row, point).filter(track => not has_failed(scene, track, point))
       noise = filler?.noise else resting.noise_without_fill(gains, row)
       gains = resting.raised(gains, working, noise)
     }

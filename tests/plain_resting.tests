@@ -21,7 +21,13 @@ pub fn has_failed(scene: Scene, track: Size, point: Size) -> Bool {
 }
 
 // `noises` has the part of the room level that a gain of 1 brings on each track.
-pub type Rester { rests: List<Int>, noises: List<F32>, total: Int, most_noise: F32 }
+pub type Rester {
+  rests: List<Int>,
+  noises: List<F32>,
+  total: Int,
+  least_noise: F32,
+  most_noise: F32,
+}
 
 pub fn rester_for(
   scene: Scene,
@@ -44,6 +50,7 @@ pub fn rester_for(
       F32(10.0.pow(excess / 10.0)) / (F32(max(min(solo, total), 1)) * factors[track]).powi(2)
     }),
     total,
+    least_noise: F32(10.0.pow((-1.5 - (errors.min() else 0.0)) / 10.0)),
     most_noise: F32(10.0.pow((1.5 - (errors.max() else 0.0)) / 10.0)),
   }
 }
@@ -82,6 +89,50 @@ pub fn Rester.noise_without_fill(self, gains: [Int], controls: [Control]) -> Noi
   noise
 }
 
+fn Rester.headroom(self, noise: Noise) -> F32 {
+  Noise { speakers, overrides, fill } = noise
+  max(@most_noise * max(1.0, max(speakers, overrides)) - (speakers + overrides + fill), 0.06)
+}
+
+fn Rester.noise_between(self, lower: [Int], higher: [Int]) -> F32 {
+  List
+    .filled_by(
+      lower.size,
+      i => F32(higher[i].pow(2)) * @noises[i] - F32(lower[i].pow(2)) * @noises[i],
+    )
+    .sum()
+}
+
+// Returns the goals once fill has given way, and how much of the total is set aside for the rests.
+// `noise` is what the goals bring before that.
+pub fn Rester.make_room(
+  self,
+  kept: [Int],
+  goals: [Int],
+  working: [Size],
+  noise: Noise,
+) -> (List<Int>, Int) {
+  floors = List.filled_by(kept.size, i => max(kept[i], if working.has(i) { @rests[i] } else { 0 }))
+  wanted = List.filled_by(kept.size, i => max(goals[i], floors[i]))
+  (need, added) = (wanted.sum() - goals.sum(), @noise_between(goals, wanted))
+  var lowered = copy goals
+  for step in 0..=64 {
+    tried = List.filled_by(kept.size, i => goals[i] - (wanted[i] - floors[i]) * step / 64)
+    rest = Noise { ..noise, fill: noise.fill - @noise_between(tried, goals) }
+    left = @total - tried.sum()
+    part = if need <= left { 1.0 } else { F32(left) / F32(need) }
+    if step > 0
+        and rest.speakers + rest.overrides + rest.fill + part * part * added < @least_noise {
+      break
+    }
+
+    lowered = tried
+    if need <= left and added <= @headroom(rest) { break }
+  }
+
+  (lowered, min(need, @total - lowered.sum()))
+}
+
 // Returns the gains at a point, given the open microphones' gains and noise. Just the `working`
 // tracks may rest.
 pub fn Rester.raised(self, gains: [Int], working: [Size], noise: Noise) -> List<Int> {
@@ -93,9 +144,7 @@ pub fn Rester.raised(self, gains: [Int], working: [Size], noise: Noise) -> List<
   })
 
   added = List.filled_by(gains.size, i => F32(afforded[i].pow(2) - gains[i].pow(2)) * @noises[i])
-  Noise { speakers, overrides, fill } = noise
-  level = max(1.0, max(speakers, overrides))
-  var headroom = max(@most_noise * level - (speakers + overrides + fill), 0.06)
+  var headroom = @headroom(noise)
   if added.sum() <= headroom { return afforded }
 
   // The quietest are served first, until there's too little for all the others to have as much.
