@@ -1,9 +1,9 @@
-// What has to hold with any trims and evening, on made-up scenes.
+// What has to hold with any trims, evening and depth, on made-up scenes.
 
 import automix { Balance, Curves, Edits, Evening, Gain, Mute, Override, Settings, Trim, unity }
 import random { Rng }
 import ../demo/studio { Cue }
-import ./generated { any_balance, any_edits, one_of }
+import ./generated { any_balance, any_depth, any_edits, one_of }
 import ./takes { Stage, Take, amplitude, rows_in, rustle, speak }
 
 fn between(edit rng: Rng, low: F64, high: F64) -> F64 { low + (high - low) * rng.float() }
@@ -127,8 +127,11 @@ test "with no trims, evening changes nothing for noises within 1 dB of one anoth
   scene = any_troubled_take(edit rng, stage, any_lines(edit rng, stage.noises.size))
   (edits, settings) = (some_edits(edit rng, scene), any_settings(edit rng))
   evening = one_of(edit rng, [Evening.to_median, :to_noisiest])
-  expect scene.curves(Balance { evening }, edits, settings).rows
-    == scene.curves(Balance { evening: :off }, edits, settings).rows
+  heard = automix.listen(scene.tracks, stage.sample_rate)
+  for depth in [none, some(any_depth(edit rng))] {
+    expect automix.plan(heard, edits, settings, Balance { evening }, depth).rows
+      == automix.plan(heard, edits, settings, Balance { evening: :off }, depth).rows
+  }
 }
 
 test "no microphone gets more than its actor would alone, and overrides keep their gains" (
@@ -161,8 +164,96 @@ test "a track that's muted throughout has no effect, whatever its sound and its 
   // Two mutes can cover the scene between them.
   middle = 1 + rng.below(scene.tracks[0].size)
   edits = Edits { mutes: [Mute { track: last, to: middle }, Mute { track: last, from: middle }] }
-  with_it =
-    automix.mix(scene.tracks, stage.sample_rate, edits, balance: Balance { ..balance, trims })
-  without = automix.mix(scene.tracks[..last], stage.sample_rate, balance: balance)
-  expect with_it.samples.map(x => x.bits()) == without.samples.map(x => x.bits())
+  (all, others) = (scene.tracks, scene.tracks[..last])
+  (heard, fewer) =
+    (automix.listen(all, stage.sample_rate), automix.listen(others, stage.sample_rate))
+  for depth in [none, some(any_depth(edit rng))] {
+    with_it = automix.plan(heard, edits, balance: Balance { ..balance, trims }, depth: depth)
+    without = automix.plan(fewer, balance: balance, depth: depth)
+    expect automix.render(with_it, all, 0).map(x => x.bits())
+      == automix.render(without, others, 0).map(x => x.bits())
+  }
+}
+
+// Returns the power of the noise that gets through at each point, in parts of the room level's.
+fn noise_through(rows: [List<Gain>], noises: [F64], room: F64) -> List<F64> {
+  factors = noises.map(noise => amplitude(noise - room) / F64(unity))
+  rows.map(row => List.filled_by(row.size, i => (F64(row[i]) * factors[i]).powi(2)).sum())
+}
+
+fn holds_noise_at_a_depth(seed: u32) -> Bool {
+  var rng = random.new(seed)
+  spread = one_of(edit rng, [0.0, 1.0, 6.0, 20.0])
+  var stage = any_stage(edit rng, spread)
+  stage.noises = stage.noises.flat_map(noise => List.filled(1 + rng.below(3), noise))
+  (count, evening) = (stage.noises.size, one_of(edit rng, [Evening.to_median, :to_noisiest]))
+  lines = any_lines(edit rng, count)
+  heard = automix.listen(stage.record(lines).tracks, stage.sample_rate)
+  settings = Settings { total_gain: Gain(one_of(edit rng, [1200, 2048, 8192])) }
+  plain = automix.plan(heard, Edits {}, settings, Balance { evening })
+  rested = automix.plan(heard, Edits {}, settings, Balance { evening }, any_depth(edit rng))
+  room = stage.noises.sorted()[if evening is :to_median { (count - 1) / 2 } else { count - 1 }]
+  (least, most) = (amplitude(-2.0).powi(2), amplitude(2.0).powi(2))
+  for i in 0..11 {
+    from = 0.5 * F64(i)
+    rows = rows_in(rested, from, from + 0.5)
+    before = noise_through(rows_in(plain, from, from + 0.5), stage.noises, room)
+    after = noise_through(rows, stage.noises, room)
+    mean = after.sum() / F64(after.size)
+    may_rise =
+      lines.any(line => stage.noises[line.track] > room and line.from - 1.0 < from < line.to + 1.0)
+    may_dip = before.any(power => power < least)  // Too little is left to fill it.
+    if (mean > most and not may_rise) or (mean < least and not may_dip) { return false }
+
+    // Even then, only a fade can make it worse.
+    for k in 1..rows.size - 1 {
+      if rows[k - 1] == rows[k] == rows[k + 1] and after[k] < min(before[k], least) { return false }
+    }
+  }
+
+  true
+}
+
+test "at any depth, the noise holds wherever it does with none" (seed: u32) {
+  expect holds_noise_at_a_depth(seed)
+}
+
+test "so it does where fill has given way in a pause, just beside a line that it can't fill" {
+  expect holds_noise_at_a_depth(each<u32>(964_857_185, 3862, 3988))
+}
+
+test "a depth takes no gain from an actor during their line, and fades them in no later" (
+  seed: u32,
+) {
+  var rng = random.new(seed)
+  stage = any_stage(edit rng, one_of(edit rng, [0.0, 20.0]))
+  lines = any_lines(edit rng, stage.noises.size)
+  scene = stage.record(lines + [Cue { ..lines[0], track: rng.below(stage.noises.size) }])
+  heard = automix.listen(scene.tracks, stage.sample_rate)
+  edits = Edits { overrides: some_edits(edit rng, scene).overrides }
+  trims = [Trim { track: 0, decibels: between(edit rng, -2.0, 2.0) }]
+  (settings, balance) =
+    (any_settings(edit rng), Balance { trims, evening: one_of(edit rng, Evening.all) })
+  plain = automix.plan(heard, edits, settings, balance)
+  rested = automix.plan(heard, edits, settings, balance, any_depth(edit rng))
+  for line in lines {
+    for i, row in rows_in(plain, line.from, line.to) {
+      expect rows_in(rested, line.from, line.to)[i][line.track] >= row[line.track]
+    }
+  }
+}
+
+test "with room for the rests, a depth only raises each gain to its rest" (seed: u32) {
+  var rng = random.new(seed)
+  stage = any_stage(edit rng, one_of(edit rng, [0.0, 6.0]))
+  (count, from) = (stage.noises.size, between(edit rng, 0.0, 5.0))
+  scene = stage.record(any_lines(edit rng, count) + [rustle(rng.below(count), from, from + 1.0)])
+  heard = automix.listen(scene.tracks, stage.sample_rate)
+  (settings, balance) =
+    (Settings { total_gain: 8 * unity }, Balance { evening: one_of(edit rng, Evening.all) })
+  depth = between(edit rng, 24.0, 48.0)
+  rest = Gain((1024.0 * amplitude(-depth)).round().to_int_clamped())
+  expect automix.plan(heard, Edits {}, settings, balance, depth).rows
+    == automix.plan(heard, Edits {}, settings, balance).rows
+      .map(row => row.map(gain => Gain(max(gain, rest))))
 }

@@ -207,6 +207,14 @@ test "no rest dips as fill moves from one microphone to another" {
   expect curves.rows.all(row => [0, 1, 2, 5].all(track => row[track] >= 32))
 }
 
+test "a fade runs straight from the rest and back, even where the total holds the rests down" {
+  curves = two_lines(each(6, 11, 24)).curves(depth: each(12.0, 20.0))
+  (rising, falling) =
+    (rows_in(curves, 5.0, 6.0).map(row => row[4]), rows_in(curves, 5.0, 6.0).map(row => row[1]))
+  expect rising.is_sorted() and falling.reversed().is_sorted()
+  expect rising[0] > 0 and rising.last() == 1024 and falling.reversed()[0] == rising[0]
+}
+
 // The checksums are from the package as it was before it had a depth.
 test "no depth gives the old mix, and a depth gives the same faults and the same mix in any blocks" {
   (scene, balance, depth, old_mix): (Take, Balance, Depth, u64) = match each(0..3) {
