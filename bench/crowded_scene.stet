@@ -5,9 +5,10 @@
 // The hour is made of two takes, which are too large for any cache. They need about 545 MB. The
 // first argument sets the number of minutes. The second sets another size of block, which has to
 // divide six seconds evenly, and leaves the checksum as it is. The third sets the microphones up
-// to that many dB too hot or too low, so that their noise has to be evened.
+// to that many dB too hot or too low, so that their noise has to be evened. The fourth is a
+// depth.
 
-import automix { Curves, Edits, Listener, Mute, Override, Point }
+import automix { Curves, Depth, Edits, Listener, Mute, Override, Point }
 import random
 import ../demo/studio { Cue, Studio }
 
@@ -131,6 +132,7 @@ fn main() {
   minutes = Env.args().first()?.to_int() else 60
   block_size = Env.args().get(1)?.to_int() else usual_block_size
   mismatch = Env.args().get(2)?.to_float() else 0.0
+  depth = Env.args().get(3).map(text => Depth(text.to_float() else panic("a depth is a number")))
   if block_size <= 0 or 6 * sample_rate % block_size != 0 {
     panic("the block size has to divide six seconds evenly")
   }
@@ -151,11 +153,11 @@ fn main() {
   scene = listener.finish()
 
   listened = Clock.monotonic()
-  var edits = Edits {}, rng = random.new(1), curves = automix.plan(scene)
+  var edits = Edits {}, rng = random.new(1), curves = automix.plan(scene, depth: depth)
   for _ in 0..5 {
     checksum.add(curves.gains_at(rng.below(scene.timeline.length)).find_max_by(gain => gain) else 0)
     add_edits(edit edits, edit rng, scene.timeline.length)
-    curves = automix.plan(scene, edits)
+    curves = automix.plan(scene, edits, depth: depth)
   }
 
   planned = Clock.monotonic()
