@@ -6,7 +6,7 @@ import ./hums { settling }
 import ./listening { Scene }
 import ./pages { Slot, edges, has_slot, page_size, with_frames_around }
 import ./rooms { Noise, power_of, unit_noise }
-import ./sharing { Control, Gain }
+import ./sharing { Control, Gain, unity }
 import ./trims { Scale }
 
 // How many dB a closed microphone rests under the gain that its actor would get alone.
@@ -29,8 +29,9 @@ type Rest {
 fn Rest.added_noise(self, from: Int, to: Int) -> F32 { F32(to * to - from * from) * @noise }
 
 // Returns the highest gain that adds no more than this noise to what `from` brings.
-fn Rest.gain_adding(self, from: Int, noise: F32) -> Gain {
-  Gain((F32(from * from) + noise / @noise).sqrt().to_int() else panic("a gain is finite"))
+fn Rest.gain_adding(self, from: Gain, noise: F32) -> Gain {
+  highest = (F32(Int(from).pow(2)) + noise / @noise).sqrt()
+  Gain(highest.to_int(from, 8 * unity) else panic("adding noise takes no gain away"))
 }
 
 pub type Rester {
@@ -133,6 +134,10 @@ fn Rester.headroom(self, noise: Noise) -> F32 {
 // Takes every track's gain at a point, and raises those that are under their rests, as far as the
 // total and the noise allow.
 pub fn Rester.raise(self, slot: Slot, gains: [Gain], noise: Noise) -> List<Gain> {
+  // No microphone loses gain, and none has to be turned down again to fit in the total.
+  claim result.size == gains.size and result.sum() <= @total
+  claim every track, gain in result { gain >= gains[track] }
+
   var raised = raised_toward(gains, @gains_at(slot), @total)
   added = List.filled_by(gains.size, i => @rests[i].added_noise(gains[i], raised[i]))
   cap = cap_for(added, @headroom(noise)) else return raised
@@ -164,8 +169,18 @@ fn cap_for(noises: [F32], headroom: F32) -> F32? {
 fn raised_toward(gains: [Gain], rests: [Gain], total: Gain) -> List<Gain> {
   require gains.size == rests.size, gains.sum(gain => Int(gain)) <= total
 
+  claim result.size == gains.size and result.sum() <= total
+  claim every i, gain in result { gains[i] <= gain <= max(gains[i], rests[i]) }
+
   lifts = List.filled_by(gains.size, i => max(Int(rests[i]) - gains[i], 0))
   left = Int(total) - gains.sum(gain => Int(gain))
   demand = max(lifts.sum(), max(left, 1))
-  List.filled_by(gains.size, i => Gain(gains[i] + lifts[i] * left / demand))
+  var raised = List<Gain>()
+  for i, gain in gains {
+    invariant (raised.sum() - gains[..i].sum()) * demand <= lifts[..i].sum() * left
+
+    raised.push(Gain(gain + lifts[i] * left / demand))
+  }
+
+  raised
 }
