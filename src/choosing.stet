@@ -243,7 +243,6 @@ pub simd fn Chooser.choose(
     slot + 1
   }
 
-  proof none_before_the_next(changes, slot)
   prove every strip in strips {
     every later in slot..next { strip.control(later) == strip.control(slot) }
   } by {

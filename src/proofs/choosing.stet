@@ -16,14 +16,6 @@ spec fn have_same_strips(a: [Microphone], b: [Microphone]) -> Bool {
   a.size == b.size and every track in 0..a.size { a[track].strip == b[track].strip }
 }
 
-proof fn none_before_the_next(changes: u64, slot: Slot) {
-  claim every later in 0..page_size {
-    if slot < later < (changes & mask_from(slot + 1)).trailing_zeros() {
-      not has_slot(changes, later)
-    }
-  }
-}
-
 proof fn control_holds_between_changes(strip: Strip, changes: u64, slot: Slot, next: Size) {
   require strip.only_changes_at(changes), next <= page_size
   require every later in slot + 1..next { not has_slot(changes, later) }
