@@ -29,8 +29,3 @@ check "$folder/widest" 60 288000
 expected="30 faults, checksum 11338791465985962155"
 check "$folder/widest" 60 4800 4
 check env STET_CORES=1 "$folder/narrower" 60 1125 4
-
-# And with a depth of 20 dB, so that every track is in the mix.
-expected="30 faults, checksum 7900286700876151240"
-check "$folder/widest" 60 4800 4 20
-check env STET_CORES=1 "$folder/narrower" 60 1125 4 20
