@@ -2,7 +2,7 @@
 
 ## Open questions
 - **What should give way when the resting gains don't fit?** A large cast's would pass the total (rule 1), and a noisy microphone's, or many together, would raise the noise (rule 6). Actors keep their gains, so fill gives way as far as rule 6 allows, and then the microphones rest lower than the depth says. With the usual total, 40 tracks rest at 26 (-32 dB) beside one speaker, and at 0 beside four.
-- **Should a failed microphone rest?** It isn't closed just because its actor isn't speaking, and its hum would spoil the mix (rules 6 and 7). So one that's `silent` or `noisy` is still turned right off, and a whisper there is lost, though the passage is reported.
+- **Should a failed microphone rest?** It isn't closed just because its actor isn't speaking, and its hum would spoil the mix (rules 6 and 7). So one that's `silent` or `noisy` is still turned right off, and a whisper there is lost, though the passage is reported. One that's `clipping` or `damaged` is still in use, so it rests.
 
 ## Rules that must always hold
 1. The microphones' gains never add up to more than the total, at any sample, with any trims, evening and depth. That's their plain sum, with the resting gains.
@@ -57,5 +57,6 @@
 - With a depth, a microphone whose actor isn't speaking rests that far under what its actor would get alone, after the trim and within the total, to the nearest whole gain. It fades up from rest and back down to it, with no dip, for a line, a pause or fill.
 - A microphone has no rest where it's muted or overridden, in a `silent` passage, or within 200 ms of a `noisy` one. It leaves and regains its rest in one frame.
 - Resting microphones share what the others leave of the total, in proportion. So they may dip while two others cross-fade.
-- They may move the noise 1.5 dB from the room level, less the most that a microphone which counts as being at that level is off it. Within that, fill gives way to them. Past it, those that bring the most noise are turned down first.
+- Rests may move the noise 1.5 dB from the room level, or as little as 0.4 dB if the microphones that count as being at that level are a little off it. Within that, fill gives way to them. Past it, those that bring the most noise are turned down first.
+- Where a noisier microphone's line or an override brings more than the room level, rests are measured against that. They may always add 6% of the room level's power.
 - With evening off, every resting microphone counts as being at the room level.

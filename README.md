@@ -102,6 +102,32 @@ Where the open microphones are too quiet, others fade in to fill, with what the 
 
 With no trims, and noises within 1 dB of one another, evening changes nothing.
 
+## Turning closed microphones down, not off
+When actors stand far apart, a sob or a whisper that isn't recognized as speech is in no open microphone, so it vanishes from the mix. Give `mix` or `plan` a depth, and closed microphones stay faintly up, so that you can hear that there's something to look for. **A smaller depth lets in more rustle,** and more bleed too, since a rustle may really be a whisper.
+
+```stet
+import studio/automix
+
+fn gentle_mix(tracks: [List<F32>]) -> List<F32> {
+  automix.mix(tracks, 48_000, depth: 20.0).samples  // Closed microphones rest at 102, not 0.
+}
+```
+
+A closed microphone rests that many dB under the gain that its actor would get alone, with its trim, and the curves show it. It fades up from rest for a line, a pause or fill, and back down to rest. Actors keep all their gain. A depth changes no fault or suggested trim, and changing it needs no second listen.
+
+There's none unless you give one. It's a `Depth`, from 12 to 48 dB, so one that's out of range doesn't compile, or panics if it's computed. Check a number from a user with `Depth.of`.
+
+A microphone gets less than its rest in these cases:
+
+| Where | What it gets |
+|-|-|
+| It's muted or overridden | Just what the edit says |
+| It's `silent` or `noisy` | Nothing, so that a hum stays out |
+| The rests would pass the total | Its share of what the open microphones leave. **A large cast needs a larger `total_gain`.** At 20 dB, the usual one covers ten beside a lone speaker, and none beside four speakers |
+| The rests would move the noise over about 1.5 dB from the room level | Less, starting with the microphones that bring the most noise. Matched ones reach that with about 6 at a depth of 12 dB, or 35 at 20 dB |
+
+Fill gives way before the rests do, as long as the noise holds.
+
 ## Faults
 | Kind | What was found | What the mixer does |
 |-|-|-|
@@ -125,7 +151,7 @@ The level is a `SilenceLevel`, so one that's out of range doesn't compile, or pa
 ## How it works
 Each track runs in one of sixteen SIMD lanes. Recursive filters split it into a thump, a voice and a scratch band (src/filters.stet), and each frame is held back until it's known whether it's under the silence level (src/silence.stet). Each band has a drifting noise estimate, and a state machine tells speech from rustle (src/detector.stet). Its readings are kept 64 frames to a page, mostly as bit masks (src/pages.stet), and hums are picked out of them (src/hums.stet). Then the tracks are compared to find whose speech is whose (src/judging.stet), microphones are faded in and out wherever that changes (src/choosing.stet), and the total is shared out (src/sharing.stet).
 
-Listening also meters each track's whole sound (src/metering.stet), and notes where it couldn't fill (src/backgrounds.stet). That gives the noise figures (src/figures.stet) and the room level (src/rooms.stet). Evening starts from the gains that there would be without it, leaves the speakers' alone, and spends the rest of the total on fill (src/filling.stet).
+Listening also meters each track's whole sound (src/metering.stet), and notes where it couldn't fill (src/backgrounds.stet). That gives the noise figures (src/figures.stet) and the room level (src/rooms.stet). Evening starts from the gains that there would be without it, leaves the speakers' alone, and spends the rest of the total on fill (src/filling.stet). With a depth, any gain that's still under its rest is then raised to it (src/resting.stet).
 
 ## Speed
 bench/crowded_scene.stet takes an hour of 40 tracks at 48 kHz in blocks of 4,800 samples. These times are from a shared AMD EPYC, and vary by a fifth.
@@ -138,15 +164,17 @@ bench/crowded_scene.stet takes an hour of 40 tracks at 48 kHz in blocks of 4,800
 
 If the noise has to be evened, each plan takes about 12 ms more.
 
+With a depth, every track has to be read and mixed. A plan takes about four times as long and rendering about ten times, which doubles the whole. It can take 40 MB more.
+
 The scene takes 36 MB and each plan's curves take 35 MB, so the peak is about 110 MB beyond the audio if you hold one plan while making the next.
 
 Each group of up to sixteen tracks is heard on its own core, if the blocks are long enough to be worth sharing. The answers are the same on any number of cores, and `STET_CORES` limits them. A program that uses several cores doesn't get huge pages by itself, so if yours keeps a lot of audio in short lists, try `cores.use_huge_pages()`.
 
 ## What's proved, and what's tested
-These are proved of `mix`, `plan` and `render` themselves, with any trims and evening. The claims are in automix.stet, src/rules.stet and proved.stet.
+These are proved of `mix`, `plan` and `render` themselves, with any trims, evening and depth. The claims are in automix.stet, src/rules.stet and proved.stet.
 - **The total.** At every sample, the curves' gains add up to no more than the total.
 - **Mutes.** A track's gain is 0 at every muted sample. With those curves, putting anything else in place of the muted samples leaves the mix the same to the last bit.
-- **Overrides.** An overridden track has the gain that was drawn at each point, rounded down, unless a mute or a later override takes in that point. At every overridden sample, its gain is the same whatever was heard and whatever the settings and the balance are.
+- **Overrides.** An overridden track has the gain that was drawn at each point, rounded down, unless a mute or a later override takes in that point. At every overridden sample, its gain is the same whatever was heard and whatever the settings, the balance and the depth are.
 - **The mix.** It's exactly as long as its tracks. Each sample is the sum of the tracks' samples at that same position, times what `gains_at` gives there, with damaged samples as silence. So with the same curves, the size and order of the rendered blocks change nothing.
 - **What's accepted.** Edits are refused only if one names no track, has no points, has positions that don't increase, or starts after the end, or if the overrides in force at some point come to more than the total. `plan` then names the first such point. Trims are refused only if one names no track. A block is refused only if it has the wrong shape, or runs past the end. All of those are always refused.
 
@@ -157,7 +185,7 @@ Where the proofs stop:
 
 The rest is only tested:
 - That listening in blocks of any size gives the same faults, suggestions and curves, and so the same mix. The tests have up to 70 tracks with edits, and an optimized hour in five sizes of block.
-- That a track which is muted throughout has no effect on the other tracks' gains, with any trims and evening. Nor does an untrimmed one that's dead throughout.
+- That a track which is muted throughout has no effect on the other tracks' gains, with any trims, evening and depth. Nor does an untrimmed one that's dead throughout.
 - That readings, faults, suggestions, noise figures, curves and their corners are exactly those of a plain version (in tests/), which goes a track and a frame at a time.
 - That the lanes agree with plain filters and a plain state machine.
 - Opening for speech, keeping out rustle and finding faults. The tests have crowds of up to sixteen, and hums that are clipped, damaged or interrupted.
@@ -165,17 +193,20 @@ The rest is only tested:
 - What trims do to the gains, and how near the suggestions come.
 - Holding the noise at the room level, within the limits below. The tests have noise floors up to 20 dB apart, and up to sixteen speakers.
 - That evening takes no gain from an actor's line, keeps fill off rustling and failed microphones, and changes nothing for matched ones.
+- What a depth does: the resting gains and their fades, that it takes no gain from an actor's line, that failed microphones stay off, and that the noise still holds. That a mix with no depth is what it was is checked by checksums.
 
 ## Limits
 - **It has only been tried on synthetic voices** (demo/studio.stet), so listen to the first real scenes.
-- Speech is recognized by its vowels. A whisper, or a line under a rustle as loud as itself, may not open its microphone, and a dull rubbing sound may.
+- Speech is recognized by its vowels. A whisper, or a line under a rustle as loud as itself, may not open its microphone, and a dull rubbing sound may. A depth keeps such a line faintly in the mix.
 - An actor who speaks 6 dB or more below another at the same time may be opened late or cut. At 12 dB below, that's a tenth to a fifth of the time.
 - The noise dips when more than four actors speak at once: by 3 dB for eight, and 6 dB for sixteen. A total of 4 times unity holds it for sixteen.
 - Noise figures need a quarter of a second of pause in all, not counting 0.15 s on each side of any speech. With less, every microphone counts as being at the room level.
-- One figure can't follow a microphone whose own noise changes, so a new hiss that's too soft to be `noisy` may be heard in fill. A new sound that's equally loud in all the microphones narrows their differences, and fill can then leave it about 3 dB too loud in a quiet microphone's line.
+- One figure can't follow a microphone whose own noise changes, so a new hiss that's too soft to be `noisy` may be heard in fill, or at rest. A new sound that's equally loud in all the microphones narrows their differences, and fill can then leave it about 3 dB too loud in a quiet microphone's line.
 - Evening only protects a line that's recognized as speech. A whisper is a pause, which the actor's own microphone may no longer carry.
 - If the room jumps by 8 dB or more in a pause, that can pass for a line, and open a noisier microphone for about a second and a half.
 - Fill brings a little of the speaker's bleed with it. It can also bring a rustle that's no louder than that bleed.
+- Where the total is nearly used up, the resting microphones dip for a moment while two others cross-fade.
+- A resting microphone lets in any noise of its own that isn't `noisy`, including a short hum or a burst of clipping.
 - A crowd that talks on with no pause can lose parts of its lines. Spread over 24 microphones, eight actors lost nothing in 30 s, and the worst-served of sixteen lost 7%. Side by side, the worst in 1,000 short scenes lost 6% among four, 17% among eight and a quarter among twelve or more.
 - A bystander's microphone in such a crowd may be reported as `noisy`. That starts at about eight ordinary voices, or four raised ones.
 - The microphones' levels have to be matched to within about 3 dB, after their trims. One that's 6 dB too loud opens for most of its neighbor's lines.
