@@ -205,6 +205,7 @@ The rest is only tested:
 - Evening only protects a line that's recognized as speech. A whisper is a pause, which the actor's own microphone may no longer carry.
 - If the room jumps by 8 dB or more in a pause, that can pass for a line, and open a noisier microphone for about a second and a half.
 - Fill brings a little of the speaker's bleed with it. It can also bring a rustle that's no louder than that bleed.
+- With evening, a whisper that its own microphone happens to carry as fill is turned down a little if fill gives way to the rests, or as far as its rest if they bring all the noise.
 - Where the total is nearly used up, the resting microphones dip for a moment while two others cross-fade.
 - A resting microphone lets in any noise of its own that isn't `noisy`, including a short hum or a burst of clipping.
 - A crowd that talks on with no pause can lose parts of its lines. Spread over 24 microphones, eight actors lost nothing in 30 s, and the worst-served of sixteen lost 7%. Side by side, the worst in 1,000 short scenes lost 6% among four, 17% among eight and a quarter among twelve or more.
