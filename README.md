@@ -171,17 +171,22 @@ The scene takes 36 MB and each plan's curves take 35 MB, so the peak is about 11
 Each group of up to sixteen tracks is heard on its own core, if the blocks are long enough to be worth sharing. The answers are the same on any number of cores, and `STET_CORES` limits them. A program that uses several cores doesn't get huge pages by itself, so if yours keeps a lot of audio in short lists, try `cores.use_huge_pages()`.
 
 ## What's proved, and what's tested
-These are proved of `mix`, `plan` and `render` themselves, with any trims, evening and depth. The claims are in automix.stet, src/rules.stet and proved.stet.
+These are proved, with any trims, evening and depth. The claims are in automix.stet, src/rules.stet and proved.stet.
 - **The total.** At every sample, the curves' gains add up to no more than the total.
-- **Mutes.** A track's gain is 0 at every muted sample. With those curves, putting anything else in place of the muted samples leaves the mix the same to the last bit.
-- **Overrides.** An overridden track has the gain that was drawn at each point, rounded down, unless a mute or a later override takes in that point. At every overridden sample, its gain is the same whatever was heard and whatever the settings, the balance and the depth are.
-- **The mix.** It's exactly as long as its tracks. Each sample is the sum of the tracks' samples at that same position, times what `gains_at` gives there, with damaged samples as silence. So with the same curves, the size and order of the rendered blocks change nothing.
-- **What's accepted.** Edits are refused only if one names no track, has no points, has positions that don't increase, or starts after the end, or if the overrides in force at some point come to more than the total. `plan` then names the first such point. Trims are refused only if one names no track. A block is refused only if it has the wrong shape, or runs past the end. All of those are always refused.
+- **Mutes.** A track's gain is 0 at every muted sample. Once the curves are planned, nothing that you put in place of the muted samples changes a bit of the mix.
+- **Overrides.** At each point (about every 10 ms), an overridden track has the gain that you drew, rounded down, unless a mute or a later override takes in that point. Neither the audio nor any setting changes its gain at an overridden sample.
+- **The mix.** It's exactly as long as its tracks. Each sample is the sum of the tracks' samples at that same position, each times its gain from `gains_at`, with damaged samples as silence. So with the same curves, you can render blocks of any size, in any order.
+- **What's refused.** These are always refused, and nothing else is:
+  - An edit or a trim that names no track.
+  - An edit that's empty, has positions that don't increase, or starts after the end.
+  - Overrides that come to more than the total at some point. An `over_total` from `plan` names the first such point.
+  - A block that has the wrong number of tracks, has tracks of different lengths, or runs past the end.
 
 Where the proofs stop:
-- They're about calls that return or fail. That no call panics is only tested. Indexes and sums that aren't proved safe are checked as the code runs, and so are the arguments of `gains_at` and `points`.
-- The total and the overrides are proved in whole numbers. Turning one into an `F32` is proved right to one part in a million, and that it's exact is only tested. The mix's sums round as any `F32` does.
-- They hold whatever the automatic choice is, and say nothing of whether it's a good one. Of listening, they only cover which blocks are accepted, the scene's length and its number of tracks.
+- **Nothing is proved about which microphones open,** or about faults or suggested trims. Of listening, the proofs only cover which blocks are accepted, the scene's length and its number of tracks.
+- **Muted sound is still listened to.** If a track is muted for only part of the scene, what it has there can change the other tracks' gains.
+- The proofs don't rule out a panic, or say which failure a refusal gives. Those are only tested. `gains_at` and `points` panic if you ask for a sample or a track that isn't there.
+- Gains are proved as whole numbers. As `F32`s, they're proved right to one part in a million, and tested to be exact. The mix's sums round as any `F32` does.
 
 The rest is only tested:
 - That listening in blocks of any size gives the same faults, suggestions and curves, and so the same mix. The tests have up to 70 tracks with edits, and an optimized hour in five sizes of block.
