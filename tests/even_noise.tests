@@ -1,18 +1,14 @@
 // The mix's noise holds at the room level, though the microphones' own noise differs.
 
-import automix { Balance, Curves, Edits, Gain, Mute, Override, Settings, Trim, unity }
+import automix { Balance, Edits, Gain, Mute, Override, Settings, Trim, unity }
 import random
 import ../demo/studio { Cue }
 import ./generated { one_of }
-import ./takes { Stage, Take, amplitude, checksum, rows_in, rustle, speak }
+import ./takes { Stage, Take, amplitude, checksum, rows_in, rustle, speak, stays }
 
 const uneven = [-68.0, -62.0, -52.0, -62.0, -60.0, -64.0]
 const three_lines = [speak(0, 1.0, 3.0), speak(5, 5.0, 7.0), speak(2, 9.0, 11.0)]
 const noisiest = Balance { evening: :to_noisiest }
-
-fn stays(curves: Curves, track: Size, from: F64, to: F64, gain: Int) -> Bool {
-  rows_in(curves, from, to).all(row => row[track] == gain)
-}
 
 fn three_actors(seed: Int, is_white: Bool = false) -> Take {
   Stage { seconds: 14.0, noises: uneven, seed, is_white }.record(three_lines)

@@ -1,6 +1,6 @@
 // Recordings from microphones that aren't matched, each with its room noise kept apart.
 
-import automix { Balance, Curves, Depth, Edits, Gain, Mute, Settings }
+import automix { Balance, Curves, Depth, Edits, Gain, Listener, Mute, Settings }
 import random
 import ../demo/studio { Cue, Studio }
 
@@ -147,4 +147,24 @@ pub fn hot_track() -> Take {
   var scene = Stage { seconds: 10.0 }.record([speak(1, 1.0, 4.0), speak(4, 6.0, 9.0)])
   scene.scale(4, 12.0)
   scene
+}
+
+// Says whether blocks of this size give just the scene that one call does. Its plans are then the
+// same too, and rendering is proved to leave no seams.
+pub fn Take.sounds_the_same_in_blocks(self, size: Size) -> Bool {
+  var listener = Listener(@tracks.size, @set.sample_rate)
+  for start in 0..@tracks[0].size by size {
+    listener.push(@tracks.map(track => copy track[start..min(start + size, track.size)]))
+  }
+
+  listener.finish() == automix.listen(@tracks, @set.sample_rate)
+}
+
+// Says whether each half second of the whole mix between two times is within 2 dB of a level.
+pub fn Take.mix_holds(self, curves: Curves, from: F64, to: F64, level: F64) -> Bool {
+  Take { ..self, room: @tracks }.holds_noise(curves, from, to, level)
+}
+
+pub fn stays(curves: Curves, track: Size, from: F64, to: F64, gain: Int) -> Bool {
+  rows_in(curves, from, to).all(row => row[track] == gain)
 }

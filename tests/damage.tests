@@ -1,0 +1,65 @@
+// Corrupt data is kept out of the mix, as a dropout is.
+
+import automix { Curves, Depth, Edits, Fault, FaultKind, Override }
+import random
+import ./takes { Stage, Take, level_of, speak, stays }
+
+fn one_line() -> Take { Stage { seconds: 8.0 }.record([speak(1, 1.0, 7.0)]) }
+
+// Puts random bits in place of some samples, as in a bad stretch of a float file.
+fn corrupt(edit samples: [F32], seed: Int) {
+  var rng = random.new(seed)
+  for edit sample in samples { sample = F32.from_bits(u32(rng.below(1 << 32))) }
+}
+
+fn is_off(curves: Curves, track: Size, from: Size, to: Size) -> Bool {
+  every sample in from..to { curves.gains_at(sample)[track] == 0.0 }
+}
+
+fn is_in_scale(samples: [F32]) -> Bool { samples.all(sample => sample.abs() <= 1.0) }
+
+test "a bystander's random bits are reported and kept out, at any depth" {
+  var scene = one_line()
+  depth = each<Depth?>(none, 20.0, 48.0)
+  intact = automix.mix(scene.tracks, 16_000, depth: depth).samples
+  corrupt(edit scene.tracks[3][32_000..80_000], 1)
+  mix = automix.mix(scene.tracks, 16_000, depth: depth)
+  expect is_off(mix.curves, 3, 32_000, 80_000) and stays(mix.curves, 1, 1.0, 7.0, 1024)
+  expect (level_of(mix.samples[32_000..80_000]) - level_of(intact[32_000..80_000])).abs() <= 1.0
+  expect is_in_scale(mix.samples)
+  expect mix.faults == [Fault { track: 3, kind: :damaged, from: 32_000, to: 80_000 }]
+}
+
+// These start on a frame's first sample, leave one sample in a frame, and are split in half.
+test "a speaker's random bits are kept out, and the line goes on after them" {
+  (size, from) = (each(64, 1024), each(32_000, 36_095, 40_001, 44_897, 47_968, 48_000))
+  var scene = one_line()
+  corrupt(edit scene.tracks[1][from..from + size], from)
+  mix = automix.mix(scene.tracks, 16_000)
+  expect is_off(mix.curves, 1, from, from + size) and stays(mix.curves, 1, 4.0, 7.0, 1024)
+  expect is_in_scale(mix.samples)
+  expect mix.faults.map(fault => (fault.track, fault.kind)) == [(1, FaultKind.damaged)]
+}
+
+test "an override still wins over them" {
+  var scene = one_line()
+  corrupt(edit scene.tracks[1][32_000..32_000 + each(64, 1024)], 1)
+  edits = Edits { overrides: [Override.steady(1, 0, 128_000, 512)] }
+  expect scene.curves(edits: edits).rows.all(row => row[1] == 512)
+}
+
+test "a lone damaged sample is played as silence, and closes nothing" {
+  var scene = one_line()
+  scene.tracks[1][32_000] = F32.nan()
+  mix = automix.mix(scene.tracks, 16_000)
+  expect stays(mix.curves, 1, 1.0, 7.0, 1024) and mix.samples[32_000] == 0.0
+}
+
+test "damage sounds the same in blocks of any size" {
+  var scene = one_line()
+  corrupt(edit scene.tracks[3][32_000..80_000], 1)
+  corrupt(edit scene.tracks[1][33_570..33_634], 2)
+  corrupt(edit scene.tracks[1][44_897..45_921], 3)
+  scene.tracks[1][64_000] = F32.nan()
+  expect scene.sounds_the_same_in_blocks(each(1, 127, 4800))
+}
