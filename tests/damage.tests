@@ -2,6 +2,7 @@
 
 import automix { Curves, Depth, Edits, Fault, FaultKind, Override }
 import random
+import ./generated { any_balance, any_depth, one_of, sample_rates }
 import ./takes { Stage, Take, level_of, speak, stays }
 
 fn one_line() -> Take { Stage { seconds: 8.0 }.record([speak(1, 1.0, 7.0)]) }
@@ -62,4 +63,44 @@ test "damage sounds the same in blocks of any size" {
   corrupt(edit scene.tracks[1][44_897..45_921], 3)
   scene.tracks[1][64_000] = F32.nan()
   expect scene.sounds_the_same_in_blocks(each(1, 127, 4800))
+}
+
+test "64 or more samples of random bits are never heard, wherever they are" (seed: u32) {
+  var rng = random.new(seed)
+  (sample_rate, count) = (one_of(edit rng, sample_rates), 1 + rng.below(3))
+  stage = Stage { seconds: 0.6, noises: List.filled(count, -62.0), sample_rate, seed }
+  var scene = stage.record([speak(0, 0.0, 0.6 * rng.float())])
+  length = scene.tracks[0].size
+  stretches = List.filled_by(1 + rng.below(3), _ => {
+    (size, track) = (64 + rng.below(one_of(edit rng, [1, 64, 4000])), rng.below(count))
+    anywhere = rng.below(length - size)
+    from = one_of(edit rng, [0, anywhere, anywhere, length - size])
+    (track, from, from + size)
+  })
+
+  for (track, from, to) in stretches {
+    corrupt(edit scene.tracks[track][from..to], rng.below(1 << 32))
+  }
+
+  (balance, depth) = (any_balance(edit rng, count), any_depth(edit rng))
+  for rested in [none, some(depth)] {
+    mix = automix.mix(scene.tracks, sample_rate, balance: balance, depth: rested)
+    expect stretches.all(((track, from, to)) => is_off(mix.curves, track, from, to))
+    expect mix.faults.all(fault => fault.kind is :damaged)
+  }
+}
+
+test "a bystander's random bits leave the room and the next line as they were" (seed: u32) {
+  var rng = random.new(seed)
+  noises = [one_of(edit rng, [-62.5, -62.0, -68.0]), -62.0, -62.0]
+  stage = Stage { seconds: 5.0, noises, sample_rate: one_of(edit rng, [8000, 11_999]), seed }
+  var scene = stage.record([speak(2, 3.0, 4.0)])
+  (track, from) = (rng.below(2), scene.set.sample_at(3.5 * rng.float()))
+  size = 64 + rng.below(one_of(edit rng, [1, 1000, 10_000]))
+  corrupt(edit scene.tracks[track][from..from + size], seed)
+
+  for depth in [none, some(any_depth(edit rng))] {
+    curves = scene.curves(depth: depth)
+    expect stays(curves, 2, 3.0, 4.0, 1024) and scene.mix_holds(curves, 0.0, 2.5, -62.0)
+  }
 }
