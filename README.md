@@ -98,7 +98,7 @@ Each microphone has one noise figure for the scene. It's measured in the pauses,
 | `:to_noisiest` | The noisiest of them, so that no line brings more |
 | `:off` | There's none. The last speaker's microphone carries each pause, and the noise steps with the speaker |
 
-Where the open microphones are too quiet, others fade in to fill, with what the speakers and overrides leave of the total. An override's noise counts toward the level. Fill never has more gain than its microphone's actor would get alone, and never comes from one that's rustling, `silent`, `noisy`, muted or overridden. Where too little is left, the noise dips. A noisier microphone keeps its full gain for its actor's line, so the noise rises from about 0.3 s before it, and is back about 0.8 s after.
+Where the open microphones are too quiet, others fade in to fill, with what the speakers and overrides leave of the total. An override's noise counts toward the level. Fill never has more gain than its microphone's actor would get alone, and never comes from one that's rustling, `silent`, `noisy`, thickly damaged, muted or overridden. Where too little is left, the noise dips. A noisier microphone keeps its full gain for its actor's line, so the noise rises from about 0.3 s before it, and is back about 0.8 s after.
 
 With no trims, and noises within 1 dB of one another, evening changes nothing.
 
@@ -122,7 +122,7 @@ A microphone gets less than its rest in these cases:
 | Where | What it gets |
 |-|-|
 | It's muted or overridden | Just what the edit says |
-| It's `silent` or `noisy` | Nothing, so that a hum stays out |
+| It's `silent`, `noisy` or thickly damaged | Nothing, so that a hum or corrupt data stays out |
 | The rests would pass the total | Its share of what the open microphones leave. **A large cast needs a larger `total_gain`.** At 20 dB, the usual one covers ten beside a lone speaker, and none beside four speakers |
 | The rests would move the noise over about 1.5 dB from the room level | Less, starting with the microphones that bring the most noise. Matched ones reach that with about 6 at a depth of 12 dB, or 35 at 20 dB |
 
@@ -134,7 +134,12 @@ Fill gives way before the rests do, as long as the noise holds.
 | `silent` | No signal, a stuck value, or 0.1 s under the silence level | Closes the microphone, and has another carry the room |
 | `noisy` | A steady hum or hiss over -40 dB, for 3 s or more, not counting the lines and dropouts that interrupt it | Opens it only for speech, or if no quieter one is left to carry the room |
 | `clipping` | Flat tops at full scale | Leaves it in use, unless it's also `noisy` |
-| `damaged` | NaNs, infinities, or samples 60 dB over full scale | Plays those samples as silence |
+| `damaged` | NaNs, infinities, or samples 60 dB over full scale | Plays those samples as silence. Where they come thick, closes the microphone, and has another carry the room |
+
+### Thick damage
+Corrupt data also has samples that aren't `damaged`, but are far over full scale. So **damage is thick where 10 or more of any 64 samples in a row are damaged,** and that stretch is treated like a dropout, along with a frame (about 10 ms) on each side. Its microphone has no automatic gain, fill or rest there. It's still listed as `damaged`, and an override still wins, so it plays the corrupt data. Thinner damage closes nothing.
+
+64 samples of random bits have about 30 damaged ones, and are missed less than once in ten million times.
 
 ### The silence level
 A microphone that drops out behind an analog input leaves the recorder's faint hiss. So a track that stays under the silence level for 0.1 s or more is `silent` there, and is treated just as if it were zeros. The level is -85 dB RMS, leaving out any constant offset. Within 3 dB of it, or for under 0.1 s, you may get either answer. A passage's ends are right to within 50 ms, and each track is judged by itself.
@@ -149,7 +154,7 @@ The sound alone can't tell a dropout from a very quiet room. **A set that's quie
 The level is a `SilenceLevel`, so one that's out of range doesn't compile, or panics if it's computed. Check a number from a user with `SilenceLevel.of`.
 
 ## How it works
-Each track runs in one of sixteen SIMD lanes. Recursive filters split it into a thump, a voice and a scratch band (src/filters.stet), and each frame is held back until it's known whether it's under the silence level (src/silence.stet). Each band has a drifting noise estimate, and a state machine tells speech from rustle (src/detector.stet). Its readings are kept 64 frames to a page, mostly as bit masks (src/pages.stet), and hums are picked out of them (src/hums.stet). Then the tracks are compared to find whose speech is whose (src/judging.stet), microphones are faded in and out wherever that changes (src/choosing.stet), and the total is shared out (src/sharing.stet).
+Each track runs in one of sixteen SIMD lanes. Recursive filters split it into a thump, a voice and a scratch band (src/filters.stet), corrupt data is left out (src/damage.stet), and each frame is held back until it's known whether it's under the silence level (src/silence.stet). Each band has a drifting noise estimate, and a state machine tells speech from rustle (src/detector.stet). Its readings are kept 64 frames to a page, mostly as bit masks (src/pages.stet), and hums are picked out of them (src/hums.stet). Then the tracks are compared to find whose speech is whose (src/judging.stet), microphones are faded in and out wherever that changes (src/choosing.stet), and the total is shared out (src/sharing.stet).
 
 Listening also meters each track's whole sound (src/metering.stet), and notes where it couldn't fill (src/backgrounds.stet). That gives the noise figures (src/figures.stet) and the room level (src/rooms.stet). Evening starts from the gains that there would be without it, leaves the speakers' alone, and spends the rest of the total on fill (src/filling.stet). With a depth, any gain that's still under its rest is then raised to it (src/resting.stet).
 
@@ -194,6 +199,7 @@ The rest is only tested:
 - That readings, faults, suggestions, noise figures, curves and their corners are exactly those of a plain version (in tests/), which goes a track and a frame at a time.
 - That the lanes agree with plain filters and a plain state machine.
 - Opening for speech, keeping out rustle and finding faults. The tests have crowds of up to sixteen, and hums that are clipped, damaged or interrupted.
+- That a stretch of random bits has no automatic gain, at any rate and with any trims, evening and depth.
 - The silence level, at any setting and offset, with hiss, room noise and mains hum at 3 dB on each side of it.
 - What trims do to the gains, and how near the suggestions come.
 - Holding the noise at the room level, within the limits below. The tests have noise floors up to 20 dB apart, and up to sixteen speakers.
@@ -220,6 +226,7 @@ The rest is only tested:
 - A dropout that's over the silence level, or leaves hiss for under 0.1 s, may not be reported. That microphone can go on carrying the room, and may open when it comes back.
 - Noise that's nearly all rumble wavers, so moments of it can be `silent` though its average is over the level. Pink noise and noise that falls off from 200 Hz were never reported at 3 dB over. Noise that falls off from 100 Hz needed 4 dB, from 50 Hz 5 dB, and from 20 Hz about 9 dB.
 - A hum is missed unless it's heard alone for 3 s in all, in pauses of about a second or more. A voice at the hum's own pitch can start that count again. The -40 dB leaves out the lowest pitches, so a pure mains hum has to be about 5 to 7 dB louder.
+- A shorter burst of random bits may not be thick, and then it's played, at up to 60 dB over full scale. That's about one in 40 bursts of 32 samples, and most of 20 or fewer. Nor is corrupt data found if it has no damaged samples.
 - A dropout that jumps to a large offset makes a pop, which can open a humming microphone for a moment.
 - A long speech that's clipped almost flat is shut out, and heard only through its neighbors' microphones.
 - A drawn curve loses any detail that falls between two points.

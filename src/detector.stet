@@ -82,9 +82,10 @@ type Band { power: Row = [least_power; lanes], noise: Row = [first_noise; lanes]
 
 // The noise estimate drops into each gap between syllables and only creeps up during them, so it
 // follows the room and not the actor.
-inline fn Band.update(edit self, energy: Row, size: F32, spans: Row, rates: Rates) {
+inline fn Band.update(edit self, energy: Row, measures: Measures, spans: Row, rates: Rates) {
   for lane in 0..lanes {
-    power = @power[lane] + rates.smoothing * (energy[lane] / size + least_power - @power[lane])
+    heard = if measures.is_corrupt(lane) { 0.0 } else { energy[lane] / F32(measures.size) }
+    power = @power[lane] + rates.smoothing * (heard + least_power - @power[lane])
     noise = @noise[lane]
     drifted = if power < noise {
       noise + rates.noise_fall * (power - noise)
@@ -107,6 +108,7 @@ pub type Detector {
   scratch: Band = Band {},
   average: Row = [least_power; lanes],  // This follows `power`, more slowly.
   phases: [i32; lanes] = [quiet; lanes],
+  is_silent: [Bool; lanes] = [false; lanes],  // A lane that's dead may just be corrupt.
   vowel_ms: Row = [0.0; lanes],
   since_vowel_ms: Row = [line_gap_ms; lanes],
   since_friction_ms: Row = [0.0; lanes],
@@ -115,7 +117,7 @@ pub type Detector {
 pub fn Detector.new(sample_rate: SampleRate) -> Detector { Detector { rates: Rates(sample_rate) } }
 
 // Takes the next frame, and returns a reading for each lane. The lanes that are under the silence
-// level are dead, as if they had no span at all.
+// level or corrupt are dead, as if they had no span at all.
 pub inline fn Detector.read(
   edit self,
   measures: Measures,
@@ -128,15 +130,15 @@ pub inline fn Detector.read(
   least_span: F32 = if measures.size < 32 { dead_span } else { 0.0 }
   var spans = [F32(0); lanes]
   for lane in 0..lanes {
-    margin = if @phases[lane] == dead { 0.0 } else { least_span }
+    margin = if @is_silent[lane] { 0.0 } else { least_span }
     span = measures.highest[lane] - measures.lowest[lane] + margin
-    spans[lane] = if is_silent[lane] { 0.0 } else { span }
+    @is_silent[lane] = is_silent[lane] | (span < dead_span)
+    spans[lane] = if is_silent[lane] | measures.is_corrupt(lane) { 0.0 } else { span }
   }
 
-  size = F32(measures.size)
-  @thump.update(measures.thump, size, spans, @rates)
-  @voice.update(measures.voice, size, spans, @rates)
-  @scratch.update(measures.scratch, size, spans, @rates)
+  @thump.update(measures.thump, measures, spans, @rates)
+  @voice.update(measures.voice, measures, spans, @rates)
+  @scratch.update(measures.scratch, measures, spans, @rates)
 
   @advance(spans)
 
@@ -163,7 +165,7 @@ inline fn Detector.is_steady(self, lane: Int) -> Bool {
 inline fn Detector.symptom(self, lane: Int, measures: Measures) -> i32 {
   var code = no_symptom
   if measures.clipped[lane] >= 3.0 { code = symptom_code(:clipping) }
-  if @phases[lane] == dead { code = symptom_code(:silent) }
+  if @is_silent[lane] { code = symptom_code(:silent) }
   if measures.damaged[lane] > 0.0 { code = symptom_code(:damaged) }
   code
 }

@@ -5,6 +5,7 @@
 import masks
 import math { pi }
 import ./blocks
+import ./damage { DamageFinder }
 import ./timeline { SampleRate }
 import ./transposing { Quad, Row, across_quarters, lanes, within_quarters }
 
@@ -18,6 +19,9 @@ const clip_level: F32 = 0.99
 //
 // `sum` and `squares` are of each sample's distance from the `first`. An F32 that summed the
 // samples themselves would lose a faint hiss in a constant offset.
+//
+// Corrupt data can reach a little beyond the damage that shows it, so a frame is `corrupt` in a
+// lane if damage came thick in it or on either side. The frame after is added once that's heard.
 pub data Measures {
   thump: Row = [0.0; lanes],    // Around 70 Hz, where a knock on the microphone is.
   voice: Row = [0.0; lanes],    // From there to 2 kHz, where most of a vowel is.
@@ -29,8 +33,11 @@ pub data Measures {
   squares: Row = [0.0; lanes],
   clipped: Row = [0.0; lanes],  // This and `damaged` count samples.
   damaged: Row = [0.0; lanes],
+  corrupt: u16 = 0,  // This has a bit for each lane.
   size: Size = 0,
 }
+
+pub inline fn Measures.is_corrupt(self, lane: Int) -> Bool { (@corrupt >> lane) & 1 == 1 }
 
 // A two-pole Butterworth state-variable filter, integrated by the trapezoidal rule. It gives a low,
 // a middle and a high band at once, and unlike a biquad it stays accurate in F32 at a low cutoff.
@@ -72,10 +79,17 @@ inline fn Crossover.flush(edit self) {
   }
 }
 
+// After corrupt data, a lane would ring on far over full scale.
+inline fn Crossover.reset(edit self, lane: Int) {
+  (@band_state[lane], @low_state[lane]) = (0.0, 0.0)
+}
+
 pub type Bank {
   lower: Crossover,
   upper: Crossover,
   previous: Row = [0.0; lanes],  // The last sample, if it's loud enough to be clipped.
+  damage: DamageFinder = DamageFinder(),
+  thick: u16 = 0,  // The lanes where damage has come thick in this frame.
   measures: Measures = Measures {},
 }
 
@@ -91,9 +105,13 @@ pub inline fn Bank.feed(edit self, tracks: [List<F32>], from: Size, to: Size) {
   if from == 0 { prefetch_start(tracks) }
 
   // Damage and clipping are rare, so the filters don't look for them, but show where to look.
-  if not @try_to_run(tracks, from, to) {
+  if @try_to_run(tracks, from, to) {
+    @damage.skip(to - from)
+  } else {
     for lane, track in tracks {
-      @measures.damaged[lane] += F32(track[from..to].count(sample => not blocks.is_sound(sample)))
+      (count, is_thick) = @damage.read(lane, track[from..to])
+      @measures.damaged[lane] += F32(count)
+      if is_thick { @thick |= u16(1) << lane }
     }
 
     cleaned = tracks.map(track => track[from..to].map(blocks.cleaned))
@@ -243,5 +261,14 @@ inline fn Measures.add_upper(edit self, edit upper: Crossover, rests: Row) {
 pub inline fn Bank.end_frame(edit self) -> Measures {
   @lower.flush()
   @upper.flush()
-  replace(edit @measures, Measures {})
+  @measures.corrupt |= @thick
+  if @measures.corrupt != 0 {
+    for lane in 0..lanes {
+      if not @measures.is_corrupt(lane) { continue }
+      @lower.reset(lane)
+      @upper.reset(lane)
+    }
+  }
+
+  replace(edit @measures, Measures { corrupt: replace(edit @thick, 0) })
 }

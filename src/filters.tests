@@ -105,6 +105,7 @@ test "each lane's measures are the plain version's, to the last bit" (seed: u32,
       clipped,
       damaged,
       size,
+      ..,
     } = bank.end_frame()
 
     for i, frames in plain {

@@ -72,7 +72,7 @@ pub inline fn SilenceFinder.push(edit self, measures: Measures) {
 }
 
 // Gives up the oldest frame, and says in which lanes it's silent. That's only settled once the
-// window is full, or the scene has ended.
+// window is full, or the scene has ended. By then it's also known where the frame is corrupt.
 pub inline fn SilenceFinder.pop(edit self) -> (Measures, [Bool; lanes]) {
   require not @is_empty()
 
@@ -82,7 +82,8 @@ pub inline fn SilenceFinder.pop(edit self) -> (Measures, [Bool; lanes]) {
     @silent_frames[lane] = max(@silent_frames[lane], 1) - 1
   }
 
-  measures = copy @frame(0)
+  var measures = copy @frame(0)
+  if @held > 1 { measures.corrupt |= @frame(1).corrupt }
   (@oldest, @held) = ((@oldest + 1) % longest_window, @held - 1)
   (measures, is_silent)
 }

@@ -104,3 +104,13 @@ test "a bystander's random bits leave the room and the next line as they were" (
     expect stays(curves, 2, 3.0, 4.0, 1024) and scene.mix_holds(curves, 0.0, 2.5, -62.0)
   }
 }
+
+test "damage is thick from ten samples in 64, wherever the frames fall" {
+  (count, step, is_thick) = each((10, 7, true), (9, 1, false), (100, 8, false))
+  var scene = Stage { seconds: 0.5, noises: [-62.0], sample_rate: each(8000, 48_000) }.record([])
+  from = each(1000, 1024)
+  for i in 0..count { scene.tracks[0][from + i * step] = F32.nan() }
+  curves = scene.curves()
+  expect is_off(curves, 0, from, from + 64) == is_thick
+  expect curves.rows.all(row => row == [1024]) != is_thick
+}

@@ -21,11 +21,11 @@ pub const sample_rates = [8000, 11_999, 12_000, 39_999, 40_000, 48_000, 96_000, 
 
 const odd_samples = [F32.nan(), F32.infinity(), F32.min_value(), 1000.0, -1000.1, 0.99, -0.0, 1e-40]
 
-// A track made of stretches of noise, tones, stuck values, flat tops and damage.
+// A track made of stretches of noise, tones, stuck values, flat tops, and thin or thick damage.
 pub fn any_track(edit rng: Rng, timeline: Timeline) -> List<F32> {
   var track = List<F32>()
   while track.size < timeline.length {
-    (kind, level) = (rng.below(8), one_of(edit rng, [0.0, 3.5e-5, 0.001, 0.05, 0.99, 3.0, 900.0]))
+    (kind, level) = (rng.below(9), one_of(edit rng, [0.0, 3.5e-5, 0.001, 0.05, 0.99, 3.0, 900.0]))
     step = one_of(edit rng, [280.0, 2500.0, 25_000.0]) / F64(timeline.sample_rate)
     for i in 0..1 + rng.below(timeline.frame_size() * one_of(edit rng, [1, 4, 30])) {
       wave = (F64(i) * step).sin()
@@ -34,6 +34,7 @@ pub fn any_track(edit rng: Rng, timeline: Timeline) -> List<F32> {
         1 => F32((3.0 * wave).clamp(-1.0, 1.0))
         2 => F32(level * rng.normal())
         3 if rng.below(100) == 0 => one_of(edit rng, odd_samples)
+        6 if rng.below(1 + i / 8 % 16) == 0 => F32.from_bits(u32(rng.below(1 << 32)))
         4 | 5 => F32(level * wave)
         else => F32(0.001 * rng.normal())
       })

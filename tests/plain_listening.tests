@@ -68,6 +68,7 @@ pub data Measures {
   squares: F32 = 0.0,
   clipped: Int = 0,
   damaged: Int = 0,
+  is_thick: Bool = false,  // A damaged sample here is at least the tenth of the last 64.
   size: Int = 0,
 }
 
@@ -90,13 +91,23 @@ pub fn measure(track: [F32], timeline: Timeline) -> List<Measures> {
       sums.sum += sample - sums.first
       sums.squares = (sample - sums.first).mul_add(sample - sums.first, sums.squares)
       if sample == previous and sample.abs() >= 0.99 { sums.clipped += 1 }
-      if not is_sound { sums.damaged += 1 }
       previous = sample
+      if is_sound { continue }
+
+      at = frames.size * timeline.frame_size() + i
+      sums.damaged += 1
+      if track[max(at - 63, 0)..=at].count(x => not (x.abs() <= 1000.0)) >= 10 {
+        sums.is_thick = true
+      }
     }
 
     lower.flush()
     upper.flush()
     frames.push(sums)
+    if frames.last_items(2).any(each => each.is_thick) {
+      lower = Crossover(70.0, timeline.sample_rate)
+      upper = Crossover(2000.0, timeline.sample_rate)
+    }
   }
 
   frames
@@ -170,13 +181,17 @@ fn read(frames: [Measures], timeline: Timeline, silence: Silence) -> List<Readin
   step = 1000.0 * F32(timeline.frame_size()) / F32(timeline.sample_rate)
   var thump = Band {}, voice = Band {}, scratch = Band {}, average: F32 = 1e-12
   var phase = Phase.quiet, vowel_ms = F32(0), since_vowel_ms = F32(2000), since_friction_ms = F32(0)
+  var has_signal = true
   List.filled_by(frames.size, i => {
     frame = frames[i]
-    margin: F32 = if frame.size < 32 and phase is not :dead { 7e-5 } else { 0.0 }
-    is_alive = frame.highest - frame.lowest + margin >= 7e-5 and not is_silent[i]
-    thump.update(frame.thump / F32(frame.size), is_alive, step)
-    voice.update(frame.voice / F32(frame.size), is_alive, step)
-    scratch.update(frame.scratch / F32(frame.size), is_alive, step)
+    margin: F32 = if frame.size < 32 and has_signal { 7e-5 } else { 0.0 }
+    has_signal = frame.highest - frame.lowest + margin >= 7e-5 and not is_silent[i]
+    is_corrupt = frames[max(i - 1, 0)..min(i + 2, frames.size)].any(each => each.is_thick)
+    (is_alive, heard) =
+      (has_signal and not is_corrupt, if is_corrupt { Measures {} } else { frame })
+    thump.update(heard.thump / F32(frame.size), is_alive, step)
+    voice.update(heard.voice / F32(frame.size), is_alive, step)
+    scratch.update(heard.scratch / F32(frame.size), is_alive, step)
 
     is_friction = (scratch.stands_out() and 3.0 * scratch.power > voice.power)
       or (thump.stands_out() and thump.power > voice.power)
@@ -200,7 +215,7 @@ fn read(frames: [Measures], timeline: Timeline, silence: Silence) -> List<Readin
     average += (1.0 - (-step / 100.0).exp()) * (power - average)
     symptom: FaultKind? = match phase {
       _ if frame.damaged > 0 => :damaged
-      :dead => :silent
+      _ if not has_signal => :silent
       _ if frame.clipped >= 3 => :clipping
       else => none
     }
