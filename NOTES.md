@@ -1,8 +1,7 @@
 # Notes
 
 ## Open questions
-- **What should give way when the resting gains don't fit?** A large cast's would pass the total (rule 1), and a noisy microphone's, or many together, would raise the noise (rule 6). Actors keep their gains, so fill gives way as far as rule 6 allows, and then the microphones rest lower than the depth says. With the usual total, 40 tracks rest at 26 (-32 dB) beside one speaker, and at 0 beside four.
-- **Should a failed microphone rest?** It isn't closed just because its actor isn't speaking, and its hum would spoil the mix (rules 6 and 7). So one that's `silent` or `noisy` is still turned right off, and a whisper there is lost, though the passage is reported. One that's `clipping` or `damaged` is still in use, so it rests.
+None.
 
 ## Rules that must always hold
 1. The microphones' gains never add up to more than the total, at any sample, with any trims, evening and depth. That's their plain sum, with the resting gains.
@@ -17,6 +16,7 @@
 10. The faults, the suggested trims and the mix are the same whatever the block size. A track that's muted throughout has no effect on the mix, with any trims, evening and depth.
 11. Evening the noise never takes gain from an actor during their line.
 12. A depth never takes gain from an actor during their line.
+13. A thickly damaged stretch reaches the mix only under an override.
 
 ## Other rules
 - Under the total, the open microphones share a fixed power. By default a lone speaker gets 1 of a total of 2, which keeps the noise steady for up to four speakers. Setting `solo_gain` to the total hands out all of it, all the time.
@@ -45,7 +45,7 @@
 - A suggested trim brings a track's voice level to the median, as far as the range allows, and is never applied unasked. A track with under 1 s of speech as the loudest track gets none.
 - Each microphone has one noise figure, which leaves out speech, rustle and faults. One that can't be measured counts as being at the room level.
 - The room level is the median of the figures, or the noisiest if the caller asks, without tracks that are muted throughout. A median takes the lower of two middles.
-- Fill only uses what the speakers and overrides leave of the total. It fades in and out, has no more gain than its microphone's actor would get alone, and never comes from a microphone that's rustling, `silent`, `noisy`, muted or overridden.
+- Fill only uses what the speakers and overrides leave of the total. It fades in and out, has no more gain than its microphone's actor would get alone, and never comes from a microphone that's rustling, `silent`, `noisy`, thickly damaged, muted or overridden.
 - With no trims, evening changes nothing if the microphones' noises are within 1 dB of one another. It allows for the error of measuring them: about 1.4 dB in all with 5 s of pauses, and 2 dB with half a second.
 - Fill, and any pause, comes from a microphone near the room level if one can carry it, and stays there while it can. One that couldn't be measured is the last choice.
 - If no microphone is fit to fill a pause, it's carried as it would be without evening, though no louder than the room level. In a line, the noise dips.
@@ -55,7 +55,9 @@
 - Suggestions take no account of edits, and a hum doesn't count as the loudest track.
 - A depth is from 12 to 48 dB, and one that's out of range is refused. It changes no fault or suggested trim.
 - With a depth, a microphone whose actor isn't speaking rests that far under what its actor would get alone, after the trim and within the total, to the nearest whole gain. It fades up from rest and back down to it, with no dip, for a line, a pause or fill.
-- A microphone has no rest where it's muted or overridden, in a `silent` passage, or within 200 ms of a `noisy` one. It leaves and regains its rest in one frame.
+- A failed microphone stays right off. It has no rest in a `silent` passage, in thick damage, or within 200 ms of a `noisy` passage, so a whisper there is lost. One that's `clipping` or thinly damaged is still in use, so it rests.
+- Nor has a microphone any rest where it's muted or overridden. It leaves and regains its rest in one frame.
+- Rests give way to the total (rule 1) and to the noise (rule 6). Actors keep their gains, so fill gives way as far as rule 6 allows, and then the microphones rest lower than the depth says. With the usual total, 40 tracks rest at 26 (-32 dB) beside one speaker, and at 0 beside four.
 - Resting microphones share what the others leave of the total, in proportion. So they may dip while two others cross-fade.
 - Rests may move the noise 1.5 dB from the room level, or as little as 0.4 dB if the microphones that count as being at that level are a little off it. Within that, fill gives way to them. Past it, those that bring the most noise are turned down first.
 - Where a noisier microphone's line or an override brings more than the room level, rests are measured against that. They may always add 6% of the room level's power.
