@@ -1,6 +1,7 @@
 // Recordings from microphones that aren't matched, each with its room noise kept apart.
 
 import automix { Balance, Curves, Depth, Edits, Gain, Listener, Mute, Settings }
+import math { pi }
 import random
 import ../demo/studio { Cue, Studio }
 
@@ -167,4 +168,16 @@ pub fn Take.mix_holds(self, curves: Curves, from: F64, to: F64, level: F64) -> B
 
 pub fn stays(curves: Curves, track: Size, from: F64, to: F64, gain: Int) -> Bool {
   rows_in(curves, from, to).all(row => row[track] == gain)
+}
+
+// Adds the rustle of a walk to one track: white noise that swells this many times a second.
+pub fn Take.walk(edit self, track: Size, from: F64, to: F64, scrapes: F64, decibels: F64 = -31.0) {
+  var rng = random.new(@set.seed + 2)
+  start = @set.sample_at(from)
+  sound = List.filled_by(@set.sample_at(to) - start, i => {
+    rng.normal() * (0.15 + (pi * scrapes * F64(start + i) / F64(@set.sample_rate)).sin().abs())
+  })
+
+  power = sound.sum(x => x * x) / F64(sound.size)
+  studio.add(edit @tracks[track], sound, start, amplitude(decibels) / power.sqrt())
 }

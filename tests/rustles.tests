@@ -1,0 +1,35 @@
+// A long rustle stays out of the mix, though its actor speaks during it.
+
+import automix { Balance, Trim }
+import ./takes { Stage, Take, rows_in, speak, stays }
+
+fn walking_line(scrapes: F64) -> Take {
+  var scene = Stage { seconds: 20.0 }.record([speak(2, 5.0, 8.0)])
+  scene.walk(2, 1.0, 20.0, scrapes)
+  scene
+}
+
+const balances = [
+  Balance {},
+  Balance { evening: :off },
+  Balance { trims: [Trim { track: 0, decibels: 0.1 }] },
+]
+
+test "an actor who walks on after their line is closed, and another carries the pause" {
+  scene = walking_line(each(7.0, 3.0))
+  for balance in balances {
+    curves = scene.curves(balance)
+    expect stays(curves, 2, 1.0, 4.5, 0) and stays(curves, 2, 5.2, 8.0, 1024)
+    expect stays(curves, 2, 9.5, 20.0, 0) and scene.mix_holds(curves, 9.5, 20.0, -62.0)
+
+    rested = scene.curves(balance, depth: 20.0)
+    expect stays(rested, 2, 5.2, 8.0, 1024) and scene.holds_noise(rested, 9.5, 20.0, -62.0)
+    for (from, to) in [(1.0, 4.5), (9.5, 20.0)] {
+      expect rows_in(rested, from, to).all(row => row[2] <= 102)
+    }
+  }
+}
+
+test "a long rustle sounds the same in blocks of any size" {
+  expect walking_line(3.0).sounds_the_same_in_blocks(each(1, 127, 4800))
+}
