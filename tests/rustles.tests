@@ -1,6 +1,8 @@
 // A long rustle stays out of the mix, though its actor speaks during it.
 
 import automix { Balance, Trim }
+import random { Rng }
+import ./generated { one_of }
 import ./takes { Stage, Take, rows_in, speak, stays }
 
 fn walking_line(scrapes: F64) -> Take {
@@ -32,4 +34,30 @@ test "an actor who walks on after their line is closed, and another carries the 
 
 test "a long rustle sounds the same in blocks of any size" {
   expect walking_line(3.0).sounds_the_same_in_blocks(each(1, 127, 4800))
+}
+
+fn between(edit rng: Rng, low: F64, high: F64) -> F64 { low + (high - low) * rng.float() }
+
+test "any long rustle is only heard in its actor's line, whether it starts before or during it" (
+  seed: u32,
+) {
+  var rng = random.new(seed)
+  stage = Stage {
+    seconds: 10.0,
+    noises: [-62.0, -62.0, one_of(edit rng, [-62.0, -63.5])],
+    sample_rate: one_of(edit rng, [8000, 11_025, 16_000]),
+    seed,
+    is_white: rng.below(2) == 0,
+  }
+
+  (line, from) = (speak(rng.below(2), 4.5, 7.0), between(edit rng, 0.5, 6.5))
+  var scene = stage.record([line])
+  scene.walk(line.track, from, 10.0, between(edit rng, 1.0, 12.0), between(edit rng, -41.0, -34.0))
+  heard = automix.listen(scene.tracks, stage.sample_rate)
+  for balance in balances {
+    curves = automix.plan(heard, balance: balance)
+    if from < 4.0 { expect stays(curves, line.track, from, 4.0, 0) }
+    expect stays(curves, line.track, 4.7, 7.0, 1024) and stays(curves, line.track, 8.5, 10.0, 0)
+    expect scene.mix_holds(curves, 8.5, 10.0, -62.0)
+  }
 }
