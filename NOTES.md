@@ -29,6 +29,7 @@ None.
 - An overridden microphone counts as an open one, so the automatic ones are turned down to make room for its noise. Its gain is measured against its track's trimmed gain, so 257 on a track trimmed by -12 dB counts as fully open.
 - A muted track has no say in who is speaking, so its actor's bleed can open the microphones nearby. To keep those shut too, override the track to 0 instead.
 - Faults are still reported on muted tracks.
+- A rustle or a new hiss goes on for as long as it keeps its microphone's noise 12 dB over what it was, whether it starts in a pause or a line. Its microphone is closed within about 0.7 s of the last vowel, with any evening.
 - A rustle in the 180 ms before speech is taken for a consonant.
 - A voice has to be 9 dB over its microphone's noise to start a line, and 6 dB to go on with it within 2 s.
 - A hum's 3 s may be made of stretches of 0.4 s or more, if they're at one level and the track never gets over 2 dB softer between them, or 3 dB for a hiss. A dropout of under 0.5 s doesn't count as softer.

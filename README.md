@@ -154,7 +154,7 @@ The sound alone can't tell a dropout from a very quiet room. **A set that's quie
 The level is a `SilenceLevel`, so one that's out of range doesn't compile, or panics if it's computed. Check a number from a user with `SilenceLevel.of`.
 
 ## How it works
-Each track runs in one of sixteen SIMD lanes. Recursive filters split it into a thump, a voice and a scratch band (src/filters.stet), corrupt data is left out (src/damage.stet), and each frame is held back until it's known whether it's under the silence level (src/silence.stet). Each band has a drifting noise estimate, and a state machine tells speech from rustle (src/detector.stet). Its readings are kept 64 frames to a page, mostly as bit masks (src/pages.stet), and hums are picked out of them (src/hums.stet). Then the tracks are compared to find whose speech is whose (src/judging.stet), microphones are faded in and out wherever that changes (src/choosing.stet), and the total is shared out (src/sharing.stet).
+Each track runs in one of sixteen SIMD lanes. Recursive filters split it into a thump, a voice and a scratch band (src/filters.stet), corrupt data is left out (src/damage.stet), and each frame is held back until it's known whether it's under the silence level (src/silence.stet). Each band has a drifting noise estimate, and a state machine tells speech from rustle (src/detector.stet). Its readings are kept 64 frames to a page, mostly as bit masks (src/pages.stet), and hums and long rustles are picked out of them (src/hums.stet, src/rustles.stet). Then the tracks are compared to find whose speech is whose (src/judging.stet), microphones are faded in and out wherever that changes (src/choosing.stet), and the total is shared out (src/sharing.stet).
 
 Listening also meters each track's whole sound (src/metering.stet), and notes where it couldn't fill (src/backgrounds.stet). That gives the noise figures (src/figures.stet) and the room level (src/rooms.stet). Evening starts from the gains that there would be without it, leaves the speakers' alone, and spends the rest of the total on fill (src/filling.stet). With a depth, any gain that's still under its rest is then raised to it (src/resting.stet).
 
@@ -198,7 +198,7 @@ The rest is only tested:
 - That a track which is muted throughout has no effect on the other tracks' gains, with any trims, evening and depth. Nor does an untrimmed one that's dead throughout.
 - That readings, faults, suggestions, noise figures, curves and their corners are exactly those of a plain version (in tests/), which goes a track and a frame at a time.
 - That the lanes agree with plain filters and a plain state machine.
-- Opening for speech, keeping out rustle and finding faults. The tests have crowds of up to sixteen, and hums that are clipped, damaged or interrupted.
+- Opening for speech, keeping out rustle and finding faults. The tests have crowds of up to sixteen, long rustles that start before a line or in it, and hums that are clipped, damaged or interrupted.
 - That a stretch of random bits has no automatic gain, at any rate and with any trims, evening and depth.
 - The silence level, at any setting and offset, with hiss, room noise and mains hum at 3 dB on each side of it.
 - What trims do to the gains, and how near the suggestions come.
@@ -209,12 +209,13 @@ The rest is only tested:
 ## Limits
 - **It has only been tried on synthetic voices** (demo/studio.stet), so listen to the first real scenes.
 - Speech is recognized by its vowels. A whisper, or a line under a rustle as loud as itself, may not open its microphone, and a dull rubbing sound may. A depth keeps such a line faintly in the mix.
+- A long rustle is followed for as long as it keeps its microphone's noise 12 dB over what it was. A softer one that never stands out may be heard in a pause. An actor who speaks through a rustle may share the gain with a neighbor for about half a second: in one line of 50, at 7 dB under the voice.
 - An actor who speaks 6 dB or more below another at the same time may be opened late or cut. At 12 dB below, that's a tenth to a fifth of the time.
 - The noise dips when more than four actors speak at once: by 3 dB for eight, and 6 dB for sixteen. A total of 4 times unity holds it for sixteen.
 - Noise figures need a quarter of a second of pause in all, not counting 0.15 s on each side of any speech. With less, every microphone counts as being at the room level.
 - One figure can't follow a microphone whose own noise changes, so a new hiss that's too soft to be `noisy` may be heard in fill, or at rest. A new sound that's equally loud in all the microphones narrows their differences, and fill can then leave it about 3 dB too loud in a quiet microphone's line.
 - Evening only protects a line that's recognized as speech. A whisper is a pause, which the actor's own microphone may no longer carry.
-- If the room jumps by 8 dB or more in a pause, that can pass for a line, and open a noisier microphone for about a second and a half.
+- If the room jumps by 8 dB or more in a pause, and its noise is dull like a voice, that can pass for a line, and open a noisier microphone for about a second and a half.
 - Fill brings a little of the speaker's bleed with it. It can also bring a rustle that's no louder than that bleed.
 - With evening, a whisper that its own microphone happens to carry as fill is turned down a little if fill gives way to the rests, or as far as its rest if they bring all the noise.
 - Where the total is nearly used up, the resting microphones dip for a moment while two others cross-fade.

@@ -6,6 +6,7 @@ import ./choosing { fade_out }
 import ./faults { Fault, frames_of }
 import ./metering { FineLevel, frames_in_a_spell }
 import ./pages { has_slot, mask_of, page_size, with_frames_around }
+import ./rustles { Hidden }
 import ./timeline { Timeline }
 
 // A rustle may start and end this long before it shows, so fill keeps well clear of it.
@@ -14,7 +15,7 @@ const rustle_margin = 280ms
 pub const spells_in_a_page = page_size / frames_in_a_spell
 
 // What a background is made from. The `loud` frames are too loud to be the room.
-pub data PageNotes { spells: [FineLevel; spells_in_a_page], hidden_rustle: u64, loud: u64 }
+pub data PageNotes { spells: [FineLevel; spells_in_a_page], hidden: Hidden, loud: u64 }
 
 // `levels` has one for each spell, unless the track has a rustle or a fault there. The others have
 // a mask for each page.
@@ -32,10 +33,14 @@ pub fn Background.new(
   timeline: Timeline,
 ) -> Background {
   rustle = List.filled_by(book.size, page => {
-    (book.page(page).rustle() & notes[page].loud) | notes[page].hidden_rustle
+    (book.page(page).rustle() & notes[page].loud) | notes[page].hidden.masked
   })
 
-  soft_rustle = List.filled_by(book.size, page => book.page(page).rustle() & ~rustle[page])
+  // Bleed can make a lasting rustle seem loud, so that only counts where it's heard alone.
+  soft_rustle = List.filled_by(book.size, page => {
+    (book.page(page).rustle() | notes[page].hidden.lasting) & ~rustle[page]
+  })
+
   noisy = frames_of(faults.filter(fault => fault.kind is :noisy), timeline)
   var failed = frames_of(faults.filter(fault => fault.kind is :silent), timeline)
   for page, edit mask in failed { mask |= noisy[page] | book.page(page).dead() }

@@ -51,6 +51,9 @@ const line_gap_ms: F32 = 2000.0
 // A vowel has at least this many times more power in the voice band than above it.
 const voice_over_scratch: F32 = 3.0
 
+// It also has this many times what the scratch band has over its noise.
+const voice_over_swell: F32 = 2.0
+
 // A steady sound over this power (-40 dB) is too loud to be the room.
 const noisy_power: F32 = 1e-4
 
@@ -177,6 +180,12 @@ inline fn Detector.is_next_syllable(self, lane: Int) -> Bool {
     & (@voice.power[lane] > above_babble * @voice.noise[lane])
 }
 
+// A long rustle draws the noise estimates up, until only its voice band may stand out as it swells.
+// But then the scratch band has risen too, which a vowel hardly makes it do.
+inline fn Detector.is_swell(self, lane: Int) -> Bool {
+  voice_over_swell * (@scratch.power[lane] - @scratch.noise[lane]) > @voice.power[lane]
+}
+
 // Moves each lane's state machine on by a frame.
 inline fn Detector.advance(edit self, spans: Row) {
   (step, averaging) = (@rates.frame_ms, @rates.averaging)
@@ -186,7 +195,8 @@ inline fn Detector.advance(edit self, spans: Row) {
     is_scratch = @scratch.stands_out(lane) & (voice_over_scratch * @scratch.power[lane] > voice)
     is_thump = @thump.stands_out(lane) & (@thump.power[lane] > voice)
     is_friction = is_scratch | is_thump
-    is_vowel = is_alive & (@voice.stands_out(lane) | @is_next_syllable(lane)) & (not is_friction)
+    is_loud = @voice.stands_out(lane) | @is_next_syllable(lane)
+    is_vowel = is_alive & is_loud & (not is_friction) & (not @is_swell(lane))
 
     vowel_ms = if is_vowel { @vowel_ms[lane] + step } else { 0.0 }
     since_vowel_ms = if is_vowel { 0.0 } else { @since_vowel_ms[lane] + step }

@@ -42,7 +42,7 @@ const loose = Tolerance { rise: 2.0, sag: 9.0, hiss_sag: 9.0 }
 const voice_margin = 6
 
 // A hiss is at least this many dB louder than its voice band alone, and a voice isn't.
-const hiss_margin = 2
+pub const hiss_margin = 2
 
 // A run of steady frames.
 data Stretch {

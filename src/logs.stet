@@ -32,7 +32,7 @@ pub fn TrackLog.new(track: Size) -> TrackLog {
 // Takes the next frame's reading. Only the timeline's rate is used.
 pub inline fn TrackLog.push(edit self, reading: Reading, timeline: Timeline) {
   @latest[@waiting + 1] = reading
-  if @waiting + 1 < page_size { @waiting += 1 } else { @turn_page(timeline) }
+  if @waiting + 1 < page_size { @waiting += 1 } else { @turn_page(page_size, timeline) }
 }
 
 // Takes a spell's level, just before the reading of its last frame.
@@ -40,7 +40,8 @@ pub inline fn TrackLog.push_spell(edit self, level: FineLevel) {
   @spells[@waiting / frames_in_a_spell] = level
 }
 
-simd fn TrackLog.turn_page(edit self, timeline: Timeline) {
+// `size` is how many of the page's frames are in the scene.
+simd fn TrackLog.turn_page(edit self, size: Size, timeline: Timeline) {
   var changes =
     masks.bitmask_x64(i => symptom_code_of(@latest[i + 1]) != symptom_code_of(@latest[i]))
   while changes != 0 {
@@ -55,7 +56,7 @@ simd fn TrackLog.turn_page(edit self, timeline: Timeline) {
 
   @notes.push(PageNotes {
     spells: @spells,
-    hidden_rustle: @rustles.read(@latest[1..]),
+    hidden: @rustles.read(@latest[1..], size, timeline),
     loud: masks.bitmask_x64(i => loudness_of(@latest[i + 1]) > loudest_room),
   })
 
@@ -83,7 +84,14 @@ pub fn TrackLog.finish(take self, timeline: Timeline) -> (Book, Background, List
     noise = noise_of(@latest[@waiting])
     quiet = reading_of(phase_code(:quiet), readings.no_symptom, false, 0, 0, noise)
     @latest[@waiting + 1..].fill(quiet)
-    @turn_page(timeline)
+    @turn_page(@waiting, timeline)
+  }
+
+  // A hidden rustle is only marked now, so that it isn't taken for a line's first consonant. A
+  // vowel under it counts as an onset, or its bleed would pass for another actor's voice.
+  for page, notes in @notes {
+    @book.page(page).mark_as_rustle(notes.hidden.alone | notes.hidden.vowels)
+    @book.page(page).mark_as_onset(notes.hidden.vowels)
   }
 
   @finder.change_to(none, timeline.frame_count(), timeline)

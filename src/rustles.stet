@@ -1,14 +1,21 @@
-// Finds the rustle that the detector loses sight of. It does no harm in a microphone that's only
-// opened for speech, but it would spoil a noise figure, and be heard in fill.
+// Finds the rustle that the detector loses sight of. It opens no microphone, but it would spoil a
+// noise figure, and be heard in fill or in a microphone that carries a pause.
 
 import masks
+import ./hums { hiss_margin }
 import ./pages { has_slot, page_size }
-import ./readings { Phase, Reading, loudness_of, noise_of, phase_code, phase_code_of }
+import ./readings { Phase, Reading, level_of, loudness_of, noise_of, phase_code, phase_code_of }
+import ./timeline { Timeline }
 
 // A long rustle draws the noise estimate up, until it no longer stands out. So it's taken to go on
 // while the estimate is this many dB over where it started, or too loud to be the room.
 const climb = 12
 pub const loudest_room = -40
+
+// Speech draws the estimate up too, and a rustle can hide a line's last syllables. So a track has
+// to go this long without speech for its sound to be taken as rustle alone. It has to go as long
+// without either for the estimate to be the room's again.
+const lull = 800ms
 
 // A short rustle amid speech is taken for a consonant, even if the speech is only bleed. But a
 // consonant isn't this many dB louder than the vowels before it.
@@ -20,36 +27,69 @@ const frames_a_decibel = 12
 // The noise estimate never gets this high.
 const no_limit = 128
 
-// After a rustle, `limit` is what the noise estimate has to come back to. `vowel_peak` is in dB
-// times `frames_a_decibel`.
-pub type RustleFinder { limit: Int = no_limit, vowel_peak: Int = -128 * frames_a_decibel }
+// `limit` is what the noise estimate has to come back to, for a long rustle to be over. The times
+// are in frames, and `vowel_peak` is in dB times `frames_a_decibel`.
+pub type RustleFinder {
+  limit: Int = no_limit,
+  is_lasting: Bool = false,
+  since_speech: Int = 0,
+  since_rustle: Int = 0,
+  vowel_peak: Int = -128 * frames_a_decibel,
+}
 
 pub fn RustleFinder.new() -> RustleFinder { RustleFinder {} }
 
-// Takes a page's readings, and returns the frames that hide a rustle.
-pub inline fn RustleFinder.read(edit self, readings: [Reading]) -> u64 {
+// The frames of a page that hide a rustle, under speech or because it has lasted. Where a lasting
+// one passed for quiet, it may be `alone`, or have `vowels` that were too soft to stand out.
+pub data Hidden { masked: u64, lasting: u64, alone: u64, vowels: u64 }
+
+// Takes a page's readings, of which the first `size` are in the scene. Only the timeline's rate is
+// used.
+pub inline fn RustleFinder.read(
+  edit self,
+  readings: [Reading],
+  size: Size,
+  timeline: Timeline,
+) -> Hidden {
   require readings.size == page_size
 
-  @lasting(readings) | @masked(readings)
+  hiss =
+    masks.bitmask_x64(i => Int(loudness_of(readings[i])) - level_of(readings[i]) >= hiss_margin)
+  (lasting, speechless) = @lasting(readings[..size], hiss, timeline.frames_in(lull))
+  unheard = lasting & frames_in(readings, :quiet)
+  Hidden {
+    masked: @masked(readings),
+    lasting,
+    alone: unheard & speechless,
+    vowels: unheard & ~speechless & ~hiss,
+  }
 }
 
-inline fn RustleFinder.lasting(edit self, readings: [Reading]) -> u64 {
-  rustle = frames_in(readings, :rustle)
-  if rustle == 0 and @limit == no_limit { return 0 }
+// Returns the frames of a lasting rustle, and those that have had no speech for a lull.
+inline fn RustleFinder.lasting(
+  edit self,
+  readings: [Reading],
+  hiss: u64,
+  lull_size: Int,
+) -> (u64, u64) {
+  var frames: u64 = 0, speechless: u64 = 0
+  for slot, reading in readings {
+    (noise, is_rustle) = (Int(noise_of(reading)), is_in(reading, :rustle))
+    @since_speech = if is_in(reading, :speech) { 0 } else { @since_speech + 1 }
+    @since_rustle = if is_rustle | @is_lasting { 0 } else { @since_rustle + 1 }
+    is_room = (min(@since_speech, @since_rustle) >= lull_size) & (noise <= @limit)
+    @limit = if is_room { noise + climb } else { min(@limit, noise + climb) }
+    if is_rustle { @limit = min(@limit, loudest_room) }
 
-  var frames: u64 = 0
-  for slot in 0..page_size {
-    noise = Int(noise_of(readings[slot]))
-    if noise > @limit {
-      frames |= u64(1) << slot
-    } else if not has_slot(rustle, slot) {
-      @limit = no_limit
-    } else if @limit == no_limit {
-      @limit = min(noise + climb, loudest_room)
-    }
+    // A crowd's babble isn't a hiss, and after a shout the estimate is over what's left.
+    is_hiss = has_slot(hiss, slot) & (loudness_of(reading) >= noise)
+    is_speechless = @since_speech >= lull_size
+    @is_lasting = (noise > @limit) & (@is_lasting | (is_speechless & (is_rustle | is_hiss)))
+    frames |= u64(Int(@is_lasting)) << slot
+    speechless |= u64(Int(is_speechless)) << slot
   }
 
-  frames
+  (frames, speechless)
 }
 
 inline fn RustleFinder.masked(edit self, readings: [Reading]) -> u64 {
@@ -69,5 +109,9 @@ inline fn RustleFinder.masked(edit self, readings: [Reading]) -> u64 {
 }
 
 inline fn frames_in(readings: [Reading], phase: Phase) -> u64 {
-  masks.bitmask_x64(i => phase_code_of(readings[i]) == phase_code(phase))
+  masks.bitmask_x64(i => is_in(readings[i], phase))
+}
+
+inline fn is_in(reading: Reading, phase: Phase) -> Bool {
+  phase_code_of(reading) == phase_code(phase)
 }

@@ -96,13 +96,18 @@ test "if the whole room gets louder, the mix follows it, in a line or a pause" {
   noise = scene.noise(curves, 0.0, 9.0)
   rises = scene.room[1].chunks(4000).map(part => takes.level_of(part) + 62.0)
   expect noise[0] > -64.0 and every i, level in noise { level - noise[0] - rises[i] >= -2.0 }
+  expect every i, level in noise { level - noise[0] - rises[i] <= 2.0 }
+  expect stays(scene.curves(Balance { evening: :off }), 2, 6.0, 6.1, 0)
+}
 
-  // With evening or without, the detector takes such a jump in a pause for a line on track 2.
-  is_misheard = from == 6.0 and decibels == 10.0
-  expect is_misheard == (rows_in(scene.curves(Balance { evening: :off }), 6.1, 6.1)[0][2] > 0)
-  for i, level in noise {
-    expect level - noise[0] - rises[i] <= 2.0 or (is_misheard and 11 <= i < 15)
-  }
+test "a room that gets far louder during a line isn't taken for a long rustle" {
+  noises = uneven.map(noise => noise - 8.0)
+  var scene = Stage { seconds: 9.0, noises, sample_rate: 8000, is_white: true }.record([
+    speak(0, 1.0, 4.0),
+    speak(0, 6.0, 8.0),
+  ])
+  swell(edit scene, 2.0, 1.0, 15.0)
+  expect scene.holds_noise(scene.curves(), 3.0, 9.0, -55.0)
 }
 
 test "a hiss that ends a line doesn't stop the fill, though every microphone hears it" {

@@ -22,7 +22,8 @@ pub type Source {
 fn Source.noise_at(self, gain: Int) -> F32 { F32(gain * gain) * @noise }
 
 fn is_soft_rustle(reading: Reading) -> Bool {
-  reading.phase is :rustle and reading.loudness <= -40 and not reading.hides_rustle
+  if reading.phase is :rustle { return reading.loudness <= -40 }
+  reading.hides_rustle and not reading.masks_rustle
 }
 
 // Says of each frame whether it's near a soft rustle that's in most of these tracks.

@@ -15,7 +15,8 @@ pub data Reading {
   symptom: FaultKind?,
   is_steady: Bool,
   hides_rustle: Bool = false,
-  spell_level: i16 = 0,  // This only counts in the last frame of each eight.
+  masks_rustle: Bool = false,  // It hides a short one, under speech.
+  spell_level: i16 = 0,        // This only counts in the last frame of each eight.
 }
 
 pub data Scene { timeline: Timeline, readings: List<List<Reading>>, faults: List<Fault> }
@@ -197,7 +198,8 @@ fn read(frames: [Measures], timeline: Timeline, silence: Silence) -> List<Readin
       or (thump.stands_out() and thump.power > voice.power)
     is_mid_line = since_vowel_ms < 2000.0 and voice.power + scratch.power > average
     is_loud = voice.power > (if is_mid_line { 4.0 } else { 8.0 }) * voice.noise
-    is_vowel = is_alive and is_loud and not is_friction
+    is_swell = 2.0 * (scratch.power - scratch.noise) > voice.power
+    is_vowel = is_alive and is_loud and not is_friction and not is_swell
     vowel_ms = if is_vowel { vowel_ms + step } else { 0.0 }
     since_vowel_ms = if is_vowel { 0.0 } else { since_vowel_ms + step }
     since_friction_ms = if is_friction { 0.0 } else { since_friction_ms + step }
@@ -227,16 +229,41 @@ fn read(frames: [Measures], timeline: Timeline, silence: Silence) -> List<Readin
   })
 }
 
-// A rustle goes on while it keeps the noise estimate 12 dB over where it began, or over -40 dB.
-fn find_hidden_rustle(edit readings: [Reading]) {
-  var first: Size? = none
+fn Reading.is_hiss(self) -> Bool { Int(@loudness) - @level >= 2 }
+
+// Says whether none of the 800 ms that end with this frame has speech.
+fn is_speechless(readings: [Reading], i: Size, timeline: Timeline) -> Bool {
+  first = i + 1 - frames_in(timeline, 800)
+  first >= 0 and readings[first..=i].all(reading => reading.phase is not :speech)
+}
+
+// A rustle goes on while it keeps the noise estimate 12 dB over the lowest that it has been since
+// it was the room's, or over -40 dB if it was heard as a rustle. It starts with a hiss or a rustle
+// that's clear of speech.
+fn find_hidden_rustle(edit readings: [Reading], timeline: Timeline) {
+  var limit = 128, last_rustle = -1, was_hiding = false
   for i in 0..readings.size {
     reading = copy readings[i]
-    if first is some(at) {
-      readings[i].hides_rustle = reading.noise > min(readings[at].noise + 12, -40)
-      if reading.phase is not :rustle and not readings[i].hides_rustle { first = none }
-    } else if reading.phase is :rustle {
-      first = i
+    (noise, is_rustle) = (Int(reading.noise), reading.phase is :rustle)
+    is_clear = is_speechless(readings, i, timeline)
+    if is_rustle or was_hiding { last_rustle = i }
+    if is_clear and i - last_rustle >= frames_in(timeline, 800) and noise <= limit { limit = 128 }
+    limit = min(limit, if is_rustle { min(noise + 12, -40) } else { noise + 12 })
+
+    starts = is_clear and (is_rustle or (reading.is_hiss() and reading.loudness >= noise))
+    was_hiding = noise > limit and (was_hiding or starts)
+    readings[i].hides_rustle = was_hiding
+  }
+}
+
+// What passed for quiet under a long rustle is just that, or else a vowel of the line that it's in.
+fn mark_hidden_rustle(edit readings: [Reading], timeline: Timeline) {
+  for i in 0..readings.size {
+    if not readings[i].hides_rustle or readings[i].phase is not :quiet { continue }
+    if is_speechless(readings, i, timeline) {
+      readings[i].phase = :rustle
+    } else if not readings[i].is_hiss() {
+      readings[i].phase = :onset
     }
   }
 }
@@ -249,7 +276,7 @@ fn find_masked_rustle(edit readings: [Reading]) {
     if reading.phase is :speech { vowels.push((i, loudness)) }
     if reading.phase is not :trailing { continue }
     if vowels.all(((at, level)) => 12 * (loudness - level - 3) + (i - at) > 0) {
-      reading.hides_rustle = true
+      (reading.hides_rustle, reading.masks_rustle) = (true, true)
     }
   }
 }
@@ -384,9 +411,10 @@ fn mark_as_rustle(edit readings: [Reading], ceiling: Int) {
 pub fn finish(take readings: List<List<Reading>>, timeline: Timeline) -> Scene {
   var faults = List<Fault>()
   for track in 0..readings.size {
-    find_hidden_rustle(edit readings[track])
+    find_hidden_rustle(edit readings[track], timeline)
     find_masked_rustle(edit readings[track])
     mark_consonants(edit readings[track], timeline)
+    mark_hidden_rustle(edit readings[track], timeline)
     faults.append(find_faults(readings[track], track, timeline))
     faults.append(discount_hums(edit readings[track], track, timeline))
   }

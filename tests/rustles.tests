@@ -50,7 +50,7 @@ test "any long rustle is only heard in its actor's line, whether it starts befor
     is_white: rng.below(2) == 0,
   }
 
-  (line, from) = (speak(rng.below(2), 4.5, 7.0), between(edit rng, 0.5, 6.5))
+  (line, from) = (speak(1 + rng.below(2), 4.5, 7.0), between(edit rng, 0.5, 6.5))
   var scene = stage.record([line])
   scene.walk(line.track, from, 10.0, between(edit rng, 1.0, 12.0), between(edit rng, -41.0, -34.0))
   heard = automix.listen(scene.tracks, stage.sample_rate)
