@@ -66,3 +66,23 @@ test "microphones that are up to 12 dB apart are brought within 3 dB of each oth
   levels = suggestions(scene).map(trim => errors[trim.track] + trim.decibels).sorted()
   expect levels.size == 3 and levels[2] - levels[0] < 3.0
 }
+
+// Actor 3 has the longest line, and their microphone drops out in it, is dead or hums.
+fn failed_speaker(failure: Int) -> Take {
+  hum = Cue { track: 3, action: :hum, from: 0.0, to: 20.0, decibels: -2.0 }
+  lines = [speak(3, 1.0, 11.0), speak(1, 12.0, 15.0), speak(0, 16.0, 19.0)]
+  var scene = Stage { seconds: 20.0 }.record(if failure == 2 { lines + [hum] } else { lines })
+  if failure == 0 { scene.tracks[3][32_000..160_000].fill(0.0) }
+  if failure == 1 { scene.tracks[3].fill(0.0) }
+  scene
+}
+
+test "the bleed of an actor whose microphone has failed is nobody else's voice" {
+  trims = suggestions(failed_speaker(each(0..3)))
+  expect trims.map(trim => trim.track).filter(track => track != 3) == [0, 1]
+  expect trims.all(trim => trim.decibels.abs() <= if trim.track == 3 { 6.0 } else { 3.0 })
+}
+
+test "a failed microphone leaves the same suggestions in blocks of any size" {
+  expect failed_speaker(each(0, 2)).sounds_the_same_in_blocks(each(1, 127, 4800))
+}
