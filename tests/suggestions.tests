@@ -86,3 +86,47 @@ test "the bleed of an actor whose microphone has failed is nobody else's voice" 
 test "a failed microphone leaves the same suggestions in blocks of any size" {
   expect failed_speaker(each(0, 2)).sounds_the_same_in_blocks(each(1, 127, 4800))
 }
+
+test "however a speaker's microphone fails, the others are told what they'd be without it" (
+  seed: u32,
+) {
+  var rng = random.new(seed)
+  stage = Stage {
+    seconds: 10.0,
+    noises: List.filled(3 + rng.below(4), -62.0),
+    sample_rate: 8000,
+    seed,
+    has_echo: rng.below(2) == 0,
+  }
+
+  var seats = List.filled_by(stage.noises.size, track => Size(track))
+  rng.shuffle(edit seats)
+  (failed, failure) = (seats[0], rng.below(4))
+  lines = [speak(seats[1], 0.5, 2.5), speak(seats[2], 3.0, 5.0), speak(failed, 6.0, 9.5)]
+  hum = Cue { track: failed, action: :hum, from: 0.0, to: 10.0, decibels: 20.0 * rng.float() - 4.0 }
+  var scene = stage.record(if failure == 0 { lines + [hum] } else { lines })
+  var without = stage.record(lines[..2])
+  for edit sample in scene.tracks[failed][rng.below(2) * rng.below(52_000)..] {
+    sample = match failure {
+      0 => sample
+      1 => 0.0
+      2 => F32(2e-5 * rng.normal())
+      else => F32.from_bits(u32(rng.below(1 << 32)))
+    }
+  }
+
+  // One of the others is hot or low, which the suggestions still have to undo.
+  error = 8.0 * rng.float() - 4.0
+  scene.scale(seats[1], error)
+  without.scale(seats[1], error)
+  (trims, right) = (suggestions(scene).filter(trim => trim.track != failed), suggestions(without))
+  expect trims.map(trim => trim.track) == seats[1..3].sorted()
+  expect ((trims[0].decibels - trims[1].decibels) - (right[0].decibels - right[1].decibels)).abs()
+    < 1.5
+}
+
+test "a spare microphone that's dead throughout leaves a hot track and a low one their suggestions" {
+  var scene = five_actors()
+  scene.tracks[5].fill(0.0)
+  expect are_near(suggestions(scene), [0.0, -6.0, 6.0, 0.0, 0.0])
+}
