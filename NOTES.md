@@ -53,7 +53,7 @@ None.
 - Fill keeps 280 ms clear of a rustle. A soft one that's in most of the microphones at once is taken for a sound of the room, and doesn't stop it.
 - With evening, the last speaker keeps their gain until 550 ms after the last vowel.
 - Tracks are compared for speech with their trims rounded to whole dB. Gains use the exact trims.
-- Suggestions take no account of edits, and a hum doesn't count as the loudest track.
+- Suggestions take no account of edits, and a microphone has no say in them while it's `silent`, `noisy` or thickly damaged. So one that hums throughout gets none.
 - A depth is from 12 to 48 dB, and one that's out of range is refused. It changes no fault or suggested trim.
 - With a depth, a microphone whose actor isn't speaking rests that far under what its actor would get alone, after the trim and within the total, to the nearest whole gain. It fades up from rest and back down to it, with no dip, for a line, a pause or fill.
 - A failed microphone stays right off. It has no rest in a `silent` passage, in thick damage, or within 200 ms of a `noisy` passage, so a whisper there is lost. One that's `clipping` or thinly damaged is still in use, so it rests.

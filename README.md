@@ -89,6 +89,8 @@ A trim that names no track fails with `no_such_track`. Its level is a `TrimLevel
 
 A scene's `suggested_trims` are never applied unasked. A track's voice level is its average power where it has speech and is the loudest track. The suggestion brings that to the median of those levels, as far as the range allows. A track with under 1 s of such speech isn't listed. **This can't tell a soft actor from a weak microphone,** so it would raise a part that's meant to be played softly.
 
+A microphone has no say while it's `silent`, `noisy` or thickly damaged, and its actor is only heard as bleed, which is alike in several others. So **while any microphone has failed, speech only counts once its track has stayed 7 dB over the third loudest for 50 ms,** or over the second if only two are working. That can't always tell whose voice it is. A microphone still takes the bleed for its own actor's if it's the only one left, or is hot or near enough to stand out like that. Right beside the actor, 3 dB too hot can be enough. And speech may not count in a microphone that's about 8 dB under two others, or 4 dB in a room with an echo, or where three actors speak at once.
+
 ### Even noise
 Each microphone has one noise figure for the scene. It's measured in the pauses, leaving out rustle and faults, and one that can't be measured counts as being at the room level. The mix's noise is held within 2 dB of what a lone speaker at that level would bring. If the whole room gets louder, the mix follows it.
 
@@ -201,7 +203,7 @@ The rest is only tested:
 - Opening for speech, keeping out rustle and finding faults. The tests have crowds of up to sixteen, long rustles that start before a line or in it, and hums that are clipped, damaged or interrupted.
 - That a stretch of random bits has no automatic gain, at any rate and with any trims, evening and depth.
 - The silence level, at any setting and offset, with hiss, room noise and mains hum at 3 dB on each side of it.
-- What trims do to the gains, and how near the suggestions come.
+- What trims do to the gains, and how near the suggestions come, even if a speaker's microphone has failed.
 - Holding the noise at the room level, within the limits below. The tests have noise floors up to 20 dB apart, and up to sixteen speakers.
 - That evening takes no gain from an actor's line, keeps fill off rustling and failed microphones, and changes nothing for matched ones.
 - What a depth does: the resting gains and their fades, that it takes no gain from an actor's line, that failed microphones stay off, and that the noise still holds. That a mix with no depth is what it was is checked by checksums.

@@ -4,12 +4,22 @@ import masks { bitmask_x64 }
 import ./backgrounds { Background }
 import ./books { Book }
 import ./medians { median }
-import ./pages { has_slot, page_size }
+import ./pages { has_slot, page_size, with_frames_after }
 import ./timeline { Timeline }
 import ./trims { Trim }
 
 // A track with less speech than this gets no suggestion.
 const least_speech = 1s
+
+// An actor whose microphone has failed is only heard as bleed, which is alike in several others. So
+// while any has failed, a voice has to be this many dB over the third loudest, or the second if
+// only two are working. The second would often be a hot neighbor.
+const over_bleed = 7
+
+// Bleed and its echo can stand out by chance, but not for this long.
+const clear_time = 50ms
+
+const no_level = i8.min_value()
 
 // The power of each level, from -128 dB up.
 const powers: List<F64> = List.filled_by(256, i => 10.0.pow(F64(i - 128) / 10.0))
@@ -19,9 +29,9 @@ const powers: List<F64> = List.filled_by(256, i => 10.0.pow(F64(i - 128) / 10.0)
 data Voice { frames: Size = 0, power: F64 = 0.0 }
 
 pub fn suggest(books: [Book], backgrounds: [Background], timeline: Timeline) -> List<Trim> {
-  var voices = List.filled(books.size, Voice {})
+  var voices = List.filled(books.size, Voice {}), unclear: u64 = 0
   for page in 0..timeline.frame_count().ceil_div(page_size) {
-    add_page(edit voices, books, backgrounds, page)
+    add_page(edit voices, edit unclear, books, backgrounds, page, timeline)
   }
 
   var levels = List<(Size, F64)>()
@@ -35,22 +45,42 @@ pub fn suggest(books: [Book], backgrounds: [Background], timeline: Timeline) -> 
   levels.map(((track, level)) => Trim { track, decibels: (middle - level).clamp(-18.0, 18.0) })
 }
 
-simd fn add_page(edit voices: [Voice], books: [Book], backgrounds: [Background], index: Size) {
-  var loudest = [i8.min_value(); page_size]
+// Call it for each page in turn. `unclear` has the frames of the last page where no microphone
+// stood out, and is left with this one's.
+simd fn add_page(
+  edit voices: [Voice],
+  edit unclear: u64,
+  books: [Book],
+  backgrounds: [Background],
+  index: Size,
+  timeline: Timeline,
+) {
+  var loudest = [no_level; page_size], second = [no_level; page_size], third = [no_level; page_size]
+  var any_failed: u64 = 0
   for track, book in books {
     book.prefetch(index + 2)
     page = book.page(index)
 
     // A hum is no rival, or one failed microphone would leave all the others with no suggestion.
-    hum = backgrounds[track].noisy[index] & page.rustle()
+    failed = page.dead() | backgrounds[track].noisy[index]
+    any_failed |= failed
     for i in 0..page_size {
-      loudest[i] = max(loudest[i], if has_slot(hum, i) { i8.min_value() } else { page.levels[i] })
+      level = if has_slot(failed, i) { no_level } else { page.levels[i] }
+      third[i] = max(third[i], min(second[i], level))
+      second[i] = max(second[i], min(loudest[i], level))
+      loudest[i] = max(loudest[i], level)
     }
   }
 
+  earlier = replace(edit unclear, bitmask_x64(i => {
+    Int(loudest[i]) - (if third[i] == no_level { second[i] } else { third[i] }) < over_bleed
+  }))
+
+  maybe_bleed = any_failed & with_frames_after(unclear, earlier, timeline.frames_in(clear_time))
   for track, edit voice in voices {
     page = books[track].page(index)
-    var frames = page.speech() & bitmask_x64(i => page.levels[i] == loudest[i])
+    own = page.speech() & ~(maybe_bleed | backgrounds[track].noisy[index])
+    var frames = own & bitmask_x64(i => page.levels[i] == loudest[i])
     voice.frames += frames.count_ones()
     while frames != 0 {
       voice.power += powers[Int(page.levels[masks.first_set_bit(frames)]) + 128]

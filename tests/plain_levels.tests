@@ -7,21 +7,37 @@ import ./plain_listening { Scene, frames_in }
 
 fn median<T: Copy + Ordered>(values: [T]) -> T { values.sorted()[(values.size - 1) / 2] }
 
-fn is_hum(scene: Scene, track: Size, frame: Size) -> Bool {
-  scene.readings[track][frame].phase is :rustle and scene.has_fault(track, frame, [:noisy])
+fn has_failed(scene: Scene, track: Size, frame: Size) -> Bool {
+  scene.readings[track][frame].phase is :dead or scene.has_fault(track, frame, [:noisy])
+}
+
+// Returns the levels of the microphones that are working, loudest first.
+fn working_levels(scene: Scene, frame: Size) -> List<Int> {
+  var levels = List<Int>()
+  for track, readings in scene.readings {
+    if not has_failed(scene, track, frame) { levels.push(readings[frame].level) }
+  }
+
+  levels.sorted().reversed()
+}
+
+// Says whether the loudest is 7 dB over the third, or over the second if there are only two.
+fn stands_out(levels: [Int]) -> Bool {
+  levels.size == 1 or (levels.size > 1 and levels[0] - levels[min(2, levels.size - 1)] >= 7)
 }
 
 pub fn suggested_trims(scene: Scene) -> List<Trim> {
+  heard = List.filled_by(scene.timeline.frame_count(), frame => working_levels(scene, frame))
   var levels = List<(Size, F64)>()
   for track, readings in scene.readings {
     var powers = List<F64>()
     for frame, reading in readings {
-      if reading.phase is not :speech { continue }
-      is_loudest = every other in 0..scene.readings.size {
-        scene.readings[other][frame].level <= reading.level or is_hum(scene, other, frame)
+      if reading.phase is not :speech or has_failed(scene, track, frame) { continue }
+      lately = heard[max(frame - frames_in(scene.timeline, 50), 0)..=frame]
+      is_sure = heard[frame].size == scene.readings.size or lately.all(each => stands_out(each))
+      if is_sure and reading.level == heard[frame][0] {
+        powers.push(10.0.pow(F64(reading.level) / 10.0))
       }
-
-      if is_loudest { powers.push(10.0.pow(F64(reading.level) / 10.0)) }
     }
 
     if powers.size * scene.timeline.frame_size() >= scene.timeline.sample_rate {

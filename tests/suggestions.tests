@@ -115,8 +115,9 @@ test "however a speaker's microphone fails, the others are told what they'd be w
     }
   }
 
-  // One of the others is hot or low, which the suggestions still have to undo.
-  error = 8.0 * rng.float() - 4.0
+  // One of the others is hot or low, which the suggestions still have to undo. With an echo, a near
+  // microphone also has more of the bleed, so it comes to the limit in README.md sooner.
+  error = (2.0 * rng.float() - 1.0) * if stage.has_echo { 2.0 } else { 4.0 }
   scene.scale(seats[1], error)
   without.scale(seats[1], error)
   (trims, right) = (suggestions(scene).filter(trim => trim.track != failed), suggestions(without))
