@@ -2,8 +2,9 @@
 
 import automix { Edits, Mute }
 import random
-import ../demo/studio
-import ./takes { Stage, Take, amplitude, speak }
+import ../demo/studio { Cue }
+import ./generated { any_balance, any_depth, one_of }
+import ./takes { Stage, Take, amplitude, rustle, speak }
 
 const uneven = [-68.0, -62.0, -52.0, -62.0, -60.0, -64.0]
 
@@ -43,4 +44,32 @@ test "a muted passage that's quieter than the rest of its track doesn't drag the
 test "both scenes sound the same in blocks of any size" {
   scene = if each(true, false) { off_the_set() } else { gone_quiet() }
   expect scene.sounds_the_same_in_blocks(each(1, 127, 4800))
+}
+
+// Listening looks a little ahead, so the sound only changes some time after the mute has begun.
+test "once a track is muted for good, nothing that it has changes any gain" (seed: u32) {
+  var rng = random.new(seed)
+  noises = List.filled_by(2 + rng.below(4), _ => one_of(edit rng, uneven))
+  stage = Stage { seconds: 8.0, noises, sample_rate: 8000, seed, is_white: rng.below(2) == 0 }
+  (track, from) = (rng.below(noises.size), 1.0 + 2.0 * rng.float())
+  (speaker, other) = (rng.below(noises.size), rng.below(noises.size))
+  scene =
+    stage.record([speak(speaker, 3.0, 4.5), Cue { ..rustle(other, 6.0, 6.5), decibels: -25.0 }])
+
+  var changed = copy scene
+  (start, factor) = (scene.set.sample_at(from + 0.5), F32(amplitude(40.0 * rng.float() - 25.0)))
+  for edit sample in changed.tracks[track][start..] { sample *= factor }
+  match rng.below(4) {
+    0 => chat(edit changed, track, from + 0.5, 8.0)
+    1 => changed.walk(track, from + 0.5, 8.0, 3.0, -46.0)
+    2 => changed.tracks[track][start..].fill(0.0)
+    else => {}
+  }
+
+  edits = Edits { mutes: [Mute { track, from: scene.set.sample_at(from) }] }
+  balance = any_balance(edit rng, noises.size)
+  for depth in [none, some(any_depth(edit rng))] {
+    expect changed.curves(balance, edits, depth: depth).rows
+      == scene.curves(balance, edits, depth: depth).rows
+  }
 }
