@@ -17,6 +17,7 @@ None.
 11. Evening the noise never takes gain from an actor during their line.
 12. A depth never takes gain from an actor during their line.
 13. A thickly damaged stretch reaches the mix only under an override.
+14. What a track has while it's muted is left out of every noise figure.
 
 ## Other rules
 - Under the total, the open microphones share a fixed power. By default a lone speaker gets 1 of a total of 2, which keeps the noise steady for up to four speakers. Setting `solo_gain` to the total hands out all of it, all the time.
@@ -44,13 +45,13 @@ None.
 - A trim is from -18 to +18 dB, and the later of two for one track wins. One that's out of range, or names no track, is refused. Trims change no fault.
 - Tracks are compared after their trims. A speaker's automatic gain is multiplied by the trim, and speakers are turned down in proportion if the total can't cover that.
 - A suggested trim brings a track's voice level to the median, as far as the range allows, and is never applied unasked. A track with under 1 s of speech as the loudest track gets none.
-- Each microphone has one noise figure, which leaves out speech, rustle and faults. One that can't be measured counts as being at the room level.
+- Each microphone has one noise figure, which leaves out speech, rustle and faults. Muted speech doesn't hide the others' pauses. One that can't be measured counts as being at the room level.
 - The room level is the median of the figures, or the noisiest if the caller asks, without tracks that are muted throughout. A median takes the lower of two middles.
 - Fill only uses what the speakers and overrides leave of the total. It fades in and out, has no more gain than its microphone's actor would get alone, and never comes from a microphone that's rustling, `silent`, `noisy`, thickly damaged, muted or overridden.
 - With no trims, evening changes nothing if the microphones' noises are within 1 dB of one another. It allows for the error of measuring them: about 1.4 dB in all with 5 s of pauses, and 2 dB with half a second.
 - Fill, and any pause, comes from a microphone near the room level if one can carry it, and stays there while it can. One that couldn't be measured is the last choice.
 - If no microphone is fit to fill a pause, it's carried as it would be without evening, though no louder than the room level. In a line, the noise dips.
-- Fill keeps 280 ms clear of a rustle. A soft one that's in most of the microphones at once is taken for a sound of the room, and doesn't stop it.
+- Fill keeps 280 ms clear of a rustle. A soft one that's in most of the unmuted microphones at once is taken for a sound of the room, and doesn't stop it.
 - With evening, the last speaker keeps their gain until 550 ms after the last vowel.
 - Tracks are compared for speech with their trims rounded to whole dB. Gains use the exact trims.
 - Suggestions take no account of edits, and a microphone has no say in them while it's `silent`, `noisy` or thickly damaged. So one that hums throughout gets none.

@@ -92,7 +92,7 @@ A scene's `suggested_trims` are never applied unasked. A track's voice level is 
 A microphone has no say while it's `silent`, `noisy` or thickly damaged, and its actor is only heard as bleed, which is alike in several others. So **while any microphone has failed, speech only counts once its track has stayed 7 dB over the third loudest for 50 ms,** or over the second if only two are working. That can't always tell whose voice it is. A microphone still takes the bleed for its own actor's if it's the only one left, or is hot or near enough to stand out like that. Right beside the actor, 3 dB too hot can be enough. And speech may not count in a microphone that's about 8 dB under two others, or 4 dB in a room with an echo, or where three actors speak at once.
 
 ### Even noise
-Each microphone has one noise figure for the scene. It's measured in the pauses, leaving out rustle and faults, and one that can't be measured counts as being at the room level. The mix's noise is held within 2 dB of what a lone speaker at that level would bring. If the whole room gets louder, the mix follows it.
+Each microphone has one noise figure for the scene. It's measured in the pauses, leaving out rustle, faults and whatever a track has while it's muted. Changing a mute needs no second listen. One that can't be measured counts as being at the room level. The mix's noise is held within 2 dB of what a lone speaker at that level would bring. If the whole room gets louder, the mix follows it.
 
 | `evening` | The room level |
 |-|-|
@@ -191,12 +191,13 @@ These are proved, with any trims, evening and depth. The claims are in automix.s
 
 Where the proofs stop:
 - **Nothing is proved about which microphones open,** or about faults or suggested trims. Of listening, the proofs only cover which blocks are accepted, the scene's length and its number of tracks.
-- **Muted sound is still listened to.** If a track is muted for only part of the scene, what it has there can change the other tracks' gains.
+- **Muted sound is still listened to.** That it's left out of the noise figures is only tested. If a track is muted for only part of the scene, what it has there still counts toward its faults and its noise estimate, so it can change what happens once the mute ends.
 - The proofs don't rule out a panic, or say which failure a refusal gives. Those are only tested. `gains_at` and `points` panic if you ask for a sample or a track that isn't there.
 - Gains are proved as whole numbers. As `F32`s, they're proved right to one part in a million, and tested to be exact. The mix's sums round as any `F32` does.
 
 The rest is only tested:
 - That listening in blocks of any size gives the same faults, suggestions and curves, and so the same mix. The tests have up to 70 tracks with edits, and an optimized hour in five sizes of block.
+- That what a track has from half a second into a mute that lasts to the end changes no gain.
 - That a track which is muted throughout has no effect on the other tracks' gains, with any trims, evening and depth. Nor does an untrimmed one that's dead throughout.
 - That readings, faults, suggestions, noise figures, curves and their corners are exactly those of a plain version (in tests/), which goes a track and a frame at a time.
 - That the lanes agree with plain filters and a plain state machine.

@@ -62,17 +62,25 @@ pub fn Background.new(
   }
 }
 
-// Returns the frames near a soft rustle that most of these tracks have at once. Clothes are heard
-// in one microphone, so that's the room getting louder, or the bleed of a long consonant.
-pub fn room_sounds(backgrounds: [Background], tracks: [Size], timeline: Timeline) -> List<u64> {
+// Returns the frames near a soft rustle that most of these tracks have at once, of those that
+// aren't muted. Clothes are heard in one microphone, so that's the room getting louder, or the
+// bleed of a long consonant.
+pub fn room_sounds(
+  backgrounds: [Background],
+  tracks: [Size],
+  muted: [List<u64>],
+  timeline: Timeline,
+) -> List<u64> {
   var common = List.filled(timeline.frame_count().ceil_div(page_size), u64(0))
   for page, edit mask in common {
-    if tracks.count(track => backgrounds[track].soft_rustle[page] != 0) <= tracks.size / 2 {
-      continue
-    }
+    rustling = tracks.count(track => backgrounds[track].soft_rustle[page] != 0)
+    if rustling <= tracks.count(track => muted[track][page] == 0) / 2 { continue }
 
     mask = bitmask_x64(slot => {
-      tracks.count(track => has_slot(backgrounds[track].soft_rustle[page], slot)) > tracks.size / 2
+      heard = tracks.count(track => not has_slot(muted[track][page], slot))
+      tracks.count(
+        track => has_slot(backgrounds[track].soft_rustle[page] & ~muted[track][page], slot)
+      ) > heard / 2
     })
   }
 

@@ -198,6 +198,16 @@ pub fn Layout.control(self, point: Size, track: Size) -> Control {
   strip.control(point % page_size)
 }
 
+// Returns each track's muted points, with a mask for each page. Those take in its muted frames.
+pub fn Layout.muted(self, track_count: Size) -> List<List<u64>> {
+  var muted = List.filled(track_count, List.filled(@pages.size, u64(0)))
+  for page, strips in @pages {
+    for strip in strips { muted[strip.track][page] = strip.muted }
+  }
+
+  muted
+}
+
 pub fn Layout.mutes_throughout(self, track: Size, timeline: Timeline) -> Bool {
   for page, strips in @pages {
     strip = strips.first_where(each => each.track == track) else return false

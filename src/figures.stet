@@ -22,15 +22,22 @@ const wavering = 1.2
 // The true figure is seldom more than `doubt` dB from this one.
 pub data Figure { decibels: F64, doubt: F64 }
 
-// Returns the figure of each of these tracks. The other tracks have no say.
-pub fn figures_of(scene: Scene, tracks: [Size]) -> List<Figure?> {
-  spells = pauses_of(scene, tracks)
-  var levels = tracks.map(track => spells.map(spell => scene.backgrounds[track].levels[spell]))
+// Returns each track's figure. `muted` has a mask for each track and page, of the frames where it
+// has no say.
+pub fn figures_of(scene: Scene, muted: [List<u64>]) -> List<Figure?> {
+  spells = pauses_of(scene, muted)
+  levels = List.filled_by(muted.size, track => {
+    spells.map(spell => {
+      is_muted = touches_spell(muted[track][spell / spells_in_a_page], spell)
+      if is_muted { none } else { scene.backgrounds[track].levels[spell] }
+    })
+  })
+
   means = levels.map(each => {
     each.sum(level => Int(level else 0)) / max(each.count(level => level is not none), 1)
   })
 
-  var steadied = List.filled(tracks.size, List<i32>())
+  var steadied = List.filled(muted.size, List<i32>())
   for i in 0..spells.size {
     var rises = List<Int>()
     for k, mean in means {
@@ -50,12 +57,12 @@ pub fn figures_of(scene: Scene, tracks: [Size]) -> List<Figure?> {
   })
 }
 
-// Returns the spells in which none of these tracks has speech.
-fn pauses_of(scene: Scene, tracks: [Size]) -> List<Size> {
+// Returns the spells in which no track has speech, unless it's muted.
+fn pauses_of(scene: Scene, muted: [List<u64>]) -> List<Size> {
   frame_count = scene.timeline.frame_count()
   var speech = List.filled(frame_count.ceil_div(page_size), u64(0))
-  for track in tracks {
-    for page, edit mask in speech { mask |= scene.books[track].page(page).speech() }
+  for track, book in scene.books {
+    for page, edit mask in speech { mask |= book.page(page).speech() & ~muted[track][page] }
   }
 
   distance = scene.timeline.frames_in(margin)

@@ -78,6 +78,7 @@ pub type Filler {
 // `excesses` has how many dB each track's noise is over the room level, if that's known.
 pub fn Filler.new(
   scene: Scene,
+  muted: [List<u64>],
   excesses: [F64?],
   scales: [Scale],
   solo_gain: Gain,
@@ -86,7 +87,7 @@ pub fn Filler.new(
   timeline = scene.timeline
   measured =
     List.filled_by(scales.size, track => Size(track)).filter(track => excesses[track] is not none)
-  sounds = room_sounds(scene.backgrounds, measured, timeline)
+  sounds = room_sounds(scene.backgrounds, measured, muted, timeline)
   Filler {
     total,
     fade_in_time: timeline.frames_in(fade_in),

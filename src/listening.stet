@@ -22,7 +22,7 @@ pub type Scene {
   pub readonly timeline: Timeline,
   internal readonly books: List<Book>,
   internal readonly backgrounds: List<Background>,
-  internal readonly figures: List<Figure?> = [],  // These are for when every track has a say.
+  internal readonly figures: List<Figure?> = [],  // These are for when nothing is muted.
   pub readonly faults: List<Fault>,
   pub readonly suggested_trims: List<Trim>,
 }
@@ -43,7 +43,7 @@ internal fn Scene.new(timeline: Timeline, take logs: List<TrackLog>) -> Scene {
   faults.sort_by(fault => fault.from)
   suggested_trims = suggest(books, backgrounds, timeline)
   var scene = Scene { timeline, books, backgrounds, faults, suggested_trims }
-  scene.figures = figures_of(scene, List.filled_by(scene.books.size, track => track))
+  scene.figures = figures_of(scene, scene.books.map(book => List.filled(book.size, u64(0))))
   scene
 }
 

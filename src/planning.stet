@@ -9,6 +9,7 @@ import ./edits {
   EditError, Edits, Layout, Override, Strip, decides, is_in_order, is_on_curve, last_drawn,
   strip_of,
 }
+import ./figures { figures_of }
 import ./filling { Filler }
 import ./listening { Scene }
 import ./pages { Slot, page_size }
@@ -151,10 +152,13 @@ fn chooser_for(
   heard = List
     .filled_by(levels.size, track => Size(track))
     .filter(track => not layout.mutes_throughout(track, scene.timeline))
-  excesses = excesses_of(scene, heard, levels, evening)
-  filler = excesses.map(each => Filler(scene, each, scales, solo_gain, total_gain))
+  muted = layout.muted(levels.size)
+  has_mutes = layout.pages.any(strips => strips.any(strip => strip.muted != 0))
+  figures = if has_mutes { figures_of(scene, muted) } else { scene.figures }
+  excesses = excesses_of(figures, heard, levels, evening)
+  filler = excesses.map(each => Filler(scene, muted, each, scales, solo_gain, total_gain))
   rester = depth.map(decibels => {
-    errors = errors_of(scene, heard, levels, evening)
+    errors = errors_of(figures, heard, levels, evening)
     Rester(scene, decibels, excesses, errors, scales, solo_gain, total_gain)
   })
 

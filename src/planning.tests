@@ -195,7 +195,8 @@ test "any readings and edits give the plain version's faults, suggestions, figur
     expect scene.faults == plain.faults
     expect scene.suggested_trims == plain_levels.suggested_trims(plain)
     all = List.filled_by(tracks.size, track => Size(track))
-    expect scene.figures == plain_levels.figures(plain, all)
+    unedited = List.filled(frame_count, List.filled(tracks.size, Control.automatic))
+    expect scene.figures == plain_levels.figures(plain, all, unedited)
 
     edits = any_edits(edit rng, timeline, tracks.size)
     settings = Settings {

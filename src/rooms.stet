@@ -1,7 +1,6 @@
 // Finds the room level, and how each microphone's noise compares with it after its trim.
 
-import ./figures { Figure, figures_of }
-import ./listening { Scene }
+import ./figures { Figure }
 import ./medians { median }
 import ./sharing { Gain }
 import ./trims { Scale, TrimLevel }
@@ -16,16 +15,16 @@ const matched = 1.1
 const alike = 0.5
 
 // Returns how many dB each track's noise is over the room level, if it could be measured. Returns
-// none if the mix should be left as it is. Only the `heard` tracks have a say.
+// none if the mix should be left as it is. Only the `heard` tracks' trims have a say.
 pub fn excesses_of(
-  scene: Scene,
+  measured: [Figure?],
   heard: [Size],
   trims: [TrimLevel],
   evening: Evening,
 ) -> List<F64?>? {
   if evening is :off { return none }
 
-  figures = trimmed_figures(scene, heard, trims)
+  figures = trimmed_figures(measured, trims)
   if not needs_evening(figures, heard, trims) { return none }
 
   var excesses = List<F64?>.filled(trims.size, none)
@@ -38,8 +37,13 @@ pub fn excesses_of(
 
 // Returns how many dB over the room level each microphone really is, of those that count as being
 // at it. With evening off, only matched microphones have a level to keep to.
-pub fn errors_of(scene: Scene, heard: [Size], trims: [TrimLevel], evening: Evening) -> List<F64> {
-  figures = trimmed_figures(scene, heard, trims)
+pub fn errors_of(
+  measured: [Figure?],
+  heard: [Size],
+  trims: [TrimLevel],
+  evening: Evening,
+) -> List<F64> {
+  figures = trimmed_figures(measured, trims)
   if evening is not :off and needs_evening(figures, heard, trims) {
     exact_excesses(figures, evening).map(each => each.1).filter(excess => excess.abs() <= alike)
   } else if are_matched(figures) {
@@ -50,12 +54,11 @@ pub fn errors_of(scene: Scene, heard: [Size], trims: [TrimLevel], evening: Eveni
 }
 
 // Returns each track that could be measured, with its figure.
-fn trimmed_figures(scene: Scene, heard: [Size], trims: [TrimLevel]) -> List<(Size, Figure)> {
-  measured = if heard.size == trims.size { scene.figures } else { figures_of(scene, heard) }
+fn trimmed_figures(measured: [Figure?], trims: [TrimLevel]) -> List<(Size, Figure)> {
   var figures = List<(Size, Figure)>()
-  for i, figure in measured {
+  for track, figure in measured {
     if figure is some(found) {
-      figures.push((heard[i], Figure { ..found, decibels: found.decibels + trims[heard[i]] }))
+      figures.push((track, Figure { ..found, decibels: found.decibels + trims[track] }))
     }
   }
 

@@ -26,6 +26,6 @@ check "$folder/narrower" 60 1125
 check "$folder/widest" 60 288000
 
 # The same hour with microphones up to 4 dB off, so that its noise is evened.
-expected="30 faults, checksum 11338791465985962155"
+expected="30 faults, checksum 8084804692514516930"
 check "$folder/widest" 60 4800 4
 check env STET_CORES=1 "$folder/narrower" 60 1125 4

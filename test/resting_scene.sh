@@ -3,7 +3,7 @@
 # checksum should only change along with the mixer's rules.
 set -e
 
-expected="30 faults, checksum 7900286700876151240"
+expected="30 faults, checksum 1091362185396504593"
 folder=$(mktemp -d)
 trap 'rm -r "$folder"' EXIT
 

@@ -26,12 +26,14 @@ fn is_soft_rustle(reading: Reading) -> Bool {
   reading.hides_rustle and not reading.masks_rustle
 }
 
-// Says of each frame whether it's near a soft rustle that's in most of these tracks.
-fn room_sounds(scene: Scene, tracks: [Size]) -> List<Bool> {
+// Says of each frame whether it's near a soft rustle that's in most of these tracks, of those
+// that aren't muted.
+fn room_sounds(scene: Scene, controls: [List<Control>], tracks: [Size]) -> List<Bool> {
   (count, margin) = (scene.timeline.frame_count(), frames_in(scene.timeline, 280))
   var is_room = List.filled(count, false)
   for i in 0..count {
-    if 2 * tracks.count(track => is_soft_rustle(scene.readings[track][i])) > tracks.size {
+    heard = tracks.filter(track => controls[i][track] is not :muted)
+    if 2 * heard.count(track => is_soft_rustle(scene.readings[track][i])) > heard.size {
       is_room[max(i - margin, 0)..min(i + margin + 1, count)].fill(true)
     }
   }
@@ -83,7 +85,7 @@ pub fn filler_for(
   heard = List
     .filled_by(trims.size, track => Size(track))
     .filter(track => controls.any(row => row[track] is not :muted))
-  figures = plain_levels.figures(scene, heard)
+  figures = plain_levels.figures(scene, heard, controls)
   var levels = List<F64?>.filled(trims.size, none), is_even = true
   for i, track in heard {
     if trims[track] != 0.0 { is_even = false }
@@ -98,7 +100,7 @@ pub fn filler_for(
 
   known = levels.filter_map(level => level).sorted()
   room = if evening is :to_median { (known.size - 1) / 2 } else { known.size - 1 }
-  is_room = room_sounds(scene, heard.filter(track => levels[track] is not none))
+  is_room = room_sounds(scene, controls, heard.filter(track => levels[track] is not none))
   (solo, total) = (Int(settings.solo_gain), Int(settings.total_gain))
   sources = List.filled_by(trims.size, track => {
     excess = levels[track].map(level => {

@@ -2,6 +2,7 @@
 
 import ../src/figures { Figure }
 import ../src/readings { FaultKind }
+import ../src/sharing { Control }
 import ../src/trims { Trim }
 import ./plain_listening { Scene, frames_in }
 
@@ -50,18 +51,23 @@ pub fn suggested_trims(scene: Scene) -> List<Trim> {
   })
 }
 
-// Says whether any of these tracks has speech within 150 ms of a spell of eight frames.
-fn is_near_speech(scene: Scene, tracks: [Size], spell: Size) -> Bool {
+// Says whether any track has speech that isn't muted within 150 ms of a spell of eight frames.
+fn is_near_speech(scene: Scene, controls: [List<Control>], spell: Size) -> Bool {
   margin = frames_in(scene.timeline, 150)
   (first, end) =
     (max(8 * spell - margin, 0), min(8 * spell + 8 + margin, scene.timeline.frame_count()))
-  tracks.any(track => scene.readings[track][first..end].any(reading => reading.phase is :speech))
+  any track, readings in scene.readings {
+    any frame in first..end {
+      readings[frame].phase is :speech and controls[frame][track] is not :muted
+    }
+  }
 }
 
-fn level_in(scene: Scene, track: Size, spell: Size) -> Int? {
+fn level_in(scene: Scene, controls: [List<Control>], track: Size, spell: Size) -> Int? {
   is_spoiled = any frame in 8 * spell..8 * spell + 8 {
     reading = scene.readings[track][frame]
     reading.hides_rustle
+      or controls[frame][track] is :muted
       or reading.phase is :rustle | :dead
       or scene.has_fault(track, frame, FaultKind.all)
   }
@@ -69,12 +75,12 @@ fn level_in(scene: Scene, track: Size, spell: Size) -> Int? {
   if is_spoiled { none } else { Int(scene.readings[track][8 * spell + 7].spell_level) }
 }
 
-// Returns the noise figure of each of these tracks.
-pub fn figures(scene: Scene, tracks: [Size]) -> List<Figure?> {
+// Returns the noise figure of each of these tracks. `controls` has a row for each point.
+pub fn figures(scene: Scene, tracks: [Size], controls: [List<Control>]) -> List<Figure?> {
   var pauses = List<List<Int?>>()
   for spell in 0..scene.timeline.frame_count() / 8 {
-    if is_near_speech(scene, tracks, spell) { continue }
-    pauses.push(tracks.map(track => level_in(scene, track, spell)))
+    if is_near_speech(scene, controls, spell) { continue }
+    pauses.push(tracks.map(track => level_in(scene, controls, track, spell)))
   }
 
   means = List.filled_by(tracks.size, k => {

@@ -61,7 +61,7 @@ fn errors_of(scene: Scene, controls: [List<Control>], trims: [F64], evening: Eve
     .filled_by(trims.size, track => Size(track))
     .filter(track => controls.any(row => row[track] is not :muted))
   var figures = List<(F64, F64)>()
-  for i, figure in plain_levels.figures(scene, heard) {
+  for i, figure in plain_levels.figures(scene, heard, controls) {
     if figure is some(found) {
       figures.push((found.decibels + trims[heard[i]], found.doubt))
     }
