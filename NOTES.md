@@ -11,7 +11,7 @@ None.
 5. An actor who speaks is heard from the first sound of the line, and rustle doesn't open a microphone, or move one from its rest. The limit is a tight crowd that talks on with no pause: its actors may lose as much as README.md's Limits says, and a bystander there may be reported as `noisy`.
 6. The background noise holds within 2 dB of the room level, in lines and pauses alike, at any depth. The exceptions are from 0.5 s before a noisier microphone's line to 1 s after it, under an override that brings more, and where too little is left to fill it. With evening off, it only holds for microphones whose noise is alike.
 7. A failed microphone is reported, and doesn't spoil the other tracks.
-8. A microphone that falls under the silence level is reported, and doesn't take the room's sound with it.
+8. A microphone that falls under the silence level is reported. One that drops out never takes the room's sound with it, even when overridden, while another is fit to carry it and the total allows.
 9. A working microphone whose noise is 3 dB or more over the silence level is never reported as `silent` because of that level. Deep rumble needs more: 4 dB if it falls off from 100 Hz, 5 dB from 50 Hz, and about 9 dB from 20 Hz.
 10. The faults, the suggested trims and the mix are the same whatever the block size. A track that's muted throughout has no effect on the mix, with any trims, evening and depth.
 11. Evening the noise never takes gain from an actor during their line.
@@ -27,7 +27,7 @@ None.
 - `Curves.rows` is public, with a row of gains for each point.
 - A microphone starts to open 280 ms before its speech is recognized, and starts to close 250 ms after the last vowel. It fades in over 40 ms and out over 100 ms.
 - With evening off or nothing to even, when nobody speaks, the last speaker's microphone stays open. If it rustles, dies or is edited, the one whose noise is most alike takes over. A scene starts on the quietest.
-- An overridden microphone counts as an open one, so the automatic ones are turned down to make room for its noise. Its gain is measured against its track's trimmed gain, so 257 on a track trimmed by -12 dB counts as fully open.
+- An overridden microphone counts as an open one, so the automatic ones are turned down to make room for its noise. It brings none while it's `silent` or thickly damaged, so then only the total limits them. Its gain is measured against its track's trimmed gain, so 257 on a track trimmed by -12 dB counts as fully open.
 - A muted track has no say in who is speaking, so its actor's bleed can open the microphones nearby. To keep those shut too, override the track to 0 instead.
 - Faults are still reported on muted tracks.
 - A rustle or a new hiss goes on for as long as it keeps its microphone's noise 12 dB over what it was, whether it starts in a pause or a line. Its microphone is closed within about 0.7 s of the last vowel, with any evening.

@@ -100,7 +100,7 @@ Each microphone has one noise figure for the scene. It's measured in the pauses,
 | `:to_noisiest` | The noisiest of them, so that no line brings more |
 | `:off` | There's none. The last speaker's microphone carries each pause, and the noise steps with the speaker |
 
-Where the open microphones are too quiet, others fade in to fill, with what the speakers and overrides leave of the total. An override's noise counts toward the level. Fill never has more gain than its microphone's actor would get alone, and never comes from one that's rustling, `silent`, `noisy`, thickly damaged, muted or overridden. Where too little is left, the noise dips. A noisier microphone keeps its full gain for its actor's line, so the noise rises from about 0.3 s before it, and is back about 0.8 s after.
+Where the open microphones are too quiet, others fade in to fill, with what the speakers and overrides leave of the total. An override's noise counts toward the level, with evening or without, but it brings none while its microphone has dropped out. Fill never has more gain than its microphone's actor would get alone, and never comes from one that's rustling, `silent`, `noisy`, thickly damaged, muted or overridden. Where too little is left, the noise dips. A noisier microphone keeps its full gain for its actor's line, so the noise rises from about 0.3 s before it, and is back about 0.8 s after.
 
 With no trims, and noises within 1 dB of one another, evening changes nothing.
 
@@ -203,6 +203,7 @@ The rest is only tested:
 - That the lanes agree with plain filters and a plain state machine.
 - Opening for speech, keeping out rustle and finding faults. The tests have crowds of up to sixteen, long rustles that start before a line or in it, and hums that are clipped, damaged or interrupted.
 - That a stretch of random bits has no automatic gain, at any rate and with any trims, evening and depth.
+- That an overridden microphone which drops out takes nothing from the others but its part of the total.
 - The silence level, at any setting and offset, with hiss, room noise and mains hum at 3 dB on each side of it.
 - What trims do to the gains, and how near the suggestions come, even if a speaker's microphone has failed.
 - Holding the noise at the room level, within the limits below. The tests have noise floors up to 20 dB apart, and up to sixteen speakers.

@@ -165,13 +165,21 @@ pub fn Chooser.turn_to(edit self, scene: Scene, layout: Layout, page: Size) {
     speaking |= microphone.speaking & microphone.free
     changes |= pages.edges(microphone.speaking) | pages.edges(microphone.free)
     is_overridden = microphone.strip is some(i) and strips[i].overridden != 0
+    if is_overridden { changes |= pages.edges(microphone.verdict.dead) }
     if (microphone.speaking != 0) | (microphone.openness > 0.0) | is_overridden | is_resting {
       @choice.tracks.push(track)
     }
   }
 
   (@page, @speaking, @changes) = (page, speaking, changes)
-  if edit @rester is some(rester) { rester.turn_to(page, @microphones.map(each => each.free)) }
+  if edit @rester is some(rester) {
+    rester.turn_to(
+      page,
+      @microphones.map(each => each.free),
+      @microphones.map(each => each.verdict.dead),
+    )
+  }
+
   if edit @filler is some(filler) {
     // A crossfade is over this long before the speech.
     settled = @lead - scene.timeline.frames_in(fade_out)
@@ -266,7 +274,8 @@ inline fn add_track(edit tracks: List<Size>, track: Size) {
 }
 
 // Sets the choice's controls, and returns the power of the overrides. They let noise through too,
-// which leaves less for the others to carry. Each is measured against its actor's trimmed gain.
+// unless they're dead, which leaves less for the others to carry. Each is measured against its
+// actor's trimmed gain.
 inline fn Chooser.read_controls(edit self, strips: [Strip], slot: Slot) -> F32 {
   proved require is_in_order(strips), are_linked(@microphones, strips)
 
@@ -284,7 +293,7 @@ inline fn Chooser.read_controls(edit self, strips: [Strip], slot: Slot) -> F32 {
       :automatic
     }
 
-    if control is :overridden(gain) {
+    if control is :overridden(gain) and not has_slot(@microphones[track].verdict.dead, slot) {
       power += (F32(gain) / (F32(max(@solo_gain, 1)) * @scales[track].factor)).powi(2)
     }
 
@@ -358,7 +367,7 @@ fn Chooser.rest(edit self, slot: Slot) {
   noise = if @filler is some(filler) {
     filler.noise()
   } else {
-    rester.noise(gains, @choice.controls)
+    rester.noise(slot, gains, @choice.controls)
   }
 
   @choice.wishes = rester.raise(slot, gains, noise).map(gain => Wish(gain))

@@ -24,6 +24,7 @@ type Rest {
   noise: F32,         // What the microphone brings, for each unit of its gain's square.
   failed: List<u64>,  // For each page, the points where a fault keeps the microphone off.
   allowed: u64 = 0,   // The points of the current page where the microphone may rest.
+  dead: u64 = 0,      // And those where it brings no noise, even if it's overridden.
 }
 
 fn Rest.added_noise(self, from: Int, to: Int) -> F32 { F32(to * to - from * from) * @noise }
@@ -83,9 +84,13 @@ fn failed_points(scene: Scene, track: Size) -> List<u64> {
   })
 }
 
-// Moves on to a page, given the points where each track is alive and under automatic control.
-pub fn Rester.turn_to(edit self, page: Size, free: [u64]) {
-  for track, edit rest in @rests { rest.allowed = free[track] & ~rest.failed[page] }
+// Moves on to a page, given the points where each track is alive and under automatic control, and
+// those where it's dead.
+pub fn Rester.turn_to(edit self, page: Size, free: [u64], dead: [u64]) {
+  for track, edit rest in @rests {
+    (rest.allowed, rest.dead) = (free[track] & ~rest.failed[page], dead[track])
+  }
+
   @changes = 0
   for rest in @rests { @changes |= edges(rest.allowed) }
 }
@@ -109,14 +114,14 @@ pub fn Rester.is_too_quiet(self, need: Need, noise: Noise, left: Int) -> Bool {
   noise.sum() + part * part * need.noise < @least_noise
 }
 
-// Takes every track's gain, where there's no fill.
-pub fn Rester.noise(self, gains: [Gain], controls: [Control]) -> Noise {
+// Takes every track's gain at a point, where there's no fill.
+pub fn Rester.noise(self, slot: Slot, gains: [Gain], controls: [Control]) -> Noise {
   var noise = Noise {}
   for track, gain in gains {
     brought = @rests[track].added_noise(0, gain)
     if controls[track] is :automatic {
       noise.speakers += brought
-    } else {
+    } else if not has_slot(@rests[track].dead, slot) {
       noise.overrides += brought
     }
   }

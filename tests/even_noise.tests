@@ -139,7 +139,15 @@ test "an override's noise counts toward the level, unless its microphone is dead
   var scene = Stage { seconds: 6.0, noises: uneven }.record([speak(0, 1.0, 3.0)])
   scene.tracks[3].fill(0.0)
   scene.room[3].fill(0.0)
-  curves = scene.curves(edits: Edits { overrides: [Override.steady(track, 0, 96_000, gain)] })
+  edits = Edits { overrides: [Override.steady(track, 0, 96_000, gain)] }
+  var curves = scene.curves(edits: edits)
+  if track == 3 {
+    // The actor isn't turned down for a dead one, so filling their line takes a larger total.
+    expect scene.holds_noise(curves, 0.0, 0.5, -62.0) and scene.holds_noise(curves, 4.0, 6.0, -62.0)
+    expect rows_in(curves, 1.0, 3.0).all(row => row == [1024, 0, 124, 900, 0, 0])
+    curves = scene.curves(edits: edits, settings: Settings { total_gain: 3 * unity })
+  }
+
   expect stays(curves, track, 0.0, 6.0, gain) and scene.holds_noise(curves, 0.0, 6.0, -62.0)
 }
 

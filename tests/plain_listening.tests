@@ -30,6 +30,10 @@ pub fn Scene.has_fault(self, track: Size, frame: Size, kinds: [FaultKind]) -> Bo
   })
 }
 
+pub fn Scene.is_dead(self, track: Size, frame: Size) -> Bool {
+  @readings[track].get(frame) is some(reading) and reading.phase is :dead
+}
+
 pub fn frames_in(timeline: Timeline, ms: Int) -> Int {
   (ms * timeline.sample_rate).ceil_div(1000 * timeline.frame_size())
 }

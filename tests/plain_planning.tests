@@ -198,7 +198,7 @@ fn Chooser.parts(self, scene: Scene, controls: [Control], point: Size, gains: [I
       gain: gains[track],
       control: controls[track],
       is_free: free.has(track),
-      is_dead: scene.readings[track].get(point) is some(reading) and reading.phase is :dead,
+      is_dead: scene.is_dead(track, point),
       is_in_line: latest >= point - frames_in(timeline, 250),
       is_near_line: microphone.last_speaking >= point - frames_in(timeline, 300),
       is_opening: point < microphone.opened + frames_in(timeline, 40),
@@ -218,6 +218,7 @@ fn Chooser.wishes(
   solo = F32(max(solo_gain, 1))
   var overridden_power = F32(0)
   for track, control in controls {
+    if scene.is_dead(track, point) { continue }
     overridden_power += (F32(reserved_by(control)) / (solo * factor_of(@trims[track]))).powi(2)
   }
 
@@ -269,7 +270,8 @@ pub fn plan(
     }
 
     if rester is some(resting) {
-      noise = filler?.noise else resting.noise_without_fill(gains, row)
+      live = List.filled_by(row.size, i => if scene.is_dead(i, point) { 0 } else { gains[i] })
+      noise = filler?.noise else resting.noise_without_fill(live, row)
       gains = resting.raised(gains, working, noise)
     }
 
