@@ -112,9 +112,7 @@ test "a rustle in a scene's first moments doesn't hand the room to the noisiest 
   expect noise_in([-3.0, 10.0, 0.0], cues, 3.0, 1).stays_at(0.0, 0.5, 3.0)
 }
 
-test "at any level, a rustle at any time leaves the room on the quietest of the others" (
-  seed: u32,
-) {
+fn ends_on_the_quietest(seed: u32) -> Bool {
   var rng = random.new(seed)
   quietest = 34.0 * rng.float() - 24.0
   var floors = List.filled_by(4, i => quietest + 4.0 * F64(i))
@@ -124,5 +122,15 @@ test "at any level, a rustle at any time leaves the room on the quietest of the 
   cues = [Cue { track, action: :rustle, from, to: from + 0.3 }]
   noise = noise_in(floors, cues, 3.0, seed, silence: :under(-100.0), balance: off)
   level = if floors[track] == quietest { quietest + 4.0 } else { quietest }
-  expect noise.stays_at(level, 2.0, 3.0)
+  noise.stays_at(level, 2.0, 3.0)
+}
+
+test "at any level, a rustle at any time leaves the room on the quietest of the others" (
+  seed: u32,
+) {
+  expect ends_on_the_quietest(seed)
+}
+
+test "so it does if the noisiest is at about -41 dB" {
+  expect ends_on_the_quietest(each<u32>(978, 3505, 4247))
 }
