@@ -1,6 +1,8 @@
 // A scene starts on a quiet microphone, however hissy another is.
 
 import automix { Balance }
+import random
+import ./generated { one_of }
 import ./takes { Stage, speak, stays }
 
 fn hissy(noise: F64, is_white: Bool = false) -> Stage {
@@ -24,4 +26,25 @@ test "an actor who speaks from the first sample is heard from it, on that microp
 
 test "a hissy start sounds the same in blocks of any size" {
   expect hissy(-39.0).record([speak(1, 6.0, 9.0)]).sounds_the_same_in_blocks(each(1, 127, 4800))
+}
+
+test "steady noise at any level opens no microphone, even one that only comes on later" (
+  seed: u32,
+) {
+  var rng = random.new(seed)
+  var noises = List.filled_by(1 + rng.below(3), _ => -50.0 + 17.0 * rng.float())
+  quiet = rng.below(noises.size + 1)
+  noises.insert(quiet, -62.0)
+  sample_rate = one_of(edit rng, [8000, 11_999, 16_000, 40_000])
+  stage = Stage { seconds: 4.0, noises, sample_rate, seed, is_white: rng.below(2) == 0 }
+  var scene = stage.record([])
+
+  // Some are dead at first, or drop out soon after the start.
+  for track in 0..noises.size {
+    if track == quiet or rng.below(2) == 0 { continue }
+    from = scene.set.sample_at(F64(rng.below(2)) * rng.float())
+    scene.tracks[track][from..from + scene.set.sample_at(0.1 + 2.0 * rng.float())].fill(0.0)
+  }
+
+  expect stays(scene.curves(Balance { evening: :off }), quiet, 0.0, 3.9, 1024)
 }
