@@ -156,7 +156,7 @@ The sound alone can't tell a dropout from a very quiet room. **A set that's quie
 The level is a `SilenceLevel`, so one that's out of range doesn't compile, or panics if it's computed. Check a number from a user with `SilenceLevel.of`.
 
 ## How it works
-Each track runs in one of sixteen SIMD lanes. Recursive filters split it into a thump, a voice and a scratch band (src/filters.stet), corrupt data is left out (src/damage.stet), and each frame is held back until it's known whether it's under the silence level (src/silence.stet). Each band has a drifting noise estimate, and a state machine tells speech from rustle (src/detector.stet). Its readings are kept 64 frames to a page, mostly as bit masks (src/pages.stet), and hums and long rustles are picked out of them (src/hums.stet, src/rustles.stet). Then the tracks are compared to find whose speech is whose (src/judging.stet), microphones are faded in and out wherever that changes (src/choosing.stet), and the total is shared out (src/sharing.stet).
+Each track runs in one of sixteen SIMD lanes. Recursive filters split it into a thump, a voice and a scratch band (src/filters.stet), corrupt data is left out (src/damage.stet), and each frame is held back until it's known whether it's under the silence level (src/silence.stet). Each band has a drifting noise estimate, and a state machine tells speech from rustle (src/detector.stet). Its readings are kept 64 frames to a page, mostly as bit masks (src/pages.stet), and hums, long rustles and a hissy start are picked out of them (src/hums.stet, src/rustles.stet, src/starts.stet). Then the tracks are compared to find whose speech is whose (src/judging.stet), microphones are faded in and out wherever that changes (src/choosing.stet), and the total is shared out (src/sharing.stet).
 
 Listening also meters each track's whole sound (src/metering.stet), and notes where it couldn't fill (src/backgrounds.stet). That gives the noise figures (src/figures.stet) and the room level (src/rooms.stet). Evening starts from the gains that there would be without it, leaves the speakers' alone, and spends the rest of the total on fill (src/filling.stet). With a depth, any gain that's still under its rest is then raised to it (src/resting.stet).
 
@@ -201,7 +201,7 @@ The rest is only tested:
 - That a track which is muted throughout has no effect on the other tracks' gains, with any trims, evening and depth. Nor does an untrimmed one that's dead throughout.
 - That readings, faults, suggestions, noise figures, curves and their corners are exactly those of a plain version (in tests/), which goes a track and a frame at a time.
 - That the lanes agree with plain filters and a plain state machine.
-- Opening for speech, keeping out rustle and finding faults. The tests have crowds of up to sixteen, long rustles that start before a line or in it, and hums that are clipped, damaged or interrupted.
+- Opening for speech, keeping out rustle and finding faults. The tests have crowds of up to sixteen, long rustles that start before a line or in it, microphones that hiss from the start, and hums that are clipped, damaged or interrupted.
 - That a stretch of random bits has no automatic gain, at any rate and with any trims, evening and depth.
 - That an overridden microphone which drops out takes nothing from the others but its part of the total.
 - The silence level, at any setting and offset, with hiss, room noise and mains hum at 3 dB on each side of it.

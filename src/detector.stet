@@ -62,6 +62,7 @@ const least_power: F32 = 1e-12
 
 // The noise estimate starts high (-50 dB), since it falls much faster than it rises.
 const first_noise: F32 = 1e-5
+pub const first_noise_level = decibels(first_noise)
 
 // By this time it has fallen to the quietest room that isn't dead.
 pub const warm_up = 800ms

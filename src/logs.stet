@@ -11,6 +11,7 @@ import ./readings {
   Reading, loudness_of, noise_of, phase_code, reading_of, symptom_code_of, symptom_of,
 }
 import ./rustles { RustleFinder, loudest_room }
+import ./starts { discount_first_noise }
 import ./timeline { Timeline }
 
 // `latest` has the last reading of the last page, and then the `waiting` ones that came after it.
@@ -94,6 +95,7 @@ pub fn TrackLog.finish(take self, timeline: Timeline) -> (Book, Background, List
     @book.page(page).mark_as_onset(notes.hidden.vowels)
   }
 
+  discount_first_noise(edit @book, timeline)
   @finder.change_to(none, timeline.frame_count(), timeline)
   hums = (take @hums).finish(edit @book, timeline)
   faults = @finder.faults(timeline) + hums

@@ -148,6 +148,14 @@ pub fn Page.mark_as_onset(edit self, frames: u64) {
   @speech_or_rustle &= ~marked
 }
 
+// Turns any voice among these frames into quiet.
+pub fn Page.mark_as_quiet(edit self, frames: u64) {
+  marked = frames & @voiced
+  @voiced &= ~marked
+  @speech_or_rustle &= ~marked
+  @trailing_or_dead &= ~marked
+}
+
 // Turns these frames into rustle, unless they're dead.
 pub fn Page.mark_as_rustle(edit self, frames: u64) {
   marked = frames & ~@dead()

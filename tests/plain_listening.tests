@@ -294,6 +294,26 @@ fn mark_consonants(edit readings: [Reading], timeline: Timeline) {
   }
 }
 
+// In a track's first 3 s alive, a voice has to be over 8 dB louder than its softest moment, if
+// that's over -50 dB and no more than -35.
+fn discount_first_noise(edit readings: [Reading], timeline: Timeline) {
+  margin = frames_in(timeline, 50)
+  var alive = List<Size>(), end = readings.size
+  for i in margin..readings.size {
+    near = readings[i - margin..min(i + margin + 1, readings.size)]
+    if near.all(reading => reading.phase is not :dead) { alive.push(i) }
+  }
+
+  if alive.size >= frames_in(timeline, 3000) { end = alive[frames_in(timeline, 3000) - 1] + 1 }
+  floor = alive.filter(i => i < end).map(i => Int(readings[i].level)).min() else return
+  if floor <= -50 or floor > -35 { return }
+  for edit reading in readings[..end] {
+    if reading.phase is :onset | :speech | :trailing and reading.level <= floor + 8 {
+      reading.phase = :quiet
+    }
+  }
+}
+
 fn find_faults(readings: [Reading], track: Size, timeline: Timeline) -> List<Fault> {
   size = timeline.frame_size()
   var found = List<Fault>(), end: Size = 0
@@ -419,6 +439,7 @@ pub fn finish(take readings: List<List<Reading>>, timeline: Timeline) -> Scene {
     find_masked_rustle(edit readings[track])
     mark_consonants(edit readings[track], timeline)
     mark_hidden_rustle(edit readings[track], timeline)
+    discount_first_noise(edit readings[track], timeline)
     faults.append(find_faults(readings[track], track, timeline))
     faults.append(discount_hums(edit readings[track], track, timeline))
   }
