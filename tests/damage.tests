@@ -114,3 +114,16 @@ test "damage is thick from ten samples in 64, wherever the frames fall" {
   expect is_off(curves, 0, from, from + 64) == is_thick
   expect curves.rows.all(row => row == [1024]) != is_thick
 }
+
+// Its noise estimate has stood still, so it can hear a soft vowel that the speaker's own misses.
+fn stays_shut_on_return(seed: Int, is_corrupt: Bool) -> Bool {
+  var scene =
+    Stage { seconds: 8.0, seed, noises: List.filled(3, -62.0) }.record([speak(1, 1.0, 7.0)])
+  edit stretch = scene.tracks[2][32_000..80_000]
+  if is_corrupt { corrupt(edit stretch, seed) } else { stretch.fill(0.0) }
+  stays(scene.curves(), 1, 1.0, 7.0, 1024)
+}
+
+test "a bystander's microphone that comes back in a long line takes nothing from the speaker" {
+  expect stays_shut_on_return(each(7, 21, 32, 39), each(true, false))
+}
