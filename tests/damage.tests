@@ -127,3 +127,7 @@ fn stays_shut_on_return(seed: Int, is_corrupt: Bool) -> Bool {
 test "a bystander's microphone that comes back in a long line takes nothing from the speaker" {
   expect stays_shut_on_return(each(7, 21, 32, 39), each(true, false))
 }
+
+test "nor does it with any voice" (seed: u32, is_corrupt: Bool) {
+  expect stays_shut_on_return(seed, is_corrupt)
+}
