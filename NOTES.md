@@ -32,6 +32,7 @@ None.
 - Faults are still reported on muted tracks.
 - A rustle or a new hiss goes on for as long as it keeps its microphone's noise 12 dB over what it was, whether it starts in a pause or a line. Its microphone is closed within about 0.7 s of the last vowel, with any evening.
 - A rustle in the 180 ms before speech is taken for a consonant.
+- A long line raises its microphone's noise estimate, which can hide a soft vowel. Within 0.8 s of its speech, such a vowel still keeps its bleed from opening another microphone.
 - A voice has to be 9 dB over its microphone's noise to start a line, and 6 dB to go on with it within 2 s.
 - In the first 3 s that a microphone is alive, its noise is also taken from their softest moment, if that's from -50 to -35 dB. A voice has to be over 8 dB louder than that.
 - A hum's 3 s may be made of stretches of 0.4 s or more, if they're at one level and the track never gets over 2 dB softer between them, or 3 dB for a hiss. A dropout of under 0.5 s doesn't count as softer.

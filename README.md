@@ -213,7 +213,7 @@ The rest is only tested:
 ## Limits
 - **It has only been tried on synthetic voices** (demo/studio.stet), so listen to the first real scenes.
 - Speech is recognized by its vowels. A whisper, or a line under a rustle as loud as itself, may not open its microphone, and a dull rubbing sound may. A depth keeps such a line faintly in the mix.
-- A long rustle is followed for as long as it keeps its microphone's noise 12 dB over what it was. A softer one that never stands out may be heard in a pause. An actor who speaks through a rustle may share the gain with a neighbor for about half a second: in one line of 50, at 7 dB under the voice.
+- A long rustle is followed for as long as it keeps its microphone's noise 12 dB over what it was. A softer one that never stands out may be heard in a pause. An actor who speaks through a rustle may share the gain with a neighbor for about half a second: in about one line of 50, at 7 dB under the voice.
 - An actor who speaks 6 dB or more below another at the same time may be opened late or cut. At 12 dB below, that's a tenth to a fifth of the time.
 - The noise dips when more than four actors speak at once: by 3 dB for eight, and 6 dB for sixteen. A total of 4 times unity holds it for sixteen.
 - Noise figures need a quarter of a second of pause in all, not counting 0.15 s on each side of any speech. With less, every microphone counts as being at the room level.

@@ -89,7 +89,7 @@ pub fn TrackLog.finish(take self, timeline: Timeline) -> (Book, Background, List
   }
 
   // A hidden rustle is only marked now, so that it isn't taken for a line's first consonant. A
-  // vowel under it counts as an onset, or its bleed would pass for another actor's voice.
+  // hidden vowel counts as an onset, or its bleed would pass for another actor's voice.
   for page, notes in @notes {
     @book.page(page).mark_as_rustle(notes.hidden.alone | notes.hidden.vowels)
     @book.page(page).mark_as_onset(notes.hidden.vowels)

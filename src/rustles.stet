@@ -39,8 +39,9 @@ pub type RustleFinder {
 
 pub fn RustleFinder.new() -> RustleFinder { RustleFinder {} }
 
-// The frames of a page that hide a rustle, under speech or because it has lasted. Where a lasting
-// one passed for quiet, it may be `alone`, or have `vowels` that were too soft to stand out.
+// The frames of a page that hide a rustle, under speech or because it has lasted. A lasting one is
+// `alone` where it passed for quiet, well clear of speech. The `vowels` passed for quiet too, since
+// a rustle or their own line had drawn the noise estimate up.
 pub data Hidden { masked: u64, lasting: u64, alone: u64, vowels: u64 }
 
 // Takes a page's readings, of which the first `size` are in the scene. Only the timeline's rate is
@@ -53,26 +54,28 @@ pub inline fn RustleFinder.read(
 ) -> Hidden {
   require readings.size == page_size
 
+  // As a line or a shout dies away, the estimate is left over the sound.
+  sounding = masks.bitmask_x64(i => loudness_of(readings[i]) >= noise_of(readings[i]))
   hiss =
     masks.bitmask_x64(i => Int(loudness_of(readings[i])) - level_of(readings[i]) >= hiss_margin)
-  (lasting, speechless) = @lasting(readings[..size], hiss, timeline.frames_in(lull))
-  unheard = lasting & frames_in(readings, :quiet)
+  Course { raised, speechless, lasting } =
+    @follow(readings[..size], sounding & hiss, timeline.frames_in(lull))
+  quiet = frames_in(readings, :quiet)
   Hidden {
     masked: @masked(readings),
     lasting,
-    alone: unheard & speechless,
-    vowels: unheard & ~speechless & ~hiss,
+    alone: quiet & lasting & speechless,
+    vowels: quiet & raised & sounding & ~(speechless | hiss),
   }
 }
 
-// Returns the frames of a lasting rustle, and those that have had no speech for a lull.
-inline fn RustleFinder.lasting(
-  edit self,
-  readings: [Reading],
-  hiss: u64,
-  lull_size: Int,
-) -> (u64, u64) {
-  var frames: u64 = 0, speechless: u64 = 0
+// The frames where the noise estimate is over its limit, where there has been no speech for a lull,
+// and where a long rustle is going on.
+data Course { raised: u64 = 0, speechless: u64 = 0, lasting: u64 = 0 }
+
+// A long rustle has to start with a rustle or a hiss, since a crowd's babble lasts too.
+inline fn RustleFinder.follow(edit self, readings: [Reading], hiss: u64, lull_size: Int) -> Course {
+  var course = Course {}
   for slot, reading in readings {
     (noise, is_rustle) = (Int(noise_of(reading)), is_in(reading, :rustle))
     @since_speech = if is_in(reading, :speech) { 0 } else { @since_speech + 1 }
@@ -81,15 +84,14 @@ inline fn RustleFinder.lasting(
     @limit = if is_room { noise + climb } else { min(@limit, noise + climb) }
     if is_rustle { @limit = min(@limit, loudest_room) }
 
-    // A crowd's babble isn't a hiss, and after a shout the estimate is over what's left.
-    is_hiss = has_slot(hiss, slot) & (loudness_of(reading) >= noise)
-    is_speechless = @since_speech >= lull_size
-    @is_lasting = (noise > @limit) & (@is_lasting | (is_speechless & (is_rustle | is_hiss)))
-    frames |= u64(Int(@is_lasting)) << slot
-    speechless |= u64(Int(is_speechless)) << slot
+    (is_raised, is_speechless) = (noise > @limit, @since_speech >= lull_size)
+    @is_lasting = is_raised & (@is_lasting | (is_speechless & (is_rustle | has_slot(hiss, slot))))
+    course.raised |= u64(Int(is_raised)) << slot
+    course.speechless |= u64(Int(is_speechless)) << slot
+    course.lasting |= u64(Int(@is_lasting)) << slot
   }
 
-  (frames, speechless)
+  course
 }
 
 inline fn RustleFinder.masked(edit self, readings: [Reading]) -> u64 {

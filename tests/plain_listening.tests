@@ -14,6 +14,7 @@ pub data Reading {
   noise: i8,
   symptom: FaultKind?,
   is_steady: Bool,
+  is_raised: Bool = false,  // Its noise estimate is as high as a long rustle's.
   hides_rustle: Bool = false,
   masks_rustle: Bool = false,  // It hides a short one, under speech.
   spell_level: i16 = 0,        // This only counts in the last frame of each eight.
@@ -256,17 +257,18 @@ fn find_hidden_rustle(edit readings: [Reading], timeline: Timeline) {
 
     starts = is_clear and (is_rustle or (reading.is_hiss() and reading.loudness >= noise))
     was_hiding = noise > limit and (was_hiding or starts)
-    readings[i].hides_rustle = was_hiding
+    (readings[i].is_raised, readings[i].hides_rustle) = (noise > limit, was_hiding)
   }
 }
 
-// What passed for quiet under a long rustle is just that, or else a vowel of the line that it's in.
-fn mark_hidden_rustle(edit readings: [Reading], timeline: Timeline) {
+// What passed for quiet under a raised estimate may be a long rustle, or else a vowel of a line.
+fn mark_hidden_sounds(edit readings: [Reading], timeline: Timeline) {
   for i in 0..readings.size {
-    if not readings[i].hides_rustle or readings[i].phase is not :quiet { continue }
+    reading = copy readings[i]
+    if not reading.is_raised or reading.phase is not :quiet { continue }
     if is_speechless(readings, i, timeline) {
-      readings[i].phase = :rustle
-    } else if not readings[i].is_hiss() {
+      if reading.hides_rustle { readings[i].phase = :rustle }
+    } else if not reading.is_hiss() and reading.loudness >= reading.noise {
       readings[i].phase = :onset
     }
   }
@@ -438,7 +440,7 @@ pub fn finish(take readings: List<List<Reading>>, timeline: Timeline) -> Scene {
     find_hidden_rustle(edit readings[track], timeline)
     find_masked_rustle(edit readings[track])
     mark_consonants(edit readings[track], timeline)
-    mark_hidden_rustle(edit readings[track], timeline)
+    mark_hidden_sounds(edit readings[track], timeline)
     discount_first_noise(edit readings[track], timeline)
     faults.append(find_faults(readings[track], track, timeline))
     faults.append(discount_hums(edit readings[track], track, timeline))
