@@ -13,23 +13,20 @@ pub type DamageFinder { recent: [u64; lanes] = [0; lanes] }
 
 pub fn DamageFinder.new() -> DamageFinder { DamageFinder {} }
 
-// Moves on by this many samples that are sound in every lane.
-pub inline fn DamageFinder.skip(edit self, count: Size) {
-  for lane in 0..lanes {
-    @recent[lane] = if count < 64 { @recent[lane] <<% count } else { 0 }
-  }
+// Moves a lane on by this many samples that are sound.
+pub inline fn DamageFinder.skip(edit self, lane: Size, count: Size) {
+  @recent[lane] = if count < 64 { @recent[lane] <<% count } else { 0 }
 }
 
-// Takes a lane's next samples. Returns how many are damaged, and whether any of those came thick.
-pub fn DamageFinder.read(edit self, lane: Size, samples: [F32]) -> (Int, Bool) {
-  var recent = @recent[lane], count = 0, is_thick = false
+// Takes a lane's next samples, and says whether any damage among them came thick.
+pub fn DamageFinder.read(edit self, lane: Size, samples: [F32]) -> Bool {
+  var recent = @recent[lane], is_thick = false
   for sample in samples {
     is_damaged = not blocks.is_sound(sample)
     recent = (recent <<% 1) | u64(Int(is_damaged))
-    count += Int(is_damaged)
     is_thick |= is_damaged & (recent.count_ones() >= thick_count)
   }
 
   @recent[lane] = recent
-  (count, is_thick)
+  is_thick
 }

@@ -106,12 +106,16 @@ pub inline fn Bank.feed(edit self, tracks: [List<F32>], from: Size, to: Size) {
 
   // Damage and clipping are rare, so the filters don't look for them, but show where to look.
   if @try_to_run(tracks, from, to) {
-    @damage.skip(to - from)
+    for lane in 0..lanes { @damage.skip(lane, to - from) }
   } else {
     for lane, track in tracks {
-      (count, is_thick) = @damage.read(lane, track[from..to])
+      count = track[from..to].count(sample => not blocks.is_sound(sample))
       @measures.damaged[lane] += F32(count)
-      if is_thick { @thick |= u16(1) << lane }
+      if count == 0 {
+        @damage.skip(lane, to - from)
+      } else if @damage.read(lane, track[from..to]) {
+        @thick |= u16(1) << lane
+      }
     }
 
     cleaned = tracks.map(track => track[from..to].map(blocks.cleaned))
