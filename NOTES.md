@@ -1,7 +1,7 @@
 # Notes
 
 ## Open questions
-None.
+- **Should a very soft voice straight after a line be heard, even if it may be that line's echo?** It is for now (rule 5). So where one microphone's noise is about 20 dB under the speaker's, an echo opens it after about one line in 60, and the noise can dip past rule 6's 2 dB for half a second. The test "the noise holds at the room level, except around a noisier microphone's line" fails that way with seed 868928.
 
 ## Rules that must always hold
 1. The microphones' gains never add up to more than the total, at any sample, with any trims, evening and depth. That's their plain sum, with the resting gains.

@@ -92,7 +92,7 @@ A scene's `suggested_trims` are never applied unasked. A track's voice level is 
 A microphone has no say while it's `silent`, `noisy` or thickly damaged, and its actor is only heard as bleed, which is alike in several others. So **while any microphone has failed, speech only counts once its track has stayed 7 dB over the third loudest for 50 ms,** or over the second if only two are working. That can't always tell whose voice it is. A microphone still takes the bleed for its own actor's if it's the only one left, or is hot or near enough to stand out like that. Right beside the actor, 3 dB too hot can be enough. And speech may not count in a microphone that's about 8 dB under two others, or 4 dB in a room with an echo, or where three actors speak at once.
 
 ### Even noise
-Each microphone has one noise figure for the scene. It's measured in the pauses, leaving out rustle, faults and whatever a track has while it's muted. Changing a mute needs no second listen. One that can't be measured counts as being at the room level. The mix's noise is held within 2 dB of what a lone speaker at that level would bring. If the whole room gets louder, the mix follows it.
+Each microphone has one noise figure for the scene. It's measured in the pauses, leaving out rustle, faults and whatever a track has while it's muted, and one that can't be measured counts as being at the room level. Changing a mute needs no second listen. The mix's noise is held within 2 dB of what a lone speaker at that level would bring. If the whole room gets louder, the mix follows it.
 
 | `evening` | The room level |
 |-|-|
@@ -169,7 +169,7 @@ bench/crowded_scene.stet takes an hour of 40 tracks at 48 kHz in blocks of 4,800
 | Four cores, without AVX-512 | 2.2 s | 15 ms | 0.12 s | 2.4 s |
 | One core | 2.9 s | 22 ms | 0.12 s | 3.2 s |
 
-If the noise has to be evened, each plan takes about 12 ms more.
+If the noise has to be evened, each plan takes about 12 ms more. With any mute it takes about 10 ms more, to work out the noise figures again.
 
 With a depth, every track has to be read and mixed. A plan takes about four times as long and rendering about ten times, which doubles the whole. It can take 40 MB more.
 
@@ -191,7 +191,7 @@ These are proved, with any trims, evening and depth. The claims are in automix.s
 
 Where the proofs stop:
 - **Nothing is proved about which microphones open,** or about faults or suggested trims. Of listening, the proofs only cover which blocks are accepted, the scene's length and its number of tracks.
-- **Muted sound is still listened to.** That it's left out of the noise figures is only tested. If a track is muted for only part of the scene, what it has there still counts toward its faults and its noise estimate, so it can change what happens once the mute ends.
+- **Muted sound is still listened to.** That it's left out of the noise figures is only tested. If a track is muted for only part of the scene, what it has there still counts toward its faults and its noise estimate, so it can change the gains just before the mute, and after it ends.
 - The proofs don't rule out a panic, or say which failure a refusal gives. Those are only tested. `gains_at` and `points` panic if you ask for a sample or a track that isn't there.
 - Gains are proved as whole numbers. As `F32`s, they're proved right to one part in a million, and tested to be exact. The mix's sums round as any `F32` does.
 
@@ -220,6 +220,7 @@ The rest is only tested:
 - One figure can't follow a microphone whose own noise changes, so a new hiss that's too soft to be `noisy` may be heard in fill, or at rest. A new sound that's equally loud in all the microphones narrows their differences, and fill can then leave it about 3 dB too loud in a quiet microphone's line.
 - Evening only protects a line that's recognized as speech. A whisper is a pause, which the actor's own microphone may no longer carry.
 - If the room jumps by 8 dB or more in a pause, and its noise is dull like a voice, that can pass for a line, and open a noisier microphone for about a second and a half.
+- A line's echo can open a microphone whose noise is about 20 dB under the speaker's, and the noise may then dip by 3 dB for half a second.
 - Fill brings a little of the speaker's bleed with it. It can also bring a rustle that's no louder than that bleed.
 - With evening, a whisper that its own microphone happens to carry as fill is turned down a little if fill gives way to the rests, or as far as its rest if they bring all the noise.
 - Where the total is nearly used up, the resting microphones dip for a moment while two others cross-fade.

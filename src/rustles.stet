@@ -1,5 +1,6 @@
 // Finds the rustle that the detector loses sight of. It opens no microphone, but it would spoil a
-// noise figure, and be heard in fill or in a microphone that carries a pause.
+// noise figure, and be heard in fill or in a microphone that carries a pause. The same raised noise
+// estimate can hide a soft vowel, so those are found here too.
 
 import masks
 import ./hums { hiss_margin }
