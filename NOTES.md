@@ -1,15 +1,12 @@
 # Notes
 
-## Open questions
-- **Should a very soft voice straight after a line be heard, even if it may be that line's echo?** It is for now (rule 5). So where one microphone's noise is about 20 dB under the speaker's, an echo opens it after about one line in 60, and the noise can dip past rule 6's 2 dB for half a second. The test "the noise holds at the room level, except around a noisier microphone's line" fails that way with seed 868928.
-
 ## Rules that must always hold
 1. The microphones' gains never add up to more than the total, at any sample, with any trims, evening and depth. That's their plain sum, with the resting gains.
 2. A muted track contributes nothing.
 3. An engineer's override always beats the automatic choice. It's the whole gain, and no trim, evening or depth changes it.
 4. The mix has exactly the input's length and timing, whatever block size is used.
 5. An actor who speaks is heard from the first sound of the line, and rustle doesn't open a microphone, or move one from its rest. The limit is a tight crowd that talks on with no pause: its actors may lose as much as README.md's Limits says, and a bystander there may be reported as `noisy`.
-6. The background noise holds within 2 dB of the room level, in lines and pauses alike, at any depth. The exceptions are from 0.5 s before a noisier microphone's line to 1 s after it, under an override that brings more, and where too little is left to fill it. With evening off, it only holds for microphones whose noise is alike.
+6. The background noise holds within 2 dB of the room level, in lines and pauses alike, at any depth. The exceptions are from 0.5 s before a noisier microphone's line to 1 s after it, under an override that brings more, where too little is left to fill it, and for half a second where a line's echo opens a much quieter microphone, since a soft voice straight after a line has to be heard. With evening off, it only holds for microphones whose noise is alike.
 7. A failed microphone is reported, and doesn't spoil the other tracks.
 8. A microphone that falls under the silence level is reported. One that drops out never takes the room's sound with it, even when overridden, while another is fit to carry it and the total allows.
 9. A working microphone whose noise is 3 dB or more over the silence level is never reported as `silent` because of that level. Deep rumble needs more: 4 dB if it falls off from 100 Hz, 5 dB from 50 Hz, and about 9 dB from 20 Hz.

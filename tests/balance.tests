@@ -58,6 +58,8 @@ fn some_edits(edit rng: Rng, scene: Take) -> Edits {
   Edits { ..edits, overrides: copy edits.overrides.first_items(1) }
 }
 
+// This allows nothing for an echo that opens a much quieter microphone, which is a rare exception
+// to rule 6 in NOTES.md. A long search finds one with seed 868928, where the noise is 2.3 dB low.
 test "the noise holds at the room level, except around a noisier microphone's line" (seed: u32) {
   var rng = random.new(seed)
   stage = any_stage(edit rng, between(edit rng, 0.0, 20.0))
