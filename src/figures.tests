@@ -1,9 +1,7 @@
 import math { tau }
 import random
 import ../demo/studio { Cue }
-import ../tests/takes { Stage, Take, amplitude, rustle, speak }
-
-const uneven = [-68.0, -62.0, -52.0, -62.0, -60.0, -64.0]
+import ../tests/takes { Stage, Take, amplitude, rustle, speak, uneven }
 
 fn figures_in(scene: Take) -> List<Figure?> {
   listening.listen(scene.tracks, scene.set.sample_rate).figures
@@ -25,7 +23,7 @@ test "figures leave out speech, its bleed and its echo, at any sample rate" {
     has_echo: true,
   }
 
-  expect measures(stage.record([Cue { ..speak(0, 1.0, 7.0), decibels: each(-12.0, 6.0) }]), uneven)
+  expect measures(stage.record([speak(0, 1.0, 7.0, each(-12.0, 6.0))]), uneven)
 }
 
 test "they leave out rustle and faults, even if those fill most of the scene" {
@@ -62,7 +60,7 @@ test "they hold if the room gets louder, even while one microphone is dead" (see
 }
 
 test "a microphone that's never heard in a pause has no figure" {
-  scene = Stage { seconds: 3.0 }.record([Cue { ..rustle(2, 0.0, 3.0), decibels: each(-10.0, 0.0) }])
+  scene = Stage { seconds: 3.0 }.record([rustle(2, 0.0, 3.0, each(-10.0, 0.0))])
   expect figures_in(scene).map(figure => figure is none)
     == [false, false, true, false, false, false]
   expect figures_in(Stage { seconds: 3.0 }.record([speak(0, 0.0, 3.0)])).all(each => each is none)

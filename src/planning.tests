@@ -4,16 +4,13 @@ import ../tests/generated { any_balance, any_depth, any_edits, any_readings, one
 import ../tests/plain_levels
 import ../tests/plain_listening
 import ../tests/plain_planning
+import ../tests/takes { speak }
 import ./edits { Mute, Override }
 import ./logs { TrackLog }
 import ./readings { Phase, no_symptom, phase_code, reading_of, symptom_code }
 import ./timeline { Timeline, frame_size_at }
 
 const rate = 8000
-
-fn speak(track: Size, from: F64, to: F64, decibels: F64 = 0.0) -> Cue {
-  Cue { track, action: :speak, from, to, decibels }
-}
 
 fn record(cues: [Cue], seed: Int = 1, track_count: Size = 4) -> List<List<F32>> {
   Studio { track_count, seconds: 5.0, sample_rate: rate, seed }.record(cues)

@@ -1,11 +1,12 @@
 // The package gives exactly the answers of its plain form.
 
-import automix { Edits, Listener, Settings, Timeline }
+import automix { Edits, Listener, Timeline }
 import random
 import ../demo/studio { Cue, Studio }
 import ./generated { any_edits, any_track, one_of, sample_rates }
 import ./plain_listening
 import ./plain_planning
+import ./takes { roomy }
 
 fn agrees(tracks: [List<F32>], timeline: Timeline, block_size: Size, edits: Edits) -> Bool {
   var listener = Listener(tracks.size, timeline.sample_rate)
@@ -14,9 +15,8 @@ fn agrees(tracks: [List<F32>], timeline: Timeline, block_size: Size, edits: Edit
   }
 
   (scene, plain) = (listener.finish(), plain_listening.listen(tracks, timeline))
-  settings = Settings { total_gain: 8 * automix.unity }
-  curves = automix.plan(scene, edits, settings)
-  rows = plain_planning.plan(plain, edits, settings)
+  curves = automix.plan(scene, edits, roomy)
+  rows = plain_planning.plan(plain, edits, roomy)
   scene.faults == plain.faults and curves.rows == rows and every track in 0..tracks.size {
     curves.points(track) == plain_planning.corners(rows, track, timeline)
   }

@@ -3,10 +3,8 @@
 import automix { Balance, Curves, Edits, Evening, Gain, Mute, Override, Settings, Trim, unity }
 import random { Rng }
 import ../demo/studio { Cue }
-import ./generated { any_balance, any_depth, any_edits, one_of }
+import ./generated { any_balance, any_depth, any_edits, between, one_of }
 import ./takes { Stage, Take, amplitude, rows_in, rustle, speak }
-
-fn between(edit rng: Rng, low: F64, high: F64) -> F64 { low + (high - low) * rng.float() }
 
 // Two to five microphones, whose noises are up to `spread` dB apart.
 fn any_stage(edit rng: Rng, spread: F64) -> Stage {

@@ -1,15 +1,12 @@
 // A crowded, edited scene comes out the same to the last bit, however it's cut into blocks.
 
 import automix {
-  Balance, Edits, Listener, Mix, Mute, Override, Point, Settings, Silence, Timeline, Trim, unity,
+  Balance, Edits, Listener, Mix, Mute, Override, Point, Silence, Timeline, Trim, unity,
 }
 import random { Rng }
 import ../demo/studio { Cue, Studio }
 import ./generated { any_balance, any_edits, any_silence, any_track, one_of, sample_rates }
-import ./takes { Take }
-
-// No generated edits come to more than this.
-const roomy = Settings { total_gain: 8 * unity }
+import ./takes { Take, roomy }
 
 // These are on both sides of a vector, of the shortest block that's heard on several cores, and of
 // the longest that's rendered on one.

@@ -2,16 +2,10 @@
 
 import automix { Curves, Depth, Edits, Fault, FaultKind, Override }
 import random
-import ./generated { any_balance, any_depth, one_of, sample_rates }
+import ./generated { any_balance, any_depth, corrupt, one_of, sample_rates }
 import ./takes { Stage, Take, level_of, speak, stays }
 
 fn one_line() -> Take { Stage { seconds: 8.0 }.record([speak(1, 1.0, 7.0)]) }
-
-// Puts random bits in place of some samples, as in a bad stretch of a float file.
-fn corrupt(edit samples: [F32], seed: Int) {
-  var rng = random.new(seed)
-  for edit sample in samples { sample = F32.from_bits(u32(rng.below(1 << 32))) }
-}
 
 fn is_off(curves: Curves, track: Size, from: Size, to: Size) -> Bool {
   every sample in from..to { curves.gains_at(sample)[track] == 0.0 }

@@ -5,7 +5,9 @@ import automix {
 }
 import random
 import ../demo/studio { Cue }
-import ./takes { Stage, Take, amplitude, checksum, hot_track, level_of, rows_in, rustle, speak }
+import ./takes {
+  Stage, Take, amplitude, checksum, hot_track, level_of, roomy, rows_in, rustle, speak,
+}
 
 fn has_gains(curves: Curves, from: F64, to: F64, gains: List<Gain>) -> Bool {
   rows_in(curves, from, to).all(row => row == gains)
@@ -127,8 +129,6 @@ test "a large cast rests on what the speakers leave of the total" {
   gains = List.filled(count, gain) + List.filled(40 - count, rest)
   expect has_gains(scene.curves(Balance { evening: :off }, depth: 20.0), 1.2, 1.9, gains)
 }
-
-const roomy = Settings { total_gain: 8 * automix.unity }
 
 test "many microphones rest lower than the depth, if their noise would be too much" {
   (count, evening) = (each(6, 24), each(Evening.all))

@@ -4,17 +4,14 @@ import automix { Balance, Fault, Listener, Mix, Silence, SilenceLevel, Timeline 
 import math { tau }
 import random { Rng }
 import ../demo/studio { Cue, Studio }
-import ./generated { any_silence, any_track, one_of, sample_rates }
+import ./generated { any_silence, any_track, between, one_of, sample_rates }
+import ./takes { amplitude, speak }
 
 const rate = 16_000
 
 fn stage(seconds: F64, seed: Int) -> Studio {
   Studio { track_count: 6, seconds, sample_rate: rate, seed }
 }
-
-fn speak(track: Size, from: F64, to: F64) -> Cue { Cue { track, action: :speak, from, to } }
-
-fn amplitude(decibels: F64) -> F64 { 10.0.pow(decibels / 20.0) }
 
 // Records a scene whose room and voices have these levels in dB. A studio's own are -63.1 and -26.
 fn record(set: Studio, cues: [Cue], room: F64 = -62.0, voices: F64 = -24.0) -> List<List<F32>> {
@@ -197,8 +194,6 @@ test "with no level, a dropout that leaves hiss is left alone" {
   mix = automix.mix(lost_room(1), rate, silence: :no_level, balance: Balance { evening: :off })
   expect mix.faults == [] and mix.holds_noise(4.3, 8.0, -94.0)
 }
-
-fn between(edit rng: Rng, low: F64, high: F64) -> F64 { low + (high - low) * rng.float() }
 
 // Either end of a range, or anywhere in it.
 fn near_ends(edit rng: Rng, low: F64, high: F64) -> F64 {

@@ -4,9 +4,8 @@ import automix { Balance, Edits, Gain, Mute, Override, Settings, Trim, unity }
 import random
 import ../demo/studio { Cue }
 import ./generated { one_of }
-import ./takes { Stage, Take, amplitude, checksum, rows_in, rustle, speak, stays }
+import ./takes { Stage, Take, amplitude, checksum, rows_in, rustle, speak, stays, uneven }
 
-const uneven = [-68.0, -62.0, -52.0, -62.0, -60.0, -64.0]
 const three_lines = [speak(0, 1.0, 3.0), speak(5, 5.0, 7.0), speak(2, 9.0, 11.0)]
 const noisiest = Balance { evening: :to_noisiest }
 
@@ -57,7 +56,7 @@ test "a low microphone that would need more than the total doesn't carry the pau
 test "fill keeps clear of a rustle, however short or long, in a line or a pause" (seed: u32) {
   var rng = random.new(seed)
   (from, length) = (1.5 + 2.0 * rng.float(), one_of(edit rng, [0.15, 0.25, 0.5, 6.0]))
-  noise = Cue { ..rustle(1, from, from + length), decibels: -10.0 * rng.float() }
+  noise = rustle(1, from, from + length, -10.0 * rng.float())
   stage = Stage { seconds: noise.to + 2.0, noises: [-70.0, -62.0], sample_rate: 8000, seed }
   curves = stage.record([speak(0, 1.0, 2.5), noise]).curves(noisiest)
   expect stays(curves, 1, noise.from, noise.to, 0)
@@ -67,7 +66,7 @@ test "fill keeps clear of a rustle, however short or long, in a line or a pause"
 
 test "where every microphone that could fill is rustling, the noise dips" {
   decibels = each(0.0, -10.0)
-  rustles = List.filled_by(5, i => Cue { ..rustle(i + 1, 2.0, 3.0), decibels })
+  rustles = List.filled_by(5, i => rustle(i + 1, 2.0, 3.0, decibels))
   scene = Stage { seconds: 6.0, noises: uneven }.record(rustles + [speak(0, 1.0, each(1.2, 4.0))])
   expect rows_in(scene.curves(), 2.0, 3.0).all(row => row == [1024, 0, 0, 0, 0, 0])
 }
@@ -168,8 +167,8 @@ test "several quiet microphones fill together, if no one of them can" {
 test "a microphone that can't be measured counts as being at the room level" {
   scene = Stage { seconds: 6.0, noises: uneven }.record([
     speak(0, 2.0, 4.0),
-    Cue { ..rustle(0, 0.0, 2.0), decibels: -5.0 },
-    Cue { ..rustle(0, 4.0, 6.0), decibels: -5.0 },
+    rustle(0, 0.0, 2.0, -5.0),
+    rustle(0, 4.0, 6.0, -5.0),
   ])
 
   expect rows_in(scene.curves(), 2.5, 3.5).all(row => row == [1024, 0, 0, 0, 0, 0])

@@ -16,6 +16,30 @@ import ./plain_listening { Reading }
 
 pub fn one_of<T: Copy>(edit rng: Rng, choices: [T]) -> T { choices[rng.below(choices.size)] }
 
+pub fn between(edit rng: Rng, low: F64, high: F64) -> F64 { low + (high - low) * rng.float() }
+
+// A sample from a bad stretch of a float file.
+fn random_bits(edit rng: Rng) -> F32 { F32.from_bits(u32(rng.below(1 << 32))) }
+
+// What a microphone can leave when it fails. The hiss is a recorder's, at -94 dB.
+pub type Remains = zeros | hiss | random_bits
+
+pub fn replace_with(edit rng: Rng, edit samples: [F32], remains: Remains) {
+  for edit sample in samples {
+    sample = match remains {
+      :zeros => 0.0
+      :hiss => F32(2e-5 * rng.normal())
+      :random_bits => random_bits(edit rng)
+    }
+  }
+}
+
+// Puts the random bits that a seed gives in place of some samples.
+pub fn corrupt(edit samples: [F32], seed: Int) {
+  var rng = random.new(seed)
+  replace_with(edit rng, edit samples, :random_bits)
+}
+
 // These have the fewest and the most frames in a second, and each size of frame.
 pub const sample_rates = [8000, 11_999, 12_000, 39_999, 40_000, 48_000, 96_000, 192_000]
 
@@ -34,7 +58,7 @@ pub fn any_track(edit rng: Rng, timeline: Timeline) -> List<F32> {
         1 => F32((3.0 * wave).clamp(-1.0, 1.0))
         2 => F32(level * rng.normal())
         3 if rng.below(100) == 0 => one_of(edit rng, odd_samples)
-        6 if rng.below(1 + i / 8 % 16) == 0 => F32.from_bits(u32(rng.below(1 << 32)))
+        6 if rng.below(1 + i / 8 % 16) == 0 => random_bits(edit rng)
         4 | 5 => F32(level * wave)
         else => F32(0.001 * rng.normal())
       })

@@ -4,14 +4,11 @@ import automix { Mix, Timeline }
 import math { tau }
 import random { Rng }
 import ../demo/studio { Cue, Studio }
-import ./generated { one_of }
+import ./generated { between, one_of }
 import ./plain_listening
+import ./takes { amplitude, rustle, speak }
 
 const stage = Studio { track_count: 3, seconds: 9.0, sample_rate: 8000 }
-
-fn speak(track: Size, from: F64, to: F64, decibels: F64 = 0.0) -> Cue {
-  Cue { track, action: :speak, from, to, decibels }
-}
 
 // It's always track 0 that hums.
 fn hum(from: F64, to: F64, decibels: F64) -> Cue {
@@ -63,9 +60,9 @@ test "a damaged sample now and then doesn't hide a hum" {
 data Drone { hertz: F64?, level: F64 }
 
 fn any_drone(edit rng: Rng, least_decibels: F64, most_decibels: F64) -> Drone {
-  decibels = least_decibels + (most_decibels - least_decibels) * rng.float()
+  decibels = between(edit rng, least_decibels, most_decibels)
   hertz: F64? = one_of(edit rng, [none, 60.0, 120.0, 450.0, 1000.0, 3000.0])
-  Drone { hertz, level: 10.0.pow(decibels / 20.0) }
+  Drone { hertz, level: amplitude(decibels) }
 }
 
 fn Drone.add_to(self, edit rng: Rng, edit track: [F32], set: Studio, from: F64, to: F64) {
@@ -151,7 +148,7 @@ fn any_interrupted(seed: u32) -> Interrupted {
     match rng.below(4) {
       0 => cues.push(speak(0, from, from + 0.6, 12.0))
       1 => cues.push(speak(1, from, from + 0.6, 12.0))
-      2 => cues.push(Cue { track: 0, action: :rustle, from, to: from + 0.6 })
+      2 => cues.push(rustle(0, from, from + 0.6))
       else => dropouts.push(from)
     }
   }
@@ -252,7 +249,7 @@ test "a song's long notes don't add up to a hum, whether they're joined or not" 
   var tracks = stage.record([]), rng = random.new(1)
   for i in 0..6 {
     (from, decibels) = (1.0 + 1.2 * F64(i), -20.0 + step * F64(i % 3))
-    note = Drone { hertz: 300.0 + 50.0 * F64(i), level: 10.0.pow(decibels / 20.0) }
+    note = Drone { hertz: 300.0 + 50.0 * F64(i), level: amplitude(decibels) }
     note.add_to(edit rng, edit tracks[0], stage, from, from + 1.2 - breath)
   }
 

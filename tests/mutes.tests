@@ -4,9 +4,7 @@ import automix { Edits, Mute }
 import random
 import ../demo/studio { Cue }
 import ./generated { any_balance, any_depth, one_of }
-import ./takes { Stage, Take, amplitude, rustle, speak }
-
-const uneven = [-68.0, -62.0, -52.0, -62.0, -60.0, -64.0]
+import ./takes { Stage, Take, amplitude, rustle, speak, uneven }
 
 // Adds talk that no other microphone hears.
 fn chat(edit scene: Take, track: Size, from: F64, to: F64) {
@@ -53,8 +51,7 @@ test "once a track is muted for good, nothing that it has changes any gain" (see
   stage = Stage { seconds: 8.0, noises, sample_rate: 8000, seed, is_white: rng.below(2) == 0 }
   (track, from) = (rng.below(noises.size), 1.0 + 2.0 * rng.float())
   (speaker, other) = (rng.below(noises.size), rng.below(noises.size))
-  scene =
-    stage.record([speak(speaker, 3.0, 4.5), Cue { ..rustle(other, 6.0, 6.5), decibels: -25.0 }])
+  scene = stage.record([speak(speaker, 3.0, 4.5), rustle(other, 6.0, 6.5, -25.0)])
 
   var changed = copy scene
   (start, factor) = (scene.set.sample_at(from + 0.5), F32(amplitude(40.0 * rng.float() - 25.0)))

@@ -1,10 +1,10 @@
 // An overridden microphone that drops out keeps its gain, but doesn't take the room's sound with
 // it.
 
-import automix { Balance, Depth, Edits, Evening, Fault, Gain, Override, Settings, Trim }
+import automix { Balance, Depth, Edits, Evening, Fault, Gain, Override, Trim }
 import random
-import ./generated { any_depth, one_of }
-import ./takes { Stage, Take, rows_in, speak, stays }
+import ./generated { Remains, any_depth, one_of, replace_with }
+import ./takes { Stage, Take, roomy, rows_in, speak, stays }
 
 fn lost_override() -> Take {
   var scene = Stage { seconds: 10.0 }.record([speak(1, 1.0, 3.0), speak(4, 8.0, 9.5)])
@@ -31,18 +31,12 @@ test "whatever a dropout's override is, the others get what they would if it wer
   spread = one_of(edit rng, [0.0, 0.0, 10.0])
   noises = List.filled_by(2 + rng.below(11), _ => -62.0 - spread * rng.float())
   var scene = Stage { seconds: 5.0, noises, sample_rate: 8000, seed }.record([speak(1, 2.0, 3.0)])
-  (from, failure) = (1.0 + 0.5 * rng.float(), rng.below(3))
-  for edit sample in scene.tracks[0][scene.set.sample_at(from)..] {
-    sample = match failure {
-      0 => 0.0
-      1 => F32(2e-5 * rng.normal())
-      else => F32.from_bits(u32(rng.below(1 << 32)))
-    }
-  }
+  (from, remains) = (1.0 + 0.5 * rng.float(), one_of(edit rng, Remains.all))
+  replace_with(edit rng, edit scene.tracks[0][scene.set.sample_at(from)..], remains)
 
   // The total has room for the override beside any trimmed speaker and all the rests.
   heard = automix.listen(scene.tracks, 8000)
-  (gain, settings) = (Gain(rng.below(2049)), Settings { total_gain: 8 * automix.unity })
+  gain = Gain(rng.below(2049))
   trims = List.filled_by(rng.below(2), _ => Trim { track: 0, decibels: 6.0 * rng.float() - 3.0 })
   balance = Balance { trims, evening: one_of(edit rng, [Evening.off, :to_median]) }
   for depth in [none, some(any_depth(edit rng))] {
@@ -51,8 +45,7 @@ test "whatever a dropout's override is, the others get what they would if it wer
         overrides: [Override.steady(0, scene.set.sample_at(from + 0.1), 40_000, held)],
       }
 
-      rows_in(automix.plan(heard, edits, settings, balance, depth), 0.0, 4.9)
-        .map(row => copy row[1..])
+      rows_in(automix.plan(heard, edits, roomy, balance, depth), 0.0, 4.9).map(row => copy row[1..])
     })
 
     expect others[0] == others[1]

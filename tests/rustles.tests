@@ -1,8 +1,8 @@
 // A long rustle stays out of the mix, though its actor speaks during it.
 
 import automix { Balance, Trim }
-import random { Rng }
-import ./generated { one_of }
+import random
+import ./generated { between, one_of }
 import ./takes { Stage, Take, rows_in, speak, stays }
 
 fn walking_line(scrapes: F64) -> Take {
@@ -35,8 +35,6 @@ test "an actor who walks on after their line is closed, and another carries the 
 test "a long rustle sounds the same in blocks of any size" {
   expect walking_line(3.0).sounds_the_same_in_blocks(each(1, 127, 4800))
 }
-
-fn between(edit rng: Rng, low: F64, high: F64) -> F64 { low + (high - low) * rng.float() }
 
 test "any long rustle is only heard in its actor's line, whether it starts before or during it" (
   seed: u32,

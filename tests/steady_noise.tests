@@ -3,10 +3,9 @@
 import automix { Balance, Gain, Settings, Silence, unity }
 import random
 import ../demo/studio { Cue, Studio }
+import ./takes { rustle, speak }
 
 const rate = 8000
-
-fn speak(track: Size, from: F64, to: F64) -> Cue { Cue { track, action: :speak, from, to } }
 
 fn power_of(samples: [F32]) -> F64 { samples.sum(x => F64(x * x)) / F64(samples.size) }
 fn decibels(power: F64) -> F64 { 10.0 * power.log10() }
@@ -55,11 +54,11 @@ fn mean_of(floors: [F64]) -> F64 {
 }
 
 const off = Balance { evening: :off }
-const uneven = [0.0, -6.0, 6.0, 3.0, -3.0, 9.0]
+const six_floors = [0.0, -6.0, 6.0, 3.0, -3.0, 9.0]
 
 test "with evening off, each speaker's noise holds through the pause after the line" {
   cues = [speak(0, 1.5, 2.5), speak(2, 4.5, 5.5), speak(4, 7.5, 8.5)]
-  noise = noise_in(uneven, cues, 10.0, each(0..4), balance: off)
+  noise = noise_in(six_floors, cues, 10.0, each(0..4), balance: off)
   expect noise.stays_at(-6.0, 0.0, 1.0)  // The scene starts on the quietest.
   expect noise.stays_at(0.0, 1.5, 4.0)
   expect noise.stays_at(6.0, 4.5, 7.0)
@@ -72,7 +71,7 @@ test "with evening off, each speaker's noise holds through the pause after the l
 }
 
 test "when the last speaker rustles, the noise moves by the least that the others allow" {
-  cues = [speak(1, 0.5, 1.5), Cue { track: 1, action: :rustle, from: 3.0, to: 3.5 }]
+  cues = [speak(1, 0.5, 1.5), rustle(1, 3.0, 3.5)]
   floor = each(-6.0, 6.0)
   noise = noise_in([0.0, floor, -10.0, 5.0, 12.0, -5.0], cues, 5.0, each(0..4), balance: off)
   expect noise.stays_at(floor, 0.5, 2.5) and noise.stays_at(floor * 5.0 / 6.0, 3.0, 5.0)
@@ -85,8 +84,8 @@ test "a hissy microphone adds no noise while its actor is silent" {
 
 test "actors who speak at once carry the mean of their microphones' noise, and not the sum" {
   speakers: List<Size> = each([1, 2], [0, 3, 4], [0, 1, 3, 5])
-  noise = noise_in(uneven, speakers.map(track => speak(track, 0.5, 3.0)), 3.0, each(0..2))
-  expect noise.stays_at(mean_of(speakers.map(track => uneven[track])), 1.0, 3.0)
+  noise = noise_in(six_floors, speakers.map(track => speak(track, 0.5, 3.0)), 3.0, each(0..2))
+  expect noise.stays_at(mean_of(speakers.map(track => six_floors[track])), 1.0, 3.0)
 }
 
 // The total lets (total / solo)² microphones carry the noise in full. Beyond that, it has to dip.
@@ -108,7 +107,7 @@ test "a scene starts on the quietest microphone, even when they're all very quie
 }
 
 test "a rustle in a scene's first moments doesn't hand the room to the noisiest microphone" {
-  cues = [Cue { track: 0, action: :rustle, from: 0.35, to: 0.6 }]
+  cues = [rustle(0, 0.35, 0.6)]
   expect noise_in([-3.0, 10.0, 0.0], cues, 3.0, 1).stays_at(0.0, 0.5, 3.0)
 }
 
@@ -119,7 +118,7 @@ fn ends_on_the_quietest(seed: u32) -> Bool {
   rng.shuffle(edit floors)
 
   (track, from) = (rng.below(4), 1.5 * rng.float())
-  cues = [Cue { track, action: :rustle, from, to: from + 0.3 }]
+  cues = [rustle(track, from, from + 0.3)]
   noise = noise_in(floors, cues, 3.0, seed, silence: :under(-100.0), balance: off)
   level = if floors[track] == quietest { quietest + 4.0 } else { quietest }
   noise.stays_at(level, 2.0, 3.0)

@@ -3,6 +3,7 @@
 import automix { Balance, Settings, Trim }
 import random
 import ../demo/studio { Cue }
+import ./generated { Remains, replace_with }
 import ./takes { Stage, Take, five_actors, rows_in, speak }
 
 fn suggestions(scene: Take) -> List<Trim> {
@@ -35,7 +36,7 @@ test "the lower of two middles is the median, and a suggestion stops at the end 
   decibels = each(-8.0, 8.0, 22.0)
   scene = Stage { seconds: 6.0, noises: [-62.0, -62.0] }.record([
     speak(0, 0.5, 2.5),
-    Cue { ..speak(1, 3.5, 5.5), decibels },
+    speak(1, 3.5, 5.5, decibels),
   ])
   trims = suggestions(scene)
   expect are_near(trims, [min(decibels, 0.0), -decibels.clamp(0.0, 18.0)])
@@ -106,13 +107,9 @@ test "however a speaker's microphone fails, the others are told what they'd be w
   hum = Cue { track: failed, action: :hum, from: 0.0, to: 10.0, decibels: 20.0 * rng.float() - 4.0 }
   var scene = stage.record(if failure == 0 { lines + [hum] } else { lines })
   var without = stage.record(lines[..2])
-  for edit sample in scene.tracks[failed][rng.below(2) * rng.below(52_000)..] {
-    sample = match failure {
-      0 => sample
-      1 => 0.0
-      2 => F32(2e-5 * rng.normal())
-      else => F32.from_bits(u32(rng.below(1 << 32)))
-    }
+  from = rng.below(2) * rng.below(52_000)
+  if failure > 0 {
+    replace_with(edit rng, edit scene.tracks[failed][from..], Remains.all[failure - 1])
   }
 
   // One of the others is hot or low, which the suggestions still have to undo. With an echo, a near

@@ -5,8 +5,20 @@ import math { pi }
 import random
 import ../demo/studio { Cue, Studio }
 
-pub fn speak(track: Size, from: F64, to: F64) -> Cue { Cue { track, action: :speak, from, to } }
-pub fn rustle(track: Size, from: F64, to: F64) -> Cue { Cue { track, action: :rustle, from, to } }
+// These are the noises of six microphones that aren't matched, in dB.
+pub const uneven = [-68.0, -62.0, -52.0, -62.0, -60.0, -64.0]
+
+// No generated edits come to more than this total, and it has room for any rests.
+pub const roomy = Settings { total_gain: 8 * automix.unity }
+
+// For a line or a rustle, `decibels` is how much louder than usual it is.
+pub fn speak(track: Size, from: F64, to: F64, decibels: F64 = 0.0) -> Cue {
+  Cue { track, action: :speak, from, to, decibels }
+}
+
+pub fn rustle(track: Size, from: F64, to: F64, decibels: F64 = 0.0) -> Cue {
+  Cue { track, action: :rustle, from, to, decibels }
+}
 
 pub fn amplitude(decibels: F64) -> F64 { 10.0.pow(decibels / 20.0) }
 
@@ -132,11 +144,8 @@ pub fn five_actors() -> Take {
 // While the quietest microphone's actor speaks, one of the others rustles, one drops out and one is
 // muted.
 pub fn three_troubles(seed: Int) -> (Take, Edits) {
-  var scene = Stage {
-    seconds: 12.0,
-    noises: [-68.0, -62.0, -52.0, -62.0, -60.0, -64.0],
-    seed,
-  }.record([speak(0, 1.0, 9.0), rustle(1, 3.0, 4.0)])
+  var scene =
+    Stage { seconds: 12.0, noises: uneven, seed }.record([speak(0, 1.0, 9.0), rustle(1, 3.0, 4.0)])
 
   scene.tracks[3][80_000..96_000].fill(0.0)
   scene.room[3][80_000..96_000].fill(0.0)
