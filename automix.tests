@@ -1,5 +1,6 @@
 import random
 import ./demo/studio { Cue, Studio }
+import ./tests/cutting { listen_in_blocks, render_in_blocks }
 
 const rate = 8000
 const length = 12_001
@@ -96,16 +97,10 @@ test "any block size gives the same mix, curves and faults" {
   whole = mix(tracks, rate)
 
   size = each(1, 63, 64, 1000, length + 1)
-  block_at = List.filled_by(length.ceil_div(size), i => {
-    tracks.map(track => copy track[i * size..min((i + 1) * size, length)])
-  })
-
-  var listener = Listener(3, rate), samples = List<F32>()
-  for block in block_at { listener.push(block) }
-  scene = listener.finish()
+  scene = listen_in_blocks(tracks, rate, size)
   curves = plan(scene)
-  for block in block_at { samples.append(render(curves, block, samples.size)) }
-  expect samples == whole.samples and curves.rows == whole.curves.rows
+  expect render_in_blocks(curves, tracks, size) == whole.samples
+    and curves.rows == whole.curves.rows
   expect scene.faults == whole.faults and scene.faults.size == 1
 }
 

@@ -1,5 +1,6 @@
 import random
 import ../demo/studio { Cue, Studio }
+import ../tests/cutting { block_of }
 import ../tests/generated
 import ../tests/plain_listening
 import ../tests/unpacking { Unpacked, unpack }
@@ -49,11 +50,11 @@ test "the sizes of the blocks make no difference" (sizes: List<u8>) {
   var listener = Listener(tracks.size, 8000), start = 0
   for size in sizes {
     end = min(start + size, tracks[0].size)
-    listener.push(tracks.map(track => copy track[start..end]))
+    listener.push(block_of(tracks, start, end))
     start = end
   }
 
-  listener.push(tracks.map(track => copy track[start..]))
+  listener.push(block_of(tracks, start, tracks[0].size))
   expect listener.finish() == listen(tracks, 8000)
 }
 

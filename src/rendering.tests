@@ -1,4 +1,5 @@
 import random
+import ../tests/cutting { render_in_blocks }
 import ./sharing { unity }
 import ./timeline { SampleRate, Timeline }
 
@@ -31,15 +32,7 @@ test "each sample is the tracks' sum at that sample's gains, whatever the block 
   tracks = List.filled_by(3, _ => List.filled_by(length, _ => F32(rng.normal())))
   expected = plain_render(curves, tracks)
   expect render(curves, tracks) == expected
-
-  var mix = List<F32>(), start = 0
-  while start < length {
-    end = min(start + Int(block_size) + 1, length)
-    mix.append(render(curves, tracks.map(track => copy track[start..end]), start))
-    start = end
-  }
-
-  expect mix == expected
+  expect render_in_blocks(curves, tracks, Int(block_size) + 1) == expected
 }
 
 test "a long block of many tracks is mixed in the same way" {

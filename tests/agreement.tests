@@ -1,20 +1,17 @@
 // The package gives exactly the answers of its plain form.
 
-import automix { Edits, Listener, Timeline }
+import automix { Edits, Timeline }
 import random
 import ../demo/studio { Cue, Studio }
+import ./cutting { listen_in_blocks }
 import ./generated { any_edits, any_track, one_of, sample_rates }
 import ./plain_listening
 import ./plain_planning
 import ./takes { roomy }
 
 fn agrees(tracks: [List<F32>], timeline: Timeline, block_size: Size, edits: Edits) -> Bool {
-  var listener = Listener(tracks.size, timeline.sample_rate)
-  for start in 0..timeline.length by block_size {
-    listener.push(tracks.map(track => copy track[start..min(start + block_size, track.size)]))
-  }
-
-  (scene, plain) = (listener.finish(), plain_listening.listen(tracks, timeline))
+  scene = listen_in_blocks(tracks, timeline.sample_rate, block_size)
+  plain = plain_listening.listen(tracks, timeline)
   curves = automix.plan(scene, edits, roomy)
   rows = plain_planning.plan(plain, edits, roomy)
   scene.faults == plain.faults and curves.rows == rows and every track in 0..tracks.size {

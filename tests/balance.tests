@@ -3,6 +3,7 @@
 import automix { Balance, Curves, Edits, Evening, Gain, Mute, Override, Settings, Trim, unity }
 import random { Rng }
 import ../demo/studio { Cue }
+import ./cutting { bits_of }
 import ./generated { any_balance, any_depth, any_edits, between, one_of }
 import ./takes { Stage, Take, amplitude, rows_in, rustle, speak }
 
@@ -170,8 +171,7 @@ test "a track that's muted throughout has no effect, whatever its sound and its 
   for depth in [none, some(any_depth(edit rng))] {
     with_it = automix.plan(heard, edits, balance: Balance { ..balance, trims }, depth: depth)
     without = automix.plan(fewer, balance: balance, depth: depth)
-    expect automix.render(with_it, all, 0).map(x => x.bits())
-      == automix.render(without, others, 0).map(x => x.bits())
+    expect bits_of(automix.render(with_it, all, 0)) == bits_of(automix.render(without, others, 0))
   }
 }
 

@@ -5,6 +5,7 @@ import automix {
 }
 import random { Rng }
 import ../demo/studio { Cue, Studio }
+import ./cutting { bits_of, block_of, listen_in_blocks, render_in_blocks }
 import ./generated { any_balance, any_edits, any_silence, any_track, one_of, sample_rates }
 import ./takes { Take, roomy }
 
@@ -41,23 +42,19 @@ fn mix_in_blocks(
   balance: Balance = Balance {},
 ) -> Mix {
   var listener = Listener(tracks.size, timeline.sample_rate, silence)
-  for (start, end) in any_cuts(edit rng, timeline) {
-    listener.push(tracks.map(track => copy track[start..end]))
-  }
+  for (start, end) in any_cuts(edit rng, timeline) { listener.push(block_of(tracks, start, end)) }
 
   scene = listener.finish()
   curves = automix.plan(scene, edits, roomy, balance)
   var samples = List.filled(timeline.length, F32.nan()), cuts = any_cuts(edit rng, timeline)
   rng.shuffle(edit cuts)
   for (start, end) in cuts {
-    block = tracks.map(track => copy track[start..end])
+    block = block_of(tracks, start, end)
     samples[start..end].copy_from(automix.render(curves, block, start))
   }
 
   Mix { samples, curves, faults: scene.faults }
 }
-
-fn bits_of(mix: Mix) -> List<u32> { mix.samples.map(sample => sample.bits()) }
 
 test "a recorded scene of three groups, with faults and edits, is the same in any blocks" {
   rate = each(22_050, 48_000)
@@ -87,7 +84,7 @@ test "a recorded scene of three groups, with faults and edits, is the same in an
   for _ in 0..4 {
     cut = mix_in_blocks(edit rng, tracks, whole.curves.timeline, edits)
     expect cut.faults == whole.faults and cut.curves.rows == whole.curves.rows
-    expect bits_of(cut) == bits_of(whole)
+    expect bits_of(cut.samples) == bits_of(whole.samples)
   }
 }
 
@@ -107,7 +104,7 @@ test "generated tracks and edits are the same in any blocks" (seed: u32) {
   whole = automix.mix(tracks, timeline.sample_rate, edits, roomy, silence, balance)
   cut = mix_in_blocks(edit rng, tracks, timeline, edits, silence, balance)
   expect cut.faults == whole.faults and cut.curves.rows == whole.curves.rows
-  expect bits_of(cut) == bits_of(whole)
+  expect bits_of(cut.samples) == bits_of(whole.samples)
 }
 
 test "unmatched microphones give the same suggestions, faults and mix in any blocks" {
@@ -120,19 +117,11 @@ test "unmatched microphones give the same suggestions, faults and mix in any blo
     else => (takes.five_actors(), Edits {}, [Trim { track: 1, decibels: -6.0 }])
   }
 
-  (size, length) = (each(1, 127, 4800), scene.tracks[0].size)
-  blocks = List.filled_by(length.ceil_div(size), i => {
-    scene.tracks.map(track => copy track[i * size..min((i + 1) * size, length)])
-  })
-
-  var listener = Listener(6, 16_000), samples = List<F32>()
-  for block in blocks { listener.push(block) }
-  heard = listener.finish()
+  size = each(1, 127, 4800)
+  heard = listen_in_blocks(scene.tracks, 16_000, size)
   curves = automix.plan(heard, edits, balance: Balance { trims })
-  for block in blocks { samples.append(automix.render(curves, block, samples.size)) }
-
   whole = automix.mix(scene.tracks, 16_000, edits, balance: Balance { trims })
   expect heard.suggested_trims == automix.listen(scene.tracks, 16_000).suggested_trims
   expect heard.suggested_trims.size > 0 and heard.faults == whole.faults
-  expect samples.map(sample => sample.bits()) == bits_of(whole)
+  expect bits_of(render_in_blocks(curves, scene.tracks, size)) == bits_of(whole.samples)
 }

@@ -1,10 +1,9 @@
 // With a depth, a closed microphone is turned down and not off.
 
-import automix {
-  Balance, Curves, Depth, Edits, Evening, Gain, Listener, Mute, Override, Settings, Trim,
-}
+import automix { Balance, Curves, Depth, Edits, Evening, Gain, Mute, Override, Settings, Trim }
 import random
 import ../demo/studio { Cue }
+import ./cutting { bits_of, listen_in_blocks, render_in_blocks }
 import ./takes {
   Stage, Take, amplitude, checksum, hot_track, level_of, roomy, rows_in, rustle, speak,
 }
@@ -227,16 +226,9 @@ test "no depth gives the old mix, and a depth gives the same faults and the same
   whole = automix.mix(scene.tracks, 16_000, balance: balance, depth: depth)
   expect checksum(plain.samples) == old_mix and whole.faults == plain.faults
 
-  (size, length) = (each(1, 127, 4800), scene.tracks[0].size)
-  blocks = List.filled_by(length.ceil_div(size), i => {
-    scene.tracks.map(track => copy track[i * size..min((i + 1) * size, length)])
-  })
-
-  var listener = Listener(6, 16_000), samples = List<F32>()
-  for block in blocks { listener.push(block) }
-  heard = listener.finish()
+  size = each(1, 127, 4800)
+  heard = listen_in_blocks(scene.tracks, 16_000, size)
   curves = automix.plan(heard, balance: balance, depth: depth)
-  for block in blocks { samples.append(automix.render(curves, block, samples.size)) }
   expect heard.suggested_trims == automix.listen(scene.tracks, 16_000).suggested_trims
-  expect samples.map(sample => sample.bits()) == whole.samples.map(sample => sample.bits())
+  expect bits_of(render_in_blocks(curves, scene.tracks, size)) == bits_of(whole.samples)
 }

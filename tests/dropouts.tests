@@ -4,6 +4,7 @@ import automix { Balance, Fault, Listener, Mix, Silence, SilenceLevel, Timeline 
 import math { tau }
 import random { Rng }
 import ../demo/studio { Cue, Studio }
+import ./cutting { bits_of, listen_in_blocks, render_in_blocks }
 import ./generated { any_silence, any_track, between, one_of, sample_rates }
 import ./takes { amplitude, speak }
 
@@ -144,22 +145,11 @@ test "a short dropout in a line is reported, and the rest of the line is heard" 
 
 test "dropouts give the same faults and the same mix in blocks of any size" {
   tracks = if each(true, false) { lost_room(1) } else { broken_hum(0.7) }
-  (size, length) = (each(1, 127, 4800), tracks[0].size)
-  var listener = Listener(tracks.size, rate), samples = List<F32>()
-  for start in 0..length by size {
-    listener.push(tracks.map(track => copy track[start..min(start + size, length)]))
-  }
-
-  scene = listener.finish()
-  curves = automix.plan(scene)
-  for start in 0..length by size {
-    block = tracks.map(track => copy track[start..min(start + size, length)])
-    samples.append(automix.render(curves, block, start))
-  }
-
+  size = each(1, 127, 4800)
+  scene = listen_in_blocks(tracks, rate, size)
   whole = automix.mix(tracks, rate)
   expect scene.faults == whole.faults and scene.faults.any(fault => fault.kind is :silent)
-  expect samples.map(sample => sample.bits()) == whole.samples.map(sample => sample.bits())
+  expect bits_of(render_in_blocks(automix.plan(scene), tracks, size)) == bits_of(whole.samples)
 }
 
 test "a quiet set isn't silent, unless the caller raises the level over it" {

@@ -3,6 +3,7 @@
 import automix { Balance, Edits, Gain, Mute, Override, Settings, Trim, unity }
 import random
 import ../demo/studio { Cue }
+import ./cutting { bits_of }
 import ./generated { one_of }
 import ./takes { Stage, Take, amplitude, checksum, rows_in, rustle, speak, stays, uneven }
 
@@ -32,8 +33,8 @@ test "a noisy track that's muted throughout changes no bit of the mix" {
   (tracks, balance) = (three_actors(1).tracks, each(Balance {}, noisiest))
   seventh = Stage { seconds: 14.0, noises: [-45.0], seed: 7 }.record([]).tracks
   edits = Edits { mutes: [Mute { track: 6 }] }
-  expect automix.mix(tracks + seventh, 16_000, edits, balance: balance).samples.map(x => x.bits())
-    == automix.mix(tracks, 16_000, balance: balance).samples.map(x => x.bits())
+  expect bits_of(automix.mix(tracks + seventh, 16_000, edits, balance: balance).samples)
+    == bits_of(automix.mix(tracks, 16_000, balance: balance).samples)
 }
 
 test "fill keeps off a microphone that rustles, drops out or is muted" {

@@ -1,9 +1,10 @@
 // Recordings from microphones that aren't matched, each with its room noise kept apart.
 
-import automix { Balance, Curves, Depth, Edits, Gain, Listener, Mute, Settings }
+import automix { Balance, Curves, Depth, Edits, Gain, Mute, Settings }
 import math { pi }
 import random
 import ../demo/studio { Cue, Studio }
+import ./cutting { listen_in_blocks }
 
 // These are the noises of six microphones that aren't matched, in dB.
 pub const uneven = [-68.0, -62.0, -52.0, -62.0, -60.0, -64.0]
@@ -162,12 +163,7 @@ pub fn hot_track() -> Take {
 // Says whether blocks of this size give just the scene that one call does. Its plans are then the
 // same too, and rendering is proved to leave no seams.
 pub fn Take.sounds_the_same_in_blocks(self, size: Size) -> Bool {
-  var listener = Listener(@tracks.size, @set.sample_rate)
-  for start in 0..@tracks[0].size by size {
-    listener.push(@tracks.map(track => copy track[start..min(start + size, track.size)]))
-  }
-
-  listener.finish() == automix.listen(@tracks, @set.sample_rate)
+  listen_in_blocks(@tracks, @set.sample_rate, size) == automix.listen(@tracks, @set.sample_rate)
 }
 
 // Says whether each half second of the whole mix between two times is within 2 dB of a level.
