@@ -1,5 +1,6 @@
 import random
 import ../demo/studio { Cue, Studio }
+import ../tests/checks { has_gains, rows_in, stays, stays_open }
 import ../tests/generated { any_balance, any_depth, any_edits, any_readings, one_of, sample_rates }
 import ../tests/plain_levels
 import ../tests/plain_listening
@@ -24,16 +25,6 @@ fn curves_of(
   plan(listening.listen(tracks, rate), edits, settings)
 }
 
-// The gains of all the tracks at each point between two times.
-fn Curves.between(self, from: F64, to: F64) -> [List<Gain>] {
-  points_a_second = F64(rate) / F64(@timeline.frame_size())
-  @rows[(from * points_a_second).to_int_clamped()..(to * points_a_second).to_int_clamped()]
-}
-
-fn Curves.stays(self, track: Size, from: F64, to: F64, low: Int, high: Int) -> Bool {
-  @between(from, to).all(row => low <= row[track] <= high)
-}
-
 // Says whether the gains' squares add up to unity's throughout, to within 0.05 dB.
 fn Curves.has_steady_power(self) -> Bool {
   @rows.all(row => (row.sum(gain => (F64(gain) / 1024.0).powi(2)) - 1.0).abs() < 0.01)
@@ -42,25 +33,25 @@ fn Curves.has_steady_power(self) -> Bool {
 test "each line is open from its first sound to its last, and bleed and echo open nothing" {
   curves =
     curves_of(record([speak(1, 1.0, 2.0), speak(2, 2.8, 4.0, each(-10.0, 0.0, 12.0))], each(0..8)))
-  expect curves.between(1.0, 2.4).all(row => row == [0, 1024, 0, 0])
-  expect curves.between(2.8, 5.0).all(row => row == [0, 0, 1024, 0])
+  expect has_gains(curves, 1.0, 2.4, [0, 1024, 0, 0])
+  expect has_gains(curves, 2.8, 5.0, [0, 0, 1024, 0])
   expect curves.has_steady_power()
 }
 
 test "a soft reply straight after a shout is heard" {
   curves = curves_of(record([speak(0, 1.0, 2.0, 12.0), speak(3, 2.1, 3.0, -8.0)], each(0..8)))
-  expect curves.stays(3, 2.1, 3.0, 700, 1024)
+  expect stays_open(curves, 3, 2.1, 3.0, 700)
 }
 
 test "two actors at once share the gain, even if one is softer" {
   curves = curves_of(record([speak(0, 1.0, 4.0), speak(2, 1.0, 4.0, each(0.0, -6.0))], each(0..8)))
-  expect curves.between(1.2, 3.9).all(row => row == [724, 0, 724, 0])
+  expect has_gains(curves, 1.2, 3.9, [724, 0, 724, 0])
   expect curves.has_steady_power()
 }
 
 test "a crowd is held to the total" {
   curves = curves_of(record(List.filled_by(8, track => speak(track, 1.0, 4.0)), 1, 8))
-  expect curves.between(1.3, 3.8).all(row => row == List.filled(8, 256))
+  expect has_gains(curves, 1.3, 3.8, List.filled(8, 256))
 }
 
 test "with the solo gain at the total, all of the total is always handed out" {
@@ -72,7 +63,7 @@ test "with the solo gain at the total, all of the total is always handed out" {
 test "rustle stays out, and the room moves away from it, even on the last speaker's microphone" {
   noise = Cue { track: each(1, 2), action: each(:rustle, :knock), from: 3.0, to: 3.5 }
   curves = curves_of(record([speak(1, 1.0, 2.0), noise], each(0..4)))
-  expect curves.stays(noise.track, 3.0, 3.5, 0, 0)
+  expect stays(curves, noise.track, 3.0, 3.5, 0)
   expect curves.has_steady_power()
 }
 
@@ -80,14 +71,14 @@ test "the room moves to the microphone whose noise is most alike" {
   var tracks = record([speak(0, 1.0, 2.0), Cue { track: 0, action: :rustle, from: 3.5, to: 4.0 }])
   for edit sample in tracks[1] { sample *= 0.3 }
   for edit sample in tracks[2] { sample *= 3.0 }
-  expect curves_of(tracks).between(3.5, 5.0).all(row => row == [0, 0, 0, 1024])
+  expect has_gains(curves_of(tracks), 3.5, 5.0, [0, 0, 0, 1024])
 }
 
 test "when a microphone dies in the middle of a line, the others take over" {
   var tracks = record([speak(0, 1.0, 4.0)])
   tracks[0][2 * rate..3 * rate].fill(0.0)
   curves = curves_of(tracks)
-  expect curves.stays(0, 2.0, 3.0, 0, 0) and curves.stays(0, 3.4, 4.0, 1024, 1024)
+  expect stays(curves, 0, 2.0, 3.0, 0) and stays(curves, 0, 3.4, 4.0, 1024)
   expect curves.has_steady_power()
 }
 
@@ -96,7 +87,7 @@ test "a humming microphone is closed, and doesn't shut out a softer actor" {
     Cue { track: 0, action: :hum, from: 0.5, to: each(4.0, 5.0) },
     speak(2, 2.0, 3.0, -10.0),
   ]))
-  expect curves.stays(0, 0.5, 5.0, 0, 0) and curves.stays(2, 2.0, 3.0, 1024, 1024)
+  expect stays(curves, 0, 0.5, 5.0, 0) and stays(curves, 2, 2.0, 3.0, 1024)
 }
 
 test "the room stays steady around a mute or an override" {
@@ -106,7 +97,7 @@ test "the room stays steady around a mute or an override" {
   )
 
   curves = curves_of(record([speak(1, 1.0, 2.0)]), edits)
-  expect curves.between(3.0, 3.9)
+  expect rows_in(curves, 3.0, 3.9)
     .all(row => (row.sum(gain => Int(gain) * Int(gain)).isqrt() - 1024).abs() <= 2)
 }
 
@@ -117,19 +108,19 @@ test "overrides that come to more than the total are refused, with the place" {
 
 test "a line is heard even if the scene starts in the middle of it" {
   tracks = record([speak(2, 0.0, 3.0)], each(0..4)).map(track => copy track[rate / 2..])
-  expect curves_of(tracks).stays(2, 0.0, 2.5, 1024, 1024)
+  expect stays(curves_of(tracks), 2, 0.0, 2.5, 1024)
 }
 
 test "the recording's level doesn't change the choice" {
   level = F32(each(0.1, 4.0))
   tracks = record([speak(1, 1.0, 2.0), speak(3, 3.0, 4.0)], each(0..4))
   curves = curves_of(tracks.map(track => track.map(sample => level * sample)))
-  expect curves.stays(1, 1.0, 2.0, 1024, 1024) and curves.stays(3, 3.0, 4.0, 1024, 1024)
+  expect stays(curves, 1, 1.0, 2.0, 1024) and stays(curves, 3, 3.0, 4.0, 1024)
 }
 
 test "an actor whose clothes rustle as they speak is still heard" {
   rustle = Cue { track: 1, action: :rustle, from: 0.5, to: 4.0, decibels: -10.0 }
-  expect curves_of(record([speak(1, 1.0, 3.0), rustle], each(0..8))).stays(1, 1.0, 3.0, 500, 1024)
+  expect stays_open(curves_of(record([speak(1, 1.0, 3.0), rustle], each(0..8))), 1, 1.0, 3.0, 500)
 }
 
 test "a bystander's rustle stays out while someone else speaks" {
@@ -141,7 +132,7 @@ test "a bystander's rustle stays out while someone else speaks" {
     decibels: each(-20.0, -10.0, 0.0, 10.0),
   }
 
-  expect curves_of(record([speak(1, 1.0, 4.0), rustle], each(0..8))).stays(2, 1.0, 4.0, 0, 0)
+  expect stays(curves_of(record([speak(1, 1.0, 4.0), rustle], each(0..8))), 2, 1.0, 4.0, 0)
 }
 
 fn scene_of(tracks: [List<plain_listening.Reading>], timeline: Timeline) -> Scene {

@@ -3,9 +3,10 @@
 import automix { Balance, Curves, Edits, Evening, Gain, Mute, Override, Settings, Trim, unity }
 import random { Rng }
 import ../demo/studio { Cue }
+import ./checks { rows_in }
 import ./cutting { bits_of }
 import ./generated { any_balance, any_depth, any_edits, between, one_of }
-import ./takes { Stage, Take, amplitude, rows_in, rustle, speak }
+import ./takes { Stage, Take, amplitude, rustle, speak }
 
 // Two to five microphones, whose noises are up to `spread` dB apart.
 fn any_stage(edit rng: Rng, spread: F64) -> Stage {

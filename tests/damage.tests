@@ -2,8 +2,9 @@
 
 import automix { Curves, Depth, Edits, Fault, FaultKind, Override }
 import random
+import ./checks { level_of, stays }
 import ./generated { any_balance, any_depth, corrupt, one_of, sample_rates }
-import ./takes { Stage, Take, level_of, speak, stays }
+import ./takes { Stage, Take, speak }
 
 fn one_line() -> Take { Stage { seconds: 8.0 }.record([speak(1, 1.0, 7.0)]) }
 

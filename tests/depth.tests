@@ -3,14 +3,9 @@
 import automix { Balance, Curves, Depth, Edits, Evening, Gain, Mute, Override, Settings, Trim }
 import random
 import ../demo/studio { Cue }
+import ./checks { checksum, has_gains, level_of, rows_in }
 import ./cutting { bits_of, listen_in_blocks, render_in_blocks }
-import ./takes {
-  Stage, Take, amplitude, checksum, hot_track, level_of, roomy, rows_in, rustle, speak,
-}
-
-fn has_gains(curves: Curves, from: F64, to: F64, gains: List<Gain>) -> Bool {
-  rows_in(curves, from, to).all(row => row == gains)
-}
+import ./takes { Stage, Take, amplitude, hot_track, roomy, rustle, speak }
 
 fn two_lines(track_count: Size = 6) -> Take {
   lines = [speak(1, 1.0, 4.0), speak(4, 6.0, 9.0)].filter(line => line.track < track_count)

@@ -4,6 +4,7 @@ import automix { Balance, Fault, Listener, Mix, Silence, SilenceLevel, Timeline 
 import math { tau }
 import random { Rng }
 import ../demo/studio { Cue, Studio }
+import ./checks { level_of, sample_at, stays, stays_open }
 import ./cutting { bits_of, listen_in_blocks, render_in_blocks }
 import ./generated { any_silence, any_track, between, one_of, sample_rates }
 import ./takes { amplitude, speak }
@@ -33,25 +34,12 @@ fn Dropout.put_in(self, edit track: [F32], set: Studio) {
   }
 }
 
-fn Mix.sample_at(self, seconds: F64) -> Int {
-  (seconds * F64(@curves.timeline.sample_rate)).to_int_clamped()
-}
-
-// Says whether a track's gain keeps between two factors.
-fn Mix.stays(self, track: Size, from: F64, to: F64, low: F32, high: F32) -> Bool {
-  for at in @sample_at(from)..@sample_at(to) by @curves.timeline.frame_size() {
-    if not low <= @curves.gains_at(at)[track] <= high { return false }
-  }
-
-  true
-}
-
 // Says whether a fault is this silent passage, with its ends right to within 50 ms.
 fn Mix.is_silence(self, fault: Fault, track: Size, from: F64, to: F64) -> Bool {
   fault.track == track
     and fault.kind is :silent
-    and (fault.from - @sample_at(from)).abs() <= @sample_at(0.05)
-    and (fault.to - @sample_at(to)).abs() <= @sample_at(0.05)
+    and (fault.from - sample_at(@curves, from)).abs() <= sample_at(@curves, 0.05)
+    and (fault.to - sample_at(@curves, to)).abs() <= sample_at(@curves, 0.05)
 }
 
 fn Mix.only_reports_silence(self, track: Size, from: F64, to: F64) -> Bool {
@@ -59,12 +47,12 @@ fn Mix.only_reports_silence(self, track: Size, from: F64, to: F64) -> Bool {
   @is_silence(fault, track, from, to)
 }
 
-// Says whether every half second of the mix between two times is within 1 dB of a level.
-fn Mix.holds_noise(self, from: F64, to: F64, level: F64) -> Bool {
-  for start in @sample_at(from)..=@sample_at(to - 0.5) by @sample_at(0.1) {
-    part = @samples[start..start + @sample_at(0.5)]
-    power = part.sum(x => F64(x * x)) / F64(part.size)
-    if (10.0 * power.log10() - level).abs() >= 1.0 { return false }
+// Says whether every half second of the mix between two times is within 1 dB of a level. One starts
+// every 0.1 s.
+fn Mix.keeps_within_1_db(self, from: F64, to: F64, level: F64) -> Bool {
+  for start in sample_at(@curves, from)..=sample_at(@curves, to - 0.5) by sample_at(@curves, 0.1) {
+    part = @samples[start..start + sample_at(@curves, 0.5)]
+    if (level_of(part) - level).abs() >= 1.0 { return false }
   }
 
   true
@@ -82,7 +70,7 @@ test "a dropout that leaves hiss is reported, and another microphone carries the
   (level, offset) = each((-94.0, 0.0), (-89.0, 0.0), (-94.0, 0.01))
   mix = automix.mix(lost_room(1, Dropout { from: 4.0, to: 8.0, level, offset }), rate)
   expect mix.only_reports_silence(1, 4.0, 8.0)
-  expect mix.stays(1, 4.3, 8.0, 0.0, 0.0) and mix.holds_noise(4.3, 10.0, -62.0)
+  expect stays(mix.curves, 1, 4.3, 8.0, 0) and mix.keeps_within_1_db(4.3, 10.0, -62.0)
 }
 
 test "a scene doesn't start on a microphone that has dropped out throughout" {
@@ -91,7 +79,7 @@ test "a scene doesn't start on a microphone that has dropped out throughout" {
   Dropout { from: 0.0, to: 14.0 }.put_in(edit tracks[3], set)
   mix = automix.mix(tracks, rate)
   expect mix.only_reports_silence(3, 0.0, 14.0)
-  expect mix.stays(3, 0.3, 14.0, 0.0, 0.0) and mix.holds_noise(1.0, 5.0, -62.0)
+  expect stays(mix.curves, 3, 0.3, 14.0, 0) and mix.keeps_within_1_db(1.0, 5.0, -62.0)
 }
 
 test "a bystander's microphone doesn't open when it comes back" {
@@ -99,7 +87,7 @@ test "a bystander's microphone doesn't open when it comes back" {
   var tracks = record(set, [speak(1, 1.0, 13.0)])
   Dropout { from: 4.0, to: 8.0 }.put_in(edit tracks[3], set)
   mix = automix.mix(tracks, rate)
-  expect mix.only_reports_silence(3, 4.0, 8.0) and mix.stays(3, 2.0, 13.0, 0.0, 0.0)
+  expect mix.only_reports_silence(3, 4.0, 8.0) and stays(mix.curves, 3, 2.0, 13.0, 0)
 }
 
 const hum_dropouts = [3.0, 5.0, 7.0]
@@ -127,7 +115,7 @@ test "a hum is found and kept out, though its dropouts leave hiss" {
     expect mix.is_silence(mix.faults[i + 1], 3, from, from + 0.2)
   }
 
-  expect mix.stays(3, 1.3, 9.0, 0.0, 0.0)
+  expect stays(mix.curves, 3, 1.3, 9.0, 0)
 }
 
 test "a short dropout in a line is reported, and the rest of the line is heard" {
@@ -138,7 +126,7 @@ test "a short dropout in a line is reported, and the rest of the line is heard" 
   expect mix.only_reports_silence(1, 4.0, 4.15)
 
   // Both neighbors may open to cover the gap, and take a share for a while, as they do for zeros.
-  expect mix.stays(1, 4.4, 9.0, 0.5, 1.0) and mix.stays(1, 5.0, 9.0, 1.0, 1.0)
+  expect stays_open(mix.curves, 1, 4.4, 9.0, 512) and stays(mix.curves, 1, 5.0, 9.0, 1024)
   tracks[1][set.sample_at(4.0)..set.sample_at(4.15)].fill(0.0)
   expect mix.curves.rows == automix.mix(tracks, rate).curves.rows
 }
@@ -161,7 +149,7 @@ test "a quiet set isn't silent, unless the caller raises the level over it" {
     expect mix.faults.any(fault => mix.is_silence(fault, track, 0.0, 5.0))
   }
 
-  expect mix.stays(1, 5.1, 6.9, 1.0, 1.0)
+  expect stays(mix.curves, 1, 5.1, 6.9, 1024)
 }
 
 test "a set that's under the level has its pauses reported, unless the caller lowers it" {
@@ -182,7 +170,7 @@ test "a level has to be from -100 to -60 dB" {
 
 test "with no level, a dropout that leaves hiss is left alone" {
   mix = automix.mix(lost_room(1), rate, silence: :no_level, balance: Balance { evening: :off })
-  expect mix.faults == [] and mix.holds_noise(4.3, 8.0, -94.0)
+  expect mix.faults == [] and mix.keeps_within_1_db(4.3, 8.0, -94.0)
 }
 
 // Either end of a range, or anywhere in it.
@@ -298,7 +286,7 @@ test "whenever a microphone drops out, it's closed, stays closed and leaves the 
   expect mix.only_reports_silence(0, from, to)
 
   // A last frame of a few samples can pass for a rustle, and move the room. This stops before that.
-  expect mix.stays(0, from + 0.05, 4.0, 0.0, 0.0) and mix.holds_noise(from + 0.05, 4.0, room)
+  expect stays(mix.curves, 0, from + 0.05, 4.0, 0) and mix.keeps_within_1_db(from + 0.05, 4.0, room)
 }
 
 test "a hum's count goes on across any short dropouts, whatever they leave" (seed: u32) {
@@ -314,8 +302,9 @@ test "a hum's count goes on across any short dropouts, whatever they leave" (see
 
   mix = automix.mix(tracks, sample_rate)
   expect mix.faults.map(fault => fault.kind) == [:noisy, :silent, :silent]
-  expect mix.faults[0].from < mix.sample_at(0.2) and mix.faults[0].to > mix.sample_at(6.8)
+  expect mix.faults[0].from < sample_at(mix.curves, 0.2)
+    and mix.faults[0].to > sample_at(mix.curves, 6.8)
 
   // The jump to a large offset is a pop, which can open the microphone like any burst over a hum.
-  if offsets.all(offset => offset.abs() <= 0.01) { expect mix.stays(0, 0.3, 7.0, 0.0, 0.0) }
+  if offsets.all(offset => offset.abs() <= 0.01) { expect stays(mix.curves, 0, 0.3, 7.0, 0) }
 }

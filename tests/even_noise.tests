@@ -3,9 +3,10 @@
 import automix { Balance, Edits, Gain, Mute, Override, Settings, Trim, unity }
 import random
 import ../demo/studio { Cue }
+import ./checks { checksum, level_of, rows_in, stays }
 import ./cutting { bits_of }
 import ./generated { one_of }
-import ./takes { Stage, Take, amplitude, checksum, rows_in, rustle, speak, stays, uneven }
+import ./takes { Stage, Take, amplitude, rustle, speak, uneven }
 
 const three_lines = [speak(0, 1.0, 3.0), speak(5, 5.0, 7.0), speak(2, 9.0, 11.0)]
 const noisiest = Balance { evening: :to_noisiest }
@@ -94,7 +95,7 @@ test "if the whole room gets louder, the mix follows it, in a line or a pause" {
   swell(edit scene, from, seconds, decibels)
   curves = scene.curves(each(Balance {}, noisiest))
   noise = scene.noise(curves, 0.0, 9.0)
-  rises = scene.room[1].chunks(4000).map(part => takes.level_of(part) + 62.0)
+  rises = scene.room[1].chunks(4000).map(part => level_of(part) + 62.0)
   expect noise[0] > -64.0 and every i, level in noise { level - noise[0] - rises[i] >= -2.0 }
   expect every i, level in noise { level - noise[0] - rises[i] <= 2.0 }
   expect stays(scene.curves(Balance { evening: :off }), 2, 6.0, 6.1, 0)

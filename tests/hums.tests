@@ -4,6 +4,7 @@ import automix { Mix, Timeline }
 import math { tau }
 import random { Rng }
 import ../demo/studio { Cue, Studio }
+import ./checks { sample_at, stays, stays_open }
 import ./generated { between, one_of }
 import ./plain_listening
 import ./takes { amplitude, rustle, speak }
@@ -19,32 +20,19 @@ fn clip(edit track: [F32]) {
   for edit sample in track { sample = sample.clamp(-1.0, 1.0) }
 }
 
-fn Mix.sample_at(self, seconds: F64) -> Int {
-  (seconds * F64(@curves.timeline.sample_rate)).to_int_clamped()
-}
-
-// Says whether a track's gain keeps between two factors.
-fn Mix.stays(self, track: Size, from: F64, to: F64, low: F32, high: F32) -> Bool {
-  for at in @sample_at(from)..@sample_at(to) by @curves.timeline.frame_size() {
-    if not low <= @curves.gains_at(at)[track] <= high { return false }
-  }
-
-  true
-}
-
 // Says whether the only noisy passage is on track 0, and is within a fifth of a second of this one.
 fn Mix.reports_hum(self, from: F64, to: F64) -> Bool {
   [fault] = @faults.filter(each => each.kind is :noisy) else return false
   fault.track == 0
-    and (fault.from - @sample_at(from)).abs() < @sample_at(0.2)
-    and (fault.to - @sample_at(to)).abs() < @sample_at(0.2)
+    and (fault.from - sample_at(@curves, from)).abs() < sample_at(@curves, 0.2)
+    and (fault.to - sample_at(@curves, to)).abs() < sample_at(@curves, 0.2)
 }
 
 test "a hum that's loud enough to clip is kept out, and doesn't shut out a line" {
   var tracks = stage.record([hum(1.0, 9.0, 36.0), speak(1, 3.0, 5.0)])
   clip(edit tracks[0])
   mix = automix.mix(tracks, stage.sample_rate)
-  expect mix.stays(0, 1.0, 9.0, 0.0, 0.0) and mix.stays(1, 3.0, 5.0, 1.0, 1.0)
+  expect stays(mix.curves, 0, 1.0, 9.0, 0) and stays(mix.curves, 1, 3.0, 5.0, 1024)
   expect mix.reports_hum(1.0, 9.0) and mix.faults.any(fault => fault.kind is :clipping)
 }
 
@@ -52,7 +40,7 @@ test "a damaged sample now and then doesn't hide a hum" {
   var tracks = stage.record([hum(1.0, 9.0, 20.0), speak(1, 3.0, 5.0)])
   for at in 0..tracks[0].size by stage.sample_at(2.0) { tracks[0][at] = F32.nan() }
   mix = automix.mix(tracks, stage.sample_rate)
-  expect mix.stays(0, 1.0, 9.0, 0.0, 0.0) and mix.stays(1, 3.0, 5.0, 1.0, 1.0)
+  expect stays(mix.curves, 0, 1.0, 9.0, 0) and stays(mix.curves, 1, 3.0, 5.0, 1024)
   expect mix.reports_hum(1.0, 9.0) and mix.faults.count(fault => fault.kind is :damaged) == 5
 }
 
@@ -90,18 +78,18 @@ test "any hum or hiss is reported and kept out, however much it's clipped or dam
 
   mix = automix.mix(tracks, set.sample_rate)
   expect mix.reports_hum(1.0, 5.5)
-  expect mix.stays(0, 1.0, 5.5, 0.0, 0.0) and mix.stays(1, 2.0, 4.0, 1.0, 1.0)
+  expect stays(mix.curves, 0, 1.0, 5.5, 0) and stays(mix.curves, 1, 2.0, 4.0, 1024)
 }
 
 test "a short word over a hum is heard, even at the end of the hum's passage" {
   mix = automix.mix(stage.record([hum(0.0, 9.0, -6.0), speak(0, 7.0, 7.25, 8.0)]), 8000)
-  expect mix.stays(0, 7.0, 7.25, 0.5, 1.0)
+  expect stays_open(mix.curves, 0, 7.0, 7.25, 512)
 }
 
 test "a drawn-out cry over a hum is heard to its end" {
   var tracks = stage.record([hum(0.0, 9.0, -6.0)]), rng = random.new(1)
   Drone { hertz: 450.0, level: 0.3 }.add_to(edit rng, edit tracks[0], stage, 3.5, 4.7)
-  expect automix.mix(tracks, 8000).stays(0, 3.5, 4.7, 1.0, 1.0)
+  expect stays(automix.mix(tracks, 8000).curves, 0, 3.5, 4.7, 1024)
 }
 
 test "whatever an actor says well above a hum or hiss is heard, whenever it comes" (seed: u32) {
@@ -117,22 +105,22 @@ test "whatever an actor says well above a hum or hiss is heard, whenever it come
   any_drone(edit rng, -36.0, -32.0).add_to(edit rng, edit tracks[0], set, 0.0, 9.0)
 
   // The neighbors' microphones may open too, and take a share.
-  expect automix.mix(tracks, set.sample_rate).stays(0, from, to, 0.5, 1.0)
+  expect stays_open(automix.mix(tracks, set.sample_rate).curves, 0, from, to, 512)
 }
 
 test "a hum is reported and kept out of the pauses, though none of them lasts three seconds" {
   lines = List.filled_by(3, i => speak(0, 1.0 + 3.0 * F64(i), 2.0 + 3.0 * F64(i), 8.0))
   mix = automix.mix(stage.record(lines + [hum(0.0, 9.0, -6.0)]), 8000)
   expect mix.reports_hum(0.0, 9.0)
-  expect lines.all(line => mix.stays(0, line.from, line.to, 0.5, 1.0))
-  expect mix.stays(0, 2.5, 3.6, 0.0, 0.0) and mix.stays(0, 5.5, 6.6, 0.0, 0.0)
+  expect lines.all(line => stays_open(mix.curves, 0, line.from, line.to, 512))
+  expect stays(mix.curves, 0, 2.5, 3.6, 0) and stays(mix.curves, 0, 5.5, 6.6, 0)
 }
 
 test "a hum that keeps dropping out is kept out, and doesn't shut out a line" {
   var tracks = stage.record([hum(1.0, 9.0, 20.0), speak(1, 3.0, 5.0)])
   for at in 0..tracks[0].size by stage.sample_at(2.0) { tracks[0][at..at + 300].fill(0.0) }
   mix = automix.mix(tracks, 8000)
-  expect mix.stays(0, 1.0, 9.0, 0.0, 0.0) and mix.stays(1, 3.0, 5.0, 1.0, 1.0)
+  expect stays(mix.curves, 0, 1.0, 9.0, 0) and stays(mix.curves, 1, 3.0, 5.0, 1024)
   expect mix.reports_hum(1.0, 9.0)
 }
 
@@ -200,13 +188,13 @@ test "any hum or hiss is reported whole and kept out, whatever keeps interruptin
   scene = any_interrupted(seed)
   mix = automix.mix(scene.tracks, scene.set.sample_rate)
   for cue in scene.cues {
-    if cue.track == 1 { expect mix.stays(1, cue.from, cue.to, 0.7, 1.0) }
+    if cue.track == 1 { expect stays_open(mix.curves, 1, cue.from, cue.to, 717) }
   }
 
   if scene.meets_the_limit(mix) { return }
   expect mix.reports_hum(0.5, 9.5)
   for i in 0..4 {
-    expect mix.stays(0, 2.7 + 2.0 * F64(i), 3.0 + 2.0 * F64(i), 0.0, 0.0)
+    expect stays(mix.curves, 0, 2.7 + 2.0 * F64(i), 3.0 + 2.0 * F64(i), 0)
   }
 }
 
@@ -221,7 +209,7 @@ test "the limit excuses a missed hum only if a voice cancels it" {
 test "a hiss is found, though it happens to be a little softer for a moment" {
   scene = any_interrupted(each<u32>(13_542, 38_573, 174_759, 186_127, 203_432))
   mix = automix.mix(scene.tracks, scene.set.sample_rate)
-  expect mix.reports_hum(0.5, 9.5) and mix.stays(0, 8.7, 9.0, 0.0, 0.0)
+  expect mix.reports_hum(0.5, 9.5) and stays(mix.curves, 0, 8.7, 9.0, 0)
 }
 
 // Chance seldom takes a hiss 2 dB under its level. So that the dips are just those that are drawn,

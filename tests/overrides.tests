@@ -3,8 +3,9 @@
 
 import automix { Balance, Depth, Edits, Evening, Fault, Gain, Override, Trim }
 import random
+import ./checks { rows_in, stays }
 import ./generated { Remains, any_depth, one_of, replace_with }
-import ./takes { Stage, Take, roomy, rows_in, speak, stays }
+import ./takes { Stage, Take, roomy, speak }
 
 fn lost_override() -> Take {
   var scene = Stage { seconds: 10.0 }.record([speak(1, 1.0, 3.0), speak(4, 8.0, 9.5)])

@@ -2,8 +2,9 @@
 
 import automix { Balance, Trim }
 import random
+import ./checks { rows_in, stays }
 import ./generated { between, one_of }
-import ./takes { Stage, Take, rows_in, speak, stays }
+import ./takes { Stage, Take, speak }
 
 fn walking_line(scrapes: F64) -> Take {
   var scene = Stage { seconds: 20.0 }.record([speak(2, 5.0, 8.0)])

@@ -2,8 +2,9 @@
 
 import automix { Balance }
 import random
+import ./checks { stays }
 import ./generated { one_of }
-import ./takes { Stage, speak, stays }
+import ./takes { Stage, speak }
 
 fn hissy(noise: F64, is_white: Bool = false) -> Stage {
   Stage { seconds: 10.0, noises: [noise] + List.filled(5, -62.0), is_white }

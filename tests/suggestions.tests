@@ -3,8 +3,9 @@
 import automix { Balance, Settings, Trim }
 import random
 import ../demo/studio { Cue }
+import ./checks { rows_in }
 import ./generated { Remains, replace_with }
-import ./takes { Stage, Take, five_actors, rows_in, speak }
+import ./takes { Stage, Take, five_actors, speak }
 
 fn suggestions(scene: Take) -> List<Trim> {
   automix.listen(scene.tracks, scene.set.sample_rate).suggested_trims

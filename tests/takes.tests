@@ -1,9 +1,10 @@
 // Recordings from microphones that aren't matched, each with its room noise kept apart.
 
-import automix { Balance, Curves, Depth, Edits, Gain, Mute, Settings }
+import automix { Balance, Curves, Depth, Edits, Mute, Settings }
 import math { pi }
 import random
 import ../demo/studio { Cue, Studio }
+import ./checks { half_second_levels, level_of }
 import ./cutting { listen_in_blocks }
 
 // These are the noises of six microphones that aren't matched, in dB.
@@ -22,16 +23,6 @@ pub fn rustle(track: Size, from: F64, to: F64, decibels: F64 = 0.0) -> Cue {
 }
 
 pub fn amplitude(decibels: F64) -> F64 { 10.0.pow(decibels / 20.0) }
-
-pub fn level_of(samples: [F32]) -> F64 {
-  10.0 * (samples.sum(x => F64(x * x)) / F64(samples.size)).log10()
-}
-
-pub fn checksum(samples: [F32]) -> u64 {
-  var sum: u64 = 0
-  for sample in samples { sum = (sum +% u64(sample.bits())) *% 0x100_0000_01b3 }
-  sum
-}
 
 // `noises` has each track's room noise in dB. Voices are at about -24 dB, and reach the other
 // microphones 15 dB down and 2 to 8 ms late. With an echo, they spread as in the demo's studio.
@@ -109,22 +100,24 @@ pub fn Take.curves(
   automix.mix(@tracks, @set.sample_rate, edits, settings, balance: balance, depth: depth).curves
 }
 
-// Returns the gains of all the tracks at each point that has a say between two times.
-pub fn rows_in(curves: Curves, from: F64, to: F64) -> [List<Gain>] {
-  points_a_second = F64(curves.timeline.sample_rate) / F64(curves.timeline.frame_size())
-  last = (to * points_a_second).ceil().to_int_clamped()
-  curves.rows[(from * points_a_second).to_int_clamped()..=last]
-}
-
 // Returns the level of the noise that the curves let through, in each half second between two
 // times.
 pub fn Take.noise(self, curves: Curves, from: F64, to: F64) -> List<F64> {
-  noise = automix.render(curves, @room, 0)
-  noise[@set.sample_at(from)..@set.sample_at(to)].chunks(@set.sample_at(0.5)).map(level_of)
+  half_second_levels(curves, @room, from, to)
 }
 
+// Says whether each half second of that noise is within 2 dB of a level.
 pub fn Take.holds_noise(self, curves: Curves, from: F64, to: F64, level: F64) -> Bool {
-  @noise(curves, from, to).all(each => (each - level).abs() <= 2.0)
+  are_within_2_db(@noise(curves, from, to), level)
+}
+
+// The same for the whole mix, with any voices and rustle.
+pub fn Take.mix_holds(self, curves: Curves, from: F64, to: F64, level: F64) -> Bool {
+  are_within_2_db(half_second_levels(curves, @tracks, from, to), level)
+}
+
+fn are_within_2_db(levels: [F64], level: F64) -> Bool {
+  levels.all(each => (each - level).abs() <= 2.0)
 }
 
 // Five actors say the same line in turn. Track 1 is 6 dB hot, and track 2 is 6 dB low.
@@ -164,15 +157,6 @@ pub fn hot_track() -> Take {
 // same too, and rendering is proved to leave no seams.
 pub fn Take.sounds_the_same_in_blocks(self, size: Size) -> Bool {
   listen_in_blocks(@tracks, @set.sample_rate, size) == automix.listen(@tracks, @set.sample_rate)
-}
-
-// Says whether each half second of the whole mix between two times is within 2 dB of a level.
-pub fn Take.mix_holds(self, curves: Curves, from: F64, to: F64, level: F64) -> Bool {
-  Take { ..self, room: @tracks }.holds_noise(curves, from, to, level)
-}
-
-pub fn stays(curves: Curves, track: Size, from: F64, to: F64, gain: Int) -> Bool {
-  rows_in(curves, from, to).all(row => row[track] == gain)
 }
 
 // Adds the rustle of a walk to one track: white noise that swells this many times a second.

@@ -3,7 +3,8 @@
 import automix { Balance, EditError, Edits, Gain, Override, Settings, Trim, TrimLevel, unity }
 import random
 import ../demo/studio { Cue }
-import ./takes { Stage, Take, amplitude, hot_track, rows_in, speak }
+import ./checks { has_gains, rows_in }
+import ./takes { Stage, Take, amplitude, hot_track, speak }
 
 fn trimmed(track: Size, decibels: TrimLevel) -> Balance {
   Balance { trims: [Trim { track, decibels }] }
@@ -18,19 +19,19 @@ fn low_track() -> Take {
 test "a hot track that's trimmed opens for its own line alone, and the noise holds" {
   scene = hot_track()
   curves = scene.curves(trimmed(4, -12.0))
-  expect rows_in(curves, 1.0, 4.0).all(row => row == [0, 1024, 0, 0, 0, 0])
-  expect rows_in(curves, 6.0, 9.0).all(row => row == [0, 0, 0, 0, 257, 0])
+  expect has_gains(curves, 1.0, 4.0, [0, 1024, 0, 0, 0, 0])
+  expect has_gains(curves, 6.0, 9.0, [0, 0, 0, 0, 257, 0])
   expect scene.holds_noise(curves, 0.0, 10.0, -62.0)
   expect rows_in(scene.curves(), 1.0, 4.0).all(row => row[4] > 0)
 }
 
 test "a low track that's trimmed gets as much of its gain as the total allows" {
   (scene, balance) = (low_track(), trimmed(2, 12.0))
-  expect rows_in(scene.curves(balance), 2.0, 5.0).all(row => row == [0, 0, 2048, 0, 0, 0])
+  expect has_gains(scene.curves(balance), 2.0, 5.0, [0, 0, 2048, 0, 0, 0])
 
   roomy = scene.curves(balance, settings: Settings { total_gain: 4096 })
-  expect rows_in(roomy, 2.0, 5.0).all(row => row == [0, 0, 4077, 0, 0, 0])
-  expect rows_in(scene.curves(), 2.2, 4.8).all(row => row == [341; 6])
+  expect has_gains(roomy, 2.0, 5.0, [0, 0, 4077, 0, 0, 0])
+  expect has_gains(scene.curves(), 2.2, 4.8, [341; 6])
 }
 
 test "an override isn't trimmed" {
@@ -41,7 +42,7 @@ test "an override isn't trimmed" {
 test "a speaker makes room for the noise that an override really brings" {
   edits = Edits { overrides: [Override.steady(4, 0, 80_000, 257)] }
   curves = hot_track().curves(trimmed(4, -12.0), edits)
-  expect rows_in(curves, 1.0, 4.0).all(row => row == [0, 724, 0, 0, 257, 0])
+  expect has_gains(curves, 1.0, 4.0, [0, 724, 0, 0, 257, 0])
 }
 
 test "trimmed speakers are turned down in proportion, even from past the highest gain" {
@@ -51,7 +52,7 @@ test "trimmed speakers are turned down in proportion, even from past the highest
   // They wish for 5751 and 724, or 46015 and 5793, and each share is rounded down.
   (solo_gain, gains) = each<(Gain, List<Gain>)>((unity, [1819, 228]), (8 * unity, [1818, 229]))
   curves = scene.curves(trimmed(0, 18.0), settings: Settings { solo_gain })
-  expect rows_in(curves, 0.5, 2.5).all(row => row == gains + [0, 0, 0, 0])
+  expect has_gains(curves, 0.5, 2.5, gains + [0, 0, 0, 0])
 }
 
 test "of two trims for one track, the later wins" {
