@@ -7,29 +7,25 @@ import ../demo/studio { Cue, Studio }
 import ./checks { level_of, sample_at, stays, stays_open }
 import ./cutting { bits_of, listen_in_blocks, render_in_blocks }
 import ./generated { any_silence, any_track, between, one_of, sample_rates }
-import ./takes { amplitude, speak }
+import ./takes { Stage, Take, amplitude, speak }
 
 const rate = 16_000
 
-fn stage(seconds: F64, seed: Int) -> Studio {
-  Studio { track_count: 6, seconds, sample_rate: rate, seed }
-}
+// This brings a voice or a hum up to -24 dB, on a stage with an echo.
+const raised = 2.0
 
-// Records a scene whose room and voices have these levels in dB. A studio's own are -63.1 and -26.
-fn record(set: Studio, cues: [Cue], room: F64 = -62.0, voices: F64 = -24.0) -> List<List<F32>> {
-  raise = room + 63.1
-  tracks = set.record(cues.map(cue => Cue { ..cue, decibels: voices + 26.0 - raise }))
-  factor = F32(amplitude(raise))
-  tracks.map(track => track.map(sample => factor * sample))
+fn stage(seconds: F64, seed: Int, room: F64 = -62.0, track_count: Size = 6) -> Stage {
+  Stage { seconds, noises: List.filled(track_count, room), seed, has_echo: true, is_exact: false }
 }
 
 // White noise that takes the place of a track's samples. `level` is in dB.
 data Dropout { from: F64, to: F64, level: F64 = -94.0, offset: F64 = 0.0 }
 
-fn Dropout.put_in(self, edit track: [F32], set: Studio) {
-  var rng = random.new(set.seed + set.sample_at(@from))
+fn Dropout.put_in(self, edit scene: Take, track: Size) {
+  (start, end) = (scene.set.sample_at(@from), scene.set.sample_at(@to))
+  var rng = random.new(scene.set.seed + start)
   level = amplitude(@level)
-  for edit sample in track[set.sample_at(@from)..set.sample_at(@to)] {
+  for edit sample in scene.tracks[track][start..end] {
     sample = F32(@offset + level * rng.normal())
   }
 }
@@ -60,10 +56,9 @@ fn Mix.keeps_within_1_db(self, from: F64, to: F64, level: F64) -> Bool {
 
 // The last speaker's microphone drops out while it carries the room.
 fn lost_room(seed: Int, dropout: Dropout = Dropout { from: 4.0, to: 8.0 }) -> List<List<F32>> {
-  set = stage(14.0, seed)
-  var tracks = record(set, [speak(1, 1.0, 3.0), speak(2, 11.0, 13.0)])
-  dropout.put_in(edit tracks[1], set)
-  tracks
+  var scene = stage(14.0, seed).record([speak(1, 1.0, 3.0, raised), speak(2, 11.0, 13.0, raised)])
+  dropout.put_in(edit scene, 1)
+  scene.tracks
 }
 
 test "a dropout that leaves hiss is reported, and another microphone carries the room" {
@@ -74,19 +69,17 @@ test "a dropout that leaves hiss is reported, and another microphone carries the
 }
 
 test "a scene doesn't start on a microphone that has dropped out throughout" {
-  set = stage(14.0, 1)
-  var tracks = record(set, [speak(1, 6.0, 8.0)])
-  Dropout { from: 0.0, to: 14.0 }.put_in(edit tracks[3], set)
-  mix = automix.mix(tracks, rate)
+  var scene = stage(14.0, 1).record([speak(1, 6.0, 8.0, raised)])
+  Dropout { from: 0.0, to: 14.0 }.put_in(edit scene, 3)
+  mix = automix.mix(scene.tracks, rate)
   expect mix.only_reports_silence(3, 0.0, 14.0)
   expect stays(mix.curves, 3, 0.3, 14.0, 0) and mix.keeps_within_1_db(1.0, 5.0, -62.0)
 }
 
 test "a bystander's microphone doesn't open when it comes back" {
-  set = stage(14.0, each(0..4))
-  var tracks = record(set, [speak(1, 1.0, 13.0)])
-  Dropout { from: 4.0, to: 8.0 }.put_in(edit tracks[3], set)
-  mix = automix.mix(tracks, rate)
+  var scene = stage(14.0, each(0..4)).record([speak(1, 1.0, 13.0, raised)])
+  Dropout { from: 4.0, to: 8.0 }.put_in(edit scene, 3)
+  mix = automix.mix(scene.tracks, rate)
   expect mix.only_reports_silence(3, 4.0, 8.0) and stays(mix.curves, 3, 2.0, 13.0, 0)
 }
 
@@ -94,15 +87,14 @@ const hum_dropouts = [3.0, 5.0, 7.0]
 
 // Track 3 hums, and keeps dropping out. With a factor under 1, it's the one that carries the room.
 fn broken_hum(room_factor: F32) -> List<List<F32>> {
-  set = stage(10.0, 1)
-  var tracks = record(set, [])
-  for edit sample in tracks[3] { sample *= room_factor }
+  var scene = stage(10.0, 1).record([])
+  for edit sample in scene.tracks[3] { sample *= room_factor }
   for i in rate..9 * rate {
-    tracks[3][i] += F32(0.07 * (tau * 120.0 * F64(i) / F64(rate)).sin())
+    scene.tracks[3][i] += F32(0.07 * (tau * 120.0 * F64(i) / F64(rate)).sin())
   }
 
-  for from in hum_dropouts { Dropout { from, to: from + 0.2 }.put_in(edit tracks[3], set) }
-  tracks
+  for from in hum_dropouts { Dropout { from, to: from + 0.2 }.put_in(edit scene, 3) }
+  scene.tracks
 }
 
 test "a hum is found and kept out, though its dropouts leave hiss" {
@@ -119,16 +111,15 @@ test "a hum is found and kept out, though its dropouts leave hiss" {
 }
 
 test "a short dropout in a line is reported, and the rest of the line is heard" {
-  set = stage(10.0, each(0..4))
-  var tracks = record(set, [speak(1, 1.0, 9.0)])
-  Dropout { from: 4.0, to: 4.15 }.put_in(edit tracks[1], set)
-  mix = automix.mix(tracks, rate)
+  var scene = stage(10.0, each(0..4)).record([speak(1, 1.0, 9.0, raised)])
+  Dropout { from: 4.0, to: 4.15 }.put_in(edit scene, 1)
+  mix = automix.mix(scene.tracks, rate)
   expect mix.only_reports_silence(1, 4.0, 4.15)
 
   // Both neighbors may open to cover the gap, and take a share for a while, as they do for zeros.
   expect stays_open(mix.curves, 1, 4.4, 9.0, 512) and stays(mix.curves, 1, 5.0, 9.0, 1024)
-  tracks[1][set.sample_at(4.0)..set.sample_at(4.15)].fill(0.0)
-  expect mix.curves.rows == automix.mix(tracks, rate).curves.rows
+  scene.tracks[1][scene.set.sample_at(4.0)..scene.set.sample_at(4.15)].fill(0.0)
+  expect mix.curves.rows == automix.mix(scene.tracks, rate).curves.rows
 }
 
 test "dropouts give the same faults and the same mix in blocks of any size" {
@@ -141,7 +132,7 @@ test "dropouts give the same faults and the same mix in blocks of any size" {
 }
 
 test "a quiet set isn't silent, unless the caller raises the level over it" {
-  tracks = record(stage(10.0, 1), [speak(1, 5.0, 7.0)], room: -78.0)
+  tracks = stage(10.0, 1, room: -78.0).record([speak(1, 5.0, 7.0, raised)]).tracks
   expect automix.mix(tracks, rate).faults == []
 
   mix = automix.mix(tracks, rate, silence: :under(-70.0))
@@ -153,7 +144,7 @@ test "a quiet set isn't silent, unless the caller raises the level over it" {
 }
 
 test "a set that's under the level has its pauses reported, unless the caller lowers it" {
-  tracks = record(stage(10.0, 1), [speak(1, 5.0, 7.0)], room: -90.0, voices: -50.0)
+  tracks = stage(10.0, 1, room: -90.0).record([speak(1, 5.0, 7.0, raised - 26.0)]).tracks
   mix = automix.mix(tracks, rate)
   expect mix.faults.any(fault => mix.is_silence(fault, 1, 0.0, 5.0))
 
@@ -272,17 +263,16 @@ test "whenever a microphone drops out, it's closed, stays closed and leaves the 
 ) {
   var rng = random.new(seed)
   sample_rate = one_of(edit rng, [8000, 11_025, 12_000])
-  set = Studio { track_count: 3, seconds: 4.4, sample_rate, seed }
   room = between(edit rng, -78.0, -50.0)
-  var tracks = record(set, [], room)
+  var scene = Stage { ..stage(4.4, seed, room, track_count: 3), sample_rate }.record([])
 
   // This one is the quietest, so it carries the room until it drops out.
-  for edit sample in tracks[0] { sample *= 0.8 }
+  for edit sample in scene.tracks[0] { sample *= 0.8 }
   from = near_ends(edit rng, 0.0, 1.5)
   to = from + near_ends(edit rng, 0.1, 1.5)
-  _ = fill(edit rng, edit tracks[0], set, from, to, near_ends(edit rng, -110.0, -88.0))
+  _ = fill(edit rng, edit scene.tracks[0], scene.set, from, to, near_ends(edit rng, -110.0, -88.0))
 
-  mix = automix.mix(tracks, sample_rate)
+  mix = automix.mix(scene.tracks, sample_rate)
   expect mix.only_reports_silence(0, from, to)
 
   // A last frame of a few samples can pass for a rustle, and move the room. This stops before that.
@@ -292,15 +282,15 @@ test "whenever a microphone drops out, it's closed, stays closed and leaves the 
 test "a hum's count goes on across any short dropouts, whatever they leave" (seed: u32) {
   var rng = random.new(seed)
   sample_rate = one_of(edit rng, [8000, 11_025, 12_000])
-  set = Studio { track_count: 2, seconds: 7.0, sample_rate, seed }
-  var tracks = record(set, [Cue { track: 0, action: :hum, from: 0.0, to: 7.0 }])
+  hum = Cue { track: 0, action: :hum, from: 0.0, to: 7.0, decibels: raised }
+  var scene = Stage { ..stage(7.0, seed, track_count: 2), sample_rate }.record([hum])
   offsets = [2.0, 4.0].map(second => {
     from = second + 0.2 * rng.float()
     to = from + near_ends(edit rng, 0.1, 0.4)
-    fill(edit rng, edit tracks[0], set, from, to, near_ends(edit rng, -110.0, -88.0))
+    fill(edit rng, edit scene.tracks[0], scene.set, from, to, near_ends(edit rng, -110.0, -88.0))
   })
 
-  mix = automix.mix(tracks, sample_rate)
+  mix = automix.mix(scene.tracks, sample_rate)
   expect mix.faults.map(fault => fault.kind) == [:noisy, :silent, :silent]
   expect mix.faults[0].from < sample_at(mix.curves, 0.2)
     and mix.faults[0].to > sample_at(mix.curves, 6.8)

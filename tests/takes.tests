@@ -24,8 +24,12 @@ pub fn rustle(track: Size, from: F64, to: F64, decibels: F64 = 0.0) -> Cue {
 
 pub fn amplitude(decibels: F64) -> F64 { 10.0.pow(decibels / 20.0) }
 
+// A studio's own room noise has this level, in dB.
+pub const studio_noise = -63.1
+
 // `noises` has each track's room noise in dB. Voices are at about -24 dB, and reach the other
-// microphones 15 dB down and 2 to 8 ms late. With an echo, they spread as in the demo's studio.
+// microphones 15 dB down and 2 to 8 ms late. With an echo, they're at about -26 dB, and spread as
+// in the demo's studio.
 pub data Stage {
   seconds: F64,
   noises: List<F64> = List.filled(6, -62.0),
@@ -33,6 +37,7 @@ pub data Stage {
   seed: Int = 1,
   is_white: Bool = false,
   has_echo: Bool = false,
+  is_exact: Bool = true,  // Otherwise each noise is off its level by as much as chance makes it.
 }
 
 // `room` is just the noise that's in `tracks`.
@@ -54,7 +59,8 @@ pub fn Stage.record(self, cues: [Cue]) -> Take {
       if @is_white { sample = F32(rng.normal()) }
     }
 
-    factor = F32(amplitude(@noises[track] - level_of(noise)))
+    usual = if @is_white { 0.0 } else { studio_noise }
+    factor = F32(amplitude(@noises[track] - if @is_exact { level_of(noise) } else { usual }))
     for i, edit sample in noise {
       sample *= factor
       tracks[track][i] += sample
