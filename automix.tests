@@ -58,7 +58,7 @@ test "a track that's muted throughout might as well not be there" (seed: u32, ju
   expect mix(tracks, rate, Edits { mutes: [Mute { track: 0 }] }).samples == without
 }
 
-test "nor does it matter if a muted track is under the silence level" {
+test "a muted track that's under the silence level is reported, and doesn't change the mix" {
   var tracks = quarrel(1)
   without = mix(tracks[1..], rate).samples
   for edit sample in tracks[0][each(0, 4000)..] { sample *= 1e-4 }

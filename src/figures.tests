@@ -26,7 +26,7 @@ test "figures leave out speech, its bleed and its echo, at any sample rate" {
   expect measures(stage.record([speak(0, 1.0, 7.0, each(-12.0, 6.0))]), uneven)
 }
 
-test "they leave out rustle and faults, even if those fill most of the scene" {
+test "figures leave out rustle and faults, even if those fill most of the scene" {
   var scene = Stage { seconds: 8.0, noises: uneven }.record([
     rustle(0, 0.0, 5.0),
     Cue { track: 1, action: :hum, from: 2.5, to: 8.0 },
@@ -45,7 +45,7 @@ test "a figure takes in a low hum as it does a hiss, and leaves out an offset" {
   expect measures(scene, [-62.0; 3])
 }
 
-test "they hold if the room gets louder, even while one microphone is dead" (seed: u32) {
+test "figures hold if the room gets louder, even while one microphone is dead" (seed: u32) {
   var rng = random.new(seed)
   noises = copy uneven[..2 + rng.below(5)]
   var scene = Stage { seconds: 8.0, noises, sample_rate: 8000, is_white: true, seed }.record([])

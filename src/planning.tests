@@ -253,7 +253,7 @@ test "when two actors stop together, the room goes where it does in the plain ve
   expect plans_plainly([blips(-60, [(first, :speech, -30)]), blips(-61, [(second, :speech, -30)])])
 }
 
-test "the same goes when a microphone dies just as it opens, and the other actor stops" {
+test "when a microphone dies as it opens, the room goes where it does in the plain version" {
   stop = each(39, 40, 60)
   (death, speech) = (stop + each(24..27), stop + each(50..53))
   expect plans_plainly([

@@ -35,7 +35,7 @@ test "each sample is the tracks' sum at that sample's gains, whatever the block 
   expect render_in_blocks(curves, tracks, Int(block_size) + 1) == expected
 }
 
-test "a long block of many tracks is mixed in the same way" {
+test "each sample of a long block of many tracks is their sum at that sample's gains" {
   var rng = random.new(1)
   timeline = Timeline { sample_rate: 48_000, length: 2 * part_size + 999 }
   rows = List.filled_by(timeline.point_count(), _ => {

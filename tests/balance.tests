@@ -119,7 +119,7 @@ test "evening takes no gain from an actor during their line" (seed: u32) {
   expect takes_no_gain(seed)
 }
 
-test "nor does it when their own mute ends just before the line does" {
+test "evening takes no gain from an actor whose mute ends just before their line does" {
   expect takes_no_gain(each<u32>(32_439, 68_013))
 }
 
@@ -219,7 +219,7 @@ test "at any depth, the noise holds wherever it does with none" (seed: u32) {
   expect holds_noise_at_a_depth(seed)
 }
 
-test "so it does where fill has given way in a pause, just beside a line that it can't fill" {
+test "the noise holds where fill has given way to the rests, beside a line that it can't fill" {
   expect holds_noise_at_a_depth(each<u32>(964_857_185, 3862, 3988))
 }
 

@@ -21,7 +21,7 @@ test "eight actors who are spread around the set lose nothing of a long quarrel"
   expect worst_loss(List.filled_by(8, i => 3 * i), 24, 15.0, each(0..2)) == 0.0
 }
 
-test "sixteen lose under a tenth of it" {
+test "sixteen actors who are spread around the set lose under a tenth of a long quarrel" {
   expect worst_loss(List.filled_by(16, i => 3 * i / 2), 24, 15.0, 1) < 0.1
 }
 

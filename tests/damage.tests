@@ -37,7 +37,7 @@ test "a speaker's random bits are kept out, and the line goes on after them" {
   expect mix.faults.map(fault => (fault.track, fault.kind)) == [(1, FaultKind.damaged)]
 }
 
-test "an override still wins over them" {
+test "an override wins over random bits" {
   var scene = one_line()
   corrupt(edit scene.tracks[1][32_000..32_000 + each(64, 1024)], 1)
   edits = Edits { overrides: [Override.steady(1, 0, 128_000, 512)] }
@@ -123,6 +123,9 @@ test "a bystander's microphone that comes back in a long line takes nothing from
   expect stays_shut_on_return(each(7, 21, 32, 39), each(true, false))
 }
 
-test "nor does it with any voice" (seed: u32, is_corrupt: Bool) {
+test "with any voice, a microphone that comes back in a line takes nothing from the speaker" (
+  seed: u32,
+  is_corrupt: Bool,
+) {
   expect stays_shut_on_return(seed, is_corrupt)
 }

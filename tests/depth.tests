@@ -177,7 +177,7 @@ test "fill gives up some of the total, so that the others can rest in full" {
   expect scene.holds_noise(curves, 0.0, 10.0, -62.0)
 }
 
-test "but the rests can't take so much that the noise dips" {
+test "the rests can't take so much of the total from fill that the noise dips" {
   noises = [-68.0, -56.0] + List.filled(22, -62.0)
   scene = Stage { seconds: 6.0, noises }.record([speak(0, 1.0, 4.0)])
   curves = scene.curves(depth: each(12.0, 20.0, 30.0))
@@ -209,9 +209,9 @@ test "a fade runs straight from the rest and back, even where the total holds th
   expect rising[0] > 0 and rising.last() == 1024 and falling.reversed()[0] == rising[0]
 }
 
-// The checksums are from the package as it was before it had a depth.
-test "no depth gives the old mix, and a depth gives the same faults and the same mix in any blocks" {
-  (scene, balance, depth, old_mix): (Take, Balance, Depth, u64) = match each(0..3) {
+// The checksums should only change along with the mixer's rules.
+test "a mix with no depth has its checksum, and a depth changes no fault and suits any blocks" {
+  (scene, balance, depth, plain_sum): (Take, Balance, Depth, u64) = match each(0..3) {
     0 => (two_lines(), Balance {}, 20.0, 11_046_241_376_094_695_906)
     1 => (hot_track(), cooled, 20.0, 10_880_247_860_336_145_105)
     else => (quiet_speaker(), Balance {}, 40.0, 11_878_439_927_328_608_491)
@@ -219,7 +219,7 @@ test "no depth gives the old mix, and a depth gives the same faults and the same
 
   plain = automix.mix(scene.tracks, 16_000, balance: balance)
   whole = automix.mix(scene.tracks, 16_000, balance: balance, depth: depth)
-  expect checksum(plain.samples) == old_mix and whole.faults == plain.faults
+  expect checksum(plain.samples) == plain_sum and whole.faults == plain.faults
 
   size = each(1, 127, 4800)
   heard = listen_in_blocks(scene.tracks, 16_000, size)

@@ -234,7 +234,7 @@ test "a level changes nothing for noise that's 3 dB over it, even if that's as f
   expect faults == automix.mix([track], set.sample_rate, silence: :no_level).faults
 }
 
-test "nor is a rumble that's 3 dB over it silent, though it wavers far more than a hiss" {
+test "a rumble that's 3 dB over the level isn't silent, though it wavers far more than a hiss" {
   var rng = random.new(1), last = 0.0
   (pole, rms) = ((-tau * 100.0 / 12_000.0).exp(), amplitude(-82.0))
   track = List.filled_by(120 * 12_000, _ => {

@@ -23,7 +23,7 @@ test "the noise holds at the median, apart from a noisier microphone's line" {
   expect scene.noise(curves, 9.0, 11.0).all(level => (level + 52.0).abs() <= 1.0)
 }
 
-test "it can be held at the noisiest instead" {
+test "the noise holds at the noisiest microphone's level, if the caller asks" {
   scene = three_actors(each(0..3), each(false, true))
   curves = scene.curves(noisiest)
   expect three_lines.all(line => stays(curves, line.track, line.from, line.to, 1024))
@@ -198,8 +198,8 @@ test "a lone microphone carries its pauses through a rustle, as it does without 
   )
 }
 
-// These checksums are from the package as it was before it had trims and evening.
-test "with evening off, or matched noise, the mix is what it always was" {
+// The checksums should only change along with the mixer's rules.
+test "with evening off, or with matched noise, the mix has its checksum" {
   off = automix.mix(three_actors(1).tracks, 16_000, balance: Balance { evening: :off })
   expect checksum(off.samples) == 15_738_831_338_377_479_582
 

@@ -198,7 +198,7 @@ test "any hum or hiss is reported whole and kept out, whatever keeps interruptin
   }
 }
 
-test "the limit excuses a missed hum only if a voice cancels it" {
+test "README.md's limit on hums excuses a missed one only if a voice cancels it" {
   (seed, is_excused) =
     each<(u32, Bool)>((7231, true), (114_872, true), (830_764, true), (13_542, false), (0, false))
   scene = any_interrupted(seed)
@@ -231,7 +231,6 @@ test "any hiss is found, whenever it wavers, and by as much as chance could make
   expect automix.mix([track], set.sample_rate).reports_hum(0.0, 4.5)
 }
 
-// These two keep a cure for the ones above from going too far.
 test "a song's long notes don't add up to a hum, whether they're joined or not" {
   (breath, step) = each((0.1, 0.0), (0.0, 6.0), (0.1, 6.0))
   var tracks = stage.record([]), rng = random.new(1)
@@ -244,7 +243,7 @@ test "a song's long notes don't add up to a hum, whether they're joined or not" 
   expect automix.mix(tracks, 8000).faults == []
 }
 
-test "nor does the babble of a crowd that never pauses" {
+test "the babble of a crowd that never pauses doesn't add up to a hum" {
   (count, decibels) = each((3, 10.0), (6, 0.0), (8, 0.0))
   cues = List.filled_by(count, i => speak(i * 24 / count, 0.0, 20.0, decibels))
   tracks = Studio { track_count: 24, seconds: 20.0, sample_rate: 8000 }.record(cues)

@@ -39,7 +39,7 @@ test "a muted passage that's quieter than the rest of its track doesn't drag the
   expect scene.mix_holds(curves, 6.0, 20.0, -62.0)
 }
 
-test "both scenes sound the same in blocks of any size" {
+test "a track that talks on or goes quiet sounds the same in blocks of any size" {
   scene = if each(true, false) { off_the_set() } else { gone_quiet() }
   expect scene.sounds_the_same_in_blocks(each(1, 127, 4800))
 }

@@ -23,7 +23,7 @@ test "the others aren't turned down for an overridden microphone while it's sile
   expect stays(mix.curves, 1, 1.0, 1.9, 724) and stays(mix.curves, 4, 8.0, 9.5, 724)
 }
 
-test "its dropout sounds the same in blocks of any size" {
+test "a dropout to zeros sounds the same in blocks of any size" {
   expect lost_override().sounds_the_same_in_blocks(each(1, 127, 4800))
 }
 

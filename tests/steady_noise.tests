@@ -121,6 +121,6 @@ test "at any level, a rustle at any time leaves the room on the quietest of the 
   expect ends_on_the_quietest(seed)
 }
 
-test "so it does if the noisiest is at about -41 dB" {
+test "a rustle leaves the room on the quietest of the others, if the noisiest is at about -41 dB" {
   expect ends_on_the_quietest(each<u32>(978, 3505, 4247))
 }
