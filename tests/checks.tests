@@ -1,7 +1,7 @@
 // Reads what a plan or a mix has between two times. Times are in seconds, levels are in dB, and
 // gains are in 1024ths.
 
-import automix { Curves, Gain }
+import automix { Curves, Fault, FaultKind, Gain }
 
 pub fn sample_at(curves: Curves, seconds: F64) -> Size {
   (seconds * F64(curves.timeline.sample_rate)).round().to_int()
@@ -28,6 +28,21 @@ pub fn stays_open(curves: Curves, track: Size, from: F64, to: F64, least: Int) -
 // Says whether the tracks have just these gains throughout.
 pub fn has_gains(curves: Curves, from: F64, to: F64, gains: List<Gain>) -> Bool {
   rows_in(curves, from, to).all(row => row == gains)
+}
+
+// Says whether a fault is this passage, with its ends right to within 50 ms.
+pub fn is_passage(
+  curves: Curves,
+  fault: Fault,
+  track: Size,
+  kind: FaultKind,
+  from: F64,
+  to: F64,
+) -> Bool {
+  fault.track == track
+    and fault.kind == kind
+    and (fault.from - sample_at(curves, from)).abs() <= sample_at(curves, 0.05)
+    and (fault.to - sample_at(curves, to)).abs() <= sample_at(curves, 0.05)
 }
 
 pub fn level_of(samples: [F32]) -> F64 {

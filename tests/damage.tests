@@ -1,8 +1,8 @@
 // Corrupt data is kept out of the mix, as a dropout is.
 
-import automix { Curves, Depth, Edits, Fault, FaultKind, Override }
+import automix { Curves, Depth, Edits, Fault, FaultKind, Mix, Mute, Override }
 import random
-import ./checks { level_of, stays }
+import ./checks { has_gains, is_passage, level_of, stays }
 import ./generated { any_balance, any_depth, corrupt, one_of, sample_rates }
 import ./takes { Stage, Take, speak }
 
@@ -128,4 +128,45 @@ test "with any voice, a microphone that comes back in a line takes nothing from 
   is_corrupt: Bool,
 ) {
   expect stays_shut_on_return(seed, is_corrupt)
+}
+
+test "a dropout that turns into random bits is listed as both, and has no rest in either" {
+  var scene = one_line()
+  scene.tracks[3][32_000..48_000].fill(0.0)
+  corrupt(edit scene.tracks[3][48_000..64_000], 1)
+  Mix { curves, faults, .. } = automix.mix(scene.tracks, 16_000, depth: 20.0)
+  expect faults.size == 2
+  expect is_passage(curves, faults[0], 3, :silent, 2.0, 3.0)
+  expect is_passage(curves, faults[1], 3, :damaged, 3.0, 4.0)
+  expect has_gains(curves, 2.0, 4.0, [102, 1024, 102, 0, 102, 102])
+  for (from, to) in [(1.0, 1.9), (4.1, 7.0)] {
+    expect has_gains(curves, from, to, [102, 1024, 102, 102, 102, 102])
+  }
+}
+
+test "where every track has random bits the mix is silence, and the room comes back after them" {
+  var scene = Stage { seconds: 5.0 }.record([])
+  for track, edit samples in scene.tracks { corrupt(edit samples[32_000..48_000], track) }
+  Mix { samples, curves, faults } =
+    automix.mix(scene.tracks, 16_000, depth: each<Depth?>(none, 20.0))
+  expect faults
+    == List.filled_by(6, track => Fault { track, kind: :damaged, from: 32_000, to: 48_000 })
+  expect has_gains(curves, 2.0, 3.0, [0, 0, 0, 0, 0, 0])
+  expect samples[32_000..48_000].all(sample => sample == 0.0)
+  expect scene.mix_holds(curves, 0.0, 1.5, -62.0) and scene.mix_holds(curves, 3.5, 5.0, -62.0)
+}
+
+test "a mute keeps an overridden track's random bits out, and they're still reported" {
+  var scene = one_line()
+  corrupt(edit scene.tracks[3][32_000..80_000], 1)
+  edits = Edits {
+    mutes: [Mute { track: 3, from: 24_000, to: 88_000 }],
+    overrides: [Override.steady(3, 0, 128_000, 512)],
+  }
+
+  Mix { samples, curves, faults } = automix.mix(scene.tracks, 16_000, edits)
+  expect stays(curves, 3, 1.5, 5.5, 0)
+  expect stays(curves, 3, 0.0, 1.48, 512) and stays(curves, 3, 5.52, 8.0, 512)
+  expect is_in_scale(samples)
+  expect faults == [Fault { track: 3, kind: :damaged, from: 32_000, to: 80_000 }]
 }

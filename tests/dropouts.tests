@@ -1,10 +1,10 @@
 // A microphone that drops out is reported and closed, even if it leaves the recorder's hiss.
 
-import automix { Balance, Fault, Listener, Mix, Silence, SilenceLevel, Timeline }
+import automix { Balance, Listener, Mix, Silence, SilenceLevel, Timeline }
 import math { tau }
 import random { Rng }
 import ../demo/studio { Cue, Studio }
-import ./checks { level_of, sample_at, stays, stays_open }
+import ./checks { is_passage, level_of, sample_at, stays, stays_open }
 import ./cutting { bits_of, listen_in_blocks, render_in_blocks }
 import ./generated { any_silence, any_track, between, one_of, sample_rates }
 import ./takes { Stage, Take, amplitude, speak }
@@ -30,17 +30,9 @@ fn Dropout.put_in(self, edit scene: Take, track: Size) {
   }
 }
 
-// Says whether a fault is this silent passage, with its ends right to within 50 ms.
-fn Mix.is_silence(self, fault: Fault, track: Size, from: F64, to: F64) -> Bool {
-  fault.track == track
-    and fault.kind is :silent
-    and (fault.from - sample_at(@curves, from)).abs() <= sample_at(@curves, 0.05)
-    and (fault.to - sample_at(@curves, to)).abs() <= sample_at(@curves, 0.05)
-}
-
 fn Mix.only_reports_silence(self, track: Size, from: F64, to: F64) -> Bool {
   [fault] = @faults else return false
-  @is_silence(fault, track, from, to)
+  is_passage(@curves, fault, track, :silent, from, to)
 }
 
 // Says whether every half second of the mix between two times is within 1 dB of a level. One starts
@@ -104,7 +96,7 @@ test "a hum is found and kept out, though its dropouts leave hiss" {
   expect hum.track == 3 and hum.kind is :noisy
   expect (hum.from - rate).abs() <= rate / 5 and (hum.to - 9 * rate).abs() <= rate / 5
   for i, from in hum_dropouts {
-    expect mix.is_silence(mix.faults[i + 1], 3, from, from + 0.2)
+    expect is_passage(mix.curves, mix.faults[i + 1], 3, :silent, from, from + 0.2)
   }
 
   expect stays(mix.curves, 3, 1.3, 9.0, 0)
@@ -137,7 +129,7 @@ test "a quiet set isn't silent, unless the caller raises the level over it" {
 
   mix = automix.mix(tracks, rate, silence: :under(-70.0))
   for track in 0..6 {
-    expect mix.faults.any(fault => mix.is_silence(fault, track, 0.0, 5.0))
+    expect mix.faults.any(fault => is_passage(mix.curves, fault, track, :silent, 0.0, 5.0))
   }
 
   expect stays(mix.curves, 1, 5.1, 6.9, 1024)
@@ -146,7 +138,7 @@ test "a quiet set isn't silent, unless the caller raises the level over it" {
 test "a set that's under the level has its pauses reported, unless the caller lowers it" {
   tracks = stage(10.0, 1, room: -90.0).record([speak(1, 5.0, 7.0, raised - 26.0)]).tracks
   mix = automix.mix(tracks, rate)
-  expect mix.faults.any(fault => mix.is_silence(fault, 1, 0.0, 5.0))
+  expect mix.faults.any(fault => is_passage(mix.curves, fault, 1, :silent, 0.0, 5.0))
 
   silence = each<Silence>(:under(-100.0), :no_level)
   var listener = Listener(tracks.size, rate, silence)

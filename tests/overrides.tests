@@ -1,11 +1,12 @@
-// An overridden microphone that drops out keeps its gain, but doesn't take the room's sound with
-// it.
+// An overridden microphone keeps its gain, and the others carry the room if it's shut or drops out.
 
 import automix { Balance, Depth, Edits, Evening, Fault, Gain, Override, Trim }
+import math { tau }
 import random
-import ./checks { rows_in, stays }
+import ../demo/studio
+import ./checks { has_gains, level_of, rows_in, stays }
 import ./generated { Remains, any_depth, one_of, replace_with }
-import ./takes { Stage, Take, roomy, speak }
+import ./takes { Stage, Take, amplitude, roomy, speak }
 
 fn lost_override() -> Take {
   var scene = Stage { seconds: 10.0 }.record([speak(1, 1.0, 3.0), speak(4, 8.0, 9.5)])
@@ -51,4 +52,39 @@ test "whatever a dropout's override is, the others get what they would if it wer
 
     expect others[0] == others[1]
   }
+}
+
+test "while a speaker is overridden to 0, one other microphone carries the room" {
+  scene = Stage { seconds: 8.0 }.record([speak(1, 1.0, 7.0)])
+  curves = scene.curves(edits: Edits { overrides: [Override.steady(1, 48_000, 64_000, 0)] })
+  gains = rows_in(curves, 3.2, 3.9)[0]
+  expect gains[1] == 0 and gains.sorted() == [0, 0, 0, 0, 0, 1024]
+  expect has_gains(curves, 3.2, 3.9, gains)
+  expect stays(curves, 1, 1.0, 2.98, 1024) and stays(curves, 1, 4.2, 7.0, 1024)
+}
+
+// Actor 3 sings a major scale from 2 to 6 s, as eight joined notes.
+fn sung_scale() -> Take {
+  var tune = List<F64>(), phase = 0.0
+  for semitones in [0, 2, 4, 5, 7, 9, 11, 12] {
+    for _ in 0..8000 {
+      tune.push(2.0.sqrt() * phase.sin())
+      phase += tau * 220.0 * 2.0.pow(F64(semitones) / 12.0) / 16_000.0
+    }
+  }
+
+  var scene = Stage { seconds: 8.0 }.record([])
+  for track, edit samples in scene.tracks {
+    (delay, level) = if track == 3 { (0, -24.0) } else { (80, -39.0) }
+    studio.add(edit samples, tune, 32_000 + delay, amplitude(level))
+  }
+
+  scene
+}
+
+test "an override lets a sung tune through, and the others stay shut" {
+  edits = Edits { overrides: [Override.steady(3, 32_000, 96_000, 1024)] }
+  mix = automix.mix(sung_scale().tracks, 16_000, edits)
+  expect has_gains(mix.curves, 2.3, 6.0, [0, 0, 0, 1024, 0, 0])
+  expect (level_of(mix.samples[32_000..96_000]) + 24.0).abs() <= 1.0
 }
