@@ -103,12 +103,12 @@ pub fn Chooser.new(
 fn Chooser.look_ahead(edit self, scene: Scene, layout: Layout, page: Size) {
   claim identical(@microphones, old @microphones)
 
-  if page * page_size >= scene.timeline.frame_count() {
+  if page >= scene.timeline.frame_page_count() {
     @coming.fill(Verdict {})
     return
   }
 
-  for strip in layout.pages[page] { @muted[strip.track] = strip.muted }
+  for strip in layout.pages[page] { @muted[strip.track] = strip.muted_frames() }
   @judge.judge(scene, page, @scales, @muted, edit @coming)
   for strip in layout.pages[page] { @muted[strip.track] = 0 }
 }

@@ -6,6 +6,7 @@ part proofs/edits
 import masks
 import ./curves { Point }
 import ./pages { Slot, edges, has_slot, mask_of, page_size }
+import ./sets { Frames }
 import ./sharing { Control, Gain }
 import ./timeline { Timeline }
 
@@ -146,6 +147,9 @@ pub inline fn Strip.control(self, slot: Slot) -> Control {
   if has_slot(@overridden, slot) { :overridden(@gains[slot]) } else { :automatic }
 }
 
+// A frame counts as muted if the point at its start is. That takes in every muted sample.
+pub inline fn Strip.muted_frames(self) -> u64 { @muted }
+
 // Returns the points whose control may differ from that of the point before.
 pub simd fn Strip.changes(self) -> u64 {
   claim @only_changes_at(result)
@@ -198,11 +202,11 @@ pub fn Layout.control(self, point: Size, track: Size) -> Control {
   strip.control(point % page_size)
 }
 
-// Returns each track's muted points, with a mask for each page. Those take in its muted frames.
-pub fn Layout.muted(self, track_count: Size) -> List<List<u64>> {
-  var muted = List.filled(track_count, List.filled(@pages.size, u64(0)))
-  for page, strips in @pages {
-    for strip in strips { muted[strip.track][page] = strip.muted }
+// Returns each track's muted frames.
+pub fn Layout.muted_frames(self, timeline: Timeline, track_count: Size) -> List<Frames> {
+  var muted = List.filled(track_count, Frames(timeline))
+  for page in 0..timeline.frame_page_count() {
+    for strip in @pages[page] { muted[strip.track].add_in(page, strip.muted_frames()) }
   }
 
   muted
@@ -244,7 +248,7 @@ internal fn Edits.layout(self, timeline: Timeline, track_count: Size) -> Layout 
 
   claim if succeeds { follows(result, timeline, @overrides, @mutes) }
 
-  var layout = Layout { pages: List.filled(timeline.point_count().ceil_div(page_size), List()) }
+  var layout = Layout { pages: List.filled(timeline.point_page_count(), List()) }
   for i, override in @overrides {
     invariant layout.shows(timeline, @overrides[..i], [])
     invariant every j in 0..i {

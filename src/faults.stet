@@ -1,7 +1,7 @@
 // Turns the symptoms of single frames into passages that an engineer can go and listen to.
 
-import ./pages { mask_of, page_size }
 import ./readings { FaultKind }
+import ./sets { Frames }
 import ./timeline { Timeline }
 
 // A passage where a microphone seems to have failed, from sample `from` up to `to`.
@@ -42,15 +42,10 @@ pub fn FaultFinder.faults(self, timeline: Timeline) -> List<Fault> {
   @found.map(fault => Fault { ..fault, to: min(fault.to, timeline.length) })
 }
 
-// Returns the frames that are in any of these passages, with a mask for each page.
-pub fn frames_of(faults: [Fault], timeline: Timeline) -> List<u64> {
-  var frames = List.filled(timeline.frame_count().ceil_div(page_size), u64(0))
-  for fault in faults {
-    (first, end) = (fault.from / timeline.frame_size(), fault.to.ceil_div(timeline.frame_size()))
-    for page in first / page_size..end.ceil_div(page_size) {
-      frames[page] |= mask_of(first - page * page_size, end - page * page_size)
-    }
-  }
-
+// Returns the frames that are in any of these passages.
+pub fn frames_of(faults: [Fault], timeline: Timeline) -> Frames {
+  var frames = Frames(timeline)
+  size = timeline.frame_size()
+  for fault in faults { frames.add(fault.from / size, fault.to.ceil_div(size)) }
   frames
 }

@@ -8,7 +8,7 @@ import ./backgrounds { spells_in_a_page, touches_spell }
 import ./listening { Scene }
 import ./medians { median }
 import ./metering { frames_in_a_spell }
-import ./pages { page_size, with_frames_around }
+import ./sets { Frames }
 
 // A pause leaves out this much on each side of any speech, for its consonants and its echo.
 const margin = 150ms
@@ -22,13 +22,12 @@ const wavering = 1.2
 // The true figure is seldom more than `doubt` dB from this one.
 pub data Figure { decibels: F64, doubt: F64 }
 
-// Returns each track's figure. `muted` has a mask for each track and page, of the frames where it
-// has no say.
-pub fn figures_of(scene: Scene, muted: [List<u64>]) -> List<Figure?> {
+// Returns each track's figure. `muted` has the frames where each has no say.
+pub fn figures_of(scene: Scene, muted: [Frames]) -> List<Figure?> {
   spells = pauses_of(scene, muted)
   levels = List.filled_by(muted.size, track => {
     spells.map(spell => {
-      is_muted = touches_spell(muted[track][spell / spells_in_a_page], spell)
+      is_muted = touches_spell(muted[track].page(spell / spells_in_a_page), spell)
       if is_muted { none } else { scene.backgrounds[track].levels[spell] }
     })
   })
@@ -58,18 +57,20 @@ pub fn figures_of(scene: Scene, muted: [List<u64>]) -> List<Figure?> {
 }
 
 // Returns the spells in which no track has speech, unless it's muted.
-fn pauses_of(scene: Scene, muted: [List<u64>]) -> List<Size> {
-  frame_count = scene.timeline.frame_count()
-  var speech = List.filled(frame_count.ceil_div(page_size), u64(0))
+fn pauses_of(scene: Scene, muted: [Frames]) -> List<Size> {
+  timeline = scene.timeline
+  var speech = Frames(timeline)
   for track, book in scene.books {
-    for page, edit mask in speech { mask |= book.page(page).speech() & ~muted[track][page] }
+    for page in 0..book.size {
+      speech.add_in(page, book.page(page).speech() & ~muted[track].page(page))
+    }
   }
 
-  distance = scene.timeline.frames_in(margin)
-  near = List.filled_by(speech.size, page => with_frames_around(speech, page, distance, distance))
+  distance = timeline.frames_in(margin)
+  near = Frames.by_page(timeline, page => speech.frames_near(page, distance))
   var spells = List<Size>()
-  for spell in 0..frame_count / frames_in_a_spell {
-    if not touches_spell(near[spell / spells_in_a_page], spell) { spells.push(spell) }
+  for spell in 0..timeline.frame_count() / frames_in_a_spell {
+    if not touches_spell(near.page(spell / spells_in_a_page), spell) { spells.push(spell) }
   }
 
   spells

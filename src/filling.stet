@@ -9,6 +9,7 @@ import ./listening { Scene }
 import ./pages { Slot, edges, has_slot, with_frames_after, with_frames_before }
 import ./resting { Need, Rester }
 import ./rooms { Noise, unit_noise }
+import ./sets { Frames, Points }
 import ./sharing { Control, Gain }
 import ./trims { Scale }
 
@@ -68,7 +69,7 @@ pub type Filler {
   fall_time: Slot,
   linger: Slot,
   sources: List<Source>,
-  unfit: List<List<u64>>,  // For each track and page, the points where it can't fill.
+  unfit: List<Points>,  // Where each track can't fill.
   any_fit: u64 = 0,
   overridden_noise: F32 = 0.0,
   pub readonly changes: u64 = 0,       // The points of the page where any mask changes.
@@ -78,7 +79,7 @@ pub type Filler {
 // `excesses` has how many dB each track's noise is over the room level, if that's known.
 pub fn Filler.new(
   scene: Scene,
-  muted: [List<u64>],
+  muted: [Frames],
   excesses: [F64?],
   scales: [Scale],
   solo_gain: Gain,
@@ -123,7 +124,7 @@ pub simd fn Filler.turn_to(edit self, layout: Layout, page: Size, parts: [Part])
     }
 
     source.near_line = near_line
-    (source.part, source.fit) = (part, ~@unfit[track][page])
+    (source.part, source.fit) = (part, ~@unfit[track].page(page))
   }
 
   // Fill has to be gone by the time that an edit starts.

@@ -10,6 +10,7 @@ import ./filters { Bank }
 import ./transposing { lanes }
 import ./logs { TrackLog }
 import ./metering { Meter }
+import ./sets { Frames }
 import ./silence { Silence, SilenceFinder, usual_silence }
 import ./suggesting { suggest }
 import ./timeline { SampleRate, Timeline }
@@ -43,7 +44,7 @@ internal fn Scene.new(timeline: Timeline, take logs: List<TrackLog>) -> Scene {
   faults.sort_by(fault => fault.from)
   suggested_trims = suggest(books, backgrounds, timeline)
   var scene = Scene { timeline, books, backgrounds, faults, suggested_trims }
-  scene.figures = figures_of(scene, scene.books.map(book => List.filled(book.size, u64(0))))
+  scene.figures = figures_of(scene, List.filled(scene.books.size, Frames(timeline)))
   scene
 }
 

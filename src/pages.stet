@@ -53,13 +53,6 @@ pub fn with_frames_after(mask: u64, last: u64, distance: Slot) -> u64 {
   if last == 0 { spread } else { spread | mask_of(0, distance - last.leading_zeros()) }
 }
 
-// Returns a page's frames that are near any in a list of masks, which has one for each page.
-pub fn with_frames_around(frames: [u64], page: Size, before: Slot, after: Slot) -> u64 {
-  mask = frames.get(page) else 0
-  with_frames_before(mask, frames.get(page + 1) else 0, before)
-    | with_frames_after(mask, frames.get(page - 1) else 0, after)
-}
-
 // Returns the frames that differ from the one before.
 pub inline fn edges(mask: u64) -> u64 {
   claim every slot in 1..page_size {
@@ -97,19 +90,19 @@ pub inline fn Page.new(readings: [Reading; page_size + 1]) -> Page {
     panic("the noise estimate only drifts")
   }
 
-  (speech, trailing) = (frames_in(phases, :speech), frames_in(phases, :trailing))
+  (speech, trailing) = (mask_of_phase(phases, :speech), mask_of_phase(phases, :trailing))
   Page {
     levels,
-    voiced: frames_in(phases, :onset) | speech | trailing,
-    speech_or_rustle: speech | frames_in(phases, :rustle),
-    trailing_or_dead: trailing | frames_in(phases, :dead),
+    voiced: mask_of_phase(phases, :onset) | speech | trailing,
+    speech_or_rustle: speech | mask_of_phase(phases, :rustle),
+    trailing_or_dead: trailing | mask_of_phase(phases, :dead),
     noise_up_one: bitmask_x64(i => steps[i] & 1 != 0),
     noise_down_two: bitmask_x64(i => steps[i] < 0),
     first_noise: noise_of(readings[1]),
   }
 }
 
-inline fn frames_in(phases: [u8; page_size], phase: Phase) -> u64 {
+inline fn mask_of_phase(phases: [u8; page_size], phase: Phase) -> u64 {
   bitmask_x64(i => phases[i] == u8(phase_code(phase)))
 }
 

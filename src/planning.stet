@@ -152,7 +152,7 @@ fn chooser_for(
   heard = List
     .filled_by(levels.size, track => Size(track))
     .filter(track => not layout.mutes_throughout(track, scene.timeline))
-  muted = layout.muted(levels.size)
+  muted = layout.muted_frames(scene.timeline, levels.size)
   has_mutes = layout.pages.any(strips => strips.any(strip => strip.muted != 0))
   figures = if has_mutes { figures_of(scene, muted) } else { scene.figures }
   excesses = excesses_of(figures, heard, levels, evening)

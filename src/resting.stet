@@ -4,8 +4,9 @@
 import ./faults { frames_of }
 import ./hums { settling }
 import ./listening { Scene }
-import ./pages { Slot, edges, has_slot, page_size, with_frames_around }
+import ./pages { Slot, edges, has_slot }
 import ./rooms { Noise, power_of, unit_noise }
+import ./sets { Points }
 import ./sharing { Control, Gain, unity }
 import ./trims { Scale }
 
@@ -21,10 +22,10 @@ const least_headroom: F32 = 0.06
 
 type Rest {
   gain: Gain,
-  noise: F32,         // What the microphone brings, for each unit of its gain's square.
-  failed: List<u64>,  // For each page, the points where a fault keeps the microphone off.
-  allowed: u64 = 0,   // The points of the current page where the microphone may rest.
-  dead: u64 = 0,      // And those where it brings no noise, even if it's overridden.
+  noise: F32,        // What the microphone brings, for each unit of its gain's square.
+  failed: Points,    // Where a fault keeps the microphone off.
+  allowed: u64 = 0,  // The points of the current page where the microphone may rest.
+  dead: u64 = 0,     // And those where it brings no noise, even if it's overridden.
 }
 
 fn Rest.added_noise(self, from: Int, to: Int) -> F32 { F32(to * to - from * from) * @noise }
@@ -72,15 +73,15 @@ pub fn Rester.new(
   }
 }
 
-// Returns the points of a track's `silent` and `noisy` passages, with a mask for each page. A hum
-// is heard a little before its passage starts, and after it ends.
-fn failed_points(scene: Scene, track: Size) -> List<u64> {
+// Returns the points of a track's `silent` and `noisy` passages. A hum is heard a little before its
+// passage starts, and after it ends.
+fn failed_points(scene: Scene, track: Size) -> Points {
   (timeline, faults) = (scene.timeline, scene.faults.filter(fault => fault.track == track))
   silent = frames_of(faults.filter(fault => fault.kind is :silent), timeline)
   margin = timeline.frames_in(settling)
-  List.filled_by(timeline.point_count().ceil_div(page_size), page => {
-    with_frames_around(silent, page, 0, 1)
-      | with_frames_around(scene.backgrounds[track].noisy, page, margin, margin + 1)
+  Points.by_page(timeline, page => {
+    silent.points_near(page, 0, 1)
+      | scene.backgrounds[track].noisy.points_near(page, margin, margin + 1)
   })
 }
 
@@ -88,7 +89,7 @@ fn failed_points(scene: Scene, track: Size) -> List<u64> {
 // those where it's dead.
 pub fn Rester.turn_to(edit self, page: Size, free: [u64], dead: [u64]) {
   for track, edit rest in @rests {
-    (rest.allowed, rest.dead) = (free[track] & ~rest.failed[page], dead[track])
+    (rest.allowed, rest.dead) = (free[track] & ~rest.failed.page(page), dead[track])
   }
 
   @changes = 0

@@ -61,7 +61,7 @@ pub inline fn RustleFinder.read(
     masks.bitmask_x64(i => Int(loudness_of(readings[i])) - level_of(readings[i]) >= hiss_margin)
   Course { raised, speechless, lasting } =
     @follow(readings[..size], sounding & hiss, timeline.frames_in(lull))
-  quiet = frames_in(readings, :quiet)
+  quiet = mask_of_phase(readings, :quiet)
   Hidden {
     masked: @masked(readings),
     lasting,
@@ -97,7 +97,7 @@ inline fn RustleFinder.follow(edit self, readings: [Reading], hiss: u64, lull_si
 
 inline fn RustleFinder.masked(edit self, readings: [Reading]) -> u64 {
   // These are all reckoned at the start of the page, so that nothing has to fade in the loop.
-  (speech, trailing) = (frames_in(readings, :speech), frames_in(readings, :trailing))
+  (speech, trailing) = (mask_of_phase(readings, :speech), mask_of_phase(readings, :trailing))
   var peak = @vowel_peak, frames: u64 = 0, rest = speech | trailing
   while rest != 0 {
     slot = masks.first_set_bit(rest)
@@ -111,7 +111,7 @@ inline fn RustleFinder.masked(edit self, readings: [Reading]) -> u64 {
   frames
 }
 
-inline fn frames_in(readings: [Reading], phase: Phase) -> u64 {
+inline fn mask_of_phase(readings: [Reading], phase: Phase) -> u64 {
   masks.bitmask_x64(i => is_in(readings[i], phase))
 }
 

@@ -5,7 +5,8 @@
 import masks { bitmask_x64 }
 import ./books { Book }
 import ./detector { first_noise_level }
-import ./pages { has_slot, mask_of, page_size, with_frames_around }
+import ./pages { has_slot, mask_of, page_size }
+import ./sets { Frames }
 import ./timeline { Timeline }
 
 // A sound that stays louder than this may be a held note, so it's left to the search for hums.
@@ -35,12 +36,12 @@ pub fn discount_first_noise(edit book: Book, timeline: Timeline) {
 // Returns the lowest level in the first time that a track is alive, and the frame where that ends.
 fn first_floor(book: Book, timeline: Timeline) -> (Int, Size) {
   margin = timeline.frames_in(settling)
-  dead = List.filled_by(book.size, page => book.page(page).dead())
+  dead = Frames.by_page(timeline, page => book.page(page).dead())
   var floor = Int.max_value(), left = timeline.frames_in(first_time)
   for page in 0..book.size {
     start = page * page_size
-    settled = mask_of(margin - start, timeline.frame_count() - start)
-      & ~with_frames_around(dead, page, margin, margin)
+    settled =
+      mask_of(margin - start, timeline.frame_count() - start) & ~dead.frames_near(page, margin)
     for slot in 0..page_size {
       if not has_slot(settled, slot) { continue }
       floor = min(floor, book.page(page).levels[slot])

@@ -19,7 +19,8 @@ const over_bleed = 7
 // Bleed and its echo can stand out by chance, but not for this long.
 const clear_time = 50ms
 
-const no_level = i8.min_value()
+// This is under any real level, and stands for a microphone that has no say.
+const unheard = i8.min_value()
 
 // The power of each level, from -128 dB up.
 const powers: List<F64> = List.filled_by(256, i => 10.0.pow(F64(i - 128) / 10.0))
@@ -30,7 +31,7 @@ data Voice { frames: Size = 0, power: F64 = 0.0 }
 
 pub fn suggest(books: [Book], backgrounds: [Background], timeline: Timeline) -> List<Trim> {
   var voices = List.filled(books.size, Voice {}), unclear: u64 = 0
-  for page in 0..timeline.frame_count().ceil_div(page_size) {
+  for page in 0..timeline.frame_page_count() {
     add_page(edit voices, edit unclear, books, backgrounds, page, timeline)
   }
 
@@ -55,17 +56,17 @@ simd fn add_page(
   index: Size,
   timeline: Timeline,
 ) {
-  var loudest = [no_level; page_size], second = [no_level; page_size], third = [no_level; page_size]
+  var loudest = [unheard; page_size], second = [unheard; page_size], third = [unheard; page_size]
   var any_failed: u64 = 0
   for track, book in books {
     book.prefetch(index + 2)
     page = book.page(index)
 
     // A hum is no rival, or one failed microphone would leave all the others with no suggestion.
-    failed = page.dead() | backgrounds[track].noisy[index]
+    failed = page.dead() | backgrounds[track].noisy.page(index)
     any_failed |= failed
     for i in 0..page_size {
-      level = if has_slot(failed, i) { no_level } else { page.levels[i] }
+      level = if has_slot(failed, i) { unheard } else { page.levels[i] }
       third[i] = max(third[i], min(second[i], level))
       second[i] = max(second[i], min(loudest[i], level))
       loudest[i] = max(loudest[i], level)
@@ -73,13 +74,13 @@ simd fn add_page(
   }
 
   earlier = replace(edit unclear, bitmask_x64(i => {
-    Int(loudest[i]) - (if third[i] == no_level { second[i] } else { third[i] }) < over_bleed
+    Int(loudest[i]) - (if third[i] == unheard { second[i] } else { third[i] }) < over_bleed
   }))
 
   maybe_bleed = any_failed & with_frames_after(unclear, earlier, timeline.frames_in(clear_time))
   for track, edit voice in voices {
     page = books[track].page(index)
-    own = page.speech() & ~(maybe_bleed | backgrounds[track].noisy[index])
+    own = page.speech() & ~(maybe_bleed | backgrounds[track].noisy.page(index))
     var frames = own & bitmask_x64(i => page.levels[i] == loudest[i])
     voice.frames += frames.count_ones()
     while frames != 0 {

@@ -2,6 +2,8 @@
 // the points between them. Nothing is counted from the start of a block, which is why the size of
 // the blocks can't matter.
 
+import ./pages { page_size }
+
 // In hertz. Below this range there's no room for the band that shows rustle, and above it frames
 // get too long for a fade's gains to be exact.
 pub type SampleRate = Int where 8_000 <= it <= 192_000
@@ -28,6 +30,9 @@ pub fn Timeline.frame_count(self) -> Size { @length.ceil_div(@frame_size()) }
 
 // Frame n runs from point n to point n + 1, so the last point is at or just past the scene's end.
 pub fn Timeline.point_count(self) -> Size { @frame_count() + 1 }
+
+internal fn Timeline.frame_page_count(self) -> Size { @frame_count().ceil_div(page_size) }
+internal fn Timeline.point_page_count(self) -> Size { @point_count().ceil_div(page_size) }
 
 // Returns the fewest whole frames that last this long.
 internal fn Timeline.frames_in(self, time: Duration) -> Int {
