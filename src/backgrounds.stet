@@ -2,7 +2,7 @@
 
 import masks { bitmask_x64 }
 import ./books { Book }
-import ./choosing { fade_out }
+import ./fades { fade_out }
 import ./faults { Fault, frames_of }
 import ./metering { FineLevel, frames_in_a_spell }
 import ./pages { has_slot, mask_of, page_size }

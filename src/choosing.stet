@@ -8,6 +8,7 @@ part proofs/choosing
 
 import ./detector { warm_up }
 import ./edits { Layout, Strip, is_in_order, strip_of }
+import ./fades { fade_in, fade_out }
 import ./filling { Filler, Part }
 import ./judging { Judge, Verdict }
 import ./listening { Scene }
@@ -24,8 +25,6 @@ const lead_time = 280ms
 
 // It stays open this long after the last vowel.
 const hold_time = 250ms
-pub const fade_in = 40ms
-pub const fade_out = 100ms
 
 // The masks are of the current page's points.
 type Microphone {

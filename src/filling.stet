@@ -3,8 +3,8 @@
 // best fill in the noise that's missing. In a pause, that's all of it.
 
 import ./backgrounds { room_sounds }
-import ./choosing { fade_in, fade_out }
 import ./edits { Layout }
+import ./fades { fade_in, fade_out }
 import ./listening { Scene }
 import ./pages { Slot, edges, has_slot, with_frames_after, with_frames_before }
 import ./resting { Need, Rester }
