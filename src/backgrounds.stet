@@ -2,8 +2,7 @@
 
 import masks { bitmask_x64 }
 import ./books { Book }
-import ./fades { fade_out }
-import ./faults { Fault, frames_of }
+import ./failures { Failures }
 import ./metering { FineLevel, frames_in_a_spell }
 import ./pages { has_slot, mask_of, page_size }
 import ./rustles { Hidden }
@@ -21,7 +20,7 @@ pub data PageNotes { spells: [FineLevel; spells_in_a_page], hidden: Hidden, loud
 // `levels` has one for each spell, unless the track has a rustle or a fault there.
 pub type Background {
   pub readonly levels: List<FineLevel?>,
-  pub readonly noisy: Frames,
+  pub readonly no_resting: Points,
   soft_rustle: Frames,  // This may turn out to be a sound of the room.
   unfit: Points,        // Where any other rustle or a failure keeps it from filling.
 }
@@ -29,7 +28,7 @@ pub type Background {
 pub fn Background.new(
   notes: [PageNotes],
   book: Book,
-  faults: [Fault],
+  failures: Failures,
   timeline: Timeline,
 ) -> Background {
   rustle = Frames.by_page(timeline, page => {
@@ -41,25 +40,19 @@ pub fn Background.new(
     (book.page(page).rustle() | notes[page].hidden.lasting) & ~rustle.page(page)
   })
 
-  noisy = frames_of(faults.filter(fault => fault.kind is :noisy), timeline)
-  var failed = frames_of(faults.filter(fault => fault.kind is :silent), timeline)
-  for page in 0..book.size {
-    failed.add_in(page, noisy.page(page) | book.page(page).dead())
-  }
-
-  faulty = frames_of(faults, timeline)
-  (margin, fade) = (timeline.frames_in(rustle_margin), timeline.frames_in(fade_out))
+  (faulty, no_filling) = (failures.no_measuring(), failures.no_filling())
+  margin = timeline.frames_in(rustle_margin)
   Background {
     levels: List.filled_by(timeline.frame_count() / frames_in_a_spell, spell => {
       page = spell / spells_in_a_page
-      spoiled = faulty.page(page) | failed.page(page) | rustle.page(page) | soft_rustle.page(page)
+      spoiled = faulty.page(page) | rustle.page(page) | soft_rustle.page(page)
       if touches_spell(spoiled, spell) { return none }
       some(notes[page].spells[spell % spells_in_a_page])
     }),
-    noisy,
+    no_resting: failures.no_resting(),
     soft_rustle,
     unfit: Points.by_page(timeline, page => {
-      rustle.points_near(page, margin, margin) | failed.points_near(page, fade, 2)
+      rustle.points_near(page, margin, margin) | no_filling.page(page)
     }),
   }
 }

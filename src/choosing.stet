@@ -173,6 +173,7 @@ pub fn Chooser.turn_to(edit self, scene: Scene, layout: Layout, page: Size) {
   (@page, @speaking, @changes) = (page, speaking, changes)
   if edit @rester is some(rester) {
     rester.turn_to(
+      scene,
       page,
       @microphones.map(each => each.free),
       @microphones.map(each => each.verdict.dead),

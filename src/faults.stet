@@ -1,7 +1,6 @@
 // Turns the symptoms of single frames into passages that an engineer can go and listen to.
 
 import ./readings { FaultKind }
-import ./sets { Frames }
 import ./timeline { Timeline }
 
 // A passage where a microphone seems to have failed, from sample `from` up to `to`.
@@ -40,12 +39,4 @@ fn FaultFinder.add_run(edit self, kind: FaultKind, first: Size, end: Size, timel
 // Returns the faults of a finished scene, whose last frame may be short.
 pub fn FaultFinder.faults(self, timeline: Timeline) -> List<Fault> {
   @found.map(fault => Fault { ..fault, to: min(fault.to, timeline.length) })
-}
-
-// Returns the frames that are in any of these passages.
-pub fn frames_of(faults: [Fault], timeline: Timeline) -> Frames {
-  var frames = Frames(timeline)
-  size = timeline.frame_size()
-  for fault in faults { frames.add(fault.from / size, fault.to.ceil_div(size)) }
-  frames
 }

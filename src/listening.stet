@@ -4,6 +4,7 @@ import ./backgrounds { Background }
 import ./blocks { BlockError }
 import ./books { Book }
 import ./detector { Detector }
+import ./failures { Failures }
 import ./faults { Fault }
 import ./figures { Figure, figures_of }
 import ./filters { Bank }
@@ -34,15 +35,18 @@ internal fn Scene.new(timeline: Timeline, take logs: List<TrackLog>) -> Scene {
   claim result.timeline == timeline and result.track_count() == old logs.size
 
   var books = List<Book>(), backgrounds = List<Background>(), faults = List<Fault>()
+  var no_suggesting = List<Frames>()
   for log in take logs {
-    (book, background, found) = log.finish(timeline)
+    (book, notes, found) = log.finish(timeline)
+    failures = Failures(book, found, timeline)
+    backgrounds.push(Background(notes, book, failures, timeline))
+    no_suggesting.push(failures.no_suggesting())
     books.push(book)
-    backgrounds.push(background)
     faults.append(found)
   }
 
   faults.sort_by(fault => fault.from)
-  suggested_trims = suggest(books, backgrounds, timeline)
+  suggested_trims = suggest(books, no_suggesting, timeline)
   var scene = Scene { timeline, books, backgrounds, faults, suggested_trims }
   scene.figures = figures_of(scene, List.filled(scene.books.size, Frames(timeline)))
   scene

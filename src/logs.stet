@@ -1,7 +1,7 @@
 // Collects one track's readings as they're made.
 
 import masks
-import ./backgrounds { Background, PageNotes, spells_in_a_page }
+import ./backgrounds { PageNotes, spells_in_a_page }
 import ./books { Book }
 import ./faults { Fault, FaultFinder }
 import ./hums { HumFinder }
@@ -78,9 +78,9 @@ simd fn TrackLog.turn_page(edit self, size: Size, timeline: Timeline) {
   @waiting = 0
 }
 
-// Ends the track, and returns its pages, its background and its faults. The last page is filled up
+// Ends the track, and returns its pages, their notes and its faults. The last page is filled up
 // with quiet.
-pub fn TrackLog.finish(take self, timeline: Timeline) -> (Book, Background, List<Fault>) {
+pub fn TrackLog.finish(take self, timeline: Timeline) -> (Book, List<PageNotes>, List<Fault>) {
   if @waiting > 0 {
     noise = noise_of(@latest[@waiting])
     quiet = reading_of(phase_code(:quiet), readings.no_symptom, false, 0, 0, noise)
@@ -98,7 +98,5 @@ pub fn TrackLog.finish(take self, timeline: Timeline) -> (Book, Background, List
   discount_first_noise(edit @book, timeline)
   @finder.change_to(none, timeline.frame_count(), timeline)
   hums = (take @hums).finish(edit @book, timeline)
-  faults = @finder.faults(timeline) + hums
-  background = Background(@notes, @book, faults, timeline)
-  (take @book, background, faults)
+  (take @book, take @notes, @finder.faults(timeline) + hums)
 }

@@ -159,7 +159,7 @@ fn chooser_for(
   filler = excesses.map(each => Filler(scene, muted, each, scales, solo_gain, total_gain))
   rester = depth.map(decibels => {
     errors = errors_of(figures, heard, levels, evening)
-    Rester(scene, decibels, excesses, errors, scales, solo_gain, total_gain)
+    Rester(decibels, excesses, errors, scales, solo_gain, total_gain)
   })
 
   Chooser(scene, layout, solo_gain, scales, filler, rester)

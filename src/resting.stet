@@ -1,12 +1,9 @@
 // Turns closed microphones down instead of off. It starts from the gains that the others leave, and
 // only ever raises them, so a fade runs from rest and back to it with no dip.
 
-import ./faults { frames_of }
-import ./hums { settling }
 import ./listening { Scene }
 import ./pages { Slot, edges, has_slot }
 import ./rooms { Noise, power_of, unit_noise }
-import ./sets { Points }
 import ./sharing { Control, Gain, unity }
 import ./trims { Scale }
 
@@ -23,7 +20,6 @@ const least_headroom: F32 = 0.06
 type Rest {
   gain: Gain,
   noise: F32,        // What the microphone brings, for each unit of its gain's square.
-  failed: Points,    // Where a fault keeps the microphone off.
   allowed: u64 = 0,  // The points of the current page where the microphone may rest.
   dead: u64 = 0,     // And those where it brings no noise, even if it's overridden.
 }
@@ -47,7 +43,6 @@ pub type Rester {
 // `excesses` is none if the noise isn't evened, and then every microphone counts as being at the
 // room level. `errors` has how many dB off that is, for each that does.
 pub fn Rester.new(
-  scene: Scene,
   depth: Depth,
   excesses: List<F64?>?,
   errors: [F64],
@@ -61,7 +56,6 @@ pub fn Rester.new(
     Rest {
       gain: Gain(gain.round().to_int() else panic("a gain is finite")),
       noise: unit_noise(excess, scales[track], solo_gain, total),
-      failed: failed_points(scene, track),
     }
   })
 
@@ -73,23 +67,12 @@ pub fn Rester.new(
   }
 }
 
-// Returns the points of a track's `silent` and `noisy` passages. A hum is heard a little before its
-// passage starts, and after it ends.
-fn failed_points(scene: Scene, track: Size) -> Points {
-  (timeline, faults) = (scene.timeline, scene.faults.filter(fault => fault.track == track))
-  silent = frames_of(faults.filter(fault => fault.kind is :silent), timeline)
-  margin = timeline.frames_in(settling)
-  Points.by_page(timeline, page => {
-    silent.points_near(page, 0, 1)
-      | scene.backgrounds[track].noisy.points_near(page, margin, margin + 1)
-  })
-}
-
 // Moves on to a page, given the points where each track is alive and under automatic control, and
 // those where it's dead.
-pub fn Rester.turn_to(edit self, page: Size, free: [u64], dead: [u64]) {
+pub fn Rester.turn_to(edit self, scene: Scene, page: Size, free: [u64], dead: [u64]) {
   for track, edit rest in @rests {
-    (rest.allowed, rest.dead) = (free[track] & ~rest.failed.page(page), dead[track])
+    (rest.allowed, rest.dead) =
+      (free[track] & ~scene.backgrounds[track].no_resting.page(page), dead[track])
   }
 
   @changes = 0

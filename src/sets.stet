@@ -27,6 +27,10 @@ pub fn Frames.add(edit self, first: Size, end: Size) {
   }
 }
 
+pub fn Frames.union(self, other: Frames) -> Frames {
+  Frames { masks: List.filled_by(@masks.size, page => @masks[page] | other.masks[page]) }
+}
+
 // Returns a page's frames that are up to `distance` frames from any of these.
 pub inline fn Frames.frames_near(self, page: Size, distance: Slot) -> u64 {
   @spread(page, distance, distance)

@@ -1,10 +1,10 @@
 // Suggests the trims that would bring every actor's voice to one level.
 
 import masks { bitmask_x64 }
-import ./backgrounds { Background }
 import ./books { Book }
 import ./medians { median }
 import ./pages { has_slot, page_size, with_frames_after }
+import ./sets { Frames }
 import ./timeline { Timeline }
 import ./trims { Trim }
 
@@ -29,10 +29,11 @@ const powers: List<F64> = List.filled_by(256, i => 10.0.pow(F64(i - 128) / 10.0)
 // decibels, since a hot neighbor is the loudest for a soft moment at the end of each syllable.
 data Voice { frames: Size = 0, power: F64 = 0.0 }
 
-pub fn suggest(books: [Book], backgrounds: [Background], timeline: Timeline) -> List<Trim> {
+// `failed` has the frames where each track has no say.
+pub fn suggest(books: [Book], failed: [Frames], timeline: Timeline) -> List<Trim> {
   var voices = List.filled(books.size, Voice {}), unclear: u64 = 0
   for page in 0..timeline.frame_page_count() {
-    add_page(edit voices, edit unclear, books, backgrounds, page, timeline)
+    add_page(edit voices, edit unclear, books, failed, page, timeline)
   }
 
   var levels = List<(Size, F64)>()
@@ -52,7 +53,7 @@ simd fn add_page(
   edit voices: [Voice],
   edit unclear: u64,
   books: [Book],
-  backgrounds: [Background],
+  failed: [Frames],
   index: Size,
   timeline: Timeline,
 ) {
@@ -61,12 +62,10 @@ simd fn add_page(
   for track, book in books {
     book.prefetch(index + 2)
     page = book.page(index)
-
-    // A hum is no rival, or one failed microphone would leave all the others with no suggestion.
-    failed = page.dead() | backgrounds[track].noisy.page(index)
-    any_failed |= failed
+    left_out = failed[track].page(index)
+    any_failed |= left_out
     for i in 0..page_size {
-      level = if has_slot(failed, i) { unheard } else { page.levels[i] }
+      level = if has_slot(left_out, i) { unheard } else { page.levels[i] }
       third[i] = max(third[i], min(second[i], level))
       second[i] = max(second[i], min(loudest[i], level))
       loudest[i] = max(loudest[i], level)
@@ -80,7 +79,7 @@ simd fn add_page(
   maybe_bleed = any_failed & with_frames_after(unclear, earlier, timeline.frames_in(clear_time))
   for track, edit voice in voices {
     page = books[track].page(index)
-    own = page.speech() & ~(maybe_bleed | backgrounds[track].noisy.page(index))
+    own = page.speech() & ~(maybe_bleed | failed[track].page(index))
     var frames = own & bitmask_x64(i => page.levels[i] == loudest[i])
     voice.frames += frames.count_ones()
     while frames != 0 {
