@@ -6,6 +6,7 @@
 
 part proofs/choosing
 
+import ./choices { Choice }
 import ./detector { warm_up }
 import ./edits { Layout, Strip, is_in_order, strip_of }
 import ./fades { fade_in, fade_out }
@@ -34,18 +35,6 @@ type Microphone {
   free: u64 = 0,        // It's alive, and under automatic control.
   strip: Size? = none,  // Where its edits are among the page's strips.
   openness: F32 = 0.0,  // From 0 to 1.
-}
-
-// `tracks` lists those that may have a gain, in order. For each, `wishes` has the gain that it
-// should have if it's automatic and the total allows.
-pub data Choice { tracks: List<Size> = [], wishes: List<Wish> = [], controls: List<Control> = [] }
-
-// Says whether a choice has the engineer's controls at a point, and leaves out no override.
-pub spec fn Choice.has_controls(self, strips: [Strip], slot: Slot) -> Bool {
-  is_rising(@tracks)
-    and @controls.size == @tracks.size
-    and (every i, track in @tracks { @controls[i] == strip_of(strips, track).control(slot) })
-    and every strip in strips { strip.overridden == 0 or @tracks.has(strip.track) }
 }
 
 pub type Chooser {
@@ -172,12 +161,7 @@ pub fn Chooser.turn_to(edit self, scene: Scene, layout: Layout, page: Size) {
 
   (@page, @speaking, @changes) = (page, speaking, changes)
   if edit @rester is some(rester) {
-    rester.turn_to(
-      scene,
-      page,
-      @microphones.map(each => each.free),
-      @microphones.map(each => each.verdict.dead),
-    )
+    rester.turn_to(scene, page, @microphones.map(each => each.free))
   }
 
   if edit @filler is some(filler) {
@@ -186,11 +170,7 @@ pub fn Chooser.turn_to(edit self, scene: Scene, layout: Layout, page: Size) {
     parts = List.filled_by(@microphones.size, track => {
       microphone = @microphones[track]
       in_line = microphone.near_speech(@coming[track].speech, settled, @hold)
-      Part {
-        speaking: microphone.speaking,
-        fixed: in_line | ~microphone.free,
-        dead: microphone.verdict.dead,
-      }
+      Part { speaking: microphone.speaking, fixed: in_line | ~microphone.free }
     })
 
     filler.turn_to(layout, page, parts)
@@ -232,7 +212,8 @@ pub simd fn Chooser.choose(
     add_track(edit @choice.tracks, holder)
   }
 
-  overridden_power = @read_controls(strips, slot)
+  @read_controls(strips, slot)
+  overridden_power = @overridden_power()
   var is_settled = @fade(slot, carrier, overridden_power)
   @wish(slot, overridden_power)
   if @filler is some(filler) {
@@ -273,10 +254,8 @@ inline fn add_track(edit tracks: List<Size>, track: Size) {
   }
 }
 
-// Sets the choice's controls, and returns the power of the overrides. They let noise through too,
-// unless they're dead, which leaves less for the others to carry. Each is measured against its
-// actor's trimmed gain.
-inline fn Chooser.read_controls(edit self, strips: [Strip], slot: Slot) -> F32 {
+// Sets the choice's controls, and how much of each override is heard.
+inline fn Chooser.read_controls(edit self, strips: [Strip], slot: Slot) {
   proved require is_in_order(strips), are_linked(@microphones, strips)
 
   claim @choice.tracks == old @choice.tracks and @choice.controls.size == @choice.tracks.size
@@ -284,20 +263,24 @@ inline fn Chooser.read_controls(edit self, strips: [Strip], slot: Slot) -> F32 {
     @choice.controls[i] == strip_of(strips, track).control(slot)
   }
 
-  var power = F32(0)
   @choice.controls.clear()
+  @choice.heard_overrides.clear()
   for track in @choice.tracks {
-    control = if @microphones[track].strip is some(i) {
-      strips[i].control(slot)
-    } else {
-      :automatic
-    }
-
-    if control is :overridden(gain) and not has_slot(@microphones[track].verdict.dead, slot) {
-      power += (F32(gain) / (F32(max(@solo_gain, 1)) * @scales[track].factor)).powi(2)
-    }
-
+    microphone = @microphones[track]
+    control = if microphone.strip is some(i) { strips[i].control(slot) } else { :automatic }
+    is_dead = has_slot(microphone.verdict.dead, slot)
     @choice.controls.push(control)
+    @choice.heard_overrides.push(if is_dead { 0 } else { control.reserved() })
+  }
+}
+
+// The overrides let noise through too, which leaves less for the others to carry. Each is measured
+// against its actor's trimmed gain.
+inline fn Chooser.overridden_power(self) -> F32 {
+  var power = F32(0)
+  for i, gain in @choice.heard_overrides {
+    if gain == 0 { continue }
+    power += (F32(gain) / (F32(max(@solo_gain, 1)) * @scales[@choice.tracks[i]].factor)).powi(2)
   }
 
   power
@@ -349,11 +332,11 @@ fn Chooser.even(edit self, strips: [Strip], slot: Slot, carrier: Size?) -> Bool 
 
   // If the overrides come to more than the total, the plan is about to be refused.
   gains = sharing.share(@choice.wishes, @choice.controls, filler.total) else return true
-  is_settled = filler.step(slot, @choice.tracks, gains, @choice.controls, carrier, @rester)
+  is_settled = filler.step(slot, @choice, gains, carrier, @rester)
   for track in filler.open { add_track(edit @choice.tracks, track) }
   @choice.wishes.clear()
   for track in @choice.tracks { @choice.wishes.push(filler.gain(track)) }
-  _ = @read_controls(strips, slot)
+  @read_controls(strips, slot)
   is_settled
 }
 
@@ -364,11 +347,7 @@ fn Chooser.rest(edit self, slot: Slot) {
 
   // If the overrides come to more than the total, the plan is about to be refused.
   gains = sharing.share(@choice.wishes, @choice.controls, rester.total) else return
-  noise = if @filler is some(filler) {
-    filler.noise()
-  } else {
-    rester.noise(slot, gains, @choice.controls)
-  }
+  noise = if @filler is some(filler) { filler.noise() } else { rester.noise(@choice, gains) }
 
   @choice.wishes = rester.raise(slot, gains, noise).map(gain => Wish(gain))
 }

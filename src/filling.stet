@@ -3,6 +3,7 @@
 // best fill in the noise that's missing. In a pause, that's all of it.
 
 import ./backgrounds { room_sounds }
+import ./choices { Choice }
 import ./edits { Layout }
 import ./fades { fade_in, fade_out }
 import ./listening { Scene }
@@ -10,7 +11,7 @@ import ./pages { Slot, edges, has_slot, with_frames_after, with_frames_before }
 import ./resting { Need, Rester }
 import ./rooms { Noise, unit_noise }
 import ./sets { Frames, Points }
-import ./sharing { Control, Gain }
+import ./sharing { Gain }
 import ./trims { Scale }
 
 // An actor keeps their gain this much longer than their microphone is held open, in case the line
@@ -32,7 +33,7 @@ const steps_down = 64
 
 // A microphone's part in a page of points, without evening. It's opened for its actor where it's
 // `speaking`. Where it's `fixed`, it has to have just that gain: in a line, or if it isn't free.
-pub data Part { speaking: u64 = 0, fixed: u64 = 0, dead: u64 = 0 }
+pub data Part { speaking: u64 = 0, fixed: u64 = 0 }
 
 // The masks are of the current page's points.
 type Source {
@@ -145,7 +146,6 @@ pub simd fn Filler.turn_to(edit self, layout: Layout, page: Size, parts: [Part])
   (@changes, @any_fit) = (0, 0)
   for source in @sources {
     @changes |= edges(source.part.fixed)
-      | edges(source.part.dead)
       | edges(source.near_line)
       | edges(source.opening)
       | edges(source.fit)
@@ -154,13 +154,13 @@ pub simd fn Filler.turn_to(edit self, layout: Layout, page: Size, parts: [Part])
 }
 
 // Moves on to a point, and says whether the gains are the same as at the last. `gains` has what
-// these tracks would have without evening, and `carrier` is the one that would carry a pause.
+// the choice's tracks would have without evening, and `carrier` is the one that would carry a
+// pause.
 pub simd fn Filler.step(
   edit self,
   slot: Slot,
-  tracks: [Size],
+  choice: Choice,
   gains: [Gain],
-  controls: [Control],
   carrier: Size?,
   rester: Rester?,
 ) -> Bool {
@@ -168,10 +168,10 @@ pub simd fn Filler.step(
 
   var missing = F32(1), left = Int(@total)
   @overridden_noise = 0.0
-  for i, track in tracks {
+  for i, track in choice.tracks {
     edit source = @sources[track]
-    if controls[i] is :overridden(gain) {
-      noise = if has_slot(source.part.dead, slot) { 0.0 } else { source.noise_at(gain) }
+    if choice.controls[i] is :overridden(gain) {
+      noise = source.noise_at(choice.heard_overrides[i])
       missing -= noise
       @overridden_noise += noise
       left -= gain

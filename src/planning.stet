@@ -2,7 +2,8 @@
 
 part proofs/planning
 
-import ./choosing { Choice, Chooser }
+import ./choices { Choice }
+import ./choosing { Chooser }
 import ./curves { Curves }
 import ./drafts { Draft, listed_gain }
 import ./edits {

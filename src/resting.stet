@@ -1,10 +1,11 @@
 // Turns closed microphones down instead of off. It starts from the gains that the others leave, and
 // only ever raises them, so a fade runs from rest and back to it with no dip.
 
+import ./choices { Choice }
 import ./listening { Scene }
 import ./pages { Slot, edges, has_slot }
 import ./rooms { Noise, power_of, unit_noise }
-import ./sharing { Control, Gain, unity }
+import ./sharing { Gain, unity }
 import ./trims { Scale }
 
 // How many dB a closed microphone rests under the gain that its actor would get alone.
@@ -21,7 +22,6 @@ type Rest {
   gain: Gain,
   noise: F32,        // What the microphone brings, for each unit of its gain's square.
   allowed: u64 = 0,  // The points of the current page where the microphone may rest.
-  dead: u64 = 0,     // And those where it brings no noise, even if it's overridden.
 }
 
 fn Rest.added_noise(self, from: Int, to: Int) -> F32 { F32(to * to - from * from) * @noise }
@@ -67,12 +67,10 @@ pub fn Rester.new(
   }
 }
 
-// Moves on to a page, given the points where each track is alive and under automatic control, and
-// those where it's dead.
-pub fn Rester.turn_to(edit self, scene: Scene, page: Size, free: [u64], dead: [u64]) {
+// Moves on to a page, given the points where each track is alive and under automatic control.
+pub fn Rester.turn_to(edit self, scene: Scene, page: Size, free: [u64]) {
   for track, edit rest in @rests {
-    (rest.allowed, rest.dead) =
-      (free[track] & ~scene.backgrounds[track].no_resting.page(page), dead[track])
+    rest.allowed = free[track] & ~scene.backgrounds[track].no_resting.page(page)
   }
 
   @changes = 0
@@ -99,14 +97,13 @@ pub fn Rester.is_too_quiet(self, need: Need, noise: Noise, left: Int) -> Bool {
 }
 
 // Takes every track's gain at a point, where there's no fill.
-pub fn Rester.noise(self, slot: Slot, gains: [Gain], controls: [Control]) -> Noise {
+pub fn Rester.noise(self, choice: Choice, gains: [Gain]) -> Noise {
   var noise = Noise {}
   for track, gain in gains {
-    brought = @rests[track].added_noise(0, gain)
-    if controls[track] is :automatic {
-      noise.speakers += brought
-    } else if not has_slot(@rests[track].dead, slot) {
-      noise.overrides += brought
+    if choice.controls[track] is :automatic {
+      noise.speakers += @rests[track].added_noise(0, gain)
+    } else {
+      noise.overrides += @rests[track].added_noise(0, choice.heard_overrides[track])
     }
   }
 
