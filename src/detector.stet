@@ -86,9 +86,16 @@ type Band { power: Row = [least_power; lanes], noise: Row = [first_noise; lanes]
 
 // The noise estimate drops into each gap between syllables and only creeps up during them, so it
 // follows the room and not the actor.
-inline fn Band.update(edit self, energy: Row, measures: Measures, spans: Row, rates: Rates) {
+inline fn Band.update(
+  edit self,
+  energy: Row,
+  size: Size,
+  is_near_thick: [Bool; lanes],
+  spans: Row,
+  rates: Rates,
+) {
   for lane in 0..lanes {
-    heard = if measures.is_corrupt(lane) { 0.0 } else { energy[lane] / F32(measures.size) }
+    heard = if is_near_thick[lane] { 0.0 } else { energy[lane] / F32(size) }
     power = @power[lane] + rates.smoothing * (heard + least_power - @power[lane])
     noise = @noise[lane]
     drifted = if power < noise {
@@ -112,7 +119,7 @@ pub type Detector {
   scratch: Band = Band {},
   average: Row = [least_power; lanes],  // This follows `power`, more slowly.
   phases: [i32; lanes] = [quiet; lanes],
-  is_silent: [Bool; lanes] = [false; lanes],  // A lane that's dead may just be corrupt.
+  is_silent: [Bool; lanes] = [false; lanes],  // A dead lane may have thick damage instead.
   vowel_ms: Row = [0.0; lanes],
   since_vowel_ms: Row = [line_gap_ms; lanes],
   since_friction_ms: Row = [0.0; lanes],
@@ -121,11 +128,12 @@ pub type Detector {
 pub fn Detector.new(sample_rate: SampleRate) -> Detector { Detector { rates: Rates(sample_rate) } }
 
 // Takes the next frame, and returns a reading for each lane. The lanes that are under the silence
-// level or corrupt are dead, as if they had no span at all.
+// level or near thick damage are dead, as if they had no span at all.
 pub inline fn Detector.read(
   edit self,
   measures: Measures,
   is_silent: [Bool; lanes],
+  is_near_thick: [Bool; lanes],
 ) -> [Reading; lanes] {
   require measures.size > 0
 
@@ -137,12 +145,12 @@ pub inline fn Detector.read(
     margin = if @is_silent[lane] { 0.0 } else { least_span }
     span = measures.highest[lane] - measures.lowest[lane] + margin
     @is_silent[lane] = is_silent[lane] | (span < dead_span)
-    spans[lane] = if is_silent[lane] | measures.is_corrupt(lane) { 0.0 } else { span }
+    spans[lane] = if is_silent[lane] | is_near_thick[lane] { 0.0 } else { span }
   }
 
-  @thump.update(measures.thump, measures, spans, @rates)
-  @voice.update(measures.voice, measures, spans, @rates)
-  @scratch.update(measures.scratch, measures, spans, @rates)
+  @thump.update(measures.thump, measures.size, is_near_thick, spans, @rates)
+  @voice.update(measures.voice, measures.size, is_near_thick, spans, @rates)
+  @scratch.update(measures.scratch, measures.size, is_near_thick, spans, @rates)
 
   @advance(spans)
 

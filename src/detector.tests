@@ -22,7 +22,7 @@ fn Detector.hear(edit self, levels: Levels, ms: Int) -> List<Reading> {
     size: 64,
   }
 
-  List.filled_by(ms / 8, _ => @read(measures, [false; lanes])[0])
+  List.filled_by(ms / 8, _ => @read(measures, [false; lanes], [false; lanes])[0])
 }
 
 // Lists the phases that a detector goes through, once it has settled in a quiet room.

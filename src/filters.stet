@@ -19,9 +19,6 @@ const clip_level: F32 = 0.99
 //
 // `sum` and `squares` are of each sample's distance from the `first`. An F32 that summed the
 // samples themselves would lose a faint hiss in a constant offset.
-//
-// Corrupt data can reach a little beyond the damage that shows it, so a frame is `corrupt` in a
-// lane if damage came thick in it or on either side. The frame after is added once that's heard.
 pub data Measures {
   thump: Row = [0.0; lanes],    // Around 70 Hz, where a knock on the microphone is.
   voice: Row = [0.0; lanes],    // From there to 2 kHz, where most of a vowel is.
@@ -33,11 +30,8 @@ pub data Measures {
   squares: Row = [0.0; lanes],
   clipped: Row = [0.0; lanes],  // This and `damaged` count samples.
   damaged: Row = [0.0; lanes],
-  corrupt: u16 = 0,  // This has a bit for each lane.
   size: Size = 0,
 }
-
-pub inline fn Measures.is_corrupt(self, lane: Int) -> Bool { (@corrupt >> lane) & 1 == 1 }
 
 // A two-pole Butterworth state-variable filter, integrated by the trapezoidal rule. It gives a low,
 // a middle and a high band at once, and unlike a biquad it stays accurate in F32 at a low cutoff.
@@ -71,25 +65,21 @@ inline fn Crossover.split(edit self, lane: Int, sample: F32) -> (F32, F32, F32) 
   (low, middle, sample - middle - low)
 }
 
-// On a dead track the state would decay into subnormal numbers, which are many times slower.
-inline fn Crossover.flush(edit self) {
+// On a dead track the state would decay into subnormal numbers, which are many times slower. After
+// thick damage, it would ring on far over full scale.
+inline fn Crossover.flush(edit self, is_near_thick: [Bool; lanes]) {
   for lane in 0..lanes {
-    @band_state[lane] = if @band_state[lane].abs() < 1e-12 { 0.0 } else { @band_state[lane] }
-    @low_state[lane] = if @low_state[lane].abs() < 1e-12 { 0.0 } else { @low_state[lane] }
+    least: F32 = if is_near_thick[lane] { F32.infinity() } else { 1e-12 }
+    @band_state[lane] = if @band_state[lane].abs() < least { 0.0 } else { @band_state[lane] }
+    @low_state[lane] = if @low_state[lane].abs() < least { 0.0 } else { @low_state[lane] }
   }
-}
-
-// After corrupt data, a lane would ring on far over full scale.
-inline fn Crossover.reset(edit self, lane: Int) {
-  (@band_state[lane], @low_state[lane]) = (0.0, 0.0)
 }
 
 pub type Bank {
   lower: Crossover,
   upper: Crossover,
   previous: Row = [0.0; lanes],  // The last sample, if it's loud enough to be clipped.
-  damage: DamageFinder = DamageFinder(),
-  thick: u16 = 0,  // The lanes where damage has come thick in this frame.
+  pub readonly damage: DamageFinder = DamageFinder(),
   measures: Measures = Measures {},
 }
 
@@ -109,13 +99,7 @@ pub inline fn Bank.feed(edit self, tracks: [List<F32>], from: Size, to: Size) {
     for lane in 0..lanes { @damage.skip(lane, to - from) }
   } else {
     for lane, track in tracks {
-      count = track[from..to].count(sample => not blocks.is_sound(sample))
-      @measures.damaged[lane] += F32(count)
-      if count == 0 {
-        @damage.skip(lane, to - from)
-      } else if @damage.read(lane, track[from..to]) {
-        @thick |= u16(1) << lane
-      }
+      @measures.damaged[lane] += F32(@damage.read(lane, track[from..to]))
     }
 
     cleaned = tracks.map(track => track[from..to].map(blocks.cleaned))
@@ -263,16 +247,9 @@ inline fn Measures.add_upper(edit self, edit upper: Crossover, rests: Row) {
 
 // Returns what's been measured since the last call, and starts again.
 pub inline fn Bank.end_frame(edit self) -> Measures {
-  @lower.flush()
-  @upper.flush()
-  @measures.corrupt |= @thick
-  if @measures.corrupt != 0 {
-    for lane in 0..lanes {
-      if not @measures.is_corrupt(lane) { continue }
-      @lower.reset(lane)
-      @upper.reset(lane)
-    }
-  }
-
-  replace(edit @measures, Measures { corrupt: replace(edit @thick, 0) })
+  @damage.end_frame()
+  is_near_thick = @damage.near_thick(0)
+  @lower.flush(is_near_thick)
+  @upper.flush(is_near_thick)
+  replace(edit @measures, Measures {})
 }

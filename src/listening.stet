@@ -156,7 +156,7 @@ simd fn Group.read_frame(edit self, timeline: Timeline) {
     @meter = Meter()
   }
 
-  readings = @detector.read(measures, is_silent)
+  readings = @detector.read(measures, is_silent, @bank.damage.near_thick(@silences.held))
   for lane in 0..@logs.size { @logs[lane].push(readings[lane], timeline) }
 }
 

@@ -1,7 +1,7 @@
 // What the detector makes of one frame of one track.
 
 pub type Phase =
-  | dead  // There's no signal, or just a recorder's hiss or corrupt data.
+  | dead  // There's no signal, or just a recorder's hiss or thick damage.
   | quiet
   | onset  // This may be the start of speech, but hasn't lasted long enough to be trusted.
   | speech

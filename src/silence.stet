@@ -32,7 +32,7 @@ pub type SilenceFinder {
   window: WindowSize,
   frames: [Measures; longest_window] = [Measures {}; longest_window],
   oldest: Size = 0,
-  held: Size = 0,
+  pub readonly held: Size = 0,
   silent_frames: [i32; lanes] = [0; lanes],  // How many of them are known to be silent.
 }
 
@@ -72,7 +72,7 @@ pub inline fn SilenceFinder.push(edit self, measures: Measures) {
 }
 
 // Gives up the oldest frame, and says in which lanes it's silent. That's only settled once the
-// window is full, or the scene has ended. By then it's also known where the frame is corrupt.
+// window is full, or the scene has ended.
 pub inline fn SilenceFinder.pop(edit self) -> (Measures, [Bool; lanes]) {
   require not @is_empty()
 
@@ -82,8 +82,7 @@ pub inline fn SilenceFinder.pop(edit self) -> (Measures, [Bool; lanes]) {
     @silent_frames[lane] = max(@silent_frames[lane], 1) - 1
   }
 
-  var measures = copy @frame(0)
-  if @held > 1 { measures.corrupt |= @frame(1).corrupt }
+  measures = @frame(0)
   (@oldest, @held) = ((@oldest + 1) % longest_window, @held - 1)
   (measures, is_silent)
 }
