@@ -5,7 +5,6 @@ import ./books { Book }
 import ./failures { Failures }
 import ./metering { FineLevel, frames_in_a_spell }
 import ./pages { has_slot, mask_of, page_size }
-import ./rustles { Hidden }
 import ./sets { Frames, Points }
 import ./timeline { Timeline }
 
@@ -14,8 +13,13 @@ const rustle_margin = 280ms
 
 pub const spells_in_a_page = page_size / frames_in_a_spell
 
-// What a background is made from. The `loud` frames are too loud to be the room.
-pub data PageNotes { spells: [FineLevel; spells_in_a_page], hidden: Hidden, loud: u64 }
+// What a background is made from, besides the phases.
+pub data PageNotes {
+  spells: [FineLevel; spells_in_a_page],
+  loud: u64,  // The frames that are too loud to be the room.
+  masked_rustle: u64,
+  long_rustle: u64,
+}
 
 // `levels` has one for each spell, unless the track has a rustle or a fault there.
 pub type Background {
@@ -32,12 +36,12 @@ pub fn Background.new(
   timeline: Timeline,
 ) -> Background {
   rustle = Frames.by_page(timeline, page => {
-    (book.page(page).rustle() & notes[page].loud) | notes[page].hidden.masked
+    (book.page(page).rustle() & notes[page].loud) | notes[page].masked_rustle
   })
 
-  // Bleed can make a lasting rustle seem loud, so that only counts where it's heard alone.
+  // Bleed can make a long rustle seem loud, so that only counts where it's heard alone.
   soft_rustle = Frames.by_page(timeline, page => {
-    (book.page(page).rustle() | notes[page].hidden.lasting) & ~rustle.page(page)
+    (book.page(page).rustle() | notes[page].long_rustle) & ~rustle.page(page)
   })
 
   (faulty, no_filling) = (failures.no_measuring(), failures.no_filling())

@@ -128,8 +128,11 @@ fn sounds_of(stretches: [Stretch], tolerance: Tolerance) -> List<Sound> {
   ended + going
 }
 
-// Ends the track, marks its hums in its book, and returns their passages.
-pub fn HumFinder.finish(take self, edit book: Book, timeline: Timeline) -> List<Fault> {
+// A track's stretches, once it's known which of them are hums.
+pub type Hums { track: Size, stretches: List<Stretch> }
+
+// Ends the track.
+pub fn HumFinder.finish(take self, timeline: Timeline) -> Hums {
   @end_run(timeline)
   for sound in sounds_of(@stretches, strict) {
     if sound.members.sum(i => @stretches[i].size()) >= timeline.frames_in(shortest_hum) {
@@ -145,18 +148,26 @@ pub fn HumFinder.finish(take self, edit book: Book, timeline: Timeline) -> List<
     }
   }
 
-  var faults = List<Fault>()
+  Hums { track: @track, stretches: take @stretches }
+}
+
+pub fn Hums.faults(self, timeline: Timeline) -> List<Fault> {
+  @passages(timeline).map(((first, end)) => {
+    (from, to) = (first * timeline.frame_size(), min(end * timeline.frame_size(), timeline.length))
+    Fault { track: @track, kind: :noisy, from, to }
+  })
+}
+
+// A hum passes for a vowel until the noise estimate has caught up with it. This marks it as rustle,
+// so that only speech over it opens the microphone.
+pub fn Hums.mark_in(self, edit book: Book, timeline: Timeline) {
   for (first, end) in @passages(timeline) {
     mark_passage(edit book, @stretches[@count_before(first)..@count_before(end)], timeline)
-    (from, to) = (first * timeline.frame_size(), min(end * timeline.frame_size(), timeline.length))
-    faults.push(Fault { track: @track, kind: :noisy, from, to })
   }
-
-  faults
 }
 
 // Returns the frames where each passage starts and ends.
-fn HumFinder.passages(self, timeline: Timeline) -> List<(Size, Size)> {
+fn Hums.passages(self, timeline: Timeline) -> List<(Size, Size)> {
   var passages = List<(Size, Size)>()
   for stretch in @stretches {
     if not stretch.is_hum { continue }
@@ -172,12 +183,11 @@ fn HumFinder.passages(self, timeline: Timeline) -> List<(Size, Size)> {
   passages
 }
 
-fn HumFinder.count_before(self, frame: Size) -> Int {
+fn Hums.count_before(self, frame: Size) -> Int {
   @stretches.partition_point(stretch => stretch.first < frame)
 }
 
-// A hum passes for a vowel until the noise estimate has caught up with it. This marks it as rustle,
-// so that only speech over it opens the microphone. A passage starts with a stretch of a hum.
+// A passage starts with a stretch of a hum.
 fn mark_passage(edit book: Book, stretches: [Stretch], timeline: Timeline) {
   (margin, edge) = (timeline.frames_in(settling), timeline.frames_in(shortest_stretch))
   var ceiling = 0
@@ -208,11 +218,11 @@ fn ceiling_of(book: Book, first: Size, end: Size) -> Int {
   Int(lowest) + voice_margin
 }
 
-// Marks these frames, apart from those whose voice band is over the ceiling.
+// Marks these frames, apart from those that are dead or whose voice band is over the ceiling.
 fn mark_as_rustle(edit book: Book, first: Size, end: Size, ceiling: Int = Int.max_value()) {
   for i in first / page_size..end.ceil_div(page_size) {
     edit page = book.page(i)
     soft = bitmask_x64(slot => page.levels[slot] <= ceiling)
-    page.mark_as_rustle(soft & mask_of(first - i * page_size, end - i * page_size))
+    page.relabel(soft & ~page.dead() & mask_of(first - i * page_size, end - i * page_size), :rustle)
   }
 }

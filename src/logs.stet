@@ -3,15 +3,15 @@
 import masks
 import ./backgrounds { PageNotes, spells_in_a_page }
 import ./books { Book }
+import ./corrections { Unheard, correct }
 import ./faults { Fault, FaultFinder }
 import ./hums { HumFinder }
 import ./metering { FineLevel, frames_in_a_spell }
-import ./pages { Page, Slot, page_size, with_frames_before }
+import ./pages { Page, Slot, page_size }
 import ./readings {
   Reading, loudness_of, noise_of, phase_code, reading_of, symptom_code_of, symptom_of,
 }
 import ./rustles { RustleFinder, loudest_room }
-import ./starts { discount_first_noise }
 import ./timeline { Timeline }
 
 // `latest` has the last reading of the last page, and then the `waiting` ones that came after it.
@@ -21,6 +21,7 @@ pub type TrackLog {
   spells: [FineLevel; spells_in_a_page] = [0; spells_in_a_page],
   book: Book = Book(),
   notes: List<PageNotes> = [],
+  unheard: List<Unheard> = [],
   rustles: RustleFinder = RustleFinder(),
   finder: FaultFinder,
   hums: HumFinder,
@@ -55,25 +56,16 @@ simd fn TrackLog.turn_page(edit self, size: Size, timeline: Timeline) {
     @hums.read(@latest[slot + 1], @book.size * page_size + slot, timeline)
   }
 
+  hidden = @rustles.read(@latest[1..], size, timeline)
+  @unheard.push(Unheard { rustle: hidden.alone, vowels: hidden.vowels })
   @notes.push(PageNotes {
     spells: @spells,
-    hidden: @rustles.read(@latest[1..], size, timeline),
+    masked_rustle: hidden.masked,
+    long_rustle: hidden.lasting,
     loud: masks.bitmask_x64(i => loudness_of(@latest[i + 1]) > loudest_room),
   })
 
-  // A line's first consonant sounds like a rustle until the vowel comes, so it's marked as the
-  // onset afterward. Otherwise the actor's own microphone would seem to be rustling just as the
-  // others began to hear speech, and they'd be opened in its place.
-  var page = Page(@latest)
-  if page.speech() != 0 {
-    longest = timeline.frames_in(180ms)
-    page.mark_as_onset(with_frames_before(page.speech(), 0, longest))
-    if @book.size > 0 {
-      @book.page(@book.size - 1).mark_as_onset(with_frames_before(0, page.speech(), longest))
-    }
-  }
-
-  @book.push(page)
+  @book.push(Page(@latest))
   @latest[0] = @latest[page_size]
   @waiting = 0
 }
@@ -88,15 +80,8 @@ pub fn TrackLog.finish(take self, timeline: Timeline) -> (Book, List<PageNotes>,
     @turn_page(@waiting, timeline)
   }
 
-  // A hidden rustle is only marked now, so that it isn't taken for a line's first consonant. A
-  // hidden vowel counts as an onset, or its bleed would pass for another actor's voice.
-  for page, notes in @notes {
-    @book.page(page).mark_as_rustle(notes.hidden.alone | notes.hidden.vowels)
-    @book.page(page).mark_as_onset(notes.hidden.vowels)
-  }
-
-  discount_first_noise(edit @book, timeline)
   @finder.change_to(none, timeline.frame_count(), timeline)
-  hums = (take @hums).finish(edit @book, timeline)
-  (take @book, take @notes, @finder.faults(timeline) + hums)
+  hums = (take @hums).finish(timeline)
+  correct(edit @book, @unheard, hums, timeline)
+  (take @book, take @notes, @finder.faults(timeline) + hums.faults(timeline))
 }

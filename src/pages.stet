@@ -134,25 +134,13 @@ pub inline fn Page.trim(edit self, steps: i8) {
   }
 }
 
-// Turns any rustle among these frames into an onset.
-pub fn Page.mark_as_onset(edit self, frames: u64) {
-  marked = frames & @rustle()
-  @voiced |= marked
-  @speech_or_rustle &= ~marked
+// Gives these frames another phase.
+pub inline fn Page.relabel(edit self, frames: u64, phase: Phase) {
+  @voiced = with_frames_set(@voiced, frames, phase is :onset | :speech | :trailing)
+  @speech_or_rustle = with_frames_set(@speech_or_rustle, frames, phase is :speech | :rustle)
+  @trailing_or_dead = with_frames_set(@trailing_or_dead, frames, phase is :trailing | :dead)
 }
 
-// Turns any voice among these frames into quiet.
-pub fn Page.mark_as_quiet(edit self, frames: u64) {
-  marked = frames & @voiced
-  @voiced &= ~marked
-  @speech_or_rustle &= ~marked
-  @trailing_or_dead &= ~marked
-}
-
-// Turns these frames into rustle, unless they're dead.
-pub fn Page.mark_as_rustle(edit self, frames: u64) {
-  marked = frames & ~@dead()
-  @voiced &= ~marked
-  @speech_or_rustle |= marked
-  @trailing_or_dead &= ~marked
+inline fn with_frames_set(mask: u64, frames: u64, is_set: Bool) -> u64 {
+  if is_set { mask | frames } else { mask & ~frames }
 }

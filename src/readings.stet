@@ -1,4 +1,5 @@
-// What the detector makes of one frame of one track.
+// What the detector makes of one frame of one track. Some phases are changed once the track has
+// ended, in src/corrections.stet.
 
 pub type Phase =
   | dead  // There's no signal, or just a recorder's hiss or thick damage.
@@ -6,6 +7,7 @@ pub type Phase =
   | onset  // This may be the start of speech, but hasn't lasted long enough to be trusted.
   | speech
   | trailing  // Speech has just stopped, so a hiss is taken for a consonant.
+  // Clothes or a knock. A hum is given this phase too, since it's kept out in the same way.
   | rustle
 
 // A way in which a microphone can fail.

@@ -29,7 +29,7 @@ pub fn discount_first_noise(edit book: Book, timeline: Timeline) {
   for i in 0..end.ceil_div(page_size) {
     edit page = book.page(i)
     soft = bitmask_x64(slot => page.levels[slot] <= floor + voice_margin)
-    page.mark_as_quiet(soft & mask_of(0, end - i * page_size))
+    page.relabel(page.voiced & soft & mask_of(0, end - i * page_size), :quiet)
   }
 }
 
