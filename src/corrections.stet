@@ -13,6 +13,8 @@
 import ./books { Book }
 import ./hums { Hums }
 import ./pages { with_frames_before }
+import ./rustles { Rise }
+import ./sounds { Sounds }
 import ./starts { discount_first_noise }
 import ./timeline { Timeline }
 
@@ -22,7 +24,15 @@ import ./timeline { Timeline }
 const longest_consonant = 180ms
 
 // The frames of a page that only passed for quiet because the noise estimate had been drawn up.
-pub data Unheard { rustle: u64, vowels: u64 }
+pub type Unheard { rustle: u64, vowels: u64 }
+
+// Near a line, that may be its soft vowels, so only what's well clear of one is taken for rustle.
+pub inline fn Unheard.new(sounds: Sounds, rise: Rise) -> Unheard {
+  Unheard {
+    rustle: sounds.quiet & rise.by_rustle & ~rise.by_line,
+    vowels: sounds.quiet & rise.by_line & sounds.over_noise & ~sounds.hiss,
+  }
+}
 
 // `unheard` has one for each page.
 pub fn correct(edit book: Book, unheard: [Unheard], hums: Hums, timeline: Timeline) {

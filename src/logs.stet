@@ -8,10 +8,9 @@ import ./faults { Fault, FaultFinder }
 import ./hums { HumFinder }
 import ./metering { FineLevel, frames_in_a_spell }
 import ./pages { Page, Slot, page_size }
-import ./readings {
-  Reading, loudness_of, noise_of, phase_code, reading_of, symptom_code_of, symptom_of,
-}
-import ./rustles { RustleFinder, loudest_room }
+import ./readings { Reading, noise_of, phase_code, reading_of, symptom_code_of, symptom_of }
+import ./rustles { LongRustleFinder, MaskedRustleFinder }
+import ./sounds { Sounds }
 import ./timeline { Timeline }
 
 // `latest` has the last reading of the last page, and then the `waiting` ones that came after it.
@@ -22,7 +21,8 @@ pub type TrackLog {
   book: Book = Book(),
   notes: List<PageNotes> = [],
   unheard: List<Unheard> = [],
-  rustles: RustleFinder = RustleFinder(),
+  long_rustles: LongRustleFinder = LongRustleFinder(),
+  masked_rustles: MaskedRustleFinder = MaskedRustleFinder(),
   finder: FaultFinder,
   hums: HumFinder,
 }
@@ -56,13 +56,14 @@ simd fn TrackLog.turn_page(edit self, size: Size, timeline: Timeline) {
     @hums.read(@latest[slot + 1], @book.size * page_size + slot, timeline)
   }
 
-  hidden = @rustles.read(@latest[1..], size, timeline)
-  @unheard.push(Unheard { rustle: hidden.alone, vowels: hidden.vowels })
+  sounds = Sounds(@latest[1..])
+  rise = @long_rustles.read(@latest[1..=size], sounds, timeline)
+  @unheard.push(Unheard(sounds, rise))
   @notes.push(PageNotes {
     spells: @spells,
-    masked_rustle: hidden.masked,
-    long_rustle: hidden.lasting,
-    loud: masks.bitmask_x64(i => loudness_of(@latest[i + 1]) > loudest_room),
+    loud: sounds.loud,
+    masked_rustle: @masked_rustles.read(@latest[1..], sounds),
+    long_rustle: rise.by_rustle,
   })
 
   @book.push(Page(@latest))
