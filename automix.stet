@@ -140,6 +140,7 @@ pub fn plan(
 
   curves = planning.plan(scene, edits, settings, balance, depth)
   proof rules.curves_keep_within_their_total(curves)
+  proof rules.set_gains_obey_the_edits(curves, edits)
   curves
 }
 

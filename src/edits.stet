@@ -242,11 +242,6 @@ internal fn Edits.layout(self, timeline: Timeline, track_count: Size) -> Layout 
   claim succeeds == @make_sense(timeline, track_count)
   claim never fails :over_total(_)
   claim if succeeds { result.shows(timeline, @overrides, @mutes) }
-  claim if succeeds {
-    every mute in @mutes { is_muted(result, timeline, mute) }
-  }
-
-  claim if succeeds { follows(result, timeline, @overrides, @mutes) }
 
   var layout = Layout { pages: List.filled(timeline.point_page_count(), List()) }
   for i, override in @overrides {
@@ -269,7 +264,6 @@ internal fn Edits.layout(self, timeline: Timeline, track_count: Size) -> Layout 
     layout.lay_mute(timeline, mute)
   }
 
-  proof shown_overrides_are_followed(layout, timeline, @overrides, @mutes)
   layout
 }
 
@@ -280,12 +274,6 @@ pub spec fn Layout.shows(self, timeline: Timeline, overrides: [Override], mutes:
       @mutes(point, track) == mutes_point(mutes, timeline, point, track)
         and @drawn(point, track) == last_drawn(overrides, timeline, point, track)
     }
-  }
-}
-
-pub spec fn is_muted(layout: Layout, timeline: Timeline, mute: Mute) -> Bool {
-  every point in 0..timeline.point_count() {
-    if mute.reaches(timeline, point) { layout.control(point, mute.track) is :muted }
   }
 }
 
@@ -318,22 +306,6 @@ pub spec fn is_on_curve(gain: Int, points: [Point], sample: Int) -> Bool {
         gain == (a.gain * (b.at - sample) + b.gain * (sample - a.at)) / (b.at - a.at)
       }
     }
-}
-
-pub spec fn follows(
-  layout: Layout,
-  timeline: Timeline,
-  overrides: [Override],
-  mutes: [Mute],
-) -> Bool {
-  every i in 0..overrides.size {
-    every point in 0..timeline.point_count() {
-      if decides(overrides, mutes, i, timeline, point) {
-        layout.control(point, overrides[i].track) is :overridden(gain)
-          and is_on_curve(gain, overrides[i].points, point * timeline.frame_size())
-      }
-    }
-  }
 }
 
 fn Layout.lay_mute(edit self, timeline: Timeline, mute: Mute) fails EditError {

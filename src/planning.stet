@@ -6,10 +6,7 @@ import ./choices { Choice }
 import ./choosing { Chooser }
 import ./curves { Curves }
 import ./drafts { Draft, listed_gain }
-import ./edits {
-  EditError, Edits, Layout, Override, Strip, decides, is_in_order, is_on_curve, last_drawn,
-  strip_of,
-}
+import ./edits { EditError, Edits, Layout, Override, Strip, is_in_order, last_drawn, strip_of }
 import ./figures { figures_of }
 import ./filling { Filler }
 import ./listening { Scene }
@@ -50,30 +47,6 @@ pub fn plan(
   }
 
   claim if succeeds { rules.have_set_gains(result, edits) }
-
-  // A muted track has no gain at either end of any frame that holds one of its muted samples.
-  claim if succeeds {
-    every mute in edits.mutes {
-      every point in 0..result.rows.size {
-        if mute.reaches(scene.timeline, point) { result.rows[point][mute.track] == 0 }
-      }
-    }
-  }
-
-  // An override sets the gain, wherever no mute or later override does.
-  claim if succeeds {
-    every i, override in edits.overrides {
-      every point in 0..result.rows.size {
-        if decides(edits.overrides, edits.mutes, i, scene.timeline, point) {
-          is_on_curve(
-            result.rows[point][override.track],
-            override.points,
-            point * scene.timeline.frame_size(),
-          )
-        }
-      }
-    }
-  }
 
   (timeline, track_count) = (scene.timeline, scene.books.size)
   layout = edits.layout(timeline, track_count)
@@ -132,7 +105,7 @@ pub fn plan(
 
   curves = draft.curves(timeline)
 
-  // The claims on mutes and overrides follow from this.
+  // That the engineer's gains are set follows from this.
   prove every point, row in curves.rows {
     every track, gain in row { obeys(gain, layout.control(point, track)) }
   }

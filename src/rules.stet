@@ -2,7 +2,7 @@
 // and `mix` are made of these.
 
 import ./curves { Curves }
-import ./edits { Edits, decides, is_on_curve, touches }
+import ./edits { Edits, decider_is_drawn_last, decides, is_on_curve, touches }
 import ./sharing { Gain }
 
 // At every sample, the gains add up to no more than the total.
@@ -39,6 +39,29 @@ pub spec fn have_set_gains(curves: Curves, edits: Edits) -> Bool {
     every track, gain in row {
       if edits.gain_at(curves.timeline, point, track) is some(set) { gain == set }
     }
+  }
+}
+
+// Curves that have the engineer's gains obey each mute and override.
+pub proof fn set_gains_obey_the_edits(curves: Curves, edits: Edits) {
+  require have_set_gains(curves, edits), edits.make_sense(curves.timeline, curves.track_count)
+
+  claim silence_mutes(curves, edits) and follow_overrides(curves, edits)
+
+  prove every mute in edits.mutes {
+    every point, row in curves.rows {
+      if mute.reaches(curves.timeline, point) { row[mute.track] == 0 }
+    }
+  }
+
+  prove every i, override in edits.overrides {
+    every point, row in curves.rows {
+      if decides(edits.overrides, edits.mutes, i, curves.timeline, point) {
+        is_on_curve(row[override.track], override.points, point * curves.timeline.frame_size())
+      }
+    }
+  } by {
+    decider_is_drawn_last(edits.overrides, edits.mutes, i, curves.timeline, point)
   }
 }
 

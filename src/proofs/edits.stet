@@ -84,27 +84,3 @@ pub proof fn decider_is_drawn_last(
     decider_is_drawn_last(overrides[..overrides.size - 1], mutes, i, timeline, point)
   }
 }
-
-proof fn shown_overrides_are_followed(
-  layout: Layout,
-  timeline: Timeline,
-  overrides: [Override],
-  mutes: [Mute],
-) {
-  require layout.shows(timeline, overrides, mutes)
-  require every override in overrides { is_drawable(override.points) }
-
-  claim follows(layout, timeline, overrides, mutes)
-
-  prove every i in 0..overrides.size {
-    every point in 0..timeline.point_count() {
-      if decides(overrides, mutes, i, timeline, point) {
-        not layout.mutes(point, overrides[i].track)
-          and layout.drawn(point, overrides[i].track) is some(gain)
-          and is_on_curve(gain, overrides[i].points, point * timeline.frame_size())
-      }
-    }
-  } by {
-    decider_is_drawn_last(overrides, mutes, i, timeline, point)
-  }
-}
