@@ -1,6 +1,6 @@
 // What's chosen for the microphones at one point.
 
-import ./edits { Strip, strip_of }
+import ./layouts { Strip, strip_of }
 import ./pages { Slot }
 import ./sharing { Control, Gain, Wish, is_rising }
 

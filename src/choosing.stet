@@ -8,10 +8,10 @@ part proofs/choosing
 
 import ./choices { Choice }
 import ./detector { warm_up }
-import ./edits { Layout, Strip, is_in_order, strip_of }
 import ./fades { fade_in, fade_out }
 import ./filling { Filler, Part }
 import ./judging { Judge, Verdict }
+import ./layouts { Layout, Strip, is_in_order, strip_of }
 import ./listening { Scene }
 import ./pages {
   Slot, has_slot, mask_from, mask_of, page_size, with_frames_after, with_frames_before,

@@ -4,8 +4,8 @@
 
 import ./backgrounds { room_sounds }
 import ./choices { Choice }
-import ./edits { Layout }
 import ./fades { fade_in, fade_out }
+import ./layouts { Layout }
 import ./listening { Scene }
 import ./pages { Slot, edges, has_slot, with_frames_after, with_frames_before }
 import ./resting { Need, Rester }

@@ -6,9 +6,10 @@ import ./choices { Choice }
 import ./choosing { Chooser }
 import ./curves { Curves }
 import ./drafts { Draft, listed_gain }
-import ./edits { EditError, Edits, Layout, Override, Strip, is_in_order, last_drawn, strip_of }
+import ./edits { EditError, Edits, Override, last_drawn }
 import ./figures { figures_of }
 import ./filling { Filler }
+import ./layouts { Layout, Strip, is_in_order, strip_of }
 import ./listening { Scene }
 import ./pages { Slot, page_size }
 import ./resting { Depth, Rester }
@@ -49,7 +50,7 @@ pub fn plan(
   claim if succeeds { rules.have_set_gains(result, edits) }
 
   (timeline, track_count) = (scene.timeline, scene.books.size)
-  layout = edits.layout(timeline, track_count)
+  layout = Layout(edits, timeline, track_count)
   var chooser = chooser_for(
     scene,
     layout,

@@ -3,7 +3,7 @@ const five_frames = Timeline { sample_rate: 8000, length: 300 }
 
 // Describes the second of two tracks at each point, after checking that the first is left alone.
 fn laid_out(edits: Edits) -> Text {
-  layout = edits.layout(five_frames, 2)
+  layout = Layout(edits, five_frames, 2)
   rows = List.filled_by(6, point => [layout.control(point, 0), layout.control(point, 1)])
   if rows.any(row => row[0] is not :automatic) { panic("an edit reached another track") }
   rows
