@@ -17,8 +17,8 @@ import ./pages {
   Slot, has_slot, mask_from, mask_of, page_size, with_frames_after, with_frames_before,
 }
 import ./resting { Rester }
+import ./setups { Setup }
 import ./sharing { Control, Gain, Wish, is_rising }
-import ./trims { Scale }
 
 // A microphone starts to open this long before a vowel is recognized. That covers the consonants
 // before it, and the fade out of the microphone that it takes over from.
@@ -38,8 +38,7 @@ type Microphone {
 }
 
 pub type Chooser {
-  solo_gain: Gain,
-  scales: List<Scale>,  // Each track's trim.
+  setup: Setup,
   lead: Slot,
   hold: Slot,
   first_known_noise: Size,
@@ -62,15 +61,13 @@ pub type Chooser {
 pub fn Chooser.new(
   scene: Scene,
   layout: Layout,
-  solo_gain: Gain,
-  take scales: List<Scale>,
+  take setup: Setup,
   take filler: Filler?,
   take rester: Rester?,
 ) -> Chooser {
   (timeline, track_count) = (scene.timeline, scene.books.size)
   var chooser = Chooser {
-    solo_gain,
-    scales,
+    setup,
     lead: timeline.frames_in(lead_time),
     hold: timeline.frames_in(hold_time),
     first_known_noise: timeline.frames_in(warm_up),
@@ -97,7 +94,7 @@ fn Chooser.look_ahead(edit self, scene: Scene, layout: Layout, page: Size) {
   }
 
   for strip in layout.pages[page] { @muted[strip.track] = strip.muted_frames() }
-  @judge.judge(scene, page, @scales, @muted, edit @coming)
+  @judge.judge(scene, page, @setup.scales, @muted, edit @coming)
   for strip in layout.pages[page] { @muted[strip.track] = 0 }
 }
 
@@ -280,7 +277,9 @@ inline fn Chooser.overridden_power(self) -> F32 {
   var power = F32(0)
   for i, gain in @choice.heard_overrides {
     if gain == 0 { continue }
-    power += (F32(gain) / (F32(max(@solo_gain, 1)) * @scales[@choice.tracks[i]].factor)).powi(2)
+    power += (
+      F32(gain) / (F32(max(@setup.solo_gain, 1)) * @setup.scales[@choice.tracks[i]].factor)
+    ).powi(2)
   }
 
   power
@@ -311,11 +310,11 @@ inline fn Chooser.fade(edit self, slot: Slot, carrier: Size?, overridden_power: 
 // sum.
 inline fn Chooser.wish(edit self, slot: Slot, overridden_power: F32) {
   power = overridden_power + @choice.tracks.sum(track => @microphones[track].weight(slot).powi(2))
-  scale = if power > 0.0 { F32(@solo_gain) / power.sqrt() } else { 0.0 }
+  scale = if power > 0.0 { F32(@setup.solo_gain) / power.sqrt() } else { 0.0 }
   @choice.wishes.clear()
   for track in @choice.tracks {
     wish = (@microphones[track].weight(slot) * scale).round().to_int()
-    @choice.wishes.push(@scales[track].times(Gain(wish else panic("a gain is finite"))))
+    @choice.wishes.push(@setup.scales[track].times(Gain(wish else panic("a gain is finite"))))
   }
 }
 
@@ -412,5 +411,5 @@ inline fn Chooser.near_rustle(self, track: Size) -> u64 {
 inline fn Chooser.noise_of(self, scene: Scene, track: Size, offset: Size) -> Int {
   wanted = max(@page * page_size + offset, @first_known_noise)
   frame = min(wanted, scene.timeline.frame_count() - 1)
-  scene.books[track].page(frame / page_size).noise(frame % page_size) + @scales[track].steps
+  scene.books[track].page(frame / page_size).noise(frame % page_size) + @setup.scales[track].steps
 }

@@ -9,10 +9,10 @@ import ./layouts { Layout }
 import ./listening { Scene }
 import ./pages { Slot, edges, has_slot, with_frames_after, with_frames_before }
 import ./resting { Need, Rester }
-import ./rooms { Noise, unit_noise }
+import ./rooms { Noise, Room }
 import ./sets { Frames, Points }
+import ./setups { Setup }
 import ./sharing { Gain }
-import ./trims { Scale }
 
 // An actor keeps their gain this much longer than their microphone is held open, in case the line
 // ends too softly to be recognized.
@@ -50,12 +50,11 @@ type Source {
   gain: Int = 0,
 }
 
-fn Source.new(excess: F64?, scale: Scale, solo_gain: Gain, total: Gain) -> Source {
-  noise = unit_noise(excess, scale, solo_gain, total)
-  most = Int(scale.alone(solo_gain, total))
+fn Source.new(setup: Setup, room: Room, track: Size) -> Source {
+  (noise, most) = (room.unit_noise(setup, track), Int(setup.alone(track)))
 
   // One that couldn't be measured is the last choice, since it may not really be at the room level.
-  distance = excess.map(each => F32((each.abs() / band).floor())) else F32.infinity()
+  distance = room.excesses[track].map(each => F32((each.abs() / band).floor())) else F32.infinity()
   Source { noise, distance, most, usual: min(whole((1.0 / noise).sqrt()), most) }
 }
 
@@ -77,25 +76,18 @@ pub type Filler {
   pub readonly open: List<Size> = [],  // The tracks that have a gain, or are about to.
 }
 
-// `excesses` has how many dB each track's noise is over the room level, if that's known.
-pub fn Filler.new(
-  scene: Scene,
-  muted: [Frames],
-  excesses: [F64?],
-  scales: [Scale],
-  solo_gain: Gain,
-  total: Gain,
-) -> Filler {
+// `muted` has each track's muted frames.
+pub fn Filler.new(scene: Scene, setup: Setup, room: Room, muted: [Frames]) -> Filler {
   timeline = scene.timeline
-  measured =
-    List.filled_by(scales.size, track => Size(track)).filter(track => excesses[track] is not none)
+  tracks = List.filled_by(setup.track_count(), track => Size(track))
+  measured = tracks.filter(track => room.excesses[track] is not none)
   sounds = room_sounds(scene.backgrounds, measured, muted, timeline)
   Filler {
-    total,
+    total: setup.total,
     fade_in_time: timeline.frames_in(fade_in),
     fall_time: timeline.frames_in(fade_out),
     linger: timeline.frames_in(lingering),
-    sources: List.filled_by(scales.size, i => Source(excesses[i], scales[i], solo_gain, total)),
+    sources: tracks.map(track => Source(setup, room, track)),
     unfit: scene.backgrounds.map(background => background.unfit_points(sounds, timeline)),
   }
 }

@@ -13,11 +13,12 @@ import ./layouts { Layout, Strip, is_in_order, strip_of }
 import ./listening { Scene }
 import ./pages { Slot, page_size }
 import ./resting { Depth, Rester }
-import ./rooms { Evening, errors_of, excesses_of }
+import ./rooms { Evening, Room }
 import ./rules
+import ./setups { Setup }
 import ./sharing { Control, Gain, is_rising, obeys, unity }
 import ./timeline { Timeline }
-import ./trims { Scale, Trim, TrimLevel, all_name_tracks }
+import ./trims { Trim, all_name_tracks }
 
 // The gains never add up to more than `total_gain`. A lone speaker gets `solo_gain`, and n speakers
 // each get that over the square root of n, which keeps the noise steady for as long as the total
@@ -51,14 +52,9 @@ pub fn plan(
 
   (timeline, track_count) = (scene.timeline, scene.books.size)
   layout = Layout(edits, timeline, track_count)
-  var chooser = chooser_for(
-    scene,
-    layout,
-    settings,
-    trims.levels_of(balance.trims, track_count),
-    balance.evening,
-    depth,
-  )
+  setup =
+    Setup(settings.total_gain, settings.solo_gain, trims.levels_of(balance.trims, track_count))
+  var chooser = chooser_for(scene, layout, setup, balance.evening, depth)
   var draft = Draft(track_count, settings.total_gain)
   for page, strips in layout.pages {
     invariant draft.page_count() == page
@@ -117,25 +113,17 @@ pub fn plan(
 fn chooser_for(
   scene: Scene,
   layout: Layout,
-  settings: Settings,
-  levels: [TrimLevel],
+  setup: Setup,
   evening: Evening,
   depth: Depth?,
 ) -> Chooser {
-  Settings { total_gain, solo_gain } = settings
-  scales = levels.map(level => Scale(level))
   heard = List
-    .filled_by(levels.size, track => Size(track))
+    .filled_by(setup.track_count(), track => Size(track))
     .filter(track => not layout.mutes_throughout(track, scene.timeline))
-  muted = layout.muted_frames(scene.timeline, levels.size)
+  muted = layout.muted_frames(scene.timeline, setup.track_count())
   has_mutes = layout.pages.any(strips => strips.any(strip => strip.muted != 0))
   figures = if has_mutes { figures_of(scene, muted) } else { scene.figures }
-  excesses = excesses_of(figures, heard, levels, evening)
-  filler = excesses.map(each => Filler(scene, muted, each, scales, solo_gain, total_gain))
-  rester = depth.map(decibels => {
-    errors = errors_of(figures, heard, levels, evening)
-    Rester(decibels, excesses, errors, scales, solo_gain, total_gain)
-  })
-
-  Chooser(scene, layout, solo_gain, scales, filler, rester)
+  room = Room(figures, heard, setup.trims, evening)
+  filler = if room.is_evened { some(Filler(scene, setup, room, muted)) } else { none }
+  Chooser(scene, layout, setup, filler, depth.map(decibels => Rester(setup, room, decibels)))
 }

@@ -4,9 +4,9 @@
 import ./choices { Choice }
 import ./listening { Scene }
 import ./pages { Slot, edges, has_slot }
-import ./rooms { Noise, power_of, unit_noise }
+import ./rooms { Noise, Room, power_of }
+import ./setups { Setup }
 import ./sharing { Gain, unity }
-import ./trims { Scale }
 
 // How many dB a closed microphone rests under the gain that its actor would get alone.
 pub type Depth = F64 where 12.0 <= it <= 48.0
@@ -40,29 +40,19 @@ pub type Rester {
   pub readonly changes: u64 = 0,  // The points of the page where any rest starts or ends.
 }
 
-// `excesses` is none if the noise isn't evened, and then every microphone counts as being at the
-// room level. `errors` has how many dB off that is, for each that does.
-pub fn Rester.new(
-  depth: Depth,
-  excesses: List<F64?>?,
-  errors: [F64],
-  scales: [Scale],
-  solo_gain: Gain,
-  total: Gain,
-) -> Rester {
-  rests = List.filled_by(scales.size, track => {
-    gain = F64(scales[track].alone(solo_gain, total)) * 10.0.pow(-depth / 20.0)
-    excess = if excesses is some(known) { known[track] } else { none }
+pub fn Rester.new(setup: Setup, room: Room, depth: Depth) -> Rester {
+  rests = List.filled_by(setup.track_count(), track => {
+    gain = F64(setup.alone(track)) * 10.0.pow(-depth / 20.0)
     Rest {
       gain: Gain(gain.round().to_int() else panic("a gain is finite")),
-      noise: unit_noise(excess, scales[track], solo_gain, total),
+      noise: room.unit_noise(setup, track),
     }
   })
 
   Rester {
-    total,
-    least_noise: power_of(-leeway - (errors.min() else 0.0)),
-    most_noise: power_of(leeway - (errors.max() else 0.0)),
+    total: setup.total,
+    least_noise: power_of(-leeway - (room.errors.min() else 0.0)),
+    most_noise: power_of(leeway - (room.errors.max() else 0.0)),
     rests,
   }
 }

@@ -38,8 +38,3 @@ pub inline fn Scale.times(self, gain: Gain) -> Wish {
   if @factor == 1.0 { return gain }
   Wish((F32(gain) * @factor).round().to_int() else panic("a gain is finite"))
 }
-
-// Returns the gain that an actor gets when nobody else is speaking.
-pub fn Scale.alone(self, solo_gain: Gain, total: Gain) -> Gain {
-  Gain(min(Int(@times(solo_gain)), total))
-}
