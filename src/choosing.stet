@@ -9,16 +9,14 @@ part proofs/choosing
 import ./choices { Choice }
 import ./detector { warm_up }
 import ./fades { fade_in, fade_out }
-import ./filling { Filler, Part }
 import ./judging { Judge, Verdict }
 import ./layouts { Layout, Strip, is_in_order, strip_of }
 import ./listening { Scene }
 import ./pages {
-  Slot, has_slot, mask_from, mask_of, page_size, with_frames_after, with_frames_before,
+  Slot, has_slot, mask_of, next_slot, page_size, with_frames_after, with_frames_before,
 }
-import ./resting { Rester }
 import ./setups { Setup }
-import ./sharing { Control, Gain, Wish, is_rising }
+import ./sharing { Gain, Wish, is_rising }
 
 // A microphone starts to open this long before a vowel is recognized. That covers the consonants
 // before it, and the fade out of the microphone that it takes over from.
@@ -41,12 +39,12 @@ pub type Chooser {
   setup: Setup,
   lead: Slot,
   hold: Slot,
+  settled_lead: Slot,  // A crossfade is over this long before the speech.
   first_known_noise: Size,
   step_up: F32,
   step_down: F32,
   judge: Judge,
-  filler: Filler?,  // This is none if the noise needs no evening.
-  rester: Rester?,  // This is none if there's no depth.
+  lists_every_track: Bool,  // Otherwise a choice only lists those that are in play.
   microphones: List<Microphone>,
   coming: List<Verdict>,  // The verdicts on the page after the current one.
   muted: List<u64>,       // Scratch space for the judge.
@@ -55,27 +53,28 @@ pub type Chooser {
   changes: u64 = 0,        // The points where a microphone's masks or its override change.
   holder: Size? = none,    // The microphone that carries the room's noise when nobody is speaking.
   room_noise: Int = -256,  // The holder's noise. It starts low, so that the quietest goes first.
-  pub readonly choice: Choice = Choice {},
+  // For each of the choice's tracks, the gain that it should have if it's automatic and the total
+  // allows.
+  pub readonly wishes: List<Wish> = [],
 }
 
 pub fn Chooser.new(
   scene: Scene,
   layout: Layout,
   take setup: Setup,
-  take filler: Filler?,
-  take rester: Rester?,
+  lists_every_track: Bool,
 ) -> Chooser {
   (timeline, track_count) = (scene.timeline, scene.books.size)
   var chooser = Chooser {
     setup,
     lead: timeline.frames_in(lead_time),
     hold: timeline.frames_in(hold_time),
+    settled_lead: timeline.frames_in(lead_time) - timeline.frames_in(fade_out),
     first_known_noise: timeline.frames_in(warm_up),
     step_up: 1.0 / F32(timeline.frames_in(fade_in)),
     step_down: 1.0 / F32(timeline.frames_in(fade_out)),
     judge: Judge(scene),
-    filler,
-    rester,
+    lists_every_track,
     microphones: List.filled(track_count, Microphone {}),
     coming: List.filled(track_count, Verdict {}),
     muted: List.filled(track_count, 0),
@@ -102,15 +101,13 @@ fn Chooser.look_ahead(edit self, scene: Scene, layout: Layout, page: Size) {
 pub spec fn Chooser.follows(self, strips: [Strip]) -> Bool {
   is_in_order(strips)
     and are_linked(@microphones, strips)
-    and is_rising(@choice.tracks)
-    and every strip in strips {
-      strip.only_changes_at(@changes) and (strip.overridden == 0 or @choice.tracks.has(strip.track))
-    }
+    and every strip in strips { strip.only_changes_at(@changes) }
 }
 
-// Moves on to a page. Call it for each page in turn.
-pub fn Chooser.turn_to(edit self, scene: Scene, layout: Layout, page: Size) {
+// Moves on to a page, and lists the tracks that are in play there. Call it for each page in turn.
+pub fn Chooser.turn_to(edit self, edit choice: Choice, scene: Scene, layout: Layout, page: Size) {
   claim page < layout.pages.size and @follows(layout.pages[page])
+  claim choice.lists_overrides(layout.pages[page])
 
   for track in 0..@microphones.size {
     edit microphone = @microphones[track]
@@ -136,13 +133,12 @@ pub fn Chooser.turn_to(edit self, scene: Scene, layout: Layout, page: Size) {
     changes |= strip.changes()
   }
 
-  is_resting = @rester is not none  // Then every microphone is in play.
-  @choice.tracks.clear()
+  choice.tracks.clear()
   for track in 0..@microphones.size {
     invariant every strip in strips { strip.only_changes_at(changes) }
-    invariant is_rising(@choice.tracks) and every listed in @choice.tracks { listed < track }
+    invariant is_rising(choice.tracks) and every listed in choice.tracks { listed < track }
     invariant every strip in strips {
-      if strip.track < track and strip.overridden != 0 { @choice.tracks.has(strip.track) }
+      if strip.track < track and strip.overridden != 0 { choice.tracks.has(strip.track) }
     }
 
     edit microphone = @microphones[track]
@@ -151,28 +147,23 @@ pub fn Chooser.turn_to(edit self, scene: Scene, layout: Layout, page: Size) {
     changes |= pages.edges(microphone.speaking) | pages.edges(microphone.free)
     is_overridden = microphone.strip is some(i) and strips[i].overridden != 0
     if is_overridden { changes |= pages.edges(microphone.verdict.dead) }
-    if (microphone.speaking != 0) | (microphone.openness > 0.0) | is_overridden | is_resting {
-      @choice.tracks.push(track)
-    }
+    is_open = (microphone.speaking != 0) | (microphone.openness > 0.0)
+    if is_open | is_overridden | @lists_every_track { choice.tracks.push(track) }
   }
 
   (@page, @speaking, @changes) = (page, speaking, changes)
-  if edit @rester is some(rester) {
-    rester.turn_to(scene, page, @microphones.map(each => each.free))
-  }
-
-  if edit @filler is some(filler) {
-    // A crossfade is over this long before the speech.
-    settled = @lead - scene.timeline.frames_in(fade_out)
-    parts = List.filled_by(@microphones.size, track => {
-      microphone = @microphones[track]
-      in_line = microphone.near_speech(@coming[track].speech, settled, @hold)
-      Part { speaking: microphone.speaking, fixed: in_line | ~microphone.free }
-    })
-
-    filler.turn_to(layout, page, parts)
-  }
 }
+
+// Returns the points of the current page where a track is opened for its actor.
+pub inline fn Chooser.speaking_points(self, track: Size) -> u64 { @microphones[track].speaking }
+
+// The same, but only once any crossfade to it is over.
+pub inline fn Chooser.line_points(self, track: Size) -> u64 {
+  @microphones[track].near_speech(@coming[track].speech, @settled_lead, @hold)
+}
+
+// Returns the points of the current page where a track is alive and under automatic control.
+pub inline fn Chooser.free_points(self, track: Size) -> u64 { @microphones[track].free }
 
 // Returns the points from `lead` before the actor's speech to `hold` after it.
 inline fn Microphone.near_speech(self, coming: u64, lead: Slot, hold: Slot) -> u64 {
@@ -181,53 +172,38 @@ inline fn Microphone.near_speech(self, coming: u64, lead: Slot, hold: Slot) -> u
   with_frames_before(speech, coming, lead) | with_frames_after(speech, @earlier_speech, hold)
 }
 
-// Sets `choice` for a point of the current page, and returns the first point that may need another.
-// Call it for that one next. `end` is the number of points in the page.
-pub simd fn Chooser.choose(
+// Sets `wishes`, and all of a choice but its gains, for a point of the current page. Returns the
+// first point that may need others. `end` is the number of points in the page.
+pub inline fn Chooser.choose(
   edit self,
+  edit choice: Choice,
   scene: Scene,
   strips: [Strip],
   slot: Slot,
   end: Size,
 ) -> Size {
   require slot < end <= page_size
-  proved require @follows(strips)
+  proved require @follows(strips), choice.lists_overrides(strips)
 
-  claim slot < result <= end and @follows(strips)
-  claim @choice.has_controls(strips, slot)
+  claim slot < result <= end and @follows(strips) and choice.has_controls(strips, slot)
   claim every strip in strips {
     every later in slot..result { strip.control(later) == strip.control(slot) }
   }
 
   var changes = @changes
-  is_pause = not has_slot(@speaking, slot)
-  carrier = if is_pause { @choose_holder(scene, slot) } else { none }
-  is_rustling = carrier is some(holder) and has_slot(@near_rustle(holder), slot)
-  if carrier is some(holder) {
+  choice.carrier = if has_slot(@speaking, slot) { none } else { @choose_holder(scene, slot) }
+  if choice.carrier is some(holder) {
     // A holder that rustles has to give way as soon as any other microphone is quiet.
-    changes |= if is_rustling { u64.max_value() } else { @near_rustle(holder) }
-    add_track(edit @choice.tracks, holder)
+    near_rustle = @near_rustle(holder)
+    changes |= if has_slot(near_rustle, slot) { u64.max_value() } else { near_rustle }
+    add_track(edit choice.tracks, holder)
   }
 
-  @read_controls(strips, slot)
-  overridden_power = @overridden_power()
-  var is_settled = @fade(slot, carrier, overridden_power)
-  @wish(slot, overridden_power)
-  if @filler is some(filler) {
-    changes |= filler.changes
-    is_settled &= @even(strips, slot, carrier)
-  }
-
-  if @rester is some(rester) {
-    changes |= rester.changes
-    @rest(slot)
-  }
-
-  next = if is_settled {
-    min((changes & mask_from(slot + 1)).trailing_zeros(), end)
-  } else {
-    slot + 1
-  }
+  @read_controls(edit choice, strips, slot)
+  overridden_power = @overridden_power(choice)
+  is_settled = @fade(choice, slot, overridden_power)
+  @wish(choice, slot, overridden_power)
+  next = if is_settled { min(next_slot(changes, slot), end) } else { slot + 1 }
 
   prove every strip in strips {
     every later in slot..next { strip.control(later) == strip.control(slot) }
@@ -235,10 +211,19 @@ pub simd fn Chooser.choose(
     control_holds_between_changes(strip, @changes, slot, next)
   }
 
-  last = next - 1
-  if not is_pause and mask_of(next, next + 1) & @speaking == 0 { @holder = @last_speaker(last) }
-  if carrier is some(holder) and not is_rustling { @room_noise = @noise_of(scene, holder, last) }
   next
+}
+
+// Moves on to `next`, from the point that a choice was made for. Call `choose` for that one next.
+pub inline fn Chooser.keep_until(edit self, choice: Choice, scene: Scene, slot: Slot, next: Size) {
+  claim identical(@microphones, old @microphones) and @changes == old @changes
+
+  last = next - 1
+  is_last_speech = has_slot(@speaking, slot) and mask_of(next, next + 1) & @speaking == 0
+  if is_last_speech { @holder = @last_speaker(choice, last) }
+  if choice.carrier is some(holder) and not has_slot(@near_rustle(holder), slot) {
+    @room_noise = @noise_of(scene, holder, last)
+  }
 }
 
 inline fn add_track(edit tracks: List<Size>, track: Size) {
@@ -252,33 +237,33 @@ inline fn add_track(edit tracks: List<Size>, track: Size) {
 }
 
 // Sets the choice's controls, and how much of each override is heard.
-inline fn Chooser.read_controls(edit self, strips: [Strip], slot: Slot) {
+inline fn Chooser.read_controls(self, edit choice: Choice, strips: [Strip], slot: Slot) {
   proved require is_in_order(strips), are_linked(@microphones, strips)
 
-  claim @choice.tracks == old @choice.tracks and @choice.controls.size == @choice.tracks.size
-  claim every i, track in @choice.tracks {
-    @choice.controls[i] == strip_of(strips, track).control(slot)
+  claim choice.tracks == old choice.tracks and choice.controls.size == choice.tracks.size
+  claim every i, track in choice.tracks {
+    choice.controls[i] == strip_of(strips, track).control(slot)
   }
 
-  @choice.controls.clear()
-  @choice.heard_overrides.clear()
-  for track in @choice.tracks {
+  choice.controls.clear()
+  choice.heard_overrides.clear()
+  for track in choice.tracks {
     microphone = @microphones[track]
     control = if microphone.strip is some(i) { strips[i].control(slot) } else { :automatic }
     is_dead = has_slot(microphone.verdict.dead, slot)
-    @choice.controls.push(control)
-    @choice.heard_overrides.push(if is_dead { 0 } else { control.reserved() })
+    choice.controls.push(control)
+    choice.heard_overrides.push(if is_dead { 0 } else { control.reserved() })
   }
 }
 
 // The overrides let noise through too, which leaves less for the others to carry. Each is measured
 // against its actor's trimmed gain.
-inline fn Chooser.overridden_power(self) -> F32 {
+inline fn Chooser.overridden_power(self, choice: Choice) -> F32 {
   var power = F32(0)
-  for i, gain in @choice.heard_overrides {
+  for i, gain in choice.heard_overrides {
     if gain == 0 { continue }
     power += (
-      F32(gain) / (F32(max(@setup.solo_gain, 1)) * @setup.scales[@choice.tracks[i]].factor)
+      F32(gain) / (F32(max(@setup.solo_gain, 1)) * @setup.scales[choice.tracks[i]].factor)
     ).powi(2)
   }
 
@@ -286,13 +271,13 @@ inline fn Chooser.overridden_power(self) -> F32 {
 }
 
 // Moves each microphone one step toward being open or closed, and says whether all have got there.
-inline fn Chooser.fade(edit self, slot: Slot, carrier: Size?, overridden_power: F32) -> Bool {
+inline fn Chooser.fade(edit self, choice: Choice, slot: Slot, overridden_power: F32) -> Bool {
   claim have_same_strips(@microphones, old @microphones)
 
   var is_settled = true
-  for track in @choice.tracks {
+  for track in choice.tracks {
     edit microphone = @microphones[track]
-    target = if carrier == track {
+    target = if choice.carrier == track {
       max(1.0 - overridden_power, 0.0).sqrt()
     } else {
       F32(Int(has_slot(microphone.speaking, slot)))
@@ -308,47 +293,14 @@ inline fn Chooser.fade(edit self, slot: Slot, carrier: Size?, overridden_power: 
 
 // Separate noises add by their powers, so the noise is steady if the gains' squares have a fixed
 // sum.
-inline fn Chooser.wish(edit self, slot: Slot, overridden_power: F32) {
-  power = overridden_power + @choice.tracks.sum(track => @microphones[track].weight(slot).powi(2))
+inline fn Chooser.wish(edit self, choice: Choice, slot: Slot, overridden_power: F32) {
+  power = overridden_power + choice.tracks.sum(track => @microphones[track].weight(slot).powi(2))
   scale = if power > 0.0 { F32(@setup.solo_gain) / power.sqrt() } else { 0.0 }
-  @choice.wishes.clear()
-  for track in @choice.tracks {
+  @wishes.clear()
+  for track in choice.tracks {
     wish = (@microphones[track].weight(slot) * scale).round().to_int()
-    @choice.wishes.push(@setup.scales[track].times(Gain(wish else panic("a gain is finite"))))
+    @wishes.push(@setup.scales[track].times(Gain(wish else panic("a gain is finite"))))
   }
-}
-
-// Replaces the wishes with ones that even out the noise, and says whether those have settled. They
-// fit in the total, so they're granted in full.
-fn Chooser.even(edit self, strips: [Strip], slot: Slot, carrier: Size?) -> Bool {
-  proved require is_in_order(strips), are_linked(@microphones, strips), is_rising(@choice.tracks)
-  proved require @choice.has_controls(strips, slot)
-
-  claim @choice.has_controls(strips, slot)
-  claim every listed in old @choice.tracks { @choice.tracks.has(listed) }
-
-  edit filler = @filler else return true
-
-  // If the overrides come to more than the total, the plan is about to be refused.
-  gains = sharing.share(@choice.wishes, @choice.controls, filler.total) else return true
-  is_settled = filler.step(slot, @choice, gains, carrier, @rester)
-  for track in filler.open { add_track(edit @choice.tracks, track) }
-  @choice.wishes.clear()
-  for track in @choice.tracks { @choice.wishes.push(filler.gain(track)) }
-  @read_controls(strips, slot)
-  is_settled
-}
-
-// Replaces the wishes with ones that have the closed microphones at rest. They fit in the total, so
-// they're granted in full.
-fn Chooser.rest(edit self, slot: Slot) {
-  rester = @rester else return
-
-  // If the overrides come to more than the total, the plan is about to be refused.
-  gains = sharing.share(@choice.wishes, @choice.controls, rester.total) else return
-  noise = if @filler is some(filler) { filler.noise() } else { rester.noise(@choice, gains) }
-
-  @choice.wishes = rester.raise(slot, gains, noise).map(gain => Wish(gain))
 }
 
 inline fn Microphone.weight(self, slot: Slot) -> F32 {
@@ -357,10 +309,10 @@ inline fn Microphone.weight(self, slot: Slot) -> F32 {
 
 // Of the free microphones whose actors are speaking at a point, returns the one with the latest
 // speech that the lead can see.
-fn Chooser.last_speaker(self, slot: Slot) -> Size? {
+fn Chooser.last_speaker(self, choice: Choice, slot: Slot) -> Size? {
   seen = slot + @lead + 1
   var speaker: Size? = none, latest = 0
-  for track in @choice.tracks {
+  for track in choice.tracks {
     microphone = @microphones[track]
     if not has_slot(microphone.speaking & microphone.free, slot) { continue }
 

@@ -5,12 +5,12 @@
 import ./backgrounds { room_sounds }
 import ./choices { Choice }
 import ./fades { fade_in, fade_out }
-import ./layouts { Layout }
+import ./layouts { Layout, Strip, is_in_order }
 import ./listening { Scene }
 import ./pages { Slot, edges, has_slot, with_frames_after, with_frames_before }
 import ./resting { Need, Rester }
 import ./rooms { Noise, Room }
-import ./sets { Frames, Points }
+import ./sets { Points }
 import ./setups { Setup }
 import ./sharing { Gain }
 
@@ -63,7 +63,6 @@ inline fn whole(x: F32) -> Int { x.round().to_int() else panic("a gain is finite
 inline fn Source.noise_at(self, gain: Int) -> F32 { F32(gain * gain) * @noise }
 
 pub type Filler {
-  pub readonly total: Gain,
   rise_time: Slot = 1,  // The scene's first point has no fade.
   fade_in_time: Slot,
   fall_time: Slot,
@@ -71,19 +70,19 @@ pub type Filler {
   sources: List<Source>,
   unfit: List<Points>,  // Where each track can't fill.
   any_fit: u64 = 0,
+  lifts: List<Size> = [],  // Scratch space for a fade.
   overridden_noise: F32 = 0.0,
-  pub readonly changes: u64 = 0,       // The points of the page where any mask changes.
-  pub readonly open: List<Size> = [],  // The tracks that have a gain, or are about to.
+  pub readonly changes: u64 = 0,  // The points of the page where any mask changes.
+  open: List<Size> = [],          // The tracks that have a gain, or are about to.
 }
 
-// `muted` has each track's muted frames.
-pub fn Filler.new(scene: Scene, setup: Setup, room: Room, muted: [Frames]) -> Filler {
+pub fn Filler.new(scene: Scene, layout: Layout, setup: Setup, room: Room) -> Filler {
   timeline = scene.timeline
   tracks = List.filled_by(setup.track_count(), track => Size(track))
   measured = tracks.filter(track => room.excesses[track] is not none)
+  muted = layout.muted_frames(timeline, tracks.size)
   sounds = room_sounds(scene.backgrounds, measured, muted, timeline)
   Filler {
-    total: setup.total,
     fade_in_time: timeline.frames_in(fade_in),
     fall_time: timeline.frames_in(fade_out),
     linger: timeline.frames_in(lingering),
@@ -91,8 +90,6 @@ pub fn Filler.new(scene: Scene, setup: Setup, room: Room, muted: [Frames]) -> Fi
     unfit: scene.backgrounds.map(background => background.unfit_points(sounds, timeline)),
   }
 }
-
-pub fn Filler.gain(self, track: Size) -> Gain { Gain(@sources[track].gain) }
 
 // Returns the noise that there will be once any fade is over.
 pub fn Filler.noise(self) -> Noise {
@@ -145,20 +142,34 @@ pub simd fn Filler.turn_to(edit self, layout: Layout, page: Size, parts: [Part])
   }
 }
 
-// Moves on to a point, and says whether the gains are the same as at the last. `gains` has what
-// the choice's tracks would have without evening, and `carrier` is the one that would carry a
-// pause.
+// Evens out the choice for the next point, and says whether its gains are the same as at the last.
 pub simd fn Filler.step(
   edit self,
+  edit choice: Choice,
+  strips: [Strip],
   slot: Slot,
-  choice: Choice,
-  gains: [Gain],
-  carrier: Size?,
+  total: Gain,
   rester: Rester?,
 ) -> Bool {
+  proved require is_in_order(strips), choice.has_controls(strips, slot), choice.fits(total)
+
+  claim choice.has_controls(strips, slot) and choice.fits(total)
+
+  (missing, left) = @keep_actors(choice, slot, total)
+  @choose_fill(slot, missing, left)
+  held_back = if rester is some(resting) { @make_room(resting, slot, left) } else { 0 }
+  for track in @open { choice.include(track, strips, slot) }
+  is_settled = @fade(edit choice, slot, total, held_back)
+  @rise_time = @fade_in_time
+  is_settled
+}
+
+// Sets each goal to what the actor keeps. Returns how much noise is then missing, and how much of
+// the total is left.
+inline fn Filler.keep_actors(edit self, choice: Choice, slot: Slot, total: Gain) -> (F32, Int) {
   for track in @open { (@sources[track].kept, @sources[track].goal) = (0, 0) }
 
-  var missing = F32(1), left = Int(@total)
+  var missing = F32(1), left = Int(total)
   @overridden_noise = 0.0
   for i, track in choice.tracks {
     edit source = @sources[track]
@@ -170,22 +181,18 @@ pub simd fn Filler.step(
       continue
     }
 
-    source.kept = source.keeps(gains[i], slot, @rise_time)
+    source.kept = source.keeps(choice.gains[i], slot, @rise_time)
     missing -= source.noise_at(source.kept)
     left -= source.kept
 
     // With no microphone fit to fill, the pause is carried as it would be without evening.
-    is_last_resort = carrier == track and not has_slot(@any_fit, slot)
+    is_last_resort = choice.carrier == track and not has_slot(@any_fit, slot)
     source.goal =
-      max(source.kept, if is_last_resort { min(Int(gains[i]), source.usual) } else { 0 })
+      max(source.kept, if is_last_resort { min(Int(choice.gains[i]), source.usual) } else { 0 })
     if source.goal > 0 { @open.push_unique(track) }
   }
 
-  @choose_fill(slot, missing, left)
-  if rester is some(resting) { left -= @make_room(resting, slot, left) }
-  is_settled = @fade(slot, left)
-  @rise_time = @fade_in_time
-  is_settled
+  (missing, left)
 }
 
 // Returns how much an actor keeps of the gain that their microphone would have without evening.
@@ -245,9 +252,8 @@ inline fn Filler.best_source(self, slot: Slot, missing: F32, left: Int) -> Size?
 // far. Returns how much of what's `left` they get, which fill has to leave them even as it fades.
 fn Filler.make_room(edit self, rester: Rester, slot: Slot, left: Int) -> Int {
   var need = Need {}, spare = left, fills = List<Fill>()
-  for track, rest in rester.gains_at(slot) {
-    source = @sources[track]
-    least = max(source.kept, rest)
+  for track, source in @sources {
+    least = max(source.kept, rester.gain_at(track, slot))
     spare -= source.goal - source.kept
     if source.goal > least {
       fills.push(Fill { track, range: source.goal - least })
@@ -293,11 +299,29 @@ inline fn Filler.after_giving(self, fills: [Fill], full: Noise, steps: Int) -> (
 
 // Moves each gain one step toward its goal, and says whether none has changed. While one fill
 // gives way to another, they may have to share what's left.
-inline fn Filler.fade(edit self, slot: Slot, left: Int) -> Bool {
-  demand = max(@open.sum(track => @next_fill(@sources[track], slot)), max(left, 1))
+inline fn Filler.fade(
+  edit self,
+  edit choice: Choice,
+  slot: Slot,
+  total: Gain,
+  held_back: Size,
+) -> Bool {
+  proved require choice.fits(total)
+
+  claim choice.tracks == old choice.tracks and choice.controls == old choice.controls
+  claim choice.fits(total)
+
+  @lifts.clear()
+  for i in 0..choice.tracks.size {
+    source = @sources[choice.tracks[i]]
+    choice.limit(i, Gain(source.kept))
+    @lifts.push(@next_fill(source, slot))
+  }
+
+  choice.raise_by(@lifts, total, held_back)
   var is_settled = true
-  for track in @open {
-    gain = @sources[track].kept + @next_fill(@sources[track], slot) * left / demand
+  for i, track in choice.tracks {
+    gain = if choice.controls[i] is :automatic { Int(choice.gains[i]) } else { 0 }
     is_settled &= gain == @sources[track].gain
     @sources[track].gain = gain
   }
@@ -307,7 +331,7 @@ inline fn Filler.fade(edit self, slot: Slot, left: Int) -> Bool {
 }
 
 // Returns how much a microphone wants at this point, beyond what its actor keeps.
-inline fn Filler.next_fill(self, source: Source, slot: Slot) -> Int {
+inline fn Filler.next_fill(self, source: Source, slot: Slot) -> Size {
   if has_slot(source.part.fixed, slot) { return 0 }
 
   // A noisy microphone has further to fall after its actor's line, so it starts faster.

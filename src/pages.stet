@@ -24,6 +24,11 @@ pub inline fn mask_from(from: Int) -> u64 {
 
 pub inline fn has_slot(mask: u64, slot: Slot) -> Bool { (mask >> slot) & 1 == 1 }
 
+// Returns the first of a mask's slots that comes after this one, or `page_size` if none does.
+pub inline fn next_slot(mask: u64, slot: Slot) -> Size {
+  (mask & mask_from(slot + 1)).trailing_zeros()
+}
+
 // Returns the frames that have one of `mask`'s at most `distance` frames ahead of them, or are one
 // themselves. `next` is the mask of the next page.
 pub fn with_frames_before(mask: u64, next: u64, distance: Slot) -> u64 {

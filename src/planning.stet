@@ -1,19 +1,19 @@
-// Draws a scene's gain curves, from the automatic choice and the engineer's edits.
+// Draws a scene's gain curves, from the automatic choice and the engineer's edits. At each
+// point, the chooser wishes for gains, the total is shared out, and the ambience adds to that.
 
 part proofs/planning
 
+import ./ambience { Ambience }
 import ./choices { Choice }
 import ./choosing { Chooser }
 import ./curves { Curves }
 import ./drafts { Draft, listed_gain }
 import ./edits { EditError, Edits, Override, last_drawn }
-import ./figures { figures_of }
-import ./filling { Filler }
 import ./layouts { Layout, Strip, is_in_order, strip_of }
 import ./listening { Scene }
-import ./pages { Slot, page_size }
-import ./resting { Depth, Rester }
-import ./rooms { Evening, Room }
+import ./pages { Slot, next_slot, page_size }
+import ./resting { Depth }
+import ./rooms { Evening }
 import ./rules
 import ./setups { Setup }
 import ./sharing { Control, Gain, is_rising, obeys, unity }
@@ -54,18 +54,21 @@ pub fn plan(
   layout = Layout(edits, timeline, track_count)
   setup =
     Setup(settings.total_gain, settings.solo_gain, trims.levels_of(balance.trims, track_count))
-  var chooser = chooser_for(scene, layout, setup, balance.evening, depth)
-  var draft = Draft(track_count, settings.total_gain)
+  var ambience = Ambience(scene, layout, setup, balance.evening, depth)
+  var chooser = Chooser(scene, layout, setup, ambience.needs_every_track())
+  var choice = Choice {}, draft = Draft(track_count, settings.total_gain)
   for page, strips in layout.pages {
     invariant draft.page_count() == page
       and draft.total == settings.total_gain
       and draft.track_count == track_count
+    invariant ambience.total == settings.total_gain
     invariant obeys_up_to(draft, layout, min(page * page_size, timeline.point_count()))
     invariant every point in 0..min(page * page_size, timeline.point_count()) {
       edits.reserved_at(timeline, track_count, point) <= settings.total_gain
     }
 
-    chooser.turn_to(scene, layout, page)
+    chooser.turn_to(edit choice, scene, layout, page)
+    ambience.turn_to(chooser, scene, layout, page)
     end = min(timeline.point_count() - page * page_size, page_size)
     var slot: Size = 0
     while slot < end {
@@ -74,15 +77,15 @@ pub fn plan(
         and draft.page_count() == page + Int(slot > 0)
         and draft.total == settings.total_gain
         and draft.track_count == track_count
-      invariant chooser.follows(strips) and (slot == end or draft.can_set(slot))
+      invariant chooser.follows(strips) and choice.lists_overrides(strips)
+      invariant ambience.total == settings.total_gain and (slot == end or draft.can_set(slot))
       invariant obeys_up_to(draft, layout, page * page_size + slot)
       invariant every point in 0..page * page_size + slot {
         edits.reserved_at(timeline, track_count, point) <= settings.total_gain
       }
 
-      next = chooser.choose(scene, strips, slot, end)
-      choice = chooser.choice
-      prove every point in page * page_size + slot..page * page_size + next {
+      change = chooser.choose(edit choice, scene, strips, slot, end)
+      prove every point in page * page_size + slot..page * page_size + change {
         edits.reserved_at(timeline, track_count, point) == reserved_by(choice.controls)
       } by {
         choice_reserves_as_the_edits_do(choice, edits, layout, timeline, track_count, slot, point)
@@ -90,12 +93,16 @@ pub fn plan(
 
       prove edits.reserved_at(timeline, track_count, page * page_size + slot)
         == reserved_by(choice.controls)
-      gains = sharing.share(choice.wishes, choice.controls, settings.total_gain)
+      choice.gains = sharing.share(chooser.wishes, choice.controls, settings.total_gain)
         else fail :over_total((page * page_size + slot) * timeline.frame_size())
-      proof shared_gains_obey(choice, gains, strips, slot, next)
+      ambient_changes = ambience.add_to(edit choice, strips, slot)
+      next = min(change, next_slot(ambient_changes, slot))
+      chooser.keep_until(choice, scene, slot, next)
+
+      proof shared_gains_obey(choice, strips, slot, next)
       spec before = draft
-      draft.set(slot, choice.tracks, gains)
-      proof set_gains_obey(before, draft, layout, page, slot, next, choice.tracks, gains)
+      draft.set(slot, choice.tracks, choice.gains)
+      proof set_gains_obey(before, draft, layout, page, slot, next, choice.tracks, choice.gains)
       slot = next
     }
   }
@@ -108,22 +115,4 @@ pub fn plan(
   }
 
   curves
-}
-
-fn chooser_for(
-  scene: Scene,
-  layout: Layout,
-  setup: Setup,
-  evening: Evening,
-  depth: Depth?,
-) -> Chooser {
-  heard = List
-    .filled_by(setup.track_count(), track => Size(track))
-    .filter(track => not layout.mutes_throughout(track, scene.timeline))
-  muted = layout.muted_frames(scene.timeline, setup.track_count())
-  has_mutes = layout.pages.any(strips => strips.any(strip => strip.muted != 0))
-  figures = if has_mutes { figures_of(scene, muted) } else { scene.figures }
-  room = Room(figures, heard, setup.trims, evening)
-  filler = if room.is_evened { some(Filler(scene, setup, room, muted)) } else { none }
-  Chooser(scene, layout, setup, filler, depth.map(decibels => Rester(setup, room, decibels)))
 }

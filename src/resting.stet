@@ -33,7 +33,6 @@ fn Rest.gain_adding(self, from: Gain, noise: F32) -> Gain {
 }
 
 pub type Rester {
-  pub readonly total: Gain,
   least_noise: F32,
   most_noise: F32,
   rests: List<Rest>,
@@ -50,7 +49,6 @@ pub fn Rester.new(setup: Setup, room: Room, depth: Depth) -> Rester {
   })
 
   Rester {
-    total: setup.total,
     least_noise: power_of(-leeway - (room.errors.min() else 0.0)),
     most_noise: power_of(leeway - (room.errors.max() else 0.0)),
     rests,
@@ -67,9 +65,9 @@ pub fn Rester.turn_to(edit self, scene: Scene, page: Size, free: [u64]) {
   for rest in @rests { @changes |= edges(rest.allowed) }
 }
 
-// Returns each track's resting gain at a point, which is 0 if it may not rest.
-pub fn Rester.gains_at(self, slot: Slot) -> List<Gain> {
-  @rests.map(rest => if has_slot(rest.allowed, slot) { rest.gain } else { Gain(0) })
+// Returns a track's resting gain at a point, which is 0 if it may not rest.
+pub inline fn Rester.gain_at(self, track: Size, slot: Slot) -> Gain {
+  if has_slot(@rests[track].allowed, slot) { @rests[track].gain } else { 0 }
 }
 
 // What it would take of the total, and add to the noise, for every microphone to rest in full.
@@ -86,10 +84,10 @@ pub fn Rester.is_too_quiet(self, need: Need, noise: Noise, left: Int) -> Bool {
   noise.sum() + part * part * need.noise < @least_noise
 }
 
-// Takes every track's gain at a point, where there's no fill.
-pub fn Rester.noise(self, choice: Choice, gains: [Gain]) -> Noise {
+// Returns the noise of a choice that lists every track, and has no fill.
+pub fn Rester.noise(self, choice: Choice) -> Noise {
   var noise = Noise {}
-  for track, gain in gains {
+  for track, gain in choice.gains {
     if choice.controls[track] is :automatic {
       noise.speakers += @rests[track].added_noise(0, gain)
     } else {
@@ -107,23 +105,25 @@ fn Rester.headroom(self, noise: Noise) -> F32 {
   max(@most_noise * level - noise.sum(), least_headroom)
 }
 
-// Takes every track's gain at a point, and raises those that are under their rests, as far as the
-// total and the noise allow.
-pub fn Rester.raise(self, slot: Slot, gains: [Gain], noise: Noise) -> List<Gain> {
-  // No microphone loses gain, and none has to be turned down again to fit in the total.
-  claim result.size == gains.size and result.sum() <= @total
-  claim every track, gain in result { gain >= gains[track] }
+// Takes a choice that lists every track, and raises the gains that are under their rests, as far as
+// the total and the noise allow.
+pub fn Rester.raise(self, edit choice: Choice, slot: Slot, total: Gain, noise: Noise) {
+  proved require choice.fits(total)
 
-  var raised = raised_toward(gains, @gains_at(slot), @total)
-  added = List.filled_by(gains.size, i => @rests[i].added_noise(gains[i], raised[i]))
-  cap = cap_for(added, @headroom(noise)) else return raised
-  for track, edit gain in raised {
-    if added[track] > cap {
-      gain = min(gain, @rests[track].gain_adding(gains[track], cap))
-    }
+  claim choice.tracks == old choice.tracks and choice.controls == old choice.controls
+  claim choice.fits(total)
+
+  // No microphone loses gain.
+  claim every track, gain in choice.gains { gain >= (old choice.gains)[track] }
+
+  gains = copy choice.gains
+  lifts = List.filled_by(gains.size, i => Size(max(Int(@gain_at(i, slot)) - gains[i], 0)))
+  choice.raise_by(lifts, total)
+  added = List.filled_by(gains.size, i => @rests[i].added_noise(gains[i], choice.gains[i]))
+  cap = cap_for(added, @headroom(noise)) else return
+  for track, gain in gains {
+    if added[track] > cap { choice.limit(track, @rests[track].gain_adding(gain, cap)) }
   }
-
-  raised
 }
 
 // Returns the most that each of these noises may be for their sum to fit, or none if it fits as it
@@ -139,24 +139,4 @@ fn cap_for(noises: [F32], headroom: F32) -> F32? {
   }
 
   none
-}
-
-// If there's too little of the total left, each gain goes the same part of the way to its rest.
-fn raised_toward(gains: [Gain], rests: [Gain], total: Gain) -> List<Gain> {
-  require gains.size == rests.size, gains.sum(gain => Int(gain)) <= total
-
-  claim result.size == gains.size and result.sum() <= total
-  claim every i, gain in result { gains[i] <= gain <= max(gains[i], rests[i]) }
-
-  lifts = List.filled_by(gains.size, i => max(Int(rests[i]) - gains[i], 0))
-  left = Int(total) - gains.sum(gain => Int(gain))
-  demand = max(lifts.sum(), max(left, 1))
-  var raised = List<Gain>()
-  for i, gain in gains {
-    invariant (raised.sum() - gains[..i].sum()) * demand <= lifts[..i].sum() * left
-
-    raised.push(Gain(gain + lifts[i] * left / demand))
-  }
-
-  raised
 }

@@ -31,15 +31,15 @@ spec fn obeys_between(
 }
 
 // Gains that obey a choice are right for every track, listed or not, until the next change.
-proof fn shared_gains_obey(choice: Choice, gains: [Gain], strips: [Strip], slot: Slot, next: Size) {
+proof fn shared_gains_obey(choice: Choice, strips: [Strip], slot: Slot, next: Size) {
   require is_in_order(strips), choice.has_controls(strips, slot), next <= page_size
-  require gains.size == choice.controls.size,
-    every i in 0..gains.size { obeys(gains[i], choice.controls[i]) }
+  require choice.gains.size == choice.controls.size,
+    every i, gain in choice.gains { obeys(gain, choice.controls[i]) }
   require every strip in strips {
     every later in slot..next { strip.control(later) == strip.control(slot) }
   }
 
-  claim obeys_between(choice.tracks, gains, strips, slot, next)
+  claim obeys_between(choice.tracks, choice.gains, strips, slot, next)
 }
 
 proof fn set_gains_obey(
