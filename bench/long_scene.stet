@@ -1,5 +1,5 @@
 // Streams an hour of 48 microphones at 48 kHz through the package, checks the result and prints the
-// times. The hour is one 12-second take, over and over.
+// times. The hour is one 12-second take, over and over. test/long_scene.sh runs it.
 
 import automix { Listener }
 import ../demo/studio { Cue, Studio }
