@@ -211,29 +211,58 @@ The rest is only tested:
 - What a depth does: the resting gains and their fades, that it takes no gain from an actor's line, that failed microphones stay off, and that the noise still holds. That a mix with no depth is what it was is checked by checksums.
 
 ## Limits
-- **It has only been tried on synthetic voices** (demo/studio.stet), so listen to the first real scenes.
-- Speech is recognized by its vowels. A whisper, or a line under a rustle as loud as itself, may not open its microphone, and a dull rubbing sound may. A depth keeps such a line faintly in the mix.
-- A long rustle is followed for as long as it keeps its microphone's noise 12 dB over what it was. A softer one that never stands out may be heard in a pause. An actor who speaks through a rustle may share the gain with a neighbor for about half a second: in about one line of 50, at 7 dB under the voice.
-- An actor who speaks 6 dB or more below another at the same time may be opened late or cut. At 12 dB below, that's a tenth to a fifth of the time.
+The subjects that most users will meet come first. All of this was found with synthetic sound (demo/studio.stet).
+
+### Voices and rustle
+- Speech is recognized by its vowels. A whisper, a dull voice under about 90 Hz, or a line under a rustle as loud as itself may not open its microphone, and a dull rubbing sound may. Override such a line, or give a depth to keep it faintly in the mix.
+- A smoothly sung tune is taken for a hum. The singer is shut out, and every track that hears it is `noisy`, so a depth doesn't help. Override the singer's track for the song.
+- An actor who speaks 6 dB or more below another at the same time may be opened late or cut. At 12 dB below, that's often a fifth of the time, and can be a third.
+- A long rustle that never raises its microphone's noise by 12 dB may be heard in a pause. An actor who speaks through a rustle may share the gain with a neighbor for about half a second: in about one line of 50, at 7 dB under the voice.
+
+### Levels and trims
+- The mix isn't limited, so it can pass full scale when several actors shout.
+- The microphones have to be matched to within about 3 dB, after their trims. One that's 6 dB too loud opens for most of its neighbor's lines.
+- A microphone whose gain jumps up in the scene takes over the mix, even if it's reported. Mute it from there, since an override to 0 still shuts the real speakers out.
+- A suggested trim can't tell a soft actor from a weak microphone, so it would raise a part that's meant to be played softly. Where two microphones are about 15 dB apart or more, the low one gets no suggestion or a poor one.
+- While a microphone has failed, another can take its actor's bleed for its own and get a poor suggestion, if it's the only one left, or is hot or near. Right beside the actor, 3 dB too hot can be enough. Speech may then not count in a microphone that's about 8 dB under two others, or 4 dB with an echo, or where three actors speak at once.
+
+### Edits
+- A mute of about 0.3 s or more inside a line opens the other microphones to the actor's bleed. That turns the actor down beside the mute, by 9.5 dB with six tracks. To cut out a cough, override the track to 0 instead.
+- Handing back the curve of a track that's filling turns the speaker down, even if you change nothing, since an override counts as an open microphone. Hand back the speaker's curve too.
+- A drawn curve loses any detail that falls between two points, and the edit is still accepted. For something as short as a click, use a mute or a steady override.
+- Muted sound is still listened to. It counts toward its track's faults and noise estimate, so it can change the gains just before the mute, and after it ends.
+
+### Crowds
 - The noise dips when more than four actors speak at once: by 3 dB for eight, and 6 dB for sixteen. A total of 4 times unity holds it for sixteen.
-- Noise figures need a quarter of a second of pause in all, not counting 0.15 s on each side of any speech. With less, every microphone counts as being at the room level.
-- One figure can't follow a microphone whose own noise changes, so a new hiss that's too soft to be `noisy` may be heard in fill, or at rest. A new sound that's equally loud in all the microphones narrows their differences, and fill can then leave it about 3 dB too loud in a quiet microphone's line.
-- Evening only protects a line that's recognized as speech. A whisper is a pause, which the actor's own microphone may no longer carry.
-- If the room jumps by 8 dB or more in a pause, and its noise is dull like a voice, that can pass for a line, and open a noisier microphone for about a second and a half.
-- A line's echo can open a microphone whose noise is about 20 dB under the speaker's, and the noise may then dip by 3 dB for half a second.
-- Fill brings a little of the speaker's bleed with it. It can also bring a rustle that's no louder than that bleed.
-- With evening, a whisper that its own microphone happens to carry as fill is turned down a little if fill gives way to the rests, or as far as its rest if they bring all the noise.
-- Where the total is nearly used up, the resting microphones dip for a moment while two others cross-fade.
-- A resting microphone lets in any noise of its own that isn't `noisy`, including a short hum or a burst of clipping.
 - A crowd that talks on with no pause can lose parts of its lines. Spread over 24 microphones, eight actors lost nothing in 30 s, and the worst-served of sixteen lost 7%. Side by side, the worst in 1,000 short scenes lost 6% among four, 17% among eight and a quarter among twelve or more.
 - A bystander's microphone in such a crowd may be reported as `noisy`. That starts at about eight ordinary voices, or four raised ones.
-- The microphones' levels have to be matched to within about 3 dB, after their trims. One that's 6 dB too loud opens for most of its neighbor's lines.
-- Where two microphones are about 15 dB apart or more, the hot one is the loudest for both actors, so the low one gets no suggestion or a poor one.
+
+### Background noise
+- Noise figures need a quarter of a second of pause in all, not counting 0.15 s on each side of any speech. With less, every microphone counts as being at the room level.
+- One figure can't follow a microphone whose own noise changes, so a new hiss that's too soft to be `noisy` may be heard in fill, or at rest. A new sound that's equally loud in all the microphones may be about 3 dB too loud in a quiet microphone's line.
+- Fill brings a little of the speaker's bleed with it, and any rustle that's no louder than that.
+- To evening, a whisper is a pause, which the actor's own microphone may no longer carry. If it does, a depth can turn it down, as far as its rest.
+- If the room jumps by 8 dB or more in a pause, and its noise is dull like a voice, that can open a noisier microphone for about a second and a half.
+- A line's echo can open a microphone whose noise is about 20 dB under the speaker's, after about one line in 60. The noise may then dip by 3 dB for half a second.
+
+### With a depth
+- A large cast needs a larger `total_gain`, or its rests shrink with no warning. At 20 dB, the usual total covers ten rests beside a lone speaker, and none beside four speakers.
+- Noise that the microphones share adds up at rest. If ten have the same noise, a depth of 20 dB raises it by 6 dB, and one of 30 dB by 2 dB.
+- A noisier microphone can drop to its rest in one frame after its line. A larger depth brings the fade back.
+- The rests can dip for a moment while two other microphones cross-fade, even with plenty of the total.
+- Now and then the noise dips a little past its 2 dB, nearly always with `:to_noisiest` and the usual total. The worst that was found is 2.8 dB.
+- A resting microphone lets in any noise of its own that isn't `noisy`, including a short hum or a burst of clipping.
+
+### Hums
+- A hum that pulses, or lasts under 3 s, opens as speech and isn't reported. A loud one can shut out the real speaker, and spoil its own track's suggested trim. Mute it, and set that trim by hand.
+- A hum has to be heard alone for 3 s in all, in pauses of about a second or more. So a soft one under a loud line is only found from that line's end, and with a depth it's in the mix until then, unless you mute it. A voice at the hum's own pitch can start the count again.
+- A pure mains hum has to be about 5 to 7 dB over the -40 dB, which leaves out the lowest pitches.
+- An actor who speaks over their own hum may open their neighbors' microphones too. If the voice is under about 9 dB louder than the hum, it may be heard only through those. Override the track for the line.
+
+### Dropouts, very quiet sets and damage
+- A set that's quieter than the silence level has its pauses reported and closed, unless you lower the level. At -95 dB it's `silent` even at the lowest level, or with none, since it's as flat as dither. Raise all the tracks by 20 dB before you mix them.
 - A dropout that's over the silence level, or leaves hiss for under 0.1 s, may not be reported. That microphone can go on carrying the room, and may open when it comes back.
-- Noise that's nearly all rumble wavers, so moments of it can be `silent` though its average is over the level. Pink noise and noise that falls off from 200 Hz were never reported at 3 dB over. Noise that falls off from 100 Hz needed 4 dB, from 50 Hz 5 dB, and from 20 Hz about 9 dB.
-- A hum is missed unless it's heard alone for 3 s in all, in pauses of about a second or more. A voice at the hum's own pitch can start that count again. The -40 dB leaves out the lowest pitches, so a pure mains hum has to be about 5 to 7 dB louder.
-- A shorter burst of random bits may not be thick, and then it's played, at up to 60 dB over full scale. That's about one in 40 bursts of 32 samples, and most of 20 or fewer. Nor is corrupt data found if it has no damaged samples.
+- Noise that's nearly all rumble wavers, so moments of it can be `silent` though its average is over the level. Noise that falls off from 100 Hz has to be 4 dB over, from 50 Hz 5 dB, and from 20 Hz about 9 dB. For pink noise, or from 200 Hz, 3 dB is enough.
 - A dropout that jumps to a large offset makes a pop, which can open a humming microphone for a moment.
 - A long speech that's clipped almost flat is shut out, and heard only through its neighbors' microphones.
-- A drawn curve loses any detail that falls between two points.
-- The mix isn't limited, so it can pass full scale when several actors shout.
+- A short burst of random bits may not be thick, and then it's played, at up to 60 dB over full scale. That's most bursts of 20 samples or fewer, one in 40 of 32, and under one in ten million of 64. Nor is corrupt data found if it has no damaged samples.
