@@ -63,3 +63,5 @@
 - Rests may move the noise 1.5 dB from the room level, or as little as 0.4 dB if the microphones that count as being at that level are a little off it. Within that, fill gives way to them. Past it, those that bring the most noise are turned down first.
 - Where a noisier microphone's line or an override brings more than the room level, rests are measured against that. They may always add 6% of the room level's power.
 - With evening off, every resting microphone counts as being at the room level.
+- A track's voice level is its average power where it has speech and is the loudest track. While any microphone has failed, speech only counts once its track has stayed 7 dB over the third loudest for 50 ms, or over the second if only two are working.
+- The silence level leaves out any constant offset, and each track is judged by itself. Within 3 dB of it, or for under 0.1 s, a track may or may not be `silent`. A passage's ends are right to within 50 ms.

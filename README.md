@@ -1,62 +1,114 @@
 # automix
-A package that makes a rough dialogue mix from dozens of body microphones. It opens the ones whose actors are speaking, keeps out rustle and the other actors' bleed, and holds the background noise steady. You get the mix, gain curves that you can edit, a list of passages where a microphone seems to have failed, and suggested trims for microphones that aren't matched.
+When every actor in a scene wears a microphone, playing all the tracks together gives you all their hiss, all their rustling clothes, and each voice several times over. This Stet package makes a rough dialogue mix from dozens of such tracks. It opens the microphones whose actors are speaking, closes the others, and holds the background noise steady.
 
-Add it with `stet add PATH_TO_THIS_FOLDER studio/automix`. It takes and returns samples, and reads no files. A track is a `List<F32>` with 1.0 as full scale, at 8 to 192 kHz.
+You give it one track for each actor. It gives you the mix, gain curves that you can edit, and a list of the passages where a microphone seems to have failed. It takes and returns samples, and reads no files. **It has only been tried on synthetic voices,** so listen to your first real scenes.
+
+## Mixing a scene
+Start a program, and add the package to it.
+
+```sh
+stet new first tool empty
+cd first
+stet add PATH_TO_THIS_FOLDER studio/automix
+```
+
+Put this in src/main.stet. It makes up three tracks, and mixes them with one call. A track is a `List<F32>` with 1.0 as full scale. All the tracks have the same length and the same sample rate, which can be from 8 to 192 kHz.
 
 ```stet
-import studio/automix { Edits, Mute, Override }
+import math { tau }
+import random
+import studio/automix
 
-fn rough_mix(tracks: [List<F32>]) -> List<F32> {
-  edits = Edits {
-    mutes: [Mute { track: 2 }],
-    overrides: [Override.steady(0, 48_000, 96_000, automix.unity / 2)],  // -6 dB for a second
+const sample_rate = 48_000
+
+// Stands in for a recording. It's six seconds of room noise, with a tone for the actor's line.
+fn record(seed: Int, line_from: F64, line_to: F64) -> List<F32> {
+  var rng = random.new(seed)
+  List.filled_by(6 * sample_rate, i => {
+    time = F64(i) / F64(sample_rate)
+    voice = if line_from <= time < line_to { 0.1 * (tau * 200.0 * time).sin() } else { 0.0 }
+    F32(voice + 0.001 * rng.normal())
+  })
+}
+
+fn main() {
+  var tracks: List<List<F32>> = [record(1, 0.5, 2.0), record(2, 3.0, 5.0), record(3, 4.0, 5.0)]
+  tracks[2][sample_rate..2 * sample_rate].fill(0.0)  // The third microphone drops out.
+
+  mix = automix.mix(tracks, sample_rate)
+
+  Console.print("The mix has {mix.samples.size} samples.")
+  for time in [1.5, 2.5, 3.5, 4.5] {
+    gains = mix.curves.gains_at((time * F64(sample_rate)).to_int_clamped())
+    Console.print("At {time} s, the gains are {gains.map(gain => gain.to_fixed(2)).join(", ")}.")
   }
 
-  mix = automix.mix(tracks, 48_000, edits)
   for fault in mix.faults {
-    Console.print("track {fault.track} is {fault.kind.name} from sample {fault.from} to {fault.to}")
+    Console.print("Track {fault.track} is {fault.kind.name} from {fault.from} to {fault.to}.")
   }
-
-  mix.samples
 }
 ```
 
-A scene that's too long for memory goes through twice, in blocks of any size. A block has one list of samples for each track.
-
-```stet
-import studio/automix { Listener }
-
-fn long_mix(blocks: [List<List<F32>>], track_count: Size) -> List<F32> {
-  var listener = Listener(track_count, 48_000)
-  for block in blocks { listener.push(block) }
-  scene = listener.finish()  // This has the faults and the suggested trims.
-  curves = automix.plan(scene)  // After an edit, start again from here.
-
-  var samples = List<F32>()
-  for block in blocks { samples.append(automix.render(curves, block, samples.size)) }
-  samples
-}
-```
-
-## The demo
-`stet build demo/main.stet -o tmp/demo && tmp/demo` mixes a made-up scene, and draws the gains.
+Then `stet run` prints this.
 
 ```text
-Mixed 12.0 s.
-Helena   ··█████████████▃····························███████████·····
-Otavio   ██·············████████▆▆▆▆▆▆▆▆▃····························
-Bia      ·······················▆▆▆▆▆▆▆▆██████··················█████
-Nando    ····························································
-Celeste  ····························································
-Rui      ·····································███████▃···············
-Nando's microphone is silent from 2.0 s to 4.5 s.
-Celeste's microphone is noisy from 5.1 s to 12.0 s.
+The mix has 288000 samples.
+At 1.5 s, the gains are 1.00, 0.00, 0.00.
+At 2.5 s, the gains are 1.00, 0.00, 0.00.
+At 3.5 s, the gains are 0.00, 1.00, 0.00.
+At 4.5 s, the gains are 0.00, 0.71, 0.71.
+Track 2 is silent from 48128 to 95744.
 ```
 
-Otavio's microphone carries the room until Helena speaks. Bia's stays shut while her clothes rustle, then shares with Otavio's, and is opened by an override at the end.
+The first actor's microphone opens for their line, and stays open in the pause so that the room is still heard. The second takes over, and then shares with the third. Tracks are numbered from 0, and positions are in samples.
 
-## Gains and edits
-A `Gain` is a whole number, and `unity` (1024) leaves a signal as it is. Positions are in samples.
+For a fuller scene, with rustle, a hum and edits, run `stet run demo/main.stet` in this folder.
+
+## The words used here
+- A **gain** says how far a microphone is open. A `Gain` is a whole number, and `unity` (1024) leaves a signal as it is. `gains_at` returns factors instead, with 1.0 as unity.
+- The **total** is the most that all the gains can add up to.
+- A **point** is a moment at which the gains are set. Points are about 10 ms apart, and the gains move in straight lines between them. The time from one point to the next is a **frame**.
+- A **mute** silences a track, and an **override** sets its gain by hand. Both are **edits**.
+- **Bleed** is an actor's voice in someone else's microphone.
+- A **trim** makes up for a microphone that's set too hot or too low.
+- **Evening** holds the mix's noise at one **room level**, though some microphones are noisier than others.
+- **Fill** is gain that evening gives to a microphone whose actor isn't speaking, to bring the noise up to that level.
+- A **rest** is the low gain that a closed microphone keeps if you give a **depth**. Otherwise it's right off.
+
+## What's proved, and what's only tested
+The compiler proves these for any input, with any trims, evening and depth. The claims are in automix.stet, src/rules.stet and proved.stet.
+- **The total.** At every sample, the curves' gains add up to no more than the total.
+- **Mutes.** A track's gain is 0 at every muted sample. Once the curves are planned, nothing that you put in place of the muted samples changes a bit of the mix.
+- **Overrides.** At each point, an overridden track has the gain that you drew, rounded down, unless a mute or a later override takes in that point. Neither the audio nor any setting changes its gain at an overridden sample.
+- **The mix.** It's exactly as long as its tracks. Each sample is the sum of the tracks' samples at that same position, each times its gain from `gains_at`, with damaged samples as silence. So with the same curves, you can render blocks of any size, in any order.
+- **What's refused.** These are always refused, and nothing else is:
+  - An edit or a trim that names no track.
+  - An edit that's empty, has positions that don't increase, or starts after the end.
+  - Overrides that come to more than the total at some point. An `over_total` from `plan` names the first such point.
+  - A block that has the wrong number of tracks, has tracks of different lengths, or runs past the end.
+
+The proofs don't rule out a panic, or say which failure a refusal gives. They treat gains as whole numbers. As `F32`s, those are proved right to one part in a million, and tested to be exact. The mix's sums round as any `F32` does.
+
+**Nothing is proved about which microphones open,** or about faults or suggested trims. Of listening, the proofs only cover which blocks are accepted, the scene's length and its number of tracks. These are only tested:
+- Speech opens its microphone, rustle and bleed stay out, and faults are found. The tests have crowds of up to sixteen, long rustles, hissy microphones, interrupted hums, dropouts and random bits.
+- Listening in blocks of any size gives the same faults, suggestions and curves, and so the same mix. The tests have up to 70 tracks, and an hour in five sizes of block.
+- The noise holds at the room level, with microphones up to 20 dB apart, and when an overridden one drops out.
+- Neither evening nor a depth takes gain from an actor's line, and neither lets in a failed microphone.
+- A track that's muted throughout has no effect on the others' gains, and nor does an untrimmed one that's dead throughout. What a track has from half a second into a mute that lasts to the end changes no gain.
+- Trims, suggested trims, rests and the silence level work as described below.
+- The answers are exactly those of a plain version in tests/, which goes a track and a frame at a time.
+
+## Editing the mix
+`mix` takes your edits after the sample rate.
+
+```stet
+edits = automix.Edits {
+  mutes: [automix.Mute { track: 2 }],
+  overrides: [automix.Override.steady(0, 48_000, 96_000, automix.unity / 2)],  // -6 dB for a second
+}
+
+edited = automix.mix(tracks, sample_rate, edits)
+```
 
 | To | Use |
 |-|-|
@@ -66,69 +118,59 @@ A `Gain` is a whole number, and `unity` (1024) leaves a signal as it is. Positio
 | Read every track's gain at a sample | `curves.gains_at(sample)` |
 | Change the total, or a lone speaker's gain | `Settings { total_gain, solo_gain }`, which start at 2 and 1 times unity |
 
-Gains are set at points about 10 ms apart, and move in straight lines between them. An edit takes in the points on both sides of it, and a drawn curve is read only at the points. So for anything shorter, such as a click, use a mute or a steady override. A mute beats an override, and a later override beats an earlier one. Overrides that add up to more than the total at any point are refused. So to hand the whole total from one track to another, leave two frames between their overrides.
+An edit takes in the points on both sides of it. A mute beats an override, and a later override beats an earlier one. To hand the whole total from one track to another, leave two frames between their overrides. `gains_at` and `points` panic if you ask for a sample or a track that isn't there.
 
-## Microphones that aren't matched
-`mix` and `plan` take a `Balance`, which has the trims and says how to even the noise. Changing it needs no second listen.
+## Long scenes
+A scene that's too long for memory goes through twice, in blocks of any size. A block has one list of samples for each track. You can plan a scene again, with other edits, settings, trims or depth, without listening again. None of those changes a fault or a suggested trim.
 
 ```stet
-import studio/automix { Balance, Trim }
+var listener = automix.Listener(tracks.size, sample_rate)
+for block in blocks { listener.push(block) }
+scene = listener.finish()  // This has the faults and the suggested trims.
+curves = automix.plan(scene)  // After an edit, start again from here.
 
-fn balanced_mix(tracks: [List<F32>]) -> List<F32> {
-  scene = automix.listen(tracks, 48_000)  // Or use a Listener.
-  trims = scene.suggested_trims + [Trim { track: 4, decibels: -12.0 }]
-  curves = automix.plan(scene, balance: Balance { trims, evening: :to_noisiest })
-  automix.render(curves, tracks, 0)
-}
+var samples = List<F32>()
+for block in blocks { samples.append(automix.render(curves, block, samples.size)) }
 ```
 
-### Trims
-A trim is from -18 to +18 dB, and the later of two for one track wins. Tracks are compared after their trims, and a speaker's automatic gain is multiplied by theirs, which the curves show. If the total can't cover that, the speakers are turned down in proportion, so a trim of over +6 dB needs a larger `total_gain`. An override is the whole gain, and isn't trimmed. Trims change no fault.
+## Microphones that aren't matched
+`mix` and `plan` take a `Balance`, which has the trims and says how to even the noise.
 
-A trim that names no track fails with `no_such_track`. Its level is a `TrimLevel`, so one that's out of range doesn't compile, or panics if it's computed. Check a number from a user with `TrimLevel.of`.
+```stet
+heard = automix.listen(tracks, sample_rate)
+trims = heard.suggested_trims + [automix.Trim { track: 1, decibels: -12.0 }]
+balanced = automix.plan(heard, balance: automix.Balance { trims, evening: :to_noisiest })
+```
 
-A scene's `suggested_trims` are never applied unasked. A track's voice level is its average power where it has speech and is the loudest track. The suggestion brings that to the median of those levels, as far as the range allows. A track with under 1 s of such speech isn't listed. **This can't tell a soft actor from a weak microphone,** so it would raise a part that's meant to be played softly.
+A trim is from -18 to +18 dB, and the later of two for one track wins. Tracks are compared after their trims, and a speaker's automatic gain is multiplied by theirs. If the total can't cover that, the speakers are turned down in proportion, so a trim of over +6 dB needs a larger `total_gain`. An override isn't trimmed.
 
-A microphone has no say while it's `silent`, `noisy` or thickly damaged, and its actor is only heard as bleed, which is alike in several others. So **while any microphone has failed, speech only counts once its track has stayed 7 dB over the third loudest for 50 ms,** or over the second if only two are working. That can't always tell whose voice it is. A microphone still takes the bleed for its own actor's if it's the only one left, or is hot or near enough to stand out like that. Right beside the actor, 3 dB too hot can be enough. And speech may not count in a microphone that's about 8 dB under two others, or 4 dB in a room with an echo, or where three actors speak at once.
+The `suggested_trims` bring each actor's voice to the median of their levels, as far as the range allows. They're never applied unasked. A track with under 1 s of speech as the loudest track isn't listed.
 
-### Even noise
-Each microphone has one noise figure for the scene. It's measured in the pauses, leaving out rustle, faults and whatever a track has while it's muted, and one that can't be measured counts as being at the room level. Changing a mute needs no second listen. The mix's noise is held within 2 dB of what a lone speaker at that level would bring. If the whole room gets louder, the mix follows it.
+Each microphone has one **noise figure** for the scene, which is measured in the pauses. Evening holds the mix's noise within 2 dB of what a lone speaker at the room level would bring. If the whole room gets louder, the mix follows it.
 
 | `evening` | The room level |
 |-|-|
-| `:to_median`, unless you choose another | The median of the trimmed figures, or the lower of two middles. Tracks that are muted throughout don't count |
+| `:to_median`, unless you choose another | The median of the trimmed figures |
 | `:to_noisiest` | The noisiest of them, so that no line brings more |
 | `:off` | There's none. The last speaker's microphone carries each pause, and the noise steps with the speaker |
 
-Where the open microphones are too quiet, others fade in to fill, with what the speakers and overrides leave of the total. An override's noise counts toward the level, with evening or without, but it brings none while its microphone has dropped out. Fill never has more gain than its microphone's actor would get alone, and never comes from one that's rustling, `silent`, `noisy`, thickly damaged, muted or overridden. Where too little is left, the noise dips. A noisier microphone keeps its full gain for its actor's line, so the noise rises from about 0.3 s before it, and is back about 0.8 s after.
-
-With no trims, and noises within 1 dB of one another, evening changes nothing.
+Fill only uses what the speakers and overrides leave of the total, and where that's too little, the noise dips. A noisier microphone keeps its full gain for its actor's line, so the noise rises from about 0.3 s before it, and is back about 0.8 s after. With no trims, and noises within 1 dB of one another, evening changes nothing.
 
 ## Turning closed microphones down, not off
-When actors stand far apart, a sob or a whisper that isn't recognized as speech is in no open microphone, so it vanishes from the mix. Give `mix` or `plan` a depth, and closed microphones stay faintly up, so that you can hear that there's something to look for. **A smaller depth lets in more rustle,** and more bleed too, since a rustle may really be a whisper.
+A sob or a whisper that isn't recognized as speech may be in no open microphone, so it vanishes from the mix. Give `mix` or `plan` a depth, and closed microphones stay faintly up. **A smaller depth lets in more rustle and bleed.**
 
 ```stet
-import studio/automix
-
-fn gentle_mix(tracks: [List<F32>]) -> List<F32> {
-  automix.mix(tracks, 48_000, depth: 20.0).samples  // Closed microphones rest at 102, not 0.
-}
+gentle = automix.mix(tracks, sample_rate, depth: 20.0)  // Closed microphones rest at 102, not 0.
 ```
 
-A closed microphone rests that many dB under the gain that its actor would get alone, with its trim, and the curves show it. It fades up from rest for a line, a pause or fill, and back down to rest. Actors keep all their gain. A depth changes no fault or suggested trim, and changing it needs no second listen.
-
-There's none unless you give one. It's a `Depth`, from 12 to 48 dB, so one that's out of range doesn't compile, or panics if it's computed. Check a number from a user with `Depth.of`.
-
-A microphone gets less than its rest in these cases:
+A depth is from 12 to 48 dB. A closed microphone rests that far under the gain that its actor would get alone, with its trim. It fades up from rest and back down to it. It gets less in these cases:
 
 | Where | What it gets |
 |-|-|
 | It's muted or overridden | Just what the edit says |
-| It's `silent`, `noisy` or thickly damaged | Nothing, so that a hum or corrupt data stays out |
-| The rests would pass the total | Its share of what the open microphones leave. **A large cast needs a larger `total_gain`.** At 20 dB, the usual one covers ten beside a lone speaker, and none beside four speakers |
+| It's `silent`, `noisy` or thickly damaged, as described below | Nothing |
+| The rests would pass the total | Its share of what the open microphones leave |
 | The rests would move the noise over about 1.5 dB from the room level | Less, starting with the microphones that bring the most noise. Matched ones reach that with about 6 at a depth of 12 dB, or 35 at 20 dB |
-
-Fill gives way before the rests do, as long as the noise holds.
 
 ## Faults
 | Kind | What was found | What the mixer does |
@@ -138,77 +180,11 @@ Fill gives way before the rests do, as long as the noise holds.
 | `clipping` | Flat tops at full scale | Leaves it in use, unless it's also `noisy` |
 | `damaged` | NaNs, infinities, or samples 60 dB over full scale | Plays those samples as silence. Where they come thick, closes the microphone, and has another carry the room |
 
-### Thick damage
-Corrupt data also has samples that aren't `damaged`, but are far over full scale. So **damage is thick where 10 or more of any 64 samples in a row are damaged,** and that stretch is treated like a dropout, along with a frame (about 10 ms) on each side. Its microphone has no automatic gain, fill or rest there. It's still listed as `damaged`, and an override still wins, so it plays the corrupt data. Thinner damage closes nothing.
+Damage is **thick** where 10 or more of any 64 samples in a row are damaged, as in corrupt data. That stretch is treated like a dropout, along with a frame on each side. An override still wins there, so it plays the corrupt data.
 
-64 samples of random bits have about 30 damaged ones, and are missed less than once in ten million times.
+A dropout behind an analog input leaves the recorder's faint hiss, so a track that stays under the **silence level** is treated as if it were zeros. That's -85 dB RMS, unless you give `mix`, `listen` or `Listener` another, as in `silence: :under(-95.0)`. It can be from -100 to -60 dB. With `silence: :no_level`, only zeros, 16-bit dither or a stuck value are `silent`, as they are at any level.
 
-### The silence level
-A microphone that drops out behind an analog input leaves the recorder's faint hiss. So a track that stays under the silence level for 0.1 s or more is `silent` there, and is treated just as if it were zeros. The level is -85 dB RMS, leaving out any constant offset. Within 3 dB of it, or for under 0.1 s, you may get either answer. A passage's ends are right to within 50 ms, and each track is judged by itself.
-
-The sound alone can't tell a dropout from a very quiet room. **A set that's quieter than the level has its pauses reported and closed, unless you lower it.** Both `mix` and `Listener` take another:
-
-| Argument | What's `silent` |
-|-|-|
-| `silence: :under(-95.0)` | Anything under that level, which can be from -100 to -60 dB |
-| `silence: :no_level` | Only zeros, 16-bit dither or a stuck value, which are `silent` at any level too |
-
-The level is a `SilenceLevel`, so one that's out of range doesn't compile, or panics if it's computed. Check a number from a user with `SilenceLevel.of`.
-
-## How it works
-Each track runs in one of sixteen SIMD lanes. Recursive filters split it into a thump, a voice and a scratch band (src/filters.stet), corrupt data is left out (src/damage.stet), and each frame is held back until it's known whether it's under the silence level (src/silence.stet). Each band has a drifting noise estimate, and a state machine tells speech from rustle (src/detector.stet). Its readings are kept 64 frames to a page, mostly as bit masks (src/pages.stet), and hums, long rustles and a hissy start are picked out of them (src/hums.stet, src/rustles.stet, src/starts.stet). Then the tracks are compared to find whose speech is whose (src/judging.stet), microphones are faded in and out wherever that changes (src/choosing.stet), and the total is shared out (src/sharing.stet).
-
-Listening also meters each track's whole sound (src/metering.stet), and notes where it couldn't fill (src/backgrounds.stet). That gives the noise figures (src/figures.stet) and the room level (src/rooms.stet). Evening starts from the gains that there would be without it, leaves the speakers' alone, and spends the rest of the total on fill (src/filling.stet). With a depth, any gain that's still under its rest is then raised to it (src/resting.stet).
-
-## Speed
-bench/crowded_scene.stet takes an hour of 40 tracks at 48 kHz in blocks of 4,800 samples. These times are from a shared AMD EPYC, and vary by a fifth.
-
-| | Listen | Each plan | Render | In all, with six plans |
-|-|-|-|-|-|
-| Four cores | 1.2 s | 14 ms | 0.11 s | 1.4 s |
-| Four cores, without AVX-512 | 2.2 s | 15 ms | 0.12 s | 2.4 s |
-| One core | 2.9 s | 22 ms | 0.12 s | 3.2 s |
-
-If the noise has to be evened, each plan takes about 12 ms more. With any mute it takes about 10 ms more, to work out the noise figures again.
-
-With a depth, every track has to be read and mixed. A plan takes about four times as long and rendering about ten times, which doubles the whole. It can take 40 MB more.
-
-The scene takes 36 MB and each plan's curves take 35 MB, so the peak is about 110 MB beyond the audio if you hold one plan while making the next.
-
-Each group of up to sixteen tracks is heard on its own core, if the blocks are long enough to be worth sharing. The answers are the same on any number of cores, and `STET_CORES` limits them. A program that uses several cores doesn't get huge pages by itself, so if yours keeps a lot of audio in short lists, try `cores.use_huge_pages()`.
-
-## What's proved, and what's tested
-These are proved, with any trims, evening and depth. The claims are in automix.stet, src/rules.stet and proved.stet.
-- **The total.** At every sample, the curves' gains add up to no more than the total.
-- **Mutes.** A track's gain is 0 at every muted sample. Once the curves are planned, nothing that you put in place of the muted samples changes a bit of the mix.
-- **Overrides.** At each point (about every 10 ms), an overridden track has the gain that you drew, rounded down, unless a mute or a later override takes in that point. Neither the audio nor any setting changes its gain at an overridden sample.
-- **The mix.** It's exactly as long as its tracks. Each sample is the sum of the tracks' samples at that same position, each times its gain from `gains_at`, with damaged samples as silence. So with the same curves, you can render blocks of any size, in any order.
-- **What's refused.** These are always refused, and nothing else is:
-  - An edit or a trim that names no track.
-  - An edit that's empty, has positions that don't increase, or starts after the end.
-  - Overrides that come to more than the total at some point. An `over_total` from `plan` names the first such point.
-  - A block that has the wrong number of tracks, has tracks of different lengths, or runs past the end.
-
-Where the proofs stop:
-- **Nothing is proved about which microphones open,** or about faults or suggested trims. Of listening, the proofs only cover which blocks are accepted, the scene's length and its number of tracks.
-- **Muted sound is still listened to.** That it's left out of the noise figures is only tested. If a track is muted for only part of the scene, what it has there still counts toward its faults and its noise estimate, so it can change the gains just before the mute, and after it ends.
-- The proofs don't rule out a panic, or say which failure a refusal gives. Those are only tested. `gains_at` and `points` panic if you ask for a sample or a track that isn't there.
-- Gains are proved as whole numbers. As `F32`s, they're proved right to one part in a million, and tested to be exact. The mix's sums round as any `F32` does.
-
-The rest is only tested:
-- That listening in blocks of any size gives the same faults, suggestions and curves, and so the same mix. The tests have up to 70 tracks with edits, and an optimized hour in five sizes of block.
-- That what a track has from half a second into a mute that lasts to the end changes no gain.
-- That a track which is muted throughout has no effect on the other tracks' gains, with any trims, evening and depth. Nor does an untrimmed one that's dead throughout.
-- That readings, faults, suggestions, noise figures, curves and their corners are exactly those of a plain version (in tests/), which goes a track and a frame at a time.
-- That the lanes agree with plain filters and a plain state machine.
-- Opening for speech, keeping out rustle and finding faults. The tests have crowds of up to sixteen, long rustles that start before a line or in it, microphones that hiss from the start, and hums that are clipped, damaged or interrupted.
-- That a stretch of random bits has no automatic gain, at any rate and with any trims, evening and depth.
-- That an overridden microphone which drops out takes nothing from the others but its part of the total.
-- The silence level, at any setting and offset, with hiss, room noise and mains hum at 3 dB on each side of it.
-- What trims do to the gains, and how near the suggestions come, even if a speaker's microphone has failed.
-- Holding the noise at the room level, within the limits below. The tests have noise floors up to 20 dB apart, and up to sixteen speakers.
-- That evening takes no gain from an actor's line, keeps fill off rustling and failed microphones, and changes nothing for matched ones.
-- What a depth does: the resting gains and their fades, that it takes no gain from an actor's line, that failed microphones stay off, and that the noise still holds. That a mix with no depth is what it was is checked by checksums.
+A trim, a depth or a silence level that's out of range doesn't compile, or panics if it's computed. Check a number from a user with `TrimLevel.of`, `Depth.of` or `SilenceLevel.of`.
 
 ## Limits
 The subjects that most users will meet come first. All of this was found with synthetic sound (demo/studio.stet).
@@ -266,3 +242,33 @@ The subjects that most users will meet come first. All of this was found with sy
 - A dropout that jumps to a large offset makes a pop, which can open a humming microphone for a moment.
 - A long speech that's clipped almost flat is shut out, and heard only through its neighbors' microphones.
 - A short burst of random bits may not be thick, and then it's played, at up to 60 dB over full scale. That's most bursts of 20 samples or fewer, one in 40 of 32, and under one in ten million of 64. Nor is corrupt data found if it has no damaged samples.
+
+## Speed
+bench/crowded_scene.stet takes an hour of 40 tracks at 48 kHz in blocks of 4,800 samples. These times are from a shared AMD EPYC, and vary by a fifth.
+
+| | Listen | Each plan | Render | In all, with six plans |
+|-|-|-|-|-|
+| Four cores | 1.2 s | 14 ms | 0.11 s | 1.4 s |
+| Four cores, without AVX-512 | 2.2 s | 15 ms | 0.12 s | 2.4 s |
+| One core | 2.9 s | 22 ms | 0.12 s | 3.2 s |
+
+A plan takes about 12 ms more if the noise has to be evened, and 10 ms more with any mute. With a depth, it takes about four times as long and rendering about ten times, which doubles the whole.
+
+The scene takes 36 MB and each plan's curves take 35 MB, so the peak is about 110 MB beyond the audio if you hold one plan while making the next. A depth can take 40 MB more.
+
+Each group of up to sixteen tracks is heard on its own core, if the blocks are long enough. The answers are the same on any number of cores, and `STET_CORES` limits them. If your program keeps a lot of audio in short lists, try `cores.use_huge_pages()`.
+
+## How it works
+NOTES.md has the rules that a change has to keep. These are the stages, with their modules in src/.
+
+| Stage | What it does | Modules |
+|-|-|-|
+| Listening | Splits each track into three bands, in one of sixteen SIMD lanes, and finds where it's dead | `filters`, `damage`, `silence` |
+| | Follows each band's noise, tells speech from rustle, and keeps a reading for each frame | `detector`, `logs`, `pages` |
+| | Corrects the readings, once the track has ended | `corrections`, `rustles`, `starts`, `hums` |
+| | Lists the faults, and says what each rules out | `faults`, `failures` |
+| | Measures each microphone's noise and voice | `metering`, `backgrounds`, `figures`, `suggesting` |
+| Planning | Lays the edits onto the points | `layouts` |
+| | Finds whose speech is whose, fades the microphones, and shares out the total | `judging`, `choosing`, `sharing` |
+| | Finds the room level, and adds fill and then rests | `ambience`, `rooms`, `filling`, `resting` |
+| Rendering | Sums the open tracks at their gains | `rendering` |
