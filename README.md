@@ -192,7 +192,7 @@ The subjects that most users will meet come first. All of this was found with sy
 ### Voices and rustle
 - Speech is recognized by its vowels. A whisper, a dull voice under about 90 Hz, or a line under a rustle as loud as itself may not open its microphone, and a dull rubbing sound may. Override such a line, or give a depth to keep it faintly in the mix.
 - A smoothly sung tune is taken for a hum. The singer is shut out, and every track that hears it is `noisy`, so a depth doesn't help. Override the singer's track for the song.
-- An actor who speaks 6 dB or more below another at the same time may be opened late or cut. At 12 dB below, that's often a fifth of the time, and can be a third.
+- An actor who speaks 6 dB or more below another at the same time may be opened late or cut. At 12 dB below, that can be a third of the time.
 - A long rustle that never raises its microphone's noise by 12 dB may be heard in a pause. An actor who speaks through a rustle may share the gain with a neighbor for about half a second: in about one line of 50, at 7 dB under the voice.
 
 ### Levels and trims
@@ -243,32 +243,7 @@ The subjects that most users will meet come first. All of this was found with sy
 - A long speech that's clipped almost flat is shut out, and heard only through its neighbors' microphones.
 - A short burst of random bits may not be thick, and then it's played, at up to 60 dB over full scale. That's most bursts of 20 samples or fewer, one in 40 of 32, and under one in ten million of 64. Nor is corrupt data found if it has no damaged samples.
 
-## Speed
-bench/crowded_scene.stet takes an hour of 40 tracks at 48 kHz in blocks of 4,800 samples. These times are from a shared AMD EPYC, and vary by a fifth.
+## Speed, and changing the package
+An hour of 40 tracks at 48 kHz takes about 1.4 s on four cores, or twice that with a depth. Planning it again takes from 14 ms, and it needs about 110 MB beyond the audio. bench/README.md has the details.
 
-| | Listen | Each plan | Render | In all, with six plans |
-|-|-|-|-|-|
-| Four cores | 1.2 s | 14 ms | 0.11 s | 1.4 s |
-| Four cores, without AVX-512 | 2.2 s | 15 ms | 0.12 s | 2.4 s |
-| One core | 2.9 s | 22 ms | 0.12 s | 3.2 s |
-
-A plan takes about 12 ms more if the noise has to be evened, and 10 ms more with any mute. With a depth, it takes about four times as long and rendering about ten times, which doubles the whole.
-
-The scene takes 36 MB and each plan's curves take 35 MB, so the peak is about 110 MB beyond the audio if you hold one plan while making the next. A depth can take 40 MB more.
-
-Each group of up to sixteen tracks is heard on its own core, if the blocks are long enough. The answers are the same on any number of cores, and `STET_CORES` limits them. If your program keeps a lot of audio in short lists, try `cores.use_huge_pages()`.
-
-## How it works
-NOTES.md has the rules that a change has to keep. These are the stages, with their modules in src/.
-
-| Stage | What it does | Modules |
-|-|-|-|
-| Listening | Splits each track into three bands, in one of sixteen SIMD lanes, and finds where it's dead | `filters`, `damage`, `silence` |
-| | Follows each band's noise, tells speech from rustle, and keeps a reading for each frame | `detector`, `logs`, `pages` |
-| | Corrects the readings, once the track has ended | `corrections`, `rustles`, `starts`, `hums` |
-| | Lists the faults, and says what each rules out | `faults`, `failures` |
-| | Measures each microphone's noise and voice | `metering`, `backgrounds`, `figures`, `suggesting` |
-| Planning | Lays the edits onto the points | `layouts` |
-| | Finds whose speech is whose, fades the microphones, and shares out the total | `judging`, `choosing`, `sharing` |
-| | Finds the room level, and adds fill and then rests | `ambience`, `rooms`, `filling`, `resting` |
-| Rendering | Sums the open tracks at their gains | `rendering` |
+src/README.md says how the package works, and NOTES.md has the rules that a change has to keep.
