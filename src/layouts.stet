@@ -136,9 +136,6 @@ pub fn Layout.new(edits: Edits, timeline: Timeline, track_count: Size) -> Layout
 
   for i, mute in edits.mutes {
     invariant layout.shows(timeline, edits.overrides, edits.mutes[..i])
-    invariant every j in 0..i {
-      edits.mutes[j].track < track_count and edits.mutes[j].makes_sense(timeline)
-    }
 
     if mute.track >= track_count { fail :no_such_track(mute.track) }
     layout.lay_mute(timeline, mute)

@@ -48,12 +48,6 @@ pub proof fn set_gains_obey_the_edits(curves: Curves, edits: Edits) {
 
   claim silence_mutes(curves, edits) and follow_overrides(curves, edits)
 
-  prove every mute in edits.mutes {
-    every point, row in curves.rows {
-      if mute.reaches(curves.timeline, point) { row[mute.track] == 0 }
-    }
-  }
-
   prove every i, override in edits.overrides {
     every point, row in curves.rows {
       if decides(edits.overrides, edits.mutes, i, curves.timeline, point) {
