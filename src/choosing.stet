@@ -47,7 +47,7 @@ pub type Chooser {
   lists_every_track: Bool,  // Otherwise a choice only lists those that are in play.
   microphones: List<Microphone>,
   coming: List<Verdict>,  // The verdicts on the page after the current one.
-  muted: List<u64>,       // Scratch space for the judge.
+  muted: List<u64>,       // Scratch space for the judge, with each track's muted frames in a page.
   page: Size = 0,
   speaking: u64 = 0,       // The points where any free microphone's actor is speaking.
   changes: u64 = 0,        // The points where a microphone's masks or its override change.
